@@ -1,0 +1,97 @@
+const top = FolderId { inode: 0 }
+const a = FolderId { inode: 1 }
+const b = FolderId { inode: 2 }
+const inner = FolderId { inode: 3 }
+
+// The folders are a, a/inner and b.
+fn sample() -> Tree {
+  var tree = Tree.new(top)
+  tree.set_folder(top, "a", a)
+  tree.set_folder(top, "b", b)
+  tree.set_folder(a, "inner", inner)
+  tree
+}
+
+fn Tree.put(edit self, folder: FolderId, name: Str, inode: Inode, length: Int) {
+  _ = @set_file(folder, name, FileFacts { inode, length, blocks: 8 })
+}
+
+// The apparent lengths of the top, a, b and inner.
+fn Tree.lengths(self) -> Text {
+  [top, a, b, inner].map(id => "{@total(id).apparent}").join(" ")
+}
+
+test "a file counts in every folder above it, as it grows, shrinks and vanishes" {
+  var tree = sample()
+  tree.put(inner, "f", 10, 100)
+  expect tree.lengths() == "100 100 0 100"
+  tree.put(inner, "f", 10, 30)
+  expect tree.lengths() == "30 30 0 30"
+  tree.remove_file(inner, "f")
+  expect tree.lengths() == "0 0 0 0"
+}
+
+test "a file with several names counts once in each subtree that has one" {
+  var tree = sample()
+  for folder in [inner, a, b] { tree.put(folder, "f", 10, 100) }
+  tree.put(b, "g", 10, 100)
+  expect tree.lengths() == "100 100 100 100"
+  tree.put(b, "f", 10, 500)
+  expect tree.lengths() == "500 500 500 500"
+  tree.remove_file(inner, "f")
+  tree.remove_file(b, "f")
+  expect tree.lengths() == "500 500 500 0"
+}
+
+test "sparse files can be longer in all than an Int holds, and folders occupy space too" {
+  var tree = sample()
+  for inode in 10..14 { tree.put(a, "{inode}", inode, Int.max_value()) }
+  tree.set_blocks(inner, 8)
+  expect tree.total(top).apparent == i128(Int.max_value()) * 4
+  expect tree.total(top).occupied() == 5 * 4096
+}
+
+// Few names and files, so that steps often meet.
+type Few = Int where 0 <= it <= 3
+type Step = put(folder: Few, name: Few, file: Few, length: u16) | remove(folder: Few, name: Few)
+
+// Works each total out from nothing. Folders are numbered as in `sample`.
+type Model {
+  parents: List<Int> = [0, 0, 0, 1],
+  names: Map<(Int, Int), Int> = Map(),
+  lengths: Map<Int, Int> = Map(),
+}
+
+fn Model.is_within(self, folder: Int, outer: Int) -> Bool {
+  folder == outer or (folder != 0 and @is_within(@parents[folder], outer))
+}
+
+fn Model.total(self, outer: Int) -> Int {
+  var files = Set<Int>()
+  for (folder, _), file in @names {
+    if @is_within(folder, outer) { files.add(file) }
+  }
+
+  files.keys().sum(file => @lengths[file])
+}
+
+test "every total equals a count from nothing" (steps: List<Step>) {
+  var tree = sample(), model = Model {}
+  for step in steps {
+    match step {
+      :put(folder, name, file, length) => {
+        tree.put(FolderId { inode: folder }, "{name}", file, length)
+        model.names[(folder, name)] = file
+        model.lengths[file] = length
+      }
+      :remove(folder, name) => {
+        tree.remove_file(FolderId { inode: folder }, "{name}")
+        model.names.swap_remove((folder, name))
+      }
+    }
+
+    for folder in 0..4 {
+      expect tree.total(FolderId { inode: folder }).apparent == model.total(folder)
+    }
+  }
+}
