@@ -2,6 +2,10 @@
 //
 // Files and folders are known by their identity and not by their path. So one that turns up in a
 // new place is the same one, whether or not an event said that it had moved.
+//
+// Whatever loses its name becomes a stray. A stray is still counted where it was, until it turns up
+// again or is released. Otherwise the total would fall when a move's first half is seen, and grow
+// at its second.
 import ./usage { Usage }
 import ./volume { FileFacts, FolderId, Inode }
 
@@ -21,12 +25,24 @@ type Folder {
 // `home` is the folder that has one of the file's names.
 type File { facts: FileFacts, home: FolderId }
 
+// Strays are numbered in order, so that a caller can release just those from before some moment.
+pub type Mark = Int
+
+type StrayFile { mark: Mark, inode: Inode, home: FolderId }
+
+// What `set_folder` did. It refuses to put a folder inside itself, which can only be asked while
+// the tree is out of date.
+pub type Placement = added | already_there | moved | refused
+
 pub type Tree {
   pub readonly top: FolderId,
   folders: Map<FolderId, Folder>,
   files: Map<Inode, File> = Map(),
   // The folder of each further name. Most files have none, and aren't listed.
   other_homes: Map<Inode, List<FolderId>> = Map(),
+  stray_files: Deque<StrayFile> = Deque(),
+  stray_folders: Map<FolderId, Mark> = Map(),
+  pub readonly next_mark: Mark = 0,
 }
 
 pub fn Tree.new(top: FolderId) -> Tree {
@@ -39,6 +55,22 @@ pub fn Tree.child(self, folder: FolderId, name: Str) -> Node? {
   @folders[folder].children.get(name)
 }
 
+pub fn Tree.has(self, folder: FolderId) -> Bool { @folders.has(folder) }
+
+// Returns the folders on the way from the top to this one, including both. Returns none if one of
+// them is a stray.
+pub fn Tree.chain(self, folder: FolderId) -> List<FolderId>? {
+  var chain: List<FolderId> = [folder], at = folder
+  while @folders[at].parent is some(parent) {
+    if @stray_folders.has(at) { return none }
+    chain.push(parent)
+    at = parent
+  }
+
+  chain.reverse()
+  chain
+}
+
 // Records the space that the folder itself occupies.
 pub fn Tree.set_blocks(edit self, folder: FolderId, blocks: Int) {
   before = replace(edit @folders[folder].blocks, blocks)
@@ -47,16 +79,23 @@ pub fn Tree.set_blocks(edit self, folder: FolderId, blocks: Int) {
   }
 }
 
-pub fn Tree.set_folder(edit self, parent: FolderId, name: Str, folder: FolderId) {
-  @folders[folder] = Folder { parent, name }
+// Records that the name is now this folder. If it's known, it moves here with all that's in it.
+pub fn Tree.set_folder(edit self, parent: FolderId, name: Str, folder: FolderId) -> Placement {
+  if @child(parent, name) == :folder(folder) { return :already_there }
+  is_known = @has(folder)
+  if is_known and @is_within(parent, folder) { return :refused }
+
+  @clear(parent, name)
+  if is_known { @move(folder, parent, name) } else { @folders[folder] = Folder { parent, name } }
   @folders[parent].children[name] = :folder(folder)
+  if is_known { :moved } else { :added }
 }
 
 // Records that the name is now this file. Returns true if the file is new or its size has changed.
 pub fn Tree.set_file(edit self, folder: FolderId, name: Str, facts: FileFacts) -> Bool {
   is_new_name = @child(folder, name) != :file(facts.inode)
   if is_new_name {
-    @remove_file(folder, name)
+    @clear(folder, name)
     @folders[folder].children[name] = :file(facts.inode)
   }
 
@@ -70,11 +109,101 @@ pub fn Tree.set_file(edit self, folder: FolderId, name: Str, facts: FileFacts) -
   @update_file(facts)
 }
 
-// Removes the name, if it's a file's.
+// Removes a file's name at once, for when it's known not to have moved.
 pub fn Tree.remove_file(edit self, folder: FolderId, name: Str) {
   some(:file(inode)) = @child(folder, name) else return
   @folders[folder].children.swap_remove(name)
   @unlink(inode, folder)
+}
+
+// Records that the name is free. Whatever had it becomes a stray.
+pub fn Tree.clear(edit self, folder: FolderId, name: Str) {
+  match @folders[folder].children.swap_remove(name) else return {
+    :file(inode) => @stray_files.push_back(StrayFile { mark: @next_mark, inode, home: folder })
+    :folder(child) => @stray_folders[child] = @next_mark
+  }
+
+  @next_mark += 1
+}
+
+// Stops counting the files that lost their names before `mark`.
+pub fn Tree.release_files(edit self, mark: Mark) {
+  while @stray_files.first() is some(stray) and stray.mark < mark {
+    @unlink(stray.inode, stray.home)
+    @stray_files.pop_front()
+  }
+}
+
+// Stops counting all that lost its name before `mark`. Returns every folder that's forgotten.
+pub fn Tree.release_all(edit self, mark: Mark) -> List<FolderId> {
+  // Nothing inside a stray is looked at, so any strays in it are older, and go first.
+  @release_files(mark)
+  strays = @stray_folders.entry_list().filter(stray => stray.value < mark)
+  var forgotten = List<FolderId>()
+  for stray in strays.sorted_by(stray => stray.value) {
+    subtree = @subtree(stray.key)
+    for folder in reverse subtree { @forget(folder) }
+    @stray_folders.swap_remove(stray.key)
+    forgotten.extend(subtree)
+  }
+
+  forgotten
+}
+
+// Lists this folder and those below it, each after its parent.
+fn Tree.subtree(self, folder: FolderId) -> List<FolderId> {
+  var found: List<FolderId> = [folder], done = 0
+  while done < found.size {
+    for _, node in @folders[found[done]].children {
+      if node is :folder(child) { found.push(child) }
+    }
+
+    done += 1
+  }
+
+  found
+}
+
+// Its subfolders have to be forgotten first.
+fn Tree.forget(edit self, folder: FolderId) {
+  for _, node in replace(edit @folders[folder].children, Map()) {
+    if node is :file(inode) { @unlink(inode, folder) }
+  }
+
+  @set_blocks(folder, 0)
+  @folders.swap_remove(folder)
+}
+
+fn Tree.is_within(self, folder: FolderId, outer: FolderId) -> Bool {
+  var next: FolderId? = folder
+  while next is some(id) {
+    if id == outer { return true }
+    next = @folders[id].parent
+  }
+
+  false
+}
+
+// The cost depends on the depth and on the hard-linked files below, and not on any other files.
+fn Tree.move(edit self, folder: FolderId, parent: FolderId, name: Str) {
+  old_parent = @folders[folder].parent else panic("the top is never inside another folder")
+  old_name = replace(edit @folders[folder].name, name)
+  if @stray_folders.swap_remove(folder) is none {
+    @folders[old_parent].children.swap_remove(old_name)
+  }
+
+  if parent == old_parent { return }
+
+  var unlinked = @total(folder)
+  for inode in @folders[folder].linked.keys() {
+    unlinked = unlinked.minus(@files[inode].facts.usage())
+    @count_linked(inode, parent)
+    @uncount_linked(inode, old_parent)
+  }
+
+  @add_upward(old_parent, unlinked.negated())
+  @add_upward(parent, unlinked)
+  @folders[folder].parent = parent
 }
 
 fn Tree.update_file(edit self, facts: FileFacts) -> Bool {

@@ -6,9 +6,9 @@ const inner = FolderId { inode: 3 }
 // The folders are a, a/inner and b.
 fn sample() -> Tree {
   var tree = Tree.new(top)
-  tree.set_folder(top, "a", a)
-  tree.set_folder(top, "b", b)
-  tree.set_folder(a, "inner", inner)
+  _ = tree.set_folder(top, "a", a)
+  _ = tree.set_folder(top, "b", b)
+  _ = tree.set_folder(a, "inner", inner)
   tree
 }
 
@@ -51,9 +51,38 @@ test "sparse files can be longer in all than an Int holds, and folders occupy sp
   expect tree.total(top).occupied() == 5 * 4096
 }
 
+test "a moved folder takes its files along, and one that's linked from outside it still counts once" {
+  var tree = sample()
+  tree.put(inner, "plain", 10, 1)
+  for folder in [inner, b] { tree.put(folder, "linked", 11, 20) }
+  expect tree.lengths() == "21 21 20 21"
+  expect tree.set_folder(b, "new", inner) == :moved
+  expect tree.lengths() == "21 0 21 21" and tree.child(a, "inner") is none
+  expect tree.set_folder(inner, "loop", b) == :refused
+}
+
+test "a stray is counted until it's released, and isn't released once it has turned up" {
+  var tree = sample()
+  tree.put(inner, "f", 10, 100)
+  tree.clear(a, "inner")
+  expect tree.lengths() == "100 100 0 100" and tree.chain(inner) is none
+  expect tree.set_folder(b, "found", inner) == :moved
+  expect tree.release_all(tree.next_mark) == [] and tree.lengths() == "100 0 100 100"
+
+  mark = tree.next_mark
+  tree.clear(b, "found")
+  tree.clear(top, "b")
+  expect tree.release_all(mark) == []
+  expect tree.release_all(tree.next_mark) == [inner, b] and tree.total(top) == Usage {}
+}
+
 // Few names and files, so that steps often meet.
 type Few = Int where 0 <= it <= 3
-type Step = put(folder: Few, name: Few, file: Few, length: u16) | remove(folder: Few, name: Few)
+
+type Step =
+  | put(folder: Few, name: Few, file: Few, length: u16)
+  | remove(folder: Few, name: Few)
+  | move(folder: Few, parent: Few)
 
 // Works each total out from nothing. Folders are numbered as in `sample`.
 type Model {
@@ -88,8 +117,17 @@ test "every total equals a count from nothing" (steps: List<Step>) {
         tree.remove_file(FolderId { inode: folder }, "{name}")
         model.names.swap_remove((folder, name))
       }
+      :move(folder, parent) => {
+        before = tree.total(top)
+        placement =
+          tree.set_folder(FolderId { inode: parent }, "d{folder}", FolderId { inode: folder })
+        expect (placement == :refused) == model.is_within(parent, folder)
+        expect tree.total(top) == before
+        if placement != :refused { model.parents[folder] = parent }
+      }
     }
 
+    expect tree.release_all(tree.next_mark) == []
     for folder in 0..4 {
       expect tree.total(FolderId { inode: folder }).apparent == model.total(folder)
     }
