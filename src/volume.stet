@@ -1,4 +1,5 @@
 // What the watcher knows of the file system that it measures.
+import system { FsError }
 import ./usage { Usage }
 
 // Identifies a file. The tree never leaves one file system, so it needs no device number.
@@ -12,3 +13,23 @@ pub data FolderId { inode: Inode, born: Int = 0 }
 pub data FileFacts { inode: Inode, length: Int, blocks: Int, links: Int = 1 }
 
 pub fn FileFacts.usage(self) -> Usage { Usage.of_file(@length, @blocks) }
+
+// The number that a folder's events carry. It stays the same when the folder moves.
+pub type WatchId = Int
+
+// The tree that's being measured. Others may change it between any two calls. A path is relative to
+// the top, which is "". No symbolic link is followed.
+pub port Volume {
+  // Opens the folder for `list` and `look`, and returns its own blocks. It's `:elsewhere` unless
+  // the path still leads to that very folder.
+  enter(path: Str, folder: FolderId) -> entered(Int) | denied(Int) | elsewhere | failed(FsError)
+  list() -> ok(List<Text>) | failed(FsError)
+
+  // A mount point counts as `:nothing`.
+  look(name: Str) -> file(FileFacts) | folder(FolderId) | nothing | failed(FsError)
+  leave()
+
+  // Watches whichever folder is at the path now. One that's watched already keeps its number.
+  watch(path: Str) -> ok(WatchId) | failed(FsError)
+  unwatch(id: WatchId)
+}
