@@ -1,9 +1,10 @@
 // The folders that have to be visited, and what to look at in each. Asking twice for the same thing
 // costs one look, so a file that's written a million times doesn't make a million jobs.
-import ./volume { FolderId }
+import ./volume { FolderId, Inode }
 
-// What to do in one folder, besides checking the folder itself.
-pub data Job { should_list: Bool = false, names: Set<Text> = Set() }
+// What to do in one folder, besides checking the folder itself. `files` are to be looked at under
+// whatever names they have there.
+pub data Job { should_list: Bool = false, names: Set<Text> = Set(), files: Set<Inode> = Set() }
 
 // Changes come before scanning, so totals stay current during a rescan. Scanning still gets one
 // turn in this many, so that it ends on a disk that's never quiet.
@@ -37,6 +38,11 @@ pub fn Agenda.is_empty(self) -> Bool { @changed.order.is_empty() and @to_scan.or
 
 pub fn Agenda.look_at(edit self, folder: FolderId, name: Str) {
   @jobs.get_or_insert(folder, Job {}).names.add(name)
+  @changed.add(folder)
+}
+
+pub fn Agenda.look_at_file(edit self, folder: FolderId, inode: Inode) {
+  @jobs.get_or_insert(folder, Job {}).files.add(inode)
   @changed.add(folder)
 }
 

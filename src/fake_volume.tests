@@ -30,7 +30,7 @@ pub type Action =
   | remove(Text)
   | set_locked(Text, Bool)
 
-pub type FakeVolume {
+pub shared type FakeVolume {
   items: Map<Inode, Item> =
     Map.of_pairs([(1, Item { is_folder: true }), (2, Item { is_folder: true })]),
   entered: Inode? = none,
@@ -56,8 +56,8 @@ pub FakeVolume is Volume {
     @let_others_act()
     inode = @find(path, heeds_locks: true) else return :elsewhere
     item = @items[inode]
+    if item.is_locked and inode == folder.inode { return :denied(item.blocks()) }
     if not item.is_folder or @id(inode) != folder { return :elsewhere }
-    if item.is_locked { return :denied(item.blocks()) }
     @entered = inode
     :entered(item.blocks())
   }

@@ -43,6 +43,8 @@ pub type Tree {
   stray_files: Deque<StrayFile> = Deque(),
   stray_folders: Map<FolderId, Mark> = Map(),
   pub readonly next_mark: Mark = 0,
+  // Files that have lost a name since they were last seen, and still have another.
+  doubtful_files: Set<Inode> = Set(),
 }
 
 pub fn Tree.new(top: FolderId) -> Tree {
@@ -56,6 +58,30 @@ pub fn Tree.child(self, folder: FolderId, name: Str) -> Node? {
 }
 
 pub fn Tree.has(self, folder: FolderId) -> Bool { @folders.has(folder) }
+
+pub fn Tree.children(self, folder: FolderId) -> read Map<Text, Node> { @folders[folder].children }
+
+pub fn Tree.name(self, folder: FolderId) -> Str { @folders[folder].name }
+
+pub fn Tree.all_folders(self) -> List<FolderId> { @folders.keys() }
+
+// Returns a folder that has one of the file's names, or none if the file is gone.
+pub fn Tree.home(self, inode: Inode) -> FolderId? { @files.get(inode)?.home }
+
+// Returns the folder at a path such as a/b. The top's path is "".
+pub fn Tree.find(self, path: Str) -> FolderId? {
+  var at = @top
+  if path.is_empty() { return at }
+  for name in path.split('/') {
+    some(:folder(child)) = @child(at, name) else return none
+    at = child
+  }
+
+  at
+}
+
+// The path of the last folder of a `chain`.
+pub fn Tree.path(self, chain: [FolderId]) -> Text { chain[1..].map(id => @name(id)).join("/") }
 
 // Returns the folders on the way from the top to this one, including both. Returns none if one of
 // them is a stray.
@@ -124,6 +150,18 @@ pub fn Tree.clear(edit self, folder: FolderId, name: Str) {
   }
 
   @next_mark += 1
+}
+
+// A file may have been written through a name just before it lost that name. The new size can then
+// only be found under one of its others.
+pub fn Tree.take_doubtful_files(edit self) -> Set<Inode> { replace(edit @doubtful_files, Set()) }
+
+pub fn Tree.has_stray_folder_before(self, mark: Mark) -> Bool {
+  @stray_folders.any((_, lost_at) => lost_at < mark)
+}
+
+pub fn Tree.has_strays(self) -> Bool {
+  not @stray_files.is_empty() or not @stray_folders.is_empty()
 }
 
 // Stops counting the files that lost their names before `mark`.
@@ -254,9 +292,10 @@ fn Tree.unlink(edit self, inode: Inode, folder: FolderId) {
     @files[inode].home = others.swap_remove(0)
   }
 
-  has_one_name = others.is_empty()
+  names_left = others.size + 1
+  if @files[inode].facts.links > names_left { @doubtful_files.add(inode) }
   @uncount_linked(inode, folder)
-  if has_one_name {
+  if names_left == 1 {
     home = @files[inode].home
     @other_homes.swap_remove(inode)
     @uncount_linked(inode, home)

@@ -1,0 +1,267 @@
+// Brings the tree into line with the disk, one visit to a folder at a time.
+//
+// An event only says where to look, and the sizes all come from looking. So it does no harm if
+// events are repeated, or describe a state that has already passed.
+//
+// The work goes in rounds: `begin_round` with the events that have come, `work` for as long as the
+// caller likes, and `end_round`.
+import system { FsError }
+import unix { Change }
+import ./agenda { Agenda, Job }
+import ./tree { Mark, Tree }
+import ./volume { FolderId, Inode, Volume, WatchId }
+import ./watches { Watches }
+
+// A huge folder takes many visits, so that events are still read while it's scanned.
+const max_looks_per_visit = 128
+
+// The top folder was moved, removed or unmounted.
+pub data TopIsGone {}
+
+// The events for one round. `is_all` is false if more were left waiting.
+pub data Events { changes: List<Change> = [], is_all: Bool = true }
+
+type Round {
+  number: Int = 0,
+  // The strays before this mark had lost their names before the round's events were read.
+  mark: Mark = 0,
+  has_all_events: Bool = false,
+  // The round before left nothing to do, and no folder has been made or moved since. Every folder
+  // of the tree has then been found, wherever it went.
+  is_calm: Bool = false,
+  is_finished: Bool = false,
+}
+
+pub type Tracker {
+  pub readonly tree: Tree,
+  agenda: Agenda = Agenda.new(),
+  watches: Watches = Watches.new(),
+  // Folders that send no events, as when the system has run out of watches.
+  pub readonly unwatched: Set<FolderId> = Set(),
+  // Folders that couldn't be read in full.
+  pub readonly unreadable: Map<FolderId, FsError> = Map(),
+  round: Round = Round {},
+  // The folders that send no events are being searched for the strays before this mark.
+  search: Mark? = none,
+  // The totals include all that was reported before this round began. It's 0 during the first scan.
+  pub readonly settled_round: Int = 0,
+}
+
+pub fn Tracker.new(top: FolderId) -> Tracker {
+  var tracker = Tracker { tree: Tree.new(top) }
+  tracker.agenda.list(top)
+  tracker
+}
+
+pub fn Tracker.round_number(self) -> Int { @round.number }
+
+pub fn Tracker.has_work(self) -> Bool { not @agenda.is_empty() or not @round.has_all_events }
+
+// True if further rounds would change nothing, until there's a new event.
+pub fn Tracker.is_at_rest(self) -> Bool {
+  @round.is_calm and not @has_work() and not @tree.has_strays()
+}
+
+// The totals are corrected in place, so they stay usable meanwhile.
+pub fn Tracker.rescan(edit self) {
+  for folder in @tree.all_folders() { @agenda.list(folder) }
+}
+
+// Returns true if events were lost, which starts a rescan.
+pub fn Tracker.begin_round(edit self, events: Events) -> Bool {
+  @round = Round {
+    number: @round.number + 1,
+    mark: @tree.next_mark,
+    has_all_events: events.is_all,
+    is_calm: @round.is_finished and not events.changes.any(change => may_hide_a_folder(change)),
+  }
+
+  for change in events.changes {
+    if @watches.by_id.get(change.id) is some(folder) { @note(folder, change) }
+  }
+
+  were_lost = events.changes.any(change => change.kind == :events_lost)
+  if were_lost { @rescan() }
+  were_lost
+}
+
+// A move into a folder that isn't watched yet is only reported as a departure.
+fn may_hide_a_folder(change: Change) -> Bool {
+  change.kind == :events_lost
+    or (change.is_folder and change.kind is :created | :moved_away | :moved_here)
+}
+
+fn Tracker.note(edit self, folder: FolderId, change: Change) {
+  if change.name.is_empty() {
+    // It's about the folder itself, whose permissions may have changed.
+    return if @unreadable.has(folder) { @agenda.list(folder) } else { @agenda.check(folder) }
+  }
+
+  // This can't wait for the visit, which never happens if the folder has been removed too.
+  name = system.decode_file_name(change.name)
+  if change.kind == :removed and not change.is_folder { @tree.remove_file(folder, name) }
+  @agenda.look_at(folder, name)
+}
+
+// Stops counting the strays that would have turned up by now.
+pub fn Tracker.end_round(edit self) {
+  @round.is_finished = not @has_work()
+  if @round.is_finished {
+    @tree.release_files(@round.mark)
+    if @round.is_calm { @release_folders() }
+  }
+
+  for inode in @tree.take_doubtful_files() { @recheck_file(inode) }
+  @watches.remove_some_unwanted()
+  if @round.is_calm and not @has_work() and not @tree.has_stray_folder_before(@round.mark) {
+    @settled_round = @round.number - 1
+  }
+}
+
+pub fn Tracker.recheck_file(edit self, inode: Inode) {
+  if @tree.home(inode) is some(folder) { @agenda.look_at_file(folder, inode) }
+}
+
+// The folders in which a change would go unreported.
+pub fn Tracker.blind_spots(self) -> List<FolderId> { @unwatched.keys() + @unreadable.keys() }
+
+fn Tracker.release_folders(edit self) {
+  if @search.take() is some(mark) { @forget(@tree.release_all(mark)) }
+  if not @tree.has_stray_folder_before(@round.mark) { return }
+
+  // No event would tell of a move into a blind spot, so those are searched first.
+  blind_spots = @blind_spots()
+  if blind_spots.is_empty() { return @forget(@tree.release_all(@round.mark)) }
+  for folder in blind_spots { @agenda.list(folder) }
+  @search = @round.mark
+  @round.is_finished = false
+}
+
+fn Tracker.forget(edit self, folders: [FolderId]) {
+  for folder in folders {
+    @agenda.cancel(folder)
+    @watches.drop(folder)
+    @unwatched.swap_remove(folder)
+    @unreadable.swap_remove(folder)
+  }
+}
+
+// Makes one visit. Returns false if there was none to make.
+pub fn Tracker.work(edit self) -> Bool {
+  (folder, job) = @agenda.next() else return false
+  if @tree.chain(folder) is some(chain) {
+    @visit(folder, chain, job)
+    Volume.leave()
+  } else {
+    @agenda.park(folder, job)
+  }
+
+  true
+}
+
+fn Tracker.visit(edit self, folder: FolderId, chain: [FolderId], take job: Job) {
+  match @enter_and_watch(folder, @tree.path(chain), edit job) {
+    :entered(blocks) => {
+      @tree.set_blocks(folder, blocks)
+      if job.should_list { @list(folder, edit job) }
+      if not job.files.is_empty() { @name_files(folder, edit job) }
+      @look_at_some(folder, chain, edit job)
+      if not job.names.is_empty() { @agenda.put_back(folder, job) }
+    }
+    :elsewhere => {
+      if folder == @tree.top { fail TopIsGone {} }
+      @recheck_path(chain)
+      @agenda.put_back(folder, job)
+    }
+    :denied(blocks) => {
+      // A fresh scan would find nothing inside. Without its watch, it's listed when it next opens.
+      @tree.set_blocks(folder, blocks)
+      for name in @tree.children(folder).keys() { @tree.clear(folder, name) }
+      @watches.drop(folder)
+      @unreadable[folder] = :denied
+    }
+    // The fault may pass, so what was last seen is the best guess.
+    :failed(reason) => @unreadable[folder] = reason
+  }
+}
+
+// If the folder's watch isn't the one that it had, events may have been missed, and the job has to
+// list it. That also covers a new folder that has the identity of a removed one.
+fn Tracker.enter_and_watch(edit self, folder: FolderId, path: Str, edit job: Job) -> Volume.enter {
+  entry = Volume.enter(path, folder)
+  if entry is not :entered(_) { return entry }
+  watch: WatchId? = if Volume.watch(path) is :ok(id) { id } else { none }
+  if watch is none { @unwatched.add(folder) } else { @unwatched.swap_remove(folder) }
+  if watch == @watches.by_folder.get(folder) { return entry }
+
+  // The watch is only this folder's if the path led here both before it was added and after.
+  job.should_list = true
+  second_entry = Volume.enter(path, folder)
+  if watch is some(id) {
+    if second_entry is not :entered(_) {
+      @watches.discard(id)
+    } else if @watches.assign(folder, id) is some(other) {
+      @agenda.list(other)
+    }
+  } else {
+    @watches.drop(folder)
+  }
+
+  second_entry
+}
+
+// Adds every name that the folder has now, or had, to the job.
+fn Tracker.list(edit self, folder: FolderId, edit job: Job) {
+  job.should_list = false
+  @unreadable.swap_remove(folder)
+  match Volume.list() {
+    :ok(names) => job.names.extend(names)
+    :failed(reason) => @unreadable[folder] = reason
+  }
+
+  for name, _ in @tree.children(folder) { job.names.add(name) }
+}
+
+fn Tracker.name_files(self, folder: FolderId, edit job: Job) {
+  for name, node in @tree.children(folder) {
+    if node is :file(inode) and job.files.has(inode) { job.names.add(name) }
+  }
+
+  job.files.clear()
+}
+
+fn Tracker.look_at_some(edit self, folder: FolderId, chain: [FolderId], edit job: Job) {
+  for _ in 0..min(job.names.size, max_looks_per_visit) {
+    name = copy job.names.key_at(job.names.size - 1)
+    if not @look_at(folder, name) { return @recheck_path(chain) }
+    job.names.swap_remove(name)
+  }
+}
+
+// Returns false if it has to be tried again, once the folders above have been put right.
+fn Tracker.look_at(edit self, folder: FolderId, name: Str) -> Bool {
+  match Volume.look(name) {
+    :file(facts) => _ = @tree.set_file(folder, name, facts)
+    :folder(child) => match @tree.set_folder(folder, name, child) {
+      :added => @agenda.list(child)
+      :already_there => @agenda.check(child)
+      :moved => {
+        @agenda.check(child)
+        @agenda.unpark_all()
+      }
+      :refused => return false
+    }
+    :nothing => @tree.clear(folder, name)
+    :failed(reason) => {
+      if reason == :denied { @tree.clear(folder, name) }
+      @unreadable[folder] = reason
+    }
+  }
+
+  true
+}
+
+// Some folder on this path isn't where the tree has it.
+fn Tracker.recheck_path(edit self, chain: [FolderId]) {
+  for i in 1..chain.size { @agenda.look_at(chain[i - 1], @tree.name(chain[i])) }
+}

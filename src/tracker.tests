@@ -1,0 +1,124 @@
+import ./fake_volume { Action, FakeVolume, top }
+import ./usage { Usage }
+
+with Volume = FakeVolume.new()
+
+fn act(actions: [Action]) {
+  for action in actions { Volume.act(action) }
+}
+
+fn Tracker.run_round(edit self, max_visits: Int = 1000) {
+  _ = @begin_round(Events { changes: Volume.take_events() })
+  for _ in 0..max_visits {
+    if not @work() { break }
+  }
+
+  @end_round()
+}
+
+// Runs until the other users have finished, and it says that it has caught up with them.
+fn Tracker.settle(edit self) {
+  while not Volume.upcoming.is_empty() { @run_round() }
+  asked_in = @round_number()
+  while @settled_round <= asked_in {
+    expect @round_number() < asked_in + 100
+    @run_round()
+  }
+}
+
+// Sets up the disk, and scans it.
+fn start(actions: [Action]) -> Tracker {
+  act(actions)
+  var tracker = Tracker.new(top)
+  tracker.settle()
+  tracker
+}
+
+fn Tracker.totals(self) -> Map<Text, Usage> {
+  var totals = Map<Text, Usage>(), left: List<FolderId> = [top]
+  while left.pop() is some(folder) {
+    totals[@tree.path(@tree.chain(folder) else panic("it has a name"))] = @tree.total(folder)
+    for _, node in @tree.children(folder) {
+      if node is :folder(child) { left.push(child) }
+    }
+  }
+
+  totals
+}
+
+const sample: List<Action> = [
+  :make_folder("a"),
+  :make_folder("a/big"),
+  :make_folder("b"),
+  :write("a/big/data", 1_000_000),
+  :write("b/log", 5000),
+]
+
+test "the first scan measures and watches every folder" {
+  tracker = start(sample + [:link("b/log", "a/log")])
+  expect tracker.totals() == Volume.fresh_scan() and Volume.watch_count() == 4
+  expect tracker.tree.total(top).apparent == 1_005_000
+}
+
+test "a huge folder is scanned over several visits" {
+  for i in 0..300 { Volume.act(:write("f{i}", i)) }
+  var tracker = Tracker.new(top)
+  expect tracker.work() and Volume.looks == max_looks_per_visit
+  tracker.settle()
+  expect tracker.totals() == Volume.fresh_scan() and Volume.looks == 300
+}
+
+test "folders that can't be read or watched are noted" {
+  Volume.max_watches = 2
+  tracker = start(sample + [:set_locked("b", true)])
+  expect tracker.totals() == Volume.fresh_scan()
+  expect tracker.unreadable.values() == [:denied] and tracker.unwatched.size == 1
+}
+
+test "it fails if the top is no longer there" {
+  var tracker = Tracker.new(FolderId { inode: 99 })
+  expect tracker.work() fails TopIsGone {}
+}
+
+test "an event costs one look, and not a scan" {
+  var tracker = start(sample)
+  looks = Volume.looks
+  for length in 0..50 { Volume.act(:write("b/log", length)) }
+  tracker.settle()
+  expect tracker.totals() == Volume.fresh_scan() and Volume.looks == looks + 1
+  expect tracker.is_at_rest()
+}
+
+test "a folder isn't scanned again after a move, even into a folder that wasn't watched yet" {
+  var tracker = start(sample + List.filled_by(50, i => Action.write("a/big/{i}", i)))
+  looks = Volume.looks
+  act([:make_folder("new"), :move("a/big", "new/big")])
+  tracker.settle()
+  expect tracker.totals() == Volume.fresh_scan() and Volume.looks < looks + 5
+}
+
+test "a folder that leaves the tree is no longer counted or watched" {
+  var tracker = start(sample)
+  Volume.act(:move("a", "../a"))
+  tracker.settle()
+  expect tracker.totals() == Volume.fresh_scan() and Volume.watch_count() == 2
+}
+
+test "a write through a name that's then removed shows under the file's other name" {
+  var tracker = start(sample + [:link("b/log", "a/log")])
+  act([
+    :write("a/log", 70_000),
+    each(Action.remove("a/log"), :move("a/log", "../log"), :move("a", "../a")),
+  ])
+  tracker.settle()
+  expect tracker.totals() == Volume.fresh_scan()
+}
+
+test "lost events start a rescan" {
+  var tracker = start(sample)
+  Volume.max_events = 0
+  act([:write("b/log", 1), :remove("a/big")])
+  expect tracker.begin_round(Events { changes: Volume.take_events() })
+  tracker.settle()
+  expect tracker.totals() == Volume.fresh_scan()
+}
