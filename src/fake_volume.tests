@@ -1,5 +1,6 @@
 // A file system in memory that behaves as Linux does under inotify. It reuses inode numbers at
 // once, drops events when its queue is full, and lets other users act between any two calls.
+import random
 import unix { Change, ChangeKind }
 import ./usage { Usage }
 import ./volume { FileFacts, FolderId, Inode, Volume, WatchId }
@@ -293,4 +294,24 @@ test "the fake scans as du does, and reports changes to watched folders"
   Volume.act(:link("a/f", "g"))
   expect Volume.take_events().map(event => event.kind) == [:created, :written]
   expect Volume.fresh_scan()[""] == Usage { apparent: 2048, in_files: 1024, in_folders: 1536 }
+}
+
+// A path in some folder that exists. There are few names, so it's often taken.
+pub fn random_path(edit rng: random.Rng, folders: [Text]) -> Text {
+  folder = folders[rng.below(folders.size)]
+  name = ["a", "b", "c"][rng.below(3)]
+  if folder == "" { name } else { "{folder}/{name}" }
+}
+
+pub fn FakeVolume.random_action(self, edit rng: random.Rng) -> Action {
+  folders = @folder_paths() + @folder_paths("..")
+  path = random_path(edit rng, folders)
+  match rng.below(16) {
+    0..=3 => :make_folder(path)
+    4..=7 => :write(path, rng.below(100_000))
+    8..=9 => :link(path, random_path(edit rng, folders))
+    10..=13 => :move(path, random_path(edit rng, folders))
+    14 => :remove(path)
+    else => :set_locked(path, rng.below(2) == 0)
+  }
 }

@@ -192,10 +192,13 @@ fn Tracker.enter_and_watch(edit self, folder: FolderId, path: Str, edit job: Job
   if entry is not :entered(_) { return entry }
   watch: WatchId? = if Volume.watch(path) is :ok(id) { id } else { none }
   if watch is none { @unwatched.add(folder) } else { @unwatched.swap_remove(folder) }
-  if watch == @watches.by_folder.get(folder) { return entry }
+  if watch != @watches.by_folder.get(folder) {
+    job.should_list = true
+  } else if watch is not none {
+    return entry
+  }
 
-  // The watch is only this folder's if the path led here both before it was added and after.
-  job.should_list = true
+  // A new watch, or a failure to add one, is only this folder's if the path still leads here.
   second_entry = Volume.enter(path, folder)
   if watch is some(id) {
     if second_entry is not :entered(_) {

@@ -1,4 +1,5 @@
-import ./fake_volume { Action, FakeVolume, top }
+import random
+import ./fake_volume { Action, FakeVolume, random_path, top }
 import ./usage { Usage }
 
 with Volume = FakeVolume.new()
@@ -121,4 +122,100 @@ test "lost events start a rescan" {
   expect tracker.begin_round(Events { changes: Volume.take_events() })
   tracker.settle()
   expect tracker.totals() == Volume.fresh_scan()
+}
+
+// Runs short rounds until the others have done these things, at any point in the tracker's work.
+fn Tracker.race(edit self, edit rng: random.Rng, actions: [Action], after_each_round: fn(Tracker)) {
+  for action in actions { Volume.upcoming.push_back((rng.below(6), action)) }
+  while not Volume.upcoming.is_empty() {
+    @run_round(max_visits: rng.below(8))
+    after_each_round(self)
+  }
+}
+
+test "once activity stops, every total equals that of a fresh scan" (
+  seed: u32,
+  has_short_queue: Bool,
+  has_birth_times: Bool,
+) {
+  var rng = random.new(seed), tracker = Tracker.new(top)
+  Volume.max_events = if has_short_queue { 2 } else { 1000 }
+  Volume.has_birth_times = has_birth_times
+  Volume.reports_every_name = true  // Writes that go unreported are left to the patrol.
+  for _ in 0..4 {
+    for _ in 0..10 {
+      actions = List.filled_by(1 + rng.below(4), _ => Volume.random_action(edit rng))
+      tracker.race(edit rng, actions, _ => {})
+    }
+
+    // A locked folder can't be watched, so its own blocks change with no event. The patrol does
+    // this.
+    tracker.settle()
+    for folder in tracker.unreadable.keys() { tracker.agenda.list(folder) }
+    tracker.settle()
+    expect tracker.totals() == Volume.fresh_scan()
+  }
+
+  // Nothing is left over from the folders that have gone.
+  expect tracker.tree.all_folders().size == Volume.folder_paths().size
+  expect Volume.watch_count() == Volume.folder_paths().size - tracker.unreadable.size
+}
+
+// Half of the moves are into a folder that's made for the purpose, and so isn't watched yet.
+fn random_moves(edit rng: random.Rng) -> List<Action> {
+  folders = Volume.folder_paths()
+  var actions = List<Action>()
+  for _ in 0..1 + rng.below(3) {
+    from = folders[1 + rng.below(folders.size - 1)]
+    to = random_path(edit rng, folders)
+    actions.append(
+      if rng.below(2) == 0 { [:move(from, to)] } else { [:make_folder(to), :move(from, "{to}/a")] }
+    )
+  }
+
+  actions
+}
+
+test "while folders move, the files of the whole tree never add up to more or less" (
+  seed: u32,
+  has_short_queue: Bool,
+  start_at_once: Bool,
+) {
+  act(sample + [:link("b/log", "a/big/log"), :write("a/f", 30_000)])
+  var rng = random.new(seed), tracker = Tracker.new(top)
+  if not start_at_once { tracker.settle() }
+  Volume.max_events = if has_short_queue { 1 } else { 1000 }
+  expected = Volume.fresh_scan()[""].in_files
+  for _ in 0..15 {
+    moves = random_moves(edit rng)
+    tracker.race(edit rng, moves, now => {
+      if now.settled_round > 0 { expect now.tree.total(top).in_files == expected }
+    })
+  }
+
+  tracker.settle()
+  expect tracker.totals() == Volume.fresh_scan()
+}
+
+test "a folder that moves into one that can't be watched is found before it's given up" {
+  Volume.max_watches = 4
+  var tracker = start(sample)
+  Volume.act(:make_folder("blind"))
+  tracker.settle()
+  before = tracker.tree.total(top).in_files
+  Volume.act(:move("a/big", "blind/big"))
+  for _ in 0..10 {
+    tracker.run_round()
+    expect tracker.tree.total(top).in_files == before
+  }
+
+  expect tracker.totals() == Volume.fresh_scan()
+}
+
+test "a new folder gets its watch, whenever the folder above it moves" {
+  var tracker = start(sample)
+  Volume.act(:make_folder("a/new"))
+  Volume.upcoming.push_back((each(0..12), :move("a", "b/a")))
+  tracker.settle()
+  expect tracker.unwatched.is_empty() and Volume.watch_count() == 5
 }
