@@ -1,0 +1,150 @@
+// The real file system. It stays on the top folder's mount, as `du -x` does.
+import io
+import system { FsError, OpenFile }
+import unix { Metadata, WatcherId }
+import ./volume { FileFacts, FolderId, Volume, WatchId }
+
+// The system takes paths of about 4,096 bytes, so a deeper folder is opened in stages.
+const max_stage_bytes = 4000
+
+// Looking up any name shows whether a folder may be searched. This one needn't exist.
+const probe_name = ".folder-sizes"
+
+// `mount` is none before Linux 5.8.
+type Identity { id: FolderId, blocks: Int, device: Int, mount: Int? }
+
+pub type LinuxVolume { path: Path, top: Identity, watcher: WatcherId?, entered: OpenFile? = none }
+
+// With no watcher, every folder goes unwatched.
+pub fn LinuxVolume.open(path: Path, watcher: WatcherId?) -> LinuxVolume {
+  folder = io.Folder.open_to_read(path)
+  top = identify(folder.handle) catch reason { fail io.error(path, reason) }
+  LinuxVolume { path, top, watcher }
+}
+
+pub fn LinuxVolume.top_id(self) -> FolderId { @top.id }
+
+pub LinuxVolume is Volume {
+  fn enter(edit self, path: Str, folder: FolderId) -> Volume.enter {
+    @try_to_enter(system.raw_name_bytes(path), folder) catch reason {
+      // An open that meets a symbolic link on its way is denied.
+      if reason is :missing | :not_folder | :denied { :elsewhere } else { :failed(reason) }
+    }
+  }
+
+  fn list(self) -> Volume.list {
+    match FileInfo.read_folder(@entered else panic("a folder is entered first")) {
+      :ok(entries) => :ok(entries.map(entry => entry.text()))
+      :failed(reason) => :failed(reason)
+    }
+  }
+
+  fn look(self, name: Str) -> Volume.look {
+    @try_to_look(system.raw_name_bytes(name)) catch reason {
+      if reason is :missing | :not_folder { :nothing } else { :failed(reason) }
+    }
+  }
+
+  // Nothing stays open between visits, so the disk can be unmounted.
+  fn leave(edit self) { @entered = none }
+
+  fn watch(self, path: Str) -> Volume.watch {
+    watcher = @watcher else return :failed(:unsupported)
+    full_path = if path.is_empty() {
+      @path
+    } else {
+      @path.inside(path) else return :failed(:invalid)
+    }
+
+    match Watch.add(watcher, full_path) {
+      :ok(id) => :ok(id)
+      :failed(reason) => :failed(reason)
+    }
+  }
+
+  // It fails if the folder has been removed, which ends the watch too.
+  fn unwatch(self, id: WatchId) {
+    if @watcher is some(watcher) { _ = Watch.remove(watcher, id) }
+  }
+}
+
+fn LinuxVolume.try_to_enter(edit self, path: [u8], wanted: FolderId) -> Volume.enter {
+  var folder = open(:path(@path)), rest = path
+  while not rest.is_empty() {
+    end = if rest.size <= max_stage_bytes {
+      rest.size
+    } else {
+      rest[..max_stage_bytes].find_last('/') else fail FsError.invalid
+    }
+
+    stage = rest[..end]
+    rest = rest[min(end + 1, rest.size)..]
+    folder = open_below(folder, stage) catch :denied {
+      found = stat(folder.below(stage))
+      is_wanted = rest.is_empty() and found.kind == :folder and found.inode == wanted.inode
+      return if is_wanted { :denied(found.blocks) } else { :elsewhere }
+    }
+  }
+
+  found = identify(folder)
+  if found.id != wanted or not @holds(found) { return :elsewhere }
+  if FileInfo.stat(folder.entry(probe_name), false) is :failed(:denied) {
+    return :denied(found.blocks)
+  }
+
+  @entered = folder
+  :entered(found.blocks)
+}
+
+fn LinuxVolume.try_to_look(self, name: [u8]) -> Volume.look {
+  parent = @entered else panic("a folder is entered first")
+  Metadata { kind, device, inode, size, blocks, links, .. } = stat(parent.entry(name))
+  if device != @top.device { return :nothing }
+  if kind != :folder {
+    return :file(FileFacts { inode, length: size, blocks, links })
+  }
+
+  folder = open_below(parent, name) catch :denied { return :folder(FolderId { inode }) }
+  found = identify(folder)
+  if @holds(found) { :folder(found.id) } else { :nothing }
+}
+
+// A bind mount is on the same device, but would show its folders a second time.
+fn LinuxVolume.holds(self, folder: Identity) -> Bool {
+  folder.device == @top.device and folder.mount == @top.mount
+}
+
+fn identify(folder: OpenFile) -> Identity {
+  Metadata { inode, blocks, device, .. } = match FileInfo.stat_of(folder) {
+    :ok(metadata) => metadata
+    :failed(reason) => fail reason
+  }
+
+  match FileInfo.id_of(folder) {
+    :ok(more) => Identity {
+      id: FolderId { inode, born: more.created else 0 },
+      blocks,
+      device,
+      mount: more.mount,
+    }
+    :unsupported => Identity { id: FolderId { inode }, blocks, device, mount: none }
+    :failed(reason) => fail reason
+  }
+}
+
+fn stat(at: system.At) -> Metadata {
+  match FileInfo.stat(at, false) {
+    :ok(metadata) => metadata
+    :failed(reason) => fail reason
+  }
+}
+
+// The final slash means that nothing but a folder is ever opened.
+fn open_below(folder: OpenFile, path: [u8]) -> OpenFile { open(folder.below(concat([path, "/"]))) }
+
+fn open(at: system.At) -> OpenFile {
+  match Disk.open(at, :read, :default) {
+    :ok(file) => take file
+    :failed(reason) => fail reason
+  }
+}
