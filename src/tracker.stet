@@ -15,8 +15,13 @@ import ./watches { Watches }
 // A huge folder takes many visits, so that events are still read while it's scanned.
 const max_looks_per_visit = 128
 
-// The top folder was moved, removed or unmounted.
 pub data TopIsGone {}
+
+pub TopIsGone is Shown {
+  fn text(self) -> LogLine {
+    "the top folder has been moved, removed, locked or unmounted"
+  }
+}
 
 // The events for one round. `is_all` is false if more were left waiting.
 pub data Events { changes: List<Change> = [], is_all: Bool = true }
