@@ -26,6 +26,7 @@ fn Item.blocks(self) -> Int {
 pub type Action =
   | make_folder(Text)
   | write(Text, length: Int)
+  | write_unreported(Text, length: Int)
   | link(from: Text, to: Text)
   | move(from: Text, to: Text)
   | remove(Text)
@@ -111,6 +112,7 @@ pub fn FakeVolume.act(edit self, action: Action) {
   _ = match action {
     :make_folder(path) => @create(path, is_folder: true)
     :write(path, length) => @write(path, length)
+    :write_unreported(path, length) => @set_length(path, length)
     :link(from, to) => @link(from, to)
     :move(from, to) => @move(from, to)
     :remove(path) => @remove(path)
@@ -224,10 +226,15 @@ fn FakeVolume.create(edit self, path: Str, is_folder: Bool) -> Inode? {
   @attach(parent, name, inode, :created)
 }
 
-fn FakeVolume.write(edit self, path: Str, length: Int) -> Inode? {
+fn FakeVolume.set_length(edit self, path: Str, length: Int) -> Inode? {
   inode = try (@find(path) else @create(path, is_folder: false))
   if @items[inode].is_folder { return none }
   @items[inode].length = length
+  inode
+}
+
+fn FakeVolume.write(edit self, path: Str, length: Int) -> Inode? {
+  inode = try @set_length(path, length)
   used = try @place(path)
   for folder, item in copy @items {
     for name, entry in item.entries {

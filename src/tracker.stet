@@ -45,6 +45,8 @@ pub type Tracker {
   pub readonly unwatched: Set<FolderId> = Set(),
   // Folders that couldn't be read in full.
   pub readonly unreadable: Map<FolderId, FsError> = Map(),
+  // The files that have been seen to change, since the first scan or `take_changed_files`.
+  changed_files: Set<Inode> = Set(),
   round: Round = Round {},
   // The folders that send no events are being searched for the strays before this mark.
   search: Mark? = none,
@@ -59,6 +61,8 @@ pub fn Tracker.new(top: FolderId) -> Tracker {
 }
 
 pub fn Tracker.round_number(self) -> Int { @round.number }
+
+pub fn Tracker.has_scanned(self) -> Bool { @settled_round > 0 }
 
 pub fn Tracker.has_work(self) -> Bool { not @agenda.is_empty() or not @round.has_all_events }
 
@@ -126,6 +130,14 @@ pub fn Tracker.end_round(edit self) {
 pub fn Tracker.recheck_file(edit self, inode: Inode) {
   if @tree.home(inode) is some(folder) { @agenda.look_at_file(folder, inode) }
 }
+
+pub fn Tracker.recheck_folder(edit self, folder: FolderId) {
+  require @tree.has(folder)
+
+  @agenda.list(folder)
+}
+
+pub fn Tracker.take_changed_files(edit self) -> Set<Inode> { replace(edit @changed_files, Set()) }
 
 // The folders in which a change would go unreported.
 pub fn Tracker.blind_spots(self) -> List<FolderId> { @unwatched.keys() + @unreadable.keys() }
@@ -249,7 +261,10 @@ fn Tracker.look_at_some(edit self, folder: FolderId, chain: [FolderId], edit job
 // Returns false if it has to be tried again, once the folders above have been put right.
 fn Tracker.look_at(edit self, folder: FolderId, name: Str) -> Bool {
   match Volume.look(name) {
-    :file(facts) => _ = @tree.set_file(folder, name, facts)
+    :file(facts) => {
+      has_changed = @tree.set_file(folder, name, facts)
+      if has_changed and @has_scanned() { @changed_files.add(facts.inode) }
+    }
     :folder(child) => match @tree.set_folder(folder, name, child) {
       :added => @agenda.list(child)
       :already_there => @agenda.check(child)

@@ -1,63 +1,12 @@
 import random
 import ./fake_volume { Action, FakeVolume, random_path, top }
-import ./usage { Usage }
+import ./tracking { act, race, run_round, sample, settle, start, totals }
 
 with Volume = FakeVolume.new()
 
-fn act(actions: [Action]) {
-  for action in actions { Volume.act(action) }
-}
-
-fn Tracker.run_round(edit self, max_visits: Int = 1000) {
-  _ = @begin_round(Events { changes: Volume.take_events() })
-  for _ in 0..max_visits {
-    if not @work() { break }
-  }
-
-  @end_round()
-}
-
-// Runs until the other users have finished, and it says that it has caught up with them.
-fn Tracker.settle(edit self) {
-  while not Volume.upcoming.is_empty() { @run_round() }
-  asked_in = @round_number()
-  while @settled_round <= asked_in {
-    expect @round_number() < asked_in + 100
-    @run_round()
-  }
-}
-
-// Sets up the disk, and scans it.
-fn start(actions: [Action]) -> Tracker {
-  act(actions)
-  var tracker = Tracker.new(top)
-  tracker.settle()
-  tracker
-}
-
-fn Tracker.totals(self) -> Map<Text, Usage> {
-  var totals = Map<Text, Usage>(), left: List<FolderId> = [top]
-  while left.pop() is some(folder) {
-    totals[@tree.path(@tree.chain(folder) else panic("it has a name"))] = @tree.total(folder)
-    for _, node in @tree.children(folder) {
-      if node is :folder(child) { left.push(child) }
-    }
-  }
-
-  totals
-}
-
-const sample: List<Action> = [
-  :make_folder("a"),
-  :make_folder("a/big"),
-  :make_folder("b"),
-  :write("a/big/data", 1_000_000),
-  :write("b/log", 5000),
-]
-
 test "the first scan measures and watches every folder" {
   tracker = start(sample + [:link("b/log", "a/log")])
-  expect tracker.totals() == Volume.fresh_scan() and Volume.watch_count() == 4
+  expect totals(tracker) == Volume.fresh_scan() and Volume.watch_count() == 4
   expect tracker.tree.total(top).apparent == 1_005_000
 }
 
@@ -65,14 +14,14 @@ test "a huge folder is scanned over several visits" {
   for i in 0..300 { Volume.act(:write("f{i}", i)) }
   var tracker = Tracker.new(top)
   expect tracker.work() and Volume.looks == max_looks_per_visit
-  tracker.settle()
-  expect tracker.totals() == Volume.fresh_scan() and Volume.looks == 300
+  settle(edit tracker)
+  expect totals(tracker) == Volume.fresh_scan() and Volume.looks == 300
 }
 
 test "folders that can't be read or watched are noted" {
   Volume.max_watches = 2
   tracker = start(sample + [:set_locked("b", true)])
-  expect tracker.totals() == Volume.fresh_scan()
+  expect totals(tracker) == Volume.fresh_scan()
   expect tracker.unreadable.values() == [:denied] and tracker.unwatched.size == 1
 }
 
@@ -85,8 +34,8 @@ test "an event costs one look, and not a scan" {
   var tracker = start(sample)
   looks = Volume.looks
   for length in 0..50 { Volume.act(:write("b/log", length)) }
-  tracker.settle()
-  expect tracker.totals() == Volume.fresh_scan() and Volume.looks == looks + 1
+  settle(edit tracker)
+  expect totals(tracker) == Volume.fresh_scan() and Volume.looks == looks + 1
   expect tracker.is_at_rest()
 }
 
@@ -94,15 +43,15 @@ test "a folder isn't scanned again after a move, even into a folder that wasn't 
   var tracker = start(sample + List.filled_by(50, i => Action.write("a/big/{i}", i)))
   looks = Volume.looks
   act([:make_folder("new"), :move("a/big", "new/big")])
-  tracker.settle()
-  expect tracker.totals() == Volume.fresh_scan() and Volume.looks < looks + 5
+  settle(edit tracker)
+  expect totals(tracker) == Volume.fresh_scan() and Volume.looks < looks + 5
 }
 
 test "a folder that leaves the tree is no longer counted or watched" {
   var tracker = start(sample)
   Volume.act(:move("a", "../a"))
-  tracker.settle()
-  expect tracker.totals() == Volume.fresh_scan() and Volume.watch_count() == 2
+  settle(edit tracker)
+  expect totals(tracker) == Volume.fresh_scan() and Volume.watch_count() == 2
 }
 
 test "a write through a name that's then removed shows under the file's other name" {
@@ -111,8 +60,8 @@ test "a write through a name that's then removed shows under the file's other na
     :write("a/log", 70_000),
     each(Action.remove("a/log"), :move("a/log", "../log"), :move("a", "../a")),
   ])
-  tracker.settle()
-  expect tracker.totals() == Volume.fresh_scan()
+  settle(edit tracker)
+  expect totals(tracker) == Volume.fresh_scan()
 }
 
 test "lost events start a rescan" {
@@ -120,17 +69,8 @@ test "lost events start a rescan" {
   Volume.max_events = 0
   act([:write("b/log", 1), :remove("a/big")])
   expect tracker.begin_round(Events { changes: Volume.take_events() })
-  tracker.settle()
-  expect tracker.totals() == Volume.fresh_scan()
-}
-
-// Runs short rounds until the others have done these things, at any point in the tracker's work.
-fn Tracker.race(edit self, edit rng: random.Rng, actions: [Action], after_each_round: fn(Tracker)) {
-  for action in actions { Volume.upcoming.push_back((rng.below(6), action)) }
-  while not Volume.upcoming.is_empty() {
-    @run_round(max_visits: rng.below(8))
-    after_each_round(self)
-  }
+  settle(edit tracker)
+  expect totals(tracker) == Volume.fresh_scan()
 }
 
 test "once activity stops, every total equals that of a fresh scan" (
@@ -145,15 +85,15 @@ test "once activity stops, every total equals that of a fresh scan" (
   for _ in 0..4 {
     for _ in 0..10 {
       actions = List.filled_by(1 + rng.below(4), _ => Volume.random_action(edit rng))
-      tracker.race(edit rng, actions, _ => {})
+      race(edit tracker, edit rng, actions, _ => {})
     }
 
     // A locked folder can't be watched, so its own blocks change with no event. The patrol does
     // this.
-    tracker.settle()
-    for folder in tracker.unreadable.keys() { tracker.agenda.list(folder) }
-    tracker.settle()
-    expect tracker.totals() == Volume.fresh_scan()
+    settle(edit tracker)
+    for folder in tracker.unreadable.keys() { tracker.recheck_folder(folder) }
+    settle(edit tracker)
+    expect totals(tracker) == Volume.fresh_scan()
   }
 
   // Nothing is left over from the folders that have gone.
@@ -183,39 +123,39 @@ test "while folders move, the files of the whole tree never add up to more or le
 ) {
   act(sample + [:link("b/log", "a/big/log"), :write("a/f", 30_000)])
   var rng = random.new(seed), tracker = Tracker.new(top)
-  if not start_at_once { tracker.settle() }
+  if not start_at_once { settle(edit tracker) }
   Volume.max_events = if has_short_queue { 1 } else { 1000 }
   expected = Volume.fresh_scan()[""].in_files
   for _ in 0..15 {
     moves = random_moves(edit rng)
-    tracker.race(edit rng, moves, now => {
-      if now.settled_round > 0 { expect now.tree.total(top).in_files == expected }
+    race(edit tracker, edit rng, moves, now => {
+      if now.has_scanned() { expect now.tree.total(top).in_files == expected }
     })
   }
 
-  tracker.settle()
-  expect tracker.totals() == Volume.fresh_scan()
+  settle(edit tracker)
+  expect totals(tracker) == Volume.fresh_scan()
 }
 
 test "a folder that moves into one that can't be watched is found before it's given up" {
   Volume.max_watches = 4
   var tracker = start(sample)
   Volume.act(:make_folder("blind"))
-  tracker.settle()
+  settle(edit tracker)
   before = tracker.tree.total(top).in_files
   Volume.act(:move("a/big", "blind/big"))
   for _ in 0..10 {
-    tracker.run_round()
+    run_round(edit tracker)
     expect tracker.tree.total(top).in_files == before
   }
 
-  expect tracker.totals() == Volume.fresh_scan()
+  expect totals(tracker) == Volume.fresh_scan()
 }
 
 test "a new folder gets its watch, whenever the folder above it moves" {
   var tracker = start(sample)
   Volume.act(:make_folder("a/new"))
   Volume.upcoming.push_back((each(0..12), :move("a", "b/a")))
-  tracker.settle()
+  settle(edit tracker)
   expect tracker.unwatched.is_empty() and Volume.watch_count() == 5
 }

@@ -65,6 +65,14 @@ pub fn Tree.name(self, folder: FolderId) -> Str { @folders[folder].name }
 
 pub fn Tree.all_folders(self) -> List<FolderId> { @folders.keys() }
 
+// The files that also have a name outside the tree.
+pub fn Tree.files_linked_outside(self) -> List<Inode> {
+  @files.filter_map((inode, file) => {
+    links = file.facts.links
+    if links > 1 and links > 1 + (@other_homes.get(inode)?.size else 0) { inode } else { none }
+  })
+}
+
 // Returns a folder that has one of the file's names, or none if the file is gone.
 pub fn Tree.home(self, inode: Inode) -> FolderId? { @files.get(inode)?.home }
 
