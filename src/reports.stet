@@ -54,3 +54,10 @@ pub fn unreadable(tracker: Tracker) -> Text? {
 
   none
 }
+
+// Says how many folders have no watch, or returns none if all have one.
+pub fn unwatched(tracker: Tracker) -> Text? {
+  if tracker.unwatched.is_empty() { return none }
+  count = tracker.unwatched.size.with_noun("folder", "folders")
+  "the totals may lag: polling {count} with no watch (is fs.inotify.max_user_watches too low?)"
+}

@@ -1,0 +1,95 @@
+// All that a running watcher knows, and its answers to questions.
+import system
+import ./folder_names
+import ./patrol { Patrol }
+import ./protocol { Question, Reply }
+import ./reports { Units }
+import ./tracker { Events, Tracker }
+import ./volume { FolderId }
+
+// After this much work, the watcher reads events and questions again.
+const max_round_time = 20ms
+
+// `top_path` is absolute, and has no symbolic links.
+pub data Settings { top_path: Text, audit_rate: Size }
+
+pub type Monitor {
+  settings: Settings,
+  pub readonly tracker: Tracker,
+  patrol: Patrol,
+  started: MonotonicTime,
+  has_logged_unwatched: Bool = false,
+}
+
+pub fn Monitor.new(top: FolderId, settings: Settings) -> Monitor {
+  Monitor {
+    settings,
+    tracker: Tracker.new(top),
+    patrol: Patrol.new(settings.audit_rate),
+    started: Clock.monotonic(),
+  }
+}
+
+fn Monitor.uptime(self) -> Duration { Clock.monotonic() - @started }
+
+pub fn Monitor.run_round(edit self, events: Events) {
+  had_scanned = @tracker.has_scanned()
+  if @tracker.begin_round(events) { Log.line("events were lost, so the tree is being rescanned") }
+  deadline = @uptime() + max_round_time
+  while @tracker.work() and @uptime() < deadline {}
+  @tracker.end_round()
+  @patrol.run(edit @tracker, @uptime())
+
+  if @tracker.has_scanned() and not had_scanned {
+    Log.line("the first scan took {@uptime().round_up(1ms)}")
+  }
+
+  if not @has_logged_unwatched and reports.unwatched(@tracker) is some(warning) {
+    Log.line("{system.unquoted_line(warning)}")
+    @has_logged_unwatched = true
+  }
+}
+
+pub fn Monitor.rescan(edit self) { @tracker.rescan() }
+
+// `is_current` says whether all that happened before the question has been taken in.
+pub fn Monitor.answer(self, question: Question, units: Units, is_current: Bool) -> Reply {
+  text = @report(question, units) catch NoSuchFolder { name } {
+    doubt = if is_current { "" } else { " yet" }
+    return :refused(
+      "no folder \"{reports.shown_path(name)}\" has been found{doubt} in {@settings.top_path}"
+    )
+  }
+
+  :report(text, @warnings(is_current))
+}
+
+data NoSuchFolder { name: Text }
+
+fn Monitor.report(self, question: Question, units: Units) -> Text {
+  match question {
+    :totals(name, depth) => {
+      (folder, path) = @find(name)
+      reports.totals(@tracker.tree, folder, path, depth, units)
+    }
+    :rescan => ""
+  }
+}
+
+fn Monitor.find(self, name: Str) -> (FolderId, Text) {
+  path = folder_names.relative_to(@settings.top_path, name) else fail NoSuchFolder { name }
+  (@tracker.tree.find(path) else fail NoSuchFolder { name }, path)
+}
+
+fn Monitor.warnings(self, is_current: Bool) -> List<Text> {
+  var warnings = List<Text>()
+  if not @tracker.has_scanned() {
+    warnings.push("the first scan hasn't finished, so the totals are too low")
+  } else if not is_current {
+    warnings.push("the watcher is still catching up, so the totals may be stale")
+  }
+
+  if reports.unreadable(@tracker) is some(warning) { warnings.push(warning) }
+  if reports.unwatched(@tracker) is some(warning) { warnings.push(warning) }
+  warnings
+}

@@ -1,0 +1,15 @@
+// What passes over the watcher's socket: a request as one line of JSON, and then its reply.
+import json { Json }
+import ./reports { Units }
+
+// A `folder` is as the administrator wrote it.
+pub type Question = totals(folder: Text, depth: Size) | rescan
+
+// The watcher takes up to `wait_ms` to catch up before it answers.
+pub data Request { question: Question, units: Units, wait_ms: Size }
+
+// Each warning is a reason why the report may be stale or incomplete.
+pub type Reply = report(text: Text, warnings: List<Text>) | refused(Text)
+
+pub Request is Json
+pub Reply is Json
