@@ -1,7 +1,11 @@
 import cli
 import io
 import system
+import ./client
+import ./daemon
 import ./linux { LinuxVolume }
+import ./monitor { Settings }
+import ./protocol { Question, Reply, Request }
 import ./reports { Units }
 import ./tracker { Events, Tracker }
 import ./volume { Volume }
@@ -11,18 +15,37 @@ const failed = 1
 const incomplete = 3
 
 // Keeps the size of every folder current, and says where the space is going.
-type Command =
-  | scan(folder: cli.File, Scan)  // measure a folder once, with no watcher
-
-data Scan {
-  depth: Size = 1,  // show N levels of subfolders
-  bytes: Bool,      // show exact numbers of bytes
+data FolderSizes {
+  socket: cli.File?,  // where the watcher listens (default /run/folder-sizes.sock)
+  bytes: Bool,        // show exact numbers of bytes
+  wait: Wait = 2s,    // how long the watcher may take to catch up before it answers
+  command: Command,
 }
 
-Command is cli.Cli
-Scan is cli.Cli { depth as "-d --depth", bytes as "-b --bytes" }
+type Command =
+  | watch(folder: cli.File, Watching)  // measure a folder, and keep its totals current
+  | totals(folder: Text?, Listing)     // show the watcher's totals
+  | rescan                             // have the watcher measure everything again
+  | scan(folder: cli.File, Listing)    // measure a folder once, with no watcher
 
-fn scan(path: Path, options: Scan) -> u8 {
+data Watching {
+  audit_rate: Size = 200,  // recheck N names a second for unreported changes, or 0 for none
+}
+
+data Listing {
+  depth: Size = 1,  // show N levels of subfolders
+}
+
+type Wait = Duration where it >= 0s, "can't be negative"
+
+FolderSizes is cli.Cli {
+  socket as "-s --socket PATH", bytes as "-b --bytes", command as "COMMAND"
+}
+
+Watching is cli.Cli
+Listing is cli.Cli { depth as "-d --depth" }
+
+fn scan(path: Path, depth: Size, units: Units) -> Reply {
   var disk = LinuxVolume.open(path, none)
   top = disk.top_id()
   var tracker = Tracker.new(top)
@@ -34,18 +57,46 @@ fn scan(path: Path, options: Scan) -> u8 {
     }
   }
 
-  io.write_stdout(reports.totals(tracker.tree, top, "", options.depth, Units.of(options.bytes)))
-  warning = reports.unreadable(tracker) else return 0
-  io.report(incomplete, "folder-sizes: {system.unquoted_line(warning)}")
+  warnings: List<Text> = if reports.unreadable(tracker) is some(warning) { [warning] } else { [] }
+  :report(reports.totals(tracker.tree, top, "", depth, units), warnings)
 }
 
-fn run(command: Command) -> u8 {
-  match command {
-    :scan(folder, options) => scan(folder.path(), options)
+fn watch(top: Path, socket: Path, options: Watching) {
+  daemon.run(top, socket, Settings { top_path: io.real_path(top), audit_rate: options.audit_rate })
+}
+
+fn FolderSizes.socket_path(self) -> Path {
+  if @socket is some(file) { file.path() } else { "/run/folder-sizes.sock" }
+}
+
+fn FolderSizes.ask(self, take question: Question) -> Reply {
+  client.ask(@socket_path(), Request { question, units: Units.of(@bytes), wait_ms: @wait.ms() })
+}
+
+fn FolderSizes.run(self) -> u8 {
+  show(match @command {
+    :watch(folder, options) => {
+      watch(folder.path(), @socket_path(), options)
+      return 0
+    }
+    :totals(folder, listing) => @ask(:totals(folder else ".", listing.depth))
+    :rescan => @ask(:rescan)
+    :scan(folder, listing) => scan(folder.path(), listing.depth, Units.of(@bytes))
+  })
+}
+
+fn show(reply: Reply) -> u8 {
+  match reply {
+    :refused(reason) => io.report(failed, "folder-sizes: {system.unquoted_line(reason)}")
+    :report(text, warnings) => {
+      for line in text.lines() { Console.print(line) }
+      for warning in warnings { io.print_error("folder-sizes: {warning}") }
+      if warnings.is_empty() { 0 } else { incomplete }
+    }
   }
 }
 
 fn main() -> u8 {
-  command = cli.read<Command>("folder-sizes") catch e { return cli.report(e) }
-  run(command) catch e { io.report(failed, "folder-sizes: {e}") }
+  arguments = cli.read<FolderSizes>("folder-sizes") catch e { return cli.report(e) }
+  arguments.run() catch e { io.report(failed, "folder-sizes: {e}") }
 }

@@ -1,5 +1,5 @@
 // These tests run the real main on a simulated machine.
-import server/scenarios { CommandResult, run_command }
+import server/scenarios { CommandResult, HostProcess, run_command, start_command, wait, write_file }
 
 fn with_disk(scene: fn()) {
   files: List<(Str, [u8])> = [("work/ann/notes", [0; 5000]), ("work/bob/builds/out", [0; 20_000])]
@@ -30,5 +30,49 @@ test "scan says why it can't start" with scenarios {
     }
 
     expect run_command("scan work --depth -1").exit_code == 2
+  })
+}
+
+fn start_watcher(options: Str = "") -> HostProcess {
+  watcher = start_command("watch work -s sock {options}")
+  wait(1s)
+  watcher
+}
+
+test "the watcher's totals follow the disk, and equal a scan's" with scenarios {
+  with_disk(() => {
+    _ = start_watcher()
+    write_file("work/ann/notes", [0; 70_000])
+    expect run_command("totals -s sock -d 9") == run_command("scan work -d 9")
+    expect run_command("totals -s sock ann -b").stdout.ends_with(" 70000  ann\n")
+    expect run_command("rescan -s sock") == CommandResult {}
+  })
+}
+
+test "several administrators can ask at once" with scenarios {
+  with_disk(() => {
+    _ = start_watcher()
+    expected = run_command("scan work").stdout
+    for process in ["totals", "rescan", "totals", "totals"].map(
+      verb => start_command("{verb} -s sock")
+    ) {
+      expect process.wait_for_exit(1s) == 0
+      expect process.stdout() == if process.words().has("rescan") { "" } else { expected }
+    }
+  })
+}
+
+test "a question fails with no watcher or no such folder, and so does a second watcher"
+    with scenarios {
+  with_disk(() => {
+    expect run_command("totals -s sock").exit_code == 1
+    _ = start_watcher()
+    expect run_command("totals -s sock cat") == CommandResult {
+      exit_code: 1,
+      stderr: "folder-sizes: no folder \"cat\" has been found in /here/work\n",
+    }
+
+    expect run_command("watch work -s sock").exit_code == 1
+    expect run_command("totals -s sock").exit_code == 0
   })
 }
