@@ -1,7 +1,10 @@
 """What the scripts share: running the program, and a fresh scan to compare it with."""
+import contextlib
 import os
+import signal
 import stat
 import subprocess
+import time
 
 PROGRAM = os.environ["PROGRAM"]
 
@@ -44,3 +47,60 @@ def fresh_scan(top):
 
 def du(path):
     return int(subprocess.check_output(["du", "-sxB1", path]).split()[0])
+
+
+def wait_until(is_done, seconds=60):
+    deadline = time.monotonic() + seconds
+    while not is_done():
+        assert time.monotonic() < deadline, "it took too long"
+        time.sleep(0.1)
+
+
+class Watcher:
+    """A running `watch`, which is stopped at the end of its `with` block."""
+
+    def __init__(self, top, *options):
+        self.top = top
+        self.socket = f"{top}.sock"
+        with open(f"{top}.log", "w") as log:
+            command = [PROGRAM, "watch", top, "-s", self.socket, *options]
+            self.process = subprocess.Popen(command, stderr=log)
+
+    def __enter__(self):
+        try:
+            wait_until(lambda: "the first scan took" in self.log() or self.process.poll(), 300)
+        except BaseException:
+            self.process.kill()
+            raise
+        return self
+
+    def __exit__(self, *_):
+        self.process.kill()
+        self.process.wait()
+
+    def log(self):
+        with open(f"{self.top}.log") as log:
+            return log.read()
+
+    def ask(self, *args, code=0):
+        return run(*args, "-s", self.socket, "--bytes", "--wait", "4m", code=code)
+
+    def totals(self):
+        return parse_totals(self.ask("totals", "--depth", "999"))
+
+    def is_exact(self):
+        return self.totals() == fresh_scan(self.top)
+
+    @contextlib.contextmanager
+    def frozen(self):
+        self.process.send_signal(signal.SIGSTOP)
+        yield
+        self.process.send_signal(signal.SIGCONT)
+
+
+def flood(folder):
+    """Makes more events than Linux will queue, and leaves nothing behind."""
+    with open("/proc/sys/fs/inotify/max_queued_events") as limit:
+        for _ in range(int(limit.read()) // 2):
+            write(f"{folder}/flood", 0)
+            os.remove(f"{folder}/flood")
