@@ -8,6 +8,7 @@
 import system { FsError }
 import unix { Change }
 import ./agenda { Agenda, Job }
+import ./journal { Tick }
 import ./tree { Mark, Tree }
 import ./volume { FolderId, Inode, Volume, WatchId }
 import ./watches { Watches }
@@ -69,6 +70,12 @@ pub fn Tracker.has_work(self) -> Bool { not @agenda.is_empty() or not @round.has
 // True if further rounds would change nothing, until there's a new event.
 pub fn Tracker.is_at_rest(self) -> Bool {
   @round.is_calm and not @has_work() and not @tree.has_strays()
+}
+
+pub fn Tracker.advance_journal(edit self, now: Tick) {
+  require @has_scanned()
+
+  @tree.advance_journal(now)
 }
 
 // The totals are corrected in place, so they stay usable meanwhile.

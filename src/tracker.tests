@@ -131,6 +131,9 @@ test "while folders move, the files of the whole tree never add up to more or le
     race(edit tracker, edit rng, moves, now => {
       if now.has_scanned() { expect now.tree.total(top).in_files == expected }
     })
+
+    if tracker.has_scanned() { tracker.advance_journal(0) }
+    expect tracker.tree.growth_since(0).is_empty()
   }
 
   settle(edit tracker)
@@ -158,4 +161,23 @@ test "a new folder gets its watch, whenever the folder above it moves" {
   Volume.upcoming.push_back((each(0..12), :move("a", "b/a")))
   settle(edit tracker)
   expect tracker.unwatched.is_empty() and Volume.watch_count() == 5
+}
+
+test "the growth of all the folders adds up to the change between two fresh scans" (seed: u32) {
+  var rng = random.new(seed), tracker = start(sample), sizes = List<i128>()
+  Volume.reports_every_name = true
+  for tick in 0..4 {
+    tracker.advance_journal(tick)
+    sizes.push(Volume.fresh_scan()[""].in_files)
+    actions = List.filled_by(20, _ => Volume.random_action(edit rng))
+    race(edit tracker, edit rng, actions, _ => {})
+    settle(edit tracker)
+  }
+
+  for tick, size in sizes {
+    growth = tracker.tree.growth_since(tick)
+    expect growth.values().sum() == Volume.fresh_scan()[""].in_files - size
+    expect growth.values().sum() == tracker.tree.journal.total_since(tick)
+    expect growth.all((folder, _) => tracker.tree.has(folder))
+  }
 }

@@ -6,7 +6,8 @@
 // Whatever loses its name becomes a stray. A stray is still counted where it was, until it turns up
 // again or is released. Otherwise the total would fall when a move's first half is seen, and grow
 // at its second.
-import ./usage { Usage }
+import ./journal { Journal, Tick }
+import ./usage { ByteCount, Usage }
 import ./volume { FileFacts, FolderId, Inode }
 
 pub type Node = file(Inode) | folder(FolderId)
@@ -45,6 +46,7 @@ pub type Tree {
   pub readonly next_mark: Mark = 0,
   // Files that have lost a name since they were last seen, and still have another.
   doubtful_files: Set<Inode> = Set(),
+  pub readonly journal: Journal = Journal.new(),
 }
 
 pub fn Tree.new(top: FolderId) -> Tree {
@@ -62,6 +64,16 @@ pub fn Tree.has(self, folder: FolderId) -> Bool { @folders.has(folder) }
 pub fn Tree.children(self, folder: FolderId) -> read Map<Text, Node> { @folders[folder].children }
 
 pub fn Tree.name(self, folder: FolderId) -> Str { @folders[folder].name }
+
+// A stray's is the one that it was last in.
+pub fn Tree.parent(self, folder: FolderId) -> FolderId? { @folders[folder].parent }
+
+pub fn Tree.advance_journal(edit self, now: Tick) { @journal.advance(now) }
+
+// The net growth of each folder's own files. A file with several names counts under one of them.
+pub fn Tree.growth_since(self, first: Tick) -> Map<FolderId, ByteCount> {
+  @journal.by_folder_since(first, inode => @files[inode].home)
+}
 
 pub fn Tree.all_folders(self) -> List<FolderId> { @folders.keys() }
 
@@ -136,6 +148,7 @@ pub fn Tree.set_file(edit self, folder: FolderId, name: Str, facts: FileFacts) -
   if not @files.has(facts.inode) {
     @files[facts.inode] = File { facts, home: folder }
     @add_upward(folder, facts.usage())
+    @journal.record(facts.inode, facts.usage().in_files)
     return true
   }
 
@@ -217,6 +230,7 @@ fn Tree.forget(edit self, folder: FolderId) {
   }
 
   @set_blocks(folder, 0)
+  @journal.forget_folder(folder, @parent(folder) else panic("the top is never forgotten"))
   @folders.swap_remove(folder)
 }
 
@@ -260,6 +274,7 @@ fn Tree.update_file(edit self, facts: FileFacts) -> Bool {
     return false
   }
 
+  @journal.record(inode, facts.usage().in_files - before.usage().in_files)
   if @other_homes.get(inode) is some(others) {
     homes = others + [home]
     for each_home in homes { @uncount_linked(inode, each_home) }
@@ -291,6 +306,7 @@ fn Tree.unlink(edit self, inode: Inode, folder: FolderId) {
   edit others = @other_homes.get(inode) else {
     @add_upward(folder, used.negated())
     @files.swap_remove(inode)
+    @journal.record_departure(inode, used.in_files, folder)
     return
   }
 

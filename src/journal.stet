@@ -1,0 +1,91 @@
+// How much space each file has gained or lost lately.
+//
+// A change is kept under its file and not under a folder. So it follows the file through any move,
+// and a move itself is never a change.
+import ./usage { ByteCount }
+import ./volume { FolderId, Inode }
+
+// Time is counted in ticks, and changes within one tick are added up.
+pub type Tick = Int
+
+// How far back the journal goes.
+pub const ticks_kept = 120
+
+data Entry { tick: Tick, change: ByteCount }
+type History { entries: List<Entry> = [] }
+
+fn History.add(edit self, added: Entry) {
+  if edit @entries.last_where(entry => entry.tick == added.tick) is some(entry) {
+    entry.change += added.change
+  } else {
+    @entries.push(added)
+  }
+}
+
+fn History.add_all(edit self, other: History) {
+  for entry in other.entries { @add(entry) }
+}
+
+fn History.since(self, first: Tick) -> ByteCount {
+  @entries.sum(entry => if entry.tick >= first { entry.change } else { 0 })
+}
+
+fn History.forget_before(edit self, first: Tick) { @entries.retain(entry => entry.tick >= first) }
+
+pub type Journal {
+  // Nothing is recorded until the first `advance`, since the first scan isn't growth.
+  now: Tick? = none,
+  whole_tree: History = History {},
+  files: Map<Inode, History> = Map(),
+  // The histories of the files that are gone, under the nearest folder that's still there.
+  departed: Map<FolderId, History> = Map(),
+}
+
+pub fn Journal.new() -> Journal { Journal {} }
+
+pub fn Journal.advance(edit self, now: Tick) {
+  if @now == now { return }
+  @now = now
+  first = now - ticks_kept
+  @whole_tree.forget_before(first)
+  forget_before(edit @files, first)
+  forget_before(edit @departed, first)
+}
+
+fn forget_before<K: Key>(edit histories: Map<K, History>, first: Tick) {
+  for i in 0..histories.size { histories.value_at(i).forget_before(first) }
+  histories.retain((_, history) => not history.entries.is_empty())
+}
+
+pub fn Journal.record(edit self, inode: Inode, change: ByteCount) {
+  tick = @now else return
+  if change == 0 { return }
+  @whole_tree.add(Entry { tick, change })
+  @files.get_or_insert(inode, History {}).add(Entry { tick, change })
+}
+
+// `size` is the space that the file last occupied.
+pub fn Journal.record_departure(edit self, inode: Inode, size: ByteCount, home: FolderId) {
+  @record(inode, -size)
+  history = @files.swap_remove(inode) else return
+  @departed.get_or_insert(home, History {}).add_all(history)
+}
+
+pub fn Journal.forget_folder(edit self, folder: FolderId, parent: FolderId) {
+  history = @departed.swap_remove(folder) else return
+  @departed.get_or_insert(parent, History {}).add_all(history)
+}
+
+pub fn Journal.total_since(self, first: Tick) -> ByteCount { @whole_tree.since(first) }
+
+// The net growth of each folder's own files, leaving out those in its subfolders.
+pub fn Journal.by_folder_since(
+  self,
+  first: Tick,
+  home: fn(Inode) -> FolderId,
+) -> Map<FolderId, ByteCount> {
+  var growth = Map<FolderId, ByteCount>()
+  for folder, history in @departed { growth[folder] = history.since(first) }
+  for inode, history in @files { growth.get_or_insert(home(inode), 0) += history.since(first) }
+  growth
+}

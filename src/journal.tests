@@ -1,0 +1,16 @@
+const folder = FolderId { inode: 1 }
+
+test "changes are recorded from the first tick, and forgotten when they're old" {
+  var journal = Journal.new()
+  journal.record(7, 1000)
+  journal.advance(0)
+  journal.record(7, 20)
+  journal.advance(ticks_kept)
+  journal.record(7, 3)
+  expect journal.total_since(0) == 23 and journal.total_since(1) == 3
+  journal.advance(ticks_kept + 1)
+  expect journal.by_folder_since(0, _ => folder) == Map.of_pairs([(folder, i128(3))])
+  journal.record_departure(7, 1023, folder)
+  journal.advance(3 * ticks_kept)
+  expect journal.files.is_empty() and journal.departed.is_empty()
+}
