@@ -9,6 +9,10 @@ pub fn relative_to(top_path: Str, name: Str) -> Text? {
   parts[prefix.size..].join("/")
 }
 
+pub fn joined(path: Str, name: Str) -> Text {
+  if path.is_empty() { name } else { "{path}/{name}" }
+}
+
 fn names_in(path: Str) -> List<Str> { path.split('/').filter(name => name != "" and name != ".") }
 
 expect relative_to("/work", each("a/b", "./a//b/", "/work/a/b")) == "a/b"

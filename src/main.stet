@@ -7,6 +7,7 @@ import ./linux { LinuxVolume }
 import ./monitor { Settings }
 import ./protocol { Question, Reply, Request }
 import ./reports { Units }
+import ./timeline { Window }
 import ./tracker { Events, Tracker }
 import ./volume { Volume }
 
@@ -18,17 +19,19 @@ const incomplete = 3
 data FolderSizes {
   socket: cli.File?,  // where the watcher listens (default /run/folder-sizes.sock)
   bytes: Bool,        // show exact numbers of bytes
-  wait: Wait = 2s,    // how long the watcher may take to catch up before it answers
+  wait: Span = 2s,    // how long the watcher may take to catch up before it answers
   command: Command,
 }
 
 type Command =
   | watch(folder: cli.File, Watching)  // measure a folder, and keep its totals current
   | totals(folder: Text?, Listing)     // show the watcher's totals
+  | growth(folder: Text?, Period)      // name the folders behind recent growth
   | rescan                             // have the watcher measure everything again
   | scan(folder: cli.File, Listing)    // measure a folder once, with no watcher
 
 data Watching {
+  window: Window = 1h,     // how much recent history to go by
   audit_rate: Size = 200,  // recheck N names a second for unreported changes, or 0 for none
 }
 
@@ -36,13 +39,18 @@ data Listing {
   depth: Size = 1,  // show N levels of subfolders
 }
 
-type Wait = Duration where it >= 0s, "can't be negative"
+data Period {
+  last: Span?,  // look back only this far, and not over the whole window
+}
+
+type Span = Duration where it >= 0s, "can't be negative"
 
 FolderSizes is cli.Cli {
   socket as "-s --socket PATH", bytes as "-b --bytes", command as "COMMAND"
 }
 
 Watching is cli.Cli
+Period is cli.Cli
 Listing is cli.Cli { depth as "-d --depth" }
 
 fn scan(path: Path, depth: Size, units: Units) -> Reply {
@@ -62,7 +70,8 @@ fn scan(path: Path, depth: Size, units: Units) -> Reply {
 }
 
 fn watch(top: Path, socket: Path, options: Watching) {
-  daemon.run(top, socket, Settings { top_path: io.real_path(top), audit_rate: options.audit_rate })
+  Watching { window, audit_rate } = options
+  daemon.run(top, socket, Settings { top_path: io.real_path(top), audit_rate, window })
 }
 
 fn FolderSizes.socket_path(self) -> Path {
@@ -80,6 +89,8 @@ fn FolderSizes.run(self) -> u8 {
       return 0
     }
     :totals(folder, listing) => @ask(:totals(folder else ".", listing.depth))
+    :growth(folder, period) =>
+      @ask(:growth(folder else ".", period.last.map(span => Size(span.ms()))))
     :rescan => @ask(:rescan)
     :scan(folder, listing) => scan(folder.path(), listing.depth, Units.of(@bytes))
   })

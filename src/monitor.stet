@@ -1,9 +1,11 @@
 // All that a running watcher knows, and its answers to questions.
 import system
 import ./folder_names
+import ./growth
 import ./patrol { Patrol }
 import ./protocol { Question, Reply }
 import ./reports { Units }
+import ./timeline { Timeline, Window }
 import ./tracker { Events, Tracker }
 import ./volume { FolderId }
 
@@ -11,13 +13,14 @@ import ./volume { FolderId }
 const max_round_time = 20ms
 
 // `top_path` is absolute, and has no symbolic links.
-pub data Settings { top_path: Text, audit_rate: Size }
+pub data Settings { top_path: Text, audit_rate: Size, window: Window }
 
 pub type Monitor {
   settings: Settings,
   pub readonly tracker: Tracker,
   patrol: Patrol,
   started: MonotonicTime,
+  timeline: Timeline,
   has_logged_unwatched: Bool = false,
 }
 
@@ -27,6 +30,7 @@ pub fn Monitor.new(top: FolderId, settings: Settings) -> Monitor {
     tracker: Tracker.new(top),
     patrol: Patrol.new(settings.audit_rate),
     started: Clock.monotonic(),
+    timeline: Timeline.new(settings.window),
   }
 }
 
@@ -34,6 +38,11 @@ fn Monitor.uptime(self) -> Duration { Clock.monotonic() - @started }
 
 pub fn Monitor.run_round(edit self, events: Events) {
   had_scanned = @tracker.has_scanned()
+  if had_scanned {
+    @timeline.advance(@uptime())
+    @tracker.advance_journal(@timeline.tick())
+  }
+
   if @tracker.begin_round(events) { Log.line("events were lost, so the tree is being rescanned") }
   deadline = @uptime() + max_round_time
   while @tracker.work() and @uptime() < deadline {}
@@ -71,6 +80,13 @@ fn Monitor.report(self, question: Question, units: Units) -> Text {
     :totals(name, depth) => {
       (folder, path) = @find(name)
       reports.totals(@tracker.tree, folder, path, depth, units)
+    }
+    :growth(name, last_ms) => {
+      (folder, path) = @find(name)
+      first =
+        @timeline.first_tick_of(if last_ms is some(ms) { Duration.from_ms(ms) } else { forever })
+      found = growth.measure(@tracker.tree, folder, path, first)
+      reports.growth(found, path, @timeline.time_since(first), units)
     }
     :rescan => ""
   }

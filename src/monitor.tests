@@ -6,7 +6,7 @@ import ./volume { Volume }
 
 with Volume = FakeVolume.new(), Log = FakeLog.new()
 
-const settings = Settings { top_path: "/work", audit_rate: 0 }
+const settings = Settings { top_path: "/work", audit_rate: 0, window: 2m }
 
 fn Monitor.run_for(edit self, time: Duration) {
   for _ in 0..time / 1s {
@@ -43,4 +43,42 @@ test "an answer that may be stale or incomplete says so" {
     "the totals may lag: polling 1 folder with no watch (is fs.inotify.max_user_watches too low?)",
   ]
   expect Log.lines.count(line => line.contains("max_user_watches")) == 1
+}
+
+fn Monitor.lines(self, question: Question) -> List<Text> {
+  :report(text, _) = @ask(question) else panic("it was refused")
+  text.lines().map(line => line.words().list().join(" "))
+}
+
+test "growth is put down to the deepest folder, for as long as it's recent" {
+  var monitor = start()
+  Volume.act(:write("a/big/new", 2048))
+  monitor.run_for(1m)
+  expect monitor.lines(:growth(".", none))
+    == ["The tree grew by 1024 in the last 1m 0s.", "GROWTH FOLDER", "1024 a/big"]
+  expect monitor.lines(:growth(".", 10_000)) == ["The tree didn't grow in the last 10s."]
+  expect monitor.lines(:growth("b", none)) == ["b didn't grow in the last 1m 0s."]
+  monitor.run_for(62s)
+  expect monitor.lines(:growth(".", none)) == ["The tree didn't grow in the last 2m 0s."]
+}
+
+test "a move is never named as growth, and real growth is named where it is now" {
+  var monitor = start()
+  act([:make_folder("b/tmp"), :write("b/tmp/download", 20_480)])
+  monitor.run_for(1s)
+  act([:move("a/big", "b/big"), :move("b/log", "log"), :move("b/tmp/download", "a/download")])
+  monitor.run_for(1s)
+  expect monitor.lines(:growth(".", none))[1..] == ["GROWTH FOLDER", "10240 a"]
+}
+
+test "a folder that only replaces an older one doesn't hide the real growth" {
+  var monitor = start()
+  act([:make_folder("a/next"), :write("a/next/data", 1_000_000), :write("b/new", 2048)])
+  monitor.run_for(1s)
+  Volume.act(:remove("a/big"))
+  monitor.run_for(1s)
+  expect monitor.lines(:growth(".", none))[1..] == ["GROWTH FOLDER", "1024 b"]
+  Volume.act(:remove("a"))
+  monitor.run_for(1s)
+  expect monitor.lines(:growth(".", none)) == ["The tree shrank by 498688 in the last 3s."]
 }

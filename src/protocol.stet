@@ -2,8 +2,11 @@
 import json { Json }
 import ./reports { Units }
 
-// A `folder` is as the administrator wrote it.
-pub type Question = totals(folder: Text, depth: Size) | rescan
+// A `folder` is as the administrator wrote it. With no `last_ms`, growth is for the whole window.
+pub type Question =
+  | totals(folder: Text, depth: Size)
+  | growth(folder: Text, last_ms: Size?)
+  | rescan
 
 // The watcher takes up to `wait_ms` to catch up before it answers.
 pub data Request { question: Question, units: Units, wait_ms: Size }

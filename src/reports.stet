@@ -1,6 +1,8 @@
 // The text that an administrator reads.
 import printf
 import unicode
+import ./folder_names { joined }
+import ./growth { Growth }
 import ./tracker { Tracker }
 import ./tree { Tree }
 import ./usage { ByteCount }
@@ -22,8 +24,13 @@ pub fn shown_path(path: Str) -> Text {
   if path.is_empty() { "." } else { printf.replace_control_chars(path) }
 }
 
-fn joined(path: Str, name: Str) -> Text {
-  if path.is_empty() { name } else { "{path}/{name}" }
+// Gives the two largest units, rounded down.
+pub fn shown_time(time: Duration) -> Text {
+  seconds = time.seconds()
+  (minutes, hours) = (seconds / 60, seconds / 3600)
+  if hours >= 24 { return "{hours / 24}d {hours % 24}h" }
+  if hours > 0 { return "{hours}h {minutes % 60}m" }
+  if minutes > 0 { "{minutes}m {seconds % 60}s" } else { "{seconds}s" }
 }
 
 // Lists the folder and those to `depth` below it, each followed by its subfolders, largest first.
@@ -42,6 +49,24 @@ pub fn totals(tree: Tree, start: FolderId, start_path: Str, depth: Size, units: 
   }
 
   unicode.format_table(rows, [:right, :right])
+}
+
+pub fn growth(found: Growth, path: Str, span: Duration, units: Units) -> Text {
+  change = match found.total.sign() {
+    0 => "didn't grow"
+    1 => "grew by {units.show(found.total)}"
+    else => "shrank by {units.show(-found.total)}"
+  }
+
+  subject = if path.is_empty() { "The tree" } else { shown_path(path) }
+  summary = "{subject} {change} in the last {shown_time(span)}.\n"
+  if found.causes.is_empty() { return summary }
+  var rows: List<List<Text>> = [["GROWTH", "FOLDER"]]
+  for cause in found.causes {
+    rows.push([units.show(cause.growth), shown_path(cause.path)])
+  }
+
+  summary + unicode.format_table(rows, [:right])
 }
 
 // Says which folders couldn't be read, or returns none if all could.

@@ -1,0 +1,54 @@
+// How much a folder has grown lately, and where.
+import ./blame { Branch }
+import ./folder_names { joined }
+import ./journal { Tick }
+import ./tree { Tree }
+import ./usage { ByteCount }
+import ./volume { FolderId }
+
+pub data NamedCause { path: Text, growth: ByteCount }
+
+// `total` is what was written less what was removed. There are causes only if it's above 0.
+pub data Growth { total: ByteCount, causes: List<NamedCause> = [] }
+
+pub fn measure(tree: Tree, start: FolderId, start_path: Str, first: Tick) -> Growth {
+  by_subtree = growth_by_subtree(tree, first)
+  total = by_subtree.get(start) else 0
+  if total <= 0 { return Growth { total } }
+
+  // A subtree that hardly grew as a whole isn't entered, however much came and went inside it.
+  var significant = Map<FolderId, List<FolderId>>()
+  for folder, growth in by_subtree {
+    if blame.is_significant(growth, total) and tree.parent(folder) is some(parent) {
+      significant.get_or_insert(parent, []).push(folder)
+    }
+  }
+
+  var branches: List<Branch> = [Branch { parent: 0, growth: total }]
+  var places: List<(FolderId, Text)> = [(start, start_path)], next: Size = 0
+  while next < places.size {
+    for child in significant.swap_remove(places[next].0) else [] {
+      branches.push(Branch { parent: next, growth: by_subtree[child] })
+      places.push((child, joined(places[next].1, tree.name(child))))
+    }
+
+    next += 1
+  }
+
+  causes = blame.explain(branches)
+    .map(cause => NamedCause { path: places[cause.branch].1, growth: cause.growth })
+  Growth { total, causes }
+}
+
+fn growth_by_subtree(tree: Tree, first: Tick) -> Map<FolderId, ByteCount> {
+  var totals = Map<FolderId, ByteCount>()
+  for start, growth in tree.growth_since(first) {
+    var next: FolderId? = start
+    while next is some(folder) {
+      totals.get_or_insert(folder, 0) += growth
+      next = tree.parent(folder)
+    }
+  }
+
+  totals
+}

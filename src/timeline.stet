@@ -1,0 +1,27 @@
+// Divides the time since the first scan into the journal's ticks.
+import ./journal { Tick, ticks_kept }
+
+// How much history is kept.
+pub type Window = Duration where it >= 1s, "has to be at least 1s"
+
+pub type Timeline { window: Window, began: Duration? = none, pub readonly elapsed: Duration = 0s }
+
+pub fn Timeline.new(window: Window) -> Timeline { Timeline { window } }
+
+// The first call begins the first tick.
+pub fn Timeline.advance(edit self, uptime: Duration) {
+  began = @began else uptime
+  @began = began
+  @elapsed = uptime - began
+}
+
+fn Timeline.tick_length(self) -> Duration { @window / ticks_kept }
+
+pub fn Timeline.tick(self) -> Tick { @elapsed / @tick_length() }
+
+// The tick in which a span of time that ends now began, or the oldest that's kept.
+pub fn Timeline.first_tick_of(self, span: Duration) -> Tick {
+  max(max(@elapsed - span, 0s) / @tick_length(), @tick() - ticks_kept)
+}
+
+pub fn Timeline.time_since(self, tick: Tick) -> Duration { @elapsed - @tick_length() * tick }
