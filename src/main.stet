@@ -1,6 +1,7 @@
 import cli
 import io
 import system
+import ./amounts { Amount }
 import ./client
 import ./daemon
 import ./linux { LinuxVolume }
@@ -31,7 +32,8 @@ type Command =
   | scan(folder: cli.File, Listing)    // measure a folder once, with no watcher
 
 data Watching {
-  window: Window = 1h,     // how much recent history to go by
+  window: Window = 1h,  // how much recent history to go by
+  surge: Amount = Amount { bytes: 1 << 30 },  // log growth of this size within 1/12 of the window
   audit_rate: Size = 200,  // recheck N names a second for unreported changes, or 0 for none
 }
 
@@ -49,7 +51,7 @@ FolderSizes is cli.Cli {
   socket as "-s --socket PATH", bytes as "-b --bytes", command as "COMMAND"
 }
 
-Watching is cli.Cli
+Watching is cli.Cli { surge as "--surge SIZE" }
 Period is cli.Cli
 Listing is cli.Cli { depth as "-d --depth" }
 
@@ -70,8 +72,13 @@ fn scan(path: Path, depth: Size, units: Units) -> Reply {
 }
 
 fn watch(top: Path, socket: Path, options: Watching) {
-  Watching { window, audit_rate } = options
-  daemon.run(top, socket, Settings { top_path: io.real_path(top), audit_rate, window })
+  Watching { window, surge, audit_rate } = options
+  daemon.run(top, socket, Settings {
+    top_path: io.real_path(top),
+    audit_rate,
+    window,
+    surge: surge.bytes,
+  })
 }
 
 fn FolderSizes.socket_path(self) -> Path {

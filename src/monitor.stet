@@ -2,18 +2,27 @@
 import system
 import ./folder_names
 import ./growth
+import ./journal { Tick }
 import ./patrol { Patrol }
 import ./protocol { Question, Reply }
 import ./reports { Units }
 import ./timeline { Timeline, Window }
 import ./tracker { Events, Tracker }
+import ./usage { ByteCount }
 import ./volume { FolderId }
 
 // After this much work, the watcher reads events and questions again.
 const max_round_time = 20ms
 
-// `top_path` is absolute, and has no symbolic links.
-pub data Settings { top_path: Text, audit_rate: Size, window: Window }
+// Growth is sudden if it comes within this many ticks, which are 5 minutes of an hour's window.
+const surge_ticks = 10
+
+pub data Settings {
+  top_path: Text,  // absolute, with no symbolic links
+  audit_rate: Size,
+  window: Window,
+  surge: ByteCount,  // how much sudden growth is worth a line in the log
+}
 
 pub type Monitor {
   settings: Settings,
@@ -22,6 +31,7 @@ pub type Monitor {
   started: MonotonicTime,
   timeline: Timeline,
   has_logged_unwatched: Bool = false,
+  last_surge: Tick = 0,
 }
 
 pub fn Monitor.new(top: FolderId, settings: Settings) -> Monitor {
@@ -38,11 +48,7 @@ fn Monitor.uptime(self) -> Duration { Clock.monotonic() - @started }
 
 pub fn Monitor.run_round(edit self, events: Events) {
   had_scanned = @tracker.has_scanned()
-  if had_scanned {
-    @timeline.advance(@uptime())
-    @tracker.advance_journal(@timeline.tick())
-  }
-
+  if had_scanned { @advance_time() }
   if @tracker.begin_round(events) { Log.line("events were lost, so the tree is being rescanned") }
   deadline = @uptime() + max_round_time
   while @tracker.work() and @uptime() < deadline {}
@@ -57,6 +63,23 @@ pub fn Monitor.run_round(edit self, events: Events) {
     Log.line("{system.unquoted_line(warning)}")
     @has_logged_unwatched = true
   }
+}
+
+fn Monitor.advance_time(edit self) {
+  before = @timeline.tick()
+  @timeline.advance(@uptime())
+  @tracker.advance_journal(@timeline.tick())
+  if @timeline.tick() > before { @log_any_surge() }
+}
+
+// This is called as a tick begins, so no growth is logged twice.
+fn Monitor.log_any_surge(edit self) {
+  now = @timeline.tick()
+  first = max(now - surge_ticks, @last_surge)
+  if @tracker.tree.journal.total_since(first) < @settings.surge { return }
+  found = growth.measure(@tracker.tree, @tracker.tree.top, "", first)
+  Log.line("{system.unquoted_line(reports.surge(found, @timeline.time_since(first)))}")
+  @last_surge = now
 }
 
 pub fn Monitor.rescan(edit self) { @tracker.rescan() }

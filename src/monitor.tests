@@ -6,7 +6,7 @@ import ./volume { Volume }
 
 with Volume = FakeVolume.new(), Log = FakeLog.new()
 
-const settings = Settings { top_path: "/work", audit_rate: 0, window: 2m }
+const settings = Settings { top_path: "/work", audit_rate: 0, window: 2m, surge: 100_000 }
 
 fn Monitor.run_for(edit self, time: Duration) {
   for _ in 0..time / 1s {
@@ -81,4 +81,19 @@ test "a folder that only replaces an older one doesn't hide the real growth" {
   Volume.act(:remove("a"))
   monitor.run_for(1s)
   expect monitor.lines(:growth(".", none)) == ["The tree shrank by 498688 in the last 3s."]
+}
+
+test "sudden growth is logged once, but slow growth and moves aren't" {
+  var monitor = start()
+  Volume.act(:move("a/big", "b/big"))
+  for second in 1..30 {
+    Volume.act(:write("a/slow", second * 10_240))
+    monitor.run_for(1s)
+  }
+
+  monitor.run_for(10s)
+  act([:write("b/big/core", 409_600), :write("a/dump", 204_800)])
+  monitor.run_for(1m)
+  expect Log.lines.filter(line => line.contains("sudden"))
+    == ["sudden growth of 300.0 KiB within 10s: 200.0 KiB in b/big, 100.0 KiB in a"]
 }

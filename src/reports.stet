@@ -69,6 +69,12 @@ pub fn growth(found: Growth, path: Str, span: Duration, units: Units) -> Text {
   summary + unicode.format_table(rows, [:right])
 }
 
+pub fn surge(found: Growth, span: Duration) -> Text {
+  units = Units.readable
+  causes = found.causes.map(cause => "{units.show(cause.growth)} in {shown_path(cause.path)}")
+  "sudden growth of {units.show(found.total)} within {shown_time(span)}: {causes.join(", ")}"
+}
+
 // Says which folders couldn't be read, or returns none if all could.
 pub fn unreadable(tracker: Tracker) -> Text? {
   for folder, reason in tracker.unreadable {
