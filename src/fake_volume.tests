@@ -3,7 +3,7 @@
 import random
 import unix { Change, ChangeKind }
 import ./usage { Usage }
-import ./volume { FileFacts, FolderId, Inode, Volume, WatchId }
+import ./volume { FileFacts, FolderId, Inode, Space, Volume, WatchId }
 
 pub const top = FolderId { inode: 1 }
 
@@ -98,6 +98,11 @@ pub FakeVolume is Volume {
   }
 
   fn unwatch(edit self, id: WatchId) { @watches.retain((_, watch) => watch != id) }
+
+  fn space(self) -> Space? {
+    used = @items.values().sum(item => item.blocks() * 512)
+    Space { used, available: 10_000_000 - used }
+  }
 }
 
 pub fn FakeVolume.take_events(edit self) -> List<Change> {

@@ -2,7 +2,7 @@
 import io
 import system { FsError, OpenFile }
 import unix { Metadata, WatcherId }
-import ./volume { FileFacts, FolderId, Volume, WatchId }
+import ./volume { FileFacts, FolderId, Space, Volume, WatchId }
 
 // The system takes paths of about 4,096 bytes, so a deeper folder is opened in stages.
 const max_stage_bytes = 4000
@@ -65,6 +65,15 @@ pub LinuxVolume is Volume {
   // It fails if the folder has been removed, which ends the watch too.
   fn unwatch(self, id: WatchId) {
     if @watcher is some(watcher) { _ = Watch.remove(watcher, id) }
+  }
+
+  fn space(self) -> Space? {
+    :ok(disk) = FileInfo.disk_space(@path) else return none
+    if disk.total > 0 {
+      Space { used: disk.total - disk.free, available: disk.available }
+    } else {
+      none
+    }
   }
 }
 

@@ -1,9 +1,11 @@
 import cli
 import io
 import system
-import ./amounts { Amount }
+import ./amounts { Allowance, Amount }
+import ./budgets { Budget }
 import ./client
 import ./daemon
+import ./folder_names
 import ./linux { LinuxVolume }
 import ./monitor { Settings }
 import ./protocol { Question, Reply, Request }
@@ -28,10 +30,12 @@ type Command =
   | watch(folder: cli.File, Watching)  // measure a folder, and keep its totals current
   | totals(folder: Text?, Listing)     // show the watcher's totals
   | growth(folder: Text?, Period)      // name the folders behind recent growth
+  | budgets                            // estimate when each budget, and the disk, will run out
   | rescan                             // have the watcher measure everything again
   | scan(folder: cli.File, Listing)    // measure a folder once, with no watcher
 
 data Watching {
+  budget: List<Allowance>,  // how much space a folder may occupy
   window: Window = 1h,  // how much recent history to go by
   surge: Amount = Amount { bytes: 1 << 30 },  // log growth of this size within 1/12 of the window
   audit_rate: Size = 200,  // recheck N names a second for unreported changes, or 0 for none
@@ -51,7 +55,7 @@ FolderSizes is cli.Cli {
   socket as "-s --socket PATH", bytes as "-b --bytes", command as "COMMAND"
 }
 
-Watching is cli.Cli { surge as "--surge SIZE" }
+Watching is cli.Cli { budget as "--budget FOLDER=SIZE", surge as "--surge SIZE" }
 Period is cli.Cli
 Listing is cli.Cli { depth as "-d --depth" }
 
@@ -71,14 +75,20 @@ fn scan(path: Path, depth: Size, units: Units) -> Reply {
   :report(reports.totals(tracker.tree, top, "", depth, units), warnings)
 }
 
-fn watch(top: Path, socket: Path, options: Watching) {
-  Watching { window, surge, audit_rate } = options
-  daemon.run(top, socket, Settings {
-    top_path: io.real_path(top),
-    audit_rate,
-    window,
-    surge: surge.bytes,
-  })
+fn watch(top: Path, socket: Path, options: Watching) -> u8 {
+  Watching { budget: allowances, window, surge, audit_rate } = options
+  top_path = io.real_path(top)
+  var budgets = List<Budget>()
+  for Allowance { folder, limit } in allowances {
+    path = folder_names.relative_to(top_path, folder) else return cli.report(
+      cli.invalid("folder-sizes", "--budget {folder} isn't a path inside {top_path}")
+    )
+
+    budgets.push(:folder(path, limit.bytes))
+  }
+
+  daemon.run(top, socket, Settings { top_path, budgets, audit_rate, window, surge: surge.bytes })
+  0
 }
 
 fn FolderSizes.socket_path(self) -> Path {
@@ -91,13 +101,11 @@ fn FolderSizes.ask(self, take question: Question) -> Reply {
 
 fn FolderSizes.run(self) -> u8 {
   show(match @command {
-    :watch(folder, options) => {
-      watch(folder.path(), @socket_path(), options)
-      return 0
-    }
+    :watch(folder, options) => return watch(folder.path(), @socket_path(), options)
     :totals(folder, listing) => @ask(:totals(folder else ".", listing.depth))
     :growth(folder, period) =>
       @ask(:growth(folder else ".", period.last.map(span => Size(span.ms()))))
+    :budgets => @ask(:budgets)
     :rescan => @ask(:rescan)
     :scan(folder, listing) => scan(folder.path(), listing.depth, Units.of(@bytes))
   })

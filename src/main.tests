@@ -76,3 +76,17 @@ test "a question fails with no watcher or no such folder, and so does a second w
     expect run_command("totals -s sock").exit_code == 0
   })
 }
+
+test "budgets and growth are reported from the command line" with scenarios {
+  with_disk(() => {
+    expect run_command("watch work -s sock --budget /elsewhere=1M").exit_code == 2
+    watcher = start_watcher("--budget /here/work/ann=1M --surge 100K")
+    write_file("work/ann/video", [0; 204_800])
+    wait(1m)
+    expect run_command("budgets -s sock").stdout
+      .contains("209.0 KiB    1.0 MiB  11.5 MiB  in 4m 8s")
+    expect run_command("growth -s sock").stdout.ends_with("200.0 KiB  ann\n")
+    expect run_command("growth -s sock --last 1s").stdout.starts_with("The tree didn't grow")
+    expect watcher.stderr().contains("sudden growth of 200.0 KiB within 30s: 200.0 KiB in ann\n")
+  })
+}

@@ -1,5 +1,6 @@
 // All that a running watcher knows, and its answers to questions.
 import system
+import ./budgets { Budget, Gauge }
 import ./folder_names
 import ./growth
 import ./journal { Tick }
@@ -19,6 +20,7 @@ const surge_ticks = 10
 
 pub data Settings {
   top_path: Text,  // absolute, with no symbolic links
+  budgets: List<Budget>,
   audit_rate: Size,
   window: Window,
   surge: ByteCount,  // how much sudden growth is worth a line in the log
@@ -30,6 +32,7 @@ pub type Monitor {
   patrol: Patrol,
   started: MonotonicTime,
   timeline: Timeline,
+  gauges: List<Gauge>,
   has_logged_unwatched: Bool = false,
   last_surge: Tick = 0,
 }
@@ -41,6 +44,7 @@ pub fn Monitor.new(top: FolderId, settings: Settings) -> Monitor {
     patrol: Patrol.new(settings.audit_rate),
     started: Clock.monotonic(),
     timeline: Timeline.new(settings.window),
+    gauges: (settings.budgets + [:disk]).map(budget => Gauge.new(budget)),
   }
 }
 
@@ -66,10 +70,11 @@ pub fn Monitor.run_round(edit self, events: Events) {
 }
 
 fn Monitor.advance_time(edit self) {
-  before = @timeline.tick()
-  @timeline.advance(@uptime())
+  is_new_tick = @timeline.advance(@uptime())
+  if not is_new_tick { return }
   @tracker.advance_journal(@timeline.tick())
-  if @timeline.tick() > before { @log_any_surge() }
+  for edit gauge in @gauges { gauge.sample(@tracker.tree, @timeline) }
+  @log_any_surge()
 }
 
 // This is called as a tick begins, so no growth is logged twice.
@@ -110,6 +115,10 @@ fn Monitor.report(self, question: Question, units: Units) -> Text {
         @timeline.first_tick_of(if last_ms is some(ms) { Duration.from_ms(ms) } else { forever })
       found = growth.measure(@tracker.tree, folder, path, first)
       reports.growth(found, path, @timeline.time_since(first), units)
+    }
+    :budgets => {
+      forecasts = @gauges.map(gauge => (gauge.budget, gauge.forecast(@tracker.tree, @timeline)))
+      reports.budgets(forecasts, units)
     }
     :rescan => ""
   }

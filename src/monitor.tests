@@ -6,7 +6,13 @@ import ./volume { Volume }
 
 with Volume = FakeVolume.new(), Log = FakeLog.new()
 
-const settings = Settings { top_path: "/work", audit_rate: 0, window: 2m, surge: 100_000 }
+const settings = Settings {
+  top_path: "/work",
+  budgets: [],
+  audit_rate: 0,
+  window: 2m,
+  surge: 100_000,
+}
 
 fn Monitor.run_for(edit self, time: Duration) {
   for _ in 0..time / 1s {
@@ -96,4 +102,41 @@ test "sudden growth is logged once, but slow growth and moves aren't" {
   monitor.run_for(1m)
   expect Log.lines.filter(line => line.contains("sudden"))
     == ["sudden growth of 300.0 KiB within 10s: 200.0 KiB in b/big, 100.0 KiB in a"]
+}
+
+test "each budget gets an estimate from its own recent growth" {
+  budgets: List<Budget> = [
+    :folder("b", 100_000),
+    :folder("a", 600_000),
+    :folder("a/big", 9),
+    :folder("c", 5),
+  ]
+  var monitor = start(Settings { ..settings, budgets })
+  expect monitor.lines(:budgets)[1] == "2560 100000 - too early to say b"
+
+  // b takes 512 bytes a second, and has 66,720 left after a minute.
+  for second in 1..=60 {
+    Volume.act(:write("b/log", 5000 + second * 1024))
+    monitor.run_for(1s)
+  }
+
+  expect monitor.lines(:budgets) == [
+    "USED BUDGET PER HOUR RUNS OUT FOLDER",
+    "33280 100000 1843200 in 2m 10s b",
+    "500736 600000 0 not growing a",
+    "500224 9 0 used up a/big",
+    "- 5 - no such folder c",
+    "535552 10000000 1843200 in 5h 8m (whole disk)",
+  ]
+  monitor.run_for(121s)
+  expect monitor.lines(:budgets)[1] == "33280 100000 0 not growing b"
+}
+
+test "a move fills the budget of the folder that it goes to, but never the whole tree's" {
+  var monitor =
+    start(Settings { ..settings, budgets: [:folder("", 600_000), :folder("b", 600_000)] })
+  Volume.act(:move("a/big", "b/big"))
+  monitor.run_for(10s)
+  expect monitor.lines(:budgets)[1] == "504832 600000 0 not growing ."
+  expect monitor.lines(:budgets)[2].ends_with("in 1s b")
 }

@@ -6,6 +6,7 @@ import ./reports { Units }
 pub type Question =
   | totals(folder: Text, depth: Size)
   | growth(folder: Text, last_ms: Size?)
+  | budgets
   | rescan
 
 // The watcher takes up to `wait_ms` to catch up before it answers.

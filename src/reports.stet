@@ -1,7 +1,9 @@
 // The text that an administrator reads.
 import printf
 import unicode
+import ./budgets { Budget, Forecast }
 import ./folder_names { joined }
+import ./forecast { Outlook }
 import ./growth { Growth }
 import ./tracker { Tracker }
 import ./tree { Tree }
@@ -73,6 +75,41 @@ pub fn surge(found: Growth, span: Duration) -> Text {
   units = Units.readable
   causes = found.causes.map(cause => "{units.show(cause.growth)} in {shown_path(cause.path)}")
   "sudden growth of {units.show(found.total)} within {shown_time(span)}: {causes.join(", ")}"
+}
+
+pub fn budgets(forecasts: [(Budget, Forecast?)], units: Units) -> Text {
+  var rows: List<List<Text>> = [["USED", "BUDGET", "PER HOUR", "RUNS OUT", "FOLDER"]]
+  for (budget, forecast) in forecasts {
+    name = if budget is :folder(path, _) { shown_path(path) } else { "(whole disk)" }
+    if forecast is some(Forecast { reading, grown, span, outlook }) {
+      rate = if span == 0s { "-" } else { units.show(grown * 1h.micros() / span.micros()) }
+      rows.push([
+        units.show(reading.used),
+        units.show(reading.limit),
+        rate,
+        shown_outlook(outlook),
+        name,
+      ])
+    } else if budget is :folder(_, limit) {
+      rows.push(["-", units.show(limit), "-", "no such folder", name])
+    } else {
+      rows.push(["-", "-", "-", "unknown", name])
+    }
+  }
+
+  unicode.format_table(rows, [:right, :right, :right])
+}
+
+const year = 365 * 24h
+
+fn shown_outlook(outlook: Outlook) -> Text {
+  match outlook {
+    :used_up => "used up"
+    :too_early => "too early to say"
+    :not_growing => "not growing"
+    :runs_out(ms) if ms > year.ms() => "in over a year"
+    :runs_out(ms) => "in {shown_time(Duration.from_ms(Int(ms)))}"
+  }
 }
 
 // Says which folders couldn't be read, or returns none if all could.

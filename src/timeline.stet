@@ -4,15 +4,21 @@ import ./journal { Tick, ticks_kept }
 // How much history is kept.
 pub type Window = Duration where it >= 1s, "has to be at least 1s"
 
-pub type Timeline { window: Window, began: Duration? = none, pub readonly elapsed: Duration = 0s }
+pub type Timeline {
+  pub readonly window: Window,
+  began: Duration? = none,
+  pub readonly elapsed: Duration = 0s,
+}
 
 pub fn Timeline.new(window: Window) -> Timeline { Timeline { window } }
 
-// The first call begins the first tick.
-pub fn Timeline.advance(edit self, uptime: Duration) {
+// Returns true if a new tick has begun. The first call begins the first.
+pub fn Timeline.advance(edit self, uptime: Duration) -> Bool {
+  before: Tick? = if @began is none { none } else { @tick() }
   began = @began else uptime
   @began = began
   @elapsed = uptime - began
+  before != @tick()
 }
 
 fn Timeline.tick_length(self) -> Duration { @window / ticks_kept }

@@ -17,6 +17,9 @@ pub fn FileFacts.usage(self) -> Usage { Usage.of_file(@length, @blocks) }
 // The number that a folder's events carry. It stays the same when the folder moves.
 pub type WatchId = Int
 
+// The bytes of the whole disk that are in use, and those that ordinary users can still take.
+pub data Space { used: Int, available: Int }
+
 // The tree that's being measured. Others may change it between any two calls. A path is relative to
 // the top, which is "". No symbolic link is followed.
 pub port Volume {
@@ -32,4 +35,7 @@ pub port Volume {
   // Watches whichever folder is at the path now. One that's watched already keeps its number.
   watch(path: Str) -> ok(WatchId) | failed(FsError)
   unwatch(id: WatchId)
+
+  // It's none if the disk can't say.
+  space() -> Space?
 }
