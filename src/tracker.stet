@@ -215,26 +215,29 @@ fn Tracker.enter_and_watch(edit self, folder: FolderId, path: Str, edit job: Job
   entry = Volume.enter(path, folder)
   if entry is not :entered(_) { return entry }
   watch: WatchId? = if Volume.watch(path) is :ok(id) { id } else { none }
-  if watch is none { @unwatched.add(folder) } else { @unwatched.swap_remove(folder) }
-  if watch != @watches.by_folder.get(folder) {
-    job.should_list = true
-  } else if watch is not none {
-    return entry
-  }
+  old_watch = @watches.by_folder.get(folder)
+  if watch is not none and watch == old_watch { return entry }
 
   // A new watch, or a failure to add one, is only this folder's if the path still leads here.
   second_entry = Volume.enter(path, folder)
-  if watch is some(id) {
-    if second_entry is not :entered(_) {
-      @watches.discard(id)
-    } else if @watches.assign(folder, id) is some(other) {
-      @agenda.list(other)
-    }
-  } else {
-    @watches.drop(folder)
+  if second_entry is :entered(_) {
+    if watch != old_watch { job.should_list = true }
+    @set_watch(folder, watch)
+  } else if watch is some(id) {
+    @watches.discard(id)
   }
 
   second_entry
+}
+
+fn Tracker.set_watch(edit self, folder: FolderId, watch: WatchId?) {
+  if watch is some(id) {
+    @unwatched.swap_remove(folder)
+    if @watches.assign(folder, id) is some(other) { @agenda.list(other) }
+  } else {
+    @unwatched.add(folder)
+    @watches.drop(folder)
+  }
 }
 
 // Adds every name that the folder has now, or had, to the job.

@@ -181,3 +181,13 @@ test "the growth of all the folders adds up to the change between two fresh scan
     expect growth.all((folder, _) => tracker.tree.has(folder))
   }
 }
+
+test "a folder that's removed just as its watch is added never counts as unwatched" {
+  var tracker = start(sample)
+  Volume.act(:make_folder("new"))
+  Volume.upcoming.push_back((each(0..12), :remove("new")))
+  for _ in 0..12 {
+    run_round(edit tracker, max_visits: 1)
+    expect tracker.unwatched.is_empty()
+  }
+}
