@@ -1,21 +1,13 @@
 import file_details
 import system { FakeDisk }
-import ./tracker { Events, Tracker }
+import ./tracker { Tracker, scan_once }
 
 with Fs, Disk, FileInfo, FileControl = FakeDisk.new(), Watch = unix.Off {}
 
 fn scan(path: Path) -> Tracker {
   var disk = LinuxVolume.open(path, none)
-  var tracker = Tracker.new(disk.top_id())
-  with Volume = edit disk {
-    while not tracker.is_at_rest() {
-      _ = tracker.begin_round(Events {})
-      while tracker.work() {}
-      tracker.end_round()
-    }
-  }
-
-  tracker
+  top = disk.top_id()
+  with Volume = edit disk { scan_once(top) }
 }
 
 fn Tracker.length(self, path: Str) -> i128? { @tree.total(try @tree.find(path)).apparent }

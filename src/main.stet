@@ -11,7 +11,7 @@ import ./monitor { Settings }
 import ./protocol { Question, Reply, Request }
 import ./reports { Units }
 import ./timeline { Window }
-import ./tracker { Events, Tracker }
+import ./tracker
 import ./volume { Volume }
 
 // The exit codes. A wrong command line is 2.
@@ -62,17 +62,9 @@ Listing is cli.Cli { depth as "-d --depth" }
 fn scan(path: Path, depth: Size, units: Units) -> Reply {
   var disk = LinuxVolume.open(path, none)
   top = disk.top_id()
-  var tracker = Tracker.new(top)
-  with Volume = edit disk {
-    while not tracker.is_at_rest() {
-      _ = tracker.begin_round(Events {})
-      while tracker.work() {}
-      tracker.end_round()
-    }
-  }
-
-  warnings: List<Text> = if reports.unreadable(tracker) is some(warning) { [warning] } else { [] }
-  :report(reports.totals(tracker.tree, top, "", depth, units), warnings)
+  scanned = with Volume = edit disk { tracker.scan_once(top) }
+  warnings: List<Text> = if reports.unreadable(scanned) is some(warning) { [warning] } else { [] }
+  :report(reports.totals(scanned.tree, top, "", depth, units), warnings)
 }
 
 fn watch(top: Path, socket: Path, options: Watching) -> u8 {

@@ -49,8 +49,8 @@ pub type Tracker {
   // The files that have been seen to change, since the first scan or `take_changed_files`.
   changed_files: Set<Inode> = Set(),
   round: Round = Round {},
-  // The folders that send no events are being searched for the strays before this mark.
-  search: Mark? = none,
+  // The folders that send no events are being searched for the strays from before this round.
+  search: Round? = none,
   // The totals include all that was reported before this round began. It's 0 during the first scan.
   pub readonly settled_round: Int = 0,
 }
@@ -58,6 +58,14 @@ pub type Tracker {
 pub fn Tracker.new(top: FolderId) -> Tracker {
   var tracker = Tracker { tree: Tree.new(top) }
   tracker.agenda.list(top)
+  tracker
+}
+
+// Measures the tree in one pass, with no events. Like du, it may miss what moves meanwhile.
+pub fn scan_once(top: FolderId) -> Tracker {
+  var tracker = Tracker.new(top)
+  while tracker.work() {}
+  tracker.forget(tracker.tree.release_all(tracker.tree.next_mark))
   tracker
 }
 
@@ -150,14 +158,19 @@ pub fn Tracker.take_changed_files(edit self) -> Set<Inode> { replace(edit @chang
 pub fn Tracker.blind_spots(self) -> List<FolderId> { @unwatched.keys() + @unreadable.keys() }
 
 fn Tracker.release_folders(edit self) {
-  if @search.take() is some(mark) { @forget(@tree.release_all(mark)) }
+  // A search may make new strays, so on a busy disk this is the only way that the totals settle.
+  if @search.take() is some(round) {
+    @forget(@tree.release_all(round.mark))
+    @settled_round = round.number - 1
+  }
+
   if not @tree.has_stray_folder_before(@round.mark) { return }
 
   // No event would tell of a move into a blind spot, so those are searched first.
   blind_spots = @blind_spots()
   if blind_spots.is_empty() { return @forget(@tree.release_all(@round.mark)) }
   for folder in blind_spots { @agenda.list(folder) }
-  @search = @round.mark
+  @search = @round
   @round.is_finished = false
 }
 

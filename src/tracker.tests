@@ -191,3 +191,26 @@ test "a folder that's removed just as its watch is added never counts as unwatch
     expect tracker.unwatched.is_empty()
   }
 }
+
+test "the first scan ends even if unwatched folders never stop coming and going" {
+  Volume.max_watches = 1
+  act(sample + [:make_folder("a/0")])
+  var tracker = Tracker.new(top)
+  run_round(edit tracker)
+  for round in 0..10 {
+    act([:remove("a/{round}"), :make_folder("a/{round + 1}")])
+    tracker.rescan()
+    _ = tracker.begin_round(Events { is_all: round > 0 })  // The first mustn't settle at once.
+    while tracker.work() {}
+    tracker.end_round()
+  }
+
+  expect tracker.has_scanned()
+}
+
+test "a single scan makes one pass, whenever a folder is removed" {
+  act(sample)
+  Volume.upcoming.push_back((each(0..20), :remove("a/big")))
+  tracker = scan_once(top)
+  expect Volume.looks <= 7 and not tracker.tree.has_strays()
+}
