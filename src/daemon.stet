@@ -15,6 +15,10 @@ import ./volume { Volume }
 // Pausing between rounds lets a burst of writes to one file cost one look.
 const pause = 10ms
 
+// The totals only settle in a round in which no folder is made or moved. On a busy disk that never
+// happens after a pause, but soon does in rounds that follow each other at once.
+const max_quick_rounds = 20
+
 // When nothing is happening, rounds are only needed for the patrol.
 const idle_time = 1s
 
@@ -75,15 +79,19 @@ fn Daemon.turn(edit self, watcher: Watcher, listener: net.ConnId) {
 
   // Questions are taken first, so that the round has every event from before they were asked.
   while @connections.next() is some(event) { @handle(event) }
-  events = read_events(watcher, first_changes)
+  events = read_events(watcher, changes_in(first_changes))
   @monitor.run_round(events)
+  for _ in 0..max_quick_rounds {
+    if @monitor.tracker.has_work() or @monitor.tracker.is_calm() { break }
+    @monitor.run_round(read_events(watcher, []))
+  }
+
   @answer_those_ready()
   if not events.changes.is_empty() and not @monitor.tracker.has_work() { _ = tasks.sleep(pause) }
 }
 
-// Adds whatever else is queued to the result of a first read, without waiting for more.
-fn read_events(watcher: Watcher, take first: Watch.read) -> Events {
-  var changes = changes_in(first)
+// Adds whatever is queued to the changes that have been read already, without waiting for more.
+fn read_events(watcher: Watcher, take changes: List<unix.Change>) -> Events {
   while changes.size < max_events_per_round {
     more = changes_in(tasks.cancel_when(() => Watch.read(watcher), () => { _ = tasks.sleep(0s) }))
     if more.is_empty() { return Events { changes } }

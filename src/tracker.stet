@@ -75,6 +75,8 @@ pub fn Tracker.has_scanned(self) -> Bool { @settled_round > 0 }
 
 pub fn Tracker.has_work(self) -> Bool { not @agenda.is_empty() or not @round.has_all_events }
 
+pub fn Tracker.is_calm(self) -> Bool { @round.is_calm }
+
 // True if further rounds would change nothing, until there's a new event.
 pub fn Tracker.is_at_rest(self) -> Bool {
   @round.is_calm and not @has_work() and not @tree.has_strays()

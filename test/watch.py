@@ -92,6 +92,24 @@ def check_unreported_writes():
             wait_until(watcher.is_exact)
 
 
+def make_and_remove_folders(path):
+    while not os.path.exists("stop"):
+        os.mkdir(path)
+        os.rmdir(path)
+
+
+def check_busy_disk():
+    """The first scan has to end, and answers have to be current, though the disk is never quiet."""
+    with ProcessPoolExecutor(2) as pool:
+        pool.map(make_and_remove_folders, ["busy/a", "busy/b"])
+        try:
+            with Watcher("busy") as watcher:
+                write("busy/file", 1234)
+                assert watcher.totals()["."][1] == 1234
+        finally:
+            write("stop", 0)
+
+
 def check_top_moved():
     with Watcher("moved") as watcher:
         os.rename("moved", "outside/moved")
@@ -99,10 +117,11 @@ def check_top_moved():
 
 
 if __name__ == "__main__":
-    for name in ["outside", "churn", "quiet", "moved"]:
+    for name in ["outside", "churn", "quiet", "busy", "moved"]:
         os.mkdir(name)
     check_churn()
     check_files_and_links()
     check_lost_events()
     check_unreported_writes()
+    check_busy_disk()
     check_top_moved()
