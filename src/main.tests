@@ -90,3 +90,11 @@ test "budgets and growth are reported from the command line" with scenarios {
     expect watcher.stderr().contains("sudden growth of 200.0 KiB within 30s: 200.0 KiB in ann\n")
   })
 }
+
+test "a question doesn't wait for ever on a watcher that's stuck" with scenarios {
+  with_disk(() => {
+    start_watcher().signal(:stop)
+    question = start_command("totals -s sock")
+    expect question.wait_for_exit(2m) == 1 and question.stderr().contains("no answer")
+  })
+}
