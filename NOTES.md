@@ -1,9 +1,10 @@
 # Notes
 
 ## Open questions about the spec
-- **How soon must totals be right when Linux reports nothing?** It sends no event for a write through a memory map or through a hard link outside the tree, nor for blocks that a file system allocates late. The watcher finds these by slow background rechecks, so for them "once activity stops" can take up to one pass of the audit.
+- **How soon must totals be right when Linux reports nothing?** README.md lists such changes. The watcher finds them by slow background rechecks, so for them "once activity stops" can take one pass of the audit. With `--audit-rate 0`, some are only found by a rescan.
 - **Do a folder's own blocks count?** They count as occupied space, as in `du`. They don't count as growth, because a move can make the folder that receives it a block larger, and a move must never be growth.
-- **Is a move growth of the folder that receives it?** For that folder's budget it is, since it uses the budget up. It's never named as a cause of growth.
+- **Is a move growth of the folder that receives it?** For that folder's budget it is, since it uses the budget up. For `growth` it isn't: growth goes with the files that grew, to wherever they are now.
+- **Can rule 3 hold with no events at all?** Not always. If folders that have no watch trade a subfolder just as they're being listed, it can be missed and found later, which looks like growth. Every answer has a warning while any folder has no watch.
 
 ## Rules that must always hold
 1. Once activity stops, every total equals that of a fresh scan, even if events were lost.
@@ -11,5 +12,21 @@
 3. Moving a folder inside the tree is never reported as growth of the whole tree.
 4. The folders that are named for recent growth really grew, and together they explain most of it.
 5. A budget that's filling up gets an estimate, which is never later than its recent rate implies.
-6. An answer that may be stale or incomplete says so.
+6. An answer says so if the watcher is behind, or can't read or watch some folder.
 7. The watcher never changes the disk that it measures.
+
+## Other rules
+- Apparent length is that of files and symbolic links, and leaves out folders themselves.
+- Symbolic links aren't followed, and other mounts aren't entered. A removed file that's still open isn't counted.
+- A folder that may not be read counts as empty. After any other error, it keeps its last known contents.
+- Budgets and growth are in occupied space, so lengthening a sparse file isn't growth. Sizes are in powers of 1,024.
+- Growth is net of what was removed. No folders are named unless it's above zero, and none inside a subtree that hardly grew as a whole.
+- A folder's row in `growth` leaves out what deeper causes explain. A hard-linked file's growth goes under one of its names.
+- Whatever is moved in from outside the tree, or becomes readable, is growth. The first scan isn't.
+- Something that has been moved away stays counted until the watcher is sure that it has left the tree. During a rescan, that's at its end.
+- History is kept in steps of 1/120 of the window, so `--last` is rounded up to a step, and never goes past the window.
+- Each burst of sudden growth is logged once, at the end of its step.
+- A budget belongs to a path, which needn't exist yet. The whole disk's estimate includes what's written outside the tree.
+- A folder is named relative to the top, or by its real absolute path. Control characters in names are shown as U+FFFD.
+- Nothing is saved, so a restart scans again and begins a new history.
+- The watcher exits with 1 if the top folder is moved, removed, locked or unmounted.

@@ -1,3 +1,55 @@
 # Live Folder Sizes
 
-A disk usage watcher for Linux. SPEC.md says what it's for, and NOTES.md has its rules.
+A disk usage watcher for Linux 5.8 or later. It measures a tree once, and then uses inotify to keep every folder's apparent length and occupied space current. It estimates when each budget will run out, and names the deepest folders behind recent growth.
+
+## Running it
+Build it with `stet build -o out/folder-sizes`, and put that on your PATH. To try it:
+
+    mkdir -p /tmp/work/ann /tmp/work/bob/builds
+    folder-sizes watch /tmp/work -s /tmp/work.sock --budget bob=1G &
+    sleep 1
+    head -c 50M /dev/zero > /tmp/work/bob/builds/core
+    truncate -s 10G /tmp/work/ann/sparse
+    folder-sizes totals -s /tmp/work.sock
+    folder-sizes growth -s /tmp/work.sock
+    folder-sizes budgets -s /tmp/work.sock
+    kill $!
+
+| Command | What it does |
+|-|-|
+| `watch FOLDER` | Runs the watcher until it's stopped, and logs sudden growth to standard error. It takes `--budget FOLDER=SIZE`, `--window` (1h), `--surge` (1G within a twelfth of the window) and `--audit-rate` (200) |
+| `totals [FOLDER]` | Shows current totals, largest first, to `--depth` (1) |
+| `growth [FOLDER]` | Names the folders behind the growth in the window, or in the `--last 5m` |
+| `budgets` | Estimates when each budget, and the disk, will run out at the rate seen in the window |
+| `rescan` | Has the watcher measure everything again. It does so itself when events are lost |
+| `scan FOLDER` | Measures a folder once, with no watcher |
+
+The socket is /run/folder-sizes.sock unless you pass `-s`, and only root and the watcher's own user are answered. `--bytes` gives exact numbers. The watcher takes up to `--wait` (2s) to catch up before it answers. The exit code is 3, with a warning, if the answer may be stale or incomplete, 1 for a failure and 2 for a wrong command line.
+
+## On a large disk
+- Run it as root, so that it can read every folder.
+- **Set `fs.inotify.max_user_watches` above the number of folders.** Those that get no watch are polled, and are all listed again whenever a folder disappears. So are any whose path is over about 4,000 bytes. A higher `fs.inotify.max_queued_events` means fewer rescans.
+- With 3 million files in 100,000 folders, the first scan took 15 s where `du` took 10 s, and used 580 MB. A question then took about 20 ms, and idling took 0.5% of a core.
+- **Linux doesn't report every change.** It misses writes through a memory map, through a hard link that's outside the tree or was removed before the watcher saw it, and from other machines on a network disk. The watcher rechecks the likely files within a minute or two, and audits everything else at `--audit-rate` names a second, which is 4 hours for 3 million. Until then such a change is missing, with no warning. `rescan` finds it at once.
+
+## What's proved
+- Given how much each folder grew, at most ten are named, none for more than it grew or for under a tenth of the total, and together they account for over nine tenths of it. Working out each folder's growth, and that those named are the deepest, is only tested.
+- Given a budget's use and recent growth, it's called used up exactly when it is. It gets an estimate exactly when it has room and has grown, and that's the last millisecond before it would be overdrawn at that rate. Measuring the rate and printing the estimate are only tested.
+- The watcher's table never has two watches for one folder, or two folders for one watch.
+
+## What's only tested
+- Totals equal a fresh scan's once activity stops, a hard-linked file counts once in each subtree, and a move is never growth of the whole tree. These are tested against plain models, on a fake disk that changes between any two calls, reuses inode numbers, loses events and runs out of watches. The scripts in test/ check them on a real disk too, against `du` and a separate scan.
+- The warnings, the background rechecks and the commands.
+- Skipping other mounts and unreadable folders is only tested on a simulated disk, and refusing other users only as a rule on user ids. Skipping bind mounts isn't tested.
+
+The limits in package.stet let it read files but change none, apart from its socket, and that's checked at run time.
+
+## The code
+| In src/ | What it has |
+|-|-|
+| tree, journal | The totals, and each file's recent growth |
+| tracker, agenda, watches, patrol | Keeping the tree in line with the disk |
+| volume, linux | The file system as a port, and the real one |
+| blame, growth, forecast, budgets, timeline | Explaining growth, and estimating |
+| monitor, reports | A watcher's state, and its answers |
+| daemon, protocol, client, main | The event loop, the socket and the command line |
