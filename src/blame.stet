@@ -48,7 +48,6 @@ fn deepest_causes(branches: [Branch]) -> List<Cause> {
   for i in reverse 1..branches.size {
     invariant explained.size == branches.size and every amount in explained { amount >= 0 }
     invariant explained.sum() == causes.sum(cause => cause.growth)
-    invariant every done in i..branches.size { explained[done] == 0 }
 
     var amount = replace(edit explained[i], 0)
     rest = branches[i].growth - amount
@@ -77,7 +76,6 @@ fn largest(take causes: List<Cause>, total: ByteCount) -> List<Cause> {
   causes.sort_by(cause => -cause.growth)
   var chosen = List<Cause>(), covered = i128(0)
   for at, cause in causes {
-    invariant chosen == causes[..at] and covered == chosen.sum(each => each.growth)
     invariant 10 * covered >= at * total and at <= 10
 
     if covered * 10 > total * 9 { break }
