@@ -44,6 +44,9 @@ pub shared type FakeVolume {
   pub max_watches: Int = 1000,
   // If false, a new folder can't be told from a removed one that had its inode number.
   pub has_birth_times: Bool = true,
+  // If true, a new file that's found before an old one's removal is reported can pass for that one.
+  pub reuses_inodes: Bool = true,
+  last_inode: Inode = outside,
   // If true, a write is reported under all of a file's names. Linux reports only the one used.
   pub reports_every_name: Bool = false,
   // Each of these is done after that many more calls of the port.
@@ -224,8 +227,9 @@ fn FakeVolume.free_if_unused(edit self, inode: Inode) {
 fn FakeVolume.create(edit self, path: Str, is_folder: Bool) -> Inode? {
   (parent, name) = try @place(path)
   if @find(path) is not none { return none }
-  var inode = 1
+  var inode = if @reuses_inodes { 1 } else { @last_inode + 1 }
   while @items.has(inode) { inode += 1 }
+  @last_inode = max(@last_inode, inode)
   if @has_birth_times { @clock += 1 }
   @items[inode] = Item { is_folder, born: @clock }
   @attach(parent, name, inode, :created)

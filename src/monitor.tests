@@ -1,6 +1,6 @@
 import system { FakeLog }
 import tasks
-import ./fake_volume { FakeVolume, top }
+import ./fake_volume { Action, FakeVolume, top }
 import ./tracking { act, sample }
 import ./volume { Volume }
 
@@ -139,4 +139,109 @@ test "a move fills the budget of the folder that it goes to, but never the whole
   monitor.run_for(10s)
   expect monitor.lines(:budgets)[1] == "504832 600000 0 not growing ."
   expect monitor.lines(:budgets)[2].ends_with("in 1s b")
+}
+
+const mib = 1 << 20
+
+// Half of each of the fake's files is a hole.
+fn fill(folder: Str, mibs: Int) -> Action { :write("{folder}/data", 2 * mibs * mib) }
+
+fn build(mibs: Int = 100, folder: Str = "p/build", inner: Str = "obj") -> List<Action> {
+  [:make_folder(folder), :make_folder("{folder}/{inner}"), fill("{folder}/{inner}", mibs)]
+}
+
+const clean: List<Action> = [:remove("p/build")]
+
+fn start_project() -> Monitor {
+  act([:make_folder("p"), :make_folder("p/logs"), :make_folder("q")])
+  act(build())
+  start()
+}
+
+// Catches up after each step, and ends by writing 10 MiB in p/logs.
+fn Monitor.follow(edit self, steps: List<Action>) {
+  for step in steps + [fill("p/logs", 10)] {
+    Volume.act(step)
+    @run_for(1s)
+  }
+}
+
+// The total, and then each row.
+fn Monitor.growth_of(self, name: Str, last: Duration = forever) -> List<Text> {
+  (folder, path) = @find(name)
+  found = growth.measure(@tracker.tree, folder, path, @timeline.first_tick_of(last))
+  rows = found.causes.map(cause => "{cause.path} {F64(cause.growth) / F64(mib)}")
+  ["{F64(found.total) / F64(mib)}"] + rows
+}
+
+test "a rebuilt folder isn't blamed, whether it's made in place or renamed into place" {
+  var monitor = start_project()
+  monitor.follow(
+    each(clean + build(), build(folder: "p/new") + clean + [:move("p/new", "p/build")])
+  )
+  expect monitor.growth_of(".") == ["10", "p/logs 10"]
+  expect monitor.growth_of("p/build") == ["0"] and monitor.growth_of("p/build/obj") == ["0"]
+}
+
+test "a folder that's rebuilt larger is blamed for the difference" {
+  var monitor = start_project()
+  monitor.follow(clean + build(130))
+  expect monitor.growth_of(".") == ["40", "p/build/obj 30", "p/logs 10"]
+}
+
+test "a folder that's rebuilt smaller has shrunk" {
+  var monitor = start_project()
+  monitor.follow(clean + build(96))
+  expect monitor.growth_of(".") == ["6", "p/logs 10"] and monitor.growth_of("p/build") == ["-4"]
+}
+
+test "a subfolder that doesn't come back counts against the nearest folder above it" {
+  var monitor = start_project()
+  monitor.follow(clean + build(inner: "bin"))
+  expect monitor.growth_of(".") == ["10", "p/logs 10"] and monitor.growth_of("p/build") == ["0"]
+  expect monitor.growth_of("p/build/bin") == ["100", "p/build/bin 100"]
+}
+
+test "a rebuilt folder takes the removal along when it moves" {
+  var monitor = start_project()
+  monitor.follow(clean + build() + [:move("p/build", "q/build")])
+  expect monitor.growth_of(".") == ["10", "p/logs 10"] and monitor.growth_of("q") == ["0"]
+}
+
+test "a rebuild that's only found by a rescan isn't blamed" {
+  var monitor = start_project()
+  Volume.reuses_inodes = each(true, false)
+  Volume.max_events = 0
+  act(clean + build())
+  monitor.run_for(1s)
+  Volume.max_events = 1000
+  monitor.follow([])
+  expect monitor.growth_of(".") == ["10", "p/logs 10"]
+  expect monitor.growth_of("p/build") == ["0"] and monitor.growth_of("p/build/obj") == ["0"]
+}
+
+test "a folder that isn't made again counts against its parent" {
+  var monitor = start_project()
+  monitor.follow(clean)
+  expect monitor.growth_of(".") == ["-90"] and monitor.growth_of("p") == ["-90"]
+}
+
+test "a removal only counts against a rebuilt folder while it's within the period" {
+  var monitor = start_project()
+  act(clean)
+  monitor.run_for(1m)
+  monitor.follow(build())
+  expect monitor.growth_of("p/build") == ["0"]
+  expect monitor.growth_of("p/build", last: 30s) == ["100", "p/build/obj 100"]
+  monitor.run_for(1m)
+  expect monitor.growth_of("p/build") == ["100", "p/build/obj 100"]
+}
+
+fn surges() -> List<Text> { Log.lines.filter(line => line.contains("sudden")) }
+
+test "the log of sudden growth doesn't blame a rebuilt folder" {
+  var monitor = start_project()
+  monitor.follow(clean + build())
+  monitor.run_for(20s)
+  expect surges() == ["sudden growth of 10.0 MiB within 6s: 10.0 MiB in p/logs"]
 }
