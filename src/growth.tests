@@ -1,0 +1,174 @@
+import random
+import ./fake_volume { Action, FakeVolume }
+import ./tracker { Events, Tracker }
+import ./tracking { act, race, settle, start }
+import ./usage { Usage }
+import ./volume { Volume }
+
+with Volume = FakeVolume.new()
+
+// The causes are named relative to the folder.
+fn growth_at(tracker: Tracker, path: Str, first: Tick = 0) -> Growth {
+  measure(tracker.tree, tracker.tree.find(path) else panic("it's on the disk"), "", first)
+}
+
+// There are two names, so a folder often takes one that another has had.
+fn random_place(edit rng: random.Rng) -> Text {
+  folders = Volume.folder_paths()
+  joined(folders[rng.below(folders.size)], ["a", "b"][rng.below(2)])
+}
+
+fn random_change(edit rng: random.Rng) -> List<Action> {
+  place = random_place(edit rng)
+  match rng.below(8) {
+    0..=3 => [:make_folder(place), :write("{place}/file", rng.below(100_000))]
+    4 => [:make_folder(place)]
+    5 => [:remove("{place}/file")]
+    else => [:remove(place)]
+  }
+}
+
+test "if nothing moves, each folder's growth is the change between fresh scans of its path" (
+  seed: u32,
+  has_short_queue: Bool,
+) {
+  var rng = random.new(seed), scans = List<Map<Text, Usage>>()
+  Volume.reuses_inodes = false  // In a race, a file that reuses one looks as if it had moved.
+  for _ in 0..20 { act(random_change(edit rng)) }
+  var tracker = start([])
+  Volume.max_events = if has_short_queue { 2 } else { 1000 }
+  for tick in 0..4 {
+    tracker.advance_journal(tick)
+    scans.push(Volume.fresh_scan())
+    for _ in 0..12 {
+      actions = random_change(edit rng)
+      race(edit tracker, edit rng, actions, _ => {})
+    }
+
+    settle(edit tracker)
+    for first, before in scans {
+      for path, now in Volume.fresh_scan() {
+        expect growth_at(tracker, path, first).total
+          == now.in_files - (before.get(path)?.in_files else 0)
+      }
+    }
+  }
+}
+
+// Keeps each change under a path, and knows nothing of which folder is which.
+type Ledger { changes: List<(Text, Tick, ByteCount)> = [] }
+
+fn is_within(path: Str, folder: Str) -> Bool { folder == "" or "{path}/".starts_with("{folder}/") }
+
+fn Ledger.growth(self, folder: Str, first: Tick) -> ByteCount {
+  @changes.sum(((path, tick, change)) => {
+    if tick >= first and is_within(path, folder) { change } else { 0 }
+  })
+}
+
+// Does it on the disk too.
+fn Ledger.act(edit self, action: Action, tick: Tick) {
+  before = own_space()
+  Volume.act(action)
+  after = own_space()
+  if action is :move(from, to) {
+    if not before.has(from) or after.has(from) { return }  // It was refused.
+    for edit change in @changes {
+      if is_within(change.0, from) { change.0 = to + change.0[from.size..] }
+    }
+  } else {
+    for path in Set.of(before.keys() + after.keys()) {
+      change = (after.get(path) else 0) - (before.get(path) else 0)
+      if change != 0 { @changes.push((path, tick, change)) }
+    }
+  }
+}
+
+// The space of each folder's own files.
+fn own_space() -> Map<Text, ByteCount> {
+  var own = Map<Text, ByteCount>()
+  for path, total in Volume.fresh_scan() {
+    own.get_or_insert(path, 0) += total.in_files
+    parent = if path.cut_last('/') is (above, some(_)) { above } else { "" }
+    if path != "" { own.get_or_insert(parent, 0) -= total.in_files }
+  }
+
+  own
+}
+
+// Sees all that has happened, on a disk that's too busy for any stray to be released.
+fn glance(edit tracker: Tracker) {
+  _ = tracker.begin_round(Events { changes: Volume.take_events(), is_all: false })
+  while tracker.work() {}
+  tracker.end_round()
+}
+
+test "each folder's growth is that of a ledger of paths, however late strays are released" (
+  seed: u32,
+  loses_events: Bool,
+) {
+  var rng = random.new(seed), ledger = Ledger {}
+  Volume.reuses_inodes = not loses_events
+  for _ in 0..20 { act(random_change(edit rng)) }
+  var tracker = start([])
+  Volume.max_events = if loses_events { 0 } else { 1000 }
+  for step in 0..60 {
+    tick = step / 20
+    tracker.advance_journal(tick)
+    actions = if rng.below(3) == 0 {
+      [Action.move(random_place(edit rng), random_place(edit rng))]
+    } else {
+      random_change(edit rng)
+    }
+
+    for action in actions {
+      ledger.act(action, tick)
+      glance(edit tracker)
+    }
+
+    // With no event to say that a file was removed, it's counted until the tracker settles.
+    if step % 20 == 19 or rng.below(12) == 0 {
+      settle(edit tracker)
+    } else if loses_events {
+      continue
+    }
+
+    first = rng.below(tick + 1)
+    expect tracker.tree.journal.total_since(first) == ledger.growth("", first)
+    for path in Volume.folder_paths() {
+      expect growth_at(tracker, path, first).total == ledger.growth(path, first)
+    }
+  }
+}
+
+// There are few sizes, so rows often tie.
+type Blocks = Int where 0 <= it <= 3
+
+test "making a folder again gives the same answer as replacing just its files" (
+  before: [Blocks; 5],
+  after: [Blocks; 5],
+  sees_removal: Bool,
+) {
+  folders = ["", "/a", "/a/a", "/a/b", "/b"]
+  for i, folder in folders {
+    for path in ["whole{folder}", "files{folder}"] {
+      act([:make_folder(path), :write("{path}/file", before[i] * 1024)])
+    }
+  }
+
+  var tracker = start([])
+  tracker.advance_journal(0)
+  Volume.act(:remove("whole"))
+  for folder in folders { Volume.act(:remove("files{folder}/file")) }
+  if sees_removal { settle(edit tracker) }
+  for i, folder in folders {
+    for path in ["whole{folder}", "files{folder}"] {
+      act([:make_folder(path), :write("{path}/file", after[i] * 1024)])
+    }
+  }
+
+  settle(edit tracker)
+  for folder in folders {
+    expect growth_at(tracker, "whole{folder}") == growth_at(tracker, "files{folder}")
+  }
+}
