@@ -1,7 +1,7 @@
 // How much a folder has grown lately, and where.
 import ./blame { Branch }
 import ./folder_names { joined }
-import ./journal { Tick }
+import ./history { Tick }
 import ./tree { Tree }
 import ./usage { ByteCount }
 import ./volume { FolderId }

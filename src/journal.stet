@@ -2,35 +2,12 @@
 //
 // A change is kept under its file and not under a folder. So it follows the file through any move,
 // and a move itself is never a change.
+import ./history { Entry, History, Tick }
 import ./usage { ByteCount }
 import ./volume { FolderId, Inode }
 
-// Time is counted in ticks, and changes within one tick are added up.
-pub type Tick = Int
-
 // How far back the journal goes.
 pub const ticks_kept = 120
-
-data Entry { tick: Tick, change: ByteCount }
-type History { entries: List<Entry> = [] }
-
-fn History.add(edit self, added: Entry) {
-  if edit @entries.last_where(entry => entry.tick == added.tick) is some(entry) {
-    entry.change += added.change
-  } else {
-    @entries.push(added)
-  }
-}
-
-fn History.add_all(edit self, other: History) {
-  for entry in other.entries { @add(entry) }
-}
-
-fn History.since(self, first: Tick) -> ByteCount {
-  @entries.sum(entry => if entry.tick >= first { entry.change } else { 0 })
-}
-
-fn History.forget_before(edit self, first: Tick) { @entries.retain(entry => entry.tick >= first) }
 
 pub type Journal {
   // Nothing is recorded until the first `advance`, since the first scan isn't growth.

@@ -3,7 +3,7 @@ import system
 import ./budgets { Budget, Gauge }
 import ./folder_names
 import ./growth
-import ./journal { Tick }
+import ./history { Tick }
 import ./patrol { Patrol }
 import ./protocol { Question, Reply }
 import ./reports { Units }

@@ -1,5 +1,6 @@
 // Divides the time since the first scan into the journal's ticks.
-import ./journal { Tick, ticks_kept }
+import ./history { Tick }
+import ./journal { ticks_kept }
 
 // How much history is kept.
 pub type Window = Duration where it >= 1s, "has to be at least 1s"

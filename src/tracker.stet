@@ -8,7 +8,7 @@
 import system { FsError }
 import unix { Change }
 import ./agenda { Agenda, Job }
-import ./journal { Tick }
+import ./history { Tick }
 import ./tree { Mark, Tree }
 import ./volume { FolderId, Inode, Volume, WatchId }
 import ./watches { Watches }

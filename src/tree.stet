@@ -6,7 +6,8 @@
 // Whatever loses its name becomes a stray. A stray is still counted where it was, until it turns up
 // again or is released. Otherwise the total would fall when a move's first half is seen, and grow
 // at its second.
-import ./journal { Journal, Tick }
+import ./history { Tick }
+import ./journal { Journal }
 import ./usage { ByteCount, Usage }
 import ./volume { FileFacts, FolderId, Inode }
 
