@@ -27,7 +27,9 @@ pub fn measure(tree: Tree, start: FolderId, start_path: Str, first: Tick) -> Gro
   var branches: List<Branch> = [Branch { parent: 0, growth: total }]
   var places: List<(FolderId, Text)> = [(start, start_path)], next: Size = 0
   while next < places.size {
-    for child in significant.swap_remove(places[next].0) else [] {
+    // Going by name means that ties don't depend on the order in which changes were seen.
+    children = significant.swap_remove(places[next].0) else []
+    for child in reverse children.sorted_by(id => tree.name(id)) {
       branches.push(Branch { parent: next, growth: by_subtree[child] })
       places.push((child, joined(places[next].1, tree.name(child))))
     }

@@ -26,3 +26,8 @@ pub fn History.since(self, first: Tick) -> ByteCount {
 pub fn History.forget_before(edit self, first: Tick) {
   @entries.retain(entry => entry.tick >= first)
 }
+
+// The latest tick whose changes don't cancel out.
+pub fn History.last_change(self) -> Tick? {
+  @entries.filter_map(entry => if entry.change != 0 { entry.tick } else { none }).max()
+}

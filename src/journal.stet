@@ -14,8 +14,6 @@ pub type Journal {
   now: Tick? = none,
   whole_tree: History = History {},
   files: Map<Inode, History> = Map(),
-  // The histories of the files that are gone, under the nearest folder that's still there.
-  departed: Map<FolderId, History> = Map(),
 }
 
 pub fn Journal.new() -> Journal { Journal {} }
@@ -25,13 +23,8 @@ pub fn Journal.advance(edit self, now: Tick) {
   @now = now
   first = now - ticks_kept
   @whole_tree.forget_before(first)
-  forget_before(edit @files, first)
-  forget_before(edit @departed, first)
-}
-
-fn forget_before<K: Key>(edit histories: Map<K, History>, first: Tick) {
-  for i in 0..histories.size { histories.value_at(i).forget_before(first) }
-  histories.retain((_, history) => not history.entries.is_empty())
+  for i in 0..@files.size { @files.value_at(i).forget_before(first) }
+  @files.retain((_, history) => not history.entries.is_empty())
 }
 
 pub fn Journal.record(edit self, inode: Inode, change: ByteCount) {
@@ -41,28 +34,22 @@ pub fn Journal.record(edit self, inode: Inode, change: ByteCount) {
   @files.get_or_insert(inode, History {}).add(Entry { tick, change })
 }
 
-// `size` is the space that the file last occupied.
-pub fn Journal.record_departure(edit self, inode: Inode, size: ByteCount, home: FolderId) {
+// `size` is the space that the file last occupied. Returns its history, which is no longer kept
+// here.
+pub fn Journal.record_departure(edit self, inode: Inode, size: ByteCount) -> History {
   @record(inode, -size)
-  history = @files.swap_remove(inode) else return
-  @departed.get_or_insert(home, History {}).add_all(history)
-}
-
-pub fn Journal.forget_folder(edit self, folder: FolderId, parent: FolderId) {
-  history = @departed.swap_remove(folder) else return
-  @departed.get_or_insert(parent, History {}).add_all(history)
+  @files.swap_remove(inode) else History {}
 }
 
 pub fn Journal.total_since(self, first: Tick) -> ByteCount { @whole_tree.since(first) }
 
-// The net growth of each folder's own files, leaving out those in its subfolders.
+// The net growth of the files that each folder has now, leaving out those in its subfolders.
 pub fn Journal.by_folder_since(
   self,
   first: Tick,
   home: fn(Inode) -> FolderId,
 ) -> Map<FolderId, ByteCount> {
   var growth = Map<FolderId, ByteCount>()
-  for folder, history in @departed { growth[folder] = history.since(first) }
   for inode, history in @files { growth.get_or_insert(home(inode), 0) += history.since(first) }
   growth
 }

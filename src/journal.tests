@@ -10,7 +10,8 @@ test "changes are recorded from the first tick, and forgotten when they're old" 
   expect journal.total_since(0) == 23 and journal.total_since(1) == 3
   journal.advance(ticks_kept + 1)
   expect journal.by_folder_since(0, _ => folder) == Map.of_pairs([(folder, i128(3))])
-  journal.record_departure(7, 1023, folder)
+  expect journal.record_departure(7, 1023).since(0) == -1020
+  journal.record(8, 1)
   journal.advance(3 * ticks_kept)
-  expect journal.files.is_empty() and journal.departed.is_empty()
+  expect journal.files.is_empty()
 }

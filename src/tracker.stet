@@ -9,7 +9,8 @@ import system { FsError }
 import unix { Change }
 import ./agenda { Agenda, Job }
 import ./history { Tick }
-import ./tree { Mark, Tree }
+import ./tenancies { Mark }
+import ./tree { Tree }
 import ./volume { FolderId, Inode, Volume, WatchId }
 import ./watches { Watches }
 

@@ -6,8 +6,10 @@
 // Whatever loses its name becomes a stray. A stray is still counted where it was, until it turns up
 // again or is released. Otherwise the total would fall when a move's first half is seen, and grow
 // at its second.
+import ./departed { Departed }
 import ./history { Tick }
-import ./journal { Journal }
+import ./journal { Journal, ticks_kept }
+import ./tenancies { Mark, Tenancies, Tenant }
 import ./usage { ByteCount, Usage }
 import ./volume { FileFacts, FolderId, Inode }
 
@@ -16,6 +18,7 @@ pub type Node = file(Inode) | folder(FolderId)
 type Folder {
   parent: FolderId?,
   name: Text,
+  named_at: Mark = 0,
   children: Map<Text, Node> = Map(),
   blocks: Int = 0,
   total: Usage = Usage {},
@@ -28,8 +31,6 @@ type Folder {
 type File { facts: FileFacts, home: FolderId }
 
 // Strays are numbered in order, so that a caller can release just those from before some moment.
-pub type Mark = Int
-
 type StrayFile { mark: Mark, inode: Inode, home: FolderId }
 
 // What `set_folder` did. It refuses to put a folder inside itself, which can only be asked while
@@ -44,10 +45,13 @@ pub type Tree {
   other_homes: Map<Inode, List<FolderId>> = Map(),
   stray_files: Deque<StrayFile> = Deque(),
   stray_folders: Map<FolderId, Mark> = Map(),
+  // Those that have ended since the oldest stray folder lost its name.
+  tenancies: Tenancies = Tenancies.new(),
   pub readonly next_mark: Mark = 0,
   // Files that have lost a name since they were last seen, and still have another.
   doubtful_files: Set<Inode> = Set(),
   pub readonly journal: Journal = Journal.new(),
+  departed: Departed = Departed.new(),
 }
 
 pub fn Tree.new(top: FolderId) -> Tree {
@@ -69,11 +73,26 @@ pub fn Tree.name(self, folder: FolderId) -> Str { @folders[folder].name }
 // A stray's is the one that it was last in.
 pub fn Tree.parent(self, folder: FolderId) -> FolderId? { @folders[folder].parent }
 
-pub fn Tree.advance_journal(edit self, now: Tick) { @journal.advance(now) }
+pub fn Tree.advance_journal(edit self, now: Tick) {
+  @journal.advance(now)
+  @departed.forget_before(now - ticks_kept)
+}
 
-// The net growth of each folder's own files. A file with several names counts under one of them.
+// The net growth of each folder's own files, and of the removed ones that count against it. A file
+// with several names counts under one of them.
 pub fn Tree.growth_since(self, first: Tick) -> Map<FolderId, ByteCount> {
-  @journal.by_folder_since(first, inode => @files[inode].home)
+  var growth = @journal.by_folder_since(first, inode => @files[inode].home)
+  for folder, change in @departed_since(first) { growth.get_or_insert(folder, 0) += change }
+  growth
+}
+
+// A busy disk can put off a removed folder's release for long. So the files that are known to be
+// gone from a stray already count against its heir, but on a copy, in case the stray turns up.
+fn Tree.departed_since(self, first: Tick) -> Map<FolderId, ByteCount> {
+  if @stray_folders.is_empty() { return @departed.by_folder_since(first) }
+  var departed = copy @departed
+  for stray in @stray_folders_before(@next_mark) { @bequeath(stray, edit departed) }
+  departed.by_folder_since(first)
 }
 
 pub fn Tree.all_folders(self) -> List<FolderId> { @folders.keys() }
@@ -135,6 +154,13 @@ pub fn Tree.set_folder(edit self, parent: FolderId, name: Str, folder: FolderId)
   @clear(parent, name)
   if is_known { @move(folder, parent, name) } else { @folders[folder] = Folder { parent, name } }
   @folders[parent].children[name] = :folder(folder)
+  @folders[folder].named_at = @next_mark
+  @edit_departed((tree, edit departed) => {
+    departed.reuse_name(parent, name, tree.next_mark, (at, inner, since) => {
+      tree.first_tenant(at, inner, since)
+    })
+  })
+
   if is_known { :moved } else { :added }
 }
 
@@ -168,7 +194,10 @@ pub fn Tree.remove_file(edit self, folder: FolderId, name: Str) {
 pub fn Tree.clear(edit self, folder: FolderId, name: Str) {
   match @folders[folder].children.swap_remove(name) else return {
     :file(inode) => @stray_files.push_back(StrayFile { mark: @next_mark, inode, home: folder })
-    :folder(child) => @stray_folders[child] = @next_mark
+    :folder(child) => {
+      @end_tenancy(folder, name, child)
+      @stray_folders[child] = @next_mark
+    }
   }
 
   @next_mark += 1
@@ -198,16 +227,60 @@ pub fn Tree.release_files(edit self, mark: Mark) {
 pub fn Tree.release_all(edit self, mark: Mark) -> List<FolderId> {
   // Nothing inside a stray is looked at, so any strays in it are older, and go first.
   @release_files(mark)
-  strays = @stray_folders.entry_list().filter(stray => stray.value < mark)
   var forgotten = List<FolderId>()
-  for stray in strays.sorted_by(stray => stray.value) {
-    subtree = @subtree(stray.key)
-    for folder in reverse subtree { @forget(folder) }
-    @stray_folders.swap_remove(stray.key)
+  for stray in @stray_folders_before(mark) {
+    subtree = @subtree(stray)
+    for folder in reverse subtree { @uncount_contents(folder) }
+    @edit_departed((tree, edit departed) => tree.bequeath(stray, edit departed))
+    for folder in reverse subtree { @folders.swap_remove(folder) }
+    @stray_folders.swap_remove(stray)
     forgotten.extend(subtree)
   }
 
+  @tenancies.forget_before(mark)
   forgotten
+}
+
+// Lets `change` read the rest of the tree. Passing `edit @departed` to a method would copy it all.
+fn Tree.edit_departed(edit self, change: fn(Tree, edit Departed)) {
+  var departed = replace(edit @departed, Departed.new())
+  change(self, edit departed)
+  @departed = departed
+}
+
+// The oldest comes first.
+fn Tree.stray_folders_before(self, mark: Mark) -> List<FolderId> {
+  strays = @stray_folders.entry_list().filter(stray => stray.value < mark)
+  strays.sorted_by(stray => stray.value).map(stray => stray.key)
+}
+
+// Passes what was removed in and below a stray to the folders that took their places. An heir may
+// be a stray by now too, but it's a later one, and passes it on in its turn.
+fn Tree.bequeath(self, stray: FolderId, edit departed: Departed) {
+  since = @stray_folders[stray] + 1
+  for folder in reverse @subtree(stray) {
+    parent = @parent(folder) else panic("the top is never a stray")
+    departed.remove_folder(folder, parent, @name(folder), since, (at, name, from) => {
+      // Its subfolders go with it, so they have no heirs until it has one.
+      if folder == stray { @first_tenant(at, name, from) } else { none }
+    })
+  }
+}
+
+// Returns the first folder that was seen to have the name at `since` or later.
+fn Tree.first_tenant(self, parent: FolderId, name: Str, since: Mark) -> Tenant? {
+  if @tenancies.first(parent, name, since) is some(tenant) { return tenant }
+  some(:folder(folder)) = @child(parent, name) else return none
+  Tenant { folder, arrived: @folders[folder].named_at }
+}
+
+fn Tree.end_tenancy(edit self, parent: FolderId, name: Str, folder: FolderId) {
+  // Only an earlier stray could have this folder as its heir.
+  if @stray_folders.is_empty() {
+    @tenancies = Tenancies.new()
+  } else {
+    @tenancies.add(parent, name, Tenant { folder, arrived: @folders[folder].named_at }, @next_mark)
+  }
 }
 
 // Lists this folder and those below it, each after its parent.
@@ -224,15 +297,13 @@ fn Tree.subtree(self, folder: FolderId) -> List<FolderId> {
   found
 }
 
-// Its subfolders have to be forgotten first.
-fn Tree.forget(edit self, folder: FolderId) {
-  for _, node in replace(edit @folders[folder].children, Map()) {
+// Takes a folder's own files and blocks out of the totals, just before it's forgotten.
+fn Tree.uncount_contents(edit self, folder: FolderId) {
+  for node in @children(folder).values() {
     if node is :file(inode) { @unlink(inode, folder) }
   }
 
   @set_blocks(folder, 0)
-  @journal.forget_folder(folder, @parent(folder) else panic("the top is never forgotten"))
-  @folders.swap_remove(folder)
 }
 
 fn Tree.is_within(self, folder: FolderId, outer: FolderId) -> Bool {
@@ -251,6 +322,8 @@ fn Tree.move(edit self, folder: FolderId, parent: FolderId, name: Str) {
   old_name = replace(edit @folders[folder].name, name)
   if @stray_folders.swap_remove(folder) is none {
     @folders[old_parent].children.swap_remove(old_name)
+    @end_tenancy(old_parent, old_name, folder)
+    @next_mark += 1
   }
 
   if parent == old_parent { return }
@@ -307,7 +380,7 @@ fn Tree.unlink(edit self, inode: Inode, folder: FolderId) {
   edit others = @other_homes.get(inode) else {
     @add_upward(folder, used.negated())
     @files.swap_remove(inode)
-    @journal.record_departure(inode, used.in_files, folder)
+    @departed.add_file(folder, @journal.record_departure(inode, used.in_files))
     return
   }
 
