@@ -245,3 +245,23 @@ test "the log of sudden growth doesn't blame a rebuilt folder" {
   monitor.run_for(20s)
   expect surges() == ["sudden growth of 10.0 MiB within 6s: 10.0 MiB in p/logs"]
 }
+
+// Sees all that has happened, but never catches up, so nothing that lost its name is released.
+fn Monitor.stay_busy_for(edit self, time: Duration) {
+  for _ in 0..time / 1s {
+    @run_round(Events { changes: Volume.take_events(), is_all: false })
+    _ = tasks.sleep(1s)
+  }
+}
+
+test "a subfolder that leaves before its parent is renamed into place inherits nothing" {
+  var monitor = start_project()
+  moves: List<Action> = [:move("p/new/obj", "q/obj"), :move("p/new", "p/build")]
+  for step in clean + build(folder: "p/new") + moves {
+    Volume.act(step)
+    monitor.stay_busy_for(1s)
+  }
+
+  monitor.follow([])
+  expect monitor.growth_of("p/build") == ["-100"] and monitor.growth_of("q") == ["100", "q/obj 100"]
+}
