@@ -265,3 +265,27 @@ test "a subfolder that leaves before its parent is renamed into place inherits n
   monitor.follow([])
   expect monitor.growth_of("p/build") == ["-100"] and monitor.growth_of("q") == ["100", "q/obj 100"]
 }
+
+// The old folder's files stay counted until the rescan ends.
+fn rebuild_unreported(mibs: Int) {
+  Volume.reuses_inodes = false
+  Volume.max_events = 0
+  act(clean + build(mibs))
+}
+
+test "a rebuild that's found in the middle of a long rescan is logged for just what it added" {
+  var monitor = start_project()
+  mibs = each(100, 130)
+  rebuild_unreported(mibs)
+  monitor.stay_busy_for(5s)
+  monitor.run_for(20s)
+  line = "sudden growth of 30.0 MiB within 7s: 30.0 MiB in p/build/obj"
+  if mibs == 100 { expect surges().is_empty() } else { expect surges() == [line] }
+}
+
+test "a rescan that never ends doesn't silence the log" {
+  var monitor = start_project()
+  rebuild_unreported(500)
+  monitor.stay_busy_for(1m)
+  expect surges() == ["sudden growth of 500.0 MiB within 12s: 500.0 MiB in p/build/obj"]
+}
