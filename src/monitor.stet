@@ -26,6 +26,9 @@ pub data Settings {
   surge: ByteCount,  // how much sudden growth is worth a line in the log
 }
 
+// The ticks from `first` to just before `end`.
+data Period { first: Tick, end: Tick }
+
 pub type Monitor {
   settings: Settings,
   pub readonly tracker: Tracker,
@@ -35,6 +38,7 @@ pub type Monitor {
   gauges: List<Gauge>,
   has_logged_unwatched: Bool = false,
   last_surge: Tick = 0,
+  postponed_surge: Period? = none,
 }
 
 pub fn Monitor.new(top: FolderId, settings: Settings) -> Monitor {
@@ -80,8 +84,16 @@ fn Monitor.advance_time(edit self) {
 // This is called as a tick begins, so no growth is logged twice.
 fn Monitor.log_any_surge(edit self) {
   now = @timeline.tick()
-  first = max(now - surge_ticks, @last_surge)
+  recent = Period { first: max(now - surge_ticks, @last_surge), end: now }
+  Period { first, end } = (@postponed_surge.take() else recent)
   if @tracker.tree.journal.total_since(first) < @settings.surge { return }
+
+  // It may only be a rebuild whose old files a rescan has yet to give up. A rescan may never end.
+  if now < end + surge_ticks and @tracker.tree.counts_replaced_files() {
+    @postponed_surge = Period { first, end }
+    return
+  }
+
   found = growth.measure(@tracker.tree, @tracker.tree.top, "", first)
   Log.line("{system.unquoted_line(reports.surge(found, @timeline.time_since(first)))}")
   @last_surge = now

@@ -211,6 +211,14 @@ pub fn Tree.has_stray_folder_before(self, mark: Mark) -> Bool {
   @stray_folders.any((_, lost_at) => lost_at < mark)
 }
 
+// True if files are still counted in a folder whose name another has taken.
+pub fn Tree.counts_replaced_files(self) -> Bool {
+  @stray_folders.any((stray, lost_at) => {
+    parent = @parent(stray) else panic("the top is never a stray")
+    @total(stray).in_files > 0 and @first_tenant(parent, @name(stray), lost_at + 1) is not none
+  })
+}
+
 pub fn Tree.has_strays(self) -> Bool {
   not @stray_files.is_empty() or not @stray_folders.is_empty()
 }
