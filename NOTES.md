@@ -1,10 +1,7 @@
 # Notes
 
 ## Open questions about the spec
-- **How soon must totals be right when Linux reports nothing?** README.md lists such changes. The watcher finds them by slow background rechecks, so for them "once activity stops" can take one pass of the audit. With `--audit-rate 0`, some are only found by a rescan.
-- **Do a folder's own blocks count?** They count as occupied space, as in `du`. They don't count as growth, because a move can make the folder that receives it a block larger, and a move must never be growth.
-- **Is a move growth of the folder that receives it?** For that folder's budget it is, since it uses the budget up. For `growth` it isn't: growth goes with the files that grew, to wherever they are now.
-- **Can rule 3 hold with no events at all?** Not always. If folders that have no watch trade a subfolder just as they're being listed, it can be missed and found later, which looks like growth. Every answer has a warning while any folder has no watch.
+None.
 
 ## Rules that must always hold
 1. Once activity stops, every total equals that of a fresh scan, even if events were lost.
@@ -16,6 +13,10 @@
 7. The watcher never changes the disk that it measures.
 
 ## Other rules
+- A change that Linux doesn't report may wait for the audit, so for it "once activity stops" in rule 1 can take one pass. With `--audit-rate 0`, some are only found by a rescan.
+- Rule 3 gives way to one race, which is acceptable because every answer warns while any folder has no watch. If such folders trade a subfolder just as they're being listed, it can be missed and found later, which looks like growth.
+- A folder's own blocks count as occupied space, as in `du`. They aren't growth, since a move can make the folder that receives it a block larger.
+- A move counts toward the budget of the folder that receives it, but not in `growth`, where growth goes with the files that grew, to wherever they are now.
 - Apparent length is that of files and symbolic links, and leaves out folders themselves.
 - Symbolic links aren't followed, and other mounts aren't entered. A removed file that's still open isn't counted.
 - A folder that may not be read counts as empty. After any other error, it keeps its last known contents.
