@@ -11,6 +11,7 @@ None.
 5. A budget that's filling up gets an estimate, which is never later than its recent rate implies.
 6. An answer says so if the watcher is behind, or can't read or watch some folder.
 7. The watcher never changes the disk that it measures.
+8. Removing a folder and making it again gives the same growth as replacing just its files, within the limits that README.md gives. Which folder a removal counts against never changes the whole tree's growth.
 
 ## Other rules
 - A change that Linux doesn't report may wait for the audit, so for it "once activity stops" in rule 1 can take one pass. With `--audit-rate 0`, some are only found by a rescan.
@@ -22,11 +23,12 @@ None.
 - A folder that may not be read counts as empty. After any other error, it keeps its last known contents.
 - Budgets and growth are in occupied space, so lengthening a sparse file isn't growth. Sizes are in powers of 1,024.
 - Growth is net of what was removed. No folders are named unless it's above zero, and none inside a subtree that hardly grew as a whole.
-- A folder's row in `growth` leaves out what deeper causes explain. A hard-linked file's growth goes under one of its names.
+- A folder's row in `growth` leaves out what deeper causes explain. Rows that tie go deepest first, and then by name. A hard-linked file's growth goes under one of its names.
 - Whatever is moved in from outside the tree, or becomes readable, is growth. The first scan isn't.
 - Something that has been moved away stays counted until the watcher is sure that it has left the tree. During a rescan, that's at its end.
+- A folder that's moved out of the tree, or becomes unreadable, counts as removed from where it was last seen.
 - History is kept in steps of 1/120 of the window, so `--last` is rounded up to a step, and never goes past the window.
-- Each burst of sudden growth is logged once, at the end of its step.
+- Each burst of sudden growth is logged once, at the end of its step. While files are still counted in a folder whose name another has taken, as during a rescan, the line waits for up to ten more steps. After that it's logged as it stands.
 - A budget belongs to a path, which needn't exist yet. The whole disk's estimate includes what's written outside the tree.
 - A folder is named relative to the top, or by its real absolute path. Control characters in names are shown as U+FFFD.
 - Nothing is saved, so a restart scans again and begins a new history.

@@ -26,6 +26,13 @@ Build it with `stet build -o out/folder-sizes`, and put that on your PATH. To tr
 
 The socket is /run/folder-sizes.sock unless you pass `-s`, and only root and the watcher's own user are answered. `--bytes` gives exact numbers. The watcher takes up to `--wait` (2s) to catch up before it answers. The exit code is 3, with a warning, if the answer may be stale or incomplete, 1 for a failure and 2 for a wrong command line.
 
+## Rebuilt folders
+When a folder is removed, and another is made or renamed into its place, what was removed counts against the new one, at every depth. So `growth` and the log only blame a clean rebuild for what it added. What was in a subfolder that doesn't come back counts against the nearest folder above it that's there now. That history goes with the new folder if it's moved, and a removal counts only while it's within the period asked about.
+
+**The watcher doesn't guess further.** If the old folder was renamed before it was removed, or the watcher never saw the new one in its place, they may count as unrelated.
+
+A removal can also pass for a rename, if something new takes the inode number before the watcher has caught up. It then counts wherever that is. That can happen to a file, mostly when events are lost, and to a folder on a disk that keeps no creation times.
+
 ## On a large disk
 - Run it as root, so that it can read every folder.
 - **Set `fs.inotify.max_user_watches` above the number of folders.** Those that get no watch are polled, and are all listed again whenever a folder disappears. So are any whose path is over about 4,000 bytes. A higher `fs.inotify.max_queued_events` means fewer rescans.
@@ -39,6 +46,7 @@ The socket is /run/folder-sizes.sock unless you pass `-s`, and only root and the
 
 ## What's only tested
 - Totals equal a fresh scan's once activity stops, a hard-linked file counts once in each subtree, and a move is never growth of the whole tree. These are tested against plain models, on a fake disk that changes between any two calls, reuses inode numbers, loses events and runs out of watches. The scripts in test/ check them on a real disk too, against `du` and a separate scan.
+- Which folder a removal counts against. Every folder's growth is tested against fresh scans and a plain ledger of paths, through random removals, rebuilds and moves, and a rebuild against replacing just its files. The random runs with races or lost events don't reuse inode numbers. test/rebuild.py tries a rebuild on a real disk.
 - The warnings, the background rechecks and the commands.
 - Skipping other mounts and unreadable folders is only tested on a simulated disk, and refusing other users only as a rule on user ids. Skipping bind mounts isn't tested.
 
@@ -47,7 +55,8 @@ The limits in package.stet let it read files but change none, apart from its soc
 ## The code
 | In src/ | What it has |
 |-|-|
-| tree, journal | The totals, and each file's recent growth |
+| tree, journal, history | The totals, and each file's recent growth |
+| departed, tenancies | What was removed, and which folder it counts against |
 | tracker, agenda, watches, patrol | Keeping the tree in line with the disk |
 | volume, linux | The file system as a port, and the real one |
 | blame, growth, forecast, budgets, timeline | Explaining growth, and estimating |
