@@ -163,14 +163,23 @@ test "a new folder gets its watch, whenever the folder above it moves" {
   expect tracker.unwatched.is_empty() and Volume.watch_count() == 5
 }
 
-test "the growth of all the folders adds up to the change between two fresh scans" (seed: u32) {
+test "the growth of all the folders adds up to the change between two fresh scans" (
+  seed: u32,
+  has_short_queue: Bool,
+  has_birth_times: Bool,
+) {
+  Volume.has_birth_times = has_birth_times
   var rng = random.new(seed), tracker = start(sample), sizes = List<i128>()
+  Volume.max_events = if has_short_queue { 2 } else { 1000 }
   Volume.reports_every_name = true
   for tick in 0..4 {
     tracker.advance_journal(tick)
     sizes.push(Volume.fresh_scan()[""].in_files)
     actions = List.filled_by(20, _ => Volume.random_action(edit rng))
-    race(edit tracker, edit rng, actions, _ => {})
+    race(edit tracker, edit rng, actions, now => {
+      expect now.tree.growth_since(0).values().sum() == now.tree.journal.total_since(0)
+    })
+
     settle(edit tracker)
   }
 
