@@ -48,7 +48,7 @@ A removal can also pass for a rename, if something new takes the inode number be
 - Totals equal a fresh scan's once activity stops, a hard-linked file counts once in each subtree, and a move is never growth of the whole tree. These are tested against plain models, on a fake disk that changes between any two calls, reuses inode numbers, loses events and runs out of watches. The scripts in test/ check them on a real disk too, against `du` and a separate scan.
 - Which folder a removal counts against. Every folder's growth is tested against fresh scans and a plain ledger of paths, through random removals, rebuilds and moves, and a rebuild against replacing just its files. The random runs with races or lost events don't reuse inode numbers. test/rebuild.py tries a rebuild on a real disk.
 - The warnings, the background rechecks and the commands.
-- Skipping other mounts and unreadable folders is only tested on a simulated disk, and refusing other users only as a rule on user ids. Skipping bind mounts isn't tested.
+- Skipping other mounts, bind mounts and unreadable folders is only tested on a simulated disk, and refusing other users only as a rule on user ids.
 
 The limits in package.stet let it read files but change none, apart from its socket, and that's checked at run time.
 
