@@ -46,6 +46,8 @@ pub shared type FakeVolume {
   pub has_birth_times: Bool = true,
   // If true, a new file that's found before an old one's removal is reported can pass for that one.
   pub reuses_inodes: Bool = true,
+  // Even if it's false, the numbers that were free at the last `allow_reuse` are used again.
+  reusable: Set<Inode> = Set(),
   last_inode: Inode = outside,
   // If true, a write is reported under all of a file's names. Linux reports only the one used.
   pub reports_every_name: Bool = false,
@@ -78,9 +80,7 @@ pub FakeVolume is Volume {
     folder = @items[@entered else panic("no folder is open")]
     if folder.is_locked { return :failed(:denied) }
     inode = folder.entries.get(name) else return :nothing
-    item = @items[inode]
-    if item.is_folder { return :folder(@id(inode)) }
-    :file(FileFacts { inode, length: item.length, blocks: item.blocks(), links: @links(inode) })
+    if @items[inode].is_folder { :folder(@id(inode)) } else { :file(@facts(inode)) }
   }
 
   fn leave(edit self) {
@@ -115,6 +115,13 @@ pub fn FakeVolume.take_events(edit self) -> List<Change> {
 
 pub fn FakeVolume.watch_count(self) -> Int { @watches.size }
 
+// Call this when the watcher has caught up, so that nothing new can pass for something old.
+pub fn FakeVolume.allow_reuse(edit self) {
+  for inode in 1..=@last_inode {
+    if not @items.has(inode) { @reusable.add(inode) }
+  }
+}
+
 // Does nothing if Linux would refuse. Locks only keep the watcher out.
 pub fn FakeVolume.act(edit self, action: Action) {
   _ = match action {
@@ -147,6 +154,25 @@ pub fn FakeVolume.fresh_scan(self) -> Map<Text, Usage> {
   }
 
   totals
+}
+
+// A file, and the path of the folder that has it.
+pub data Found { folder: Text, facts: FileFacts }
+
+pub fn FakeVolume.files(self) -> List<Found> {
+  var found = List<Found>()
+  for folder in @folder_paths() {
+    for _, inode in @items[@find(folder) else panic("it was just listed")].entries {
+      if not @items[inode].is_folder { found.push(Found { folder, facts: @facts(inode) }) }
+    }
+  }
+
+  found
+}
+
+fn FakeVolume.facts(self, inode: Inode) -> FileFacts {
+  item = @items[inode]
+  FileFacts { inode, length: item.length, blocks: item.blocks(), links: @links(inode) }
 }
 
 // The paths of this folder and of those below it that the watcher could find.
@@ -227,8 +253,9 @@ fn FakeVolume.free_if_unused(edit self, inode: Inode) {
 fn FakeVolume.create(edit self, path: Str, is_folder: Bool) -> Inode? {
   (parent, name) = try @place(path)
   if @find(path) is not none { return none }
-  var inode = if @reuses_inodes { 1 } else { @last_inode + 1 }
+  var inode = if @reuses_inodes { 1 } else { @reusable.keys().min() else (@last_inode + 1) }
   while @items.has(inode) { inode += 1 }
+  @reusable.swap_remove(inode)
   @last_inode = max(@last_inode, inode)
   if @has_birth_times { @clock += 1 }
   @items[inode] = Item { is_folder, born: @clock }

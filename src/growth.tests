@@ -1,9 +1,9 @@
 import random
-import ./fake_volume { Action, FakeVolume }
+import ./fake_volume { Action, FakeVolume, Found }
 import ./tracker { Events, Tracker }
 import ./tracking { act, race, settle, start }
 import ./usage { Usage }
-import ./volume { Volume }
+import ./volume { Inode, Volume }
 
 with Volume = FakeVolume.new()
 
@@ -31,15 +31,19 @@ fn random_change(edit rng: random.Rng) -> List<Action> {
 test "if nothing moves, each folder's growth is the change between fresh scans of its path" (
   seed: u32,
   has_short_queue: Bool,
+  reuses_when_settled: Bool,
+  has_birth_times: Bool,
 ) {
   var rng = random.new(seed), scans = List<Map<Text, Usage>>()
-  Volume.reuses_inodes = false  // In a race, a file that reuses one looks as if it had moved.
+  Volume.reuses_inodes = false  // The next test reuses them in the middle of a race too.
+  Volume.has_birth_times = has_birth_times
   for _ in 0..20 { act(random_change(edit rng)) }
   var tracker = start([])
   Volume.max_events = if has_short_queue { 2 } else { 1000 }
   for tick in 0..4 {
     tracker.advance_journal(tick)
     scans.push(Volume.fresh_scan())
+    if reuses_when_settled { Volume.allow_reuse() }
     for _ in 0..12 {
       actions = random_change(edit rng)
       race(edit tracker, edit rng, actions, _ => {})
@@ -50,6 +54,66 @@ test "if nothing moves, each folder's growth is the change between fresh scans o
       for path, now in Volume.fresh_scan() {
         expect growth_at(tracker, path, first).total
           == now.in_files - (before.get(path)?.in_files else 0)
+      }
+    }
+  }
+}
+
+// The space that a file had when a period began. It counts against the file's own folder, unless a
+// new file takes its inode number before the watcher has caught up, and so may pass for it.
+type Baseline {
+  first: Tick,
+  inode: Inode?,  // none once the watcher knows that the number is free
+  space: ByteCount,
+  folders: List<Text>,
+}
+
+// Every growth that the folder may have, one for each choice of where the baselines count.
+fn allowed_growth(baselines: [Baseline], path: Str, first: Tick) -> Set<ByteCount> {
+  var allowed = Set.of([Volume.fresh_scan()[path].in_files])
+  for baseline in baselines.filter(each => each.first == first) {
+    shares =
+      baseline.folders.map(folder => if is_within(folder, path) { baseline.space } else { 0 })
+    allowed = Set.of(allowed.keys().flat_map(growth => shares.map(share => growth - share)))
+  }
+
+  allowed
+}
+
+test "if inode numbers are reused in a race, a removal only ever counts where its number went" (
+  seed: u32,
+  has_short_queue: Bool,
+) {
+  var rng = random.new(seed), baselines = List<Baseline>()
+  for _ in 0..20 { act(random_change(edit rng)) }
+  var tracker = start([])
+  Volume.max_events = if has_short_queue { 2 } else { 1000 }
+  for tick in 0..4 {
+    tracker.advance_journal(tick)
+    for Found { folder, facts } in Volume.files() {
+      space = facts.usage().in_files
+      baselines.push(Baseline { first: tick, inode: facts.inode, space, folders: [folder] })
+    }
+
+    for _ in 0..12 {
+      actions = random_change(edit rng)
+      race(edit tracker, edit rng, actions, _ => {})
+      for Found { folder, facts } in Volume.files() {
+        for edit baseline in baselines {
+          if baseline.inode == facts.inode { baseline.folders.push_unique(folder) }
+        }
+      }
+    }
+
+    settle(edit tracker)
+    files = Volume.files()
+    for edit baseline in baselines {
+      if not files.any(file => baseline.inode == file.facts.inode) { baseline.inode = none }
+    }
+
+    for first in 0..=tick {
+      for path in Volume.folder_paths() {
+        expect allowed_growth(baselines, path, first).has(growth_at(tracker, path, first).total)
       }
     }
   }
@@ -106,6 +170,7 @@ fn glance(edit tracker: Tracker) {
 test "each folder's growth is that of a ledger of paths, however late strays are released" (
   seed: u32,
   loses_events: Bool,
+  reuses_when_settled: Bool,
 ) {
   var rng = random.new(seed), ledger = Ledger {}
   Volume.reuses_inodes = not loses_events
@@ -129,6 +194,7 @@ test "each folder's growth is that of a ledger of paths, however late strays are
     // With no event to say that a file was removed, it's counted until the tracker settles.
     if step % 20 == 19 or rng.below(12) == 0 {
       settle(edit tracker)
+      if reuses_when_settled { Volume.allow_reuse() }
     } else if loses_events {
       continue
     }
