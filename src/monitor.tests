@@ -1,7 +1,9 @@
+import random
 import system { FakeLog }
 import tasks
 import ./fake_volume { Action, FakeVolume, top }
 import ./tracking { act, sample }
+import ./usage { Usage }
 import ./volume { Volume }
 
 with Volume = FakeVolume.new(), Log = FakeLog.new()
@@ -16,9 +18,13 @@ const settings = Settings {
 
 fn Monitor.run_for(edit self, time: Duration) {
   for _ in 0..time / 1s {
-    for _ in 0..4 { @run_round(Events { changes: Volume.take_events() }) }
+    @catch_up()
     _ = tasks.sleep(1s)
   }
+}
+
+fn Monitor.catch_up(edit self) {
+  for _ in 0..4 { @run_round(Events { changes: Volume.take_events() }) }
 }
 
 fn start(take chosen: Settings = settings) -> Monitor {
@@ -139,6 +145,82 @@ test "a move fills the budget of the folder that it goes to, but never the whole
   monitor.run_for(10s)
   expect monitor.lines(:budgets)[1] == "504832 600000 0 not growing ."
   expect monitor.lines(:budgets)[2].ends_with("in 1s b")
+}
+
+// Mostly a step or so, but sometimes the watcher is held up for longer than its whole window.
+fn random_pause(edit rng: random.Rng) -> Duration {
+  1ms * (1 + rng.below([300, 1500, 1500, 30_000, 200_000][rng.below(5)]))
+}
+
+test "a budget's rate is its change between fresh scans a window apart, and gives its estimate" (
+  seed: u32,
+) {
+  var rng = random.new(seed)
+  limits = Map.of(["", "a", "b/a"], path => (Text(path), i128(1 + rng.below(900_000))))
+  Volume.reports_every_name = true
+  var monitor =
+    start(Settings { ..settings, budgets: limits.map((path, limit) => :folder(path, limit)) })
+  monitor.catch_up()
+
+  // One for each step in which the watcher ran, from when it first did. A step is a second here.
+  var scans: List<(Duration, Map<Text, Usage>)> = [0s, 1s].map(at => (at, Volume.fresh_scan()))
+  began = Clock.monotonic() - 1s
+  for _ in 0..25 {
+    _ = tasks.sleep(random_pause(edit rng))
+    elapsed = Clock.monotonic() - began
+    if elapsed.seconds() > scans[scans.size - 1].0.seconds() {
+      scans.push((elapsed, Volume.fresh_scan()))
+    }
+
+    action = Volume.random_action(edit rng)
+    if action is not :set_locked(_, _) { Volume.act(action) }
+    monitor.catch_up()
+
+    window_start = scans[scans.size - 1].0 - settings.window
+    (then, before) = scans.last_where(scan => scan.0 <= window_start) else scans[0]
+    for gauge in monitor.gauges {
+      :folder(path, limit) = gauge.budget else continue
+      forecast = gauge.forecast(monitor.tracker.tree, monitor.timeline)
+      now = Volume.fresh_scan().get(path)
+      expect (forecast is none) == (now is none)
+      (some(found), some(usage)) = (forecast, now) else continue
+      grown = usage.in_files - (before.get(path)?.in_files else 0)
+      room = limit - usage.in_files - usage.in_folders
+      expect found.grown == grown and found.span == elapsed - then
+      expect found.outlook
+        == if room <= 0 {
+          :used_up
+        } else if grown <= 0 {
+          :not_growing
+        } else {
+          :runs_out(room * (elapsed - then).ms() / grown)
+        }
+    }
+  }
+}
+
+type Rate = Int where 1 <= it <= 20
+type Seconds = Int where 0 <= it <= 59
+
+test "a budget that has filled steadily for a window runs out just when its line says" (
+  blocks_a_second: Rate,
+  seconds_left: Seconds,
+  earlier_blocks: u8,
+) {
+  // The folder's own block counts too.
+  limit = 512 * (1 + 300 + blocks_a_second * (12 + seconds_left)) + 1
+  act([:make_folder("c"), :write("c/file", earlier_blocks * 1024)])
+  var monitor = start(Settings { ..settings, window: 10s, budgets: [:folder("c", limit)] })
+  for second in 0..=12 + seconds_left + 1 {
+    Volume.act(:write("c/file", (300 + blocks_a_second * second) * 1024))
+    monitor.catch_up()
+    _ = tasks.sleep(1s)
+    if second < 12 { continue }
+    monitor.catch_up()
+    left = 12 + seconds_left - second
+    ending = if left < 0 { "used up c" } else { "in {left}s c" }
+    expect monitor.lines(:budgets)[1].ends_with(" {512 * 3600 * blocks_a_second} {ending}")
+  }
 }
 
 const mib = 1 << 20
