@@ -74,17 +74,19 @@ pub fn Monitor.run_round(edit self, events: Events) {
 }
 
 fn Monitor.advance_time(edit self) {
+  ended = @timeline.tick()
   is_new_tick = @timeline.advance(@uptime())
   if not is_new_tick { return }
+  @log_any_surge(ended)  // This comes first, since after a long sleep the journal forgets it all.
   @tracker.advance_journal(@timeline.tick())
   for edit gauge in @gauges { gauge.sample(@tracker.tree, @timeline) }
-  @log_any_surge()
 }
 
-// This is called as a tick begins, so no growth is logged twice.
-fn Monitor.log_any_surge(edit self) {
+// This is called as a tick begins, so no growth is logged twice. `ended` is the last one in which
+// the watcher ran, which may be many ticks ago.
+fn Monitor.log_any_surge(edit self, ended: Tick) {
   now = @timeline.tick()
-  recent = Period { first: max(now - surge_ticks, @last_surge), end: now }
+  recent = Period { first: max(ended + 1 - surge_ticks, @last_surge), end: ended + 1 }
   Period { first, end } = (@postponed_surge.take() else recent)
   if @tracker.tree.journal.total_since(first) < @settings.surge { return }
 

@@ -371,3 +371,12 @@ test "a rescan that never ends doesn't silence the log" {
   monitor.stay_busy_for(1m)
   expect surges() == ["sudden growth of 500.0 MiB within 12s: 500.0 MiB in p/build/obj"]
 }
+
+test "a burst is logged however long the watcher sleeps after it" {
+  var monitor = start()
+  Volume.act(:write("a/dump", 409_600))
+  monitor.catch_up()
+  _ = tasks.sleep(each(1s, 11s, 10m))
+  monitor.run_for(20s)
+  expect surges().size == 1 and surges()[0].ends_with(": 200.0 KiB in a")
+}
