@@ -1,7 +1,7 @@
 # Notes
 
 ## Open questions about the spec
-None.
+- Should the log name growth that came within ten steps after a larger removal somewhere else? It doesn't, since growth is net. It used to be logged late, once the removal had grown old, but so was every clean rebuild that crossed the end of a step.
 
 ## Rules that must always hold
 1. Once activity stops, every total equals that of a fresh scan, even if events were lost.
@@ -28,7 +28,7 @@ None.
 - Something that has been moved away stays counted until the watcher is sure that it has left the tree. During a rescan, that's at its end.
 - A folder that's moved out of the tree, or becomes unreadable, counts as removed from where it was last seen.
 - History is kept in steps of 1/120 of the window, so `--last` is rounded up to a step, and never goes past the window.
-- Each burst of sudden growth is logged once, at the end of its step. While files are still counted in a folder whose name another has taken, as during a rescan, the line waits for up to ten more steps. After that it's logged as it stands.
+- Each burst of sudden growth is logged once, at the end of its step, or as soon after it as the watcher runs. A removal's growing old never prompts a line. While files are still counted in a folder whose name another has taken, as during a rescan, the line waits for up to ten more steps. After that it's logged as it stands.
 - A budget belongs to a path, which needn't exist yet. The whole disk's estimate includes what's written outside the tree.
 - A folder is named relative to the top, or by its real absolute path. Control characters in names are shown as U+FFFD.
 - Nothing is saved, so a restart scans again and begins a new history.

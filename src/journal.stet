@@ -43,6 +43,10 @@ pub fn Journal.record_departure(edit self, inode: Inode, size: ByteCount) -> His
 
 pub fn Journal.total_since(self, first: Tick) -> ByteCount { @whole_tree.since(first) }
 
+pub fn Journal.total_in(self, tick: Tick) -> ByteCount {
+  @total_since(tick) - @total_since(tick + 1)
+}
+
 // The net growth of the files that each folder has now, leaving out those in its subfolders.
 pub fn Journal.by_folder_since(
   self,

@@ -7,6 +7,7 @@ import ./history { Tick }
 import ./patrol { Patrol }
 import ./protocol { Question, Reply }
 import ./reports { Units }
+import ./surges
 import ./timeline { Timeline, Window }
 import ./tracker { Events, Tracker }
 import ./usage { ByteCount }
@@ -86,9 +87,13 @@ fn Monitor.advance_time(edit self) {
 // the watcher ran, which may be many ticks ago.
 fn Monitor.log_any_surge(edit self, ended: Tick) {
   now = @timeline.tick()
-  recent = Period { first: max(ended + 1 - surge_ticks, @last_surge), end: ended + 1 }
-  Period { first, end } = (@postponed_surge.take() else recent)
-  if @tracker.tree.journal.total_since(first) < @settings.surge { return }
+  postponed = @postponed_surge.take()
+  Period { first, end } = if postponed is some(period)
+      and @tracker.tree.journal.total_since(period.first) >= @settings.surge {
+    period
+  } else {
+    @burst_ending_with(ended) else return
+  }
 
   // It may only be a rebuild whose old files a rescan has yet to give up. A rescan may never end.
   if now < end + surge_ticks and @tracker.tree.counts_replaced_files() {
@@ -99,6 +104,12 @@ fn Monitor.log_any_surge(edit self, ended: Tick) {
   found = growth.measure(@tracker.tree, @tracker.tree.top, "", first)
   Log.line("{system.unquoted_line(reports.surge(found, @timeline.time_since(first)))}")
   @last_surge = now
+}
+
+fn Monitor.burst_ending_with(self, last: Tick) -> Period? {
+  earliest = max(last + 1 - surge_ticks, @last_surge)
+  changes = List.filled_by(last + 1 - earliest, i => @tracker.tree.journal.total_in(earliest + i))
+  Period { first: earliest + try surges.burst_start(changes, @settings.surge), end: last + 1 }
 }
 
 pub fn Monitor.rescan(edit self) { @tracker.rescan() }

@@ -380,3 +380,12 @@ test "a burst is logged however long the watcher sleeps after it" {
   monitor.run_for(20s)
   expect surges().size == 1 and surges()[0].ends_with(": 200.0 KiB in a")
 }
+
+test "a rebuild isn't logged later on, when its removal has grown old" {
+  var monitor = start_project()
+  act(clean)
+  monitor.run_for(each(1s, 5s, 9s))
+  act(build())
+  monitor.run_for(1m)
+  expect surges().is_empty()
+}
