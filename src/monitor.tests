@@ -389,3 +389,71 @@ test "a rebuild isn't logged later on, when its removal has grown old" {
   monitor.run_for(1m)
   expect surges().is_empty()
 }
+
+// Growth in KiB, in the folder at this position of `places`.
+data Write { step: Int, place: Int, kibs: Int }
+
+const places: List<Text> = ["p/logs", "q"]
+
+// The line for these writes, worked out from the rules for two folders that aren't nested.
+fn surge_line(writes: [Write], seconds: Int) -> Text {
+  total = writes.sum(write => write.kibs)
+  rows = List
+    .filled_by(2, i => (writes.filter(write => write.place == i).sum(write => write.kibs), i))
+    .sorted_by(row => -row.0)
+  named = if 10 * rows[0].0 > 9 * total { rows[..1] } else { rows[..] }
+  causes = named.map(((kibs, i)) => "{Units.readable.show(kibs * 1024)} in {places[i]}").join(", ")
+  "sudden growth of {Units.readable.show(total * 1024)} within {reports.shown_time(seconds * 1s)}: {causes}"
+}
+
+test "a line is logged when a step brings the growth of the last ten up to the size, and only then" (
+  seed: u32,
+  removes: Bool,
+) {
+  act([:make_folder("p"), :make_folder("p/logs"), :make_folder("q")])
+  var monitor = start(Settings { ..settings, surge: 100 * 1024 })
+  var rng = random.new(seed), kibs = [0, 0], unlogged = List<Write>(), last_line = 0
+  monitor.catch_up()
+  for _ in 0..40 {
+    step = monitor.timeline.elapsed.seconds()
+    place = rng.below(2)
+    change = match rng.below(6) {
+      0 if removes => -kibs[place]
+      0..=3 => rng.below([10, 60, 150][rng.below(3)])
+      else => 0
+    }
+
+    // A move is never part of a burst.
+    kibs[place] += change
+    act([
+      :write("{places[place]}/file", kibs[place] * 2048),
+      :move("a/big", "big"),
+      :move("big", "a/big"),
+    ])
+    unlogged.push(Write { step, place, kibs: change })
+    monitor.catch_up()
+
+    count = surges().size
+    _ = tasks.sleep(random_pause(edit rng) + 1s)
+    monitor.catch_up()
+    now = monitor.timeline.elapsed.seconds()
+    lines = surges()[count..]
+    earliest = max(step - 9, last_line)
+    unlogged.retain(write => write.step >= earliest)
+    total = unlogged.sum(write => write.kibs)
+    if total - change < 100 {
+      expect lines == if total >= 100 { [surge_line(unlogged, now - earliest)] } else { [] }
+    } else {
+      // A removal has grown old. What it offset is left out, but a burst after that still counts.
+      expect removes and lines.size <= 1
+      if change <= 0 { expect lines.is_empty() }
+      for line in lines {
+        expect any first in earliest + 1..=step {
+          line == surge_line(unlogged.filter(write => write.step >= first), now - first)
+        }
+      }
+    }
+
+    if not lines.is_empty() { last_line = now }
+  }
+}
