@@ -40,7 +40,7 @@ A removal can also pass for a rename, if something new takes the inode number be
 - **Linux doesn't report every change.** It misses writes through a memory map, through a hard link that's outside the tree or was removed before the watcher saw it, and from other machines on a network disk. The watcher rechecks the likely files within a minute or two, and audits everything else at `--audit-rate` names a second, which is 4 hours for 3 million. Until then such a change is missing, with no warning. `rescan` finds it at once.
 
 ## What's proved
-- Given how much each folder grew, with a total above zero, at most ten are named, none for more than it grew or for under a tenth of the total, and their figures add up to over nine tenths of it. Working out each folder's growth is only tested, and so is that those named are the deepest and that nothing is counted under two of them.
+- Given how much each folder grew, with a total above zero, at most ten are named, none for more than it grew or for under a tenth of the total, and their figures add up to over nine tenths of it. They're the deepest: a folder's figure leaves out what any folder below it grew, but for under a tenth of the total. Nothing is counted twice: no folder is named again, and its figure and those below it add up to no more than it grew. Working out each folder's growth, and leaving out the subtrees that hardly grew, are only tested.
 - Given a budget's use and recent growth, it's called used up exactly when it is. It gets an estimate exactly when it has room and has grown over some span of time, and that's the last millisecond before it would be overdrawn at that rate. Measuring the rate and printing the estimate are only tested.
 - The watcher's table never has two watches for one folder, or two folders for one watch.
 

@@ -238,3 +238,44 @@ test "making a folder again gives the same answer as replacing just its files" (
     expect growth_at(tracker, "whole{folder}") == growth_at(tracker, "files{folder}")
   }
 }
+
+test "the folders that are named are the deepest, and nothing is counted under two of them" (
+  before: [u8; 6],
+  after: [u8; 6],
+) {
+  folders = ["", "a", "a/a", "a/a/a", "a/b", "b"]
+  act(folders[1..].map(folder => Action.make_folder(folder)))
+  for i, folder in folders {
+    Volume.act(:write(joined(folder, "file"), Int(before[i]) * 1024))
+  }
+
+  var tracker = start([])
+  tracker.advance_journal(0)
+  first_scan = Volume.fresh_scan()
+  for i, folder in folders {
+    Volume.act(:write(joined(folder, "file"), Int(after[i]) * 2048))
+  }
+
+  settle(edit tracker)
+  var grown = Map<Text, ByteCount>()
+  for path, now in Volume.fresh_scan() { grown[path] = now.in_files - first_scan[path].in_files }
+
+  Growth { total, causes } = growth_at(tracker, "")
+  expect total == grown[""]
+  if total <= 0 {
+    expect causes.is_empty()
+    return
+  }
+
+  expect 10 * causes.sum(cause => cause.growth) > 9 * total
+  hardly_grew = grown.filter((_, growth) => 10 * growth < total).keys()
+  eligible = grown.keys().filter(path => not hardly_grew.any(outer => is_within(path, outer)))
+  for cause in causes {
+    expect eligible.has(cause.path)
+    inside = causes.filter(other => is_within(other.path, cause.path))
+    expect inside.sum(other => other.growth) <= grown[cause.path]
+    for inner in eligible.filter(path => path != cause.path and is_within(path, cause.path)) {
+      expect 10 * (cause.growth - (grown[cause.path] - grown[inner])) < total
+    }
+  }
+}
