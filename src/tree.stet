@@ -7,6 +7,7 @@
 // again or is released. Otherwise the total would fall when a move's first half is seen, and grow
 // at its second.
 import ./departed { Departed }
+import ./hierarchy { Hierarchy }
 import ./history { Tick }
 import ./journal { Journal, ticks_kept }
 import ./tenancies { Mark, Tenancies, Tenant }
@@ -16,7 +17,6 @@ import ./volume { FileFacts, FolderId, Inode }
 pub type Node = file(Inode) | folder(FolderId)
 
 type Folder {
-  parent: FolderId?,
   name: Text,
   named_at: Mark = 0,
   children: Map<Text, Node> = Map(),
@@ -39,6 +39,7 @@ pub type Placement = added | already_there | moved | refused
 
 pub type Tree {
   pub readonly top: FolderId,
+  hierarchy: Hierarchy,
   folders: Map<FolderId, Folder>,
   files: Map<Inode, File> = Map(),
   // The folder of each further name. Most files have none, and aren't listed.
@@ -55,7 +56,7 @@ pub type Tree {
 }
 
 pub fn Tree.new(top: FolderId) -> Tree {
-  Tree { top, folders: Map.of_pairs([(top, Folder { parent: none, name: "" })]) }
+  Tree { top, hierarchy: Hierarchy.new(top), folders: Map.of_pairs([(top, Folder { name: "" })]) }
 }
 
 pub fn Tree.total(self, folder: FolderId) -> Usage { @folders[folder].total }
@@ -71,7 +72,7 @@ pub fn Tree.children(self, folder: FolderId) -> read Map<Text, Node> { @folders[
 pub fn Tree.name(self, folder: FolderId) -> Str { @folders[folder].name }
 
 // A stray's is the one that it was last in.
-pub fn Tree.parent(self, folder: FolderId) -> FolderId? { @folders[folder].parent }
+pub fn Tree.parent(self, folder: FolderId) -> FolderId? { @hierarchy.parents[folder] }
 
 pub fn Tree.advance_journal(edit self, now: Tick) {
   @journal.advance(now)
@@ -127,7 +128,7 @@ pub fn Tree.path(self, chain: [FolderId]) -> Text { chain[1..].map(id => @name(i
 // them is a stray.
 pub fn Tree.chain(self, folder: FolderId) -> List<FolderId>? {
   var chain: List<FolderId> = [folder], at = folder
-  while @folders[at].parent is some(parent) {
+  while @parent(at) is some(parent) {
     if @stray_folders.has(at) { return none }
     chain.push(parent)
     at = parent
@@ -149,10 +150,16 @@ pub fn Tree.set_blocks(edit self, folder: FolderId, blocks: Int) {
 pub fn Tree.set_folder(edit self, parent: FolderId, name: Str, folder: FolderId) -> Placement {
   if @child(parent, name) == :folder(folder) { return :already_there }
   is_known = @has(folder)
-  if is_known and @is_within(parent, folder) { return :refused }
+  if is_known and @hierarchy.is_within(parent, folder) { return :refused }
 
   @clear(parent, name)
-  if is_known { @move(folder, parent, name) } else { @folders[folder] = Folder { parent, name } }
+  if is_known {
+    @move(folder, parent, name)
+  } else {
+    @hierarchy.add(folder, parent)
+    @folders[folder] = Folder { name }
+  }
+
   @folders[parent].children[name] = :folder(folder)
   @folders[folder].named_at = @next_mark
   @edit_departed((tree, edit departed) => {
@@ -240,7 +247,11 @@ pub fn Tree.release_all(edit self, mark: Mark) -> List<FolderId> {
     subtree = @subtree(stray)
     for folder in reverse subtree { @uncount_contents(folder) }
     @edit_departed((tree, edit departed) => tree.bequeath(stray, edit departed))
-    for folder in reverse subtree { @folders.swap_remove(folder) }
+    for folder in reverse subtree {
+      @hierarchy.remove(folder)
+      @folders.swap_remove(folder)
+    }
+
     @stray_folders.swap_remove(stray)
     forgotten.extend(subtree)
   }
@@ -314,19 +325,11 @@ fn Tree.uncount_contents(edit self, folder: FolderId) {
   @set_blocks(folder, 0)
 }
 
-fn Tree.is_within(self, folder: FolderId, outer: FolderId) -> Bool {
-  var next: FolderId? = folder
-  while next is some(id) {
-    if id == outer { return true }
-    next = @folders[id].parent
-  }
-
-  false
-}
-
 // The cost depends on the depth and on the hard-linked files below, and not on any other files.
 fn Tree.move(edit self, folder: FolderId, parent: FolderId, name: Str) {
-  old_parent = @folders[folder].parent else panic("the top is never inside another folder")
+  proved require not @hierarchy.encloses(folder, parent)
+
+  old_parent = @parent(folder) else panic("the top is never inside another folder")
   old_name = replace(edit @folders[folder].name, name)
   if @stray_folders.swap_remove(folder) is none {
     @folders[old_parent].children.swap_remove(old_name)
@@ -345,7 +348,7 @@ fn Tree.move(edit self, folder: FolderId, parent: FolderId, name: Str) {
 
   @add_upward(old_parent, unlinked.negated())
   @add_upward(parent, unlinked)
-  @folders[folder].parent = parent
+  @hierarchy.move(folder, parent)
 }
 
 fn Tree.update_file(edit self, facts: FileFacts) -> Bool {
@@ -415,7 +418,7 @@ fn Tree.add_upward(edit self, start: FolderId, change: Usage) {
   while next is some(id) {
     edit folder = @folders[id]
     folder.total = folder.total.plus(change)
-    next = folder.parent
+    next = @hierarchy.parents[id]
   }
 }
 
@@ -429,7 +432,7 @@ fn Tree.count_linked(edit self, inode: Inode, start: FolderId) {
     folder.linked.increment(inode)
     if folder.linked[inode] > 1 { return }
     folder.total = folder.total.plus(used)
-    next = folder.parent
+    next = @hierarchy.parents[id]
   }
 }
 
@@ -443,6 +446,6 @@ fn Tree.uncount_linked(edit self, inode: Inode, start: FolderId) {
     if folder.linked[inode] > 0 { return }
     folder.linked.swap_remove(inode)
     folder.total = folder.total.minus(used)
-    next = folder.parent
+    next = @hierarchy.parents[id]
   }
 }
