@@ -147,6 +147,7 @@ pub fn FakeVolume.fresh_scan(self) -> Map<Text, Usage> {
         total.in_folders += item.blocks() * 512
       } else {
         total.in_files += item.blocks() * 512
+        total.files += 1
       }
     }
 
@@ -336,7 +337,8 @@ test "the fake scans as du does, and reports changes to watched folders"
   Volume.act(:write("a/f", 2048))
   Volume.act(:link("a/f", "g"))
   expect Volume.take_events().map(event => event.kind) == [:created, :written]
-  expect Volume.fresh_scan()[""] == Usage { apparent: 2048, in_files: 1024, in_folders: 1536 }
+  expect Volume.fresh_scan()[""]
+    == Usage { apparent: 2048, in_files: 1024, in_folders: 1536, files: 1 }
 }
 
 // A path in some folder that exists. There are few names, so it's often taken.

@@ -7,28 +7,16 @@
 // again or is released. Otherwise the total would fall when a move's first half is seen, and grow
 // at its second.
 import ./departed { Departed }
-import ./hierarchy { Hierarchy }
 import ./history { Tick }
 import ./journal { Journal, ticks_kept }
 import ./tenancies { Mark, Tenancies, Tenant }
+import ./totals { Totals }
 import ./usage { ByteCount, Usage }
 import ./volume { FileFacts, FolderId, Inode }
 
 pub type Node = file(Inode) | folder(FolderId)
 
-type Folder {
-  name: Text,
-  named_at: Mark = 0,
-  children: Map<Text, Node> = Map(),
-  blocks: Int = 0,
-  total: Usage = Usage {},
-  // For each file below that has several names in the tree, how many of this folder's entries are
-  // that file or contain it. The file is in `total` once, for as long as it's listed here.
-  linked: Map<Inode, Int> = Map(),
-}
-
-// `home` is the folder that has one of the file's names.
-type File { facts: FileFacts, home: FolderId }
+type Folder { name: Text, named_at: Mark = 0, children: Map<Text, Node> = Map() }
 
 // Strays are numbered in order, so that a caller can release just those from before some moment.
 type StrayFile { mark: Mark, inode: Inode, home: FolderId }
@@ -39,11 +27,8 @@ pub type Placement = added | already_there | moved | refused
 
 pub type Tree {
   pub readonly top: FolderId,
-  hierarchy: Hierarchy,
+  totals: Totals,
   folders: Map<FolderId, Folder>,
-  files: Map<Inode, File> = Map(),
-  // The folder of each further name. Most files have none, and aren't listed.
-  other_homes: Map<Inode, List<FolderId>> = Map(),
   stray_files: Deque<StrayFile> = Deque(),
   stray_folders: Map<FolderId, Mark> = Map(),
   // Those that have ended since the oldest stray folder lost its name.
@@ -56,10 +41,10 @@ pub type Tree {
 }
 
 pub fn Tree.new(top: FolderId) -> Tree {
-  Tree { top, hierarchy: Hierarchy.new(top), folders: Map.of_pairs([(top, Folder { name: "" })]) }
+  Tree { top, totals: Totals.new(top), folders: Map.of_pairs([(top, Folder { name: "" })]) }
 }
 
-pub fn Tree.total(self, folder: FolderId) -> Usage { @folders[folder].total }
+pub fn Tree.total(self, folder: FolderId) -> Usage { @totals.of(folder) }
 
 pub fn Tree.child(self, folder: FolderId, name: Str) -> Node? {
   @folders[folder].children.get(name)
@@ -72,7 +57,7 @@ pub fn Tree.children(self, folder: FolderId) -> read Map<Text, Node> { @folders[
 pub fn Tree.name(self, folder: FolderId) -> Str { @folders[folder].name }
 
 // A stray's is the one that it was last in.
-pub fn Tree.parent(self, folder: FolderId) -> FolderId? { @hierarchy.parents[folder] }
+pub fn Tree.parent(self, folder: FolderId) -> FolderId? { @totals.folders.parents[folder] }
 
 pub fn Tree.advance_journal(edit self, now: Tick) {
   @journal.advance(now)
@@ -82,7 +67,7 @@ pub fn Tree.advance_journal(edit self, now: Tick) {
 // The net growth of each folder's own files, and of the removed ones that count against it. A file
 // with several names counts under one of them.
 pub fn Tree.growth_since(self, first: Tick) -> Map<FolderId, ByteCount> {
-  var growth = @journal.by_folder_since(first, inode => @files[inode].home)
+  var growth = @journal.by_folder_since(first, inode => @totals.files.by_inode[inode].home)
   for folder, change in @departed_since(first) { growth.get_or_insert(folder, 0) += change }
   growth
 }
@@ -99,15 +84,10 @@ fn Tree.departed_since(self, first: Tick) -> Map<FolderId, ByteCount> {
 pub fn Tree.all_folders(self) -> List<FolderId> { @folders.keys() }
 
 // The files that also have a name outside the tree.
-pub fn Tree.files_linked_outside(self) -> List<Inode> {
-  @files.filter_map((inode, file) => {
-    links = file.facts.links
-    if links > 1 and links > 1 + (@other_homes.get(inode)?.size else 0) { inode } else { none }
-  })
-}
+pub fn Tree.files_linked_outside(self) -> List<Inode> { @totals.files.linked_outside() }
 
 // Returns a folder that has one of the file's names, or none if the file is gone.
-pub fn Tree.home(self, inode: Inode) -> FolderId? { @files.get(inode)?.home }
+pub fn Tree.home(self, inode: Inode) -> FolderId? { @totals.files.by_inode.get(inode)?.home }
 
 // Returns the folder at a path such as a/b. The top's path is "".
 pub fn Tree.find(self, path: Str) -> FolderId? {
@@ -140,23 +120,20 @@ pub fn Tree.chain(self, folder: FolderId) -> List<FolderId>? {
 
 // Records the space that the folder itself occupies.
 pub fn Tree.set_blocks(edit self, folder: FolderId, blocks: Int) {
-  before = replace(edit @folders[folder].blocks, blocks)
-  if blocks != before {
-    @add_upward(folder, Usage.of_folder(blocks).minus(Usage.of_folder(before)))
-  }
+  @totals.set_blocks(folder, blocks)
 }
 
 // Records that the name is now this folder. If it's known, it moves here with all that's in it.
 pub fn Tree.set_folder(edit self, parent: FolderId, name: Str, folder: FolderId) -> Placement {
   if @child(parent, name) == :folder(folder) { return :already_there }
   is_known = @has(folder)
-  if is_known and @hierarchy.is_within(parent, folder) { return :refused }
+  if is_known and @totals.folders.is_within(parent, folder) { return :refused }
 
   @clear(parent, name)
   if is_known {
     @move(folder, parent, name)
   } else {
-    @hierarchy.add(folder, parent)
+    @totals.add_folder(folder, parent)
     @folders[folder] = Folder { name }
   }
 
@@ -179,15 +156,16 @@ pub fn Tree.set_file(edit self, folder: FolderId, name: Str, facts: FileFacts) -
     @folders[folder].children[name] = :file(facts.inode)
   }
 
-  if not @files.has(facts.inode) {
-    @files[facts.inode] = File { facts, home: folder }
-    @add_upward(folder, facts.usage())
+  if not @totals.files.by_inode.has(facts.inode) {
+    @totals.add_file(facts, folder)
     @journal.record(facts.inode, facts.usage().in_files)
     return true
   }
 
-  if is_new_name { @link(facts.inode, folder) }
-  @update_file(facts)
+  if is_new_name { @totals.link(facts.inode, folder) }
+  before = @totals.update_file(facts)
+  @journal.record(facts.inode, facts.usage().in_files - before.in_files)
+  facts.usage() != before
 }
 
 // Removes a file's name at once, for when it's known not to have moved.
@@ -245,10 +223,10 @@ pub fn Tree.release_all(edit self, mark: Mark) -> List<FolderId> {
   var forgotten = List<FolderId>()
   for stray in @stray_folders_before(mark) {
     subtree = @subtree(stray)
-    for folder in reverse subtree { @uncount_contents(folder) }
+    for folder in reverse subtree { @uncount_files(folder) }
     @edit_departed((tree, edit departed) => tree.bequeath(stray, edit departed))
     for folder in reverse subtree {
-      @hierarchy.remove(folder)
+      @totals.remove_folder(folder)
       @folders.swap_remove(folder)
     }
 
@@ -316,18 +294,15 @@ fn Tree.subtree(self, folder: FolderId) -> List<FolderId> {
   found
 }
 
-// Takes a folder's own files and blocks out of the totals, just before it's forgotten.
-fn Tree.uncount_contents(edit self, folder: FolderId) {
+// Takes a folder's own files out of the totals, just before it's forgotten.
+fn Tree.uncount_files(edit self, folder: FolderId) {
   for node in @children(folder).values() {
     if node is :file(inode) { @unlink(inode, folder) }
   }
-
-  @set_blocks(folder, 0)
 }
 
-// The cost depends on the depth and on the hard-linked files below, and not on any other files.
 fn Tree.move(edit self, folder: FolderId, parent: FolderId, name: Str) {
-  proved require not @hierarchy.encloses(folder, parent)
+  proved require not @totals.folders.encloses(folder, parent)
 
   old_parent = @parent(folder) else panic("the top is never inside another folder")
   old_name = replace(edit @folders[folder].name, name)
@@ -337,115 +312,16 @@ fn Tree.move(edit self, folder: FolderId, parent: FolderId, name: Str) {
     @next_mark += 1
   }
 
-  if parent == old_parent { return }
-
-  var unlinked = @total(folder)
-  for inode in @folders[folder].linked.keys() {
-    unlinked = unlinked.minus(@files[inode].facts.usage())
-    @count_linked(inode, parent)
-    @uncount_linked(inode, old_parent)
-  }
-
-  @add_upward(old_parent, unlinked.negated())
-  @add_upward(parent, unlinked)
-  @hierarchy.move(folder, parent)
-}
-
-fn Tree.update_file(edit self, facts: FileFacts) -> Bool {
-  inode = facts.inode
-  File { facts: before, home } = @files[inode]
-  if facts.usage() == before.usage() {
-    @files[inode].facts = facts
-    return false
-  }
-
-  @journal.record(inode, facts.usage().in_files - before.usage().in_files)
-  if @other_homes.get(inode) is some(others) {
-    homes = others + [home]
-    for each_home in homes { @uncount_linked(inode, each_home) }
-    @files[inode].facts = facts
-    for each_home in homes { @count_linked(inode, each_home) }
-  } else {
-    @files[inode].facts = facts
-    @add_upward(home, facts.usage().minus(before.usage()))
-  }
-
-  true
-}
-
-// Gives a file that's in the tree another name.
-fn Tree.link(edit self, inode: Inode, folder: FolderId) {
-  if not @other_homes.has(inode) {
-    File { facts, home } = @files[inode]
-    @add_upward(home, facts.usage().negated())
-    @count_linked(inode, home)
-  }
-
-  @other_homes.get_or_insert(inode, []).push(folder)
-  @count_linked(inode, folder)
+  @totals.move_folder(folder, parent)
 }
 
 // Takes one name from a file, and forgets the file if that was its last.
 fn Tree.unlink(edit self, inode: Inode, folder: FolderId) {
-  used = @files[inode].facts.usage()
-  edit others = @other_homes.get(inode) else {
-    @add_upward(folder, used.negated())
-    @files.swap_remove(inode)
-    @departed.add_file(folder, @journal.record_departure(inode, used.in_files))
-    return
-  }
-
-  if others.find_last_where(other => other == folder) is some(position) {
-    _ = others.swap_remove(position)
-  } else {
-    @files[inode].home = others.swap_remove(0)
-  }
-
-  names_left = others.size + 1
-  if @files[inode].facts.links > names_left { @doubtful_files.add(inode) }
-  @uncount_linked(inode, folder)
-  if names_left == 1 {
-    home = @files[inode].home
-    @other_homes.swap_remove(inode)
-    @uncount_linked(inode, home)
-    @add_upward(home, used)
-  }
-}
-
-// Adds to the total of this folder, and of each one above it.
-fn Tree.add_upward(edit self, start: FolderId, change: Usage) {
-  var next: FolderId? = start
-  while next is some(id) {
-    edit folder = @folders[id]
-    folder.total = folder.total.plus(change)
-    next = @hierarchy.parents[id]
-  }
-}
-
-// Notes that one more entry of `start` leads to a file that has several names. That stops at the
-// first folder that already counts the file, since all those above it do too.
-fn Tree.count_linked(edit self, inode: Inode, start: FolderId) {
-  used = @files[inode].facts.usage()
-  var next: FolderId? = start
-  while next is some(id) {
-    edit folder = @folders[id]
-    folder.linked.increment(inode)
-    if folder.linked[inode] > 1 { return }
-    folder.total = folder.total.plus(used)
-    next = @hierarchy.parents[id]
-  }
-}
-
-// The reverse of `count_linked`.
-fn Tree.uncount_linked(edit self, inode: Inode, start: FolderId) {
-  used = @files[inode].facts.usage()
-  var next: FolderId? = start
-  while next is some(id) {
-    edit folder = @folders[id]
-    folder.linked[inode] -= 1
-    if folder.linked[inode] > 0 { return }
-    folder.linked.swap_remove(inode)
-    folder.total = folder.total.minus(used)
-    next = @hierarchy.parents[id]
+  facts = @totals.files.by_inode[inode].facts
+  names_left = @totals.unlink(inode, folder)
+  if names_left == 0 {
+    @departed.add_file(folder, @journal.record_departure(inode, facts.usage().in_files))
+  } else if facts.links > names_left {
+    @doubtful_files.add(inode)
   }
 }
