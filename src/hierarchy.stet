@@ -42,6 +42,10 @@ pub spec fn Hierarchy.encloses(self, outer: FolderId, inner: FolderId) -> Bool {
   inner == outer or (@above(inner) is some(parent) and @encloses(outer, parent))
 }
 
+pub spec fn Hierarchy.encloses_any(self, outer: FolderId, folders: [FolderId]) -> Bool {
+  any folder in folders { @encloses(outer, folder) }
+}
+
 pub fn Hierarchy.new(top: FolderId) -> Hierarchy {
   claim result.top == top and result.parents.keys() == [top]
 

@@ -35,3 +35,15 @@ pub fn Usage.negated(self) -> Usage {
 }
 
 pub fn Usage.minus(self, other: Usage) -> Usage { @plus(other.negated()) }
+
+// Lets a claim speak of all of a Usage's numbers at once.
+pub type Measure = apparent | in_files | in_folders | files
+
+pub spec fn Usage.amount(self, measure: Measure) -> Int {
+  match measure {
+    :apparent => Int(@apparent)
+    :in_files => Int(@in_files)
+    :in_folders => Int(@in_folders)
+    :files => @files
+  }
+}

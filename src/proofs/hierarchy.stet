@@ -26,3 +26,18 @@ pub proof fn top_encloses_all(folders: Hierarchy, folder: FolderId) {
 
   if folders.above(folder) is some(parent) { top_encloses_all(folders, parent) }
 }
+
+pub proof fn encloses_in_turn(
+  folders: Hierarchy,
+  outer: FolderId,
+  middle: FolderId,
+  inner: FolderId,
+) {
+  require folders.encloses(outer, middle), folders.encloses(middle, inner)
+  decreases folders.rank(inner)
+  claim folders.encloses(outer, inner)
+
+  if inner != middle and folders.above(inner) is some(parent) {
+    encloses_in_turn(folders, outer, middle, parent)
+  }
+}
