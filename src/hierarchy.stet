@@ -1,6 +1,7 @@
 // Which folder is in which.
 part proofs/hierarchy
 
+import ./proofs/summing { one_if, only_if }
 import ./volume { FolderId }
 
 spec data Rank { value: Int }

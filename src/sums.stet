@@ -6,11 +6,13 @@ import ./proofs/summing { one_if, one_term_differs, only_if }
 import ./usage { Measure, Usage }
 import ./volume { FolderId, Inode }
 
+pub type Tally = Int where it > 0
+
 pub type Sums {
   pub readonly totals: Map<FolderId, Usage> = Map(),
   // For each file below a folder that has several names in the tree, how many of the folder's
   // entries are that file or contain it. The file is in the total once, while it's listed here.
-  pub readonly linked: Map<FolderId, Map<Inode, Size>> = Map(),
+  pub readonly linked: Map<FolderId, Map<Inode, Tally>> = Map(),
 }
 
 pub spec fn Sums.amount(self, folder: FolderId, measure: Measure) -> Int {
@@ -63,14 +65,32 @@ pub spec fn Sums.only_relists(self, before: Sums, inode: Inode, used: Usage) -> 
     }
 }
 
+// True if nothing is counted in this folder, and no other has changed.
+pub spec fn Sums.only_empties(self, before: Sums, id: FolderId) -> Bool {
+  (every folder: FolderId {
+    every inode: Inode {
+      @tally(folder, inode) == only_if(folder != id, before.tally(folder, inode))
+    }
+  })
+    and every folder: FolderId {
+      every measure: Measure {
+        @amount(folder, measure) == only_if(folder != id, before.amount(folder, measure))
+      }
+    }
+}
+
 pub fn Sums.new() -> Sums { Sums {} }
 
 pub fn Sums.add_folder(edit self, folder: FolderId) {
+  claim @only_empties(old self, folder)
+
   @totals[folder] = Usage {}
   @linked[folder] = Map()
 }
 
 pub fn Sums.remove_folder(edit self, folder: FolderId) {
+  claim @only_empties(old self, folder)
+
   @totals.swap_remove(folder)
   @linked.swap_remove(folder)
 }
@@ -123,6 +143,46 @@ pub fn Sums.uncount_linked(
   used: Usage,
 ) {
   @retally_upward(folders, start, inode, used, -1)
+}
+
+// Changes what a file uses, given the folders of all its names.
+pub fn Sums.resize_linked(
+  edit self,
+  folders: Hierarchy,
+  homes: [FolderId],
+  inode: Inode,
+  before: Usage,
+  after: Usage,
+) {
+  proved require @tallies(folders, inode, homes)
+  claim @tallies(folders, inode, homes)
+  claim every folder: FolderId {
+    every other: Inode {
+      other == inode or @tally(folder, other) == (old self).tally(folder, other)
+    }
+  }
+
+  claim every folder: FolderId {
+    every measure: Measure {
+      @amount(folder, measure) - only_if(@lists(folder, inode), after.amount(measure))
+        == (old self).amount(folder, measure)
+          - only_if((old self).lists(folder, inode), before.amount(measure))
+    }
+  }
+
+  for at, home in homes {
+    invariant @only_relists(old self, inode, before) and @tallies(folders, inode, homes[at..])
+
+    @uncount_linked(folders, home, inode, before)
+  }
+
+  proof listed_where_named(self, folders, inode, [])
+  spec unlisted = self
+  for at, home in homes {
+    invariant @only_relists(unlisted, inode, after) and @tallies(folders, inode, homes[..at])
+
+    @count_linked(folders, home, inode, after)
+  }
 }
 
 // This stops at the first folder that lists the file both before and after, since all those above
@@ -186,8 +246,8 @@ fn Sums.retally(edit self, id: FolderId, inode: Inode, step: Int) -> Bool {
   }
 
   edit linked = @linked[id]
-  before = linked.get(inode) else 0
-  after = Size(before + step)
+  before: Int = linked.get(inode) else 0
+  after = before + step
   if after == 0 { linked.swap_remove(inode) } else { linked[inode] = after }
   (before == 0) != (after == 0)
 }

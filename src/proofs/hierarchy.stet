@@ -41,3 +41,72 @@ pub proof fn encloses_in_turn(
     encloses_in_turn(folders, outer, middle, parent)
   }
 }
+
+proof fn encloses_apart_from(
+  before: Hierarchy,
+  after: Hierarchy,
+  leaf: FolderId,
+  outer: FolderId,
+  inner: FolderId,
+) {
+  require after.differs_only_at(before, leaf), inner != leaf
+  require not after.parents.has(leaf) or not before.parents.has(leaf)
+  decreases before.rank(inner)
+  claim after.encloses(outer, inner) == before.encloses(outer, inner)
+
+  prove after.above(inner) == before.above(inner)
+
+  if before.above(inner) is some(parent) { encloses_apart_from(before, after, leaf, outer, parent) }
+}
+
+// A folder that has just been added or removed has no other inside it, and moves no other.
+pub proof fn leaf_encloses_nothing(before: Hierarchy, after: Hierarchy, leaf: FolderId) {
+  require after.differs_only_at(before, leaf)
+  require not after.parents.has(leaf) or not before.parents.has(leaf)
+  claim every outer: FolderId {
+    every inner: FolderId {
+      inner == leaf
+        or (after.encloses(outer, inner) == before.encloses(outer, inner)
+          and not (outer == leaf and before.encloses(outer, inner)))
+    }
+  } by {
+    if inner != leaf { encloses_apart_from(before, after, leaf, outer, inner) }
+  }
+}
+
+pub spec fn Hierarchy.is_after_move(
+  self,
+  before: Hierarchy,
+  moved: FolderId,
+  from: FolderId,
+  to: FolderId,
+) -> Bool {
+  @differs_only_at(before, moved)
+    and before.above(moved) == from
+    and @above(moved) == to
+    and not before.encloses(moved, to)
+}
+
+pub proof fn enclosed_after_move(
+  before: Hierarchy,
+  after: Hierarchy,
+  moved: FolderId,
+  from: FolderId,
+  to: FolderId,
+  outer: FolderId,
+  inner: FolderId,
+) {
+  require after.is_after_move(before, moved, from, to)
+  decreases after.rank(inner)
+  claim one_if(after.encloses(outer, inner))
+    == one_if(before.encloses(outer, inner)) + only_if(
+      before.encloses(moved, inner),
+      one_if(before.encloses(outer, to)) - one_if(before.encloses(outer, from)),
+    )
+
+  prove inner == moved or after.above(inner) == before.above(inner)
+
+  if after.above(inner) is some(parent) {
+    enclosed_after_move(before, after, moved, from, to, outer, parent)
+  }
+}

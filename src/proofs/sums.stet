@@ -101,3 +101,36 @@ pub proof fn listed_where_named(sums: Sums, folders: Hierarchy, inode: Inode, ho
     }
   }
 }
+
+pub proof fn same_tallies(before: Sums, after: Sums, folders: Hierarchy, inode: Inode) {
+  require every folder: FolderId { after.tally(folder, inode) == before.tally(folder, inode) }
+  claim every folder: FolderId {
+    after.own_names(folders, folder, inode) == before.own_names(folders, folder, inode)
+  }
+
+  one_tally_changes(before, after, folders, folders.top, inode)
+}
+
+pub proof fn one_parent_changes(
+  sums: Sums,
+  before: Hierarchy,
+  after: Hierarchy,
+  id: FolderId,
+  inode: Inode,
+) {
+  require after.differs_only_at(before, id)
+  claim every folder: FolderId {
+    sums.own_names(after, folder, inode)
+        + one_if(after.above(id) == folder and sums.lists(id, inode))
+      == sums.own_names(before, folder, inode)
+        + one_if(before.above(id) == folder and sums.lists(id, inode))
+  } by {
+    one_term_differs(
+      before.parents.keys(),
+      after.parents.keys(),
+      id,
+      child => one_if(before.above(child) == folder and sums.lists(child, inode)),
+      child => one_if(after.above(child) == folder and sums.lists(child, inode)),
+    )
+  }
+}
