@@ -1,4 +1,5 @@
 // Changes in occupied space over time.
+import ./proofs/summing { only_if }
 import ./usage { ByteCount }
 
 // Time is counted in ticks, and changes within one tick are added up.
@@ -7,7 +8,16 @@ pub type Tick = Int
 pub data Entry { tick: Tick, change: ByteCount }
 pub data History { entries: List<Entry> = [] }
 
+// The net change from a tick on.
+pub spec fn History.net(self, first: Tick) -> Int {
+  @entries.sum(entry => only_if(entry.tick >= first, Int(entry.change)))
+}
+
 pub fn History.add(edit self, added: Entry) {
+  claim every first: Tick {
+    @net(first) == (old self).net(first) + only_if(added.tick >= first, Int(added.change))
+  }
+
   if edit @entries.last_where(entry => entry.tick == added.tick) is some(entry) {
     entry.change += added.change
   } else {
@@ -16,18 +26,34 @@ pub fn History.add(edit self, added: Entry) {
 }
 
 pub fn History.add_all(edit self, other: History) {
-  for entry in other.entries { @add(entry) }
+  claim every first: Tick { @net(first) == (old self).net(first) + other.net(first) }
+
+  for at, entry in other.entries {
+    invariant every first: Tick {
+      @net(first)
+        == (old self).net(first)
+          + other.entries[..at].sum(each => only_if(each.tick >= first, Int(each.change)))
+    }
+
+    @add(entry)
+  }
 }
 
 pub fn History.since(self, first: Tick) -> ByteCount {
+  claim result == @net(first)
+
   @entries.sum(entry => if entry.tick >= first { entry.change } else { 0 })
 }
 
 pub fn History.forget_before(edit self, first: Tick) {
+  claim every tick: Tick { @net(tick) == (old self).net(max(tick, first)) }
+
   @entries.retain(entry => entry.tick >= first)
 }
 
 // The latest tick whose changes don't cancel out.
 pub fn History.last_change(self) -> Tick? {
+  claim every first: Tick { (result is some(last) and first <= last) or @net(first) == 0 }
+
   @entries.filter_map(entry => if entry.change != 0 { entry.tick } else { none }).max()
 }

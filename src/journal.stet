@@ -3,6 +3,7 @@
 // A change is kept under its file and not under a folder. So it follows the file through any move,
 // and a move itself is never a change.
 import ./history { Entry, History, Tick }
+import ./proofs/summing { only_if }
 import ./usage { ByteCount }
 import ./volume { FolderId, Inode }
 
@@ -16,18 +17,67 @@ pub type Journal {
   files: Map<Inode, History> = Map(),
 }
 
+// The whole tree's net growth from a tick on.
+pub spec fn Journal.net(self, first: Tick) -> Int { @whole_tree.net(first) }
+
+// The part of that which is kept under files.
+pub spec fn Journal.net_of_files(self, first: Tick) -> Int {
+  @files.values().sum(history => history.net(first))
+}
+
+// True if a change that's made now counts in the period that begins with this tick.
+pub spec fn Journal.is_recording(self, first: Tick) -> Bool { @now is some(tick) and tick >= first }
+
 pub fn Journal.new() -> Journal { Journal {} }
 
-pub fn Journal.advance(edit self, now: Tick) {
-  if @now == now { return }
+// Returns true if that's a new tick.
+pub fn Journal.advance(edit self, now: Tick) -> ignorable Bool {
+  claim @is_recording(now)
+
+  // Only what's too old is forgotten, and by the files just as by the whole.
+  claim result == (old @now != now)
+  claim every tick: Tick {
+    @net(tick) == (old self).net(if result { max(tick, now - ticks_kept) } else { tick })
+  }
+
+  claim every tick: Tick {
+    @net_of_files(tick)
+      == (old self).net_of_files(if result { max(tick, now - ticks_kept) } else { tick })
+  }
+
+  if @now == now { return false }
   @now = now
   first = now - ticks_kept
   @whole_tree.forget_before(first)
-  for i in 0..@files.size { @files.value_at(i).forget_before(first) }
+  for i in 0..@files.size {
+    invariant @files.size == old @files.size
+    invariant every at in 0..@files.size {
+      every tick: Tick {
+        @files.values()[at].net(tick)
+          == (old @files).values()[at].net(if at < i { max(tick, first) } else { tick })
+      }
+    }
+
+    @files.value_at(i).forget_before(first)
+  }
+
+  prove every tick: Tick {
+    @net_of_files(tick) == (old self).net_of_files(max(tick, first))
+  }
+
   @files.retain((_, history) => not history.entries.is_empty())
+  true
 }
 
 pub fn Journal.record(edit self, inode: Inode, change: ByteCount) {
+  claim every first: Tick {
+    @net(first) == (old self).net(first) + only_if(@is_recording(first), Int(change))
+  }
+
+  claim every first: Tick {
+    @net(first) - @net_of_files(first) == (old self).net(first) - (old self).net_of_files(first)
+  }
+
   tick = @now else return
   if change == 0 { return }
   @whole_tree.add(Entry { tick, change })
@@ -37,6 +87,15 @@ pub fn Journal.record(edit self, inode: Inode, change: ByteCount) {
 // `size` is the space that the file last occupied. Returns its history, which is no longer kept
 // here.
 pub fn Journal.record_departure(edit self, inode: Inode, size: ByteCount) -> History {
+  claim every first: Tick {
+    @net(first) == (old self).net(first) - only_if(@is_recording(first), Int(size))
+  }
+
+  claim every first: Tick {
+    @net(first) - @net_of_files(first)
+      == (old self).net(first) - (old self).net_of_files(first) + result.net(first)
+  }
+
   @record(inode, -size)
   @files.swap_remove(inode) else History {}
 }
@@ -53,6 +112,8 @@ pub fn Journal.by_folder_since(
   first: Tick,
   home: fn(Inode) -> FolderId,
 ) -> Map<FolderId, ByteCount> {
+  claim result.values().sum() == @net_of_files(first)
+
   var growth = Map<FolderId, ByteCount>()
   for inode, history in @files { growth.get_or_insert(home(inode), 0) += history.since(first) }
   growth

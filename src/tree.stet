@@ -9,9 +9,10 @@
 import ./departed { Departed }
 import ./history { Tick }
 import ./journal { Journal, ticks_kept }
+import ./proofs/summing { only_if }
 import ./tenancies { Mark, Tenancies, Tenant }
 import ./totals { Totals }
-import ./usage { ByteCount, Usage }
+import ./usage { ByteCount, Measure, Usage }
 import ./volume { FileFacts, FolderId, Inode }
 
 pub type Node = file(Inode) | folder(FolderId)
@@ -39,6 +40,21 @@ pub type Tree {
   pub readonly journal: Journal = Journal.new(),
   departed: Departed = Departed.new(),
 }
+  // The whole tree's growth is just the change in its total.
+  claim every method except [advance_journal] {
+    every first: Tick {
+      @journal.net(first) - (old @journal).net(first) == only_if(
+        @journal.is_recording(first),
+        @totals.whole(:in_files) - (old @totals).whole(:in_files),
+      )
+    }
+  }
+
+// True if the whole tree's total is as it was, and no growth has been recorded.
+pub spec fn Tree.has_not_grown(self, before: Tree) -> Bool {
+  identical(@journal, before.journal)
+    and every measure: Measure { @totals.whole(measure) == before.totals.whole(measure) }
+}
 
 pub fn Tree.new(top: FolderId) -> Tree {
   Tree { top, totals: Totals.new(top), folders: Map.of_pairs([(top, Folder { name: "" })]) }
@@ -60,8 +76,7 @@ pub fn Tree.name(self, folder: FolderId) -> Str { @folders[folder].name }
 pub fn Tree.parent(self, folder: FolderId) -> FolderId? { @totals.folders.parents[folder] }
 
 pub fn Tree.advance_journal(edit self, now: Tick) {
-  @journal.advance(now)
-  @departed.forget_before(now - ticks_kept)
+  if @journal.advance(now) { @departed.forget_before(now - ticks_kept) }
 }
 
 // The net growth of each folder's own files, and of the removed ones that count against it. A file
@@ -125,6 +140,8 @@ pub fn Tree.set_blocks(edit self, folder: FolderId, blocks: Int) {
 
 // Records that the name is now this folder. If it's known, it moves here with all that's in it.
 pub fn Tree.set_folder(edit self, parent: FolderId, name: Str, folder: FolderId) -> Placement {
+  claim @has_not_grown(old self)
+
   if @child(parent, name) == :folder(folder) { return :already_there }
   is_known = @has(folder)
   if is_known and @totals.folders.is_within(parent, folder) { return :refused }
@@ -177,6 +194,8 @@ pub fn Tree.remove_file(edit self, folder: FolderId, name: Str) {
 
 // Records that the name is free. Whatever had it becomes a stray.
 pub fn Tree.clear(edit self, folder: FolderId, name: Str) {
+  claim @has_not_grown(old self)
+
   match @folders[folder].children.swap_remove(name) else return {
     :file(inode) => @stray_files.push_back(StrayFile { mark: @next_mark, inode, home: folder })
     :folder(child) => {
