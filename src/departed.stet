@@ -18,11 +18,25 @@ type Account {
 }
 
 pub type Departed { accounts: Map<Owner, Account> = Map(), last_number: Int = 0 }
+  claim every _, account in @accounts { account.is_dated() }
+
+spec fn Account.is_dated(self) -> Bool {
+  every first: Tick { first <= @last_change or @history.net(first) == 0 }
+}
+
+// The net change that all the accounts hold, from a tick on.
+pub spec fn Departed.net(self, first: Tick) -> Int { net(@accounts, first) }
+
+spec fn net(accounts: Map<Owner, Account>, first: Tick) -> Int {
+  accounts.values().sum(account => account.history.net(first))
+}
 
 pub fn Departed.new() -> Departed { Departed {} }
 
 // A file that came and went within a tick leaves nothing, so short-lived folders take no memory.
 pub fn Departed.add_file(edit self, home: FolderId, history: History) {
+  claim every first: Tick { @net(first) == (old self).net(first) + history.net(first) }
+
   last_change = history.last_change() else return
   edit account = @accounts.get_or_insert(:present(home), Account {})
   account.history.add_all(history)
@@ -40,6 +54,8 @@ pub fn Departed.remove_folder(
   since: Mark,
   first_tenant: fn(FolderId, Str, Mark) -> Tenant?,
 ) {
+  claim every first: Tick { @net(first) == (old self).net(first) }
+
   if @accounts.has(:present(folder)) {
     @pass_on(:present(folder), parent, name, since, first_tenant)
   }
@@ -53,6 +69,8 @@ pub fn Departed.reuse_name(
   now: Mark,
   first_tenant: fn(FolderId, Str, Mark) -> Tenant?,
 ) {
+  claim every first: Tick { @net(first) == (old self).net(first) }
+
   edit account = @accounts.get(:present(parent)) else return
   waiting = account.removed_subfolders.swap_remove(name) else return
   @pass_on(waiting, parent, name, now, first_tenant)
@@ -67,10 +85,15 @@ fn Departed.pass_on(
   start_since: Mark,
   first_tenant: fn(FolderId, Str, Mark) -> Tenant?,
 ) {
+  claim every first: Tick { @net(first) == (old self).net(first) }
+
   var left: List<(Owner, Owner, Text, Mark)> = [
     (start, :present(start_parent), start_name, start_since),
   ]
   while left.pop() is some((owner, parent, name, since)) {
+    invariant every first: Tick { net(@accounts, first) == (old self).net(first) }
+    invariant every _, each in @accounts { each.is_dated() }
+
     tenant = if parent is :present(folder) { first_tenant(folder, name, since) } else { none }
     heir = if tenant is some(found) {
       Owner.present(found.folder)
