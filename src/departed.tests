@@ -22,18 +22,18 @@ test "removals at one path share an account, which is forgotten when the last of
     departed.remove_nested(2)
   }
 
-  expect departed.accounts.size == 3 and departed.by_folder_since(2)[top] == -40
+  expect departed.accounts.by_owner.size == 3 and departed.by_folder_since(2)[top] == -40
   departed.forget_before(5)
   expect departed.by_folder_since(0) == Map.of_pairs([(top, i128(-10))])
   departed.forget_before(6)
-  expect departed.accounts.is_empty()
+  expect departed.accounts.by_owner.is_empty()
 }
 
 test "a folder whose files came and went within a tick leaves nothing" {
   var departed = Departed.new()
   departed.add_file(folder(1), changed(1, 0))
   departed.remove_nested(1)
-  expect departed.accounts.is_empty()
+  expect departed.accounts.by_owner.is_empty()
 }
 
 test "an account is inherited at any depth" {

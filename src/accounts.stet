@@ -1,0 +1,264 @@
+// A history of removed files for each folder. A removed folder's is kept under its parent's.
+part proofs/accounts
+
+import ./history { History, Tick }
+import ./proofs/summing { one_if, only_if }
+import ./usage { ByteCount }
+import ./volume { FolderId }
+
+// A removed folder gets a number, since its identity may be used again.
+pub type Owner = present(FolderId) | removed(Int)
+
+spec data Height { value: Int }
+
+pub type Account {
+  history: History = History {},
+  removed_subfolders: Map<Text, Owner> = Map(),
+  // No change in this account, or in one below it, is later than this.
+  last_change: Tick = 0,
+  // Where it was last kept.
+  place: ProofOnly<(Owner, Text)?> = proof_only(none),
+  // It's above that of each account below it, so none is kept under itself.
+  height: ProofOnly<Height> = proof_only(Height { value: 0 }),
+}
+
+pub type Accounts { pub readonly by_owner: Map<Owner, Account> = Map(), last_number: Int = 0 }
+  claim every _, account in @by_owner { account.is_dated() }
+  claim every owner, _ in @by_owner {
+    if owner is :removed(number) { number <= @last_number }
+  }
+  claim every owner, account in @by_owner {
+    every name, inner in account.removed_subfolders {
+      inner is :removed(_)
+        and @by_owner.get(inner) is some(kept)
+        and kept.place == (owner, name)
+        and account.covers(kept)
+    }
+  }
+
+spec fn Account.is_dated(self) -> Bool {
+  every first: Tick { first <= @last_change or @history.net(first) == 0 }
+}
+
+spec fn Account.covers(self, inner: Account) -> Bool {
+  inner.last_change <= @last_change and inner.height.value < @height.value
+}
+
+// The net change that all the accounts hold, from a tick on.
+pub spec fn Accounts.net(self, first: Tick) -> Int {
+  @by_owner.values().sum(account => account.history.net(first))
+}
+
+// The owner of the account that this one is kept under.
+pub spec fn Accounts.keeper(self, owner: Owner) -> Owner? {
+  account = try @by_owner.get(owner)
+  (parent, name) = try account.place
+  above = try @by_owner.get(parent)
+  if above.removed_subfolders.get(name) == owner { parent } else { none }
+}
+
+// True of a removed folder's account that's kept under no other, and so counts against no folder.
+pub spec fn Accounts.is_loose(self, owner: Owner) -> Bool {
+  owner is :removed(_) and @by_owner.has(owner) and @keeper(owner) is none
+}
+
+pub spec fn Accounts.covers(self, outer: Owner, inner: Owner) -> Bool {
+  @by_owner.get(outer) is some(above)
+    and @by_owner.get(inner) is some(account)
+    and above.covers(account)
+}
+
+// True if the loose accounts still fit under those that they did, apart from this owner's.
+pub spec fn Accounts.still_covers(self, before: Accounts, owner: Owner) -> Bool {
+  every outer: Owner {
+    every inner: Owner {
+      if before.covers(outer, inner)
+          and before.is_loose(inner)
+          and outer != owner
+          and inner != owner {
+        @covers(outer, inner)
+      }
+    }
+  }
+}
+
+pub fn Accounts.new() -> Accounts { Accounts {} }
+
+// A file that came and went within a tick leaves nothing, so short-lived folders take no memory.
+pub fn Accounts.add(edit self, home: FolderId, history: History) {
+  claim every first: Tick { @net(first) == (old self).net(first) + history.net(first) }
+  claim every other: Owner { @is_loose(other) == (old self).is_loose(other) }
+
+  last_change = history.last_change() else return
+  edit account = @by_owner.get_or_insert(:present(home), Account {})
+  account.history.add_all(history)
+  account.last_change = max(account.last_change, last_change)
+}
+
+// Takes out any account that's kept under the name.
+pub fn Accounts.loosen(edit self, parent: FolderId, name: Str) -> Owner? {
+  claim every first: Tick { @net(first) == (old self).net(first) }
+  claim every other: Owner {
+    @is_loose(other) == ((old self).is_loose(other) or result == other)
+  }
+
+  edit account = @by_owner.get(:present(parent)) else return none
+  account.removed_subfolders.swap_remove(name)
+}
+
+// Returns the owner whose account waits under the name, which is another if one was there first, or
+// if this one has no number yet.
+pub fn Accounts.keep_under(edit self, parent: Owner, name: Str, owner: Owner) -> Owner {
+  proved require owner != parent and (owner is :present(_) or @is_loose(owner))
+  proved require parent is :present(_) or @covers(parent, owner)
+  claim every first: Tick { @net(first) == (old self).net(first) }
+  claim result is :removed(_) and @keeper(result) == parent and @covers(parent, owner)
+  claim every other: Owner {
+    if (old self).keeper(other) is some(above) { @keeper(other) == above }
+  }
+
+  claim every other: Owner {
+    @is_loose(other) == ((old self).is_loose(other) and not (other == owner and result == owner))
+  }
+
+  claim @still_covers(old self, owner)
+
+  last_change = @by_owner[owner].last_change
+  spec height = @by_owner[owner].height.value
+  edit above = @by_owner.get_or_insert(parent, Account {})
+  above.last_change = max(above.last_change, last_change)
+  above.height = proof_only(Height { value: max(above.height.value, height + 1) })
+  if above.removed_subfolders.get(name) is some(earlier) { return earlier }
+
+  @last_number += 1
+  removed = if owner is :removed(_) { owner } else { Owner.removed(@last_number) }
+  above.removed_subfolders[name] = removed
+  edit kept = @by_owner.get_or_insert(removed, Account {
+    last_change,
+    height: proof_only(Height { value: height }),
+  })
+
+  kept.place = proof_only((parent, name))
+  removed
+}
+
+// Closes an account, and adds its history to the heir's. Returns those that were kept under it.
+pub fn Accounts.merge(edit self, owner: Owner, heir: Owner) -> Map<Text, Owner> {
+  proved require owner != heir and (owner is :present(_) or @is_loose(owner))
+  proved require heir is :present(_)
+    or (@keeper(heir) is some(parent) and parent != owner and @covers(parent, owner))
+  claim every first: Tick { @net(first) == (old self).net(first) }
+  claim every other: Owner {
+    result.values().count_of(other) == one_if((old self).keeper(other) == owner)
+  }
+
+  claim every _, inner in result { @covers(heir, inner) }
+  claim every other: Owner {
+    @keeper(other)
+      == if (old self).keeper(other) == owner { none } else { (old self).keeper(other) }
+  }
+
+  claim every other: Owner {
+    @is_loose(other)
+      == (((old self).is_loose(other) and other != owner) or (old self).keeper(other) == owner)
+  }
+
+  claim @still_covers(old self, owner)
+
+  proof kept_once(self, owner)
+  account = @by_owner.swap_remove(owner) else panic("only an owner with an account is listed")
+  edit inherited = @by_owner.get_or_insert(heir, Account {})
+  inherited.history.add_all(account.history)
+  inherited.last_change = max(inherited.last_change, account.last_change)
+  inherited.height = proof_only(Height { value: max(inherited.height.value, account.height.value) })
+  account.removed_subfolders
+}
+
+pub fn Accounts.forget_before(edit self, first: Tick) {
+  claim every tick: Tick { @net(tick) == (old self).net(max(tick, first)) }
+  claim every other: Owner {
+    if @is_loose(other) { (old self).is_loose(other) }
+  }
+
+  var expired = Set<Owner>()
+  for owner, account in @by_owner {
+    invariant every other: Owner {
+      expired.has(other)
+        == (not _rest.has(other)
+          and @by_owner.get(other) is some(each)
+          and each.last_change < first)
+    }
+
+    if account.last_change < first { expired.add(owner) }
+  }
+
+  @by_owner.retain((_, account) => account.last_change >= first)
+  spec kept = @by_owner
+  prove every owner, account in kept {
+    every name, inner in account.removed_subfolders {
+      expired.has(inner)
+        or (inner is :removed(_)
+          and kept.get(inner) is some(below)
+          and below.place == (owner, name)
+          and account.covers(below))
+    }
+  }
+
+  for i in 0..@by_owner.size {
+    invariant @by_owner.size == kept.size
+    invariant every at in 0..kept.size {
+      @by_owner.key_at(at) == kept.key_at(at)
+        and if at < i {
+          @by_owner.value_at(at).is_pruned(kept.value_at(at), first, expired)
+        } else {
+          identical(@by_owner.value_at(at), kept.value_at(at))
+        }
+    }
+
+    @by_owner.value_at(i).prune(first, expired)
+  }
+
+  proof all_pruned(kept, @by_owner, first, expired)
+  prove every tick: Tick {
+    kept.values().sum(account => account.history.net(max(tick, first)))
+      == (old self).net(max(tick, first))
+  }
+}
+
+spec fn Account.is_pruned(self, before: Account, first: Tick, expired: Set<Owner>) -> Bool {
+  @last_change == before.last_change
+    and @place == before.place
+    and @height == before.height
+    and (every tick: Tick { @history.net(tick) == before.history.net(max(tick, first)) })
+    and (every name, owner in @removed_subfolders {
+      before.removed_subfolders.get(name) == owner and not expired.has(owner)
+    })
+    and (every name, owner in before.removed_subfolders {
+      @removed_subfolders.get(name) == owner or expired.has(owner)
+    })
+}
+
+fn Account.prune(edit self, first: Tick, expired: Set<Owner>) {
+  claim @is_pruned(old self, first, expired)
+
+  @history.forget_before(first)
+  @removed_subfolders.retain((_, owner) => not expired.has(owner))
+}
+
+// The net growth that counts against each folder that's still there.
+pub fn Accounts.by_folder_since(self, first: Tick) -> Map<FolderId, ByteCount> {
+  var growth = Map<FolderId, ByteCount>()
+  for start, _ in @by_owner {
+    :present(folder) = start else continue
+    var left: List<Owner> = [start], total = i128(0)
+    while left.pop() is some(owner) {
+      account = @by_owner[owner]
+      total += account.history.since(first)
+      for _, inner in account.removed_subfolders { left.push(inner) }
+    }
+
+    growth[folder] = total
+  }
+
+  growth
+}
