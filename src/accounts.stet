@@ -247,18 +247,52 @@ fn Account.prune(edit self, first: Tick, expired: Set<Owner>) {
 
 // The net growth that counts against each folder that's still there.
 pub fn Accounts.by_folder_since(self, first: Tick) -> Map<FolderId, ByteCount> {
-  var growth = Map<FolderId, ByteCount>()
+  proved require every owner: Owner { not @is_loose(owner) }
+  claim result.values().sum() == @net(first)
+
+  var growth = Map<FolderId, ByteCount>(), visited: ProofOnly<List<Owner>> = proof_only([])
   for start, _ in @by_owner {
-    :present(folder) = start else continue
-    var left: List<Owner> = [start], total = i128(0)
-    while left.pop() is some(owner) {
-      account = @by_owner[owner]
-      total += account.history.since(first)
-      for _, inner in account.removed_subfolders { left.push(inner) }
+    invariant growth.values().sum() == @net_of(visited, first)
+    invariant every folder, _ in growth { not _rest.has(:present(folder)) }
+    invariant every owner: Owner {
+      @extra_visits(visited, owner)
+        == one_if(owner is :present(_) and @by_owner.has(owner) and not _rest.has(owner))
     }
 
-    growth[folder] = total
+    :present(folder) = start else continue
+    growth[folder] = @total_under(start, first, edit visited)
   }
 
+  proof all_visited_once(self, visited, first)
   growth
+}
+
+// The net growth in an account, and in all those that are kept below it.
+fn Accounts.total_under(
+  self,
+  start: Owner,
+  first: Tick,
+  edit visited: ProofOnly<List<Owner>>,
+) -> ByteCount {
+  claim @net_of(visited, first) == @net_of(old visited, first) + result
+  claim every each: Owner {
+    @extra_visits(visited, each) == @extra_visits(old visited, each) + one_if(each == start)
+  }
+
+  var left: List<Owner> = [start], total = i128(0)
+  while left.pop() is some(owner) {
+    invariant @net_of(visited, first) == @net_of(old visited, first) + total
+    invariant every each: Owner {
+      @extra_visits(visited, each) + left.count_of(each)
+        == @extra_visits(old visited, each) + one_if(each == start)
+    }
+
+    account = @by_owner[owner]
+    total += account.history.since(first)
+    left.append(account.removed_subfolders.values())
+    visited = proof_only(visited + [owner])
+    proof kept_once(self, owner)
+  }
+
+  total
 }

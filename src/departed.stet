@@ -149,5 +149,7 @@ pub fn Departed.forget_before(edit self, first: Tick) {
 
 // The net growth that counts against each folder that's still there.
 pub fn Departed.by_folder_since(self, first: Tick) -> Map<FolderId, ByteCount> {
+  claim result.values().sum() == @net(first)
+
   @accounts.by_folder_since(first)
 }
