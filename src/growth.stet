@@ -12,7 +12,10 @@ pub data NamedCause { path: Text, growth: ByteCount }
 pub data Growth { total: ByteCount, causes: List<NamedCause> = [] }
 
 pub fn measure(tree: Tree, start: FolderId, start_path: Str, first: Tick) -> Growth {
-  by_subtree = growth_by_subtree(tree, first)
+  // Whichever folders it's put down to, the whole tree's growth is what the journal recorded.
+  claim if start == tree.top { result.total == tree.journal.net(first) }
+
+  by_subtree = tree.growth_by_subtree(first)
   total = by_subtree.get(start) else 0
   if total <= 0 { return Growth { total } }
 
@@ -40,17 +43,4 @@ pub fn measure(tree: Tree, start: FolderId, start_path: Str, first: Tick) -> Gro
   causes = blame.explain(branches)
     .map(cause => NamedCause { path: places[cause.branch].1, growth: cause.growth })
   Growth { total, causes }
-}
-
-fn growth_by_subtree(tree: Tree, first: Tick) -> Map<FolderId, ByteCount> {
-  var totals = Map<FolderId, ByteCount>()
-  for start, growth in tree.growth_since(first) {
-    var next: FolderId? = start
-    while next is some(folder) {
-      totals.get_or_insert(folder, 0) += growth
-      next = tree.parent(folder)
-    }
-  }
-
-  totals
 }

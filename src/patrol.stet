@@ -1,6 +1,6 @@
 // Slow rechecks, for the changes that Linux doesn't report.
 import ./tracker { Tracker }
-import ./tree { Node }
+import ./names { Node }
 import ./volume { Inode }
 
 // - `blind_spots` covers the folders that send no events, and the files that can be written through

@@ -66,7 +66,7 @@ pub fn Tracker.new(top: FolderId) -> Tracker {
 pub fn scan_once(top: FolderId) -> Tracker {
   var tracker = Tracker.new(top)
   while tracker.work() {}
-  tracker.forget(tracker.tree.release_all(tracker.tree.next_mark))
+  tracker.forget(tracker.tree.release_all(tracker.tree.next_mark()))
   tracker
 }
 
@@ -98,7 +98,7 @@ pub fn Tracker.rescan(edit self) {
 pub fn Tracker.begin_round(edit self, events: Events) -> Bool {
   @round = Round {
     number: @round.number + 1,
-    mark: @tree.next_mark,
+    mark: @tree.next_mark(),
     has_all_events: events.is_all,
     is_calm: @round.is_finished and not events.changes.any(change => may_hide_a_folder(change)),
   }

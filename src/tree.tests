@@ -67,13 +67,13 @@ test "a stray is counted until it's released, and isn't released once it has tur
   tree.clear(a, "inner")
   expect tree.lengths() == "100 100 0 100" and tree.chain(inner) is none
   expect tree.set_folder(b, "found", inner) == :moved
-  expect tree.release_all(tree.next_mark) == [] and tree.lengths() == "100 0 100 100"
+  expect tree.release_all(tree.next_mark()) == [] and tree.lengths() == "100 0 100 100"
 
-  mark = tree.next_mark
+  mark = tree.next_mark()
   tree.clear(b, "found")
   tree.clear(top, "b")
   expect tree.release_all(mark) == []
-  expect tree.release_all(tree.next_mark) == [inner, b] and tree.total(top) == Usage {}
+  expect tree.release_all(tree.next_mark()) == [inner, b] and tree.total(top) == Usage {}
 }
 
 // Few names and files, so that steps often meet.
@@ -127,7 +127,7 @@ test "every total equals a count from nothing" (steps: List<Step>) {
       }
     }
 
-    expect tree.release_all(tree.next_mark) == []
+    expect tree.release_all(tree.next_mark()) == []
     for folder in 0..4 {
       expect tree.total(FolderId { inode: folder }).apparent == model.total(folder)
     }
