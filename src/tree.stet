@@ -31,6 +31,32 @@ pub type Tree {
   departed: Departed = Departed.new(),
 }
   claim @top == @totals.folders.top
+  // The totals count a file in just the folders that have a name for it, or have it as a stray.
+  claim every folder: FolderId {
+    every inode: Inode {
+      @totals.files.homes(inode).count_of(folder) == @names.count(folder, inode)
+    }
+  }
+  // They count each folder in the one that has its only name, unless it's a stray and has none.
+  claim every folder: FolderId {
+    @totals.folders.parents.has(folder) == (@names.name_of(folder) is not none)
+  }
+  claim every folder: FolderId {
+    if @totals.folders.above(folder) is some(parent) {
+      @names.has_place(folder, parent)
+    } else {
+      not @names.stray_folders.has(folder)
+    }
+  }
+  claim every parent: FolderId {
+    every name: Text {
+      if @names.at(parent, name) is some(:folder(folder)) {
+        @totals.folders.above(folder) == parent
+          and @names.name_of(folder) == name
+          and not @names.stray_folders.has(folder)
+      }
+    }
+  }
   // All growth is kept just once, under a file that's there or among those that are gone.
   claim every first: Tick {
     @journal.net(first) == @journal.net_of_files(first) + @departed.net(first)
@@ -184,6 +210,15 @@ pub fn Tree.set_blocks(edit self, folder: FolderId, blocks: Int) {
 
 // Records that the name is now this folder. If it's known, it moves here with all that's in it.
 pub fn Tree.set_folder(edit self, parent: FolderId, name: Str, folder: FolderId) -> Placement {
+  claim (result == :refused) == (old @totals).folders.encloses(folder, parent)
+  claim result == :refused or @names.at(parent, name) == :folder(folder)
+  claim result == :refused or every each: FolderId {
+    every other: Text {
+      (each == parent and other == name)
+        or @names.at(each, other) == (old @names).at_unless(each, other, folder)
+    }
+  }
+
   claim @has_not_grown(old self)
 
   if @child(parent, name) == :folder(folder) { return :already_there }
@@ -214,13 +249,20 @@ pub fn Tree.set_folder(edit self, parent: FolderId, name: Str, folder: FolderId)
 
 // Records that the name is now this file. Returns true if the file is new or its size has changed.
 pub fn Tree.set_file(edit self, folder: FolderId, name: Str, facts: FileFacts) -> Bool {
+  claim @names.only_sets(old @names, folder, name, :file(facts.inode))
+  claim @totals.files.by_inode.get(facts.inode)?.facts == facts
+  claim @totals.files.differs_only_at(old @totals.files, facts.inode)
+
   is_new_name = @child(folder, name) != :file(facts.inode)
   if is_new_name {
     @clear(folder, name)
     @names.name_file(folder, name, facts.inode)
   }
 
+  prove @names.only_counts(old @names, folder, facts.inode, only_if(is_new_name, 1))
   if not @totals.files.by_inode.has(facts.inode) {
+    prove (old @names).count(folder, facts.inode) == 0
+    prove is_new_name
     @totals.add_file(facts, folder)
     @journal.record(facts.inode, facts.usage().in_files)
     return true
@@ -228,18 +270,17 @@ pub fn Tree.set_file(edit self, folder: FolderId, name: Str, facts: FileFacts) -
 
   if is_new_name { @totals.link(facts.inode, folder) }
   before = @totals.update_file(facts)
+  prove @totals.files.gains_names(old @totals.files, facts.inode, folder, only_if(is_new_name, 1))
   @journal.record(facts.inode, facts.usage().in_files - before.in_files)
   facts.usage() != before
 }
 
 // Removes a file's name at once, for when it's known not to have moved.
-pub fn Tree.remove_file(edit self, folder: FolderId, name: Str) {
-  inode = @names.unname_file(folder, name) else return
-  @unlink(inode, folder)
-}
+pub fn Tree.remove_file(edit self, folder: FolderId, name: Str) { @unlink(:named(folder, name)) }
 
 // Records that the name is free. Whatever had it becomes a stray.
 pub fn Tree.clear(edit self, folder: FolderId, name: Str) {
+  claim @names.only_sets(old @names, folder, name, none)
   claim @has_not_grown(old self)
 
   @names.clear(folder, name)
@@ -268,7 +309,7 @@ pub fn Tree.has_strays(self) -> Bool {
 
 // Stops counting the files that lost their names before `mark`.
 pub fn Tree.release_files(edit self, mark: Mark) {
-  while @names.take_stray_file_before(mark) is some(stray) { @unlink(stray.inode, stray.home) }
+  while @unlink(:stray_before(mark)) {}
 }
 
 // Stops counting all that lost its name before `mark`. Returns every folder that's forgotten.
@@ -313,8 +354,26 @@ fn Tree.forget_folder(edit self, folder: FolderId) {
   @names.forget_folder(folder, parent)
 }
 
-// Takes one name from a file, and forgets the file if that was its last.
-fn Tree.unlink(edit self, inode: Inode, folder: FolderId) {
+// One of a file's names.
+type Link = named(folder: FolderId, name: Str) | stray_before(Mark)
+
+// Takes the name from its file, and forgets the file if that was its last. Returns false if no file
+// has it.
+fn Tree.unlink(edit self, link: Link) -> ignorable Bool {
+  claim if link is :named(at, name) and (old @names).at(at, name) is some(:file(_)) {
+    @names.only_sets(old @names, at, name, none)
+  } else {
+    identical(@names.folders, old @names.folders)
+  }
+
+  (inode, folder) = match link {
+    :named(home, name) => (@names.unname_file(home, name) else return false, home)
+    :stray_before(mark) => {
+      stray = @names.take_stray_file_before(mark) else return false
+      (stray.inode, stray.home)
+    }
+  }
+
   facts = @totals.files.by_inode[inode].facts
   names_left = @totals.unlink(inode, folder)
   if names_left == 0 {
@@ -322,4 +381,6 @@ fn Tree.unlink(edit self, inode: Inode, folder: FolderId) {
   } else if facts.links > names_left {
     @doubtful_files.add(inode)
   }
+
+  true
 }
