@@ -57,6 +57,17 @@ test "an answer that may be stale or incomplete says so" {
   expect Log.lines.count(line => line.contains("max_user_watches")) == 1
 }
 
+test "a folder that can't be read is warned of even while it's being moved" {
+  act(sample + [:set_locked("b", true)])
+  var monitor = start()
+  monitor.rescan()
+  Volume.upcoming.push_back((each(0..20), :move("b", "c")))
+  for _ in 0..4 {
+    monitor.run_round(Events { changes: Volume.take_events() })
+    expect monitor.warnings(is_current: true).any(line => line.contains("couldn't read 1 folder"))
+  }
+}
+
 fn Monitor.lines(self, question: Question) -> List<Text> {
   :report(text, _) = @ask(question) else panic("it was refused")
   text.lines().map(line => line.words().list().join(" "))

@@ -114,13 +114,17 @@ fn shown_outlook(outlook: Outlook) -> Text {
 
 // Says which folders couldn't be read, or returns none if all could.
 pub fn unreadable(tracker: Tracker) -> Text? {
+  claim (result is none) == tracker.unreadable.is_empty()
+
+  if tracker.unreadable.is_empty() { return none }
+  count = tracker.unreadable.size.with_noun("folder", "folders")
+  warning = "the totals may be incomplete: couldn't read {count}"
   for folder, reason in tracker.unreadable {
     path = tracker.tree.path(tracker.tree.chain(folder) else continue)
-    count = tracker.unreadable.size.with_noun("folder", "folders")
-    return "the totals may be incomplete: couldn't read {count}, such as {shown_path(path)} ({reason})"
+    return "{warning}, such as {shown_path(path)} ({reason})"
   }
 
-  none
+  warning  // A stray has no path, but may still be in the tree.
 }
 
 // Says how many folders have no watch, or returns none if all have one.
