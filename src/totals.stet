@@ -104,6 +104,10 @@ pub fn Totals.add_folder(edit self, folder: FolderId, parent: FolderId) {
 // Its files and subfolders have to be removed first.
 pub fn Totals.remove_folder(edit self, folder: FolderId) {
   require @of(folder).files == 0
+  claim every other: FolderId {
+    other == folder or @blocks.get(other) == (old @blocks).get(other)
+  }
+
   claim not @folders.parents.has(folder) and @folders.differs_only_at(old @folders, folder)
   claim @whole(:in_files) == (old self).whole(:in_files)
 
@@ -298,6 +302,7 @@ pub fn Totals.link(edit self, inode: Inode, folder: FolderId) {
 // Takes one name from a file. Returns how many are left, and forgets the file if there are none.
 pub fn Totals.unlink(edit self, inode: Inode, folder: FolderId) -> Int {
   claim @files.gains_names(old @files, inode, folder, -1) and result == @files.homes(inode).size
+  claim result == 0 or @files.by_inode.get(inode)?.facts == (old @files).by_inode.get(inode)?.facts
   claim @whole(:in_files)
     == (old self).whole(:in_files) - only_if(result == 0, (old @files).amount(inode, :in_files))
 
