@@ -205,7 +205,6 @@ pub fn Accounts.forget_before(edit self, first: Tick) {
   }
 
   for i in 0..@by_owner.size {
-    invariant @by_owner.size == kept.size
     invariant every at in 0..kept.size {
       @by_owner.key_at(at) == kept.key_at(at)
         and if at < i {

@@ -72,9 +72,7 @@ pub fn explain(branches: [Branch]) -> List<Cause> {
     named_within(branches, named, cause.branch) <= named_within(branches, found, cause.branch)
       and named.count(other => other.branch == cause.branch) == 1
   } by {
-    prove found.has(cause)
     fewer_name_less(branches, named, causes, cause.branch)
-    order_is_ignored(branches, causes, found, cause.branch)
   }
 
   prove every cause in named {
@@ -170,7 +168,6 @@ fn enough_of(causes: [Cause], total: ByteCount) -> List<Cause> {
   var chosen = List<Cause>(), covered = i128(0)
   for at, cause in causes {
     invariant 10 * covered >= at * total and at <= 10
-    invariant chosen == causes[..at]
 
     if covered * 10 > total * 9 { break }
     chosen.push(cause)

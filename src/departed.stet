@@ -118,7 +118,6 @@ fn pass_on_one(
     accounts.keep_under(parent, name, owner)
   }
 
-  prove are_settled(accounts, heirs + [heir])
   prove every each in left { can_pass(accounts, each, heirs + [heir]) }
   if heir == owner { return heir }
 

@@ -51,12 +51,6 @@ pub fn Journal.advance(edit self, now: Tick) -> ignorable Bool {
   @whole_tree.forget_before(first)
   for i in 0..@files.size {
     invariant @files.size == old @files.size
-    invariant every at in 0..@files.size {
-      every tick: Tick {
-        @files.values()[at].net(tick)
-          == (old @files).values()[at].net(if at < i { max(tick, first) } else { tick })
-      }
-    }
 
     @files.value_at(i).forget_before(first)
   }

@@ -88,7 +88,6 @@ pub fn Totals.of(self, folder: FolderId) -> Usage {
   }
 
   total = @sums.totals[folder]
-  prove every measure: Measure { total.amount(measure) == @sums.amount(folder, measure) }
   total
 }
 

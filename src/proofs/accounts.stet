@@ -9,7 +9,6 @@ proof fn kept_once(accounts: Accounts, owner: Owner) {
 
   account = accounts.by_owner.get(owner) else return
   kept = account.removed_subfolders.values()
-  prove kept.all_distinct(each => each)
   prove every other: Owner { kept.has(other) == (accounts.keeper(other) == owner) }
 }
 
@@ -34,8 +33,6 @@ proof fn all_pruned(
     after.values().sum(account => account.history.net(tick))
       == before.values().sum(account => account.history.net(max(tick, first)))
   }
-
-  prove after.keys() == before.keys()
 }
 
 spec fn Accounts.own_net(self, owner: Owner, first: Tick) -> Int {
@@ -74,12 +71,7 @@ proof fn visited_once(accounts: Accounts, visited: [Owner], owner: Owner) {
   decreases max(accounts.height_limit() - accounts.height(owner), 0)
   claim visited.count_of(owner) == one_if(accounts.by_owner.has(owner))
 
-  prove not accounts.is_loose(owner)
-
-  if accounts.keeper(owner) is some(above) {
-    prove accounts.by_owner.keys().has(above)
-    visited_once(accounts, visited, above)
-  }
+  if accounts.keeper(owner) is some(above) { visited_once(accounts, visited, above) }
 }
 
 proof fn all_visited_once(accounts: Accounts, visited: [Owner], first: Tick) {

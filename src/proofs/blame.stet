@@ -59,12 +59,6 @@ proof fn fewer_name_less(branches: [Branch], fewer: [Cause], causes: [Cause], ou
   claim fewer.count(cause => cause.branch == outer) <= causes.count(cause => cause.branch == outer)
 }
 
-proof fn order_is_ignored(branches: [Branch], sorted: [Cause], causes: [Cause], outer: Int) {
-  require is_permutation(sorted, causes)
-  claim named_within(branches, sorted, outer) == named_within(branches, causes, outer)
-  claim sorted.count(cause => cause.branch == outer) == causes.count(cause => cause.branch == outer)
-}
-
 proof fn within_within(branches: [Branch], inner: Int, middle: Int, outer: Int) {
   require is_within(branches, inner, middle), is_within(branches, middle, outer)
   claim is_within(branches, inner, outer)

@@ -40,6 +40,4 @@ proof fn last_is_apart(accounts: Accounts, left: [Bequest], last: Bequest, heirs
   claim every each in left {
     can_pass(accounts, each, heirs) and accounts.is_loose(each.owner) and each.owner != last.owner
   }
-
-  prove (left + [last])[left.size] == last
 }

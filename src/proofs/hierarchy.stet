@@ -54,8 +54,6 @@ proof fn encloses_apart_from(
   decreases before.rank(inner)
   claim after.encloses(outer, inner) == before.encloses(outer, inner)
 
-  prove after.above(inner) == before.above(inner)
-
   if before.above(inner) is some(parent) { encloses_apart_from(before, after, leaf, outer, parent) }
 }
 
@@ -103,8 +101,6 @@ pub proof fn enclosed_after_move(
       before.encloses(moved, inner),
       one_if(before.encloses(outer, to)) - one_if(before.encloses(outer, from)),
     )
-
-  prove inner == moved or after.above(inner) == before.above(inner)
 
   if after.above(inner) is some(parent) {
     enclosed_after_move(before, after, moved, from, to, outer, parent)

@@ -19,7 +19,6 @@ pub proof fn same_terms<K: Equal + Exact>(a: [K], b: [K], f: fn(K) -> Int, g: fn
   last = a.last() else return sum_bounds(b, g, 0, 0)
   if b.find(last) is some(at) {
     distinct_without(b, at, key => key)
-    sum_without(b, at, g)
     same_terms(a[..a.size - 1], b.without(at), f, g)
   } else {
     same_terms(a[..a.size - 1], b, f, g)
@@ -49,6 +48,5 @@ pub proof fn one_term_differs<K: Equal + Exact>(
     == b.sum(g) - only_if(b.has(changed), g(changed))
 
   one_term(a, changed, f)
-  one_term(b, changed, g)
   same_terms(a, b, key => only_if(key != changed, f(key)), key => only_if(key != changed, g(key)))
 }

@@ -44,13 +44,10 @@ proof fn listed_above(
   decreases folders.rank(inner)
   claim sums.lists(outer, inode)
 
-  prove sums.own_names(folders, inner, inode) == homes.count_of(inner)
   prove sums.lists(inner, inode)
 
   if inner != outer and folders.above(inner) is some(parent) {
-    prove folders.parents.keys().has(inner)
     prove sums.listing_subfolders(folders, parent, inode) > 0
-    prove sums.own_names(folders, parent, inode) >= 0
     listed_above(sums, folders, inode, homes, outer, parent)
   }
 }
@@ -85,7 +82,6 @@ proof fn named_below(
     }
   } else {
     prove sums.listing_subfolders(folders, outer, inode) == 0
-    prove homes.has(outer) and folders.encloses(outer, outer)
   }
 }
 
@@ -107,8 +103,6 @@ pub proof fn same_tallies(before: Sums, after: Sums, folders: Hierarchy, inode: 
   claim every folder: FolderId {
     after.own_names(folders, folder, inode) == before.own_names(folders, folder, inode)
   }
-
-  one_tally_changes(before, after, folders, folders.top, inode)
 }
 
 pub proof fn one_parent_changes(

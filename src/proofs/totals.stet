@@ -34,10 +34,7 @@ proof fn top_has_all(folders: Hierarchy, files: Files, inode: Inode) {
     share(folders, files, folders.top, inode, measure) == files.amount(inode, measure)
   }
 
-  if files.by_inode.get(inode) is some(file) {
-    prove files.homes(inode).count_of(file.home) > 0
-    hierarchy.top_encloses_all(folders, file.home)
-  }
+  if files.by_inode.get(inode) is some(file) { hierarchy.top_encloses_all(folders, file.home) }
 }
 
 // The totals stay right if they follow a change to one file.
@@ -104,19 +101,6 @@ proof fn one_share_changes(
   claim scan_files(folders, after, outer, measure) - share(folders, after, outer, inode, measure)
     == scan_files(folders, before, outer, measure) - share(folders, before, outer, inode, measure)
 
-  prove every other: Inode {
-    if other != inode {
-      share(folders, after, outer, other, measure) == share(folders, before, outer, other, measure)
-    }
-  } by {
-    prove identical(after.homes(other), before.homes(other))
-    prove after.amount(other, measure) == before.amount(other, measure)
-  }
-
-  prove every other: Inode {
-    other == inode or after.by_inode.keys().has(other) == before.by_inode.keys().has(other)
-  }
-
   one_term_differs(
     after.by_inode.keys(),
     before.by_inode.keys(),
@@ -157,7 +141,6 @@ proof fn has_no_files(totals: Totals, folder: FolderId) {
     if totals.files.by_inode.has(inode) {
       prove totals.files.by_inode.keys().has(inode)
       prove share(totals.folders, totals.files, folder, inode, :files) == 0
-      prove totals.folders.encloses(folder, folder)
     }
   }
 }
@@ -316,28 +299,17 @@ proof fn singles_moved(
 ) {
   require folders.is_after_move(before.folders, moved, from, to)
   claim single_amount(folders, before.files, outer, measure)
-      == single_amount(before.folders, before.files, outer, measure) + gain(
-        before.folders,
-        outer,
-        from,
-        to,
-        single_amount(before.folders, before.files, moved, measure),
-      ) by {
-    cases before.folders.encloses(outer, to)
-    cases before.folders.encloses(outer, from)
-  }
+    == single_amount(before.folders, before.files, outer, measure) + gain(
+      before.folders,
+      outer,
+      from,
+      to,
+      single_amount(before.folders, before.files, moved, measure),
+    )
 
   claim scan_blocks(folders, before.blocks, outer)
-      == scan_blocks(before.folders, before.blocks, outer) + gain(
-        before.folders,
-        outer,
-        from,
-        to,
-        scan_blocks(before.folders, before.blocks, moved),
-      ) by {
-    cases before.folders.encloses(outer, to)
-    cases before.folders.encloses(outer, from)
-  }
+    == scan_blocks(before.folders, before.blocks, outer)
+      + gain(before.folders, outer, from, to, scan_blocks(before.folders, before.blocks, moved))
 
   prove every inner: FolderId {
     one_if(folders.encloses(outer, inner))
@@ -388,7 +360,6 @@ proof fn folder_moved(
 
   files = before.files
   prove every inode: Inode { sums.tallies(folders, inode, files.linked_homes(inode)) } by {
-    prove before.sums.tallies(before.folders, inode, files.linked_homes(inode))
     one_parent_changes(sums, before.folders, folders, moved, inode)
   }
 
