@@ -52,6 +52,14 @@ pub fn Journal.advance(edit self, now: Tick) -> ignorable Bool {
   for i in 0..@files.size {
     invariant @files.size == old @files.size
 
+    // The histories so far have lost just what's too old, and the rest are as they were.
+    invariant every at in 0..@files.size {
+      every tick: Tick {
+        @files.values()[at].net(tick)
+          == (old @files).values()[at].net(if at < i { max(tick, first) } else { tick })
+      }
+    }
+
     @files.value_at(i).forget_before(first)
   }
 

@@ -87,8 +87,7 @@ pub fn Totals.of(self, folder: FolderId) -> Usage {
     result.amount(measure) == scan(@folders, @files, @blocks, folder, measure)
   }
 
-  total = @sums.totals[folder]
-  total
+  @sums.totals[folder]
 }
 
 pub fn Totals.add_folder(edit self, folder: FolderId, parent: FolderId) {

@@ -12,7 +12,7 @@ import ./history { Tick }
 import ./journal { Journal, ticks_kept }
 import ./names { Names, Node }
 import ./proofs/summing { only_if }
-import ./tenancies { Mark, Tenancies, Tenant }
+import ./tenancies { Mark }
 import ./totals { Totals }
 import ./usage { ByteCount, Measure, Usage }
 import ./volume { FileFacts, FolderId, Inode }
@@ -99,6 +99,11 @@ pub fn Tree.parent(self, folder: FolderId) -> FolderId? { @totals.folders.parent
 pub fn Tree.next_mark(self) -> Mark { @names.next_mark }
 
 pub fn Tree.advance_journal(edit self, now: Tick) {
+  claim @journal.is_recording(now) and identical(@totals, old @totals)
+  claim every first: Tick {
+    first < now - ticks_kept or @journal.net(first) == (old @journal).net(first)
+  }
+
   if @journal.advance(now) { @departed.forget_before(now - ticks_kept) }
 }
 
@@ -205,6 +210,8 @@ pub fn Tree.chain(self, folder: FolderId) -> List<FolderId>? {
 
 // Records the space that the folder itself occupies.
 pub fn Tree.set_blocks(edit self, folder: FolderId, blocks: Int) {
+  claim @totals.blocks.get(folder) == blocks
+
   @totals.set_blocks(folder, blocks)
 }
 
@@ -276,7 +283,11 @@ pub fn Tree.set_file(edit self, folder: FolderId, name: Str, facts: FileFacts) -
 }
 
 // Removes a file's name at once, for when it's known not to have moved.
-pub fn Tree.remove_file(edit self, folder: FolderId, name: Str) { @unlink(:named(folder, name)) }
+pub fn Tree.remove_file(edit self, folder: FolderId, name: Str) {
+  claim @names.at(folder, name) is not some(:file(_))
+
+  @unlink(:named(folder, name))
+}
 
 // Records that the name is free. Whatever had it becomes a stray.
 pub fn Tree.clear(edit self, folder: FolderId, name: Str) {
