@@ -40,25 +40,38 @@ A removal can also pass for a rename, if something new takes the inode number be
 - **Linux doesn't report every change.** It misses writes through a memory map, through a hard link that's outside the tree or was removed before the watcher saw it, and from other machines on a network disk. The watcher rechecks the likely files within a minute or two, and audits everything else at `--audit-rate` names a second, which is 4 hours for 3 million. Until then such a change is missing, with no warning. `rescan` finds it at once.
 
 ## What's proved
-- Given how much each folder grew, with a total above zero, at most ten are named, none for more than it grew or for under a tenth of the total, and their figures add up to over nine tenths of it. They're the deepest: a folder's figure leaves out what any folder below it grew, but for under a tenth of the total. Nothing is counted twice: no folder is named again, and its figure and those below it add up to no more than it grew. Working out each folder's growth, and leaving out the subtrees that hardly grew, are only tested.
-- Given a budget's use and recent growth, it's called used up exactly when it is. It gets an estimate exactly when it has room and has grown over some span of time, and that's the last millisecond before it would be overdrawn at that rate. Measuring the rate and printing the estimate are only tested.
+These cover every call that returns. The tree is the watcher's picture of the disk.
+- Every total equals a count from nothing of what's in the tree, in which a file counts once in each subtree that has any of its names. What has lost its name still counts where it was, until it turns up or is given up.
+- Moving a folder in the tree, in one step or by losing its name and turning up, leaves the whole tree's totals as they were and records no growth. Once history has begun, every change records just what it did to the space of the whole tree's files, and that record is the whole tree's growth.
+- Passing on a removed folder's history neither loses nor doubles any of it. For any period, what counts against each folder adds up to the whole tree's growth, and nothing in the last 120 steps is forgotten.
+- Given how much each folder grew, with a total above zero, at most ten are named, none for more than it grew or for under a tenth of the total, and their figures add up to over nine tenths of it.
+- Those are the deepest: a folder's figure leaves out what any folder below it grew, but for under a tenth of the total. Nothing is counted twice: no folder is named again, and its figure and those below it add up to no more than it grew.
+- Given the growth in each of the latest steps, a burst is found if the last brings their sum up to `--surge`. Any burst that's found is that large, and wasn't a step earlier.
+- A report has a warning exactly when the first scan hasn't finished, the watcher knows that it's behind, or it has noted a folder that it can't read or watch.
+- Given a budget's use and recent growth, it's called used up exactly when it is. It gets an estimate exactly when it has room and has grown over some span of time, and that's the last millisecond before it would be overdrawn at that rate.
 - The watcher's table never has two watches for one folder, or two folders for one watch.
 
 ## What's only tested
-- Totals equal a fresh scan's once activity stops, a hard-linked file counts once in each subtree, and a move is never growth of the whole tree. These are tested against plain models, on a fake disk that changes between any two calls, reuses inode numbers, loses events and runs out of watches. The scripts in test/ check them on a real disk too, against `du` and a separate scan.
-- Which folder a removal counts against. Every folder's growth is tested against fresh scans and a plain ledger of paths, through random removals, rebuilds and moves, and a rebuild against replacing just its files. The random runs with races or lost events don't reuse inode numbers. test/rebuild.py tries a rebuild on a real disk.
-- The warnings, the background rechecks and the commands.
+- That the tree matches the disk once activity stops, and that a moved folder turns up before it's given up. The spec's three rules need these as well as the proofs. They're tested against plain models, on a fake disk that changes between any two calls, reuses inode numbers, loses events and runs out of watches. The scripts in test/ check them on a real disk too, against `du` and a separate scan.
+- The growth of each folder below the top, which folder a removal counts against, and leaving out the subtrees that hardly grew. These are tested against fresh scans through random removals and rebuilds, with races, lost events and reused inode numbers, and against a plain ledger of paths through moves too. A rebuild is tested against replacing just its files, and test/rebuild.py tries one on a real disk.
+- A budget's rate and printed estimate, and when a line is logged. They're tested on drawn histories, against fresh scans and a list of writes.
+- Noticing that the watcher is behind or can't read or watch a folder, the background rechecks, the commands and all that's printed.
 - Skipping other mounts, bind mounts and unreadable folders is only tested on a simulated disk, and refusing other users only as a rule on user ids.
 
-The limits in package.stet let it read files but change none, apart from its socket, and that's checked at run time.
+## What's checked at run time
+- The limits in package.stet let it read files but change none, apart from its socket.
+- The tree only forgets a folder that's empty, and only adds to one that it has. The proofs rely on those checks. If one failed, the watcher would stop. That none does is only tested.
 
 ## The code
 | In src/ | What it has |
 |-|-|
-| tree, journal, history | The totals, and each file's recent growth |
-| departed, tenancies | What was removed, and which folder it counts against |
+| tree, names | The folders and files as they were last seen |
+| totals, sums, hierarchy, files | Each subtree's total, and what it's made of |
+| journal, history | Each file's recent growth |
+| departed, accounts, tenancies | What was removed, and which folder it counts against |
 | tracker, agenda, watches, patrol | Keeping the tree in line with the disk |
 | volume, linux | The file system as a port, and the real one |
-| blame, growth, forecast, budgets, timeline | Explaining growth, and estimating |
+| blame, growth, surges, forecast, budgets, timeline | Explaining growth, and estimating |
 | monitor, reports | A watcher's state, and its answers |
 | daemon, protocol, client, main | The event loop, the socket and the command line |
+| proofs/ | Lemmas |
