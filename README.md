@@ -36,7 +36,7 @@ A removal can also pass for a rename, if something new takes the inode number be
 ## On a large disk
 - Run it as root, so that it can read every folder.
 - **Set `fs.inotify.max_user_watches` above the number of folders.** Those that get no watch are polled, and are all listed again whenever a folder disappears. So are any whose path is over about 4,000 bytes. A higher `fs.inotify.max_queued_events` means fewer rescans.
-- With 3 million files in 100,000 folders, the first scan took 15 s where `du` took 10 s, and used 580 MB. A question then took about 20 ms, and idling took 0.5% of a core.
+- With 3 million files in 100,000 folders, the first scan took 15 s where `du` took 10 s, and used about 600 MB. A question then took about 20 ms, and idling took 0.5% of a core.
 - **Linux doesn't report every change.** It misses writes through a memory map, through a hard link that's outside the tree or was removed before the watcher saw it, and from other machines on a network disk. The watcher rechecks the likely files within a minute or two, and audits everything else at `--audit-rate` names a second, which is 4 hours for 3 million. Until then such a change is missing, with no warning. `rescan` finds it at once.
 
 ## What's proved
