@@ -223,3 +223,22 @@ test "a single scan makes one pass, whenever a folder is removed" {
   tracker = scan_once(top)
   expect Volume.looks <= 7 and not tracker.tree.has_strays()
 }
+
+// The two trade places after that many calls of the port, and trade back after one more.
+fn swap_briefly(first: Str, second: Str, calls: Int) {
+  for delay in [calls, 1] {
+    Volume.upcoming.push_back((delay, :move(first, "../spare")))
+    Volume.upcoming.push_back((0, :move(second, first)))
+    Volume.upcoming.push_back((0, :move("../spare", second)))
+  }
+}
+
+test "a new folder gets its own watch, even if the folder above it is swapped out and back" {
+  var tracker = start(sample + [:make_folder("../a"), :make_folder("../a/new")])
+  Volume.act(:make_folder("a/new"))
+  swap_briefly("a", "../a", calls: each(0..12))
+  settle(edit tracker)
+  Volume.act(:write("a/new/file", 50_000))
+  settle(edit tracker)
+  expect totals(tracker) == Volume.fresh_scan()
+}
