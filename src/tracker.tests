@@ -242,3 +242,30 @@ test "a new folder gets its own watch, even if the folder above it is swapped ou
   settle(edit tracker)
   expect totals(tracker) == Volume.fresh_scan()
 }
+
+test "however folders have traded places, a later write in any of them is seen" (
+  seed: u32,
+  has_short_queue: Bool,
+) {
+  var rng = random.new(seed), tracker = Tracker.new(top)
+  Volume.max_events = if has_short_queue { 2 } else { 1000 }
+
+  // These have the same shape, so a path still leads somewhere while two of them are swapped.
+  twins = ["a", "b", "../a", "../b"]
+  levels = ["", "/a", "/a/a", "/a/a/a"]
+  for level in levels {
+    for twin in twins { Volume.act(:make_folder("{twin}{level}")) }
+  }
+
+  for _ in 0..1 + rng.below(8) {
+    level = levels[rng.below(3)]
+    swap_briefly("{twins[rng.below(2)]}{level}", "{twins[rng.below(4)]}{level}", rng.below(12))
+  }
+
+  race(edit tracker, edit rng, [], _ => {})
+  settle(edit tracker)
+  for folder in Volume.folder_paths()[1..] { Volume.act(:write("{folder}/file", 5000)) }
+  settle(edit tracker)
+  expect totals(tracker) == Volume.fresh_scan()
+  expect Volume.watch_count() == Volume.folder_paths().size
+}
