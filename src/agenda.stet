@@ -36,6 +36,8 @@ pub fn Agenda.new() -> Agenda { Agenda {} }
 // Parked jobs don't count.
 pub fn Agenda.is_empty(self) -> Bool { @changed.order.is_empty() and @to_scan.order.is_empty() }
 
+pub fn Agenda.has_job(self, folder: FolderId) -> Bool { @jobs.has(folder) }
+
 pub fn Agenda.look_at(edit self, folder: FolderId, name: Str) {
   @jobs.get_or_insert(folder, Job {}).names.add(name)
   @changed.add(folder)

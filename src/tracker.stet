@@ -43,6 +43,8 @@ pub type Tracker {
   pub readonly tree: Tree,
   agenda: Agenda = Agenda.new(),
   watches: Watches = Watches.new(),
+  // Folders whose new watch may yet turn out to be another's.
+  unconfirmed: Set<FolderId> = Set(),
   // Folders that send no events, as when the system has run out of watches.
   pub readonly unwatched: Set<FolderId> = Set(),
   // Folders that couldn't be read in full.
@@ -103,6 +105,7 @@ pub fn Tracker.begin_round(edit self, events: Events) -> Bool {
     is_calm: @round.is_finished and not events.changes.any(change => may_hide_a_folder(change)),
   }
 
+  @confirm_watches(events)
   for change in events.changes {
     if @watches.by_id.get(change.id) is some(folder) { @note(folder, change) }
   }
@@ -116,6 +119,21 @@ pub fn Tracker.begin_round(edit self, events: Events) -> Bool {
 fn may_hide_a_folder(change: Change) -> Bool {
   change.kind == :events_lost
     or (change.is_folder and change.kind is :created | :moved_away | :moved_here)
+}
+
+// A watch is added by path, so it goes astray if a folder on that path is swapped out and back just
+// then. It's checked again until the events that follow a check show no such move.
+fn Tracker.confirm_watches(edit self, events: Events) {
+  moved = Set.of(events.changes.filter_map(change => match change.kind {
+    :watch_ended => @watches.by_id.get(change.id)
+    :events_lost => some(@tree.top)
+    else => none
+  }))
+
+  for folder in @unconfirmed.keys() {
+    if not moved.is_empty() and @tree.is_within_any(folder, moved) { @agenda.check(folder) }
+    if events.is_all and not @agenda.has_job(folder) { @unconfirmed.swap_remove(folder) }
+  }
 }
 
 fn Tracker.note(edit self, folder: FolderId, change: Change) {
@@ -181,6 +199,7 @@ fn Tracker.forget(edit self, folders: [FolderId]) {
   for folder in folders {
     @agenda.cancel(folder)
     @watches.drop(folder)
+    @unconfirmed.swap_remove(folder)
     @unwatched.swap_remove(folder)
     @unreadable.swap_remove(folder)
   }
@@ -249,6 +268,7 @@ fn Tracker.enter_and_watch(edit self, folder: FolderId, path: Str, edit job: Job
 fn Tracker.set_watch(edit self, folder: FolderId, watch: WatchId?) {
   if watch is some(id) {
     @unwatched.swap_remove(folder)
+    @unconfirmed.add(folder)
     if @watches.assign(folder, id) is some(other) { @agenda.list(other) }
   } else {
     @unwatched.add(folder)

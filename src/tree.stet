@@ -96,6 +96,13 @@ pub fn Tree.name(self, folder: FolderId) -> Str { @names.folders[folder].name }
 // A stray's is the one that it was last in.
 pub fn Tree.parent(self, folder: FolderId) -> FolderId? { @totals.folders.parents[folder] }
 
+// True if the folder is one of these, or is somewhere below one.
+pub fn Tree.is_within_any(self, folder: FolderId, outer: Set<FolderId>) -> Bool {
+  var at = folder
+  while not outer.has(at) { at = @parent(at) else return false }
+  true
+}
+
 pub fn Tree.next_mark(self) -> Mark { @names.next_mark }
 
 pub fn Tree.advance_journal(edit self, now: Tick) {
