@@ -1,6 +1,6 @@
 import random
 import ./fake_volume { Action, FakeVolume }
-import ./tracking { act, race, sample, settle, start, totals }
+import ./tracking { act, race, run_round, sample, settle, start, totals }
 import ./volume { Volume }
 
 with Volume = FakeVolume.new()
@@ -68,5 +68,21 @@ test "whatever goes unreported, the totals equal a fresh scan's after the audit"
   }
 
   patrol_for(edit tracker, seconds: 0, audit_rate: 1000)
+  expect totals(tracker) == Volume.fresh_scan()
+}
+
+// Each round makes one visit, which takes this long.
+fn patrol_slowly(edit tracker: Tracker, visit_time: Duration, audit_rate: Size) {
+  var patrol = Patrol.new(audit_rate)
+  for round in 0..600 {
+    run_round(edit tracker, max_visits: 1)
+    patrol.run(edit tracker, round * visit_time)
+  }
+}
+
+test "a folder that has left the tree is given up, though the disk is slower than the audit" {
+  var tracker = start(sample)
+  Volume.act(:move("a/big", "../big"))
+  patrol_slowly(edit tracker, visit_time: 2s, audit_rate: 200)
   expect totals(tracker) == Volume.fresh_scan()
 }
