@@ -86,3 +86,17 @@ test "a folder that has left the tree is given up, though the disk is slower tha
   patrol_slowly(edit tracker, visit_time: 2s, audit_rate: 200)
   expect totals(tracker) == Volume.fresh_scan()
 }
+
+test "at any speed of the disk, the totals settle and the rechecks go on" (
+  seed: u32,
+  max_watches: u8,
+) {
+  Volume.max_watches = Int(max_watches)
+  var rng = random.new(seed), tracker = start(sample)
+  for _ in 0..15 { Volume.act(Volume.random_action(edit rng)) }
+  Volume.upcoming.push_back((100, :write_unreported("late", 9000)))
+  asked_in = tracker.round_number() + 300
+  patrol_slowly(edit tracker, 1s + rng.below(10_000) * 1ms, audit_rate: 10 + rng.below(200))
+  expect tracker.settled_round > asked_in
+  expect Volume.upcoming.is_empty() and totals(tracker) == Volume.fresh_scan()
+}
