@@ -31,6 +31,7 @@ type Sweep {
 pub type Patrol {
   sweeps: List<Sweep>,
   next_turn: Duration = 0s,
+  last_turn_round: Int = 0,
   // These sit out one pass, so that they're a whole period old when they're looked at.
   resting_files: Set<Inode> = Set(),
 }
@@ -51,6 +52,10 @@ pub fn Patrol.new(audit_looks_per_second: Size) -> Patrol {
 // Gives the tracker a second's worth of rechecks, if it has nothing better to do.
 pub fn Patrol.run(edit self, edit tracker: Tracker, uptime: Duration) {
   if uptime < @next_turn or tracker.has_work() or not tracker.has_scanned() { return }
+
+  // On a slow disk a turn takes over a second, and the totals need a quiet round between two.
+  if tracker.settled_round < @last_turn_round { return }
+  @last_turn_round = tracker.round_number()
   @next_turn = uptime + 1s
   for edit sweep in @sweeps {
     if sweep.left.is_empty() and uptime >= sweep.next_pass {
