@@ -1,7 +1,7 @@
 import random
 import ./fake_volume { Action, FakeVolume, Found }
 import ./tracker { Events, Tracker }
-import ./tracking { act, race, settle, start }
+import ./tracking { act, race, sample, settle, start }
 import ./usage { Usage }
 import ./volume { Inode, Volume }
 
@@ -278,4 +278,14 @@ test "the folders that are named are the deepest, and nothing is counted under t
       expect 10 * (cause.growth - (grown[cause.path] - grown[inner])) < total
     }
   }
+}
+
+test "an old file that's moved into a folder that's being renamed isn't blamed" {
+  var tracker = start(sample + [:make_folder("c")])
+  tracker.advance_journal(0)
+  act([:move("a/big/data", "c/data"), :write("b/new", 2048)])
+  Volume.upcoming.push_back((each(0..8), :move("c", "d")))
+  Volume.upcoming.push_back((each(0..12), :move("d", "e")))
+  settle(edit tracker)
+  expect growth_at(tracker, "").causes == [NamedCause { path: "b", growth: 1024 }]
 }
