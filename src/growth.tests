@@ -1,7 +1,7 @@
 import random
 import ./fake_volume { Action, FakeVolume, Found }
 import ./tracker { Events, Tracker }
-import ./tracking { act, race, sample, settle, start }
+import ./tracking { act, race, sample, settle, start, totals }
 import ./usage { Usage }
 import ./volume { Inode, Volume }
 
@@ -288,4 +288,35 @@ test "an old file that's moved into a folder that's being renamed isn't blamed" 
   Volume.upcoming.push_back((each(0..12), :move("d", "e")))
   settle(edit tracker)
   expect growth_at(tracker, "").causes == [NamedCause { path: "b", growth: 1024 }]
+}
+
+test "however a file and the folders around it move, nothing grows or shrinks" (
+  seed: u32,
+  has_short_queue: Bool,
+) {
+  var rng = random.new(seed), tracker = start(sample)
+  Volume.max_events = if has_short_queue { 2 } else { 1000 }
+  tracker.advance_journal(0)
+  var folder = "a/big", name = "data", moves = List<Action>()
+  for step in 0..12 {
+    file = "{folder}/{name}"
+    match rng.below(4) {
+      0 => {
+        moves.push(:move(folder, "{step}"))
+        folder = "{step}"
+        continue
+      }
+      1 => {
+        folder = "{step}"
+        moves.push(:make_folder(folder))
+      }
+      else => name = "{step}"
+    }
+
+    moves.push(:move(file, "{folder}/{name}"))
+  }
+
+  race(edit tracker, edit rng, moves, now => { expect now.tree.growth_since(0).is_empty() })
+  settle(edit tracker)
+  expect tracker.tree.growth_since(0).is_empty() and totals(tracker) == Volume.fresh_scan()
 }
