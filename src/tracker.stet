@@ -17,6 +17,10 @@ import ./watches { Watches }
 // A huge folder takes many visits, so that events are still read while it's scanned.
 const max_looks_per_visit = 128
 
+// A file that's moved again before each look is chased for this many calm rounds. With no limit,
+// the totals would never settle on a disk where some file is always being renamed.
+const max_chase_rounds = 16
+
 pub data TopIsGone {}
 
 pub TopIsGone is Shown {
@@ -36,6 +40,7 @@ type Round {
   // The round before left nothing to do, and no folder has been made or moved since. Every folder
   // of the tree has then been found, wherever it went.
   is_calm: Bool = false,
+  has_moves: Bool = false,
   is_finished: Bool = false,
 }
 
@@ -52,6 +57,8 @@ pub type Tracker {
   // The files that have been seen to change, since the first scan or `take_changed_files`.
   changed_files: Set<Inode> = Set(),
   round: Round = Round {},
+  // The latest calm rounds, for as long as files have been moved in each.
+  chase: Deque<Round> = Deque(),
   // The folders that send no events are being searched for the strays from before this round.
   search: Round? = none,
   // The totals include all that was reported before this round began. It's 0 during the first scan.
@@ -103,6 +110,7 @@ pub fn Tracker.begin_round(edit self, events: Events) -> Bool {
     mark: @tree.next_mark(),
     has_all_events: events.is_all,
     is_calm: @round.is_finished and not events.changes.any(change => may_hide_a_folder(change)),
+    has_moves: events.changes.any(change => change.kind == :moved_here),
   }
 
   @confirm_watches(events)
@@ -151,16 +159,29 @@ fn Tracker.note(edit self, folder: FolderId, change: Change) {
 // Stops counting the strays that would have turned up by now.
 pub fn Tracker.end_round(edit self) {
   @round.is_finished = not @has_work()
-  if @round.is_finished {
-    @tree.release_files(@round.mark)
-    if @round.is_calm { @release_folders() }
+  due = @take_round_to_settle()
+  if due is some(round) {
+    @tree.release_files(round.mark)
+    @release_folders(round)
   }
 
   for inode in @tree.take_doubtful_files() { @recheck_file(inode) }
   @watches.remove_some_unwanted()
-  if @round.is_calm and not @has_work() and not @tree.has_stray_folder_before(@round.mark) {
-    @settled_round = @round.number - 1
+  if due is some(round) and not @has_work() and not @tree.has_stray_folder_before(round.mark) {
+    @settled_round = round.number - 1
   }
+}
+
+// Returns a round whose earlier strays would have turned up in any watched folder by now.
+fn Tracker.take_round_to_settle(edit self) -> Round? {
+  if not @round.is_calm or not @round.is_finished { return none }
+  if not @round.has_moves {
+    @chase.clear()
+    return @round
+  }
+
+  @chase.push_back(@round)
+  if @chase.size > max_chase_rounds { @chase.pop_front() } else { none }
 }
 
 pub fn Tracker.recheck_file(edit self, inode: Inode) {
@@ -178,20 +199,21 @@ pub fn Tracker.take_changed_files(edit self) -> Set<Inode> { replace(edit @chang
 // The folders in which a change would go unreported.
 pub fn Tracker.blind_spots(self) -> List<FolderId> { @unwatched.keys() + @unreadable.keys() }
 
-fn Tracker.release_folders(edit self) {
+fn Tracker.release_folders(edit self, due: Round) {
   // A search may make new strays, so on a busy disk this is the only way that the totals settle.
   if @search.take() is some(round) {
     @forget(@tree.release_all(round.mark))
     @settled_round = round.number - 1
   }
 
-  if not @tree.has_stray_folder_before(@round.mark) { return }
+  if not @tree.has_stray_folder_before(due.mark) { return }
 
   // No event would tell of a move into a blind spot, so those are searched first.
   blind_spots = @blind_spots()
-  if blind_spots.is_empty() { return @forget(@tree.release_all(@round.mark)) }
+  if blind_spots.is_empty() { return @forget(@tree.release_all(due.mark)) }
   for folder in blind_spots { @agenda.list(folder) }
-  @search = @round
+  @search = due
+  @chase.clear()  // Otherwise each of those rounds could cost a search of its own.
   @round.is_finished = false
 }
 

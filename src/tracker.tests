@@ -269,3 +269,16 @@ test "however folders have traded places, a later write in any of them is seen" 
   expect totals(tracker) == Volume.fresh_scan()
   expect Volume.watch_count() == Volume.folder_paths().size
 }
+
+test "what has left the tree is given up, even if some file is renamed in every round" {
+  var tracker = start(sample + [:write("0", 0)])
+  act([:move("b/log", "../log"), :move("a", "../a")])
+  asked_in = tracker.round_number()
+  for round in 0..20 {
+    Volume.act(:move("{round}", "{round + 1}"))
+    run_round(edit tracker)
+    if tracker.settled_round > asked_in { expect totals(tracker) == Volume.fresh_scan() }
+  }
+
+  expect tracker.settled_round > asked_in
+}
