@@ -468,3 +468,13 @@ test "a line is logged when a step brings the growth of the last ten up to the s
     if not lines.is_empty() { last_line = now }
   }
 }
+
+test "a file that's found to be replaced in the middle of a long rescan isn't logged" {
+  var monitor = start_project()
+  Volume.reuses_inodes = false
+  Volume.max_events = 0
+  act([:remove("p/build/obj/data"), fill("p/build/obj", 100)])
+  monitor.stay_busy_for(5s)
+  monitor.run_for(20s)
+  expect surges().is_empty()
+}
