@@ -478,3 +478,36 @@ test "a file that's found to be replaced in the middle of a long rescan isn't lo
   monitor.run_for(20s)
   expect surges().is_empty()
 }
+
+type Rebuild = whole_folder | same_name | new_name | renamed_over
+type Mibs = Int where 0 <= it <= 2000
+
+test "however a build is replaced during a rescan, the log has just what it added" (
+  way: Rebuild,
+  mibs: Mibs,
+  is_linked: Bool,
+  loses_events: Bool,
+) {
+  var monitor = start_project()
+  (data, link, other) = ("p/build/obj/data", "p/build/obj/link", "p/build/obj/other")
+  if is_linked { Volume.act(:link(data, link)) }
+  monitor.catch_up()
+  Volume.reuses_inodes = false
+  Volume.max_events = if loses_events { 0 } else { 1000 }
+  Volume.act(:remove(link))
+  match way {
+    :whole_folder => act(clean + build(mibs))
+    :same_name => act([:remove(data), :write(data, 2 * mibs * mib)])
+    :new_name => act([:remove(data), :write(other, 2 * mibs * mib)])
+    :renamed_over => act([:write(other, 2 * mibs * mib), :move(other, data)])
+  }
+
+  monitor.stay_busy_for(5s)
+  monitor.run_for(20s)
+  added = Units.readable.show((mibs - 100) * mib)
+  expect surges().size == if mibs > 100 { 1 } else { 0 }
+  for line in surges() {
+    expect line.starts_with("sudden growth of {added} ")
+    expect line.ends_with(": {added} in p/build/obj")
+  }
+}
