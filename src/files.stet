@@ -95,10 +95,13 @@ pub fn Files.remove_name(edit self, inode: Inode, folder: FolderId) -> Int {
   names_left
 }
 
+// The file has to be counted.
+pub fn Files.name_count(self, inode: Inode) -> Int { 1 + (@other_homes.get(inode)?.size else 0) }
+
 // The files that also have a name outside the tree.
 pub fn Files.linked_outside(self) -> List<Inode> {
   @by_inode.filter_map((inode, file) => {
     links = file.facts.links
-    if links > 1 and links > 1 + (@other_homes.get(inode)?.size else 0) { inode } else { none }
+    if links > 1 and links > @name_count(inode) { inode } else { none }
   })
 }

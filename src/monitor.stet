@@ -95,8 +95,8 @@ fn Monitor.log_any_surge(edit self, ended: Tick) {
     @burst_ending_with(ended) else return
   }
 
-  // It may only be a rebuild whose old files a rescan has yet to give up. A rescan may never end.
-  if now < end + surge_ticks and @tracker.tree.counts_replaced_files() {
+  // It only waits for so long, since a rescan may never end.
+  if now < end + surge_ticks and @may_be_a_rebuild(first) {
     @postponed_surge = Period { first, end }
     return
   }
@@ -104,6 +104,16 @@ fn Monitor.log_any_surge(edit self, ended: Tick) {
   found = growth.measure(@tracker.tree, @tracker.tree.top, "", first)
   Log.line("{system.unquoted_line(reports.surge(found, @timeline.time_since(first)))}")
   @last_surge = now
+}
+
+// True if old files that have yet to be given up, as during a rescan, may offset the growth. A busy
+// disk always has a few, so with no work left they only matter if it's no burst without them.
+fn Monitor.may_be_a_rebuild(self, first: Tick) -> Bool {
+  tree = @tracker.tree
+  nameless = tree.nameless_space()
+  tree.counts_replaced_files()
+    or (nameless > 0 and @tracker.has_work())
+    or tree.journal.total_since(first) - nameless < @settings.surge
 }
 
 fn Monitor.burst_ending_with(self, last: Tick) -> Period? {

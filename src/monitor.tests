@@ -511,3 +511,13 @@ test "however a build is replaced during a rescan, the log has just what it adde
     expect line.ends_with(": {added} in p/build/obj")
   }
 }
+
+test "a file that's replaced as a step ends only holds up the log if it could cancel the burst" {
+  var monitor = start_project()
+  replaced = each("b/log", "p/build/obj/data")
+  act([fill("q", 100), :move("q/data", replaced)])
+  monitor.run_round(Events { changes: Volume.take_events() })
+  _ = tasks.sleep(1s)
+  monitor.catch_up()
+  expect surges().size == if replaced == "b/log" { 1 } else { 0 }
+}

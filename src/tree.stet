@@ -321,6 +321,19 @@ pub fn Tree.counts_replaced_files(self) -> Bool {
   })
 }
 
+// The space of the files that are still counted, though they've lost every name.
+pub fn Tree.nameless_space(self) -> ByteCount {
+  var names_lost = Map<Inode, Int>(), space = i128(0)
+  for stray in @names.stray_files { names_lost.increment(stray.inode) }
+  for inode, lost in names_lost {
+    if lost == @totals.files.name_count(inode) {
+      space += @totals.files.by_inode[inode].facts.usage().in_files
+    }
+  }
+
+  space
+}
+
 pub fn Tree.has_strays(self) -> Bool {
   not @names.stray_files.is_empty() or not @names.stray_folders.is_empty()
 }
