@@ -320,3 +320,11 @@ test "however a file and the folders around it move, nothing grows or shrinks" (
   settle(edit tracker)
   expect tracker.tree.growth_since(0).is_empty() and totals(tracker) == Volume.fresh_scan()
 }
+
+test "a folder has grown if a file in it has, though the file has a name elsewhere too" {
+  var tracker = start(sample + [:link("b/log", "a/log")])
+  tracker.advance_journal(0)
+  Volume.act(:write("a/log", 5000 + 2048))
+  settle(edit tracker)
+  expect growth_at(tracker, each("a", "b", "")).total == 1024
+}
