@@ -328,3 +328,31 @@ test "a folder has grown if a file in it has, though the file has a name elsewhe
   settle(edit tracker)
   expect growth_at(tracker, each("a", "b", "")).total == 1024
 }
+
+test "a file's growth counts once in each subtree that has any of its names" (seed: u32) {
+  var rng = random.new(seed)
+  for _ in 0..12 { act(random_change(edit rng)) }
+  folders = Volume.folder_paths()
+  for link in 0..12 {
+    (from, to) = (folders[rng.below(folders.size)], folders[rng.below(folders.size)])
+    Volume.act(:link(joined(from, "file"), joined(to, "{link}")))
+  }
+
+  var tracker = start([])
+  tracker.advance_journal(0)
+  before = Volume.fresh_scan()
+  for folder in folders {
+    Volume.act(:write(joined(folder, "file"), rng.below(200_000)))
+  }
+
+  settle(edit tracker)
+  after = Volume.fresh_scan()
+  for path in folders {
+    Growth { total, causes } = growth_at(tracker, path)
+    expect total == after[path].in_files - before[path].in_files
+    for cause in causes {
+      named = if cause.path == "" { path } else { joined(path, cause.path) }
+      expect cause.growth <= after[named].in_files - before[named].in_files
+    }
+  }
+}
