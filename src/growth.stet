@@ -15,7 +15,7 @@ pub fn measure(tree: Tree, start: FolderId, start_path: Str, first: Tick) -> Gro
   // Whichever folders it's put down to, the whole tree's growth is what the journal recorded.
   claim if start == tree.top { result.total == tree.journal.net(first) }
 
-  by_subtree = tree.growth_by_subtree(first)
+  by_subtree = tree.growth_by_subtree(first, start)
   total = by_subtree.get(start) else 0
   if total <= 0 { return Growth { total } }
 

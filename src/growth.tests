@@ -329,6 +329,16 @@ test "a folder has grown if a file in it has, though the file has a name elsewhe
   expect growth_at(tracker, each("a", "b", "")).total == 1024
 }
 
+// The space of each file that has a name in the subtree.
+fn files_within(path: Str, apart_from: Str? = none) -> Map<Inode, ByteCount> {
+  found = Volume.files().filter(file => {
+    is_within(file.folder, path)
+      and not (apart_from is some(inner) and is_within(file.folder, inner))
+  })
+
+  Map.of(found, file => (file.facts.inode, file.facts.usage().in_files))
+}
+
 test "a file's growth counts once in each subtree that has any of its names" (seed: u32) {
   var rng = random.new(seed)
   for _ in 0..12 { act(random_change(edit rng)) }
@@ -341,6 +351,7 @@ test "a file's growth counts once in each subtree that has any of its names" (se
   var tracker = start([])
   tracker.advance_journal(0)
   before = Volume.fresh_scan()
+  old_space = Map.of(Volume.files(), file => (file.facts.inode, file.facts.usage().in_files))
   for folder in folders {
     Volume.act(:write(joined(folder, "file"), rng.below(200_000)))
   }
@@ -352,7 +363,16 @@ test "a file's growth counts once in each subtree that has any of its names" (se
     expect total == after[path].in_files - before[path].in_files
     for cause in causes {
       named = if cause.path == "" { path } else { joined(path, cause.path) }
-      expect cause.growth <= after[named].in_files - before[named].in_files
+
+      // Among the rows a file counts under one name, so what it lost may count under another.
+      (inside, beside) = (files_within(named), files_within(path, apart_from: named))
+      lost = inside.map((inode, space) => if beside.has(inode) {
+        max(old_space[inode] - space, 0)
+      } else {
+        0
+      })
+
+      expect cause.growth <= after[named].in_files - before[named].in_files + lost.sum()
     }
   }
 }

@@ -114,12 +114,12 @@ pub fn Tree.advance_journal(edit self, now: Tick) {
   if @journal.advance(now) { @departed.forget_before(now - ticks_kept) }
 }
 
-// The net growth of all that's in each folder.
-pub fn Tree.growth_by_subtree(self, first: Tick) -> Map<FolderId, ByteCount> {
+// The net growth of all that's in each folder, for a question about `subject`.
+pub fn Tree.growth_by_subtree(self, first: Tick, subject: FolderId) -> Map<FolderId, ByteCount> {
   claim (result.get(@top) else 0) == @journal.net(first)
 
   var totals = Map<FolderId, ByteCount>()
-  own = @growth_since(first).entry_list()
+  own = @growth_since(first, subject).entry_list()
   for at, entry in own {
     invariant (totals.get(@top) else 0) == own[..at].sum(each => each.value)
 
@@ -148,11 +148,11 @@ fn Tree.add_upward(
 }
 
 // The net growth of each folder's own files, and of the removed ones that count against it. A file
-// with several names counts under one of them.
-pub fn Tree.growth_since(self, first: Tick) -> Map<FolderId, ByteCount> {
+// with several names counts under one of them, which is within `subject` if any is.
+pub fn Tree.growth_since(self, first: Tick, subject: FolderId? = none) -> Map<FolderId, ByteCount> {
   claim result.values().sum() == @journal.net(first)
 
-  var growth = @journal.by_folder_since(first, inode => @totals.files.by_inode[inode].home)
+  var growth = @journal.by_folder_since(first, inode => @home_within(inode, subject else @top))
   departed = @departed_since(first).entry_list()
   for at, entry in departed {
     invariant growth.values().sum()
@@ -162,6 +162,13 @@ pub fn Tree.growth_since(self, first: Tick) -> Map<FolderId, ByteCount> {
   }
 
   growth
+}
+
+fn Tree.home_within(self, inode: Inode, subject: FolderId) -> FolderId {
+  home = @totals.files.by_inode[inode].home
+  others = @totals.files.other_homes.get(inode) else return home
+  if @totals.folders.is_within(home, subject) { return home }
+  others.first_where(other => @totals.folders.is_within(other, subject)) else home
 }
 
 // A busy disk can put off a removed folder's release for long. So the files that are known to be
