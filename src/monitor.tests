@@ -521,3 +521,9 @@ test "a file that's replaced as a step ends only holds up the log if it could ca
   monitor.catch_up()
   expect surges().size == if replaced == "b/log" { 1 } else { 0 }
 }
+
+test "a folder isn't flatly denied to exist, if it may be in one that can't be read" {
+  act(sample + [:set_locked("a", true)])
+  reply = start().ask(:totals("a/big", 1))
+  expect "{reply}".contains("read 1 folder, such as a")
+}
