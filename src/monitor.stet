@@ -126,14 +126,12 @@ pub fn Monitor.rescan(edit self) { @tracker.rescan() }
 
 // `is_current` says whether all that happened before the question has been taken in.
 pub fn Monitor.answer(self, question: Question, units: Units, is_current: Bool) -> Reply {
-  // A report has a warning just when the watcher is behind, or can't read or watch some folder.
-  claim if result is :report(_, warnings) {
-    warnings.is_empty()
-      == (is_current
-        and @tracker.has_scanned()
-        and @tracker.unreadable.is_empty()
-        and @tracker.unwatched.is_empty())
-  }
+  // Any answer has a warning just when the watcher is behind, or can't read or watch some folder.
+  claim result.warnings().is_empty()
+    == (is_current
+      and @tracker.has_scanned()
+      and @tracker.unreadable.is_empty()
+      and @tracker.unwatched.is_empty())
 
   text = @report(question, units) catch NoSuchFolder { name } {
     doubt = if is_current { "" } else { " yet" }

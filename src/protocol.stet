@@ -15,5 +15,12 @@ pub data Request { question: Question, units: Units, wait_ms: Size }
 // Each warning is a reason why the report may be stale or incomplete.
 pub type Reply = report(text: Text, warnings: List<Text>) | refused(Text)
 
+pub fn Reply.warnings(self) -> [Text] {
+  match self {
+    :report(_, warnings) => warnings
+    :refused(_) => []
+  }
+}
+
 pub Request is Json
 pub Reply is Json
