@@ -138,7 +138,7 @@ fn Daemon.receive(edit self, id: ClientId, bytes: [u8]) {
   received.extend(bytes)
   if not bytes.has('\n') { return }
   request = json.try_decode<Request>(received.utf8_lossy())
-    else return @reply(id, :refused("the watcher didn't understand the request"))
+    else return @reply(id, :refused("the watcher didn't understand the request", []))
 
   if request.question is :rescan { @monitor.rescan() }
   deadline = Clock.monotonic() + Duration.from_ms(request.wait_ms)

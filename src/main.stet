@@ -104,14 +104,16 @@ fn FolderSizes.run(self) -> u8 {
 }
 
 fn show(reply: Reply) -> u8 {
-  match reply {
-    :refused(reason) => io.report(failed, "folder-sizes: {system.unquoted_line(reason)}")
+  code: u8 = match reply {
+    :refused(reason, _) => io.report(failed, "folder-sizes: {system.unquoted_line(reason)}")
     :report(text, warnings) => {
       for line in text.lines() { Console.print(line) }
-      for warning in warnings { io.print_error("folder-sizes: {warning}") }
       if warnings.is_empty() { 0 } else { incomplete }
     }
   }
+
+  for warning in reply.warnings() { io.print_error("folder-sizes: {warning}") }
+  code
 }
 
 fn main() -> u8 {

@@ -98,3 +98,17 @@ test "a question doesn't wait for ever on a watcher that's stuck" with scenarios
     expect question.wait_for_exit(2m) == 1 and question.stderr().contains("no answer")
   })
 }
+
+test "a refusal's warnings are printed too" with scenarios {
+  with_disk(() => {
+    _ = start_watcher()
+    expect run_command("totals -s sock cat --wait 0s") == CommandResult {
+      exit_code: 1,
+      stderr: """
+        folder-sizes: no folder "cat" has been found yet in /here/work
+        folder-sizes: the watcher is still catching up, so the totals may be stale
+
+        """,
+    }
+  })
+}

@@ -136,7 +136,8 @@ pub fn Monitor.answer(self, question: Question, units: Units, is_current: Bool) 
   text = @report(question, units) catch NoSuchFolder { name } {
     doubt = if is_current { "" } else { " yet" }
     return :refused(
-      "no folder \"{reports.shown_path(name)}\" has been found{doubt} in {@settings.top_path}"
+      "no folder \"{reports.shown_path(name)}\" has been found{doubt} in {@settings.top_path}",
+      @warnings(is_current),
     )
   }
 

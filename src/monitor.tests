@@ -40,7 +40,8 @@ test "totals are given for any folder of the tree" {
   monitor = start()
   expect monitor.ask(:totals("/work/a/big", 1))
     == :report("OCCUPIED  APPARENT  FOLDER\n  500224   1000000  a/big\n", [])
-  expect monitor.ask(:totals("b/log", 1)) == :refused("no folder \"b/log\" has been found in /work")
+  expect monitor.ask(:totals("b/log", 1))
+    == :refused("no folder \"b/log\" has been found in /work", [])
 }
 
 test "an answer that may be stale or incomplete says so" {
@@ -525,5 +526,5 @@ test "a file that's replaced as a step ends only holds up the log if it could ca
 test "a folder isn't flatly denied to exist, if it may be in one that can't be read" {
   act(sample + [:set_locked("a", true)])
   reply = start().ask(:totals("a/big", 1))
-  expect "{reply}".contains("read 1 folder, such as a")
+  expect reply is :refused(_, [warning]) and warning.contains("read 1 folder, such as a")
 }

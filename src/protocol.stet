@@ -12,13 +12,14 @@ pub type Question =
 // The watcher takes up to `wait_ms` to catch up before it answers.
 pub data Request { question: Question, units: Units, wait_ms: Size }
 
-// Each warning is a reason why the report may be stale or incomplete.
-pub type Reply = report(text: Text, warnings: List<Text>) | refused(Text)
+// Each warning is a reason why the answer may be stale or incomplete.
+pub type Reply =
+  | report(text: Text, warnings: List<Text>)
+  | refused(reason: Text, warnings: List<Text>)
 
 pub fn Reply.warnings(self) -> [Text] {
   match self {
-    :report(_, warnings) => warnings
-    :refused(_) => []
+    :report(_, warnings) | :refused(_, warnings) => warnings
   }
 }
 
