@@ -37,7 +37,8 @@ A removal can also pass for a rename, if something new takes the inode number be
 - Run it as root, so that it can read every folder.
 - **Set `fs.inotify.max_user_watches` above the number of folders.** Those that get no watch are polled, and are all listed again whenever a folder disappears. So are any whose path is over about 4,000 bytes. A higher `fs.inotify.max_queued_events` means fewer rescans.
 - With 3 million files in 100,000 folders, the first scan took 15 s where `du` took 10 s, and used about 600 MB. A question then took about 20 ms, and idling took 0.5% of a core.
-- **Linux doesn't report every change.** It misses writes through a memory map, through a hard link that's outside the tree or was removed before the watcher saw it, and from other machines on a network disk. The watcher rechecks the likely files within a minute or two, and audits everything else at `--audit-rate` names a second, which is 4 hours for 3 million. Until then such a change is missing, with no warning. `rescan` finds it at once.
+- A visit to a folder costs more the deeper it is. A chain of 10,000 nested folders took 25 s to scan, and polling it then kept a core busy.
+- **Linux doesn't report every change.** It misses writes through a memory map, through a hard link that's outside the tree or is removed before the watcher has seen the write, and from other machines on a network disk. The watcher rechecks the likely files within a minute or two, and audits everything else at `--audit-rate` names a second, which is 4 hours for 3 million. Until then such a change is missing, with no warning. `rescan` finds it at once. The rechecks pause while the watcher is behind.
 
 ## What's proved
 These cover every call that returns. The tree is the watcher's picture of the disk.
@@ -47,15 +48,15 @@ These cover every call that returns. The tree is the watcher's picture of the di
 - Given how much each folder grew, with a total above zero, at most ten are named, none for more than it grew or for under a tenth of the total, and their figures add up to over nine tenths of it.
 - Those are the deepest: a folder's figure leaves out what any folder below it grew, but for under a tenth of the total. Nothing is counted twice: no folder is named again, and its figure and those below it add up to no more than it grew.
 - Given the growth in each of the latest steps, a burst is found if the last brings their sum up to `--surge`. Any burst that's found is that large, and wasn't a step earlier.
-- A report has a warning exactly when the first scan hasn't finished, the watcher knows that it's behind, or it has noted a folder that it can't read or watch.
+- A report, or an answer that there's no such folder, has a warning exactly when the first scan hasn't finished, the watcher knows that it's behind, or it has noted a folder that it can't read or watch.
 - Given a budget's use and recent growth, it's called used up exactly when it is. It gets an estimate exactly when it has room and has grown over some span of time, and that's the last millisecond before it would be overdrawn at that rate.
 - The watcher's table never has two watches for one folder, or two folders for one watch.
 
 ## What's only tested
-- That the tree matches the disk once activity stops, and that a moved folder turns up before it's given up. The spec's three rules need these as well as the proofs. They're tested against plain models, on a fake disk that changes between any two calls, reuses inode numbers, loses events and runs out of watches. The scripts in test/ check them on a real disk too, against `du` and a separate scan.
+- That the tree matches the disk once activity stops, and that a moved folder or file turns up before it's given up. The spec's three rules need these as well as the proofs. They're tested against plain models, on a fake disk that changes between any two calls, reuses inode numbers, loses events and runs out of watches. The scripts in test/ check them on a real disk too, against `du` and a separate scan.
 - The growth of each folder below the top, which folder a removal counts against, and leaving out the subtrees that hardly grew. These are tested against fresh scans through random removals and rebuilds, with races, lost events and reused inode numbers, and against a plain ledger of paths through moves too. A rebuild is tested against replacing just its files, and test/rebuild.py tries one on a real disk.
 - A budget's rate and printed estimate, and when a line is logged. They're tested on drawn histories, against fresh scans and a list of writes.
-- Noticing that the watcher is behind or can't read or watch a folder, the background rechecks, the commands and all that's printed.
+- Noticing that the watcher is behind or can't read or watch a folder, that a folder's watch is really its own, finding the folder that a question names, the background rechecks, the commands and all that's printed.
 - Skipping other mounts, bind mounts and unreadable folders is only tested on a simulated disk, and refusing other users only as a rule on user ids.
 
 ## What's checked at run time
