@@ -528,3 +528,59 @@ test "a folder isn't flatly denied to exist, if it may be in one that can't be r
   reply = start().ask(:totals("a/big", 1))
   expect reply is :refused(_, [warning]) and warning.contains("read 1 folder, such as a")
 }
+
+// The watcher has run for its whole window of an hour, with nothing changing.
+fn start_quiet_hour(actions: [Action]) -> Monitor {
+  act(actions)
+  budgets: List<Budget> = [:folder("bob", 100 * mib)]
+  var monitor = start(Settings { ..settings, window: 1h, surge: 50 * mib, budgets })
+  monitor.pass(1h)
+  monitor
+}
+
+// Runs once in each step of an hour's window.
+fn Monitor.pass(edit self, time: Duration, after: [Action] = []) {
+  act(after)
+  @catch_up()
+  for _ in 0..time / 30s {
+    _ = tasks.sleep(30s)
+    @catch_up()
+  }
+}
+
+fn Monitor.first_budget(self) -> Text {
+  @report(:budgets, :readable).lines()[1].words().list().join(" ")
+}
+
+const full_budget: List<Action> = [:make_folder("bob"), fill("bob", 90)]
+
+test "a budget that's refilling after a cleanup gets an estimate, until that's a window ago" {
+  var monitor = start_quiet_hour(full_budget)
+  monitor.pass(1m, after: [:remove("bob/data")])
+  monitor.pass(1m, after: [fill("bob", 80)])
+  expect monitor.first_budget() == "80.0 MiB 100.0 MiB 960.0 MiB in 1m 14s bob"
+  monitor.pass(19m)
+  expect monitor.first_budget() == "80.0 MiB 100.0 MiB 240.0 MiB in 4m 59s bob"
+  monitor.pass(42m)
+  expect monitor.first_budget() == "80.0 MiB 100.0 MiB 0 B not growing bob"
+}
+
+test "a budget that's emptied and refilled within one step gets an estimate" {
+  var monitor = start_quiet_hour(full_budget)
+  Volume.act(:remove("bob/data"))
+  monitor.run_for(1s)
+  monitor.pass(each(0s, 1m), after: [fill("bob", 80)])
+  expect monitor.first_budget() == "80.0 MiB 100.0 MiB 960.0 MiB in 1m 14s bob"
+}
+
+test "a budget that has only shrunk shows its net rate" {
+  var monitor = start_quiet_hour(full_budget)
+  monitor.pass(1m, after: [fill("bob", 40)])
+  expect monitor.first_budget() == "40.0 MiB 100.0 MiB -50.0 MiB not growing bob"
+}
+
+test "a budget that has just begun to fill isn't averaged with the quiet time before" {
+  var monitor = start_quiet_hour([:make_folder("bob")])
+  for step in 1..=12 { monitor.pass(30s, after: [fill("bob", 5 * step)]) }
+  expect monitor.first_budget() == "60.0 MiB 100.0 MiB 600.0 MiB in 3m 59s bob"
+}
