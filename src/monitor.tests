@@ -164,7 +164,14 @@ fn random_pause(edit rng: random.Rng) -> Duration {
   1ms * (1 + rng.below([300, 1500, 1500, 30_000, 200_000][rng.below(5)]))
 }
 
-test "a budget's rate is its change between fresh scans a window apart, and gives its estimate" (
+// The fresh scans from one step in which the watcher ran. The first is from when it began.
+data Step { began: Duration, scans: List<Map<Text, Usage>> }
+
+fn Step.levels(self, path: Str) -> List<ByteCount> {
+  @scans.map(scan => scan.get(path)?.in_files else 0)
+}
+
+test "a budget's rate is its fastest rise since any step's fresh scans, and gives its estimate" (
   seed: u32,
 ) {
   var rng = random.new(seed)
@@ -174,39 +181,56 @@ test "a budget's rate is its change between fresh scans a window apart, and give
     start(Settings { ..settings, budgets: limits.map((path, limit) => :folder(path, limit)) })
   monitor.catch_up()
 
-  // One for each step in which the watcher ran, from when it first did. A step is a second here.
-  var scans: List<(Duration, Map<Text, Usage>)> = [0s, 1s].map(at => (at, Volume.fresh_scan()))
+  // A step is a second here, and a twelfth of the window is ten.
+  var steps: List<Step> = [0s, 1s].map(at => Step { began: at, scans: [Volume.fresh_scan()] })
   began = Clock.monotonic() - 1s
   for _ in 0..25 {
     _ = tasks.sleep(random_pause(edit rng))
     elapsed = Clock.monotonic() - began
-    if elapsed.seconds() > scans[scans.size - 1].0.seconds() {
-      scans.push((elapsed, Volume.fresh_scan()))
+    if elapsed.seconds() > steps[steps.size - 1].began.seconds() {
+      steps.push(Step { began: elapsed, scans: [Volume.fresh_scan()] })
     }
 
     action = Volume.random_action(edit rng)
     if action is not :set_locked(_, _) { Volume.act(action) }
     monitor.catch_up()
+    steps[steps.size - 1].scans.push(Volume.fresh_scan())
 
-    window_start = scans[scans.size - 1].0 - settings.window
-    (then, before) = scans.last_where(scan => scan.0 <= window_start) else scans[0]
+    window_start = steps[steps.size - 1].began - settings.window
+    window = steps[(steps.find_last_where(step => step.began <= window_start) else 0)..]
+    history = elapsed - window[0].began
     for gauge in monitor.gauges {
       :folder(path, limit) = gauge.budget else continue
       forecast = gauge.forecast(monitor.tracker.tree, monitor.timeline)
       now = Volume.fresh_scan().get(path)
       expect (forecast is none) == (now is none)
       (some(found), some(usage)) = (forecast, now) else continue
-      grown = usage.in_files - (before.get(path)?.in_files else 0)
+      net = usage.in_files - window[0].levels(path)[0]
+      rises = window.flat_map(step => {
+        span = max(elapsed - step.began, min(10s, history))
+        step.levels(path).map(level => (usage.in_files - level, span))
+      })
+
+      if rises.all(((rise, _)) => rise <= 0) {
+        expect found.grown == net and found.span == history
+      } else {
+        expect rises.has((found.grown, found.span))
+        expect rises.all(((rise, span)) => rise * found.span.ms() <= found.grown * span.ms())
+      }
+
       room = limit - usage.in_files - usage.in_folders
-      expect found.grown == grown and found.span == elapsed - then
       expect found.outlook
         == if room <= 0 {
           :used_up
-        } else if grown <= 0 {
+        } else if found.grown <= 0 {
           :not_growing
         } else {
-          :runs_out(room * (elapsed - then).ms() / grown)
+          :runs_out(room * found.span.ms() / found.grown)
         }
+
+      if room > 0 and net > 0 {
+        expect found.outlook is :runs_out(ms) and ms <= room * history.ms() / net
+      }
     }
   }
 }
