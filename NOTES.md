@@ -1,7 +1,6 @@
 # Notes
 
 ## Open questions about the spec
-- Should a budget that's filling again after a cleanup get an estimate? Its rate is net over the window, so after 90 of 100 MiB are removed and 80 written back, it's "not growing". The rate could be taken from the window's lowest point, but then every clean rebuild would look like a budget running out.
 - Should the log name growth that came within ten steps after a larger removal somewhere else? It doesn't, since growth is net. It used to be logged late, once the removal had grown old, but so was every clean rebuild that crossed the end of a step.
 - Should a file that's moved into a folder with no watch be searched for, as a folder is? It isn't, so it counts as removed and then as new, and that folder can be blamed. A search would list every such folder again whenever any file is replaced.
 - Should there be a limit on depth? There's none, so one user's chain of 10,000 nested folders keeps the watcher busy, and puts a warning on every answer. With a limit, what's below it would go uncounted.
@@ -11,7 +10,7 @@
 2. A file with several hard links counts once within any one subtree.
 3. Moving a folder inside the tree is never reported as growth of the whole tree.
 4. The folders that are named for recent growth really grew, and together they explain most of it.
-5. A budget that's filling up gets an estimate, which is never later than its recent rate implies. That rate is net over the window (see the first question).
+5. A budget that has room, and has risen since any step of the window, gets an estimate. It's never later than the net rate over the window implies.
 6. An answer says so if the watcher is behind, or can't read or watch some folder.
 7. The watcher never changes the disk that it measures.
 8. Removing a folder and making it again gives the same growth as replacing just its files, within the limits that README.md gives. Which folder a removal counts against never changes the whole tree's growth.
@@ -32,6 +31,7 @@
 - A folder that's moved out of the tree, or becomes unreadable, counts as removed from where it was last seen.
 - History is kept in steps of 1/120 of the window, so `--last` is rounded up to a step, and never goes past the window.
 - Each burst of sudden growth is logged once, at the end of its step, or as soon after it as the watcher runs. A removal's growing old never prompts a line. While files are still counted in a folder whose name another has taken, as during a rescan, the line waits for up to ten more steps. So it does while files that have lost every name are counted, if the watcher is behind or it's no burst without them. After that it's logged as it stands.
+- A budget's rise from a step is taken from the lowest use that the watcher saw in it, and timed from its start. So a cleanup and a refill within one step count, unless the watcher only sees them together.
 - A budget belongs to a path, which needn't exist yet. The whole disk's estimate includes what's written outside the tree.
 - A folder is named relative to the top, or by its real absolute path. Control characters in names are shown as U+FFFD.
 - A question about a folder that isn't found exits with 1, and has any warnings too. With `--wait 0s` the watcher has no time to make sure that it's current, so it warns.

@@ -20,11 +20,16 @@ Build it with `stet build -o out/folder-sizes`, and put that on your PATH. To tr
 | `watch FOLDER` | Runs the watcher until it's stopped, and logs sudden growth to standard error. It takes `--budget FOLDER=SIZE`, `--window` (1h), `--surge` (1G within a twelfth of the window) and `--audit-rate` (200) |
 | `totals [FOLDER]` | Shows current totals, largest first, to `--depth` (1) |
 | `growth [FOLDER]` | Names the folders behind the growth in the window, or in the `--last 5m` |
-| `budgets` | Estimates when each budget, and the disk, will run out at the rate seen in the window |
+| `budgets` | Estimates when each budget, and the disk, will run out at its fastest recent rate |
 | `rescan` | Has the watcher measure everything again. It does so itself when events are lost |
 | `scan FOLDER` | Measures a folder once, with no watcher |
 
 The socket is /run/folder-sizes.sock unless you pass `-s`, and only root and the watcher's own user are answered. `--bytes` gives exact numbers. The watcher takes up to `--wait` (2s) to catch up before it answers. The exit code is 3, with a warning, if the answer may be stale or incomplete, 1 for a failure and 2 for a wrong command line.
+
+## Budgets
+For each step of the window, the watcher takes the rise in use from then until now, divided by the time since. PER HOUR is the fastest of these, and RUNS OUT follows from it. So that one write doesn't look like a flood, that time counts as at least a twelfth of the window, or as the whole history if that's shorter. If there's no rise from any step, PER HOUR is the net change over the window.
+
+**A clean rebuild can't be told from a refill,** so it may get an estimate too.
 
 ## Rebuilt folders
 When a folder is removed, and another is made or renamed into its place, what was removed counts against the new one, at every depth. So `growth` and the log only blame a clean rebuild for what it added. What was in a subfolder that doesn't come back counts against the nearest folder above it that's there now. That history goes with the new folder if it's moved, and a removal counts only while it's within the period asked about.
@@ -49,13 +54,14 @@ These cover every call that returns. The tree is the watcher's picture of the di
 - Those are the deepest: a folder's figure leaves out what any folder below it grew, but for under a tenth of the total. Nothing is counted twice: no folder is named again, and its figure and those below it add up to no more than it grew.
 - Given the growth in each of the latest steps, a burst is found if the last brings their sum up to `--surge`. Any burst that's found is that large, and wasn't a step earlier.
 - A report, or an answer that there's no such folder, has a warning exactly when the first scan hasn't finished, the watcher knows that it's behind, or it has noted a folder that it can't read or watch.
-- Given a budget's use and recent growth, it's called used up exactly when it is. It gets an estimate exactly when it has room and has grown over some span of time, and that's the last millisecond before it would be overdrawn at that rate.
+- Given a budget's use in each step, its rate is the fastest rise from any of them, timed as above, or the net change if there's no rise. It's never below the net rate.
+- Given a budget's use and rate, it's called used up exactly when it is. It gets an estimate exactly when it has room and has grown over some span of time, and that's the last millisecond before it would be overdrawn at that rate.
 - The watcher's table never has two watches for one folder, or two folders for one watch.
 
 ## What's only tested
 - That the tree matches the disk once activity stops, and that a moved folder or file turns up before it's given up. The spec's three rules need these as well as the proofs. They're tested against plain models, on a fake disk that changes between any two calls, reuses inode numbers, loses events and runs out of watches. The scripts in test/ check them on a real disk too, against `du` and a separate scan.
 - The growth of each folder below the top, which folder a removal counts against, and leaving out the subtrees that hardly grew. These are tested against fresh scans through random removals and rebuilds, with races, lost events and reused inode numbers, and against a plain ledger of paths through moves too. A rebuild is tested against replacing just its files, and test/rebuild.py tries one on a real disk.
-- A budget's rate and printed estimate, and when a line is logged. They're tested on drawn histories, against fresh scans and a list of writes.
+- A budget's use in each step, its printed rate and estimate, and when a line is logged. They're tested on drawn histories, against fresh scans and a list of writes.
 - Noticing that the watcher is behind or can't read or watch a folder, that a folder's watch is really its own, finding the folder that a question names, the background rechecks, the commands and all that's printed.
 - Skipping other mounts, bind mounts and unreadable folders is only tested on a simulated disk, and refusing other users only as a rule on user ids.
 

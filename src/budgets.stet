@@ -1,5 +1,5 @@
 // The limits that administrators have set, and how fast each is filling.
-import ./forecast { Outlook }
+import ./forecast { Outlook, Step, Trend }
 import ./timeline { Timeline }
 import ./tree { Tree }
 import ./usage { ByteCount }
@@ -13,10 +13,11 @@ pub type Budget = folder(path: Text, limit: ByteCount) | disk
 // themselves, which a move can change.
 pub data Reading { limit: ByteCount, used: ByteCount, level: ByteCount }
 
-// `grown` is the change in the last `span`.
+// It's filling at a rate of `grown` in `span`.
 pub data Forecast { reading: Reading, grown: ByteCount, span: Duration, outlook: Outlook }
 
-data Sample { at: Duration, level: ByteCount }
+// The level as a tick began, and the lowest that was seen before the next.
+data Sample { at: Duration, level: ByteCount, lowest: ByteCount }
 
 // Measures one budget.
 pub type Gauge { pub readonly budget: Budget, samples: Deque<Sample> = Deque() }
@@ -37,14 +38,16 @@ fn Gauge.measure(self, tree: Tree) -> Reading? {
   }
 }
 
+// A folder that isn't there holds nothing.
+fn Gauge.level(self, tree: Tree) -> ByteCount? {
+  if @measure(tree) is some(reading) { return reading.level }
+  if @budget is :folder(_, _) { 0 } else { none }
+}
+
 // Call this once in each tick.
 pub fn Gauge.sample(edit self, tree: Tree, timeline: Timeline) {
   at = timeline.elapsed
-  if @measure(tree) is some(reading) {
-    @samples.push_back(Sample { at, level: reading.level })
-  } else if @budget is :folder(_, _) {
-    @samples.push_back(Sample { at, level: 0 })
-  }
+  if @level(tree) is some(level) { @samples.push_back(Sample { at, level, lowest: level }) }
 
   // The latest sample from before the window is kept, so that the trend spans all of it.
   while @samples.get(1) is some(second) and second.at <= at - timeline.window {
@@ -52,11 +55,28 @@ pub fn Gauge.sample(edit self, tree: Tree, timeline: Timeline) {
   }
 }
 
+// Call this after each round, since a cleanup and a refill can both come within one tick.
+pub fn Gauge.note_low(edit self, tree: Tree) {
+  level = @level(tree) else return
+  if edit @samples.last() is some(latest) { latest.lowest = min(latest.lowest, level) }
+}
+
 pub fn Gauge.forecast(self, tree: Tree, timeline: Timeline) -> Forecast? {
   reading = try @measure(tree)
-  oldest = @samples.first() else Sample { at: timeline.elapsed, level: reading.level }
-  grown = reading.level - oldest.level
-  span = timeline.elapsed - oldest.at
+  steps = @samples.map(sample => Step {
+    age: timeline.elapsed - sample.at,
+    level: sample.level,
+    lowest: sample.lowest,
+  })
+
+  // A shorter time would make one write look like a flood.
+  min_span = timeline.window / 12
+  Trend { grown, span } = if steps.is_empty() {
+    Trend { grown: 0, span: 0s }
+  } else {
+    forecast.trend(steps, reading.level, min_span)
+  }
+
   Forecast {
     reading,
     grown,

@@ -62,6 +62,7 @@ pub fn Monitor.run_round(edit self, events: Events) {
   deadline = @uptime() + max_round_time
   while @tracker.work() and @uptime() < deadline {}
   @tracker.end_round()
+  for edit gauge in @gauges { gauge.note_low(@tracker.tree) }
   @patrol.run(edit @tracker, @uptime())
 
   if @tracker.has_scanned() and not had_scanned {

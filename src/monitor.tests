@@ -138,9 +138,10 @@ test "each budget gets an estimate from its own recent growth" {
     monitor.run_for(1s)
   }
 
+  // The last write has only just been seen, so the last ten seconds have had eleven in b.
   expect monitor.lines(:budgets) == [
     "USED BUDGET PER HOUR RUNS OUT FOLDER",
-    "33280 100000 1843200 in 2m 10s b",
+    "33280 100000 2027520 in 1m 58s b",
     "500736 600000 0 not growing a",
     "500224 9 0 used up a/big",
     "- 5 - no such folder c",
@@ -607,4 +608,15 @@ test "a budget that has just begun to fill isn't averaged with the quiet time be
   var monitor = start_quiet_hour([:make_folder("bob")])
   for step in 1..=12 { monitor.pass(30s, after: [fill("bob", 5 * step)]) }
   expect monitor.first_budget() == "60.0 MiB 100.0 MiB 600.0 MiB in 3m 59s bob"
+}
+
+test "the whole disk gets an estimate when it's refilling too" {
+  var monitor = start()
+  Volume.act(:remove("a/big/data"))
+  monitor.run_for(1s)
+  Volume.act(:write("a/big/data", 204_800))
+  monitor.run_for(5s)
+
+  // The history is only 6 s long, and a/big has a block of its own.
+  expect monitor.lines(:budgets)[1] == "107520 10000000 61440000 in 9m 39s (whole disk)"
 }
