@@ -7,7 +7,7 @@ import ./history { Tick }
 import ./patrol { Patrol }
 import ./protocol { Question, Reply }
 import ./reports { Units }
-import ./surges
+import ./surges { surge_ticks }
 import ./timeline { Timeline, Window }
 import ./tracker { Events, Tracker }
 import ./usage { ByteCount }
@@ -16,9 +16,6 @@ import ./volume { FolderId }
 // After this much work, the watcher reads events and questions again.
 const max_round_time = 20ms
 
-// Growth is sudden if it comes within this many ticks, which are 5 minutes of an hour's window.
-const surge_ticks = 10
-
 pub data Settings {
   top_path: Text,  // absolute, with no symbolic links
   budgets: List<Budget>,
@@ -26,9 +23,6 @@ pub data Settings {
   window: Window,
   surge: ByteCount,  // how much sudden growth is worth a line in the log
 }
-
-// The ticks from `first` to just before `end`.
-data Period { first: Tick, end: Tick }
 
 pub type Monitor {
   settings: Settings,
@@ -39,7 +33,6 @@ pub type Monitor {
   gauges: List<Gauge>,
   has_logged_unwatched: Bool = false,
   last_surge: Tick = 0,
-  postponed_surge: Period? = none,
 }
 
 pub fn Monitor.new(top: FolderId, settings: Settings) -> Monitor {
@@ -88,19 +81,13 @@ fn Monitor.advance_time(edit self) {
 // the watcher ran, which may be many ticks ago.
 fn Monitor.log_any_surge(edit self, ended: Tick) {
   now = @timeline.tick()
-  postponed = @postponed_surge.take()
-  Period { first, end } = if postponed is some(period)
-      and @tracker.tree.journal.total_since(period.first) >= @settings.surge {
-    period
-  } else {
-    @burst_ending_with(ended) else return
-  }
+  start = max(ended + 1 - 2 * surge_ticks, @last_surge)
+  changes = List.filled_by(ended + 1 - start, i => @tracker.tree.journal.total_in(start + i))
+  burst = surges.standing_burst(changes, @settings.surge) else return
+  first = start + burst.first
 
   // It only waits for so long, since a rescan may never end.
-  if now < end + surge_ticks and @may_be_a_rebuild(first) {
-    @postponed_surge = Period { first, end }
-    return
-  }
+  if now < start + burst.end + surge_ticks and @may_be_a_rebuild(first) { return }
 
   found = growth.measure(@tracker.tree, @tracker.tree.top, "", first)
   Log.line("{system.unquoted_line(reports.surge(found, @timeline.time_since(first)))}")
@@ -115,12 +102,6 @@ fn Monitor.may_be_a_rebuild(self, first: Tick) -> Bool {
   tree.counts_replaced_files()
     or (nameless > 0 and @tracker.has_work())
     or tree.journal.total_since(first) - nameless < @settings.surge
-}
-
-fn Monitor.burst_ending_with(self, last: Tick) -> Period? {
-  earliest = max(last + 1 - surge_ticks, @last_surge)
-  changes = List.filled_by(last + 1 - earliest, i => @tracker.tree.journal.total_in(earliest + i))
-  Period { first: earliest + try surges.burst_start(changes, @settings.surge), end: last + 1 }
 }
 
 pub fn Monitor.rescan(edit self) { @tracker.rescan() }
