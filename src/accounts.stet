@@ -1,7 +1,7 @@
 // A history of removed files for each folder. A removed folder's is kept under its parent's.
 part proofs/accounts
 
-import ./history { History, Tick }
+import ./history { Entry, History, Tick }
 import ./proofs/summing { one_if, only_if }
 import ./usage { ByteCount }
 import ./volume { FolderId }
@@ -294,4 +294,63 @@ fn Accounts.total_under(
   }
 
   total
+}
+
+// The changes from a tick on that count against each folder that's still there. What was logged in
+// a removed subfolder is left out, until another folder takes its place.
+pub fn Accounts.histories_since(self, first: Tick) -> Map<FolderId, History> {
+  var histories = Map<FolderId, History>()
+  for owner, account in @by_owner {
+    :present(folder) = owner else continue
+    if account.last_change < first { continue }
+    var history = History { entries: account.history.entries.filter(entry => entry.tick >= first) }
+    for inner in @kept_under(folder) {
+      for Entry { tick, change, logged } in @by_owner[inner].history.entries {
+        if tick >= first { history.add(Entry { tick, change: change - logged }) }
+      }
+    }
+
+    histories[folder] = history
+  }
+
+  histories
+}
+
+// `counted` is what a line counted against the folder. That may include a stray's account, which
+// has yet to be passed on, so all that isn't a removed subfolder's is marked in the folder's own.
+pub fn Accounts.mark_logged(edit self, folder: FolderId, take counted: History, first: Tick) {
+  claim every tick: Tick { @net(tick) == (old self).net(tick) }
+  claim every other: Owner { @is_loose(other) == (old self).is_loose(other) }
+
+  for inner in @kept_under(folder) {
+    invariant every tick: Tick { @net(tick) == (old self).net(tick) }
+    invariant every other: Owner { @is_loose(other) == (old self).is_loose(other) }
+
+    counted.add_all(@mark_account(inner, first))
+  }
+
+  @add(folder, counted.marks(first))
+}
+
+// Returns the marks that it added.
+fn Accounts.mark_account(edit self, owner: Owner, first: Tick) -> History {
+  claim every tick: Tick { @net(tick) == (old self).net(tick) }
+  claim every other: Owner { @is_loose(other) == (old self).is_loose(other) }
+
+  edit account = @by_owner[owner]
+  marks = account.history.marks(first)
+  account.history.add_all(marks)
+  marks
+}
+
+// The removed subfolders' accounts, at every depth.
+fn Accounts.kept_under(self, folder: FolderId) -> List<Owner> {
+  account = @by_owner.get(:present(folder)) else return []
+  var found = account.removed_subfolders.values(), done = 0
+  while done < found.size {
+    found.append(@by_owner[found[done]].removed_subfolders.values())
+    done += 1
+  }
+
+  found
 }

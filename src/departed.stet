@@ -152,3 +152,13 @@ pub fn Departed.by_folder_since(self, first: Tick) -> Map<FolderId, ByteCount> {
 
   @accounts.by_folder_since(first)
 }
+
+pub fn Departed.histories_since(self, first: Tick) -> Map<FolderId, History> {
+  @accounts.histories_since(first)
+}
+
+pub fn Departed.mark_logged(edit self, folder: FolderId, counted: History, first: Tick) {
+  claim every tick: Tick { @net(tick) == (old self).net(tick) }
+
+  @accounts.mark_logged(folder, counted, first)
+}

@@ -5,7 +5,10 @@ import ./usage { ByteCount }
 // Time is counted in ticks, and changes within one tick are added up.
 pub type Tick = Int
 
-pub data Entry { tick: Tick, change: ByteCount }
+// `logged` is the part of the change that a line in the log has counted. It's kept here so that it
+// goes wherever the change does.
+pub data Entry { tick: Tick, change: ByteCount, logged: ByteCount = 0 }
+
 pub data History { entries: List<Entry> = [] }
 
 // The net change from a tick on.
@@ -20,6 +23,7 @@ pub fn History.add(edit self, added: Entry) {
 
   if edit @entries.last_where(entry => entry.tick == added.tick) is some(entry) {
     entry.change += added.change
+    entry.logged += added.logged
   } else {
     @entries.push(added)
   }
@@ -51,9 +55,21 @@ pub fn History.forget_before(edit self, first: Tick) {
   @entries.retain(entry => entry.tick >= first)
 }
 
-// The latest tick whose changes don't cancel out.
+// Returns what has to be added to this history for all of it to be logged, from a tick on.
+pub fn History.marks(self, first: Tick) -> History {
+  claim every tick: Tick { result.net(tick) == 0 }
+
+  recent = @entries.filter(entry => entry.tick >= first)
+  History {
+    entries: recent.map(entry => Entry { ..entry, change: 0, logged: entry.change - entry.logged }),
+  }
+}
+
+// The latest tick whose changes, or whose marks, don't cancel out.
 pub fn History.last_change(self) -> Tick? {
   claim every first: Tick { (result is some(last) and first <= last) or @net(first) == 0 }
 
-  @entries.filter_map(entry => if entry.change != 0 { entry.tick } else { none }).max()
+  @entries
+    .filter_map(entry => if entry.change != 0 or entry.logged != 0 { entry.tick } else { none })
+    .max()
 }

@@ -14,7 +14,7 @@ pub type Journal {
   // Nothing is recorded until the first `advance`, since the first scan isn't growth.
   now: Tick? = none,
   whole_tree: History = History {},
-  files: Map<Inode, History> = Map(),
+  pub readonly files: Map<Inode, History> = Map(),
 }
 
 // The whole tree's net growth from a tick on.
@@ -100,6 +100,15 @@ pub fn Journal.record_departure(edit self, inode: Inode, size: ByteCount) -> His
 
   @record(inode, -size)
   @files.swap_remove(inode) else History {}
+}
+
+pub fn Journal.mark_logged(edit self, inode: Inode, first: Tick) {
+  claim every tick: Tick {
+    @net(tick) == (old self).net(tick) and @net_of_files(tick) == (old self).net_of_files(tick)
+  }
+
+  marks = @files[inode].marks(first)
+  @files[inode].add_all(marks)
 }
 
 pub fn Journal.total_since(self, first: Tick) -> ByteCount { @whole_tree.since(first) }

@@ -9,6 +9,7 @@ import system { FsError }
 import unix { Change }
 import ./agenda { Agenda, Job }
 import ./history { Tick }
+import ./places { Place }
 import ./tenancies { Mark }
 import ./tree { Tree }
 import ./volume { FolderId, Inode, Volume, WatchId }
@@ -97,6 +98,8 @@ pub fn Tracker.advance_journal(edit self, now: Tick) {
 
   @tree.advance_journal(now)
 }
+
+pub fn Tracker.mark_logged(edit self, place: Place, first: Tick) { @tree.mark_logged(place, first) }
 
 // The totals are corrected in place, so they stay usable meanwhile.
 pub fn Tracker.rescan(edit self) {

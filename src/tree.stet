@@ -11,6 +11,7 @@ import ./hierarchy { Hierarchy }
 import ./history { Tick }
 import ./journal { Journal, ticks_kept }
 import ./names { Names, Node }
+import ./places { Place }
 import ./proofs/summing { only_if }
 import ./tenancies { Mark }
 import ./totals { Totals }
@@ -171,18 +172,62 @@ fn Tree.home_within(self, inode: Inode, subject: FolderId) -> FolderId {
   others.first_where(other => @totals.folders.is_within(other, subject)) else home
 }
 
-// A busy disk can put off a removed folder's release for long. So the files that are known to be
-// gone from a stray already count against its heir, but on a copy, in case the stray turns up.
 fn Tree.departed_since(self, first: Tick) -> Map<FolderId, ByteCount> {
   claim result.values().sum() == @departed.net(first)
 
   if @names.stray_folders.is_empty() { return @departed.by_folder_since(first) }
+  @departed_with_strays().by_folder_since(first)
+}
+
+// A busy disk can put off a removed folder's release for long. So the files that are known to be
+// gone from a stray already count against its heir, but on a copy, in case the stray turns up.
+fn Tree.departed_with_strays(self) -> Departed {
+  claim every first: Tick { result.net(first) == @departed.net(first) }
+
   var departed = copy @departed
   for stray in @names.stray_folders_before(@names.next_mark) {
     bequeath(edit departed, @names, @totals.folders, stray)
   }
 
-  departed.by_folder_since(first)
+  departed
+}
+
+// All that has changed from a tick on.
+pub fn Tree.places_since(self, first: Tick) -> List<Place> {
+  removals = if @names.stray_folders.is_empty() {
+    @departed.histories_since(first)
+  } else {
+    @departed_with_strays().histories_since(first)
+  }
+
+  var places = Map<List<FolderId>, Place>()
+  for folder, removed in removals {
+    places[[folder]] = Place { homes: [folder], history: removed, removed }
+  }
+
+  for inode, history in @journal.files {
+    if history.entries.all(entry => entry.tick < first) { continue }
+    var homes: List<FolderId> = [@totals.files.by_inode[inode].home]
+    if @totals.files.other_homes.get(inode) is some(others) { homes.extend(others) }
+    edit place = places.get_or_insert_by(homes, () => Place { homes })
+    place.files.push(inode)
+    for entry in history.entries {
+      if entry.tick >= first { place.history.add(entry) }
+    }
+  }
+
+  places.values()
+}
+
+// Notes that a line in the log has counted the place's changes from a tick on.
+pub fn Tree.mark_logged(edit self, place: Place, first: Tick) {
+  claim identical(@totals, old @totals)
+  claim every tick: Tick { @journal.net(tick) == (old @journal).net(tick) }
+
+  for inode in place.files { @journal.mark_logged(inode, first) }
+  if not place.removed.entries.is_empty() {
+    @departed.mark_logged(place.homes[0], place.removed, first)
+  }
 }
 
 pub fn Tree.all_folders(self) -> List<FolderId> { @names.folders.keys() }

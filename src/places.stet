@@ -1,0 +1,40 @@
+// Recent changes, grouped by the folders that they count in, and how much of them is still to log.
+import ./history { History, Tick }
+import ./surges { surge_ticks }
+import ./usage { ByteCount }
+import ./volume { FolderId, Inode }
+
+// The files that have their names in just these folders. Most have only one.
+pub data Place {
+  homes: List<FolderId>,
+  files: List<Inode> = [],
+  // The changes in those files, and in any removed ones that count against the folder.
+  history: History = History {},
+  // The part of that which is in the removed ones.
+  removed: History = History {},
+}
+
+// The growth that hasn't been logged, in each tick from `first` to just before `end`.
+//
+// A line's figure is net of removals, so they don't count against the next. But to put back what
+// was removed from the same place is still a rebuild, and is left out too.
+pub fn Place.unlogged(self, first: Tick, end: Tick) -> List<ByteCount> {
+  require first <= end
+
+  var left = List.filled(end - first, i128(0)), logged = List.filled(end - first, i128(0))
+  for entry in @history.entries {
+    if not (first <= entry.tick < end) { continue }
+    left[entry.tick - first] += entry.change - entry.logged
+    logged[entry.tick - first] += entry.logged
+  }
+
+  for at in 0..left.size {
+    if left[at] <= 0 { continue }
+    missing = max(-logged[max(at + 1 - surge_ticks, 0)..at + 1].sum(), 0)
+    refill = min(left[at], missing)
+    left[at] -= refill
+    logged[at] += refill
+  }
+
+  left
+}
