@@ -620,3 +620,56 @@ test "the whole disk gets an estimate when it's refilling too" {
   // The history is only 6 s long, and a/big has a block of its own.
   expect monitor.lines(:budgets)[1] == "107520 10000000 61440000 in 9m 39s (whole disk)"
 }
+
+const users: List<Action> = [
+  :make_folder("p"),
+  :make_folder("p/ann"),
+  :make_folder("p/bob"),
+  :make_folder("p/cy"),
+]
+
+fn make(folder: Str, mibs: Int) -> List<Action> { [:make_folder(folder), fill(folder, mibs)] }
+
+// The 200 MiB in p/ann/old were removed a minute ago.
+fn start_after_cleanup(others: List<Action> = []) -> Monitor {
+  var monitor = start_quiet_hour(users + make("p/ann/old", 200) + others)
+  monitor.pass(1m, after: [:remove("p/ann/old")])
+  monitor
+}
+
+// The line for growth that's all in one folder. These watchers run a second into each step.
+fn line_for(mibs: Int, folder: Str) -> Text {
+  "sudden growth of {mibs}.0 MiB within 5m 1s: {mibs}.0 MiB in {folder}"
+}
+
+test "a folder's sudden growth is logged despite a removal elsewhere, and not again after a move" {
+  var monitor = start_after_cleanup()
+  monitor.pass(1m, after: make("p/bob/run", 90))
+  expect surges() == [line_for(90, "p/bob/run")]
+  monitor.pass(1h, after: [each(:move("p/bob/run", "run"), :move("p/bob/run/data", "p/cy/data"))])
+  expect surges().size == 1
+}
+
+test "each folder that grew suddenly gets a line, the largest first and then by name" {
+  var monitor = start_after_cleanup()
+  monitor.pass(1m, after: [fill("p/bob", 60), fill("p/cy", 70)])
+  expect surges() == [line_for(70, "p/cy"), line_for(60, "p/bob")]
+  expect monitor.growth_of(".") == ["-70"]
+  monitor.pass(1m, after: [fill("p/cy", 120), fill("p/bob", 110)])
+  expect surges()[2..] == [line_for(50, "p/bob"), line_for(50, "p/cy")]
+}
+
+test "a folder that's rebuilt after a cleanup is only logged for what it adds" {
+  var monitor = start_after_cleanup()
+  mibs = each(200, 260)
+  Volume.max_events = each(0, 1000)
+  monitor.pass(1h, after: make("p/ann/old", mibs))
+  expect surges() == if mibs == 200 { [] } else { [line_for(60, "p/ann/old")] }
+}
+
+test "a folder has to grow by the whole size to be logged" {
+  var monitor = start_after_cleanup()
+  mibs = each(49, 50)
+  monitor.pass(1h, after: [fill("p/bob", mibs)])
+  expect surges() == if mibs == 49 { [] } else { [line_for(50, "p/bob")] }
+}
