@@ -673,3 +673,107 @@ test "a folder has to grow by the whole size to be logged" {
   monitor.pass(1h, after: [fill("p/bob", mibs)])
   expect surges() == if mibs == 49 { [] } else { [line_for(50, "p/bob")] }
 }
+
+// Knows only paths, and nothing of steps, so it's for ten of them at most.
+type LogModel {
+  // The size in KiB of each file that has been written, by its path.
+  files: Map<Text, Int> = Map(),
+  unlogged: List<(Text, Int)> = [],
+}
+
+fn is_within(path: Str, folder: Str) -> Bool { folder == "" or "{path}/".starts_with("{folder}/") }
+
+fn LogModel.growth(self, folder: Str) -> Int {
+  @unlogged.sum(((path, kibs)) => if is_within(path, folder) { kibs } else { 0 })
+}
+
+fn LogModel.grow(edit self, file: Str, kibs: Int) {
+  @files.get_or_insert(file, 0) += kibs
+  @unlogged.push((file, kibs))
+  Volume.act(:write(file, @files[file] * 2048))
+}
+
+fn LogModel.move(edit self, from: Str, to: Str) {
+  if is_within(to, from) { return }
+  Volume.act(:move(from, to))
+  @files = Map.of_pairs(@files.map((path, kibs) => (moved(path, from, to), kibs)))
+  for edit change in @unlogged { change.0 = moved(change.0, from, to) }
+}
+
+fn moved(path: Str, from: Str, to: Str) -> Text {
+  if is_within(path, from) { "{to}{path[from.size..]}" } else { path }
+}
+
+// Removes the folder and makes it again just as it was, which is no change.
+fn LogModel.rebuild(self, folder: Str) {
+  inner = Volume.folder_paths(folder)
+  Volume.act(:remove(folder))
+  act(inner.map(path => Action.make_folder(path)))
+  for path, kibs in @files {
+    if is_within(path, folder) { Volume.act(:write(path, kibs * 2048)) }
+  }
+}
+
+// The outermost folders that have 100 KiB to log, and how much each has.
+fn LogModel.take_lines(edit self) -> List<(Text, Int)> {
+  grown = Volume.folder_paths().filter(folder => @growth(folder) >= 100)
+  outermost = grown.filter(folder => grown.count(outer => is_within(folder, outer)) == 1)
+  lines = outermost.map(folder => (folder, @growth(folder)))
+  @unlogged.retain(((path, _)) => not outermost.any(folder => is_within(path, folder)))
+  lines.sorted_by(((folder, kibs)) => (-kibs, folder))
+}
+
+test "each outermost folder's sudden growth is logged just once, whatever is removed or moved" (
+  seed: u32,
+  rebuilds: Bool,
+  is_busy: Bool,
+) {
+  var rng = random.new(seed), model = LogModel {}
+  act(users + [:make_folder("p/bob/run"), :make_folder("q"), :make_folder("q/run")])
+  for i, folder in Volume.folder_paths() {
+    old_folder = folder_names.joined(folder, "old{i}")
+    Volume.act(:make_folder(old_folder))
+    model.grow("{old_folder}/data", rng.below(600))
+  }
+
+  model.unlogged.clear()
+  var monitor = start(Settings { ..settings, surge: 100 * 1024 })
+  monitor.catch_up()
+  for step in 0..25 {
+    // Nothing is written after the tenth step, so nothing grows old before it's logged.
+    for turn in 0..if step < 10 { 4 } else { 0 } {
+      folders = Volume.folder_paths().filter(path => not path.contains("old"))
+      (from, to) = (folders[1 + rng.below(folders.size - 1)], folders[rng.below(folders.size)])
+      name = folder_names.joined(to, "{step}-{turn}")
+      (old_files, new_files) = (
+        model.files.keys().filter(path => path.contains("old")),
+        model.files.keys().filter(path => not path.contains("old")),
+      )
+
+      match rng.below(8) {
+        0..=1 => if rng.choice(old_files) is some(file) {
+          model.unlogged.push((file, -(model.files.swap_remove(file) else panic("it's listed"))))
+          Volume.act(:remove(file.cut_last('/').0))
+        }
+        2 => model.move(from, name)
+        3 if rebuilds => model.rebuild(from)
+        3 => if rng.choice(new_files) is some(file) { model.move(file, name) }
+        4 => if rng.choice(new_files) is some(file) { model.grow(file, rng.below(120)) }
+        else => model.grow(name, rng.below(120))
+      }
+
+      monitor.run_round(Events { changes: Volume.take_events(), is_all: not is_busy })
+      if not is_busy { monitor.catch_up() }
+    }
+
+    count = surges().size
+    _ = tasks.sleep(1s)
+    monitor.run_round(Events { is_all: not is_busy })
+    (lines, wanted) = (surges()[count..], model.take_lines())
+    expect lines.map(line => Text(line.cut_text(" within").0))
+      == wanted.map(((_, kibs)) => "sudden growth of {Units.readable.show(kibs * 1024)}")
+    for i, line in lines {
+      for cause in line.split(',') { expect is_within(cause.cut_last(' ').1 else "", wanted[i].0) }
+    }
+  }
+}
