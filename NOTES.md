@@ -1,9 +1,8 @@
 # Notes
 
 ## Open questions about the spec
-- Should the log name growth that came within ten steps after a larger removal somewhere else? It doesn't, since growth is net. It used to be logged late, once the removal had grown old, but so was every clean rebuild that crossed the end of a step.
-- Should a file that's moved into a folder with no watch be searched for, as a folder is? It isn't, so it counts as removed and then as new, and that folder can be blamed. A search would list every such folder again whenever any file is replaced.
-- Should there be a limit on depth? There's none, so one user's chain of 10,000 nested folders keeps the watcher busy, and puts a warning on every answer. With a limit, what's below it would go uncounted.
+- Should a folder get a line of its own when a line for a folder around it leaves it unnamed? It doesn't, since only the outermost is logged. If 200 MiB are removed as bob gains 200 and cy 70, the whole tree's line is for 70 MiB, and bob is enough to explain that.
+- Should a rebuild stay unlogged when a line for the whole tree came between the removal and the rebuild? It's logged if it makes a burst of the whole tree, since those are counted afresh from each such line.
 
 ## Rules that must always hold
 1. Once activity stops, every total equals that of a fresh scan, even if events were lost.
@@ -14,6 +13,8 @@
 6. An answer says so if the watcher is behind, or can't read or watch some folder.
 7. The watcher never changes the disk that it measures.
 8. Removing a folder and making it again gives the same growth as replacing just its files, within the limits that README.md gives. Which folder a removal counts against never changes the whole tree's growth.
+9. A folder's sudden growth is logged exactly once, whatever was removed outside that folder.
+10. Moving a folder inside the tree never logs the same growth again, and never gives a budget on the whole tree an estimate.
 
 ## Other rules
 - A change that Linux doesn't report may wait for the audit, so for it "once activity stops" in rule 1 can take one pass. With `--audit-rate 0`, some are only found by a rescan.
@@ -30,7 +31,10 @@
 - Something that has been moved away stays counted until the watcher is sure that it has left the tree. During a rescan, that's at its end. A file that's renamed again before each of 16 looks in a row is given up, and is new when it's found. So is one that's linked to a new name and loses its old one before the watcher has seen the link.
 - A folder that's moved out of the tree, or becomes unreadable, counts as removed from where it was last seen.
 - History is kept in steps of 1/120 of the window, so `--last` is rounded up to a step, and never goes past the window.
-- Each burst of sudden growth is logged once, at the end of its step, or as soon after it as the watcher runs. A removal's growing old never prompts a line. While files are still counted in a folder whose name another has taken, as during a rescan, the line waits for up to ten more steps. So it does while files that have lost every name are counted, if the watcher is behind or it's no burst without them. After that it's logged as it stands.
+- Each burst of sudden growth is logged once, at the end of its step, or as soon after it as the watcher runs. A removal's growing old never prompts a line. While files are still counted in a folder whose name another has taken, as during a rescan, the line waits for up to ten more steps. So it does while files that have lost every name are counted, if the watcher is behind or it's no burst without them. So does the line for a folder that has just lost its name. After that it's logged as it stands, and lines that can still wait go a step later.
+- A line uses up all the growth and removals in its folder and period, so the next counts only what's come since. Putting back what was removed, in the same folder and within ten steps, is still a rebuild (but see the second question).
+- Growth that hasn't been logged goes with its files, so a move can bring together a burst, for up to ten steps after it was written.
+- A hard-linked file's growth counts toward a burst in any folder that has a name for it, but goes in only one line, the largest folder's.
 - A budget's rise from a step is taken from the lowest use that the watcher saw in it, and timed from its start. So a cleanup and a refill within one step count, unless the watcher only sees them together.
 - A budget belongs to a path, which needn't exist yet. The whole disk's estimate includes what's written outside the tree.
 - A folder is named relative to the top, or by its real absolute path. Control characters in names are shown as U+FFFD.

@@ -16,13 +16,19 @@ pub type Account {
   removed_subfolders: Map<Text, Owner> = Map(),
   // No change in this account, or in one below it, is later than this.
   last_change: Tick = 0,
+  // In a draft, the accounts that have been merged into this one.
+  merged: List<Owner> = [],
   // Where it was last kept.
   place: ProofOnly<(Owner, Text)?> = proof_only(none),
   // It's above that of each account below it, so none is kept under itself.
   height: ProofOnly<Height> = proof_only(Height { value: 0 }),
 }
 
-pub type Accounts { pub readonly by_owner: Map<Owner, Account> = Map(), last_number: Int = 0 }
+pub type Accounts {
+  pub readonly by_owner: Map<Owner, Account> = Map(),
+  last_number: Int = 0,
+  is_draft: Bool = false,
+}
   claim every _, account in @by_owner { account.is_dated() }
   claim every owner, _ in @by_owner {
     if owner is :removed(number) { number <= @last_number }
@@ -83,6 +89,9 @@ pub spec fn Accounts.still_covers(self, before: Accounts, owner: Owner) -> Bool 
 }
 
 pub fn Accounts.new() -> Accounts { Accounts {} }
+
+// A copy on which to try passing accounts on. It remembers which went where.
+pub fn Accounts.draft(self) -> Accounts { Accounts { ..self, is_draft: true } }
 
 // A file that came and went within a tick leaves nothing, so short-lived folders take no memory.
 pub fn Accounts.add(edit self, home: FolderId, history: History) {
@@ -171,6 +180,7 @@ pub fn Accounts.merge(edit self, owner: Owner, heir: Owner) -> Map<Text, Owner> 
   inherited.history.add_all(account.history)
   inherited.last_change = max(inherited.last_change, account.last_change)
   inherited.height = proof_only(Height { value: max(inherited.height.value, account.height.value) })
+  if @is_draft { inherited.merged.extend(account.merged + [owner]) }
   account.removed_subfolders
 }
 
@@ -296,56 +306,41 @@ fn Accounts.total_under(
   total
 }
 
+// Changes that count against one folder, and the accounts that they came from.
+pub data Removals { history: History, owners: List<Owner> }
+
 // The changes from a tick on that count against each folder that's still there. What was logged in
 // a removed subfolder is left out, until another folder takes its place.
-pub fn Accounts.histories_since(self, first: Tick) -> Map<FolderId, History> {
-  var histories = Map<FolderId, History>()
+pub fn Accounts.removals_since(self, first: Tick) -> Map<FolderId, Removals> {
+  var removals = Map<FolderId, Removals>()
   for owner, account in @by_owner {
     :present(folder) = owner else continue
     if account.last_change < first { continue }
     var history = History { entries: account.history.entries.filter(entry => entry.tick >= first) }
-    for inner in @kept_under(folder) {
+    below = @kept_under(account)
+    for inner in below {
       for Entry { tick, change, logged } in @by_owner[inner].history.entries {
         if tick >= first { history.add(Entry { tick, change: change - logged }) }
       }
     }
 
-    histories[folder] = history
+    owners = (below + [owner]).flat_map(each => @by_owner[each].merged + [each])
+    removals[folder] = Removals { history, owners }
   }
 
-  histories
+  removals
 }
 
-// `counted` is what a line counted against the folder. That may include a stray's account, which
-// has yet to be passed on, so all that isn't a removed subfolder's is marked in the folder's own.
-pub fn Accounts.mark_logged(edit self, folder: FolderId, take counted: History, first: Tick) {
+// Does nothing for an account that was only opened in a draft.
+pub fn Accounts.mark_logged(edit self, owner: Owner, first: Tick) {
   claim every tick: Tick { @net(tick) == (old self).net(tick) }
   claim every other: Owner { @is_loose(other) == (old self).is_loose(other) }
 
-  for inner in @kept_under(folder) {
-    invariant every tick: Tick { @net(tick) == (old self).net(tick) }
-    invariant every other: Owner { @is_loose(other) == (old self).is_loose(other) }
-
-    counted.add_all(@mark_account(inner, first))
-  }
-
-  @add(folder, counted.marks(first))
-}
-
-// Returns the marks that it added.
-fn Accounts.mark_account(edit self, owner: Owner, first: Tick) -> History {
-  claim every tick: Tick { @net(tick) == (old self).net(tick) }
-  claim every other: Owner { @is_loose(other) == (old self).is_loose(other) }
-
-  edit account = @by_owner[owner]
-  marks = account.history.marks(first)
-  account.history.add_all(marks)
-  marks
+  if edit @by_owner.get(owner) is some(account) { account.history.mark_logged(first) }
 }
 
 // The removed subfolders' accounts, at every depth.
-fn Accounts.kept_under(self, folder: FolderId) -> List<Owner> {
-  account = @by_owner.get(:present(folder)) else return []
+fn Accounts.kept_under(self, account: Account) -> List<Owner> {
   var found = account.removed_subfolders.values(), done = 0
   while done < found.size {
     found.append(@by_owner[found[done]].removed_subfolders.values())

@@ -4,7 +4,7 @@
 // nearest folder that's still there, until another folder takes that name and inherits it.
 part proofs/departed
 
-import ./accounts { Accounts, Owner }
+import ./accounts { Accounts, Owner, Removals }
 import ./history { History, Tick }
 import ./proofs/summing { one_if }
 import ./tenancies { Mark, Tenant }
@@ -22,6 +22,8 @@ data Bequest { owner: Owner, parent: Owner, name: Text, since: Mark }
 pub spec fn Departed.net(self, first: Tick) -> Int { @accounts.net(first) }
 
 pub fn Departed.new() -> Departed { Departed {} }
+
+pub fn Departed.draft(self) -> Departed { Departed { accounts: @accounts.draft() } }
 
 pub fn Departed.add_file(edit self, home: FolderId, history: History) {
   claim every first: Tick { @net(first) == (old self).net(first) + history.net(first) }
@@ -153,12 +155,12 @@ pub fn Departed.by_folder_since(self, first: Tick) -> Map<FolderId, ByteCount> {
   @accounts.by_folder_since(first)
 }
 
-pub fn Departed.histories_since(self, first: Tick) -> Map<FolderId, History> {
-  @accounts.histories_since(first)
+pub fn Departed.removals_since(self, first: Tick) -> Map<FolderId, Removals> {
+  @accounts.removals_since(first)
 }
 
-pub fn Departed.mark_logged(edit self, folder: FolderId, counted: History, first: Tick) {
+pub fn Departed.mark_logged(edit self, owner: Owner, first: Tick) {
   claim every tick: Tick { @net(tick) == (old self).net(tick) }
 
-  @accounts.mark_logged(folder, counted, first)
+  @accounts.mark_logged(owner, first)
 }

@@ -15,7 +15,18 @@ pub fn measure(tree: Tree, start: FolderId, start_path: Str, first: Tick) -> Gro
   // Whichever folders it's put down to, the whole tree's growth is what the journal recorded.
   claim if start == tree.top { result.total == tree.journal.net(first) }
 
-  by_subtree = tree.growth_by_subtree(first, start)
+  explain(tree, tree.growth_by_subtree(first, start), start, start_path)
+}
+
+// Finds the causes in `start`, given how much each subtree grew.
+pub fn explain(
+  tree: Tree,
+  by_subtree: Map<FolderId, ByteCount>,
+  start: FolderId,
+  start_path: Str,
+) -> Growth {
+  claim result.total == (by_subtree.get(start) else 0)
+
   total = by_subtree.get(start) else 0
   if total <= 0 { return Growth { total } }
 

@@ -55,21 +55,19 @@ pub fn History.forget_before(edit self, first: Tick) {
   @entries.retain(entry => entry.tick >= first)
 }
 
-// Returns what has to be added to this history for all of it to be logged, from a tick on.
-pub fn History.marks(self, first: Tick) -> History {
-  claim every tick: Tick { result.net(tick) == 0 }
+pub fn History.mark_logged(edit self, first: Tick) {
+  claim every tick: Tick { @net(tick) == (old self).net(tick) }
 
-  recent = @entries.filter(entry => entry.tick >= first)
-  History {
-    entries: recent.map(entry => Entry { ..entry, change: 0, logged: entry.change - entry.logged }),
-  }
+  @entries = @entries.map(entry => if entry.tick >= first {
+    Entry { ..entry, logged: entry.change }
+  } else {
+    entry
+  })
 }
 
-// The latest tick whose changes, or whose marks, don't cancel out.
+// The latest tick whose changes don't cancel out.
 pub fn History.last_change(self) -> Tick? {
   claim every first: Tick { (result is some(last) and first <= last) or @net(first) == 0 }
 
-  @entries
-    .filter_map(entry => if entry.change != 0 or entry.logged != 0 { entry.tick } else { none })
-    .max()
+  @entries.filter_map(entry => if entry.change != 0 { entry.tick } else { none }).max()
 }

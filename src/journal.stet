@@ -107,8 +107,7 @@ pub fn Journal.mark_logged(edit self, inode: Inode, first: Tick) {
     @net(tick) == (old self).net(tick) and @net_of_files(tick) == (old self).net_of_files(tick)
   }
 
-  marks = @files[inode].marks(first)
-  @files[inode].add_all(marks)
+  @files[inode].mark_logged(first)
 }
 
 pub fn Journal.total_since(self, first: Tick) -> ByteCount { @whole_tree.since(first) }

@@ -7,7 +7,7 @@ import ./history { Tick }
 import ./patrol { Patrol }
 import ./protocol { Question, Reply }
 import ./reports { Units }
-import ./surges { surge_ticks }
+import ./surge_log { SurgeLog }
 import ./timeline { Timeline, Window }
 import ./tracker { Events, Tracker }
 import ./usage { ByteCount }
@@ -31,8 +31,8 @@ pub type Monitor {
   started: MonotonicTime,
   timeline: Timeline,
   gauges: List<Gauge>,
+  surge_log: SurgeLog,
   has_logged_unwatched: Bool = false,
-  last_surge: Tick = 0,
 }
 
 pub fn Monitor.new(top: FolderId, settings: Settings) -> Monitor {
@@ -43,6 +43,7 @@ pub fn Monitor.new(top: FolderId, settings: Settings) -> Monitor {
     started: Clock.monotonic(),
     timeline: Timeline.new(settings.window),
     gauges: (settings.budgets + [:disk]).map(budget => Gauge.new(budget)),
+    surge_log: SurgeLog.new(settings.surge),
   }
 }
 
@@ -72,36 +73,17 @@ fn Monitor.advance_time(edit self) {
   ended = @timeline.tick()
   is_new_tick = @timeline.advance(@uptime())
   if not is_new_tick { return }
-  @log_any_surge(ended)  // This comes first, since after a long sleep the journal forgets it all.
+  @log_surges(ended)  // This comes first, since after a long sleep the journal forgets it all.
   @tracker.advance_journal(@timeline.tick())
   for edit gauge in @gauges { gauge.sample(@tracker.tree, @timeline) }
 }
 
 // This is called as a tick begins, so no growth is logged twice. `ended` is the last one in which
 // the watcher ran, which may be many ticks ago.
-fn Monitor.log_any_surge(edit self, ended: Tick) {
-  now = @timeline.tick()
-  start = max(ended + 1 - 2 * surge_ticks, @last_surge)
-  changes = List.filled_by(ended + 1 - start, i => @tracker.tree.journal.total_in(start + i))
-  burst = surges.standing_burst(changes, @settings.surge) else return
-  first = start + burst.first
-
-  // It only waits for so long, since a rescan may never end.
-  if now < start + burst.end + surge_ticks and @may_be_a_rebuild(first) { return }
-
-  found = growth.measure(@tracker.tree, @tracker.tree.top, "", first)
-  Log.line("{system.unquoted_line(reports.surge(found, @timeline.time_since(first)))}")
-  @last_surge = now
-}
-
-// True if old files that have yet to be given up, as during a rescan, may offset the growth. A busy
-// disk always has a few, so with no work left they only matter if it's no burst without them.
-fn Monitor.may_be_a_rebuild(self, first: Tick) -> Bool {
-  tree = @tracker.tree
-  nameless = tree.nameless_space()
-  tree.counts_replaced_files()
-    or (nameless > 0 and @tracker.has_work())
-    or tree.journal.total_since(first) - nameless < @settings.surge
+fn Monitor.log_surges(edit self, ended: Tick) {
+  for line in @surge_log.take_lines(edit @tracker, ended + 1, @timeline.tick()) {
+    Log.line("{system.unquoted_line(reports.surge(line.found, @timeline.time_since(line.first)))}")
+  }
 }
 
 pub fn Monitor.rescan(edit self) { @tracker.rescan() }

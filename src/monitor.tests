@@ -428,7 +428,33 @@ test "a rebuild isn't logged later on, when its removal has grown old" {
 }
 
 // Growth in KiB, in the folder at this position of `places`.
-data Write { step: Int, place: Int, kibs: Int }
+data Write { step: Int, place: Int, kibs: Int, is_logged: Bool = false }
+
+// Leaves out what's been logged, and what only puts back a removal of the last ten steps that was.
+fn unlogged(writes: [Write]) -> List<Write> {
+  var known = List<Write>(), left = List<Write>()
+  for write in writes {
+    recent = known.filter(other => other.place == write.place and other.step > write.step - 10)
+    refill = max(min(write.kibs, -recent.sum(other => other.kibs)), 0)
+    kibs = if write.is_logged { write.kibs } else { refill }
+    known.push(Write { ..write, kibs })
+    left.push(Write { ..write, kibs: write.kibs - kibs })
+  }
+
+  left
+}
+
+// The first step of any burst that this step completes. Earlier steps that are enough by themselves
+// were offset by a removal that has grown old, and are left out.
+fn burst_from(writes: [Write], earliest: Int, step: Int) -> Int? {
+  var first = earliest
+  while writes.filter(write => first <= write.step < step).sum(write => write.kibs) >= 100 {
+    first += 1
+  }
+
+  total = writes.filter(write => first <= write.step).sum(write => write.kibs)
+  if total >= 100 { first } else { none }
+}
 
 const places: List<Text> = ["p/logs", "q"]
 
@@ -449,7 +475,7 @@ test "a line is logged when a step brings the growth of the last ten up to the s
 ) {
   act([:make_folder("p"), :make_folder("p/logs"), :make_folder("q")])
   var monitor = start(Settings { ..settings, surge: 100 * 1024 })
-  var rng = random.new(seed), kibs = [0, 0], unlogged = List<Write>(), last_line = 0
+  var rng = random.new(seed), kibs = [0, 0], writes = List<Write>(), tree_logged_at = 0
   monitor.catch_up()
   for _ in 0..40 {
     step = monitor.timeline.elapsed.seconds()
@@ -467,31 +493,34 @@ test "a line is logged when a step brings the growth of the last ten up to the s
       :move("a/big", "big"),
       :move("big", "a/big"),
     ])
-    unlogged.push(Write { step, place, kibs: change })
+    writes.push(Write { step, place, kibs: change })
     monitor.catch_up()
 
     count = surges().size
     _ = tasks.sleep(random_pause(edit rng) + 1s)
     monitor.catch_up()
     now = monitor.timeline.elapsed.seconds()
-    lines = surges()[count..]
-    earliest = max(step - 9, last_line)
-    unlogged.retain(write => write.step >= earliest)
-    total = unlogged.sum(write => write.kibs)
-    if total - change < 100 {
-      expect lines == if total >= 100 { [surge_line(unlogged, now - earliest)] } else { [] }
-    } else {
-      // A removal has grown old. What it offset is left out, but a burst after that still counts.
-      expect removes and lines.size <= 1
-      if change <= 0 { expect lines.is_empty() }
-      for line in lines {
-        expect any first in earliest + 1..=step {
-          line == surge_line(unlogged.filter(write => write.step >= first), now - first)
-        }
-      }
+
+    // It's the whole tree's if it can be, and otherwise that of the folder that was written in.
+    var counted = unlogged(writes.filter(write => write.step >= tree_logged_at))
+    var start = burst_from(counted, max(step - 9, tree_logged_at), step)
+    is_whole_tree = start is not none
+    if not is_whole_tree {
+      counted = unlogged(writes.filter(write => write.place == place))
+      start = burst_from(counted, max(step - 9, 0), step)
     }
 
-    if not lines.is_empty() { last_line = now }
+    first = start else {
+      expect surges().size == count
+      continue
+    }
+
+    expect surges()[count..]
+      == [surge_line(counted.filter(write => write.step >= first), now - first)]
+    if is_whole_tree { tree_logged_at = now }
+    for edit write in writes {
+      if write.step >= first and (is_whole_tree or write.place == place) { write.is_logged = true }
+    }
   }
 }
 
@@ -737,7 +766,7 @@ test "each outermost folder's sudden growth is logged just once, whatever is rem
   }
 
   model.unlogged.clear()
-  var monitor = start(Settings { ..settings, surge: 100 * 1024 })
+  var monitor = Monitor.new(top, Settings { ..settings, surge: 100 * 1024 })
   monitor.catch_up()
   for step in 0..25 {
     // Nothing is written after the tenth step, so nothing grows old before it's logged.

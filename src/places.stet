@@ -1,4 +1,5 @@
 // Recent changes, grouped by the folders that they count in, and how much of them is still to log.
+import ./accounts { Owner }
 import ./history { History, Tick }
 import ./surges { surge_ticks }
 import ./usage { ByteCount }
@@ -8,10 +9,10 @@ import ./volume { FolderId, Inode }
 pub data Place {
   homes: List<FolderId>,
   files: List<Inode> = [],
-  // The changes in those files, and in any removed ones that count against the folder.
+  // Those of the removed files that count against the folder.
+  accounts: List<Owner> = [],
+  // The changes in all of them.
   history: History = History {},
-  // The part of that which is in the removed ones.
-  removed: History = History {},
 }
 
 // The growth that hasn't been logged, in each tick from `first` to just before `end`.

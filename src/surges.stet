@@ -1,4 +1,4 @@
-// Decides whether the tree has just grown suddenly.
+// Decides whether a folder has just grown suddenly.
 import ./usage { ByteCount }
 
 // Growth is sudden if it comes within this many ticks, which are 5 minutes of an hour's window. Its

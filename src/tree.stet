@@ -184,7 +184,7 @@ fn Tree.departed_since(self, first: Tick) -> Map<FolderId, ByteCount> {
 fn Tree.departed_with_strays(self) -> Departed {
   claim every first: Tick { result.net(first) == @departed.net(first) }
 
-  var departed = copy @departed
+  var departed = @departed.draft()
   for stray in @names.stray_folders_before(@names.next_mark) {
     bequeath(edit departed, @names, @totals.folders, stray)
   }
@@ -195,20 +195,21 @@ fn Tree.departed_with_strays(self) -> Departed {
 // All that has changed from a tick on.
 pub fn Tree.places_since(self, first: Tick) -> List<Place> {
   removals = if @names.stray_folders.is_empty() {
-    @departed.histories_since(first)
+    @departed.removals_since(first)
   } else {
-    @departed_with_strays().histories_since(first)
+    @departed_with_strays().removals_since(first)
   }
 
   var places = Map<List<FolderId>, Place>()
   for folder, removed in removals {
-    places[[folder]] = Place { homes: [folder], history: removed, removed }
+    places[[folder]] = Place { homes: [folder], accounts: removed.owners, history: removed.history }
   }
 
+  var names_lost = Map<(Inode, FolderId), Int>()
+  for stray in @names.stray_files { names_lost.increment((stray.inode, stray.home)) }
   for inode, history in @journal.files {
     if history.entries.all(entry => entry.tick < first) { continue }
-    var homes: List<FolderId> = [@totals.files.by_inode[inode].home]
-    if @totals.files.other_homes.get(inode) is some(others) { homes.extend(others) }
+    homes = @latest_homes(inode, names_lost)
     edit place = places.get_or_insert_by(homes, () => Place { homes })
     place.files.push(inode)
     for entry in history.entries {
@@ -219,15 +220,28 @@ pub fn Tree.places_since(self, first: Tick) -> List<Place> {
   places.values()
 }
 
+// The folders that have a name for the file, or that last did if none has. One that has just been
+// moved is still counted where it was too, but its growth has gone with it.
+fn Tree.latest_homes(
+  self,
+  inode: Inode,
+  names_lost: Map<(Inode, FolderId), Int>,
+) -> List<FolderId> {
+  home = @totals.files.by_inode[inode].home
+  others = @totals.files.other_homes.get(inode) else return [home]
+  var counts = Map.of_pairs([(home, 1)])
+  for other in others { counts.increment(other) }
+  named = counts.keys().filter(folder => counts[folder] > (names_lost.get((inode, folder)) else 0))
+  if named.is_empty() { counts.keys() } else { named }
+}
+
 // Notes that a line in the log has counted the place's changes from a tick on.
 pub fn Tree.mark_logged(edit self, place: Place, first: Tick) {
   claim identical(@totals, old @totals)
   claim every tick: Tick { @journal.net(tick) == (old @journal).net(tick) }
 
   for inode in place.files { @journal.mark_logged(inode, first) }
-  if not place.removed.entries.is_empty() {
-    @departed.mark_logged(place.homes[0], place.removed, first)
-  }
+  for owner in place.accounts { @departed.mark_logged(owner, first) }
 }
 
 pub fn Tree.all_folders(self) -> List<FolderId> { @names.folders.keys() }
@@ -265,6 +279,25 @@ pub fn Tree.chain(self, folder: FolderId) -> List<FolderId>? {
 
   chain.reverse()
   chain
+}
+
+// Goes through any stray by the name that it last had.
+pub fn Tree.last_path(self, folder: FolderId) -> Text { @path(@enclosing([folder])) }
+
+// Lists these folders and all those above them, once each, and each after its parent.
+pub fn Tree.enclosing(self, folders: [FolderId]) -> List<FolderId> {
+  var found = Set<FolderId>()
+  for folder in folders {
+    var climbed = List<FolderId>(), next: FolderId? = folder
+    while next is some(at) and not found.has(at) {
+      climbed.push(at)
+      next = @parent(at)
+    }
+
+    for at in reverse climbed { found.add(at) }
+  }
+
+  found.keys()
 }
 
 // Records the space that the folder itself occupies.
