@@ -703,6 +703,106 @@ test "a folder has to grow by the whole size to be logged" {
   expect surges() == if mibs == 49 { [] } else { [line_for(50, "p/bob")] }
 }
 
+test "growth that's been logged doesn't count toward a line for any folder above it" {
+  var monitor = start_after_cleanup()
+  monitor.pass(30s, after: make("p/bob/run", 90))
+  monitor.pass(30s, after: make("p/ann/old", 200) + [fill("p/bob", 30)])
+  expect surges().size == 1
+  monitor.pass(1h, after: [fill("p/cy", 25)])
+  expect surges()[1..]
+    == ["sudden growth of 55.0 MiB within 5m 1s: 30.0 MiB in p/bob, 25.0 MiB in p/cy"]
+}
+
+test "a rebuild isn't logged just because a line has counted its removal" {
+  var monitor = start_after_cleanup(make("p/bob/obj", 100))
+  monitor.pass(1m, after: [:remove(each("p/bob/obj", "p/bob/obj/data")), fill("p/bob", 160)])
+  expect surges() == [line_for(60, "p/bob")]
+  monitor.pass(1h, after: make("p/bob/obj", 100))
+  expect surges().size == 1
+}
+
+test "a folder's rebuild isn't logged after a line for the whole tree, and another cleanup" {
+  var monitor = start_after_cleanup()
+  monitor.pass(1m, after: [fill("p/bob", 300)])
+  monitor.pass(1m, after: [:remove("p/bob/data")])
+  monitor.pass(1h, after: make("p/ann/old", 200))
+  expect surges() == ["sudden growth of 100.0 MiB within 5m 1s: 300.0 MiB in p/bob"]
+}
+
+test "a folder that's been logged isn't logged again when it's rebuilt" {
+  var monitor = start_after_cleanup()
+  monitor.pass(1m, after: make("p/bob/run", 90))
+  monitor.pass(each(0s, 1m), after: [:remove("p/bob/run")])
+  monitor.pass(1h, after: make("p/bob/run", 90))
+  expect surges() == [line_for(90, "p/bob/run")]
+}
+
+test "a rebuilt folder isn't logged for being on the move as a step ends" {
+  var monitor = start_after_cleanup()
+  monitor.pass(1m, after: make("p/ann/old", 200))
+  act([:move("p/ann/old", "../old")])
+  monitor.stay_busy_for(1m)
+  monitor.pass(1h, after: [:move("../old", "p/cy/old")])
+  expect surges().is_empty()
+}
+
+test "a folder that fills with files that were written elsewhere a step earlier is logged" {
+  var monitor = start_after_cleanup([:make_folder("incoming")])
+  for step in 0..4 {
+    monitor.pass(30s, after: [:move("incoming/data", "p/bob/{step}"), fill("incoming", 20)])
+  }
+
+  expect surges() == ["sudden growth of 60.0 MiB within 5m 31s: 60.0 MiB in p/bob"]
+}
+
+test "a hard-linked file's growth counts in each folder that has it, but is only logged once" {
+  var monitor = start_after_cleanup([fill("p/bob", 0), :link("p/bob/data", "p/cy/link")])
+  (in_bob, in_cy) = (each(0, 50), each(10, 55))
+  monitor.pass(1h, after: [
+    fill("p/bob", 45),
+    :write("p/bob/more", 2 * in_bob * mib),
+    fill("p/cy", in_cy),
+  ])
+  expect surges() == match (in_bob, in_cy) {
+    (0, _) => [line_for(45 + in_cy, "p/cy")]
+    (_, 10) => [line_for(95, "p/bob")]
+    else => [line_for(100, "p/cy"), line_for(50, "p/bob")]
+  }
+}
+
+test "a folder's line waits while a rescan still counts the files that were replaced in it" {
+  var monitor = start_after_cleanup(make("p/bob/run", 100))
+  mibs = each(100, 160)
+  Volume.reuses_inodes = false
+  Volume.max_events = 0
+  act([:remove(each("p/bob/run", "p/bob/run/data"))])
+  act(make("p/bob/run", mibs))
+  monitor.stay_busy_for(1m)
+  expect surges().is_empty()
+  monitor.pass(1h)
+  line = "sudden growth of 60.0 MiB within 6m 1s: 60.0 MiB in p/bob/run"
+  expect surges() == if mibs == 100 { [] } else { [line] }
+}
+
+test "a line that waits isn't lost if its folder moves, or if the rescan never ends" {
+  var monitor = start_after_cleanup()
+  Volume.reuses_inodes = false
+  act([:move("b/log", "../log")] + make("p/bob/run", 90))
+  monitor.stay_busy_for(1m)
+  act([:move("p/bob/run", "run")])
+  monitor.stay_busy_for(each(1m, 20m))
+  monitor.pass(1h)
+  expect surges().size == 1 and surges()[0].ends_with(": 90.0 MiB in run")
+}
+
+test "a folder's burst is logged however long the watcher sleeps after it" {
+  var monitor = start_after_cleanup()
+  monitor.pass(0s, after: [fill("p/bob", 90)])
+  _ = tasks.sleep(each(6m, 3h))
+  monitor.pass(1h)
+  expect surges().size == 1 and surges()[0].ends_with(": 90.0 MiB in p/bob")
+}
+
 // Knows only paths, and nothing of steps, so it's for ten of them at most.
 type LogModel {
   // The size in KiB of each file that has been written, by its path.
