@@ -906,3 +906,34 @@ test "each outermost folder's sudden growth is logged just once, whatever is rem
     }
   }
 }
+
+// Others act at any point in the watcher's work, for a step.
+fn Monitor.race(edit self, edit rng: random.Rng, actions: [Action]) {
+  for action in actions { Volume.upcoming.push_back((rng.below(6), action)) }
+  while not Volume.upcoming.is_empty() { @run_round(Events { changes: Volume.take_events() }) }
+  _ = tasks.sleep(1s)
+}
+
+test "whatever came before, moving folders logs nothing and gives the whole tree no estimate" (
+  seed: u32,
+  has_short_queue: Bool,
+) {
+  var rng = random.new(seed)
+  budgets: List<Budget> = [:folder("", 100 * mib)]
+  var monitor = start(Settings { ..settings, surge: 10_000, budgets })
+  Volume.max_events = if has_short_queue { 2 } else { 1000 }
+  for _ in 0..20 {
+    actions = List.filled_by(4, _ => Volume.random_action(edit rng))
+    monitor.race(edit rng, actions.filter(action => action is not :set_locked(_, _)))
+  }
+
+  monitor.rescan()  // A write through a hard link outside the tree would otherwise be found later.
+  monitor.run_for(125s)
+  count = surges().size
+  for step in 0..20 {
+    folders = Volume.folder_paths()
+    (from, to) = (folders[rng.below(folders.size)], folders[rng.below(folders.size)])
+    monitor.race(edit rng, [:move(from, folder_names.joined(to, "{step}"))])
+    expect surges().size == count and monitor.lines(:budgets)[1].ends_with(" 0 not growing .")
+  }
+}
