@@ -57,6 +57,7 @@ pub fn History.forget_before(edit self, first: Tick) {
 
 pub fn History.mark_logged(edit self, first: Tick) {
   claim every tick: Tick { @net(tick) == (old self).net(tick) }
+  claim every entry in @entries { entry.tick < first or entry.logged == entry.change }
 
   @entries = @entries.map(entry => if entry.tick >= first {
     Entry { ..entry, logged: entry.change }

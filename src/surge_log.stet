@@ -40,8 +40,8 @@ pub fn SurgeLog.take_lines(edit self, edit tracker: Tracker, end: Tick, now: Tic
     var own = Map<FolderId, ByteCount>()
     start = @start_for(tracker.tree, folder, end)
     for member in left {
-      own.get_or_insert(member.value, 0) += places[member.key].unlogged(start, end)[first - start..]
-        .sum()
+      by_tick = places[member.key].unlogged(start, end)
+      own.get_or_insert(member.value, 0) += by_tick[first - start..].sum()
     }
 
     path = tracker.tree.last_path(folder)
@@ -114,6 +114,7 @@ fn add_each(edit sums: List<ByteCount>, changes: [ByteCount]) {
   for at, change in changes { sums[at] += change }
 }
 
+// Adds what each folder has to all those above it.
 fn by_subtree(tree: Tree, take own: Map<FolderId, ByteCount>) -> Map<FolderId, ByteCount> {
   for folder in reverse tree.enclosing(own.keys()) {
     parent = tree.parent(folder) else continue
