@@ -3,6 +3,7 @@
 ## Open questions about the spec
 - Should a folder get a line of its own when a line for a folder around it leaves it unnamed? It doesn't, since only the outermost is logged. If 200 MiB are removed as bob gains 200 and cy 70, the whole tree's line is for 70 MiB, and bob is enough to explain that.
 - Should a rebuild stay unlogged when a line for the whole tree came between the removal and the rebuild? It's logged if it makes a burst of the whole tree, since those are counted afresh from each such line.
+- Should files be told apart by their creation times, as folders are? They aren't, since `growth` has to answer as before. So if both a removal's events and its rebuild's are lost, and new files take the inode numbers of old ones in other subfolders, one subfolder can seem to grow and be logged.
 
 ## Rules that must always hold
 1. Once activity stops, every total equals that of a fresh scan, even if events were lost.

@@ -31,6 +31,11 @@ For each step of the window, the watcher takes the rise in use from then until n
 
 **A clean rebuild can't be told from a refill,** so it may get an estimate too.
 
+## The log
+It's a burst when the whole tree grows by `--surge` within a twelfth of the window. Otherwise it's also one when any folder does, with all that's below it, whatever shrank outside it. Each outermost such folder gets one line, with its growth and the folders behind it. Lines of one step go largest first, and then by name. Growth that has been logged isn't logged again, for a folder above it or after a move.
+
+A rebuild under the same folder names is only logged for what it adds. **One that fills a folder of a new name may be logged,** even if that's then renamed into place. So may any folder that `growth` would blame under the limits below, and a rebuild whose removal came before a line for the whole tree.
+
 ## Rebuilt folders
 When a folder is removed, and another is made or renamed into its place, what was removed counts against the new one, at every depth. So `growth` and the log only blame a clean rebuild for what it added. What was in a subfolder that doesn't come back counts against the nearest folder above it that's there now. That history goes with the new folder if it's moved, and a removal counts only while it's within the period asked about.
 
@@ -40,9 +45,10 @@ A removal can also pass for a rename, if something new takes the inode number be
 
 ## On a large disk
 - Run it as root, so that it can read every folder.
-- **Set `fs.inotify.max_user_watches` above the number of folders.** Those that get no watch are polled, and are all listed again whenever a folder disappears. So are any whose path is over about 4,000 bytes. A higher `fs.inotify.max_queued_events` means fewer rescans.
+- **Set `fs.inotify.max_user_watches` above the number of folders.** Those that get no watch are polled, and are all listed again whenever a folder disappears. So are any whose path is over about 4,000 bytes. A file that's moved into such a folder isn't searched for, so it counts as removed and then as new, and that folder can be blamed. Every answer warns while any folder has no watch. A higher `fs.inotify.max_queued_events` means fewer rescans.
 - With 3 million files in 100,000 folders, the first scan took 15 s where `du` took 10 s, and used about 600 MB. A question then took about 20 ms, and idling took 0.5% of a core.
-- A visit to a folder costs more the deeper it is. A chain of 10,000 nested folders took 25 s to scan, and polling it then kept a core busy.
+- There's no limit on depth, since nothing may go uncounted, and a visit to a folder costs more the deeper it is. A chain of 10,000 nested folders took 25 s to scan, and polling it then kept a core busy and put a warning on every answer.
+- Answers are slower while files are renamed nonstop.
 - **Linux doesn't report every change.** It misses writes through a memory map, through a hard link that's outside the tree or is removed before the watcher has seen the write, and from other machines on a network disk. The watcher rechecks the likely files within a minute or two, and audits everything else at `--audit-rate` names a second, which is 4 hours for 3 million. Until then such a change is missing, with no warning. `rescan` finds it at once. The rechecks pause while the watcher is behind.
 
 ## What's proved
@@ -52,16 +58,18 @@ These cover every call that returns. The tree is the watcher's picture of the di
 - Passing on a removed folder's history neither loses nor doubles any of it. For any period, what counts against each folder adds up to the whole tree's growth, and nothing in the last 120 steps is forgotten.
 - Given how much each folder grew, with a total above zero, at most ten are named, none for more than it grew or for under a tenth of the total, and their figures add up to over nine tenths of it.
 - Those are the deepest: a folder's figure leaves out what any folder below it grew, but for under a tenth of the total. Nothing is counted twice: no folder is named again, and its figure and those below it add up to no more than it grew.
-- Given the growth in each of the latest steps, a burst is found if the last brings their sum up to `--surge`. Any burst that's found is that large, and wasn't a step earlier.
+- Given a folder's growth in each of the latest steps, a burst is found if one of the last eleven brought the sum of ten up to `--surge`, and it hasn't fallen back since. Any burst that's found has stayed that large, and was completed by growth in its last step.
+- Marking growth as logged changes no total, nor the whole tree's growth in any period.
 - A report, or an answer that there's no such folder, has a warning exactly when the first scan hasn't finished, the watcher knows that it's behind, or it has noted a folder that it can't read or watch.
-- Given a budget's use in each step, its rate is the fastest rise from any of them, timed as above, or the net change if there's no rise. It's never below the net rate.
+- Given a budget's use in each step, and the least time that a rise counts as taking, its rate is the fastest rise from any step, or the net change if there's no rise. It's never below the net rate.
 - Given a budget's use and rate, it's called used up exactly when it is. It gets an estimate exactly when it has room and has grown over some span of time, and that's the last millisecond before it would be overdrawn at that rate.
 - The watcher's table never has two watches for one folder, or two folders for one watch.
 
 ## What's only tested
 - That the tree matches the disk once activity stops, and that a moved folder or file turns up before it's given up. The spec's three rules need these as well as the proofs. They're tested against plain models, on a fake disk that changes between any two calls, reuses inode numbers, loses events and runs out of watches. The scripts in test/ check them on a real disk too, against `du` and a separate scan.
 - The growth of each folder below the top, which folder a removal counts against, and leaving out the subtrees that hardly grew. These are tested against fresh scans through random removals and rebuilds, with races, lost events and reused inode numbers, and against a plain ledger of paths through moves too. A rebuild is tested against replacing just its files, and test/rebuild.py tries one on a real disk.
-- A budget's use in each step, its printed rate and estimate, and when a line is logged. They're tested on drawn histories, against fresh scans and a list of writes.
+- A budget's use in each step, and its printed rate and estimate. They're tested on drawn histories, against fresh scans.
+- Which folders get a line in the log, when, and that nothing is logged twice. That's tested against a list of writes, through drawn removals, moves and rebuilds. test/cleanup.py tries a cleanup and a refill on a real disk.
 - Noticing that the watcher is behind or can't read or watch a folder, that a folder's watch is really its own, finding the folder that a question names, the background rechecks, the commands and all that's printed.
 - Skipping other mounts, bind mounts and unreadable folders is only tested on a simulated disk, and refusing other users only as a rule on user ids.
 
@@ -78,7 +86,8 @@ These cover every call that returns. The tree is the watcher's picture of the di
 | departed, accounts, tenancies | What was removed, and which folder it counts against |
 | tracker, agenda, watches, patrol | Keeping the tree in line with the disk |
 | volume, linux | The file system as a port, and the real one |
-| blame, growth, surges, forecast, budgets, timeline | Explaining growth, and estimating |
+| blame, growth, forecast, budgets, timeline | Explaining growth, and estimating |
+| surge_log, surges, places | Finding sudden growth, and logging it once |
 | monitor, reports | A watcher's state, and its answers |
 | daemon, protocol, client, main | The event loop, the socket and the command line |
 | proofs/ | Lemmas |
