@@ -1,9 +1,8 @@
 # Notes
 
 ## Open questions about the spec
-- Should a folder get a line of its own when a line for a folder around it leaves it unnamed? It doesn't, since only the outermost is logged. If 200 MiB are removed as bob gains 200 and cy 70, the whole tree's line is for 70 MiB, and bob is enough to explain that.
-- Should a rebuild stay unlogged when a line for the whole tree came between the removal and the rebuild? It's logged if it makes a burst of the whole tree, since those are counted afresh from each such line.
-- Should files be told apart by their creation times, as folders are? They aren't, since `growth` has to answer as before. So if both a removal's events and its rebuild's are lost, and new files take the inode numbers of old ones in other subfolders, one subfolder can seem to grow and be logged.
+- Should a budget that one reload drops and a later one brings back remember its last alarm? It doesn't, since it's newly covered. So if it's still used up, the log says so a second time.
+- Should renaming a folder that a pattern covers be kept from raising an alarm? It isn't, since a budget belongs to its path. Renaming home/bob to home/rob is a rise from nothing for home/rob, just as if that had been named.
 
 ## Rules that must always hold
 1. Once activity stops, every total equals that of a fresh scan, even if events were lost.
@@ -16,6 +15,9 @@
 8. Removing a folder and making it again gives the same growth as replacing just its files, within the limits that README.md gives. Which folder a removal counts against never changes the whole tree's growth.
 9. A folder's sudden growth is logged exactly once, whatever was removed outside that folder.
 10. Moving a folder inside the tree never logs the same growth again, and never gives a budget on the whole tree an estimate.
+11. A budget that gets worse and stays so is always logged, and never twice in a row with the same state.
+12. A pattern's row is the one that naming its path would have given.
+13. A reload takes effect whole or not at all, and never changes totals, growth, or the rate of a budget that stays.
 
 ## Other rules
 - A change that Linux doesn't report may wait for the audit, so for it "once activity stops" in rule 1 can take one pass. With `--audit-rate 0`, some are only found by a rescan.
@@ -33,11 +35,18 @@
 - A folder that's moved out of the tree, or becomes unreadable, counts as removed from where it was last seen.
 - History is kept in steps of 1/120 of the window, so `--last` is rounded up to a step, and never goes past the window.
 - Each burst of sudden growth is logged once, at the end of its step, or as soon after it as the watcher runs. A removal's growing old never prompts a line. While files are still counted in a folder whose name another has taken, as during a rescan, the line waits for up to ten more steps. So it does while files that have lost every name are counted, if the watcher is behind or it's no burst without them. So does the line for a folder that has just lost its name. After that it's logged as it stands, and lines that can still wait go a step later.
-- A line uses up all the growth and removals in its folder and period, so the next counts only what's come since. Putting back what was removed, in the same folder and within ten steps, is still a rebuild (but see the second question).
+- A line uses up all the growth and removals in its folder and period, so the next counts only what's come since. Putting back what was removed, in the same folder and within ten steps, is still a rebuild, within the limits that README.md gives.
 - Growth that hasn't been logged goes with its files, so a move can bring together a burst, for up to ten steps after it was written.
 - A hard-linked file's growth counts toward a burst in any folder that has a name for it, but goes in only one line, the largest folder's.
 - A budget's rise from a step is taken from the lowest use that the watcher saw in it, and timed from its start. So a cleanup and a refill within one step count, unless the watcher only sees them together.
 - A budget belongs to a path, which needn't exist yet. The whole disk's estimate includes what's written outside the tree.
+- Two budgets are for the same FOLDER however it's spelled, and the row goes where the later was given. `*` also stands for a folder whose name begins with a dot, or is `*`.
+- A pattern's folder that has gone keeps its history and its last alarm, so it's "fine again" after ten steps, though it has no row.
+- In a file of budgets, space at either end of a line is ignored, and so is a byte-order mark. A folder whose name begins with `#` or a space is written `./#name`.
+- `reload` lets the watcher catch up first, for up to `--wait`. If it then has warnings, it takes effect all the same, and exits with 3.
+- Budgets are judged as soon after a step's end as the watcher runs, on what it had seen by then. Steps in which it didn't run count toward the ten. A step's alarms come after its lines of sudden growth.
+- An alarm waits for up to ten more steps while its folder still counts something that has lost its name there, if the watcher is behind or the state would be another without it. After that it's logged as it stands. The disk's alarms, "fine again" and `check` never wait for that.
+- In alarms and in their order, the disk's name is `(whole disk)` and the top's is `.`. A disk that doesn't give its size is fine.
 - A folder is named relative to the top, or by its real absolute path. Control characters in names are shown as U+FFFD.
 - A question about a folder that isn't found exits with 1, and has any warnings too. With `--wait 0s` the watcher has no time to make sure that it's current, so it warns.
 - Nothing is saved, so a restart scans again and begins a new history.

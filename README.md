@@ -34,7 +34,10 @@ For each step of the window, the watcher takes the rise in use from then until n
 ## The log
 It's a burst when the whole tree grows by `--surge` within a twelfth of the window. Otherwise it's also one when any folder does, with all that's below it, whatever shrank outside it. Each outermost such folder gets one line, with its growth and the folders behind it. Lines of one step go largest first, and then by name. Growth that has been logged isn't logged again, for a folder above it or after a move.
 
-A rebuild under the same folder names is only logged for what it adds. **One that fills a folder of a new name may be logged,** even if that's then renamed into place. So may any folder that `growth` would blame under the limits below, and a rebuild whose removal came before a line for the whole tree.
+A rebuild under the same folder names is only logged for what it adds. **One that fills a folder of a new name may be logged,** even if that's then renamed into place. So may any folder that `growth` would blame under the limits below. There are three more limits:
+- **A folder can go unnamed,** since only the outermost gets a line. If 200 MiB are removed as bob gains 200 and cy 70, the whole tree's line is for 70 MiB, and bob is enough to explain that.
+- **A rebuild is logged if a line for the whole tree came between it and its removal,** and it makes a burst of the whole tree. Those are counted afresh from each such line.
+- **Files aren't told apart by their creation times,** as folders are. If both a removal's events and its rebuild's are lost, and new files take the inode numbers of old ones in other subfolders, one subfolder can seem to grow and be logged.
 
 ## Rebuilt folders
 When a folder is removed, and another is made or renamed into its place, what was removed counts against the new one, at every depth. So `growth` and the log only blame a clean rebuild for what it added. What was in a subfolder that doesn't come back counts against the nearest folder above it that's there now. That history goes with the new folder if it's moved, and a removal counts only while it's within the period asked about.
