@@ -1,5 +1,6 @@
 // The limits that administrators have set, and how fast each is filling.
-import ./forecast { Outlook, Step, Trend }
+import ./forecast { Outlook, Trend }
+import ./levels { Levels }
 import ./timeline { Timeline }
 import ./tree { Tree }
 import ./usage { ByteCount }
@@ -16,13 +17,13 @@ pub data Reading { limit: ByteCount, used: ByteCount, level: ByteCount }
 // It's filling at a rate of `grown` in `span`.
 pub data Forecast { reading: Reading, grown: ByteCount, span: Duration, outlook: Outlook }
 
-// The level as a tick began, and the lowest that was seen before the next.
-data Sample { at: Duration, level: ByteCount, lowest: ByteCount }
+// The forecast is none if there's no such folder, or the disk doesn't give its size.
+pub data Row { budget: Budget, forecast: Forecast? }
 
 // Measures one budget.
-pub type Gauge { pub readonly budget: Budget, samples: Deque<Sample> = Deque() }
+pub type Gauge { pub readonly budget: Budget, pub readonly levels: Levels }
 
-pub fn Gauge.new(take budget: Budget) -> Gauge { Gauge { budget } }
+pub fn Gauge.new(take budget: Budget, take levels: Levels) -> Gauge { Gauge { budget, levels } }
 
 // Returns none if there's no such folder, or the disk doesn't give its size.
 fn Gauge.measure(self, tree: Tree) -> Reading? {
@@ -46,41 +47,25 @@ fn Gauge.level(self, tree: Tree) -> ByteCount? {
 
 // Call this once in each tick.
 pub fn Gauge.sample(edit self, tree: Tree, timeline: Timeline) {
-  at = timeline.elapsed
-  if @level(tree) is some(level) { @samples.push_back(Sample { at, level, lowest: level }) }
-
-  // The latest sample from before the window is kept, so that the trend spans all of it.
-  while @samples.get(1) is some(second) and second.at <= at - timeline.window {
-    @samples.pop_front()
-  }
+  @levels.sample(@level(tree), timeline)
 }
 
 // Call this after each round, since a cleanup and a refill can both come within one tick.
 pub fn Gauge.note_low(edit self, tree: Tree) {
-  level = @level(tree) else return
-  if edit @samples.last() is some(latest) { latest.lowest = min(latest.lowest, level) }
+  if @level(tree) is some(level) { @levels.note_low(level) }
 }
 
 pub fn Gauge.forecast(self, tree: Tree, timeline: Timeline) -> Forecast? {
   reading = try @measure(tree)
-  steps = @samples.map(sample => Step {
-    age: timeline.elapsed - sample.at,
-    level: sample.level,
-    lowest: sample.lowest,
-  })
-
-  // A shorter time would make one write look like a flood.
-  min_span = timeline.window / 12
-  Trend { grown, span } = if steps.is_empty() {
-    Trend { grown: 0, span: 0s }
-  } else {
-    forecast.trend(steps, reading.level, min_span)
-  }
-
+  Trend { grown, span } = @levels.trend(reading.level, timeline)
   Forecast {
     reading,
     grown,
     span,
     outlook: forecast.outlook(reading.limit, reading.used, grown, span.ms()),
   }
+}
+
+pub fn Gauge.row(self, tree: Tree, timeline: Timeline) -> Row {
+  Row { budget: @budget, forecast: @forecast(tree, timeline) }
 }

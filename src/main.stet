@@ -2,7 +2,6 @@ import cli
 import io
 import system
 import ./amounts { Allowance, Amount }
-import ./budgets { Budget }
 import ./client
 import ./daemon
 import ./folder_names
@@ -10,6 +9,7 @@ import ./linux { LinuxVolume }
 import ./monitor { Settings }
 import ./protocol { Question, Reply, Request }
 import ./reports { Units }
+import ./rules { Rule }
 import ./timeline { Window }
 import ./tracker
 import ./volume { Volume }
@@ -35,7 +35,8 @@ type Command =
   | scan(folder: cli.File, Listing)    // measure a folder once, with no watcher
 
 data Watching {
-  budget: List<Allowance>,  // how much space a folder may occupy
+  // how much space a folder may occupy; a part that's * stands for any folder
+  budget: List<Allowance>,
   window: Window = 1h,  // how much recent history to go by
   surge: Amount = Amount { bytes: 1 << 30 },  // log growth of this size within 1/12 of the window
   audit_rate: Size = 200,  // recheck N names a second for unreported changes, or 0 for none
@@ -70,13 +71,13 @@ fn scan(path: Path, depth: Size, units: Units) -> Reply {
 fn watch(top: Path, socket: Path, options: Watching) -> u8 {
   Watching { budget: allowances, window, surge, audit_rate } = options
   top_path = io.real_path(top)
-  var budgets = List<Budget>()
+  var budgets = List<Rule>()
   for Allowance { folder, limit } in allowances {
     path = folder_names.relative_to(top_path, folder) else return cli.report(
       cli.invalid("folder-sizes", "--budget {folder} isn't a path inside {top_path}")
     )
 
-    budgets.push(:folder(path, limit.bytes))
+    budgets.push(Rule { folder: path, limit: limit.bytes })
   }
 
   daemon.run(top, socket, Settings { top_path, budgets, audit_rate, window, surge: surge.bytes })

@@ -1,12 +1,13 @@
 // All that a running watcher knows, and its answers to questions.
 import system
-import ./budgets { Budget, Gauge }
 import ./folder_names
+import ./gauges { Gauges }
 import ./growth
 import ./history { Tick }
 import ./patrol { Patrol }
 import ./protocol { Question, Reply }
 import ./reports { Units }
+import ./rules { Rule, Rules }
 import ./surge_log { SurgeLog }
 import ./timeline { Timeline, Window }
 import ./tracker { Events, Tracker }
@@ -18,7 +19,7 @@ const max_round_time = 20ms
 
 pub data Settings {
   top_path: Text,  // absolute, with no symbolic links
-  budgets: List<Budget>,
+  budgets: List<Rule>,
   audit_rate: Size,
   window: Window,
   surge: ByteCount,  // how much sudden growth is worth a line in the log
@@ -30,7 +31,7 @@ pub type Monitor {
   patrol: Patrol,
   started: MonotonicTime,
   timeline: Timeline,
-  gauges: List<Gauge>,
+  gauges: Gauges,
   surge_log: SurgeLog,
   has_logged_unwatched: Bool = false,
 }
@@ -42,7 +43,7 @@ pub fn Monitor.new(top: FolderId, settings: Settings) -> Monitor {
     patrol: Patrol.new(settings.audit_rate),
     started: Clock.monotonic(),
     timeline: Timeline.new(settings.window),
-    gauges: (settings.budgets + [:disk]).map(budget => Gauge.new(budget)),
+    gauges: Gauges.new(Rules.new(settings.budgets)),
     surge_log: SurgeLog.new(settings.surge),
   }
 }
@@ -56,7 +57,7 @@ pub fn Monitor.run_round(edit self, events: Events) {
   deadline = @uptime() + max_round_time
   while @tracker.work() and @uptime() < deadline {}
   @tracker.end_round()
-  for edit gauge in @gauges { gauge.note_low(@tracker.tree) }
+  @gauges.note_lows(@tracker.tree)
   @patrol.run(edit @tracker, @uptime())
 
   if @tracker.has_scanned() and not had_scanned {
@@ -75,7 +76,7 @@ fn Monitor.advance_time(edit self) {
   if not is_new_tick { return }
   @log_surges(ended)  // This comes first, since after a long sleep the journal forgets it all.
   @tracker.advance_journal(@timeline.tick())
-  for edit gauge in @gauges { gauge.sample(@tracker.tree, @timeline) }
+  @gauges.sample(@tracker.tree, @timeline)
 }
 
 // This is called as a tick begins, so no growth is logged twice. `ended` is the last one in which
@@ -123,10 +124,7 @@ fn Monitor.report(self, question: Question, units: Units) -> Text {
       found = growth.measure(@tracker.tree, folder, path, first)
       reports.growth(found, path, @timeline.time_since(first), units)
     }
-    :budgets => {
-      forecasts = @gauges.map(gauge => (gauge.budget, gauge.forecast(@tracker.tree, @timeline)))
-      reports.budgets(forecasts, units)
-    }
+    :budgets => reports.budgets(@gauges.rows(@tracker.tree, @timeline), units)
     :rescan => ""
   }
 }

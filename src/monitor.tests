@@ -1,6 +1,7 @@
 import random
 import system { FakeLog }
 import tasks
+import ./budgets { Row }
 import ./fake_volume { Action, FakeVolume, top }
 import ./tracking { act, sample }
 import ./usage { Usage }
@@ -15,6 +16,8 @@ const settings = Settings {
   window: 2m,
   surge: 100_000,
 }
+
+fn rule(folder: Str, limit: ByteCount) -> Rule { Rule { folder, limit } }
 
 fn Monitor.run_for(edit self, time: Duration) {
   for _ in 0..time / 1s {
@@ -123,12 +126,7 @@ test "sudden growth is logged once, but slow growth and moves aren't" {
 }
 
 test "each budget gets an estimate from its own recent growth" {
-  budgets: List<Budget> = [
-    :folder("b", 100_000),
-    :folder("a", 600_000),
-    :folder("a/big", 9),
-    :folder("c", 5),
-  ]
+  budgets: List<Rule> = [rule("b", 100_000), rule("a", 600_000), rule("a/big", 9), rule("c", 5)]
   var monitor = start(Settings { ..settings, budgets })
   expect monitor.lines(:budgets)[1] == "2560 100000 - too early to say b"
 
@@ -152,8 +150,7 @@ test "each budget gets an estimate from its own recent growth" {
 }
 
 test "a move fills the budget of the folder that it goes to, but never the whole tree's" {
-  var monitor =
-    start(Settings { ..settings, budgets: [:folder("", 600_000), :folder("b", 600_000)] })
+  var monitor = start(Settings { ..settings, budgets: [rule("", 600_000), rule("b", 600_000)] })
   Volume.act(:move("a/big", "b/big"))
   monitor.run_for(10s)
   expect monitor.lines(:budgets)[1] == "504832 600000 0 not growing ."
@@ -179,7 +176,7 @@ test "a budget's rate is its fastest rise since any step's fresh scans, and give
   limits = Map.of(["", "a", "b/a"], path => (Text(path), i128(1 + rng.below(900_000))))
   Volume.reports_every_name = true
   var monitor =
-    start(Settings { ..settings, budgets: limits.map((path, limit) => :folder(path, limit)) })
+    start(Settings { ..settings, budgets: limits.map((path, limit) => rule(path, limit)) })
   monitor.catch_up()
 
   // A step is a second here, and a twelfth of the window is ten.
@@ -200,9 +197,8 @@ test "a budget's rate is its fastest rise since any step's fresh scans, and give
     window_start = steps[steps.size - 1].began - settings.window
     window = steps[(steps.find_last_where(step => step.began <= window_start) else 0)..]
     history = elapsed - window[0].began
-    for gauge in monitor.gauges {
-      :folder(path, limit) = gauge.budget else continue
-      forecast = gauge.forecast(monitor.tracker.tree, monitor.timeline)
+    for Row { budget, forecast } in monitor.rows() {
+      :folder(path, limit) = budget else continue
       now = Volume.fresh_scan().get(path)
       expect (forecast is none) == (now is none)
       (some(found), some(usage)) = (forecast, now) else continue
@@ -247,7 +243,7 @@ test "a budget that has filled steadily for a window runs out just when its line
   // The folder's own block counts too.
   limit = 512 * (1 + 300 + blocks_a_second * (12 + seconds_left)) + 1
   act([:make_folder("c"), :write("c/file", earlier_blocks * 1024)])
-  var monitor = start(Settings { ..settings, window: 10s, budgets: [:folder("c", limit)] })
+  var monitor = start(Settings { ..settings, window: 10s, budgets: [rule("c", limit)] })
   for second in 0..=12 + seconds_left + 1 {
     Volume.act(:write("c/file", (300 + blocks_a_second * second) * 1024))
     monitor.catch_up()
@@ -586,7 +582,7 @@ test "a folder isn't flatly denied to exist, if it may be in one that can't be r
 // The watcher has run for its whole window of an hour, with nothing changing.
 fn start_quiet_hour(actions: [Action]) -> Monitor {
   act(actions)
-  budgets: List<Budget> = [:folder("bob", 100 * mib)]
+  budgets: List<Rule> = [rule("bob", 100 * mib)]
   var monitor = start(Settings { ..settings, window: 1h, surge: 50 * mib, budgets })
   monitor.pass(1h)
   monitor
@@ -919,7 +915,7 @@ test "whatever came before, moving folders logs nothing and gives the whole tree
   has_short_queue: Bool,
 ) {
   var rng = random.new(seed)
-  budgets: List<Budget> = [:folder("", 100 * mib)]
+  budgets: List<Rule> = [rule("", 100 * mib)]
   var monitor = start(Settings { ..settings, surge: 10_000, budgets })
   Volume.max_events = if has_short_queue { 2 } else { 1000 }
   for _ in 0..20 {
@@ -935,5 +931,88 @@ test "whatever came before, moving folders logs nothing and gives the whole tree
     (from, to) = (folders[rng.below(folders.size)], folders[rng.below(folders.size)])
     monitor.race(edit rng, [:move(from, folder_names.joined(to, "{step}"))])
     expect surges().size == count and monitor.lines(:budgets)[1].ends_with(" 0 not growing .")
+  }
+}
+
+const homes: List<Action> = [
+  :make_folder("home"),
+  :make_folder("home/ann"),
+  :make_folder("home/bob"),
+]
+
+// Each folder in home has 100 MiB, and the disk has ample room.
+const home_settings = Settings {
+  ..settings,
+  window: 1h,
+  surge: 1 << 30,
+  budgets: [Rule { folder: "home/*", limit: 100 * mib }],
+}
+
+fn start_homes(actions: List<Action> = [], chosen: Settings = home_settings) -> Monitor {
+  Volume.size = 1 << 40
+  act(homes + actions)
+  var monitor = Monitor.new(top, chosen)
+  monitor.catch_up()
+  monitor
+}
+
+// The name and the size of each folder's budget.
+fn Monitor.limits(self) -> List<Text> {
+  @rows().map(row => match row.budget {
+    :folder(path, limit) => "{path} {limit / mib}"
+    :disk => "disk"
+  })
+}
+
+test "a pattern gives each folder that it fits a row, for as long as it's there" {
+  budgets = home_settings.budgets + [rule("home/bob", 1024 * mib), rule("*/cy", 5 * mib)]
+  var monitor = start_homes(
+    [:make_folder("home/cy"), :make_folder("proj"), :make_folder("proj/cy"), fill("home", 1)],
+    Settings { ..home_settings, budgets },
+  )
+
+  expect monitor.limits() == ["home/ann 100", "home/cy 100", "home/bob 1024", "proj/cy 5", "disk"]
+  monitor.pass(each(0s, 1m), after: [:make_folder("home/dee"), :remove("home/ann")])
+  expect monitor.limits() == ["home/cy 100", "home/dee 100", "home/bob 1024", "proj/cy 5", "disk"]
+}
+
+test "a folder that arrives full has risen from nothing, over all the pattern's history" {
+  var monitor = start_homes()
+  monitor.pass(1h)
+  monitor.pass(each(0s, 1m), after: make("home/al", 60))
+  expect monitor.first_budget() == "60.0 MiB 100.0 MiB 720.0 MiB in 3m 19s home/al"
+}
+
+// Every path that the sample and the fake's random actions can make, to two levels.
+fn short_paths() -> List<Text> {
+  names: List<Text> = ["a", "b", "c", "big"]
+  names + names.flat_map(outer => names.map(inner => "{outer}/{inner}"))
+}
+
+fn Monitor.rows(self) -> List<Row> { @gauges.rows(@tracker.tree, @timeline) }
+
+// Both get the same events, and leave the same watches, since they do the same work.
+fn run_both(edit first: Monitor, edit second: Monitor) {
+  for _ in 0..4 {
+    events = Events { changes: Volume.take_events() }
+    first.run_round(events)
+    second.run_round(events)
+  }
+}
+
+test "a pattern's row is the one that naming its path would have given" (seed: u32) {
+  var rng = random.new(seed)
+  limit = 1 + rng.below(100_000)
+  act(sample)
+  patterns: List<Rule> = [rule("*", limit), rule("*/*", limit)]
+  var monitor = Monitor.new(top, Settings { ..settings, budgets: patterns })
+  var named =
+    Monitor.new(top, Settings { ..settings, budgets: short_paths().map(path => rule(path, limit)) })
+  for _ in 0..40 {
+    run_both(edit monitor, edit named)
+    (rows, wanted) = (monitor.rows(), named.rows().filter(row => row.forecast is not none))
+    expect rows.size == wanted.size and wanted.all(row => rows.has(row))
+    _ = tasks.sleep(random_pause(edit rng))
+    for _ in 0..2 { Volume.act(Volume.random_action(edit rng)) }
   }
 }

@@ -1,7 +1,7 @@
 // The text that an administrator reads.
 import printf
 import unicode
-import ./budgets { Budget, Forecast }
+import ./budgets { Forecast, Row }
 import ./folder_names { joined }
 import ./forecast { Outlook }
 import ./growth { Growth }
@@ -77,9 +77,9 @@ pub fn surge(found: Growth, span: Duration) -> Text {
   "sudden growth of {units.show(found.total)} within {shown_time(span)}: {causes.join(", ")}"
 }
 
-pub fn budgets(forecasts: [(Budget, Forecast?)], units: Units) -> Text {
+pub fn budgets(forecasts: [Row], units: Units) -> Text {
   var rows: List<List<Text>> = [["USED", "BUDGET", "PER HOUR", "RUNS OUT", "FOLDER"]]
-  for (budget, forecast) in forecasts {
+  for Row { budget, forecast } in forecasts {
     name = if budget is :folder(path, _) { shown_path(path) } else { "(whole disk)" }
     if forecast is some(Forecast { reading, grown, span, outlook }) {
       rate = if span == 0s { "-" } else { units.show(grown * 1h.micros() / span.micros()) }

@@ -30,13 +30,13 @@ fn Rules.position(self, path: Str) -> Int? {
 pub fn Rules.limit(self, path: Str) -> ByteCount? { @limits.value_at(try @position(path)) }
 
 // Every path that's named, and each folder of the tree that a pattern fits.
-pub fn Rules.paths(self, tree: Tree) -> List<Text> {
+pub fn Rules.paths(self, tree: Tree) -> Set<Text> {
   var paths = @patterns.paths_in(tree)
   for folder, _ in @limits {
     if not is_pattern(folder) { paths.add(folder) }
   }
 
-  paths.keys()
+  paths
 }
 
 // The same, in the order given, with a pattern's by name.
