@@ -98,6 +98,12 @@ pub fn Files.remove_name(edit self, inode: Inode, folder: FolderId) -> Int {
 // The file has to be counted.
 pub fn Files.name_count(self, inode: Inode) -> Int { 1 + (@other_homes.get(inode)?.size else 0) }
 
+// The folder of each name of a file that's counted.
+pub fn Files.all_homes(self, inode: Inode) -> List<FolderId> {
+  home = @by_inode[inode].home
+  if @other_homes.get(inode) is some(others) { others + [home] } else { [home] }
+}
+
 // The files that also have a name outside the tree.
 pub fn Files.linked_outside(self) -> List<Inode> {
   @by_inode.filter_map((inode, file) => {

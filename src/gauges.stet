@@ -6,14 +6,19 @@ import ./budgets { Gauge, Row }
 import ./levels { Levels }
 import ./rules { Rules }
 import ./timeline { Timeline }
-import ./tree { Tree }
+import ./tree { Falls, Tree }
+import ./volume { FolderId }
 
 pub type Gauges {
   rules: Rules,
-  by_path: Map<Text, Gauge> = Map(),
+  pub readonly by_path: Map<Text, Gauge> = Map(),
   disk: Gauge = Gauge.new(:disk, Levels.new()),
   // The history of a path that has no gauge.
   blank: Levels = Levels.new(),
+  // The paths whose lowest level in this step could still fall, by the folder that's there.
+  occupied: Map<FolderId, Text> = Map(),
+  // Those folders, and all that are above them.
+  on_the_way: Set<FolderId> = Set(),
 }
 
 pub fn Gauges.new(take rules: Rules) -> Gauges { Gauges { rules } }
@@ -33,12 +38,31 @@ pub fn Gauges.sample(edit self, tree: Tree, timeline: Timeline) {
   for _, edit gauge in @by_path { gauge.sample(tree, timeline) }
   @disk.sample(tree, timeline)
   @blank.sample(0, timeline)
+  @locate(tree, @by_path.keys())
 }
 
-// Call this after each round.
-pub fn Gauges.note_lows(edit self, tree: Tree) {
-  for _, edit gauge in @by_path { gauge.note_low(tree) }
+// A path with no folder is at its lowest already, so it's left out until the next step.
+fn Gauges.locate(edit self, tree: Tree, take paths: List<Text>) {
+  @occupied.clear()
+  for path in take paths {
+    if tree.find(path) is some(folder) { @occupied[folder] = path }
+  }
+
+  @on_the_way = Set.of(tree.enclosing(@occupied.keys()))
+}
+
+// Call this after each round. There may be thousands of gauges, and few are usually affected.
+pub fn Gauges.note_lows(edit self, tree: Tree, falls: Falls) {
   @disk.note_low(tree)
+  if falls.displaced.any(folder => @on_the_way.has(folder)) {
+    paths = @occupied.values()
+    for path in paths { @by_path[path].note_low(tree) }
+    @locate(tree, paths)
+  } else {
+    for folder in tree.enclosing(falls.shrunk.keys()) {
+      if @occupied.get(folder) is some(path) { @by_path[path].note_low(tree) }
+    }
+  }
 }
 
 // The disk's comes last.

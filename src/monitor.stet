@@ -57,7 +57,8 @@ pub fn Monitor.run_round(edit self, events: Events) {
   deadline = @uptime() + max_round_time
   while @tracker.work() and @uptime() < deadline {}
   @tracker.end_round()
-  @gauges.note_lows(@tracker.tree)
+  falls = @tracker.take_falls()
+  @gauges.note_lows(@tracker.tree, falls)
   @patrol.run(edit @tracker, @uptime())
 
   if @tracker.has_scanned() and not had_scanned {

@@ -1016,3 +1016,28 @@ test "a pattern's row is the one that naming its path would have given" (seed: u
     for _ in 0..2 { Volume.act(Volume.random_action(edit rng)) }
   }
 }
+
+test "a budget's lowest level is the one that looking at every budget in every round would find" (
+  seed: u32,
+  has_short_queue: Bool,
+) {
+  var rng = random.new(seed)
+  budgets = (short_paths() + [""]).filter(_ => rng.below(3) == 0).map(path => rule(path, mib))
+  var monitor = start(Settings { ..settings, budgets })
+  Volume.max_events = if has_short_queue { 2 } else { 1000 }
+  for _ in 0..20 {
+    _ = tasks.sleep(1s)
+    for _ in 0..12 {
+      for _ in 0..rng.below(4) {
+        Volume.upcoming.push_back((rng.below(4), Volume.random_action(edit rng)))
+      }
+
+      monitor.run_round(Events { changes: Volume.take_events() })
+      for _, gauge in monitor.gauges.by_path {
+        var looked_at = copy gauge
+        looked_at.note_low(monitor.tracker.tree)
+        expect looked_at.levels == gauge.levels
+      }
+    }
+  }
+}

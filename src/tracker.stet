@@ -11,7 +11,7 @@ import ./agenda { Agenda, Job }
 import ./history { Tick }
 import ./places { Place }
 import ./tenancies { Mark }
-import ./tree { Tree }
+import ./tree { Falls, Tree }
 import ./volume { FolderId, Inode, Volume, WatchId }
 import ./watches { Watches }
 
@@ -198,6 +198,8 @@ pub fn Tracker.recheck_folder(edit self, folder: FolderId) {
 }
 
 pub fn Tracker.take_changed_files(edit self) -> Set<Inode> { replace(edit @changed_files, Set()) }
+
+pub fn Tracker.take_falls(edit self) -> Falls { @tree.take_falls() }
 
 // The folders in which a change would go unreported.
 pub fn Tracker.blind_spots(self) -> List<FolderId> { @unwatched.keys() + @unreadable.keys() }

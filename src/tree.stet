@@ -22,12 +22,17 @@ import ./volume { FileFacts, FolderId, Inode }
 // the tree is out of date.
 pub type Placement = added | already_there | moved | refused
 
+// What may have lowered the space of the files at some path. Each folder that has `shrunk` stands
+// for those above it too, and each that's been `displaced` from its name for those below it.
+pub data Falls { shrunk: Set<FolderId> = Set(), displaced: Set<FolderId> = Set() }
+
 pub type Tree {
   pub readonly top: FolderId,
   totals: Totals,
   names: Names,
   // Files that have lost a name since they were last seen, and still have another.
   doubtful_files: Set<Inode> = Set(),
+  falls: Falls = Falls {},
   pub readonly journal: Journal = Journal.new(),
   departed: Departed = Departed.new(),
 }
@@ -326,10 +331,10 @@ pub fn Tree.set_folder(edit self, parent: FolderId, name: Str, folder: FolderId)
 
   @clear(parent, name)
   if is_known {
-    @names.unname_folder(
-      folder,
-      @parent(folder) else panic("the top is never inside another folder"),
-    )
+    old_parent = @parent(folder) else panic("the top is never inside another folder")
+    @falls.shrunk.add(old_parent)
+    @falls.displaced.add(folder)
+    @names.unname_folder(folder, old_parent)
     @totals.move_folder(folder, parent)
   } else {
     @totals.add_folder(folder, parent)
@@ -371,6 +376,10 @@ pub fn Tree.set_file(edit self, folder: FolderId, name: Str, facts: FileFacts) -
   before = @totals.update_file(facts)
   prove @totals.files.gains_names(old @totals.files, facts.inode, folder, only_if(is_new_name, 1))
   @journal.record(facts.inode, facts.usage().in_files - before.in_files)
+  if facts.usage().in_files < before.in_files {
+    @falls.shrunk.extend(@totals.files.all_homes(facts.inode))
+  }
+
   facts.usage() != before
 }
 
@@ -386,8 +395,12 @@ pub fn Tree.clear(edit self, folder: FolderId, name: Str) {
   claim @names.only_sets(old @names, folder, name, none)
   claim @has_not_grown(old self)
 
+  if @child(folder, name) is some(:folder(child)) { @falls.displaced.add(child) }
   @names.clear(folder, name)
 }
+
+// Returns those since the last call.
+pub fn Tree.take_falls(edit self) -> Falls { replace(edit @falls, Falls {}) }
 
 // A file may have been written through a name just before it lost that name. The new size can then
 // only be found under one of its others.
@@ -466,6 +479,11 @@ fn Tree.remove_files(edit self, folder: FolderId) {
 
 fn Tree.forget_folder(edit self, folder: FolderId) {
   parent = @parent(folder) else panic("the top is never a stray")
+  if @falls.shrunk.has(folder) {
+    @falls.shrunk.swap_remove(folder)
+    @falls.shrunk.add(parent)
+  }
+
   @totals.remove_folder(folder)
   @names.forget_folder(folder, parent)
 }
@@ -491,6 +509,7 @@ fn Tree.unlink(edit self, link: Link) -> ignorable Bool {
   }
 
   facts = @totals.files.by_inode[inode].facts
+  @falls.shrunk.add(folder)
   names_left = @totals.unlink(inode, folder)
   if names_left == 0 {
     @departed.add_file(folder, @journal.record_departure(inode, facts.usage().in_files))
