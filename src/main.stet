@@ -37,6 +37,7 @@ type Command =
 data Watching {
   // how much space a folder may occupy; a part that's * stands for any folder
   budget: List<Allowance>,
+  budget_file: cli.File?,  // read more budgets from this file, one FOLDER=SIZE a line
   window: Window = 1h,  // how much recent history to go by
   surge: Amount = Amount { bytes: 1 << 30 },  // log growth of this size within 1/12 of the window
   audit_rate: Size = 200,  // recheck N names a second for unreported changes, or 0 for none
@@ -56,7 +57,10 @@ FolderSizes is cli.Cli {
   socket as "-s --socket PATH", bytes as "-b --bytes", command as "COMMAND"
 }
 
-Watching is cli.Cli { budget as "--budget FOLDER=SIZE", surge as "--surge SIZE" }
+Watching is cli.Cli {
+  budget as "--budget FOLDER=SIZE", budget_file as "--budget-file FILE", surge as "--surge SIZE"
+}
+
 Period is cli.Cli
 Listing is cli.Cli { depth as "-d --depth" }
 
@@ -69,7 +73,7 @@ fn scan(path: Path, depth: Size, units: Units) -> Reply {
 }
 
 fn watch(top: Path, socket: Path, options: Watching) -> u8 {
-  Watching { budget: allowances, window, surge, audit_rate } = options
+  Watching { budget: allowances, budget_file, window, surge, audit_rate } = options
   top_path = io.real_path(top)
   var budgets = List<Rule>()
   for Allowance { folder, limit } in allowances {
@@ -80,7 +84,15 @@ fn watch(top: Path, socket: Path, options: Watching) -> u8 {
     budgets.push(Rule { folder: path, limit: limit.bytes })
   }
 
-  daemon.run(top, socket, Settings { top_path, budgets, audit_rate, window, surge: surge.bytes })
+  daemon.run(top, socket, Settings {
+    top_path,
+    budgets,
+    budget_file: budget_file?.path(),
+    audit_rate,
+    window,
+    surge: surge.bytes,
+  })
+
   0
 }
 

@@ -112,3 +112,34 @@ test "a refusal's warnings are printed too" with scenarios {
     }
   })
 }
+
+// The size and the name of each folder's budget.
+fn limits() -> List<Text> {
+  rows = run_command("budgets -s sock -b").stdout
+    .lines()
+    .map(line => line.words().list().map(word => Text(word)))
+  rows[1..rows.size - 1].map(row => "{row[1]} {row[row.size - 1]}")
+}
+
+test "a file's budgets come after those on the command line" with scenarios {
+  with_disk(() => {
+    write_file("limits", "# users\n\nann=3M\n*=2M\n")
+    _ = start_watcher("--budget-file limits --budget ann=1M --budget .=1G")
+    expect limits() == ["1073741824 .", "3145728 ann", "2097152 bob"]
+  })
+}
+
+test "a watcher doesn't start with a bad line in its file of budgets, or without the file"
+    with scenarios {
+  with_disk(() => {
+    command = "watch work -s sock --budget-file limits"
+    expect run_command(command) == CommandResult {
+      exit_code: 1,
+      stderr: "folder-sizes: \"limits\": no such file or folder\n",
+    }
+
+    write_file("limits", "home/*=1M\n# projects\n{each("proj=lots", "../x=1G")}\n")
+    result = run_command(command)
+    expect result.exit_code == 1 and result.stderr.starts_with("folder-sizes: line 3 of limits ")
+  })
+}

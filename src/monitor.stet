@@ -1,5 +1,6 @@
 // All that a running watcher knows, and its answers to questions.
 import system
+import ./budget_file
 import ./folder_names
 import ./gauges { Gauges }
 import ./growth
@@ -18,11 +19,17 @@ import ./volume { FolderId }
 const max_round_time = 20ms
 
 pub data Settings {
-  top_path: Text,  // absolute, with no symbolic links
-  budgets: List<Rule>,
+  top_path: Text,       // absolute, with no symbolic links
+  budgets: List<Rule>,  // those from the command line
+  budget_file: Path? = none,
   audit_rate: Size,
   window: Window,
   surge: ByteCount,  // how much sudden growth is worth a line in the log
+}
+
+fn Settings.read_rules(self) -> Rules {
+  from_file = if @budget_file is some(file) { budget_file.read(file, @top_path) } else { [] }
+  Rules.new(@budgets + from_file)
 }
 
 pub type Monitor {
@@ -43,7 +50,7 @@ pub fn Monitor.new(top: FolderId, settings: Settings) -> Monitor {
     patrol: Patrol.new(settings.audit_rate),
     started: Clock.monotonic(),
     timeline: Timeline.new(settings.window),
-    gauges: Gauges.new(Rules.new(settings.budgets)),
+    gauges: Gauges.new(settings.read_rules()),
     surge_log: SurgeLog.new(settings.surge),
   }
 }
