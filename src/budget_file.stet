@@ -15,7 +15,7 @@ data BadLine { number: Int, problem: Problem }
 
 // A failure names the file, and any first bad line.
 pub fn read(file: Path, top_path: Str) -> List<Rule> {
-  contents = io.read(file) catch e { fail error.other("{e}") }
+  contents = io.read(file)
   parse(contents, top_path) catch BadLine { number, problem } {
     fail error.other("line {number} of {file} {problem.message}")
   }

@@ -25,6 +25,8 @@ pub type Gauge { pub readonly budget: Budget, pub readonly levels: Levels }
 
 pub fn Gauge.new(take budget: Budget, take levels: Levels) -> Gauge { Gauge { budget, levels } }
 
+pub fn Gauge.set_budget(edit self, take budget: Budget) { @budget = budget }
+
 // Returns none if there's no such folder, or the disk doesn't give its size.
 fn Gauge.measure(self, tree: Tree) -> Reading? {
   match @budget {

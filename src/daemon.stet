@@ -149,9 +149,16 @@ fn Daemon.answer_those_ready(edit self) {
   for id, client in copy @clients {
     :waiting(request, asked_in_round, deadline) = client else continue
     is_current = @monitor.tracker.settled_round > asked_in_round
-    if is_current or Clock.monotonic() >= deadline {
-      @reply(id, @monitor.answer(request.question, request.units, is_current))
+    if not is_current and Clock.monotonic() < deadline { continue }
+
+    // A reload waits too, so that what was written before it isn't a rise in a new budget.
+    reply = if request.question is :reload {
+      @monitor.reload(is_current)
+    } else {
+      @monitor.answer(request.question, request.units, is_current)
     }
+
+    @reply(id, reply)
   }
 }
 

@@ -2,42 +2,85 @@
 //
 // A pattern covers endless paths, so one only gets its gauge when a step begins with a folder
 // there. Until then it has held nothing, and its history is that of any other such path.
-import ./budgets { Gauge, Row }
+import ./budgets { Budget, Gauge, Row }
 import ./levels { Levels }
+import ./patterns { Patterns }
 import ./rules { Rules }
 import ./timeline { Timeline }
 import ./tree { Falls, Tree }
 import ./volume { FolderId }
 
+// The patterns from one reload to the next that changed them. `blank` is the history of a path that
+// has been covered, and empty, since the first of those.
+pub data Era { patterns: Patterns, blank: Levels = Levels.new() }
+
 pub type Gauges {
   rules: Rules,
   pub readonly by_path: Map<Text, Gauge> = Map(),
   disk: Gauge = Gauge.new(:disk, Levels.new()),
-  // The history of a path that has no gauge.
-  blank: Levels = Levels.new(),
+  pub readonly eras: List<Era>,  // those of the window, with the present one last
   // The paths whose lowest level in this step could still fall, by the folder that's there.
   occupied: Map<FolderId, Text> = Map(),
   // Those folders, and all that are above them.
   on_the_way: Set<FolderId> = Set(),
 }
 
-pub fn Gauges.new(take rules: Rules) -> Gauges { Gauges { rules } }
+pub fn Gauges.new(rules: Rules) -> Gauges {
+  Gauges { rules, eras: [Era { patterns: rules.patterns }] }
+}
+
+fn budget_at(rules: Rules, path: Str) -> Budget {
+  :folder(path, rules.limit(path) else panic("the rules cover it"))
+}
+
+// The history of a path that has no gauge goes back as far as some pattern has always covered it.
+fn blank_at(eras: [Era], path: Str) -> read Levels {
+  var first = eras.size - 1
+  while first > 0 and eras[first - 1].patterns.best_fit(path) is not none { first -= 1 }
+  eras[first].blank
+}
 
 fn Gauges.unused_gauge(self, path: Str) -> Gauge {
-  Gauge.new(:folder(path, @rules.limit(path) else panic("the rules listed it")), @blank)
+  Gauge.new(budget_at(@rules, path), blank_at(@eras, path))
 }
 
 // Call this once in each tick.
 pub fn Gauges.sample(edit self, tree: Tree, timeline: Timeline) {
   paths = @rules.paths(tree)
-  @by_path.retain((path, gauge) => paths.has(path) or gauge.levels != @blank)
+  @by_path.retain((path, gauge) => paths.has(path) or gauge.levels != blank_at(@eras, path))
   for path in paths {
     if not @by_path.has(path) { @by_path[path] = @unused_gauge(path) }
   }
 
   for _, edit gauge in @by_path { gauge.sample(tree, timeline) }
   @disk.sample(tree, timeline)
-  @blank.sample(0, timeline)
+  for edit era in @eras { era.blank.sample(0, timeline) }
+  while @eras.size > 1 and @eras[0].blank == @eras[1].blank { @eras.remove(0) }
+  @locate(tree, @by_path.keys())
+}
+
+// A path that keeps a budget keeps its history, and one that's newly covered begins it now.
+pub fn Gauges.set_rules(edit self, take rules: Rules, tree: Tree, timeline: Timeline) {
+  @by_path.retain((path, _) => rules.limit(path) is not none)
+  for path in rules.paths(tree) {
+    if @by_path.has(path) { continue }
+    if @rules.limit(path) is not none {
+      @by_path[path] = @unused_gauge(path)
+    } else {
+      var gauge = Gauge.new(budget_at(rules, path), Levels.new())
+      if timeline.has_begun() { gauge.sample(tree, timeline) }
+      @by_path[path] = gauge
+    }
+  }
+
+  for path, edit gauge in @by_path { gauge.set_budget(budget_at(rules, path)) }
+  if rules.patterns != @rules.patterns {
+    var era = Era { patterns: rules.patterns }
+    if timeline.has_begun() { era.blank.sample(0, timeline) }
+    @eras.push(era)
+  }
+
+  @rules = rules
   @locate(tree, @by_path.keys())
 }
 

@@ -32,6 +32,7 @@ type Command =
   | growth(folder: Text?, Period)      // name the folders behind recent growth
   | budgets                            // estimate when each budget, and the disk, will run out
   | rescan                             // have the watcher measure everything again
+  | reload                             // have the watcher read its file of budgets again
   | scan(folder: cli.File, Listing)    // measure a folder once, with no watcher
 
 data Watching {
@@ -112,6 +113,7 @@ fn FolderSizes.run(self) -> u8 {
       @ask(:growth(folder else ".", period.last.map(span => Size(span.ms()))))
     :budgets => @ask(:budgets)
     :rescan => @ask(:rescan)
+    :reload => @ask(:reload)
     :scan(folder, listing) => scan(folder.path(), listing.depth, Units.of(@bytes))
   })
 }

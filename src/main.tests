@@ -1,5 +1,7 @@
 // These tests run the real main on a simulated machine.
-import server/scenarios { CommandResult, HostProcess, run_command, start_command, wait, write_file }
+import server/scenarios {
+  CommandResult, HostProcess, remove_file, run_command, start_command, wait, write_file,
+}
 
 fn with_disk(scene: fn()) {
   files: List<(Str, [u8])> = [("work/ann/notes", [0; 5000]), ("work/bob/builds/out", [0; 20_000])]
@@ -141,5 +143,55 @@ test "a watcher doesn't start with a bad line in its file of budgets, or without
     write_file("limits", "home/*=1M\n# projects\n{each("proj=lots", "../x=1G")}\n")
     result = run_command(command)
     expect result.exit_code == 1 and result.stderr.starts_with("folder-sizes: line 3 of limits ")
+  })
+}
+
+test "a reload takes the whole file, or nothing if a line is bad or it can't be read"
+    with scenarios {
+  with_disk(() => {
+    write_file("limits", "*=100M\n")
+    _ = start_watcher("--budget .=1G --budget-file limits")
+    before = limits()
+    write_file("limits", "*=1M\n# projects\n{each("proj=lots", "../x=1G")}\n")
+    result = run_command("reload -s sock")
+    expect result.exit_code == 1 and result.stderr.starts_with("folder-sizes: line 3 of limits ")
+    remove_file("limits")
+    expect run_command("reload -s sock") == CommandResult {
+      exit_code: 1,
+      stderr: "folder-sizes: \"limits\": no such file or folder\n",
+    }
+
+    expect limits() == before
+
+    write_file("limits", "bob=2M\n")
+    expect run_command("reload -s sock") == CommandResult {}
+    expect limits() == ["1073741824 .", "2097152 bob"]
+  })
+}
+
+test "a reload fails if the watcher has no file of budgets" with scenarios {
+  with_disk(() => {
+    _ = start_watcher()
+    expect run_command("reload -s sock") == CommandResult {
+      exit_code: 1,
+      stderr: "folder-sizes: the watcher was started without --budget-file\n",
+    }
+  })
+}
+
+test "what's written just before a reload isn't a rise, whoever else is asking" with scenarios {
+  with_disk(() => {
+    write_file("limits", "")
+    _ = start_watcher("--budget-file limits")
+    write_file("limits", "*=1M\n")
+    write_file("work/ann/video", [0; 204_800])
+    verbs = ["budgets", "reload", "rescan", "reload", "budgets"]
+    for process in verbs.map(verb => start_command("{verb} -s sock")) {
+      expect process.wait_for_exit(1s) == 0
+      expect process.stdout().contains("ann\n") == process.stdout().contains("bob\n")
+    }
+
+    wait(1m)
+    expect run_command("budgets -s sock").stdout.contains("not growing  ann\n")
   })
 }

@@ -1,4 +1,6 @@
 // All that a running watcher knows, and its answers to questions.
+import error
+import io
 import system
 import ./budget_file
 import ./folder_names
@@ -30,6 +32,14 @@ pub data Settings {
 fn Settings.read_rules(self) -> Rules {
   from_file = if @budget_file is some(file) { budget_file.read(file, @top_path) } else { [] }
   Rules.new(@budgets + from_file)
+}
+
+fn Settings.read_rules_again(self) -> Rules {
+  file = @budget_file else fail error.other("the watcher was started without --budget-file")
+
+  // A pipe would seem empty the second time, or keep the watcher waiting.
+  if io.stat(file) is some(found) and found.kind != :file { fail io.error(file, :not_file) }
+  @read_rules()
 }
 
 pub type Monitor {
@@ -97,6 +107,12 @@ fn Monitor.log_surges(edit self, ended: Tick) {
 
 pub fn Monitor.rescan(edit self) { @tracker.rescan() }
 
+pub fn Monitor.reload(edit self, is_current: Bool) -> Reply {
+  rules = @settings.read_rules_again() catch e { return :refused("{e}", @warnings(is_current)) }
+  @gauges.set_rules(rules, @tracker.tree, @timeline)
+  @answer(:reload, :readable, is_current)
+}
+
 // `is_current` says whether all that happened before the question has been taken in.
 pub fn Monitor.answer(self, question: Question, units: Units, is_current: Bool) -> Reply {
   // Any answer has a warning just when the watcher is behind, or can't read or watch some folder.
@@ -133,7 +149,7 @@ fn Monitor.report(self, question: Question, units: Units) -> Text {
       reports.growth(found, path, @timeline.time_since(first), units)
     }
     :budgets => reports.budgets(@gauges.rows(@tracker.tree, @timeline), units)
-    :rescan => ""
+    :rescan | :reload => ""
   }
 }
 

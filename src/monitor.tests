@@ -1000,6 +1000,13 @@ fn run_both(edit first: Monitor, edit second: Monitor) {
   }
 }
 
+// Only a path that's named has a row while it's missing.
+fn expect_same_rows(monitor: Monitor, named: Monitor) {
+  rows = monitor.rows().filter(row => row.forecast is not none)
+  wanted = named.rows().filter(row => row.forecast is not none)
+  expect rows.size == wanted.size and wanted.all(row => rows.has(row))
+}
+
 test "a pattern's row is the one that naming its path would have given" (seed: u32) {
   var rng = random.new(seed)
   limit = 1 + rng.below(100_000)
@@ -1010,8 +1017,8 @@ test "a pattern's row is the one that naming its path would have given" (seed: u
     Monitor.new(top, Settings { ..settings, budgets: short_paths().map(path => rule(path, limit)) })
   for _ in 0..40 {
     run_both(edit monitor, edit named)
-    (rows, wanted) = (monitor.rows(), named.rows().filter(row => row.forecast is not none))
-    expect rows.size == wanted.size and wanted.all(row => rows.has(row))
+    expect_same_rows(monitor, named)
+    expect monitor.rows().all(row => row.forecast is not none)
     _ = tasks.sleep(random_pause(edit rng))
     for _ in 0..2 { Volume.act(Volume.random_action(edit rng)) }
   }
@@ -1040,4 +1047,77 @@ test "a budget's lowest level is the one that looking at every budget in every r
       }
     }
   }
+}
+
+fn Monitor.set_budgets(edit self, budgets: List<Rule>) {
+  @gauges.set_rules(Rules.new(budgets), @tracker.tree, @timeline)
+}
+
+test "a folder that's made later has the history of every pattern that has covered its path" {
+  var monitor = start_homes()
+  monitor.pass(1h)
+  is_covered_throughout = each(true, false)
+  if not is_covered_throughout { monitor.set_budgets([]) }
+  monitor.set_budgets([rule("*/al", 100 * mib)])
+  monitor.pass(1m)
+  monitor.pass(0s, after: make("home/al", 60))
+  expect monitor.first_budget()
+    == if is_covered_throughout {
+      "60.0 MiB 100.0 MiB 720.0 MiB in 3m 19s home/al"
+    } else {
+      "60.0 MiB 100.0 MiB 3.5 GiB in 39s home/al"
+    }
+}
+
+test "nothing is kept of old patterns, or of a folder that went a window ago" {
+  var monitor = start_homes([fill("home/ann", 5)])
+  monitor.pass(1m)
+  monitor.set_budgets([rule("*/*", mib)])
+  monitor.pass(62m, after: [:remove("home/ann")])
+  expect monitor.gauges.by_path.keys() == ["home/bob"] and monitor.gauges.eras.size == 1
+}
+
+fn random_rules(edit rng: random.Rng) -> List<Rule> {
+  folders: List<Text> = ["*", "*/*", "a/*", "*/a", "*/b", "a", "b", "a/a", "a/b", "b/a"]
+  folders.filter(_ => rng.below(3) == 0).map(folder => rule(folder, 1 + rng.below(100_000)))
+}
+
+// Names each path that the rules cover.
+fn spelled_out(budgets: [Rule]) -> List<Rule> {
+  rules = Rules.new(budgets)
+  short_paths().filter_map(path => rule(path, try rules.limit(path)))
+}
+
+test "a reload changes no total, growth or rate, and patterns go on matching their names" (
+  seed: u32,
+) {
+  var rng = random.new(seed)
+  act(sample)
+  var monitor = Monitor.new(top, settings), named = Monitor.new(top, settings)
+  for _ in 0..40 {
+    if rng.below(4) == 0 {
+      (before, budgets) = (copy monitor, random_rules(edit rng))
+      monitor.set_budgets(budgets)
+      named.set_budgets(spelled_out(budgets))
+      for question in [Question.totals(".", 9), :growth(".", none)] {
+        expect monitor.ask(question) == before.ask(question)
+      }
+
+      (rates, old_rates) = (monitor.rates(), before.rates())
+      for path, rate in rates { expect rate == (old_rates.get(path) else (0, 0s)) }
+    }
+
+    run_both(edit monitor, edit named)
+    expect_same_rows(monitor, named)
+    _ = tasks.sleep(random_pause(edit rng))
+    for _ in 0..2 { Volume.act(Volume.random_action(edit rng)) }
+  }
+}
+
+fn Monitor.rates(self) -> Map<Text, (ByteCount, Duration)> {
+  Map.of_pairs(@rows().filter_map(row => {
+    forecast = try row.forecast
+    name: Text = if row.budget is :folder(path, _) { path } else { "disk" }
+    (name, (forecast.grown, forecast.span))
+  }))
 }

@@ -11,6 +11,8 @@ data Fork { by_name: Map<Text, Size> = Map(), by_star: Size? = none, ending_here
 // They're merged by their first parts, so a path isn't tried against each in turn.
 pub type Patterns { forks: List<Fork> }
 
+pub Patterns is Equal
+
 pub fn Patterns.new(patterns: [Text]) -> Patterns {
   var forks: List<Fork> = [Fork {}]
   for pattern in patterns {

@@ -8,6 +8,7 @@ pub type Question =
   | growth(folder: Text, last_ms: Size?)
   | budgets
   | rescan
+  | reload
 
 // The watcher takes up to `wait_ms` to catch up before it answers.
 pub data Request { question: Question, units: Units, wait_ms: Size }

@@ -22,6 +22,8 @@ pub fn Timeline.advance(edit self, uptime: Duration) -> Bool {
   before != @tick()
 }
 
+pub fn Timeline.has_begun(self) -> Bool { @began is not none }
+
 fn Timeline.tick_length(self) -> Duration { @window / ticks_kept }
 
 pub fn Timeline.tick(self) -> Tick { @elapsed / @tick_length() }
