@@ -1,4 +1,5 @@
 // The limits that administrators have set, and how fast each is filling.
+import ./alarms { Caution, State }
 import ./forecast { Outlook, Trend }
 import ./levels { Levels }
 import ./timeline { Timeline }
@@ -18,7 +19,7 @@ pub data Reading { limit: ByteCount, used: ByteCount, level: ByteCount }
 pub data Forecast { reading: Reading, grown: ByteCount, span: Duration, outlook: Outlook }
 
 // The forecast is none if there's no such folder, or the disk doesn't give its size.
-pub data Row { budget: Budget, forecast: Forecast? }
+pub data Row { budget: Budget, forecast: Forecast?, state: State }
 
 // Measures one budget.
 pub type Gauge { pub readonly budget: Budget, pub readonly levels: Levels }
@@ -68,6 +69,12 @@ pub fn Gauge.forecast(self, tree: Tree, timeline: Timeline) -> Forecast? {
   }
 }
 
-pub fn Gauge.row(self, tree: Tree, timeline: Timeline) -> Row {
-  Row { budget: @budget, forecast: @forecast(tree, timeline) }
+pub fn Gauge.row(self, tree: Tree, timeline: Timeline, caution: Caution) -> Row {
+  found = @forecast(tree, timeline)
+    else return Row { budget: @budget, forecast: none, state: :fine }
+  Row {
+    budget: @budget,
+    forecast: found,
+    state: caution.state(found.outlook, @levels.span(timeline)),
+  }
 }

@@ -2,6 +2,7 @@
 //
 // A pattern covers endless paths, so one only gets its gauge when a step begins with a folder
 // there. Until then it has held nothing, and its history is that of any other such path.
+import ./alarms { Caution }
 import ./budgets { Budget, Gauge, Row }
 import ./levels { Levels }
 import ./patterns { Patterns }
@@ -16,6 +17,7 @@ pub data Era { patterns: Patterns, blank: Levels = Levels.new() }
 
 pub type Gauges {
   rules: Rules,
+  caution: Caution,
   pub readonly by_path: Map<Text, Gauge> = Map(),
   disk: Gauge = Gauge.new(:disk, Levels.new()),
   pub readonly eras: List<Era>,  // those of the window, with the present one last
@@ -25,8 +27,8 @@ pub type Gauges {
   on_the_way: Set<FolderId> = Set(),
 }
 
-pub fn Gauges.new(rules: Rules) -> Gauges {
-  Gauges { rules, eras: [Era { patterns: rules.patterns }] }
+pub fn Gauges.new(rules: Rules, caution: Caution) -> Gauges {
+  Gauges { rules, caution, eras: [Era { patterns: rules.patterns }] }
 }
 
 fn budget_at(rules: Rules, path: Str) -> Budget {
@@ -111,11 +113,11 @@ pub fn Gauges.note_lows(edit self, tree: Tree, falls: Falls) {
 // The disk's comes last.
 pub fn Gauges.rows(self, tree: Tree, timeline: Timeline) -> List<Row> {
   var rows = @rules.paths_in_order(tree).map(path => if @by_path.get(path) is some(gauge) {
-    gauge.row(tree, timeline)
+    gauge.row(tree, timeline, @caution)
   } else {
-    @unused_gauge(path).row(tree, timeline)
+    @unused_gauge(path).row(tree, timeline, @caution)
   })
 
-  rows.push(@disk.row(tree, timeline))
+  rows.push(@disk.row(tree, timeline, @caution))
   rows
 }

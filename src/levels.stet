@@ -27,6 +27,11 @@ pub fn Levels.note_low(edit self, level: ByteCount) {
   if edit @samples.last() is some(latest) { latest.lowest = min(latest.lowest, level) }
 }
 
+// How far back they go.
+pub fn Levels.span(self, timeline: Timeline) -> Duration {
+  if @samples.first() is some(oldest) { timeline.elapsed - oldest.at } else { 0s }
+}
+
 pub fn Levels.trend(self, level: ByteCount, timeline: Timeline) -> Trend {
   if @samples.is_empty() { return Trend { grown: 0, span: 0s } }
   steps = @samples.map(sample => Step {

@@ -17,6 +17,7 @@ import ./volume { Volume }
 // The exit codes. A wrong command line is 2.
 const failed = 1
 const incomplete = 3
+const alarming = 4
 
 // Keeps the size of every folder current, and says where the space is going.
 data FolderSizes {
@@ -28,18 +29,20 @@ data FolderSizes {
 
 type Command =
   | watch(folder: cli.File, Watching)  // measure a folder, and keep its totals current
-  | totals(folder: Text?, Listing)     // show the watcher's totals
-  | growth(folder: Text?, Period)      // name the folders behind recent growth
-  | budgets                            // estimate when each budget, and the disk, will run out
-  | rescan                             // have the watcher measure everything again
-  | reload                             // have the watcher read its file of budgets again
-  | scan(folder: cli.File, Listing)    // measure a folder once, with no watcher
+  | totals(folder: Text?, Listing)  // show the watcher's totals
+  | growth(folder: Text?, Period)  // name the folders behind recent growth
+  | budgets  // estimate when each budget, and the disk, will run out
+  | check  // show just the budgets that are used up or running out, and exit with 4 if any is
+  | rescan  // have the watcher measure everything again
+  | reload  // have the watcher read its file of budgets again
+  | scan(folder: cli.File, Listing)  // measure a folder once, with no watcher
 
 data Watching {
   // how much space a folder may occupy; a part that's * stands for any folder
   budget: List<Allowance>,
   budget_file: cli.File?,  // read more budgets from this file, one FOLDER=SIZE a line
   window: Window = 1h,  // how much recent history to go by
+  warn: Span?,  // log a budget that will run out within this time (default: the window)
   surge: Amount = Amount { bytes: 1 << 30 },  // log growth of this size within 1/12 of the window
   audit_rate: Size = 200,  // recheck N names a second for unreported changes, or 0 for none
 }
@@ -59,7 +62,10 @@ FolderSizes is cli.Cli {
 }
 
 Watching is cli.Cli {
-  budget as "--budget FOLDER=SIZE", budget_file as "--budget-file FILE", surge as "--surge SIZE"
+  budget as "--budget FOLDER=SIZE",
+  budget_file as "--budget-file FILE",
+  warn as "--warn TIME",
+  surge as "--surge SIZE"
 }
 
 Period is cli.Cli
@@ -74,7 +80,7 @@ fn scan(path: Path, depth: Size, units: Units) -> Reply {
 }
 
 fn watch(top: Path, socket: Path, options: Watching) -> u8 {
-  Watching { budget: allowances, budget_file, window, surge, audit_rate } = options
+  Watching { budget: allowances, budget_file, window, warn, surge, audit_rate } = options
   top_path = io.real_path(top)
   var budgets = List<Rule>()
   for Allowance { folder, limit } in allowances {
@@ -91,6 +97,7 @@ fn watch(top: Path, socket: Path, options: Watching) -> u8 {
     budget_file: budget_file?.path(),
     audit_rate,
     window,
+    warn,
     surge: surge.bytes,
   })
 
@@ -112,6 +119,7 @@ fn FolderSizes.run(self) -> u8 {
     :growth(folder, period) =>
       @ask(:growth(folder else ".", period.last.map(span => Size(span.ms()))))
     :budgets => @ask(:budgets)
+    :check => return show_check(@ask(:check))
     :rescan => @ask(:rescan)
     :reload => @ask(:reload)
     :scan(folder, listing) => scan(folder.path(), listing.depth, Units.of(@bytes))
@@ -129,6 +137,11 @@ fn show(reply: Reply) -> u8 {
 
   for warning in reply.warnings() { io.print_error("folder-sizes: {warning}") }
   code
+}
+
+fn show_check(reply: Reply) -> u8 {
+  code = show(reply)
+  if reply is :report(text, _) and not text.is_empty() { alarming } else { code }
 }
 
 fn main() -> u8 {

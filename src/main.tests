@@ -195,3 +195,25 @@ test "what's written just before a reload isn't a rise, whoever else is asking" 
     expect run_command("budgets -s sock").stdout.contains("not growing  ann\n")
   })
 }
+
+test "check exits with 4 if a budget isn't fine, and otherwise with 0, or 3 if it warns"
+    with scenarios {
+  with_disk(() => {
+    _ = start_watcher("--budget *=1M --warn 10m")
+    wait(5m)
+    write_file("work/ann/video", [0; 204_800])
+    expect run_command("check -s sock") == CommandResult {}
+    warning = "folder-sizes: the watcher is still catching up, so the totals may be stale\n"
+    expect run_command("check -s sock --wait 0s") == CommandResult { exit_code: 3, stderr: warning }
+
+    write_file("work/ann/sound", [0; 204_800])
+    stdout = """
+           USED   BUDGET  PER HOUR  RUNS OUT   FOLDER
+      409.0 KiB  1.0 MiB   4.7 MiB  in 7m 41s  ann
+
+      """
+    expect run_command("check -s sock") == CommandResult { exit_code: 4, stdout }
+    expect run_command("check -s sock --wait 0s")
+      == CommandResult { exit_code: 4, stdout, stderr: warning }
+  })
+}

@@ -2,6 +2,7 @@
 import error
 import io
 import system
+import ./alarms { Caution }
 import ./budget_file
 import ./folder_names
 import ./gauges { Gauges }
@@ -26,7 +27,13 @@ pub data Settings {
   budget_file: Path? = none,
   audit_rate: Size,
   window: Window,
+  // how soon a budget has to run out for an alarm, if not within the window
+  warn: Duration? = none,
   surge: ByteCount,  // how much sudden growth is worth a line in the log
+}
+
+fn Settings.caution(self) -> Caution {
+  Caution { within: @warn else @window, min_history: @window / 12 }
 }
 
 fn Settings.read_rules(self) -> Rules {
@@ -60,7 +67,7 @@ pub fn Monitor.new(top: FolderId, settings: Settings) -> Monitor {
     patrol: Patrol.new(settings.audit_rate),
     started: Clock.monotonic(),
     timeline: Timeline.new(settings.window),
-    gauges: Gauges.new(settings.read_rules()),
+    gauges: Gauges.new(settings.read_rules(), settings.caution()),
     surge_log: SurgeLog.new(settings.surge),
   }
 }
@@ -149,6 +156,7 @@ fn Monitor.report(self, question: Question, units: Units) -> Text {
       reports.growth(found, path, @timeline.time_since(first), units)
     }
     :budgets => reports.budgets(@gauges.rows(@tracker.tree, @timeline), units)
+    :check => reports.check(@gauges.rows(@tracker.tree, @timeline), units)
     :rescan | :reload => ""
   }
 }

@@ -197,7 +197,7 @@ test "a budget's rate is its fastest rise since any step's fresh scans, and give
     window_start = steps[steps.size - 1].began - settings.window
     window = steps[(steps.find_last_where(step => step.began <= window_start) else 0)..]
     history = elapsed - window[0].began
-    for Row { budget, forecast } in monitor.rows() {
+    for Row { budget, forecast, .. } in monitor.rows() {
       :folder(path, limit) = budget else continue
       now = Volume.fresh_scan().get(path)
       expect (forecast is none) == (now is none)
@@ -1120,4 +1120,32 @@ fn Monitor.rates(self) -> Map<Text, (ByteCount, Duration)> {
     name: Text = if row.budget is :folder(path, _) { path } else { "disk" }
     (name, (forecast.grown, forecast.span))
   }))
+}
+
+// The folder in each row of `check`.
+fn Monitor.checked(self) -> List<Text> {
+  lines = @lines(:check)
+  expect lines.is_empty() or lines[0] == "USED BUDGET PER HOUR RUNS OUT FOLDER"
+  for line in lines { expect @lines(:budgets).has(line) }
+  lines.last_items(max(lines.size - 1, 0))
+    .map(line => Text(line.cut_last(' ').1 else panic("it has columns")))
+}
+
+// Two are used up, and three are running out, of which two tie.
+const crowded: List<(Text, Int)> = [
+  ("e", 101),
+  ("c", 20),
+  ("f", 60),
+  ("d", 150),
+  ("b", 20),
+  ("a", 1),
+]
+
+test "check lists the budgets that aren't fine: used up first, then soonest, then by name" {
+  budgets = crowded.map(((name, _)) => rule(name, 100 * mib)) + [rule("missing", 1)]
+  var monitor = start_homes(chosen: Settings { ..home_settings, budgets })
+  monitor.pass(1h)
+  expect monitor.ask(:check) == :report("", [])
+  monitor.pass(0s, after: crowded.flat_map(((name, mibs)) => make(name, mibs)))
+  expect monitor.checked() == ["d", "e", "f", "b", "c"]
 }

@@ -7,6 +7,7 @@ pub type Question =
   | totals(folder: Text, depth: Size)
   | growth(folder: Text, last_ms: Size?)
   | budgets
+  | check
   | rescan
   | reload
 

@@ -1,7 +1,7 @@
 // The text that an administrator reads.
 import printf
 import unicode
-import ./budgets { Forecast, Row }
+import ./budgets { Budget, Forecast, Row }
 import ./folder_names { joined }
 import ./forecast { Outlook }
 import ./growth { Growth }
@@ -77,10 +77,30 @@ pub fn surge(found: Growth, span: Duration) -> Text {
   "sudden growth of {units.show(found.total)} within {shown_time(span)}: {causes.join(", ")}"
 }
 
+fn shown_budget(budget: Budget) -> Text {
+  if budget is :folder(path, _) { shown_path(path) } else { "(whole disk)" }
+}
+
+// Those that are used up come first, then the soonest to run out, and then the rest. Ties go by
+// name.
+pub fn by_urgency(rows: [Row]) -> List<Row> {
+  rows.sorted_by(row => {
+    outlook = row.forecast?.outlook
+    ms = if row.state == :running_out and outlook is some(:runs_out(left)) { left } else { 0 }
+    (Int(row.state), ms, shown_budget(row.budget))
+  })
+}
+
+// It's empty if every budget is fine.
+pub fn check(rows: [Row], units: Units) -> Text {
+  worrying = rows.filter(row => row.state != :fine)
+  if worrying.is_empty() { "" } else { budgets(by_urgency(worrying), units) }
+}
+
 pub fn budgets(forecasts: [Row], units: Units) -> Text {
   var rows: List<List<Text>> = [["USED", "BUDGET", "PER HOUR", "RUNS OUT", "FOLDER"]]
-  for Row { budget, forecast } in forecasts {
-    name = if budget is :folder(path, _) { shown_path(path) } else { "(whole disk)" }
+  for Row { budget, forecast, .. } in forecasts {
+    name = shown_budget(budget)
     if forecast is some(Forecast { reading, grown, span, outlook }) {
       rate = if span == 0s { "-" } else { units.show(grown * 1h.micros() / span.micros()) }
       rows.push([
