@@ -1,8 +1,14 @@
-// How worried to be about a budget.
+// How worried to be about a budget, and when to say so in the log.
 import ./forecast { Outlook }
+import ./history { Tick }
+
+// A budget has to be better for this many steps in a row before the log says so.
+const steps_to_recover = 10
 
 // The worst comes first.
 pub type State = used_up | running_out | fine
+
+fn State.is_worse_than(self, other: State) -> Bool { Int(self) < Int(other) }
 
 // An estimate is worth a warning if it's at most `within`, and is from at least `min_history`.
 pub data Caution { within: Duration, min_history: Duration }
@@ -23,3 +29,21 @@ const usual = Caution { within: 1h, min_history: 5m }
 expect usual.state(:runs_out(3_600_000), 5m) == :running_out
 expect usual.state(:runs_out(3_600_001), 5m) == :fine and usual.state(:runs_out(1), 299s) == :fine
 expect usual.state(:used_up, 0s) == :used_up
+
+pub type Alarm {
+  // What the budget's last line said.
+  pub readonly logged: State = :fine,
+  // It has been better than that at the end of every step from this one on.
+  better_since: Tick? = none,
+}
+
+pub fn Alarm.new() -> Alarm { Alarm {} }
+
+// Call this as the tick `now` begins. Returns true if the state is to be logged.
+pub fn Alarm.judge(edit self, state: State, now: Tick) -> Bool {
+  @better_since = if @logged.is_worse_than(state) { @better_since else now } else { none }
+  has_recovered = @better_since is some(first) and now - first + 1 >= steps_to_recover
+  if not state.is_worse_than(@logged) and not has_recovered { return false }
+  self = Alarm { logged: state }
+  true
+}

@@ -1,5 +1,5 @@
 // The limits that administrators have set, and how fast each is filling.
-import ./alarms { Caution, State }
+import ./alarms { Alarm, Caution, State }
 import ./forecast { Outlook, Trend }
 import ./levels { Levels }
 import ./timeline { Timeline }
@@ -22,7 +22,11 @@ pub data Forecast { reading: Reading, grown: ByteCount, span: Duration, outlook:
 pub data Row { budget: Budget, forecast: Forecast?, state: State }
 
 // Measures one budget.
-pub type Gauge { pub readonly budget: Budget, pub readonly levels: Levels }
+pub type Gauge {
+  pub readonly budget: Budget,
+  pub readonly levels: Levels,
+  pub readonly alarm: Alarm = Alarm.new(),
+}
 
 pub fn Gauge.new(take budget: Budget, take levels: Levels) -> Gauge { Gauge { budget, levels } }
 
@@ -77,4 +81,10 @@ pub fn Gauge.row(self, tree: Tree, timeline: Timeline, caution: Caution) -> Row 
     forecast: found,
     state: caution.state(found.outlook, @levels.span(timeline)),
   }
+}
+
+// Call this as each step ends. Returns the row if it's to be logged.
+pub fn Gauge.judge(edit self, tree: Tree, timeline: Timeline, caution: Caution) -> Row? {
+  row = @row(tree, timeline, caution)
+  if @alarm.judge(row.state, timeline.tick()) { row } else { none }
 }

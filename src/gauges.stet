@@ -49,7 +49,10 @@ fn Gauges.unused_gauge(self, path: Str) -> Gauge {
 // Call this once in each tick.
 pub fn Gauges.sample(edit self, tree: Tree, timeline: Timeline) {
   paths = @rules.paths(tree)
-  @by_path.retain((path, gauge) => paths.has(path) or gauge.levels != blank_at(@eras, path))
+  @by_path.retain((path, gauge) => {
+    paths.has(path) or gauge.alarm.logged != :fine or gauge.levels != blank_at(@eras, path)
+  })
+
   for path in paths {
     if not @by_path.has(path) { @by_path[path] = @unused_gauge(path) }
   }
@@ -120,4 +123,15 @@ pub fn Gauges.rows(self, tree: Tree, timeline: Timeline) -> List<Row> {
 
   rows.push(@disk.row(tree, timeline, @caution))
   rows
+}
+
+// Call this as each step ends, after `sample`. Returns the rows that are to be logged.
+pub fn Gauges.take_alarms(edit self, tree: Tree, timeline: Timeline) -> List<Row> {
+  var due = List<Row>()
+  for _, edit gauge in @by_path {
+    if gauge.judge(tree, timeline, @caution) is some(row) { due.push(row) }
+  }
+
+  if @disk.judge(tree, timeline, @caution) is some(row) { due.push(row) }
+  due
 }

@@ -96,12 +96,13 @@ pub fn Monitor.run_round(edit self, events: Events) {
 }
 
 fn Monitor.advance_time(edit self) {
-  ended = @timeline.tick()
+  (had_begun, ended) = (@timeline.has_begun(), @timeline.tick())
   is_new_tick = @timeline.advance(@uptime())
   if not is_new_tick { return }
   @log_surges(ended)  // This comes first, since after a long sleep the journal forgets it all.
   @tracker.advance_journal(@timeline.tick())
   @gauges.sample(@tracker.tree, @timeline)
+  if had_begun { @log_alarms() }
 }
 
 // This is called as a tick begins, so no growth is logged twice. `ended` is the last one in which
@@ -109,6 +110,12 @@ fn Monitor.advance_time(edit self) {
 fn Monitor.log_surges(edit self, ended: Tick) {
   for line in @surge_log.take_lines(edit @tracker, ended + 1, @timeline.tick()) {
     Log.line("{system.unquoted_line(reports.surge(line.found, @timeline.time_since(line.first)))}")
+  }
+}
+
+fn Monitor.log_alarms(edit self) {
+  for row in reports.by_urgency(@gauges.take_alarms(@tracker.tree, @timeline)) {
+    Log.line("{system.unquoted_line(reports.alarm(row))}")
   }
 }
 

@@ -1149,3 +1149,145 @@ test "check lists the budgets that aren't fine: used up first, then soonest, the
   monitor.pass(0s, after: crowded.flat_map(((name, mibs)) => make(name, mibs)))
   expect monitor.checked() == ["d", "e", "f", "b", "c"]
 }
+
+fn alarms() -> List<Text> { Log.lines.filter(line => line.starts_with("budget ")) }
+
+// Returns the alarms that are logged meanwhile.
+fn Monitor.alarms_in(edit self, time: Duration, after: [Action] = []) -> List<Text> {
+  count = alarms().size
+  @pass(time, after)
+  alarms()[count..]
+}
+
+fn start_quiet_homes(actions: List<Action> = [], chosen: Settings = home_settings) -> Monitor {
+  var monitor = start_homes(actions, chosen)
+  expect monitor.alarms_in(1h).is_empty()
+  monitor
+}
+
+const bob_is_fine = "budget home/bob is fine again"
+
+test "a budget is logged once as it runs out, once when it's used up, and when it stays fine" {
+  var monitor = start_quiet_homes()
+  expect monitor.alarms_in(30s, after: make("home/bob/run", 60))
+    == ["budget home/bob runs out in 3m 19s: 60.0 MiB of 100.0 MiB used"]
+  expect monitor.checked() == ["home/bob"] and monitor.alarms_in(90s).is_empty()
+  expect monitor.alarms_in(2h, after: [fill("home/bob/run", 110)])
+    == ["budget home/bob is used up: 110.0 MiB of 100.0 MiB used"]
+
+  expect monitor.alarms_in(0s, after: [fill("home/bob/run", 30)]).is_empty()
+  expect monitor.checked().is_empty() and monitor.alarms_in(2m).is_empty()
+  if each(true, false) {
+    expect monitor.alarms_in(2h, after: [fill("home/bob/run", 110)]).is_empty()
+  } else {
+    expect monitor.alarms_in(150s).is_empty() and monitor.alarms_in(30s) == [bob_is_fine]
+    expect monitor.alarms_in(2h).is_empty()
+  }
+}
+
+test "an estimate is only logged if it's within --warn" {
+  mibs = each(5, 10)
+  warn: Duration? = if mibs == 5 { none } else { 30m }
+  var monitor = start_quiet_homes(chosen: Settings { ..home_settings, warn })
+  expect monitor.alarms_in(30s, after: [fill("home/bob", mibs)]).is_empty()
+  expect monitor.lines(:budgets)[2]
+    .ends_with(if mibs == 5 { "in 1h 34m home/bob" } else { "in 44m 59s home/bob" })
+  expect monitor.alarms_in(2h).is_empty()
+}
+
+test "a budget is fine again when its estimate has grown past the window" {
+  var monitor = start_quiet_homes()
+  expect monitor.alarms_in(11m, after: [fill("home/bob", 10)])
+    == ["budget home/bob runs out in 44m 59s: 10.0 MiB of 100.0 MiB used"]
+  expect monitor.alarms_in(30s) == [bob_is_fine]
+}
+
+test "a new watcher logs what's used up after one step, and an estimate after ten" {
+  var monitor = start_homes([fill("home/ann", 120)])
+  expect alarms().is_empty()
+  expect monitor.alarms_in(30s) == ["budget home/ann is used up: 120.0 MiB of 100.0 MiB used"]
+  monitor.pass(30s)
+  expect monitor.alarms_in(210s, after: [fill("home/bob", 60)]).is_empty()
+  expect monitor.checked() == ["home/ann"]
+  expect monitor.alarms_in(30s)
+    == ["budget home/bob runs out in 3m 19s: 60.0 MiB of 100.0 MiB used"]
+  expect monitor.checked() == ["home/ann", "home/bob"]
+}
+
+test "a budget that's raised keeps its rate and its alarm, and a new one starts afresh" {
+  var monitor = start_quiet_homes(make("proj", 90))
+  expect monitor.alarms_in(1m, after: make("home/bob/run", 60)).size == 1
+  monitor.set_budgets(home_settings.budgets + [rule("home/bob", 10 << 30), rule("proj", 100 * mib)])
+  expect monitor.lines(:budgets)[2].ends_with(" {720 * mib} in 14h 8m home/bob")
+  expect monitor.alarms_in(270s).is_empty() and monitor.alarms_in(30s) == [bob_is_fine]
+  expect monitor.lines(:budgets)[3].ends_with(" 0 not growing proj")
+  expect monitor.growth_of(".") == ["60", "home/bob/run 60"] and monitor.alarms_in(2h).is_empty()
+}
+
+test "a dropped budget goes silently, but one whose folder has gone is fine again" {
+  var monitor = start_homes([fill("home/ann", 120), fill("home/bob", 120)])
+  expect monitor.alarms_in(1m).size == 2
+  monitor.set_budgets([rule("*/bob", 100 * mib)])
+  expect monitor.alarms_in(2h, after: [:remove("home/bob")]) == [bob_is_fine]
+}
+
+test "an empty folder that used up its budget is fine again when it has gone" {
+  var monitor = start_homes(chosen: Settings { ..home_settings, budgets: [rule("*/bob", 1)] })
+  expect monitor.alarms_in(1m).size == 1
+  expect monitor.alarms_in(5m, after: [:remove("home/bob")]) == [bob_is_fine]
+}
+
+test "a step's alarms go as check's rows do, with the fine ones last" {
+  budgets = crowded.map(((name, _)) => rule(name, 100 * mib))
+  var monitor = start_homes(make("a", 100), Settings { ..home_settings, budgets })
+  monitor.pass(1h)
+  monitor.pass(270s, after: [fill("a", 1)])
+  lines = monitor.alarms_in(30s, after: crowded.flat_map(((name, mibs)) => make(name, mibs)))
+  expect lines.map(line => line.words().list()[1..3].join(" "))
+    == ["d is", "e is", "f runs", "b runs", "c runs", "a is"]
+}
+
+test "the disk has alarms too, which come after a step's sudden growth" {
+  var monitor = start_quiet_homes(chosen: Settings { ..home_settings, budgets: [], surge: mib })
+  Volume.size = 100 * mib
+  monitor.pass(30s, after: [fill("home/bob", 60)])
+  expect Log.lines[1..] == [
+    "sudden growth of 60.0 MiB within 5m 0s: 60.0 MiB in home/bob",
+    "budget (whole disk) runs out in 3m 19s: 60.0 MiB of 100.0 MiB used",
+  ]
+}
+
+// How bad a row of `budgets` is, from its own words. The window is 2m, and --warn is 59.999s.
+fn badness(row: Str, history: Duration) -> Int {
+  if row.contains("used up") { return 2 }
+  words = row.words().list()
+  if history >= 10s and words[3] == "in" and words[4].ends_with("s") { 1 } else { 0 }
+}
+
+test "a budget is logged when it's worse than its last line, or has been better for ten steps" (
+  seed: u32,
+) {
+  var rng = random.new(seed)
+  budgets: List<Rule> = [rule("home/bob", 100 * mib)]
+  var monitor =
+    start_homes(chosen: Settings { ..home_settings, window: 2m, warn: 59_999ms, budgets })
+  var said = 0, since_line = List<Int>()
+  for second in 1..=150 {
+    if rng.below(8) == 0 {
+      act(if rng.below(6) == 0 { [:remove("home/bob")] } else { make("home/bob", rng.below(130)) })
+    }
+
+    monitor.catch_up()
+    count = alarms().size
+    _ = tasks.sleep(1s)
+    monitor.catch_up()
+    now = badness(monitor.lines(:budgets)[1], second * 1s)
+    since_line.push(now)
+    is_due = now > said or since_line.last_items(10).count(earlier => earlier < said) == 10
+    expect alarms().size == count + if is_due { 1 } else { 0 }
+    if not is_due { continue }
+    expect alarms()[count].contains(["is fine again", "runs out in", "is used up"][now])
+    said = now
+    since_line.clear()
+  }
+}

@@ -91,6 +91,15 @@ pub fn by_urgency(rows: [Row]) -> List<Row> {
   })
 }
 
+pub fn alarm(row: Row) -> Text {
+  name = shown_budget(row.budget)
+  if row.state == :fine { return "budget {name} is fine again" }
+  Forecast { reading, outlook, .. } = row.forecast else panic("what can't be measured is fine")
+  verb = if row.state == :used_up { "is" } else { "runs out" }
+  (used, limit) = (Units.readable.show(reading.used), Units.readable.show(reading.limit))
+  "budget {name} {verb} {shown_outlook(outlook)}: {used} of {limit} used"
+}
+
 // It's empty if every budget is fine.
 pub fn check(rows: [Row], units: Units) -> Text {
   worrying = rows.filter(row => row.state != :fine)
