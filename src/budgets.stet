@@ -11,6 +11,11 @@ import ./volume { Volume }
 // too.
 pub type Budget = folder(path: Text, limit: ByteCount) | disk
 
+// Where the growth that fills it is looked for, which is the top for the disk.
+pub fn Budget.path(self) -> Str {
+  if self is :folder(path, _) { path } else { "" }
+}
+
 // `level` is what the trend is taken from. For a folder it leaves out the blocks of folders
 // themselves, which a move can change.
 pub data Reading { limit: ByteCount, used: ByteCount, level: ByteCount }

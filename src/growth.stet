@@ -18,6 +18,15 @@ pub fn measure(tree: Tree, start: FolderId, start_path: Str, first: Tick) -> Gro
   explain(tree, tree.growth_by_subtree(first, start), start, start_path)
 }
 
+// What `measure` gives for each of these paths that has a folder.
+pub fn measure_each(tree: Tree, paths: [Text], first: Tick) -> Map<Text, Growth> {
+  if paths.is_empty() { return Map() }
+  subjects = Map.of_pairs(paths.filter_map(path => (try tree.find(path), path)))
+  Map.of_pairs(tree.growth_within_each(first, Set.of(subjects.keys())).map((folder, own) => {
+    (subjects[folder], explain(tree, tree.sum_upward(own), folder, subjects[folder]))
+  }))
+}
+
 // Finds the causes in `start`, given how much each subtree grew.
 pub fn explain(
   tree: Tree,

@@ -114,8 +114,11 @@ fn Monitor.log_surges(edit self, ended: Tick) {
 }
 
 fn Monitor.log_alarms(edit self) {
-  for row in reports.by_urgency(@gauges.take_alarms(@tracker.tree, @timeline)) {
-    Log.line("{system.unquoted_line(reports.alarm(row))}")
+  rows = reports.by_urgency(@gauges.take_alarms(@tracker.tree, @timeline))
+  paths = rows.filter(row => row.state != :fine).map(row => Text(row.budget.path()))
+  grown = growth.measure_each(@tracker.tree, paths, @timeline.first_tick_of(forever))
+  for row in rows {
+    Log.line("{system.unquoted_line(reports.alarm(row, grown))}")
   }
 }
 

@@ -1170,10 +1170,10 @@ const bob_is_fine = "budget home/bob is fine again"
 test "a budget is logged once as it runs out, once when it's used up, and when it stays fine" {
   var monitor = start_quiet_homes()
   expect monitor.alarms_in(30s, after: make("home/bob/run", 60))
-    == ["budget home/bob runs out in 3m 19s: 60.0 MiB of 100.0 MiB used"]
+    == ["budget home/bob runs out in 3m 19s: 60.0 MiB of 100.0 MiB used; 60.0 MiB in home/bob/run"]
   expect monitor.checked() == ["home/bob"] and monitor.alarms_in(90s).is_empty()
   expect monitor.alarms_in(2h, after: [fill("home/bob/run", 110)])
-    == ["budget home/bob is used up: 110.0 MiB of 100.0 MiB used"]
+    == ["budget home/bob is used up: 110.0 MiB of 100.0 MiB used; 110.0 MiB in home/bob/run"]
 
   expect monitor.alarms_in(0s, after: [fill("home/bob/run", 30)]).is_empty()
   expect monitor.checked().is_empty() and monitor.alarms_in(2m).is_empty()
@@ -1198,7 +1198,7 @@ test "an estimate is only logged if it's within --warn" {
 test "a budget is fine again when its estimate has grown past the window" {
   var monitor = start_quiet_homes()
   expect monitor.alarms_in(11m, after: [fill("home/bob", 10)])
-    == ["budget home/bob runs out in 44m 59s: 10.0 MiB of 100.0 MiB used"]
+    == ["budget home/bob runs out in 44m 59s: 10.0 MiB of 100.0 MiB used; 10.0 MiB in home/bob"]
   expect monitor.alarms_in(30s) == [bob_is_fine]
 }
 
@@ -1210,7 +1210,7 @@ test "a new watcher logs what's used up after one step, and an estimate after te
   expect monitor.alarms_in(210s, after: [fill("home/bob", 60)]).is_empty()
   expect monitor.checked() == ["home/ann"]
   expect monitor.alarms_in(30s)
-    == ["budget home/bob runs out in 3m 19s: 60.0 MiB of 100.0 MiB used"]
+    == ["budget home/bob runs out in 3m 19s: 60.0 MiB of 100.0 MiB used; 60.0 MiB in home/bob"]
   expect monitor.checked() == ["home/ann", "home/bob"]
 }
 
@@ -1253,7 +1253,7 @@ test "the disk has alarms too, which come after a step's sudden growth" {
   monitor.pass(30s, after: [fill("home/bob", 60)])
   expect Log.lines[1..] == [
     "sudden growth of 60.0 MiB within 5m 0s: 60.0 MiB in home/bob",
-    "budget (whole disk) runs out in 3m 19s: 60.0 MiB of 100.0 MiB used",
+    "budget (whole disk) runs out in 3m 19s: 60.0 MiB of 100.0 MiB used; 60.0 MiB in home/bob",
   ]
 }
 
@@ -1289,5 +1289,34 @@ test "a budget is logged when it's worse than its last line, or has been better 
     expect alarms()[count].contains(["is fine again", "runs out in", "is used up"][now])
     said = now
     since_line.clear()
+  }
+}
+
+test "an alarm ends with every row of its folder's growth, though that was logged as sudden" {
+  var monitor = start_quiet_homes(chosen: Settings { ..home_settings, surge: mib })
+  monitor.pass(
+    30s,
+    after: make("home/bob/run", 70)
+      + make("home/bob/a\nb", 40)
+      + [:link("home/bob/run/data", "home/ann/link")],
+  )
+  expect surges().size == 1
+  expect alarms() == [
+    "budget home/bob is used up: 110.0 MiB of 100.0 MiB used; 70.0 MiB in home/bob/run, 40.0 MiB in home/bob/a\u{fffd}b",
+    "budget home/ann runs out in 2m 8s: 70.0 MiB of 100.0 MiB used; 70.0 MiB in home/ann",
+  ]
+}
+
+test "measuring the growth of many folders at once gives what asking about each does" (seed: u32) {
+  var rng = random.new(seed), monitor = start()
+  for _ in 0..30 {
+    for _ in 0..6 { Volume.act(Volume.random_action(edit rng)) }
+    if rng.below(2) == 0 { monitor.run_for(1s) } else { monitor.stay_busy_for(1s) }
+    (tree, first) = (monitor.tracker.tree, rng.below(30))
+    paths = (Volume.folder_paths() + ["missing"]).filter(_ => rng.below(3) > 0)
+    found = growth.measure_each(tree, paths, first)
+    for path in paths {
+      expect found.get(path) == tree.find(path).map(id => growth.measure(tree, id, path, first))
+    }
   }
 }

@@ -71,10 +71,15 @@ pub fn growth(found: Growth, path: Str, span: Duration, units: Units) -> Text {
   summary + unicode.format_table(rows, [:right])
 }
 
+fn shown_causes(found: Growth) -> Text {
+  found.causes
+    .map(cause => "{Units.readable.show(cause.growth)} in {shown_path(cause.path)}")
+    .join(", ")
+}
+
 pub fn surge(found: Growth, span: Duration) -> Text {
-  units = Units.readable
-  causes = found.causes.map(cause => "{units.show(cause.growth)} in {shown_path(cause.path)}")
-  "sudden growth of {units.show(found.total)} within {shown_time(span)}: {causes.join(", ")}"
+  total = Units.readable.show(found.total)
+  "sudden growth of {total} within {shown_time(span)}: {shown_causes(found)}"
 }
 
 fn shown_budget(budget: Budget) -> Text {
@@ -91,13 +96,16 @@ pub fn by_urgency(rows: [Row]) -> List<Row> {
   })
 }
 
-pub fn alarm(row: Row) -> Text {
+// `grown` has the growth at the path of each budget that isn't fine.
+pub fn alarm(row: Row, grown: Map<Text, Growth>) -> Text {
   name = shown_budget(row.budget)
   if row.state == :fine { return "budget {name} is fine again" }
   Forecast { reading, outlook, .. } = row.forecast else panic("what can't be measured is fine")
   verb = if row.state == :used_up { "is" } else { "runs out" }
   (used, limit) = (Units.readable.show(reading.used), Units.readable.show(reading.limit))
-  "budget {name} {verb} {shown_outlook(outlook)}: {used} of {limit} used"
+  line = "budget {name} {verb} {shown_outlook(outlook)}: {used} of {limit} used"
+  found = grown[row.budget.path()]
+  if found.causes.is_empty() { line } else { "{line}; {shown_causes(found)}" }
 }
 
 // It's empty if every budget is fine.

@@ -45,7 +45,7 @@ pub fn SurgeLog.take_lines(edit self, edit tracker: Tracker, end: Tick, now: Tic
     }
 
     path = tracker.tree.last_path(folder)
-    found = growth.explain(tracker.tree, by_subtree(tracker.tree, own), folder, path)
+    found = growth.explain(tracker.tree, tracker.tree.sum_upward(own), folder, path)
     if found.total < @size { continue }
     for member in left {
       tracker.mark_logged(places[member.key], first)
@@ -112,17 +112,6 @@ fn changes_by_subtree(
 fn add_each(edit sums: List<ByteCount>, changes: [ByteCount]) {
   sums.grow_to(changes.size, 0)
   for at, change in changes { sums[at] += change }
-}
-
-// Adds what each folder has to all those above it.
-fn by_subtree(tree: Tree, take own: Map<FolderId, ByteCount>) -> Map<FolderId, ByteCount> {
-  for folder in reverse tree.enclosing(own.keys()) {
-    parent = tree.parent(folder) else continue
-    below = own[folder]
-    own.get_or_insert(parent, 0) += below
-  }
-
-  own
 }
 
 // The outermost bursts whose lines needn't wait, the largest first.

@@ -153,6 +153,56 @@ fn Tree.add_upward(
   }
 }
 
+// Adds what each folder has to all those above it.
+pub fn Tree.sum_upward(self, take own: Map<FolderId, ByteCount>) -> Map<FolderId, ByteCount> {
+  for folder in reverse @enclosing(own.keys()) {
+    parent = @parent(folder) else continue
+    below = own[folder]
+    own.get_or_insert(parent, 0) += below
+  }
+
+  own
+}
+
+// For each subject, what `growth_since` gives for the folders within it. However many there are,
+// the journal is only gone through once.
+pub fn Tree.growth_within_each(
+  self,
+  first: Tick,
+  subjects: Set<FolderId>,
+) -> Map<FolderId, Map<FolderId, ByteCount>> {
+  var growth = Map.of(subjects.keys(), subject => (subject, Map<FolderId, ByteCount>()))
+  for folder, change in @growth_since(first) {
+    for subject in @those_around(folder, subjects) { growth[subject][folder] = change }
+  }
+
+  // That had each file under its first name, which some subjects may not have.
+  for inode, others in @totals.files.other_homes {
+    history = @journal.files.get(inode) else continue
+    var counted = Set.of(@those_around(@totals.files.by_inode[inode].home, subjects))
+    for other in others {
+      for subject in @those_around(other, subjects) {
+        if counted.add(subject) {
+          growth[subject].get_or_insert(other, 0) += history.since(first)
+        }
+      }
+    }
+  }
+
+  growth
+}
+
+// Those of `outer` that are this folder, or are above it.
+fn Tree.those_around(self, folder: FolderId, outer: Set<FolderId>) -> List<FolderId> {
+  var found = List<FolderId>(), next: FolderId? = folder
+  while next is some(at) {
+    if outer.has(at) { found.push(at) }
+    next = @parent(at)
+  }
+
+  found
+}
+
 // The net growth of each folder's own files, and of the removed ones that count against it. A file
 // with several names counts under one of them, which is within `subject` if any is.
 pub fn Tree.growth_since(self, first: Tick, subject: FolderId? = none) -> Map<FolderId, ByteCount> {
