@@ -5,6 +5,9 @@ import ./history { Tick }
 // A budget has to be better for this many steps in a row before the log says so.
 const steps_to_recover = 10
 
+// A line only waits for this many more steps, since a rescan may never end.
+const max_steps_to_wait = 10
+
 // The worst comes first.
 pub type State = used_up | running_out | fine
 
@@ -35,15 +38,20 @@ pub type Alarm {
   pub readonly logged: State = :fine,
   // It has been better than that at the end of every step from this one on.
   better_since: Tick? = none,
+  // A line has been due, and in doubt, at the end of every step from this one on.
+  waiting_since: Tick? = none,
 }
 
 pub fn Alarm.new() -> Alarm { Alarm {} }
 
 // Call this as the tick `now` begins. Returns true if the state is to be logged.
-pub fn Alarm.judge(edit self, state: State, now: Tick) -> Bool {
+pub fn Alarm.judge(edit self, state: State, now: Tick, is_in_doubt: Bool) -> Bool {
   @better_since = if @logged.is_worse_than(state) { @better_since else now } else { none }
   has_recovered = @better_since is some(first) and now - first + 1 >= steps_to_recover
-  if not state.is_worse_than(@logged) and not has_recovered { return false }
+  is_due = state.is_worse_than(@logged) or has_recovered
+  @waiting_since = if is_due { @waiting_since else now } else { none }
+  due_at = @waiting_since else return false
+  if is_in_doubt and now - due_at < max_steps_to_wait { return false }
   self = Alarm { logged: state }
   true
 }

@@ -5,7 +5,7 @@ import ./levels { Levels }
 import ./timeline { Timeline }
 import ./tree { Tree }
 import ./usage { ByteCount }
-import ./volume { Volume }
+import ./volume { FolderId, Volume }
 
 // A folder's budget belongs to its path, whichever folder is there. The disk is always a budget
 // too.
@@ -67,8 +67,7 @@ pub fn Gauge.note_low(edit self, tree: Tree) {
   if @level(tree) is some(level) { @levels.note_low(level) }
 }
 
-pub fn Gauge.forecast(self, tree: Tree, timeline: Timeline) -> Forecast? {
-  reading = try @measure(tree)
+fn Gauge.forecast(self, reading: Reading, timeline: Timeline) -> Forecast {
   Trend { grown, span } = @levels.trend(reading.level, timeline)
   Forecast {
     reading,
@@ -78,18 +77,46 @@ pub fn Gauge.forecast(self, tree: Tree, timeline: Timeline) -> Forecast? {
   }
 }
 
-pub fn Gauge.row(self, tree: Tree, timeline: Timeline, caution: Caution) -> Row {
-  found = @forecast(tree, timeline)
-    else return Row { budget: @budget, forecast: none, state: :fine }
-  Row {
-    budget: @budget,
-    forecast: found,
-    state: caution.state(found.outlook, @levels.span(timeline)),
-  }
+fn Gauge.state(self, found: Forecast, timeline: Timeline, caution: Caution) -> State {
+  caution.state(found.outlook, @levels.span(timeline))
 }
 
+pub fn Gauge.row(self, tree: Tree, timeline: Timeline, caution: Caution) -> Row {
+  reading = @measure(tree) else return Row { budget: @budget, forecast: none, state: :fine }
+  found = @forecast(reading, timeline)
+  Row { budget: @budget, forecast: found, state: @state(found, timeline, caution) }
+}
+
+// What's still counted in each subtree though it has lost its name there, as a replaced file is
+// until a rescan ends.
+pub data Strays { space: Map<FolderId, ByteCount>, is_watcher_behind: Bool }
+
 // Call this as each step ends. Returns the row if it's to be logged.
-pub fn Gauge.judge(edit self, tree: Tree, timeline: Timeline, caution: Caution) -> Row? {
+pub fn Gauge.judge(
+  edit self,
+  tree: Tree,
+  strays: Strays,
+  timeline: Timeline,
+  caution: Caution,
+) -> Row? {
   row = @row(tree, timeline, caution)
-  if @alarm.judge(row.state, timeline.tick()) { row } else { none }
+  is_in_doubt = row.state != :fine and @is_in_doubt(row, tree, strays, timeline, caution)
+  if @alarm.judge(row.state, timeline.tick(), is_in_doubt) { row } else { none }
+}
+
+// A busy disk always has a few strays, so with no work left they only matter if they decide the
+// state.
+fn Gauge.is_in_doubt(
+  self,
+  row: Row,
+  tree: Tree,
+  strays: Strays,
+  timeline: Timeline,
+  caution: Caution,
+) -> Bool {
+  (:folder(path, _), some(Forecast { reading, .. })) = (row.budget, row.forecast) else return false
+  space = strays.space.get(tree.find(path) else panic("it was measured")) else 0
+  if space == 0 { return false }
+  without = Reading { ..reading, used: reading.used - space, level: reading.level - space }
+  strays.is_watcher_behind or @state(@forecast(without, timeline), timeline, caution) != row.state
 }

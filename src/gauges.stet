@@ -3,12 +3,13 @@
 // A pattern covers endless paths, so one only gets its gauge when a step begins with a folder
 // there. Until then it has held nothing, and its history is that of any other such path.
 import ./alarms { Caution }
-import ./budgets { Budget, Gauge, Row }
+import ./budgets { Budget, Gauge, Row, Strays }
 import ./levels { Levels }
 import ./patterns { Patterns }
 import ./rules { Rules }
 import ./timeline { Timeline }
 import ./tree { Falls, Tree }
+import ./usage { ByteCount }
 import ./volume { FolderId }
 
 // The patterns from one reload to the next that changed them. `blank` is the history of a path that
@@ -126,12 +127,19 @@ pub fn Gauges.rows(self, tree: Tree, timeline: Timeline) -> List<Row> {
 }
 
 // Call this as each step ends, after `sample`. Returns the rows that are to be logged.
-pub fn Gauges.take_alarms(edit self, tree: Tree, timeline: Timeline) -> List<Row> {
+pub fn Gauges.take_alarms(
+  edit self,
+  tree: Tree,
+  timeline: Timeline,
+  is_watcher_behind: Bool,
+) -> List<Row> {
+  space = if @by_path.is_empty() { Map<FolderId, ByteCount>() } else { tree.stray_space() }
+  strays = Strays { space, is_watcher_behind }
   var due = List<Row>()
   for _, edit gauge in @by_path {
-    if gauge.judge(tree, timeline, @caution) is some(row) { due.push(row) }
+    if gauge.judge(tree, strays, timeline, @caution) is some(row) { due.push(row) }
   }
 
-  if @disk.judge(tree, timeline, @caution) is some(row) { due.push(row) }
+  if @disk.judge(tree, strays, timeline, @caution) is some(row) { due.push(row) }
   due
 }

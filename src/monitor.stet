@@ -114,7 +114,7 @@ fn Monitor.log_surges(edit self, ended: Tick) {
 }
 
 fn Monitor.log_alarms(edit self) {
-  rows = reports.by_urgency(@gauges.take_alarms(@tracker.tree, @timeline))
+  rows = reports.by_urgency(@gauges.take_alarms(@tracker.tree, @timeline, @tracker.has_work()))
   paths = rows.filter(row => row.state != :fine).map(row => Text(row.budget.path()))
   grown = growth.measure_each(@tracker.tree, paths, @timeline.first_tick_of(forever))
   for row in rows {

@@ -1320,3 +1320,79 @@ test "measuring the growth of many folders at once gives what asking about each 
     }
   }
 }
+
+// As in `stay_busy_for`, for steps of an hour's window. Returns the alarms that are logged
+// meanwhile.
+fn Monitor.alarms_while_busy(edit self, steps: Int) -> List<Text> {
+  count = alarms().size
+  for step in 0..=steps {
+    if step > 0 { _ = tasks.sleep(30s) }
+    @run_round(Events { changes: Volume.take_events(), is_all: false })
+  }
+
+  alarms()[count..]
+}
+
+// The 60 MiB in home/ann/run are replaced, and the events are lost.
+fn start_replacing(way: Rebuild, mibs: Int, has_backup: Bool = false) -> Monitor {
+  (data, other) = ("home/ann/run/data", "home/ann/run/other")
+  backup: List<Action> = if has_backup { [:link(data, "backup")] } else { [] }
+  monitor = start_quiet_homes(make("home/ann/run", 60) + backup)
+  Volume.reuses_inodes = false
+  Volume.max_events = 0
+  act(match way {
+    :whole_folder => [Action.remove("home/ann/run")] + make("home/ann/run", mibs)
+    :same_name => [:remove(data), :write(data, 2 * mibs * mib)]
+    :new_name => [:remove(data), :write(other, 2 * mibs * mib)]
+    :renamed_over => [:write(other, 2 * mibs * mib), :move(other, data)]
+  })
+
+  monitor
+}
+
+test "files that are replaced during a rescan raise no alarm, even if they have a name elsewhere" {
+  var monitor = start_replacing(each(Rebuild.all), 60, has_backup: each(true, false))
+  expect monitor.alarms_while_busy(3).is_empty() and monitor.checked() == ["home/ann"]
+  expect monitor.alarms_in(2h).is_empty()
+}
+
+test "an alarm that has waited for a rescan has just what's left" {
+  var monitor = start_replacing(each(Rebuild.all), 110)
+  expect monitor.alarms_while_busy(3).is_empty()
+  expect monitor.alarms_in(30s)
+    == ["budget home/ann is used up: 110.0 MiB of 100.0 MiB used; 50.0 MiB in home/ann/run"]
+}
+
+test "a rescan that never ends holds up an alarm for ten steps, and no other budget's at all" {
+  var monitor = start_replacing(:renamed_over, 110)
+  act([fill("home/bob", 100), :write("home/bob/empty", 0)])
+  expect monitor.alarms_while_busy(1).map(line => Text(line.cut(':').0))
+    == ["budget home/bob is used up"]
+  expect monitor.alarms_while_busy(9).is_empty()
+  expect monitor.alarms_while_busy(1).map(line => Text(line.cut(':').0))
+    == ["budget home/ann is used up"]
+}
+
+test "a file that has only moved within a budget doesn't hold up its alarm" {
+  var monitor = start_quiet_homes(make("home/ann/run", 60))
+  act([:move("home/ann/run/data", "home/ann/moved"), fill("home/ann", 60)])
+  expect monitor.alarms_while_busy(1).size == 1
+}
+
+test "a file that's replaced as a step ends only holds up an alarm if it decides the state" {
+  mibs = each(1, 60)
+  var monitor = start_quiet_homes([fill("home/ann", mibs)])
+  act([:write("home/ann/new", 2 * (120 - mibs) * mib), :move("home/ann/new", "home/ann/data")])
+  monitor.run_round(Events { changes: Volume.take_events() })
+  _ = tasks.sleep(30s)
+  monitor.catch_up()
+  expect alarms().size == if mibs == 1 { 1 } else { 0 }
+}
+
+test "check warns of a folder that can't be read, whether or not a budget is used up" {
+  mibs = each(0, 120)
+  monitor = start_homes([fill("home/ann", mibs), :set_locked("home/bob", true)])
+  expect monitor.ask(:check) is :report(text, [warning])
+    and text.is_empty() == (mibs == 0)
+    and warning.contains("couldn't read 1 folder")
+}

@@ -482,6 +482,39 @@ pub fn Tree.nameless_space(self) -> ByteCount {
   space
 }
 
+// For each subtree, the most space of files that it would lose if its strays were released. A file
+// that has a name elsewhere in the tree may still be lost to a subtree.
+pub fn Tree.stray_space(self) -> Map<FolderId, ByteCount> {
+  var own = Map<FolderId, ByteCount>(), lost = Map<Inode, List<FolderId>>()
+  for stray, _ in @names.stray_folders {
+    parent = @parent(stray) else panic("the top is never a stray")
+    own.get_or_insert(parent, 0) += @total(stray).in_files
+  }
+
+  for stray in @names.stray_files { lost.get_or_insert(stray.inode, []).push(stray.home) }
+
+  // Files are grouped by where they've lost names and where they still have some.
+  var groups = Map<(List<FolderId>, List<FolderId>), ByteCount>()
+  for inode, homes in lost {
+    var named = @totals.files.all_homes(inode)
+    for home in homes {
+      _ = named.swap_remove(named.find(home) else panic("a stray is counted"))
+    }
+
+    groups.get_or_insert((homes, named), 0) += @totals.files.by_inode[inode].facts.usage().in_files
+  }
+
+  var space = @sum_upward(own)
+  for (homes, named), size in groups {
+    keeping = Set.of(@enclosing(named))
+    for folder in @enclosing(homes) {
+      if not keeping.has(folder) { space.get_or_insert(folder, 0) += size }
+    }
+  }
+
+  space
+}
+
 pub fn Tree.has_strays(self) -> Bool {
   not @names.stray_files.is_empty() or not @names.stray_folders.is_empty()
 }
