@@ -45,7 +45,10 @@ fn Settings.read_rules_again(self) -> Rules {
   file = @budget_file else fail error.other("the watcher was started without --budget-file")
 
   // A pipe would seem empty the second time, or keep the watcher waiting.
-  if io.stat(file) is some(found) and found.kind != :file { fail io.error(file, :not_file) }
+  if io.stat(file) is some(found) and found.kind is not :file | :folder {
+    fail io.error(file, :not_file)
+  }
+
   @read_rules()
 }
 
