@@ -42,10 +42,33 @@ pub type Alarm {
   waiting_since: Tick? = none,
 }
 
+spec fn worsens(from: State, to: State) -> Bool {
+  (from == :fine and to != :fine) or (from == :running_out and to == :used_up)
+}
+
 pub fn Alarm.new() -> Alarm { Alarm {} }
 
 // Call this as the tick `now` begins. Returns true if the state is to be logged.
 pub fn Alarm.judge(edit self, state: State, now: Tick, is_in_doubt: Bool) -> Bool {
+  spec better_from = (old @better_since) else now
+  spec waiting_from = (old @waiting_since) else now
+
+  // No state is logged twice in a row.
+  claim if result { state != old @logged and @logged == state } else { @logged == old @logged }
+
+  // One that's worse is logged at once, or within ten steps if it's in doubt and stays worse.
+  claim if worsens(old @logged, state) {
+    result == (not is_in_doubt or now - waiting_from >= 10)
+      and (result or @waiting_since == waiting_from)
+  }
+
+  // One that's better is logged in its tenth step in a row, and never sooner.
+  claim if worsens(state, old @logged) and (result or not is_in_doubt) {
+    result == (now - better_from >= 9)
+  }
+
+  claim @better_since == if worsens(state, @logged) { some(better_from) } else { none }
+
   @better_since = if @logged.is_worse_than(state) { @better_since else now } else { none }
   has_recovered = @better_since is some(first) and now - first + 1 >= steps_to_recover
   is_due = state.is_worse_than(@logged) or has_recovered

@@ -67,6 +67,15 @@ pub fn Gauges.sample(edit self, tree: Tree, timeline: Timeline) {
 
 // A path that keeps a budget keeps its history, and one that's newly covered begins it now.
 pub fn Gauges.set_rules(edit self, take rules: Rules, tree: Tree, timeline: Timeline) {
+  claim identical(@rules, old rules) and identical(@disk, old @disk)
+  claim every path, before in old @by_path {
+    if (old rules).limit(path) is not none {
+      @by_path.get(path) is some(after)
+        and identical(after.levels, before.levels)
+        and identical(after.alarm, before.alarm)
+    }
+  }
+
   @by_path.retain((path, _) => rules.limit(path) is not none)
   for path in rules.paths(tree) {
     if @by_path.has(path) { continue }

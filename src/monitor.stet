@@ -128,9 +128,13 @@ fn Monitor.log_alarms(edit self) {
 pub fn Monitor.rescan(edit self) { @tracker.rescan() }
 
 pub fn Monitor.reload(edit self, is_current: Bool) -> Reply {
+  // One that's refused changes nothing, and none changes anything but the budgets.
+  claim if result is :refused(_, _) { identical(self, old self) }
+  claim identical(self, Monitor { ..old self, gauges: @gauges })
+
   rules = @settings.read_rules_again() catch e { return :refused("{e}", @warnings(is_current)) }
   @gauges.set_rules(rules, @tracker.tree, @timeline)
-  @answer(:reload, :readable, is_current)
+  :report("", @warnings(is_current))
 }
 
 // `is_current` says whether all that happened before the question has been taken in.
