@@ -1396,3 +1396,19 @@ test "check warns of a folder that can't be read, whether or not a budget is use
     and text.is_empty() == (mibs == 0)
     and warning.contains("couldn't read 1 folder")
 }
+
+test "a budget whose folder leaves and comes back within a step has risen from nothing" {
+  var monitor = start_quiet_homes([fill("home/ann", 60)])
+
+  // The first event decides whether its arrival or its departure is seen first.
+  monitor.pass(0s, after: [:write(each("home/touched", "touched"), 0), :move("home/ann", "away")])
+  monitor.pass(0s, after: [:move("away", "home/ann")])
+  expect monitor.first_budget() == "60.0 MiB 100.0 MiB 720.0 MiB in 3m 19s home/ann"
+}
+
+test "a file with several names in a budget is only blamed once in its alarm" {
+  links: List<Action> = [:link("data", "home/bob/one"), :link("data", "home/bob/two")]
+  var monitor = start_quiet_homes([:write("data", 0)] + links)
+  expect monitor.alarms_in(30s, after: [:write("data", 120 * mib)])
+    == ["budget home/bob runs out in 3m 19s: 60.0 MiB of 100.0 MiB used; 60.0 MiB in home/bob"]
+}
