@@ -1,12 +1,12 @@
 # Live Folder Sizes
 
-A disk usage watcher for Linux 5.8 or later. It measures a tree once, and then uses inotify to keep every folder's apparent length and occupied space current. It estimates when each budget will run out, and names the deepest folders behind recent growth.
+A disk usage watcher for Linux 5.8 or later. It measures a tree once, and then uses inotify to keep every folder's apparent length and occupied space current. It estimates when each budget will run out, warns before it does, and names the deepest folders behind recent growth.
 
 ## Running it
 Build it with `stet build -o out/folder-sizes`, and put that on your PATH. To try it:
 
     mkdir -p /tmp/work/ann /tmp/work/bob/builds
-    folder-sizes watch /tmp/work -s /tmp/work.sock --budget bob=1G &
+    folder-sizes watch /tmp/work -s /tmp/work.sock --budget '*=1G' &
     sleep 1
     head -c 50M /dev/zero > /tmp/work/bob/builds/core
     truncate -s 10G /tmp/work/ann/sparse
@@ -17,21 +17,40 @@ Build it with `stet build -o out/folder-sizes`, and put that on your PATH. To tr
 
 | Command | What it does |
 |-|-|
-| `watch FOLDER` | Runs the watcher until it's stopped, and logs sudden growth to standard error. It takes `--budget FOLDER=SIZE`, `--window` (1h), `--surge` (1G within a twelfth of the window) and `--audit-rate` (200) |
+| `watch FOLDER` | Runs the watcher until it's stopped, and logs sudden growth and alarms to standard error. It takes `--budget FOLDER=SIZE`, `--budget-file FILE`, `--window` (1h), `--warn` (the window), `--surge` (1G within a twelfth of the window) and `--audit-rate` (200) |
 | `totals [FOLDER]` | Shows current totals, largest first, to `--depth` (1) |
 | `growth [FOLDER]` | Names the folders behind the growth in the window, or in the `--last 5m` |
 | `budgets` | Estimates when each budget, and the disk, will run out at its fastest recent rate |
+| `check` | Shows just the budgets that are used up or running out, and exits with 4 if there are any |
+| `reload` | Has the watcher read its file of budgets again, with no rescan |
 | `rescan` | Has the watcher measure everything again. It does so itself when events are lost |
 | `scan FOLDER` | Measures a folder once, with no watcher |
 
-The socket is /run/folder-sizes.sock unless you pass `-s`, and only root and the watcher's own user are answered. `--bytes` gives exact numbers. The watcher takes up to `--wait` (2s) to catch up before it answers. The exit code is 3, with a warning, if the answer may be stale or incomplete, 1 for a failure and 2 for a wrong command line.
+The socket is /run/folder-sizes.sock unless you pass `-s`, and only root and the watcher's own user are answered. `--bytes` gives exact numbers. The watcher takes up to `--wait` (2s) to catch up before it answers. The exit code is 3, with a warning, if the answer may be stale or incomplete, 1 for a failure and 2 for a wrong command line. `check`'s 4 goes before 3, and the warnings are still printed.
 
 ## Budgets
 For each step of the window, the watcher takes the rise in use from then until now, divided by the time since. PER HOUR is the fastest of these, and RUNS OUT follows from it. So that one write doesn't look like a flood, that time counts as at least a twelfth of the window, or as the whole history if that's shorter. If there's no rise from any step, PER HOUR is the net change over the window.
 
-**A clean rebuild can't be told from a refill,** so it may get an estimate too.
+**A clean rebuild can't be told from a refill,** so it may get an estimate too, and an alarm.
 
-## The log
+### Patterns
+A part of FOLDER that's exactly `*` stands for any one folder, so `home/*=10G` gives each folder in home its own budget, including later ones. Each behaves as if its path had been named when the pattern was given, but has a row only while it's there. So **a folder that's renamed has risen from nothing** under its new name.
+
+A path has one budget at most. Where several fit, a name beats `*` at the first part where they differ, and of two for the same FOLDER the later stands. `budgets` keeps the order given, with a pattern's rows by name, and the disk last.
+
+### A file of budgets
+`--budget-file` has one FOLDER=SIZE a line, which come after any `--budget`. Blank lines and those that begin with `#` are skipped. After a `reload`, a path that still has a budget keeps its history and its last alarm, one that's newly covered begins its history, and a dropped budget goes silently. If the file can't be read or has a bad line, `watch` or `reload` exits with 1, names the file and the first bad line, and changes nothing. A pipe can't be reloaded.
+
+### Alarms
+A budget is used up, running out or fine. It's running out if its estimate is at most `--warn`, and its history spans a twelfth of the window. A missing folder is fine. At the end of each step, a budget gets a line if it's worse than its last line said, or has been better for ten steps in a row:
+
+    budget home/ann is used up: 120.0 MiB of 100.0 MiB used
+    budget home/bob runs out in 3m 19s: 60.0 MiB of 100.0 MiB used; 60.0 MiB in home/bob/run
+    budget home/cy is fine again
+
+The first two forms end with any rows of `growth FOLDER`, or the tree's for the disk. A step's lines, like `check`'s rows, go used up first, then soonest, then by name. A line may wait for up to ten steps while replaced files are still counted, as during a rescan. **If a rescan takes longer, they can raise an alarm,** and so can removed files that it hasn't come to yet.
+
+## Sudden growth
 It's a burst when the whole tree grows by `--surge` within a twelfth of the window. Otherwise it's also one when any folder does, with all that's below it, whatever shrank outside it. Each outermost such folder gets one line, with its growth and the folders behind it. Lines of one step go largest first, and then by name. Growth that has been logged isn't logged again, for a folder above it or after a move.
 
 A rebuild under the same folder names is only logged for what it adds. **One that fills a folder of a new name may be logged,** even if that's then renamed into place. So may any folder that `growth` would blame under the limits below. There are three more limits:
@@ -51,6 +70,7 @@ A removal can also pass for a rename, if something new takes the inode number be
 - **Set `fs.inotify.max_user_watches` above the number of folders.** Those that get no watch are polled, and are all listed again whenever a folder disappears. So are any whose path is over about 4,000 bytes. A file that's moved into such a folder isn't searched for, so it counts as removed and then as new, and that folder can be blamed. Every answer warns while any folder has no watch. A higher `fs.inotify.max_queued_events` means fewer rescans.
 - With 3 million files in 100,000 folders, the first scan took 15 s where `du` took 10 s, and used about 600 MB. A question then took about 20 ms, and idling took 0.5% of a core.
 - There's no limit on depth, since nothing may go uncounted, and a visit to a folder costs more the deeper it is. A chain of 10,000 nested folders took 25 s to scan, and polling it then kept a core busy and put a warning on every answer.
+- With 10,000 budgets, following writes took about as much processor time as with none, and `budgets`, `check` and `reload` each took 0.1 s or less. A full window's history for them takes about 70 MB, and each step about 25 ms, which only matters if the window is under a minute.
 - Answers are slower while files are renamed nonstop.
 - **Linux doesn't report every change.** It misses writes through a memory map, through a hard link that's outside the tree or is removed before the watcher has seen the write, and from other machines on a network disk. The watcher rechecks the likely files within a minute or two, and audits everything else at `--audit-rate` names a second, which is 4 hours for 3 million. Until then such a change is missing, with no warning. `rescan` finds it at once. The rechecks pause while the watcher is behind.
 
@@ -66,13 +86,18 @@ These cover every call that returns. The tree is the watcher's picture of the di
 - A report, or an answer that there's no such folder, has a warning exactly when the first scan hasn't finished, the watcher knows that it's behind, or it has noted a folder that it can't read or watch.
 - Given a budget's use in each step, and the least time that a rise counts as taking, its rate is the fastest rise from any step, or the net change if there's no rise. It's never below the net rate.
 - Given a budget's use and rate, it's called used up exactly when it is. It gets an estimate exactly when it has room and has grown over some span of time, and that's the last millisecond before it would be overdrawn at that rate.
+- Given a budget's estimate and the length of its history, it's called running out exactly when the estimate is within the time to warn and the history is long enough.
+- Given a budget's state at the end of each step, and whether replaced files put that in doubt, it's never due a line for the state that its last one had. A worse state is due one at once, or ten steps later at most if it's in doubt and stays worse. A better one is due one in its tenth step in a row unless it's in doubt, and never sooner.
+- A reload that's refused changes nothing, and none changes the totals or the record of growth. A budget whose history is being kept, and that's still covered, has the same history and last alarm afterward.
 - The watcher's table never has two watches for one folder, or two folders for one watch.
 
 ## What's only tested
 - That the tree matches the disk once activity stops, and that a moved folder or file turns up before it's given up. The spec's three rules need these as well as the proofs. They're tested against plain models, on a fake disk that changes between any two calls, reuses inode numbers, loses events and runs out of watches. The scripts in test/ check them on a real disk too, against `du` and a separate scan.
 - The growth of each folder below the top, which folder a removal counts against, and leaving out the subtrees that hardly grew. These are tested against fresh scans through random removals and rebuilds, with races, lost events and reused inode numbers, and against a plain ledger of paths through moves too. A rebuild is tested against replacing just its files, and test/rebuild.py tries one on a real disk.
 - A budget's use in each step, and its printed rate and estimate. They're tested on drawn histories, against fresh scans.
-- Which folders get a line in the log, when, and that nothing is logged twice. That's tested against a list of writes, through drawn removals, moves and rebuilds. test/cleanup.py tries a cleanup and a refill on a real disk.
+- Which budget a path gets, and the order of the rows, against a plain model. That a pattern's rows are those of named paths, and that a reload keeps every rate, are tested on drawn changes and reloads. That covers a folder that's too new to have a history of its own.
+- That every budget is judged in every step and its line is written, when a line is in doubt, and reading the file of budgets. test/alarms.py tries these on a real disk, with 10,000 budgets too.
+- Which folders get a line for sudden growth, when, and that nothing is logged twice. That's tested against a list of writes, through drawn removals, moves and rebuilds. test/cleanup.py tries a cleanup and a refill on a real disk.
 - Noticing that the watcher is behind or can't read or watch a folder, that a folder's watch is really its own, finding the folder that a question names, the background rechecks, the commands and all that's printed.
 - Skipping other mounts, bind mounts and unreadable folders is only tested on a simulated disk, and refusing other users only as a rule on user ids.
 
@@ -89,7 +114,9 @@ These cover every call that returns. The tree is the watcher's picture of the di
 | departed, accounts, tenancies | What was removed, and which folder it counts against |
 | tracker, agenda, watches, patrol | Keeping the tree in line with the disk |
 | volume, linux | The file system as a port, and the real one |
-| blame, growth, forecast, budgets, timeline | Explaining growth, and estimating |
+| blame, growth, forecast, timeline | Explaining growth, and estimating |
+| rules, patterns, budget_file | Which paths have a budget |
+| gauges, budgets, levels, alarms | Each budget's history and state, and when that's logged |
 | surge_log, surges, places | Finding sudden growth, and logging it once |
 | monitor, reports | A watcher's state, and its answers |
 | daemon, protocol, client, main | The event loop, the socket and the command line |
