@@ -1,8 +1,8 @@
 # Notes
 
 ## Open questions about the spec
-- Should a budget that one reload drops and a later one brings back remember its last alarm? It doesn't, since it's newly covered. So if it's still used up, the log says so a second time.
-- Should renaming a folder that a pattern covers be kept from raising an alarm? It isn't, since a budget belongs to its path. Renaming home/bob to home/rob is a rise from nothing for home/rob, just as if that had been named.
+- Should a file that has names both in and outside a skipped folder be left out? It isn't: it still counts, with its growth, wherever it has a name that isn't skipped, as it would if the skipped folder weren't there. So skipping a folder of hard links can lower the rows above it by less than its own figure.
+- Should a skip that's refused print "only a message" even when the watcher has warnings? It doesn't, since rule 6 has every answer say so. They follow the message on standard error, and the exit code is still 1.
 
 ## Rules that must always hold
 1. Once activity stops, every total equals that of a fresh scan, even if events were lost.
@@ -18,6 +18,8 @@
 11. A budget that gets worse and stays so is always logged, and never twice in a row with the same state.
 12. A pattern's row is the one that naming its path would have given.
 13. A reload takes effect whole or not at all, and never changes totals, growth, or the rate of a budget that stays.
+14. A skip changes only the answer that it's given with, and never a budget, the log or a later answer.
+15. In `totals` and `scan`, a folder with nothing skipped inside it has the same figures as without the skip.
 
 ## Other rules
 - A change that Linux doesn't report may wait for the audit, so for it "once activity stops" in rule 1 can take one pass. With `--audit-rate 0`, some are only found by a rescan.
@@ -48,6 +50,8 @@
 - An alarm waits for up to ten more steps while its folder still counts something that has lost its name there, if the watcher is behind or the state would be another without it. After that it's logged as it stands. The disk's alarms, "fine again" and `check` never wait for that.
 - In alarms and in their order, the disk's name is `(whole disk)` and the top's is `.`. A disk that doesn't give its size is fine.
 - A folder is named relative to the top, or by its real absolute path. Control characters in names are shown as U+FFFD.
+- A skip is relative to the top, whichever folder is asked about. One with a `..` in it counts as outside the tree, and one that names a file fits no folder. One bad skip refuses the whole question, and `scan` refuses it before measuring anything.
+- A skip goes by where things are now. Growth that was moved into a skipped folder is left out, and growth that was moved out of one isn't. A skipped folder's own blocks are left out too.
 - A question about a folder that isn't found exits with 1, and has any warnings too. With `--wait 0s` the watcher has no time to make sure that it's current, so it warns.
 - Nothing is saved, so a restart scans again and begins a new history.
 - The watcher exits with 1 if the top folder is moved, removed, locked or unmounted.

@@ -34,12 +34,14 @@ For each step of the window, the watcher takes the rise in use from then until n
 **A clean rebuild can't be told from a refill,** so it may get an estimate too, and an alarm.
 
 ### Patterns
-A part of FOLDER that's exactly `*` stands for any one folder, so `home/*=10G` gives each folder in home its own budget, including later ones. Each behaves as if its path had been named when the pattern was given, but has a row only while it's there. So **a folder that's renamed has risen from nothing** under its new name.
+A part of FOLDER that's exactly `*` stands for any one folder, so `home/*=10G` gives each folder in home its own budget, including later ones. Each behaves as if its path had been named when the pattern was given, but has a row only while it's there. So **a folder that's renamed has risen from nothing** under its new name, and can raise an alarm: renaming home/bob to home/rob is a rise for home/rob, just as if that had been named.
 
 A path has one budget at most. Where several fit, a name beats `*` at the first part where they differ, and of two for the same FOLDER the later stands. `budgets` keeps the order given, with a pattern's rows by name, and the disk last.
 
 ### A file of budgets
 `--budget-file` has one FOLDER=SIZE a line, which come after any `--budget`. Blank lines and those that begin with `#` are skipped. After a `reload`, a path that still has a budget keeps its history and its last alarm, one that's newly covered begins its history, and a dropped budget goes silently. If the file can't be read or has a bad line, `watch` or `reload` exits with 1, names the file and the first bad line, and changes nothing. A pipe can't be reloaded.
+
+**A budget that one reload drops and a later one brings back forgets its last alarm,** since it's newly covered. If it's still used up, the log says so a second time.
 
 ### Alarms
 A budget is used up, running out or fine. It's running out if its estimate is at most `--warn`, and its history spans a twelfth of the window. A missing folder is fine. At the end of each step, a budget gets a line if it's worse than its last line said, or has been better for ten steps in a row:
