@@ -90,6 +90,48 @@ pub fn Totals.of(self, folder: FolderId) -> Usage {
   @sums.totals[folder]
 }
 
+// What a folder loses by a skip. `linked` has those of the lost files that have several names.
+data Loss {
+  usage: Usage = Usage {},
+  linked: List<Inode> = [],
+  // For a file that several of the folder's entries lead to, how many of those have lost it.
+  entries_lost: Map<Inode, Int> = Map(),
+}
+
+// What's left of the total of each folder above the skipped ones. `enclosing` has both kinds, each
+// after its parent. As for a move, the cost doesn't depend on the files that have only one name.
+pub fn Totals.without(self, skipped: Set<FolderId>, enclosing: [FolderId]) -> Map<FolderId, Usage> {
+  var left = Map<FolderId, Usage>(), losses = Map<FolderId, Loss>()
+  for folder in reverse enclosing {
+    var loss = losses.swap_remove(folder) else Loss {}
+    if skipped.has(folder) {
+      loss = Loss { usage: @of(folder), linked: @sums.linked[folder].keys() }
+    } else {
+      left[folder] = @of(folder).minus(loss.usage)
+    }
+
+    parent = @folders.parents[folder] else continue
+    @pass_up(loss, parent, edit losses.get_or_insert(parent, Loss {}))
+  }
+
+  left
+}
+
+// A folder only loses a file with the last of its entries that lead to it.
+fn Totals.pass_up(self, loss: Loss, parent: FolderId, edit above: Loss) {
+  above.usage = above.usage.plus(loss.usage)
+  tallies = @sums.linked[parent]
+  for inode in loss.linked {
+    tally = tallies[inode]
+    if tally > 1 { above.entries_lost.increment(inode) }
+    if tally == 1 or above.entries_lost[inode] == tally {
+      above.linked.push(inode)
+    } else {
+      above.usage = above.usage.minus(@files.by_inode[inode].facts.usage())
+    }
+  }
+}
+
 pub fn Totals.add_folder(edit self, folder: FolderId, parent: FolderId) {
   claim @folders.above(folder) == parent and @folders.differs_only_at(old @folders, folder)
   claim every measure: Measure { @whole(measure) == (old self).whole(measure) }

@@ -89,6 +89,12 @@ pub fn Tree.new(top: FolderId) -> Tree {
 
 pub fn Tree.total(self, folder: FolderId) -> Usage { @totals.of(folder) }
 
+// The totals that change if these folders are left out, with all that's below them. A file still
+// counts wherever it has another name.
+pub fn Tree.totals_without(self, skipped: Set<FolderId>) -> Map<FolderId, Usage> {
+  @totals.without(skipped, @enclosing(skipped.keys()))
+}
+
 pub fn Tree.child(self, folder: FolderId, name: Str) -> Node? { @names.child(folder, name) }
 
 pub fn Tree.has(self, folder: FolderId) -> Bool { @names.folders.has(folder) }

@@ -43,6 +43,24 @@ test "a file with several names counts once in each subtree that has one" {
   expect tree.lengths() == "500 500 500 0"
 }
 
+// The apparent length of each folder whose total changes.
+fn Tree.lengths_without(self, skipped: [FolderId]) -> Map<FolderId, ByteCount> {
+  Map.of_pairs(@totals_without(Set.of(skipped)).map((id, total) => (id, total.apparent)))
+}
+
+test "a file is only left out of a folder if all its names there are skipped" {
+  var tree = sample()
+  tree.put(inner, "plain", 10, 1)
+  for folder in [inner, b] { tree.put(folder, "shared", 11, 20) }
+  for name in ["twice", "again"] { tree.put(inner, name, 12, 300) }
+  for folder in [inner, a] { tree.put(folder, "near", 13, 4000) }
+  expect tree.lengths() == "4321 4321 20 4321" and tree.lengths_without([]).is_empty()
+  expect tree.lengths_without([inner]) == Map.of_pairs([(top, i128(4020)), (a, i128(4000))])
+  expect tree.lengths_without([inner, b]) == Map.of_pairs([(top, i128(4000)), (a, i128(4000))])
+  expect tree.lengths_without([b]) == Map.of_pairs([(top, i128(4321))])
+  expect tree.lengths_without([a, b]) == Map.of_pairs([(top, i128(0))])
+}
+
 test "sparse files can be longer in all than an Int holds, and folders occupy space too" {
   var tree = sample()
   for inode in 10..14 { tree.put(a, "{inode}", inode, Int.max_value()) }
