@@ -18,7 +18,7 @@ pub fn ask(socket: Path, request: Request) -> Reply {
 }
 
 fn exchange(connection: net.Conn, request: Request) -> Reply? {
-  connection.add("{json.encode(request)}\n")
+  connection.add("{json.encode_deep(request)}\n")
   var received = List<u8>()
   while connection.next() is some(bytes) { received.extend(bytes) }
   json.try_decode<Reply>(try received.utf8())

@@ -158,6 +158,31 @@ pub fn FakeVolume.fresh_scan(self) -> Map<Text, Usage> {
   totals
 }
 
+// What it would find if these folders had never been there. No other folder's own blocks change.
+pub fn FakeVolume.fresh_scan_without(self, skipped: [Text]) -> Map<Text, Usage> {
+  var totals = Map<Text, Usage>()
+  shown = @folder_paths().filter(path => not skipped.any(outer => is_within(path, outer)))
+  for outer in shown {
+    var total = Usage {}, inodes = Set<Inode>()
+    for path in shown.filter(inner => is_within(inner, outer)) {
+      folder = @items[@find(path) else panic("it was just listed")]
+      total.in_folders += folder.blocks() * 512
+      for _, inode in folder.entries {
+        if folder.is_locked or @items[inode].is_folder or not inodes.add(inode) { continue }
+        total = total.plus(@facts(inode).usage())
+      }
+    }
+
+    totals[outer] = total
+  }
+
+  totals
+}
+
+pub fn is_within(path: Str, folder: Str) -> Bool {
+  folder == "" or "{path}/".starts_with("{folder}/")
+}
+
 // A file, and the path of the folder that has it.
 pub data Found { folder: Text, facts: FileFacts }
 

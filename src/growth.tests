@@ -1,5 +1,5 @@
 import random
-import ./fake_volume { Action, FakeVolume, Found }
+import ./fake_volume { Action, FakeVolume, Found, is_within }
 import ./tracker { Events, Tracker }
 import ./tracking { act, race, sample, settle, start, totals }
 import ./usage { Usage }
@@ -121,8 +121,6 @@ test "if inode numbers are reused in a race, a removal only ever counts where it
 
 // Keeps each change under a path, and knows nothing of which folder is which.
 type Ledger { changes: List<(Text, Tick, ByteCount)> = [] }
-
-fn is_within(path: Str, folder: Str) -> Bool { folder == "" or "{path}/".starts_with("{folder}/") }
 
 fn Ledger.growth(self, folder: Str, first: Tick) -> ByteCount {
   @changes.sum(((path, tick, change)) => {

@@ -10,6 +10,7 @@ import ./monitor { Settings }
 import ./protocol { Question, Reply, Request }
 import ./reports { Units }
 import ./rules { Rule }
+import ./skips { BadSkip, Skips }
 import ./timeline { Window }
 import ./tracker
 import ./volume { Volume }
@@ -48,7 +49,8 @@ data Watching {
 }
 
 data Listing {
-  depth: Size = 1,  // show N levels of subfolders
+  depth: Size = 1,   // show N levels of subfolders
+  skip: List<Text>,  // leave out this folder; a part that's * stands for any folder
 }
 
 data Period {
@@ -69,14 +71,18 @@ Watching is cli.Cli {
 }
 
 Period is cli.Cli
-Listing is cli.Cli { depth as "-d --depth" }
+Listing is cli.Cli { depth as "-d --depth", skip as "--skip FOLDER" }
 
-fn scan(path: Path, depth: Size, units: Units) -> Reply {
+fn scan(path: Path, listing: Listing, units: Units) -> Reply {
   var disk = LinuxVolume.open(path, none)
+
+  // A scan can take an hour, so a bad skip is refused first.
+  skips = Skips.read(if listing.skip.is_empty() { "" } else { io.real_path(path) }, listing.skip)
   top = disk.top_id()
   scanned = with Volume = edit disk { tracker.scan_once(top) }
   warnings: List<Text> = if reports.unreadable(scanned) is some(warning) { [warning] } else { [] }
-  :report(reports.totals(scanned.tree, top, "", depth, units), warnings)
+  skipped = skips.folders_in(scanned.tree, top)
+  :report(reports.totals(scanned.tree, top, "", skipped, listing.depth, units), warnings)
 }
 
 fn watch(top: Path, socket: Path, options: Watching) -> u8 {
@@ -115,14 +121,17 @@ fn FolderSizes.ask(self, take question: Question) -> Reply {
 fn FolderSizes.run(self) -> u8 {
   show(match @command {
     :watch(folder, options) => return watch(folder.path(), @socket_path(), options)
-    :totals(folder, listing) => @ask(:totals(folder else ".", listing.depth))
+    :totals(folder, listing) =>
+      @ask(Question.totals(folder else ".", listing.depth).without(listing.skip))
     :growth(folder, period) =>
       @ask(:growth(folder else ".", period.last.map(span => Size(span.ms()))))
     :budgets => @ask(:budgets)
     :check => return show_check(@ask(:check))
     :rescan => @ask(:rescan)
     :reload => @ask(:reload)
-    :scan(folder, listing) => scan(folder.path(), listing.depth, Units.of(@bytes))
+    :scan(folder, listing) => scan(folder.path(), listing, Units.of(@bytes)) catch BadSkip(bad) {
+      :refused(bad.message(), [])
+    }
   })
 }
 

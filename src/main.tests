@@ -217,3 +217,35 @@ test "check exits with 4 if a budget isn't fine, and otherwise with 0, or 3 if i
       == CommandResult { exit_code: 4, stdout, stderr: warning }
   })
 }
+
+test "totals and scan leave out the same folders, however they're written" with scenarios {
+  with_disk(() => {
+    _ = start_watcher()
+    command = each("totals -s sock", "scan work")
+    skips = each("bob", "/here/work/bob", "*/builds --skip bob --skip nobody")
+    expect run_command("{command} --skip {skips}") == CommandResult {
+      stdout: """
+        OCCUPIED  APPARENT  FOLDER
+        13.0 KiB   4.9 KiB  .
+         9.0 KiB   4.9 KiB  ann
+
+        """,
+    }
+  })
+}
+
+test "a skip that's refused prints only a message" with scenarios {
+  with_disk(() => {
+    _ = start_watcher()
+    command = each("totals -s sock", "scan work")
+    expect run_command("{command} --skip ../x") == CommandResult {
+      exit_code: 1,
+      stderr: "folder-sizes: --skip ../x isn't a path inside /here/work\n",
+    }
+
+    expect run_command("{command} --skip .") == CommandResult {
+      exit_code: 1,
+      stderr: "folder-sizes: can't skip \".\": it's the folder that's asked about, or is above it\n",
+    }
+  })
+}

@@ -12,6 +12,7 @@ import ./patrol { Patrol }
 import ./protocol { Question, Reply }
 import ./reports { Units }
 import ./rules { Rule, Rules }
+import ./skips { BadSkip, Skips }
 import ./surge_log { SurgeLog }
 import ./timeline { Timeline, Window }
 import ./tracker { Events, Tracker }
@@ -146,12 +147,15 @@ pub fn Monitor.answer(self, question: Question, units: Units, is_current: Bool) 
       and @tracker.unreadable.is_empty()
       and @tracker.unwatched.is_empty())
 
-  text = @report(question, units) catch NoSuchFolder { name } {
+  text = @report(question, units) catch e {
     doubt = if is_current { "" } else { " yet" }
-    return :refused(
-      "no folder \"{reports.shown_path(name)}\" has been found{doubt} in {@settings.top_path}",
-      @warnings(is_current),
-    )
+    reason = match e {
+      NoSuchFolder { name } =>
+        "no folder \"{reports.shown_path(name)}\" has been found{doubt} in {@settings.top_path}"
+      BadSkip(bad) => bad.message()
+    }
+
+    return :refused(reason, @warnings(is_current))
   }
 
   :report(text, @warnings(is_current))
@@ -159,11 +163,12 @@ pub fn Monitor.answer(self, question: Question, units: Units, is_current: Bool) 
 
 data NoSuchFolder { name: Text }
 
-fn Monitor.report(self, question: Question, units: Units) -> Text {
+fn Monitor.report(self, question: Question, units: Units, skips: [Text] = []) -> Text {
   match question {
+    :skipping(more, inner) => @report(inner, units, skips + copy more)
     :totals(name, depth) => {
       (folder, path) = @find(name)
-      reports.totals(@tracker.tree, folder, path, depth, units)
+      reports.totals(@tracker.tree, folder, path, @skipped(skips, folder), depth, units)
     }
     :growth(name, last_ms) => {
       (folder, path) = @find(name)
@@ -181,6 +186,10 @@ fn Monitor.report(self, question: Question, units: Units) -> Text {
 fn Monitor.find(self, name: Str) -> (FolderId, Text) {
   path = folder_names.relative_to(@settings.top_path, name) else fail NoSuchFolder { name }
   (@tracker.tree.find(path) else fail NoSuchFolder { name }, path)
+}
+
+fn Monitor.skipped(self, skips: [Text], subject: FolderId) -> Set<FolderId> {
+  Skips.read(@settings.top_path, skips).folders_in(@tracker.tree, subject)
 }
 
 fn Monitor.warnings(self, is_current: Bool) -> List<Text> {

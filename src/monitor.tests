@@ -2,7 +2,7 @@ import random
 import system { FakeLog }
 import tasks
 import ./budgets { Row }
-import ./fake_volume { Action, FakeVolume, top }
+import ./fake_volume { Action, FakeVolume, is_within, top }
 import ./tracking { act, sample }
 import ./usage { Usage }
 import ./volume { Volume }
@@ -806,8 +806,6 @@ type LogModel {
   unlogged: List<(Text, Int)> = [],
 }
 
-fn is_within(path: Str, folder: Str) -> Bool { folder == "" or "{path}/".starts_with("{folder}/") }
-
 fn LogModel.growth(self, folder: Str) -> Int {
   @unlogged.sum(((path, kibs)) => if is_within(path, folder) { kibs } else { 0 })
 }
@@ -1411,4 +1409,140 @@ test "a file with several names in a budget is only blamed once in its alarm" {
   var monitor = start_quiet_homes([:write("data", 0)] + links)
   expect monitor.alarms_in(30s, after: [:write("data", 120 * mib)])
     == ["budget home/bob runs out in 3m 19s: 60.0 MiB of 100.0 MiB used; 60.0 MiB in home/bob"]
+}
+
+fn start_scratch(take chosen: Settings = settings) -> Monitor {
+  folders = ["home", "home/ann", "home/ann/.cache", "home/bob", "tmp", "tmp/old"]
+  act(folders.map(folder => Action.make_folder(folder)))
+  act([
+    fill("home/ann", 10),
+    fill("home/ann/.cache", 50),
+    fill("home/bob", 30),
+    fill("tmp/old", 300),
+  ])
+  var monitor = Monitor.new(top, chosen)
+  monitor.run_for(1s)
+  monitor
+}
+
+// The lines as an administrator sees them, with single spaces.
+fn Monitor.shown(self, take question: Question, skips: List<Text> = []) -> List<Text> {
+  :report(text, _) =
+    @answer(question.without(skips), :readable, is_current: true) else panic("it was refused")
+  text.lines().map(line => line.words().list().join(" "))
+}
+
+test "a skipped folder has no row, adds nothing above it, and is back in the next answer" {
+  monitor = start_scratch()
+  expect monitor.shown(:totals(".", 1), [each("tmp", "/work/tmp", "./tmp/")])[1..]
+    == ["90.0 MiB 180.0 MiB .", "90.0 MiB 180.0 MiB home"]
+  expect monitor.shown(:totals(".", 1))[1] == "390.0 MiB 780.0 MiB ."
+}
+
+test "rows are ordered by what's left in them" {
+  monitor = start_scratch()
+  expect monitor.shown(:totals("home", 2), ["home/*/.cache"])[1..]
+    == ["40.0 MiB 80.0 MiB home", "30.0 MiB 60.0 MiB home/bob", "10.0 MiB 20.0 MiB home/ann"]
+  expect monitor.shown(:totals("home", 2))[2] == "60.0 MiB 120.0 MiB home/ann"
+}
+
+test "a skip that fits no folder inside the one that's asked about does nothing" {
+  monitor = start_scratch()
+  skip = each("tmp", "home/nobody", "home/bob/data", "*/old", "bob", "hom")
+  expect monitor.ask(:skipping([skip], :totals("home", 1))) == monitor.ask(:totals("home", 1))
+}
+
+test "the folder that's asked about can't be skipped, nor one above it or outside the tree" {
+  monitor = start_scratch()
+  expect monitor.ask(:skipping(["tmp", each("home", "*")], :totals(each("home", "home/bob"), 1)))
+    == :refused("can't skip \"home\": it's the folder that's asked about, or is above it", [])
+  expect monitor.ask(:skipping([each(".", "", "/work")], :totals(each(".", "home"), 1)))
+    == :refused("can't skip \".\": it's the folder that's asked about, or is above it", [])
+  outside = each("../x", "/", "/workshop", "/*/tmp")
+  expect monitor.ask(:skipping([outside], :totals(".", 1)))
+    == :refused("--skip {outside} isn't a path inside /work", [])
+}
+
+test "a skipped folder that can't be read is still warned of" {
+  var monitor = start_scratch()
+  before = monitor.shown(:totals(".", 1), ["tmp"])
+  Volume.act(:set_locked("tmp/old", true))
+  monitor.catch_up()
+  expect monitor.shown(:totals(".", 1), ["tmp"]) == before
+  expect monitor.ask(:skipping([each("tmp", ".")], :totals(".", 1))).warnings()
+    == ["the totals may be incomplete: couldn't read 1 folder, such as tmp/old (access is denied)"]
+}
+
+// Paths of folders, with some parts changed to `*` or to another name.
+fn random_skips(edit rng: random.Rng) -> List<Text> {
+  folders = Volume.folder_paths()
+  List.filled_by(rng.below(4), _ => {
+    path = fake_volume.random_path(edit rng, folders)
+    path.split('/').map(name => if rng.below(4) == 0 { "*" } else { Text(name) }).join("/")
+  })
+}
+
+// The outermost folders inside the subject that a skip fits, or none if it has to be refused.
+fn skipped_paths(skips: [Text], subject: Str) -> List<Text>? {
+  fitting = Volume.folder_paths().filter(path => {
+    names = path.split('/').list()
+    path != "" and skips.any(skip => {
+      parts = skip.split('/').list()
+      parts.size == names.size
+        and List
+          .filled_by(parts.size, at => parts[at] == "*" or parts[at] == names[at])
+          .all(fits => fits)
+    })
+  })
+
+  if fitting.any(path => is_within(subject, path)) { return none }
+  fitting.filter(path => {
+    is_within(path, subject) and not fitting.any(outer => outer != path and is_within(path, outer))
+  })
+}
+
+// The rows of `totals` for a folder and all those below it.
+fn rows_of(scan: Map<Text, Usage>, path: Str) -> List<Text> {
+  below = scan.keys().filter(inner => inner != path and is_within(inner, path))
+  children = below.filter(inner => below.count(outer => is_within(inner, outer)) == 1)
+  ["{scan[path].occupied()} {scan[path].apparent} {reports.shown_path(path)}"]
+    + children
+      .sorted_by(child => (-scan[child].occupied(), child[..]))
+      .flat_map(child => rows_of(scan, child))
+}
+
+// Gives some files more names, anywhere in the tree.
+fn link_at_random(edit rng: random.Rng) {
+  folders = Volume.folder_paths()
+  for link in 0..12 {
+    file = folder_names.joined(folders[rng.below(folders.size)], "shared")
+    Volume.act(:write(file, rng.below(100_000)))
+    for _ in 0..rng.below(3) {
+      Volume.act(:link(file, folder_names.joined(folders[rng.below(folders.size)], "{link}")))
+    }
+  }
+}
+
+test "totals with skips are those of a fresh scan that never enters the skipped folders" (
+  seed: u32,
+) {
+  var rng = random.new(seed), monitor = start()
+  Volume.reports_every_name = true
+  for _ in 0..4 {
+    for _ in 0..15 { Volume.act(Volume.random_action(edit rng)) }
+    link_at_random(edit rng)
+    monitor.run_for(10s)  // Only the patrol sees a locked folder's own blocks change.
+    (skips, whole) = (random_skips(edit rng), Volume.fresh_scan())
+    for subject, _ in whole {
+      question = Question.totals(subject, 99).without(skips)
+      skipped = skipped_paths(skips, subject) else {
+        expect monitor.ask(question) is :refused(_, _)
+        continue
+      }
+
+      rows = monitor.lines(question)[1..]
+      expect rows == rows_of(Volume.fresh_scan_without(skipped), subject)
+      if skipped.is_empty() { expect rows == rows_of(whole, subject) }
+    }
+  }
 }

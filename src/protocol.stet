@@ -10,6 +10,12 @@ pub type Question =
   | check
   | rescan
   | reload
+  // It's a case of its own so that an older watcher refuses it, and still answers the rest.
+  | skipping(folders: List<Text>, Question)
+
+pub fn Question.without(take self, folders: [Text]) -> Question {
+  if folders.is_empty() { self } else { :skipping(folders, self) }
+}
 
 // The watcher takes up to `wait_ms` to catch up before it answers.
 pub data Request { question: Question, units: Units, wait_ms: Size }

@@ -7,7 +7,7 @@ import ./forecast { Outlook }
 import ./growth { Growth }
 import ./tracker { Tracker }
 import ./tree { Tree }
-import ./usage { ByteCount }
+import ./usage { ByteCount, Usage }
 import ./volume { FolderId }
 
 pub type Units = readable | bytes
@@ -36,21 +36,33 @@ pub fn shown_time(time: Duration) -> Text {
 }
 
 // Lists the folder and those to `depth` below it, each followed by its subfolders, largest first.
-pub fn totals(tree: Tree, start: FolderId, start_path: Str, depth: Size, units: Units) -> Text {
+pub fn totals(
+  tree: Tree,
+  start: FolderId,
+  start_path: Str,
+  skipped: Set<FolderId>,
+  depth: Size,
+  units: Units,
+) -> Text {
+  lowered = tree.totals_without(skipped)
   var rows: List<List<Text>> = [["OCCUPIED", "APPARENT", "FOLDER"]]
   var left: List<(FolderId, Text, Int)> = [(start, start_path, 0)]
   while left.pop() is some((folder, path, level)) {
-    total = tree.total(folder)
+    total = shown_total(tree, lowered, folder)
     rows.push([units.show(total.occupied()), units.show(total.apparent), shown_path(path)])
     if level == depth { continue }
 
-    var inner =
-      tree.children(folder).filter_map((_, node) => if node is :folder(id) { id } else { none })
-    inner.sort_by(id => (-tree.total(id).occupied(), tree.name(id)))
+    var inner = tree.children(folder)
+      .filter_map((_, node) => if node is :folder(id) and not skipped.has(id) { id } else { none })
+    inner.sort_by(id => (-shown_total(tree, lowered, id).occupied(), tree.name(id)))
     for id in reverse inner { left.push((id, joined(path, tree.name(id)), level + 1)) }
   }
 
   unicode.format_table(rows, [:right, :right])
+}
+
+fn shown_total(tree: Tree, lowered: Map<FolderId, Usage>, folder: FolderId) -> Usage {
+  lowered.get(folder) else tree.total(folder)
 }
 
 pub fn growth(found: Growth, path: Str, span: Duration, units: Units) -> Text {

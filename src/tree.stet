@@ -115,6 +115,17 @@ pub fn Tree.is_within_any(self, folder: FolderId, outer: Set<FolderId>) -> Bool 
   true
 }
 
+// True if the folder is within `subject`, and no folder on the way down to it is skipped.
+pub fn Tree.is_shown(self, folder: FolderId, subject: FolderId, skipped: Set<FolderId>) -> Bool {
+  var at = folder
+  while not skipped.has(at) {
+    if at == subject { return true }
+    at = @parent(at) else return false
+  }
+
+  false
+}
+
 pub fn Tree.next_mark(self) -> Mark { @names.next_mark }
 
 pub fn Tree.advance_journal(edit self, now: Tick) {
