@@ -11,11 +11,17 @@ pub data NamedCause { path: Text, growth: ByteCount }
 // `total` is what was written less what was removed. There are causes only if it's above 0.
 pub data Growth { total: ByteCount, causes: List<NamedCause> = [] }
 
-pub fn measure(tree: Tree, start: FolderId, start_path: Str, first: Tick) -> Growth {
+pub fn measure(
+  tree: Tree,
+  start: FolderId,
+  start_path: Str,
+  first: Tick,
+  skipped: Set<FolderId> = Set(),
+) -> Growth {
   // Whichever folders it's put down to, the whole tree's growth is what the journal recorded.
-  claim if start == tree.top { result.total == tree.journal.net(first) }
+  claim if start == tree.top and skipped.is_empty() { result.total == tree.journal.net(first) }
 
-  explain(tree, tree.growth_by_subtree(first, start), start, start_path)
+  explain(tree, tree.growth_by_subtree(first, start, skipped), start, start_path)
 }
 
 // What `measure` gives for each of these paths that has a folder.

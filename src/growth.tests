@@ -201,6 +201,12 @@ test "each folder's growth is that of a ledger of paths, however late strays are
     expect tracker.tree.journal.total_since(first) == ledger.growth("", first)
     for path in Volume.folder_paths() {
       expect growth_at(tracker, path, first).total == ledger.growth(path, first)
+
+      // A skipped folder takes just its own part out of the whole.
+      if path == "" { continue }
+      skipped = Set.of([tracker.tree.find(path) else panic("it's on the disk")])
+      expect measure(tracker.tree, tracker.tree.top, "", first, skipped).total
+        == ledger.growth("", first) - ledger.growth(path, first)
     }
   }
 }

@@ -54,7 +54,8 @@ data Listing {
 }
 
 data Period {
-  last: Span?,  // look back only this far, and not over the whole window
+  last: Span?,       // look back only this far, and not over the whole window
+  skip: List<Text>,  // leave out this folder; a part that's * stands for any folder
 }
 
 type Span = Duration where it >= 0s, "can't be negative"
@@ -70,7 +71,7 @@ Watching is cli.Cli {
   surge as "--surge SIZE"
 }
 
-Period is cli.Cli
+Period is cli.Cli { skip as "--skip FOLDER" }
 Listing is cli.Cli { depth as "-d --depth", skip as "--skip FOLDER" }
 
 fn scan(path: Path, listing: Listing, units: Units) -> Reply {
@@ -123,8 +124,10 @@ fn FolderSizes.run(self) -> u8 {
     :watch(folder, options) => return watch(folder.path(), @socket_path(), options)
     :totals(folder, listing) =>
       @ask(Question.totals(folder else ".", listing.depth).without(listing.skip))
-    :growth(folder, period) =>
-      @ask(:growth(folder else ".", period.last.map(span => Size(span.ms()))))
+    :growth(folder, period) => {
+      last_ms = period.last.map(span => Size(span.ms()))
+      @ask(Question.growth(folder else ".", last_ms).without(period.skip))
+    }
     :budgets => @ask(:budgets)
     :check => return show_check(@ask(:check))
     :rescan => @ask(:rescan)

@@ -237,7 +237,7 @@ test "totals and scan leave out the same folders, however they're written" with 
 test "a skip that's refused prints only a message" with scenarios {
   with_disk(() => {
     _ = start_watcher()
-    command = each("totals -s sock", "scan work")
+    command = each("totals -s sock", "growth -s sock", "scan work")
     expect run_command("{command} --skip ../x") == CommandResult {
       exit_code: 1,
       stderr: "folder-sizes: --skip ../x isn't a path inside /here/work\n",
@@ -246,6 +246,24 @@ test "a skip that's refused prints only a message" with scenarios {
     expect run_command("{command} --skip .") == CommandResult {
       exit_code: 1,
       stderr: "folder-sizes: can't skip \".\": it's the folder that's asked about, or is above it\n",
+    }
+  })
+}
+
+test "each administrator's skips change just their own answer" with scenarios {
+  with_disk(() => {
+    _ = start_watcher()
+    write_file("work/ann/video", [0; 204_800])
+    write_file("work/bob/video", [0; 102_400])
+    cases = [
+      ("--skip ann", "100.0 KiB in the last 1s, leaving out 1 folder."),
+      ("", "300.0 KiB in the last 1s."),
+      ("--skip bob --last 1m", "200.0 KiB in the last 1s, leaving out 1 folder."),
+    ]
+
+    for at, process in cases.map(((skips, _)) => start_command("growth -s sock {skips}")) {
+      expect process.wait_for_exit(1s) == 0
+      expect process.stdout().lines()[0] == "The tree grew by {cases[at].1}"
     }
   })
 }

@@ -174,8 +174,9 @@ fn Monitor.report(self, question: Question, units: Units, skips: [Text] = []) ->
       (folder, path) = @find(name)
       first =
         @timeline.first_tick_of(if last_ms is some(ms) { Duration.from_ms(ms) } else { forever })
-      found = growth.measure(@tracker.tree, folder, path, first)
-      reports.growth(found, path, @timeline.time_since(first), units)
+      skipped = @skipped(skips, folder)
+      found = growth.measure(@tracker.tree, folder, path, first, skipped)
+      reports.growth(found, path, @timeline.time_since(first), skipped.size, units)
     }
     :budgets => reports.budgets(@gauges.rows(@tracker.tree, @timeline), units)
     :check => reports.check(@gauges.rows(@tracker.tree, @timeline), units)

@@ -1546,3 +1546,124 @@ test "totals with skips are those of a fresh scan that never enters the skipped 
     }
   }
 }
+
+const whole_growth = Question.growth(".", none)
+
+test "a skipped folder's removals don't hide growth, but one that's gone can't be skipped" {
+  var monitor = start_scratch()
+  act([:remove("tmp/old"), :make_folder("home/bob/run"), fill("home/bob/run", 40)])
+  monitor.run_for(1s)
+  expect monitor.shown(whole_growth) == ["The tree shrank by 260.0 MiB in the last 1s."]
+  expect monitor.shown(whole_growth, ["tmp"]) == [
+    "The tree grew by 40.0 MiB in the last 1s, leaving out 1 folder.",
+    "GROWTH FOLDER",
+    "40.0 MiB home/bob/run",
+  ]
+  expect monitor.shown(whole_growth, ["tmp/old"]) == monitor.shown(whole_growth)
+}
+
+const scratch_job: List<Action> = [
+  :make_folder("tmp/job"),
+  :make_folder("home/bob/run"),
+  fill("tmp/job", 700),
+  fill("home/bob/run", 40),
+  fill("home/ann/.cache", 70),
+]
+
+test "what's left is explained afresh, and a skip inside another isn't counted again" {
+  var monitor = start_scratch()
+  act(scratch_job)
+  monitor.run_for(1s)
+  expect monitor.shown(whole_growth)[2..] == ["700.0 MiB tmp/job"]
+  expect monitor.shown(whole_growth, ["tmp"]) == [
+    "The tree grew by 60.0 MiB in the last 1s, leaving out 1 folder.",
+    "GROWTH FOLDER",
+    "40.0 MiB home/bob/run",
+    "20.0 MiB home/ann/.cache",
+  ]
+  expect monitor.shown(whole_growth, ["tmp", "tmp/job", "home/*/.cache"]) == [
+    "The tree grew by 40.0 MiB in the last 1s, leaving out 2 folders.",
+    "GROWTH FOLDER",
+    "40.0 MiB home/bob/run",
+  ]
+}
+
+test "a skip changes no budget, and nothing in the log" {
+  var monitor =
+    start_scratch(Settings { ..settings, budgets: [rule("", 1024 * mib)], surge: 500 * mib })
+  act(scratch_job)
+  monitor.catch_up()
+  _ = monitor.shown(whole_growth, ["tmp", "tmp/job", "home/*/.cache"])
+  monitor.run_for(2s)
+  row = monitor.shown(:budgets)[1]
+  expect row.starts_with("1.1 GiB 1.0 GiB ") and row.ends_with(" used up .")
+  expect surges() == ["sudden growth of 760.0 MiB within 2s: 700.0 MiB in tmp/job"]
+}
+
+test "growth counts just the skipped folders inside the one that's asked about" {
+  monitor = start_scratch()
+  expect monitor.shown(whole_growth, ["tmp", "tmp", "/work/tmp"])
+    == ["The tree didn't grow in the last 0s, leaving out 1 folder."]
+  expect monitor.shown(:growth("home", none), ["tmp"]) == ["home didn't grow in the last 0s."]
+  expect monitor.shown(:growth("home", none), ["*/*"])
+    == ["home didn't grow in the last 0s, leaving out 2 folders."]
+  expect monitor.ask(:skipping(["*"], :growth("home/bob", none))) is :refused(_, [])
+}
+
+test "a skipped folder that's removed and made again takes its removals out with it" {
+  var monitor = start_scratch()
+  act([:remove("tmp"), :make_folder("tmp"), fill("home/bob", 40)])
+  if each(true, false) { monitor.run_for(1s) } else { monitor.stay_busy_for(1s) }
+  expect monitor.shown(whole_growth, ["tmp"])[2..] == ["10.0 MiB home/bob"]
+}
+
+test "a move into or out of a skipped folder isn't growth, but takes a file's growth along" {
+  var monitor = start_scratch()
+  act([:make_folder("tmp/in"), fill("tmp/in", 5), :make_folder("home/out"), fill("home/out", 9)])
+  monitor.run_for(1s)
+  for (from, to) in [("tmp/in", "home/in"), ("home/out", "tmp/out"), ("tmp/old", "home/old")] {
+    Volume.act(:move(from, to))
+  }
+
+  monitor.run_for(1s)
+  expect monitor.shown(whole_growth, ["tmp"]) == [
+    "The tree grew by 5.0 MiB in the last 2s, leaving out 1 folder.",
+    "GROWTH FOLDER",
+    "5.0 MiB home/in",
+  ]
+}
+
+test "growth with skips is the change between fresh scans that never enter the skipped folders" (
+  seed: u32,
+) {
+  var rng = random.new(seed)
+  Volume.reports_every_name = true
+  for _ in 0..12 {
+    Volume.act(:make_folder(fake_volume.random_path(edit rng, Volume.folder_paths())))
+  }
+
+  link_at_random(edit rng)
+  var monitor = start()
+  (skips, folders) = (random_skips(edit rng), Volume.folder_paths())
+  before = Map.of(folders, subject => {
+    (subject, Volume.fresh_scan_without(skipped_paths(skips, subject) else [])[subject])
+  })
+
+  for folder in folders {
+    Volume.act(:write(folder_names.joined(folder, "shared"), rng.below(200_000)))
+  }
+
+  monitor.run_for(1s)
+  for subject in folders {
+    skipped = skipped_paths(skips, subject) else continue
+    grown = Volume.fresh_scan_without(skipped)[subject].in_files - before[subject].in_files
+    lines = monitor.lines(Question.growth(subject, none).without(skips))
+    expect lines[0].contains(if grown == 0 { " didn't grow " } else { " by {grown.abs()} " })
+    expect lines[0].contains(" grew ") == (grown > 0) and (lines.size > 2) == (grown > 0)
+    count = skipped.size.with_noun("folder")
+    expect lines[0].ends_with(if skipped.is_empty() { " 1s." } else { ", leaving out {count}." })
+    for row in lines[min(lines.size, 2)..] {
+      expect not skipped.any(outer => is_within(row.cut(' ').1 else "", outer))
+    }
+  }
+}

@@ -65,7 +65,7 @@ fn shown_total(tree: Tree, lowered: Map<FolderId, Usage>, folder: FolderId) -> U
   lowered.get(folder) else tree.total(folder)
 }
 
-pub fn growth(found: Growth, path: Str, span: Duration, units: Units) -> Text {
+pub fn growth(found: Growth, path: Str, span: Duration, skipped: Size, units: Units) -> Text {
   change = match found.total.sign() {
     0 => "didn't grow"
     1 => "grew by {units.show(found.total)}"
@@ -73,7 +73,8 @@ pub fn growth(found: Growth, path: Str, span: Duration, units: Units) -> Text {
   }
 
   subject = if path.is_empty() { "The tree" } else { shown_path(path) }
-  summary = "{subject} {change} in the last {shown_time(span)}.\n"
+  ending = if skipped == 0 { "" } else { ", leaving out {skipped.with_noun("folder", "folders")}" }
+  summary = "{subject} {change} in the last {shown_time(span)}{ending}.\n"
   if found.causes.is_empty() { return summary }
   var rows: List<List<Text>> = [["GROWTH", "FOLDER"]]
   for cause in found.causes {

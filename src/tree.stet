@@ -137,12 +137,19 @@ pub fn Tree.advance_journal(edit self, now: Tick) {
   if @journal.advance(now) { @departed.forget_before(now - ticks_kept) }
 }
 
-// The net growth of all that's in each folder, for a question about `subject`.
-pub fn Tree.growth_by_subtree(self, first: Tick, subject: FolderId) -> Map<FolderId, ByteCount> {
-  claim (result.get(@top) else 0) == @journal.net(first)
+// The net growth of all that's in each folder, for a question about `subject`. What counts in
+// or below a skipped folder is left out.
+pub fn Tree.growth_by_subtree(
+  self,
+  first: Tick,
+  subject: FolderId,
+  skipped: Set<FolderId>,
+) -> Map<FolderId, ByteCount> {
+  claim if skipped.is_empty() { (result.get(@top) else 0) == @journal.net(first) }
 
   var totals = Map<FolderId, ByteCount>()
-  own = @growth_since(first, subject).entry_list()
+  var own = @growth_since(first, subject, skipped).entry_list()
+  if not skipped.is_empty() { own.retain(entry => not @is_within_any(entry.key, skipped)) }
   for at, entry in own {
     invariant (totals.get(@top) else 0) == own[..at].sum(each => each.value)
 
@@ -221,11 +228,17 @@ fn Tree.those_around(self, folder: FolderId, outer: Set<FolderId>) -> List<Folde
 }
 
 // The net growth of each folder's own files, and of the removed ones that count against it. A file
-// with several names counts under one of them, which is within `subject` if any is.
-pub fn Tree.growth_since(self, first: Tick, subject: FolderId? = none) -> Map<FolderId, ByteCount> {
+// with several names counts under one of them, which is within `subject` and not skipped if any is.
+pub fn Tree.growth_since(
+  self,
+  first: Tick,
+  subject: FolderId? = none,
+  skipped: Set<FolderId> = Set(),
+) -> Map<FolderId, ByteCount> {
   claim result.values().sum() == @journal.net(first)
 
-  var growth = @journal.by_folder_since(first, inode => @home_within(inode, subject else @top))
+  var growth =
+    @journal.by_folder_since(first, inode => @home_within(inode, subject else @top, skipped))
   departed = @departed_since(first).entry_list()
   for at, entry in departed {
     invariant growth.values().sum()
@@ -237,11 +250,11 @@ pub fn Tree.growth_since(self, first: Tick, subject: FolderId? = none) -> Map<Fo
   growth
 }
 
-fn Tree.home_within(self, inode: Inode, subject: FolderId) -> FolderId {
+fn Tree.home_within(self, inode: Inode, subject: FolderId, skipped: Set<FolderId>) -> FolderId {
   home = @totals.files.by_inode[inode].home
   others = @totals.files.other_homes.get(inode) else return home
-  if @totals.folders.is_within(home, subject) { return home }
-  others.first_where(other => @totals.folders.is_within(other, subject)) else home
+  if @is_shown(home, subject, skipped) { return home }
+  others.first_where(other => @is_shown(other, subject, skipped)) else home
 }
 
 fn Tree.departed_since(self, first: Tick) -> Map<FolderId, ByteCount> {
