@@ -245,7 +245,7 @@ test "a skip that's refused prints only a message" with scenarios {
 
     expect run_command("{command} --skip .") == CommandResult {
       exit_code: 1,
-      stderr: "folder-sizes: can't skip \".\": it's the folder that's asked about, or is above it\n",
+      stderr: "folder-sizes: can't skip the folder that's asked about, or one above it\n",
     }
   })
 }

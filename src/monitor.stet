@@ -147,6 +147,9 @@ pub fn Monitor.answer(self, question: Question, units: Units, is_current: Bool) 
       and @tracker.unreadable.is_empty()
       and @tracker.unwatched.is_empty())
 
+  // An answer can't edit the watcher, and it logs nothing either, whatever it skips.
+  claim never uses Log
+
   text = @report(question, units) catch e {
     doubt = if is_current { "" } else { " yet" }
     reason = match e {

@@ -1455,9 +1455,9 @@ test "a skip that fits no folder inside the one that's asked about does nothing"
 test "the folder that's asked about can't be skipped, nor one above it or outside the tree" {
   monitor = start_scratch()
   expect monitor.ask(:skipping(["tmp", each("home", "*")], :totals(each("home", "home/bob"), 1)))
-    == :refused("can't skip \"home\": it's the folder that's asked about, or is above it", [])
+    == :refused("can't skip the folder that's asked about, or one above it", [])
   expect monitor.ask(:skipping([each(".", "", "/work")], :totals(each(".", "home"), 1)))
-    == :refused("can't skip \".\": it's the folder that's asked about, or is above it", [])
+    == :refused("can't skip the folder that's asked about, or one above it", [])
   outside = each("../x", "/", "/workshop", "/*/tmp")
   expect monitor.ask(:skipping([outside], :totals(".", 1)))
     == :refused("--skip {outside} isn't a path inside /work", [])

@@ -101,8 +101,12 @@ data Loss {
 // What's left of the total of each folder above the skipped ones. `enclosing` has both kinds, each
 // after its parent. As for a move, the cost doesn't depend on the files that have only one name.
 pub fn Totals.without(self, skipped: Set<FolderId>, enclosing: [FolderId]) -> Map<FolderId, Usage> {
+  claim every folder, _ in result { enclosing.has(folder) and not skipped.has(folder) }
+
   var left = Map<FolderId, Usage>(), losses = Map<FolderId, Loss>()
   for folder in reverse enclosing {
+    invariant every each, _ in left { enclosing.has(each) and not skipped.has(each) }
+
     var loss = losses.swap_remove(folder) else Loss {}
     if skipped.has(folder) {
       loss = Loss { usage: @of(folder), linked: @sums.linked[folder].keys() }

@@ -83,6 +83,11 @@ pub spec fn Tree.has_not_grown(self, before: Tree) -> Bool {
     and every measure: Measure { @totals.whole(measure) == before.totals.whole(measure) }
 }
 
+// True if `inner` is `outer`, or is somewhere below it.
+pub spec fn Tree.encloses(self, outer: FolderId, inner: FolderId) -> Bool {
+  @totals.folders.encloses(outer, inner)
+}
+
 pub fn Tree.new(top: FolderId) -> Tree {
   Tree { top, totals: Totals.new(top), names: Names.new(top) }
 }
@@ -92,6 +97,11 @@ pub fn Tree.total(self, folder: FolderId) -> Usage { @totals.of(folder) }
 // The totals that change if these folders are left out, with all that's below them. A file still
 // counts wherever it has another name.
 pub fn Tree.totals_without(self, skipped: Set<FolderId>) -> Map<FolderId, Usage> {
+  // A folder with nothing skipped inside it keeps its total.
+  claim every folder, _ in result {
+    not skipped.has(folder) and @totals.folders.encloses_any(folder, skipped.keys())
+  }
+
   @totals.without(skipped, @enclosing(skipped.keys()))
 }
 
@@ -110,15 +120,29 @@ pub fn Tree.parent(self, folder: FolderId) -> FolderId? { @totals.folders.parent
 
 // True if the folder is one of these, or is somewhere below one.
 pub fn Tree.is_within_any(self, folder: FolderId, outer: Set<FolderId>) -> Bool {
+  claim result == any each in outer { @encloses(each, folder) }
+
   var at = folder
-  while not outer.has(at) { at = @parent(at) else return false }
+  while not outer.has(at) {
+    invariant every each in outer { @encloses(each, folder) == @encloses(each, at) }
+
+    at = @parent(at) else return false
+  }
+
   true
 }
 
 // True if the folder is within `subject`, and no folder on the way down to it is skipped.
 pub fn Tree.is_shown(self, folder: FolderId, subject: FolderId, skipped: Set<FolderId>) -> Bool {
+  claim result
+    == (@encloses(subject, folder)
+      and every outer in skipped { not (@encloses(subject, outer) and @encloses(outer, folder)) })
+
   var at = folder
   while not skipped.has(at) {
+    invariant @encloses(subject, folder) == @encloses(subject, at)
+    invariant every outer in skipped { @encloses(outer, folder) == @encloses(outer, at) }
+
     if at == subject { return true }
     at = @parent(at) else return false
   }
@@ -147,13 +171,28 @@ pub fn Tree.growth_by_subtree(
 ) -> Map<FolderId, ByteCount> {
   claim if skipped.is_empty() { (result.get(@top) else 0) == @journal.net(first) }
 
+  // No folder in or below a skipped one has any growth to be named for.
+  claim every folder, _ in result {
+    every outer in skipped { not @encloses(outer, folder) }
+  }
+
   var totals = Map<FolderId, ByteCount>()
   var own = @growth_since(first, subject, skipped).entry_list()
   if not skipped.is_empty() { own.retain(entry => not @is_within_any(entry.key, skipped)) }
   for at, entry in own {
     invariant (totals.get(@top) else 0) == own[..at].sum(each => each.value)
+    invariant every folder, _ in totals {
+      every outer in skipped { not @encloses(outer, folder) }
+    }
 
     @add_upward(edit totals, entry.key, entry.value)
+    prove every folder, _ in totals {
+      every outer in skipped { not @encloses(outer, folder) }
+    } by {
+      if @encloses(outer, folder) and @encloses(folder, entry.key) {
+        hierarchy.encloses_in_turn(@totals.folders, outer, folder, entry.key)
+      }
+    }
   }
 
   totals
@@ -166,14 +205,18 @@ fn Tree.add_upward(
   growth: ByteCount,
 ) {
   claim (totals.get(@top) else 0) == ((old totals).get(@top) else 0) + growth
+  claim every outer, _ in totals { (old totals).has(outer) or @encloses(outer, start) }
 
   var next: FolderId? = start
   while next is some(folder) {
+    invariant every outer, _ in totals { (old totals).has(outer) or @encloses(outer, start) }
+    invariant if next is some(outer) { @encloses(outer, start) }
     invariant (totals.get(@top) else 0)
       == ((old totals).get(@top) else 0) + only_if(next is none, Int(growth))
 
     totals.get_or_insert(folder, 0) += growth
     next = @parent(folder)
+    proof hierarchy.encloses_in_turn(@totals.folders, next else folder, folder, start)
   }
 }
 
@@ -371,15 +414,27 @@ pub fn Tree.last_path(self, folder: FolderId) -> Text { @path(@enclosing([folder
 
 // Lists these folders and all those above them, once each, and each after its parent.
 pub fn Tree.enclosing(self, folders: [FolderId]) -> List<FolderId> {
+  claim every outer in result { @totals.folders.encloses_any(outer, folders) }
+
   var found = Set<FolderId>()
   for folder in folders {
+    invariant every outer in found { @totals.folders.encloses_any(outer, folders) }
+
     var climbed = List<FolderId>(), next: FolderId? = folder
     while next is some(at) and not found.has(at) {
+      invariant every outer in climbed { @encloses(outer, folder) }
+      invariant if next is some(outer) { @encloses(outer, folder) }
+
       climbed.push(at)
       next = @parent(at)
+      proof hierarchy.encloses_in_turn(@totals.folders, next else at, at, folder)
     }
 
-    for at in reverse climbed { found.add(at) }
+    for at in reverse climbed {
+      invariant every outer in found { @totals.folders.encloses_any(outer, folders) }
+
+      found.add(at)
+    }
   }
 
   found.keys()
