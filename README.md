@@ -18,15 +18,27 @@ Build it with `stet build -o out/folder-sizes`, and put that on your PATH. To tr
 | Command | What it does |
 |-|-|
 | `watch FOLDER` | Runs the watcher until it's stopped, and logs sudden growth and alarms to standard error. It takes `--budget FOLDER=SIZE`, `--budget-file FILE`, `--window` (1h), `--warn` (the window), `--surge` (1G within a twelfth of the window) and `--audit-rate` (200) |
-| `totals [FOLDER]` | Shows current totals, largest first, to `--depth` (1) |
-| `growth [FOLDER]` | Names the folders behind the growth in the window, or in the `--last 5m` |
+| `totals [FOLDER]` | Shows current totals, largest first, to `--depth` (1). It takes `--skip FOLDER` |
+| `growth [FOLDER]` | Names the folders behind the growth in the window, or in the `--last 5m`. It takes `--skip FOLDER` |
 | `budgets` | Estimates when each budget, and the disk, will run out at its fastest recent rate |
 | `check` | Shows just the budgets that are used up or running out, and exits with 4 if there are any |
 | `reload` | Has the watcher read its file of budgets again, with no rescan |
 | `rescan` | Has the watcher measure everything again. It does so itself when events are lost |
-| `scan FOLDER` | Measures a folder once, with no watcher |
+| `scan FOLDER` | Measures a folder once, with no watcher. It takes `--depth` and `--skip FOLDER` |
 
 The socket is /run/folder-sizes.sock unless you pass `-s`, and only root and the watcher's own user are answered. `--bytes` gives exact numbers. The watcher takes up to `--wait` (2s) to catch up before it answers. The exit code is 3, with a warning, if the answer may be stale or incomplete, 1 for a failure and 2 for a wrong command line. `check`'s 4 goes before 3, and the warnings are still printed.
+
+## Skipping folders
+`--skip FOLDER` leaves a folder and all that's below it out of one answer, and can be given any number of times. FOLDER is written as a budget's is, `*` included. For `scan`, the top is the folder that's scanned.
+
+    folder-sizes growth --skip tmp --skip 'home/*/.cache'
+
+A skipped folder has no row and adds nothing to the rows above it, which are ordered by what's left. `growth` leaves out its growth and removals, explains the rest, and ends its first line like ", leaving out 2 folders." One inside another isn't counted again. Budgets, the log and warnings still cover it, so `scan` still reads it.
+
+- A skip that fits no folder inside the one asked about does nothing. So **a folder that's gone can't be skipped,** and its removal counts against the nearest folder above it.
+- Skipping the folder that's asked about, one above it or a path outside the tree is refused, and exits with 1.
+- A hard-linked file still counts wherever it has a name that isn't skipped.
+- A watcher from before `--skip` was added refuses a question that has one, until it's restarted.
 
 ## Budgets
 For each step of the window, the watcher takes the rise in use from then until now, divided by the time since. PER HOUR is the fastest of these, and RUNS OUT follows from it. So that one write doesn't look like a flood, that time counts as at least a twelfth of the window, or as the whole history if that's shorter. If there's no rise from any step, PER HOUR is the net change over the window.
@@ -73,13 +85,14 @@ A removal can also pass for a rename, if something new takes the inode number be
 - With 3 million files in 100,000 folders, the first scan took 15 s where `du` took 10 s, and used about 600 MB. A question then took about 20 ms, and idling took 0.5% of a core.
 - There's no limit on depth, since nothing may go uncounted, and a visit to a folder costs more the deeper it is. A chain of 10,000 nested folders took 25 s to scan, and polling it then kept a core busy and put a warning on every answer.
 - With 10,000 budgets, following writes took about as much processor time as with none, and `budgets`, `check` and `reload` each took 0.1 s or less. A full window's history for them takes about 70 MB, and each step about 25 ms, which only matters if the window is under a minute.
+- With 400,000 new files in 20,000 folders, an answer with skips took about 0.1 s or less, even with 10,000 of them. With a hard link to every file too, it took up to 0.3 s.
 - Answers are slower while files are renamed nonstop.
 - **Linux doesn't report every change.** It misses writes through a memory map, through a hard link that's outside the tree or is removed before the watcher has seen the write, and from other machines on a network disk. The watcher rechecks the likely files within a minute or two, and audits everything else at `--audit-rate` names a second, which is 4 hours for 3 million. Until then such a change is missing, with no warning. `rescan` finds it at once. The rechecks pause while the watcher is behind.
 
 ## What's proved
 These cover every call that returns. The tree is the watcher's picture of the disk.
 - Every total equals a count from nothing of what's in the tree, in which a file counts once in each subtree that has any of its names. What has lost its name still counts where it was, until it turns up or is given up.
-- Moving a folder in the tree, in one step or by losing its name and turning up, leaves the whole tree's totals as they were and records no growth. Once history has begun, every change records just what it did to the space of the whole tree's files, and that record is the whole tree's growth.
+- Moving a folder in the tree, in one step or by losing its name and turning up, leaves the whole tree's totals as they were and records no growth. Once history has begun, every change records just what it did to the space of the whole tree's files, and that record is the whole tree's growth, if nothing is skipped.
 - Passing on a removed folder's history neither loses nor doubles any of it. For any period, what counts against each folder adds up to the whole tree's growth, and nothing in the last 120 steps is forgotten.
 - Given how much each folder grew, with a total above zero, at most ten are named, none for more than it grew or for under a tenth of the total, and their figures add up to over nine tenths of it.
 - Those are the deepest: a folder's figure leaves out what any folder below it grew, but for under a tenth of the total. Nothing is counted twice: no folder is named again, and its figure and those below it add up to no more than it grew.
@@ -91,6 +104,8 @@ These cover every call that returns. The tree is the watcher's picture of the di
 - Given a budget's estimate and the length of its history, it's called running out exactly when the estimate is within the time to warn and the history is long enough.
 - Given a budget's state at the end of each step, and whether replaced files put that in doubt, it's never due a line for the state that its last one had. A worse state is due one at once, or ten steps later at most if it's in doubt and stays worse. A better one is due one in its tenth step in a row unless it's in doubt, and never sooner.
 - A reload that's refused changes nothing, and none changes the totals or the record of growth. A budget whose history is being kept, and that's still covered, has the same history and last alarm afterward.
+- Given the folders that the skips fit, they're refused exactly when one is the folder asked about or is above it. Otherwise just the outermost ones inside it are skipped.
+- A skip only gives another total to a folder that has a skipped one inside it, and puts no growth down to a skipped folder or any below it. Answering a question logs nothing, and can't change the watcher.
 - The watcher's table never has two watches for one folder, or two folders for one watch.
 
 ## What's only tested
@@ -100,6 +115,7 @@ These cover every call that returns. The tree is the watcher's picture of the di
 - Which budget a path gets, and the order of the rows, against a plain model. That a pattern's rows are those of named paths, and that a reload keeps every rate, are tested on drawn changes and reloads. That covers a folder that's too new to have a history of its own.
 - That every budget is judged in every step and its line is written, when a line is in doubt, and reading the file of budgets. test/alarms.py tries these on a real disk, with 10,000 budgets too.
 - Which folders get a line for sudden growth, when, and that nothing is logged twice. That's tested against a list of writes, through drawn removals, moves and rebuilds. test/cleanup.py tries a cleanup and a refill on a real disk.
+- Which folders a skip fits, what's left of the totals and growth above them, and the rows that are printed. They're tested against fresh scans that never enter those folders, with drawn patterns and hard links, and against the ledger of paths through removals and moves. test/skips.py tries them on a real disk against `du`, with 400,000 names too.
 - Noticing that the watcher is behind or can't read or watch a folder, that a folder's watch is really its own, finding the folder that a question names, the background rechecks, the commands and all that's printed.
 - Skipping other mounts, bind mounts and unreadable folders is only tested on a simulated disk, and refusing other users only as a rule on user ids.
 
@@ -118,6 +134,7 @@ These cover every call that returns. The tree is the watcher's picture of the di
 | volume, linux | The file system as a port, and the real one |
 | blame, growth, forecast, timeline | Explaining growth, and estimating |
 | rules, patterns, budget_file | Which paths have a budget |
+| skips | Which folders an answer leaves out |
 | gauges, budgets, levels, alarms | Each budget's history and state, and when that's logged |
 | surge_log, surges, places | Finding sudden growth, and logging it once |
 | monitor, reports | A watcher's state, and its answers |
