@@ -1,0 +1,39 @@
+# Reviews
+
+## 2027-01-07, at 50fbb88
+I ran the built program as root on ext4, and on tmpfs for the most links.
+- About 1,350 drawn batches of writes, links, moves, swaps and removals, some with the watcher paused or events lost. I compared totals, with and without drawn skips, and the whole tree's growth with a separate scan. One batch differed, through gap 3 below.
+- Names with every byte, odd options and files of budgets, reloads, a top reached through a link, paths over 4,000 bytes, nonstop renames, a second watcher and 100 callers at once.
+- 400,000 files in 100,000 folders, copied as hard links, moved and removed, with 20,000 skips. One file with 400,000 names. The slowest answer with a skip took 0.7 s.
+- Not tried: unreadable folders, other users, other mounts, and reaching the system's limit on watches.
+
+### Bugs
+**1. `watch .` outlives its top folder, and then gives wrong answers with no warning.** With 1 MiB in work/a:
+
+    (cd work && folder-sizes watch . -s ../work.sock --budget .=10M) &
+    sleep 1
+    rm -rf work    # or: mv work work.old
+    mkdir -p work/b && head -c 20M /dev/zero > work/b/f
+
+- Right: NOTES.md says that the watcher exits with 1 if the top is moved or removed. It does when it's given the top's absolute path.
+- Seen: it was still running 12 s later. `totals` with work's absolute path gave 4.0 KiB after the `rm`, and the old folder's 1.0 MiB after the `mv`, where `scan` gave 20.0 MiB. `check` printed nothing. Both exited with 0, and `rescan` didn't help.
+
+**2. A moved file counts as new growth if its old name is briefly used again.** Start with 100 MiB in ann/big, and `--window 60s --surge 50M`. Write 10 MiB in cy. Then, in one Python process:
+
+    os.rename("ann/big", "bob/big"); open("ann/big", "w").close(); os.remove("ann/big")
+
+The same steps in a shell do it too, if the watcher is paused meanwhile. No events were lost.
+- Right: `growth` names cy for 10 MiB, and nothing is logged, since NOTES.md says that a move isn't growth. That's the answer if the empty file has any other name. None of the listed exceptions fits.
+- Seen: "The tree grew by 10.0 MiB", with bob (100.0 MiB) as the only row. With `--skip ann` it "grew by 110.0 MiB". The log has "sudden growth of 100.0 MiB within 2s: 100.0 MiB in bob". If ann/big's own writing had been logged, those bytes get a second line, against rule 9.
+
+**3. Minor: renames alone can log that watches have run out.** Rename ann/d to bob/d and back in a tight loop for 8 s, in a tree of four folders.
+- Right: no such line, since the limit was over 200,000.
+- Seen, in three runs of three: "the totals may lag: polling 1 folder with no watch (is fs.inotify.max_user_watches too low?)". Answers afterward had no warning. That line is logged only once, so a real shortage later would get none.
+
+### Named gaps that could hurt, for the owner to decide
+1. **Saving a file by renaming a copy over it can blame the wrong folder.** README.md says that a removal passes for a rename "mostly when events are lost", but this needs none lost. Twenty folders each hold a 20 MiB file, and cy gains 10 MiB. After `for d in u*; do cp $d/f $d/f.new; mv $d/f.new $d/f; done`, `growth` named only u00, for 20.0 MiB, in three runs of three. It hadn't grown at all, which rule 4 forbids. In another case, ann/big was replaced by a file of the same size just before bob wrote 100 MiB. `growth` and the log blamed ann, and `growth bob` said that it "didn't grow".
+2. **Some ways of clearing scratch get past `--skip`.** tmp holds 300 MiB, and bob writes 40 MiB. After `mv tmp tmp.old; mkdir tmp`, and `rm -rf tmp.old` a moment later, `growth --skip tmp --skip tmp.old` says only that the tree "shrank by 260.0 MiB". So does `growth --skip tmp` after `rm -rf tmp`, until tmp is made again. That's the answer that the ticket set out to avoid.
+3. **A write through a short-lived hard link is missed, with no warning.** With the watcher paused, link ann/f as bob/f, add 20 MiB through bob/f and remove it. `totals` stayed 20 MiB too low until a `rescan`. I had turned the audit off, but on a large disk it takes hours.
+4. **A file that's moved by linking and then unlinking counts as new.** Moving 100 MiB from ann to bob like that logged sudden growth in bob, and pushed cy's real 10 MiB out of `growth`.
+5. **A cleanup can hide a neighbor's growth.** home/ann loses 500 MiB, home/bob gains 500 MiB and cy gains 10 MiB. `growth` names only cy.
+6. **A budget whose path has no folder is fine, so `check` hides a slip in it.** With 5 MiB in home/ann, `check` printed nothing and exited with 0 for the lines `home/ann =1M` and `home/ann=1M # was=2M`. So it did for `home/ann=1M` when home/ann was a link to a folder of 20 MiB. For those lines, `budgets` does say "no such folder".
