@@ -90,22 +90,23 @@ A removal can also pass for a rename, if something new takes the inode number be
 - **Linux doesn't report every change.** It misses writes through a memory map, through a hard link that's outside the tree or is removed before the watcher has seen the write, and from other machines on a network disk. The watcher rechecks the likely files within a minute or two, and audits everything else at `--audit-rate` names a second, which is 4 hours for 3 million. Until then such a change is missing, with no warning. `rescan` finds it at once. The rechecks pause while the watcher is behind.
 
 ## What's proved
-These cover every call that returns. The tree is the watcher's picture of the disk.
+These cover every call that returns. Here "the tree" is the watcher's picture of the disk. That the picture is right, and that the printed answers show it, is only tested. So is whatever a rule takes as given, such as how much each folder grew.
 - Every total equals a count from nothing of what's in the tree, in which a file counts once in each subtree that has any of its names. What has lost its name still counts where it was, until it turns up or is given up.
 - Moving a folder in the tree, in one step or by losing its name and turning up, leaves the whole tree's totals as they were and records no growth. Once history has begun, every change records just what it did to the space of the whole tree's files, and that record is the whole tree's growth, if nothing is skipped.
 - Passing on a removed folder's history neither loses nor doubles any of it. For any period, what counts against each folder adds up to the whole tree's growth, and nothing in the last 120 steps is forgotten.
 - Given how much each folder grew, with a total above zero, at most ten are named, none for more than it grew or for under a tenth of the total, and their figures add up to over nine tenths of it.
-- Those are the deepest: a folder's figure leaves out what any folder below it grew, but for under a tenth of the total. Nothing is counted twice: no folder is named again, and its figure and those below it add up to no more than it grew.
-- Given a folder's growth in each of the latest steps, a burst is found if one of the last eleven brought the sum of ten up to `--surge`, and it hasn't fallen back since. Any burst that's found has stayed that large, and was completed by growth in its last step.
+- Those are the deepest: a folder's figure leaves out what any folder below it grew, but for under a tenth of the total. That doesn't reach inside a subtree that hardly grew as a whole, where a folder can grow a lot and go unnamed. Nothing is counted twice: no folder is named again, and its figure and those below it add up to no more than it grew.
+- Given a folder's growth in each of the latest steps, a burst is found if ten steps' growth reached `--surge` in one of the last eleven steps, and hasn't fallen back since. Any burst that's found has stayed that large, and was completed by growth in its last step.
 - Marking growth as logged changes no total, nor the whole tree's growth in any period.
-- A report, or an answer that there's no such folder, has a warning exactly when the first scan hasn't finished, the watcher knows that it's behind, or it has noted a folder that it can't read or watch.
+- The watcher's answer has a warning exactly when the first scan hasn't finished, it knows that it's behind, or it has noted a folder that it can't read or watch. That holds for a refused question too, but doesn't cover `scan` or `reload`.
 - Given a budget's use in each step, and the least time that a rise counts as taking, its rate is the fastest rise from any step, or the net change if there's no rise. It's never below the net rate.
 - Given a budget's use and rate, it's called used up exactly when it is. It gets an estimate exactly when it has room and has grown over some span of time, and that's the last millisecond before it would be overdrawn at that rate.
 - Given a budget's estimate and the length of its history, it's called running out exactly when the estimate is within the time to warn and the history is long enough.
 - Given a budget's state at the end of each step, and whether replaced files put that in doubt, it's never due a line for the state that its last one had. A worse state is due one at once, or ten steps later at most if it's in doubt and stays worse. A better one is due one in its tenth step in a row unless it's in doubt, and never sooner.
-- A reload that's refused changes nothing, and none changes the totals or the record of growth. A budget whose history is being kept, and that's still covered, has the same history and last alarm afterward.
-- Given the folders that the skips fit, they're refused exactly when one is the folder asked about or is above it. Otherwise just the outermost ones inside it are skipped.
-- A skip only gives another total to a folder that has a skipped one inside it, and puts no growth down to a skipped folder or any below it. Answering a question logs nothing, and can't change the watcher.
+- A reload that's refused changes nothing, and none changes the totals or the record of growth. A path that keeps a budget keeps its history and its last alarm. For a pattern's folder that has only just appeared, that's only tested.
+- Given the folders that the skips fit, a question is refused if one of them is the folder asked about or is above it. Otherwise just the outermost ones inside it are skipped. Refusing a skip of the top, or of a path outside the tree, is only tested.
+- A folder with nothing skipped inside it keeps its total, and no growth is put down to a skipped folder or any below it.
+- Answering `totals`, `growth`, `budgets` or `check` logs nothing and can't change the watcher, whatever is skipped.
 - The watcher's table never has two watches for one folder, or two folders for one watch.
 
 ## What's only tested
