@@ -37,3 +37,42 @@ The same steps in a shell do it too, if the watcher is paused meanwhile. No even
 4. **A file that's moved by linking and then unlinking counts as new.** Moving 100 MiB from ann to bob like that logged sudden growth in bob, and pushed cy's real 10 MiB out of `growth`.
 5. **A cleanup can hide a neighbor's growth.** home/ann loses 500 MiB, home/bob gains 500 MiB and cy gains 10 MiB. `growth` names only cy.
 6. **A budget whose path has no folder is fine, so `check` hides a slip in it.** With 5 MiB in home/ann, `check` printed nothing and exited with 0 for the lines `home/ann =1M` and `home/ann=1M # was=2M`. So it did for `home/ann=1M` when home/ann was a link to a folder of 20 MiB. For those lines, `budgets` does say "no such folder".
+
+## 2027-01-07, second review, at 155a598
+I looked where the first review didn't, with the built program on ext4 and 4 cores. For unreadable folders I ran it as root without the capabilities that override permissions. For a shortage of watches I had `strace` fail the calls that add them.
+- 135 rounds in which two processes wrote, linked, moved and removed while `scan` and questions ran. A third also locked folders, and a third were short of watches. Nothing panicked, no alarm was repeated, and totals always came to match `scan`.
+- Moves alone among 200,000 files, into new folders too, with rescans, pauses or a locked folder. None gave growth, a line or an estimate for the whole tree.
+- Folders with modes 000, 111, 333 and 444, a skip of an unreadable folder, floods of writes, renames and new folders, real `cargo` rebuilds, `O_TMPFILE`, `fallocate`, memory maps, spellings of sizes, huge times, a socket's path that's a file, and a closed log.
+- Not tried: other users and other mounts, which I may not set up here, and the system's real limit on watches.
+
+### Bugs
+**1. Two or three runaway logs can stall the watcher for minutes, so it misses the growth that it's there to report.** The tree has 200,000 empty files in 2,000 folders, and its first scan takes 0.7 s. Each writer has its own file, and adds about 5 MiB a second:
+
+    python3 -c 'import os
+    f = os.open("run/log1", os.O_WRONLY | os.O_CREAT)
+    while True: os.write(f, b"error: retrying\n")' &
+
+Start two or three, and then `watch` with `--window 60s --surge 10M --budget run=10M`.
+- Right: the first scan ends in seconds, and run gets an alarm and lines of sudden growth. Only those few files are changing, and `scan` and `du` together took 1 s beside the same writers.
+- Seen, once with two writers and once with three: after two minutes the first scan hadn't finished. run held 1.5 GiB or more, and had no line of either kind. With two writers the log had "events were lost" 1,771 times. The scan ended only when I stopped them, and `growth` then said that the tree "didn't grow", with exit 0. In another run with two, the scan took 19 s.
+- A watcher that's already running is hit too. With three writers and `--budget ann=50M`, I wrote 100 MiB in ann. Its alarm was due in half a second, and came after 1, 28, 30 and 64 s in four runs, the third only as the writers stopped. One `check` took 43 s, though `--wait` is 2s.
+- It varies from run to run, and answers do warn meanwhile. One writer, three slower `echo` loops, or a tree of a few folders did no such harm.
+
+**2. A clean rebuild is blamed and logged if its files are hard-linked across folders.** Start with 100 MiB in cache/out/f, a hard link to it at ann/out/f, and `--window 60s --surge 50M`. Then:
+
+    rm -r cache/out ann/out
+    sleep 0.3
+    mkdir cache/out ann/out
+    head -c 100M /dev/zero > cache/out/f
+    ln cache/out/f ann/out/f
+    head -c 10M /dev/zero > cy/f
+
+- Right: `growth` names cy for 10 MiB, and nothing is logged. Only cy's total has changed, and rule 4 says that the named folders really grew. README.md says that a rebuild under the same folder names is only logged for what it adds, and none of its limits fits. That's the answer if ann/out/f is a copy.
+- Seen: "The tree grew by 10.0 MiB", with cache/out (100.0 MiB) as the only row. The log has "sudden growth of 100.0 MiB within 1s: 100.0 MiB in cache/out". No events were lost.
+- If ann/out is removed first, plain `growth` is right, but the log blames ann/out. With both names under one folder, as target/deps/app-1 and target/bin/app, `rm -rf target` and a rebuild logged 100 MiB too. All five runs had a false line.
+
+### Named gaps that could hurt, for the owner to decide
+1. **Locking a folder clears its alarm, if the watcher can't read everything.** ann holds 100 MiB against a budget of 80. After `chmod 000 ann`, the log said "budget ann is fine again", and never that ann couldn't be read. `check` listed nothing, though it warned and exited with 3. Unlocking it logged 100 MiB of sudden growth. `chmod 444` of the top also made every budget "fine again", and the watcher didn't exit as it does for 000.
+2. **An ordinary clean build is logged every time, since it uses new folder names.** `cargo clean; cargo build` left a project at 95 MiB, and `growth` said that the tree didn't grow. With `--surge 20M`, both rebuilds logged 60.6 MiB of sudden growth below target/debug/incremental.
+3. **Skipping a backup of hard links makes a replaced file look like growth.** After `cp -al ann backup`, I replaced ann's 100 MiB file with one as large, and wrote 10 MiB in cy. What's outside backup had gained 10 MiB. But `growth --skip backup` said that the tree "grew by 110.0 MiB" and named only ann, and `growth ann` said that it grew by 100.0 MiB.
+4. **An old file can overrun a budget unseen, until the audit comes to it.** I filled a sparse file to 50 MiB through a memory map and kept it open, as a database would. I added 20 MiB to another through a new hard link outside the tree. With the audit off, `totals` had neither after 130 s, and `check` printed nothing and exited with 0, against budgets of 10 MiB. So the rechecks "within a minute or two" don't cover these.
