@@ -54,6 +54,8 @@ pub shared type FakeVolume {
   pub reports_every_name: Bool = false,
   // Each of these is done after that many more calls of the port.
   pub upcoming: Deque<(Int, Action)> = Deque(),
+  // These files are written faster than their events can be read, though they stay the same size.
+  pub runaway: List<Text> = [],
   pub readonly looks: Int = 0,
 }
 
@@ -111,7 +113,17 @@ pub FakeVolume is Volume {
 
 pub fn FakeVolume.take_events(edit self) -> List<Change> {
   @let_others_act()
-  replace(edit @events, [])
+  @flood()
+  events = replace(edit @events, [])
+  @flood()
+  events
+}
+
+fn FakeVolume.flood(edit self) {
+  places = @runaway.filter_map(path => @place(path)).filter(((folder, _)) => @watches.has(folder))
+  while not places.is_empty() and @events.size <= @max_events {
+    for (folder, name) in places { @report(folder, :written, name, false) }
+  }
 }
 
 pub fn FakeVolume.watch_count(self) -> Int { @watches.size }

@@ -1667,3 +1667,71 @@ test "growth with skips is the change between fresh scans that never enter the s
     }
   }
 }
+
+// A real watcher has about 30 rounds in each half second.
+fn Monitor.run_steps(edit self, steps: Int) {
+  for _ in 0..steps {
+    for _ in 0..15 { @catch_up() }
+    _ = tasks.sleep(1s)
+  }
+}
+
+// Up to three files, in any folders, are written nonstop from now on.
+fn start_runaway_logs(edit rng: random.Rng) {
+  folders = Volume.folder_paths()
+  logs = List.filled_by(1 + rng.below(3), i => {
+    folder_names.joined(folders[rng.below(folders.size)], "runaway{i}")
+  })
+
+  act(logs.map(log => Action.write(log, 2048)))
+  Volume.max_events = 2000
+  Volume.runaway = logs
+}
+
+test "wherever logs are written nonstop, the first scan ends, and growth is logged in its step" (
+  seed: u32,
+  logs_start_first: Bool,
+) {
+  var rng = random.new(seed)
+  act(sample + users)
+  if logs_start_first { start_runaway_logs(edit rng) }
+  var monitor = Monitor.new(top, Settings { ..settings, budgets: [rule("p/ann", mib)] })
+  monitor.run_steps(1)
+  expect monitor.tracker.has_scanned()
+  if not logs_start_first { start_runaway_logs(edit rng) }
+  monitor.run_steps(rng.below(2))
+
+  Volume.act(fill("p/ann", 1))
+  monitor.run_steps(2)
+  expect alarms().size == 1 and alarms()[0].starts_with("budget p/ann is used up")
+  expect surges().size == 1 and surges()[0].ends_with(" 1.0 MiB in p/ann")
+}
+
+test "wherever logs are written nonstop, answers catch up with every other change" (seed: u32) {
+  var rng = random.new(seed), monitor = start()
+  Volume.reports_every_name = true
+  start_runaway_logs(edit rng)
+  for turn in 0..4 {
+    actions = List.filled_by(10, _ => Volume.random_action(edit rng))
+    monitor.race(edit rng, actions.filter(action => action is not :set_locked(_, _)))
+    if turn == 3 { Volume.runaway = [] }
+    asked_in = monitor.tracker.round_number()
+    monitor.run_steps(1)
+    expect monitor.tracker.settled_round > asked_in
+    expect tracking.totals(monitor.tracker) == Volume.fresh_scan()
+  }
+
+  expect monitor.warnings(is_current: true).is_empty()
+}
+
+test "however often events are lost, that's logged once in ten steps" {
+  var monitor = start(Settings { ..settings, window: each(2m, 4m) })
+  Volume.max_events = 0
+  for second in 0..40 {
+    Volume.act(:write("b/log", second))
+    monitor.run_for(1s)
+  }
+
+  expect Log.lines.count(line => line.contains("events were lost"))
+    == 40s / (monitor.settings.window / 12)
+}
