@@ -53,5 +53,6 @@
 - A skip is relative to the top, whichever folder is asked about. One with a `..` in it counts as outside the tree, and one that names a file fits no folder. One bad skip refuses the whole question, and `scan` refuses it before measuring anything.
 - A skip goes by where things are now. Growth that was moved into a skipped folder is left out, and growth that was moved out of one isn't. A skipped folder's own blocks are left out too. A hard-linked file's removal counts where its last name was, and is left out if that's skipped.
 - A question about a folder that isn't found exits with 1, and has any warnings too. With `--wait 0s` the watcher has no time to make sure that it's current, so it warns.
+- That events were lost is logged at most once in ten steps' time, during the first scan too. Every loss still starts a rescan.
 - Nothing is saved, so a restart scans again and begins a new history.
 - The watcher exits with 1 if the top folder is moved, removed, locked or unmounted.

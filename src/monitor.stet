@@ -22,6 +22,9 @@ import ./volume { FolderId }
 // After this much work, the watcher reads events and questions again.
 const max_round_time = 20ms
 
+// Events can be lost in every round, and that's only logged once in this many steps.
+const steps_between_losses = 10
+
 pub data Settings {
   top_path: Text,       // absolute, with no symbolic links
   budgets: List<Rule>,  // those from the command line
@@ -62,6 +65,7 @@ pub type Monitor {
   gauges: Gauges,
   surge_log: SurgeLog,
   has_logged_unwatched: Bool = false,
+  next_loss_line: Duration = 0s,  // the earliest uptime for another line about lost events
 }
 
 pub fn Monitor.new(top: FolderId, settings: Settings) -> Monitor {
@@ -81,7 +85,7 @@ fn Monitor.uptime(self) -> Duration { Clock.monotonic() - @started }
 pub fn Monitor.run_round(edit self, events: Events) {
   had_scanned = @tracker.has_scanned()
   if had_scanned { @advance_time() }
-  if @tracker.begin_round(events) { Log.line("events were lost, so the tree is being rescanned") }
+  if @tracker.begin_round(events) { @log_lost_events() }
   deadline = @uptime() + max_round_time
   while @tracker.work() and @uptime() < deadline {}
   @tracker.end_round()
@@ -97,6 +101,12 @@ pub fn Monitor.run_round(edit self, events: Events) {
     Log.line("{system.unquoted_line(warning)}")
     @has_logged_unwatched = true
   }
+}
+
+fn Monitor.log_lost_events(edit self) {
+  if @uptime() < @next_loss_line { return }
+  Log.line("events were lost, so the tree is being rescanned")
+  @next_loss_line = @uptime() + @timeline.tick_length() * steps_between_losses
 }
 
 fn Monitor.advance_time(edit self) {

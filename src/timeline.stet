@@ -24,7 +24,7 @@ pub fn Timeline.advance(edit self, uptime: Duration) -> Bool {
 
 pub fn Timeline.has_begun(self) -> Bool { @began is not none }
 
-fn Timeline.tick_length(self) -> Duration { @window / ticks_kept }
+pub fn Timeline.tick_length(self) -> Duration { @window / ticks_kept }
 
 pub fn Timeline.tick(self) -> Tick { @elapsed / @tick_length() }
 
