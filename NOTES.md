@@ -20,10 +20,13 @@
 13. A reload takes effect whole or not at all, and never changes totals, growth, or the rate of a budget that stays.
 14. A skip changes only the answer that it's given with, and never a budget, the log or a later answer.
 15. In `totals` and `scan`, a folder with nothing skipped inside it has the same figures as without the skip.
+16. A few files that are written nonstop never hold up the first scan, an alarm, a line of sudden growth or an answer.
 
 ## Other rules
 - A change that Linux doesn't report may wait for the audit, so for it "once activity stops" in rule 1 can take one pass. With `--audit-rate 0`, some are only found by a rescan.
 - Rule 3 gives way to one race, which is acceptable because every answer warns while any folder has no watch. If such folders trade a subfolder just as they're being listed, it can be missed and found later, which looks like growth.
+- A folder whose files are written faster than their events can be read is polled in place of being watched. An answer waits for it to be listed, so that needs no warning. What has lost its name meanwhile is only given up after 16 of those listings.
+- Such a folder is watched again once those files have changed by under 100 kB a second for two seconds. If it floods again within a minute, that wait doubles.
 - A folder's own blocks count as occupied space, as in `du`. They aren't growth, since a move can make the folder that receives it a block larger.
 - A move counts toward the budget of the folder that receives it, but not in `growth`, where growth goes with the files that grew, to wherever they are now.
 - Apparent length is that of files and symbolic links, and leaves out folders themselves.

@@ -9,6 +9,7 @@ import unix { Watcher }
 import ./linux { LinuxVolume }
 import ./monitor { Monitor, Settings }
 import ./protocol { Reply, Request }
+import ./runaways
 import ./tracker { Events }
 import ./volume { Volume }
 
@@ -24,6 +25,9 @@ const idle_time = 1s
 
 // Several times what Linux queues by default, so only a flood leaves some for the next round.
 const max_events_per_round = 100_000
+
+// A quarter of what Linux queues by default, so there's still time to silence any runaway files.
+const early_look = 2 * runaways.min_writes_in_all
 
 // A client is closed once it has its reply, and until then it's the one who chose how long to wait.
 const client_limits = conns.Limits {
@@ -92,10 +96,15 @@ fn Daemon.turn(edit self, watcher: Watcher, listener: net.ConnId) {
 
 // Adds whatever is queued to the changes that have been read already, without waiting for more.
 fn read_events(watcher: Watcher, take changes: List<unix.Change>) -> Events {
-  while changes.size < max_events_per_round {
+  // After a loss, each read takes long and only repeats that, for as long as the flood goes on.
+  while changes.size < max_events_per_round and changes.last()?.kind != :events_lost {
     more = changes_in(tasks.cancel_when(() => Watch.read(watcher), () => { _ = tasks.sleep(0s) }))
-    if more.is_empty() { return Events { changes } }
+
+    // One file that's written nonstop always has another event, with nothing behind it.
+    if more.all(change => changes.last() == change) { return Events { changes } }
+    should_look = changes.size < early_look <= changes.size + more.size
     changes.append(more)
+    if should_look and not runaways.find(changes).is_empty() { break }
   }
 
   Events { changes, is_all: false }

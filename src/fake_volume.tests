@@ -56,6 +56,9 @@ pub shared type FakeVolume {
   pub upcoming: Deque<(Int, Action)> = Deque(),
   // These files are written faster than their events can be read, though they stay the same size.
   pub runaway: List<Text> = [],
+  // They've overflowed the queue, and no other event gets through until it has been read without
+  // them.
+  pub is_swamped: Bool = false,
   pub readonly looks: Int = 0,
 }
 
@@ -115,14 +118,20 @@ pub fn FakeVolume.take_events(edit self) -> List<Change> {
   @let_others_act()
   @flood()
   events = replace(edit @events, [])
-  @flood()
-  events
+  was_swamped = replace(edit @is_swamped, not @flooded_places().is_empty())
+  if was_swamped { [Change { id: -1, kind: :events_lost }] } else { events }
+}
+
+fn FakeVolume.flooded_places(self) -> List<(Inode, Text)> {
+  @runaway.filter_map(path => @place(path)).filter(((folder, _)) => @watches.has(folder))
 }
 
 fn FakeVolume.flood(edit self) {
-  places = @runaway.filter_map(path => @place(path)).filter(((folder, _)) => @watches.has(folder))
-  while not places.is_empty() and @events.size <= @max_events {
-    for (folder, name) in places { @report(folder, :written, name, false) }
+  places = @flooded_places()
+  while not places.is_empty() and not @is_swamped and @events.size <= @max_events {
+    for (folder, name) in places {
+      for kind in [ChangeKind.written, :closed_after_write] { @report(folder, kind, name, false) }
+    }
   }
 }
 

@@ -1684,8 +1684,11 @@ fn start_runaway_logs(edit rng: random.Rng) {
   })
 
   act(logs.map(log => Action.write(log, 2048)))
-  Volume.max_events = 2000
+  Volume.max_events = 2500
   Volume.runaway = logs
+
+  // If events were being lost already, none says which files they are.
+  Volume.is_swamped = rng.below(2) == 0
 }
 
 test "wherever logs are written nonstop, the first scan ends, and growth is logged in its step" (
@@ -1734,4 +1737,54 @@ test "however often events are lost, that's logged once in ten steps" {
 
   expect Log.lines.count(line => line.contains("events were lost"))
     == 40s / (monitor.settings.window / 12)
+}
+
+test "wherever logs are written nonstop, moves are never growth" (seed: u32) {
+  var rng = random.new(seed)
+  act(users)
+  var monitor = start()
+  start_runaway_logs(edit rng)
+  monitor.run_steps(1)
+  (before, first) = (monitor.tracker.tree.total(top).in_files, monitor.timeline.tick() + 1)
+  var (folder, file) = (Text("a/big"), Text("b/log"))
+  for _ in 0..3 {
+    var moves = List<Action>()
+    for _ in 0..5 {
+      to = folder_names.joined(["", "a", "b", "p", "p/ann"][rng.below(5)], "{rng.below(1000)}")
+      moves.push(:move(if rng.below(2) == 0 { folder } else { file }, to))
+      if moves[moves.size - 1] == :move(folder, to) { folder = to } else { file = to }
+    }
+
+    monitor.race(edit rng, moves)
+    monitor.run_steps(1)
+    expect monitor.tracker.tree.total(top).in_files == before
+    expect monitor.tracker.tree.growth_since(first).all((_, growth) => growth == 0)
+  }
+}
+
+test "a folder is polled for as long as its log grows, during a rescan too, and then watched again" {
+  var monitor = start()
+  Volume.max_events = 2500
+  Volume.runaway = ["b/log"]
+  monitor.run_steps(1)
+  for second in 1..=20 {
+    act([:write("b/log", second * mib), :write("b/{second}", 2048)])
+    if second <= 10 { monitor.run_steps(1) } else { monitor.stay_busy_for(2s) }
+    expect tracking.totals(monitor.tracker) == Volume.fresh_scan() and Volume.watch_count() == 3
+  }
+
+  Volume.runaway = []
+  monitor.run_steps(3)
+  expect Volume.watch_count() == 4 and monitor.tracker.is_at_rest()
+  expect Log.lines.count(line => line.contains("events were lost")) == 1
+}
+
+test "a log that's written nonstop without growing costs ever fewer rescans" {
+  var monitor = start()
+  Volume.max_events = 2500
+  Volume.runaway = ["b/removed"]
+  monitor.run_steps(140)
+  count = Log.lines.count(line => line.contains("events were lost"))
+  monitor.run_steps(100)
+  expect Log.lines.count(line => line.contains("events were lost")) == count
 }

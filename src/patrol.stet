@@ -31,6 +31,7 @@ type Sweep {
 pub type Patrol {
   sweeps: List<Sweep>,
   next_turn: Duration = 0s,
+  next_review: Duration = 0s,
   last_turn_round: Int = 0,
   // These sit out one pass, so that they're a whole period old when they're looked at.
   resting_files: Set<Inode> = Set(),
@@ -49,8 +50,16 @@ pub fn Patrol.new(audit_looks_per_second: Size) -> Patrol {
   }
 }
 
-// Gives the tracker a second's worth of rechecks, if it has nothing better to do.
+// Call this after each round.
 pub fn Patrol.run(edit self, edit tracker: Tracker, uptime: Duration) {
+  @recheck(edit tracker, uptime)
+  if uptime < @next_review { return }
+  @next_review = uptime + 1s
+  tracker.review_polls()
+}
+
+// Gives the tracker a second's worth of rechecks, if it has nothing better to do.
+fn Patrol.recheck(edit self, edit tracker: Tracker, uptime: Duration) {
   if uptime < @next_turn or tracker.has_work() or not tracker.has_scanned() { return }
 
   // On a slow disk a turn takes over a second, and the totals need a quiet round between two.

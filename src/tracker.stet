@@ -10,6 +10,7 @@ import unix { Change }
 import ./agenda { Agenda, Job }
 import ./history { Tick }
 import ./places { Place }
+import ./runaways { Runaways }
 import ./tenancies { Mark }
 import ./tree { Falls, Tree }
 import ./volume { FolderId, Inode, Volume, WatchId }
@@ -21,6 +22,10 @@ const max_looks_per_visit = 128
 // A file that's moved again before each look is chased for this many calm rounds. With no limit,
 // the totals would never settle on a disk where some file is always being renamed.
 const max_chase_rounds = 16
+
+// Once events have been lost, no others come until the queue has been emptied. After this many
+// rounds with no others, it's filling too fast for that.
+const max_deaf_rounds = 3
 
 pub data TopIsGone {}
 
@@ -43,6 +48,8 @@ type Round {
   is_calm: Bool = false,
   has_moves: Bool = false,
   is_finished: Bool = false,
+  // It has removed watches that were flooding the queue, and adds none until that has been read.
+  is_draining: Bool = false,
 }
 
 pub type Tracker {
@@ -53,12 +60,15 @@ pub type Tracker {
   unconfirmed: Set<FolderId> = Set(),
   // Folders that send no events, as when the system has run out of watches.
   pub readonly unwatched: Set<FolderId> = Set(),
+  runaways: Runaways = Runaways.new(),
+  // How many of the latest rounds in a row have heard only that events were lost.
+  deaf_rounds: Int = 0,
   // Folders that couldn't be read in full.
   pub readonly unreadable: Map<FolderId, FsError> = Map(),
   // The files that have been seen to change, since the first scan or `take_changed_files`.
   changed_files: Set<Inode> = Set(),
   round: Round = Round {},
-  // The latest calm rounds, for as long as files have been moved in each.
+  // The latest calm rounds, for as long as files have been moved or folders polled in each.
   chase: Deque<Round> = Deque(),
   // The folders that send no events are being searched for the strays from before this round.
   search: Round? = none,
@@ -90,7 +100,7 @@ pub fn Tracker.is_calm(self) -> Bool { @round.is_calm }
 
 // True if further rounds would change nothing, until there's a new event.
 pub fn Tracker.is_at_rest(self) -> Bool {
-  @round.is_calm and not @has_work() and not @tree.has_strays()
+  @round.is_calm and not @has_work() and not @tree.has_strays() and not @runaways.has_polls()
 }
 
 pub fn Tracker.advance_journal(edit self, now: Tick) {
@@ -108,15 +118,20 @@ pub fn Tracker.rescan(edit self) {
 
 // Returns true if events were lost, which starts a rescan.
 pub fn Tracker.begin_round(edit self, events: Events) -> Bool {
+  // Polls take turns with calm rounds, since a large folder's can take many rounds.
+  should_poll = @round.is_calm and @round.is_finished and @runaways.has_polls()
+  may_be_calm = @round.is_finished and not should_poll
   @round = Round {
     number: @round.number + 1,
     mark: @tree.next_mark(),
     has_all_events: events.is_all,
-    is_calm: @round.is_finished and not events.changes.any(change => may_hide_a_folder(change)),
+    is_calm: may_be_calm and not events.changes.any(change => @may_hide_a_folder(change)),
     has_moves: events.changes.any(change => change.kind == :moved_here),
   }
 
+  if should_poll { @poll() }
   @confirm_watches(events)
+  @silence_floods(events.changes)
   for change in events.changes {
     if @watches.by_id.get(change.id) is some(folder) { @note(folder, change) }
   }
@@ -126,10 +141,51 @@ pub fn Tracker.begin_round(edit self, events: Events) -> Bool {
   were_lost
 }
 
-// A move into a folder that isn't watched yet is only reported as a departure.
-fn may_hide_a_folder(change: Change) -> Bool {
+// A move into a folder that isn't watched yet is only reported as a departure. One between polled
+// folders is only reported by the watch of the folder that moves.
+fn Tracker.may_hide_a_folder(self, change: Change) -> Bool {
   change.kind == :events_lost
     or (change.is_folder and change.kind is :created | :moved_away | :moved_here)
+    or (change.kind == :watch_ended and @runaways.has_polls())
+}
+
+// Removes the watches of the folders that have runaway files. If the events don't say which those
+// are, it removes them all, and the rescan finds out as it adds them again.
+fn Tracker.silence_floods(edit self, changes: [Change]) {
+  is_deaf = not changes.is_empty() and changes.all(change => change.kind == :events_lost)
+  @deaf_rounds = if is_deaf { @deaf_rounds + 1 } else { 0 }
+  if @deaf_rounds == max_deaf_rounds {
+    @watches.silence_all()
+    @deaf_rounds = 0
+    @round.is_draining = true
+  }
+
+  found = runaways.find(changes).filter_map(((id, name)) => (try @watches.by_id.get(id), name))
+  for (folder, name) in found {
+    @watches.silence(folder)
+    @runaways.add(folder, name)
+    @agenda.look_at(folder, name)
+    @agenda.list(folder)
+    @round.is_draining = true
+  }
+}
+
+fn Tracker.poll(edit self) {
+  for folder in @runaways.polled_folders() { @agenda.list(folder) }
+}
+
+// Call this once a second. It keeps the polled folders current even if no round is calm, as during
+// a rescan, and has each watched again when it has been quiet for long enough.
+pub fn Tracker.review_polls(edit self) {
+  polled = @runaways.polled_folders()
+  if @has_scanned() and not polled.any(folder => @agenda.has_job(folder)) { @poll() }
+  @runaways.review(@tree)
+  for folder in polled {
+    if not @runaways.is_polled(folder) { @agenda.list(folder) }
+
+    // This also puts the visit ahead of any rescan.
+    for name in @runaways.names_in(folder) { @agenda.look_at(folder, name) }
+  }
 }
 
 // A watch is added by path, so it goes astray if a folder on that path is swapped out and back just
@@ -175,10 +231,18 @@ pub fn Tracker.end_round(edit self) {
   }
 }
 
-// Returns a round whose earlier strays would have turned up in any watched folder by now.
+// Returns a round whose earlier strays would have turned up in any watched or polled folder by now.
 fn Tracker.take_round_to_settle(edit self) -> Round? {
   if not @round.is_calm or not @round.is_finished { return none }
-  if not @round.has_moves {
+  if @runaways.has_polls() {
+    // There has been a poll since the last calm round. But nothing tells of a move in those folders
+    // while they're listed, so any strays are chased.
+    if @chase.last() is some(last) and not @tree.has_strays_before(last.mark) {
+      @chase.clear()
+      @chase.push_back(@round)
+      return last
+    }
+  } else if not @round.has_moves {
     @chase.clear()
     return @round
   }
@@ -228,12 +292,14 @@ fn Tracker.forget(edit self, folders: [FolderId]) {
     @watches.drop(folder)
     @unconfirmed.swap_remove(folder)
     @unwatched.swap_remove(folder)
+    @runaways.forget(folder)
     @unreadable.swap_remove(folder)
   }
 }
 
 // Makes one visit. Returns false if there was none to make.
 pub fn Tracker.work(edit self) -> Bool {
+  if @round.is_draining { return false }
   (folder, job) = @agenda.next() else return false
   if @tree.chain(folder) is some(chain) {
     @visit(folder, chain, job)
@@ -275,7 +341,7 @@ fn Tracker.visit(edit self, folder: FolderId, chain: [FolderId], take job: Job) 
 // list it. That also covers a new folder that has the identity of a removed one.
 fn Tracker.enter_and_watch(edit self, folder: FolderId, path: Str, edit job: Job) -> Volume.enter {
   entry = Volume.enter(path, folder)
-  if entry is not :entered(_) { return entry }
+  if entry is not :entered(_) or @runaways.is_polled(folder) { return entry }
   watch: WatchId? = if Volume.watch(path) is :ok(id) { id } else { none }
   old_watch = @watches.by_folder.get(folder)
   if watch is not none and watch == old_watch { return entry }

@@ -107,6 +107,12 @@ pub fn Tree.totals_without(self, skipped: Set<FolderId>) -> Map<FolderId, Usage>
 
 pub fn Tree.child(self, folder: FolderId, name: Str) -> Node? { @names.child(folder, name) }
 
+// How the file that has this name was last seen.
+pub fn Tree.file_at(self, folder: FolderId, name: Str) -> FileFacts? {
+  some(:file(inode)) = @child(folder, name) else return none
+  @totals.files.by_inode[inode].facts
+}
+
 pub fn Tree.has(self, folder: FolderId) -> Bool { @names.folders.has(folder) }
 
 pub fn Tree.children(self, folder: FolderId) -> read Map<Text, Node> {
@@ -543,6 +549,11 @@ pub fn Tree.take_doubtful_files(edit self) -> Set<Inode> { replace(edit @doubtfu
 
 pub fn Tree.has_stray_folder_before(self, mark: Mark) -> Bool {
   @names.stray_folders.any((_, lost_at) => lost_at < mark)
+}
+
+pub fn Tree.has_strays_before(self, mark: Mark) -> Bool {
+  (@names.stray_files.first() is some(stray) and stray.mark < mark)
+    or @has_stray_folder_before(mark)
 }
 
 // True if files are still counted in a folder whose name another has taken.

@@ -36,6 +36,20 @@ pub fn Watches.drop(edit self, folder: FolderId) {
   @discard(id)
 }
 
+// For a watch whose events have to stop at once.
+pub fn Watches.silence(edit self, folder: FolderId) {
+  claim not @by_folder.has(folder)
+
+  id = @by_folder.swap_remove(folder) else return
+  @by_id.swap_remove(id)
+  Volume.unwatch(id)
+}
+
+pub fn Watches.silence_all(edit self) {
+  for id in @by_id.keys() + @unwanted { Volume.unwatch(id) }
+  self = Watches.new()
+}
+
 // Has the watch removed soon, unless some folder has it by then.
 pub fn Watches.discard(edit self, id: WatchId) { @unwanted.push(id) }
 

@@ -7,7 +7,7 @@ import sys
 import time
 
 sys.dont_write_bytecode = True
-from harness import Watcher, run, wait_until, write
+from harness import Watcher, flood, run, wait_until, write
 
 MIB = 1 << 20
 OPTIONS = ["--window", "60s", "--surge", "50M", "--budget", "run=10M", "--budget", "ann=50M"]
@@ -33,6 +33,11 @@ def writers(count):
             writer.wait()
 
 
+def clear():
+    for file in [*os.scandir("work/run"), *os.scandir("work/ann")]:
+        os.remove(file)
+
+
 def has_lines(watcher, *parts):
     return all(part in watcher.log() for part in parts)
 
@@ -49,10 +54,17 @@ def check_settles(watcher, started):
     assert watcher.log().count("events were lost") <= 1 + (time.monotonic() - started) / 5
 
 
-def check_running_watcher():
+def check_running_watcher(is_behind):
+    """If it's behind as the writers start, no event says which files are theirs."""
+    clear()
     started = time.monotonic()
     with Watcher("work", *OPTIONS) as watcher:
-        with writers(3):
+        with contextlib.ExitStack() as stack:
+            with watcher.frozen() if is_behind else contextlib.nullcontext():
+                if is_behind:
+                    flood("work")
+                stack.enter_context(writers(3))
+                time.sleep(0.5)
             time.sleep(2)
             write("work/ann/big", 100 * MIB)
             wait_until(lambda: has_lines(watcher, "budget ann is used up"), 10)
@@ -65,8 +77,7 @@ def check_running_watcher():
 
 
 def check_first_scan(count):
-    for name in os.listdir("work/run"):
-        os.remove(f"work/run/{name}")
+    clear()
     with contextlib.ExitStack() as stack:
         with writers(count):
             wait_until(lambda: sum(log.stat().st_size for log in os.scandir("work/run")) > 10 * MIB)
@@ -83,6 +94,7 @@ for folder in range(2000):
         write(f"work/{folder}/{file}", 0)
 os.mkdir("work/run")
 os.mkdir("work/ann")
-check_running_watcher()
+check_running_watcher(is_behind=False)
+check_running_watcher(is_behind=True)
 check_first_scan(3)
 check_first_scan(2)
