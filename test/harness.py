@@ -59,12 +59,13 @@ def wait_until(is_done, seconds=60):
 class Watcher:
     """A running `watch`, which is stopped at the end of its `with` block."""
 
-    def __init__(self, top, *options):
+    def __init__(self, top, *options, spelled=None, cwd=None):
         self.top = top
         self.socket = f"{top}.sock"
         with open(f"{top}.log", "w") as log:
-            command = [PROGRAM, "watch", top, "-s", self.socket, *options]
-            self.process = subprocess.Popen(command, stderr=log)
+            socket = os.path.relpath(self.socket, cwd)
+            command = [PROGRAM, "watch", spelled or top, "-s", socket, *options]
+            self.process = subprocess.Popen(command, stderr=log, cwd=cwd)
 
     def __enter__(self):
         try:
