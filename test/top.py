@@ -1,20 +1,62 @@
 #!/usr/bin/env python3
 """Puts a new folder in the place of a watcher's top, and checks that the watcher stops."""
+import contextlib
+import itertools
 import os
 import shutil
+import subprocess
 import sys
 
 sys.dont_write_bytecode = True
-from harness import Watcher, write
+from harness import PROGRAM, Watcher, write
 
 MESSAGE = "the top folder has been moved, removed, locked or unmounted"
 
-for lose in [shutil.rmtree, lambda top: os.rename(top, f"{top}.old")]:
-    os.mkdir("work")
-    write("work/a", 1 << 20)
-    with Watcher("work", "--budget", ".=10M", spelled=".", cwd="work") as watcher:
-        lose("work")
-        os.mkdir("work")
-        write("work/b", 20 << 20)
-        assert watcher.process.wait(5) == 1 and MESSAGE in watcher.log()
-    shutil.rmtree("work")
+# The watcher's working folder, and the top's path from there. Linux says nothing of the removal of
+# a folder that some process is working in.
+SPELLINGS = [
+    ("home/work", "."),
+    ("home/work", "./"),
+    ("home/work", "../work"),
+    ("home/work", "{base}/home/work"),
+    ("home/work/inner", ".."),
+    ("home", "work"),
+    (".", "link"),
+]
+
+WAYS = {
+    "removed": lambda home: shutil.rmtree(f"{home}/work"),
+    "renamed": lambda home: os.rename(f"{home}/work", f"{home}/work.old"),
+    "moved with its parent": lambda home: os.rename(home, f"{home}.old"),
+}
+
+
+def check(base, cwd, spelled, way, is_asked):
+    top = f"{base}/home/work"
+    os.makedirs(f"{top}/inner")
+    os.symlink("home/work", f"{base}/link")
+    write(f"{top}/a", 1 << 20)
+    spelled = spelled.format(base=os.path.abspath(base))
+    options = ["--budget", ".=10M", "--audit-rate", "0"]
+    with Watcher(base, *options, spelled=spelled, cwd=f"{base}/{cwd}") as watcher:
+        watcher.ask("check")
+        WAYS[way](f"{base}/home")
+        os.makedirs(top)
+        if is_asked:
+            done = subprocess.run([PROGRAM, "check", "-s", watcher.socket], capture_output=True)
+            assert done.returncode == 1, "it answered for the old folder"
+        else:
+            write(f"{top}/b", 20 << 20)
+        with contextlib.suppress(subprocess.TimeoutExpired):
+            watcher.process.wait(5)
+        assert watcher.process.poll() == 1 and MESSAGE in watcher.log(), "it's still running"
+    shutil.rmtree(base)
+
+
+failures = []
+for number, ((cwd, spelled), way, is_asked) in enumerate(itertools.product(SPELLINGS, WAYS, [False, True])):
+    try:
+        check(str(number), cwd, spelled, way, is_asked)
+    except AssertionError as failure:
+        failures.append(f"{spelled} from {cwd}, {way}: {failure}")
+assert not failures, "\n".join(failures)
