@@ -58,4 +58,4 @@
 - A question about a folder that isn't found exits with 1, and has any warnings too. With `--wait 0s` the watcher has no time to make sure that it's current, so it warns.
 - That events were lost is logged at most once in ten steps' time, during the first scan too. Every loss still starts a rescan.
 - Nothing is saved, so a restart scans again and begins a new history.
-- The watcher exits with 1 if the top folder is moved, removed, locked or unmounted.
+- The watcher exits with 1 if the top folder is moved, removed, locked or unmounted, however it was spelled. Moving a folder above it counts as moving it. That's checked once a second, and before each answer.

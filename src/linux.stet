@@ -13,13 +13,21 @@ const probe_name = ".folder-sizes"
 // `mount` is none before Linux 5.8.
 type Identity { id: FolderId, blocks: Int, device: Int, mount: Int? }
 
-pub type LinuxVolume { path: Path, top: Identity, watcher: WatcherId?, entered: OpenFile? = none }
+pub type LinuxVolume {
+  path: Path,
+  // Where a watcher's top has to stay. A path such as `.` would follow it anywhere.
+  real_path: Text?,
+  top: Identity,
+  watcher: WatcherId?,
+  entered: OpenFile? = none,
+}
 
 // With no watcher, every folder goes unwatched.
 pub fn LinuxVolume.open(path: Path, watcher: WatcherId?) -> LinuxVolume {
   folder = io.Folder.open_to_read(path)
   top = identify(folder.handle) catch reason { fail io.error(path, reason) }
-  LinuxVolume { path, top, watcher }
+  real_path: Text? = if watcher is none { none } else { io.real_path(path) }
+  LinuxVolume { path, real_path, top, watcher }
 }
 
 pub fn LinuxVolume.top_id(self) -> FolderId { @top.id }
@@ -79,6 +87,7 @@ pub LinuxVolume is Volume {
 
 fn LinuxVolume.try_to_enter(edit self, path: [u8], wanted: FolderId) -> Volume.enter {
   var folder = open(:path(@path)), rest = path
+  if path.is_empty() and @has_moved(folder) { return :elsewhere }
   while not rest.is_empty() {
     end = if rest.size <= max_stage_bytes {
       rest.size
@@ -103,6 +112,17 @@ fn LinuxVolume.try_to_enter(edit self, path: [u8], wanted: FolderId) -> Volume.e
 
   @entered = folder
   :entered(found.blocks)
+}
+
+// True if the top has been removed, or it or a folder above it has been moved.
+fn LinuxVolume.has_moved(self, top: OpenFile) -> Bool {
+  wanted = @real_path else return false
+  match FileInfo.real_path_of(top) {
+    :ok(found) => found != wanted
+    // With no /proc, only the path can be asked, which fails if the working folder has gone.
+    :failed(:unsupported) => Disk.real_path(@path) != :ok(wanted)
+    :failed(reason) => reason == :missing
+  }
 }
 
 fn LinuxVolume.try_to_look(self, name: [u8]) -> Volume.look {

@@ -83,6 +83,7 @@ pub fn Monitor.new(top: FolderId, settings: Settings) -> Monitor {
 fn Monitor.uptime(self) -> Duration { Clock.monotonic() - @started }
 
 pub fn Monitor.run_round(edit self, events: Events) {
+  @tracker.check_top()
   had_scanned = @tracker.has_scanned()
   if had_scanned { @advance_time() }
   if @tracker.begin_round(events) { @log_lost_events() }

@@ -111,6 +111,13 @@ pub fn Tracker.advance_journal(edit self, now: Tick) {
 
 pub fn Tracker.mark_logged(edit self, place: Place, first: Tick) { @tree.mark_logged(place, first) }
 
+// Linux doesn't report a move of a folder above the top, or its removal while it's in use.
+pub fn Tracker.check_top(self) {
+  entry = Volume.enter("", @tree.top)
+  Volume.leave()
+  if entry is :elsewhere { fail TopIsGone {} }
+}
+
 // The totals are corrected in place, so they stay usable meanwhile.
 pub fn Tracker.rescan(edit self) {
   for folder in @tree.all_folders() { @agenda.list(folder) }

@@ -53,6 +53,14 @@ def check(base, cwd, spelled, way, is_asked):
     shutil.rmtree(base)
 
 
+def check_working_folder_removed():
+    os.makedirs("stays/inner")
+    with Watcher("stays", spelled="..", cwd="stays/inner") as watcher:
+        os.rmdir("stays/inner")
+        assert watcher.is_exact()
+
+
+check_working_folder_removed()
 failures = []
 for number, ((cwd, spelled), way, is_asked) in enumerate(itertools.product(SPELLINGS, WAYS, [False, True])):
     try:
