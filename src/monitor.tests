@@ -1788,3 +1788,29 @@ test "a log that's written nonstop without growing costs ever fewer rescans" {
   monitor.run_steps(100)
   expect Log.lines.count(line => line.contains("events were lost")) == count
 }
+
+// These folders are there from the start, and the window is a minute.
+fn start_with(folders: [Text], actions: [Action] = []) -> Monitor {
+  Volume.size = 1 << 40
+  act(folders.map(folder => Action.make_folder(folder)) + copy actions)
+  var monitor = Monitor.new(top, Settings { ..settings, window: 1m, surge: 50 * mib })
+  monitor.run_for(1s)
+  monitor
+}
+
+test "a moved file isn't new because its old name was briefly used again" {
+  is_recent = each(false, true)
+  var monitor = start_with(["ann", "bob", "cy"], if is_recent { [] } else { [fill("ann", 100)] })
+  Volume.act(fill("ann", 100))
+  monitor.run_for(2s)
+  Volume.act(fill("cy", 10))
+  monitor.run_for(1s)
+  act([:move("ann/data", "bob/data"), fill("ann", 0), :remove("ann/data")])
+  monitor.run_for(10s)
+  expect surges().size == if is_recent { 1 } else { 0 }
+  for skips in [List<Text>(), ["ann"]] {
+    lines = monitor.shown(whole_growth, skips)
+    expect lines[0].starts_with("The tree grew by {if is_recent { 110 } else { 10 }}.0 MiB ")
+    expect lines[2..] == [if is_recent { "100.0 MiB bob" } else { "10.0 MiB cy" }]
+  }
+}
