@@ -380,3 +380,36 @@ test "a file's growth counts once in each subtree that has any of its names" (se
     }
   }
 }
+
+// Moves the files in `taken` among a few names, and makes and removes empty files under the rest.
+fn shuffle(edit rng: random.Rng, edit taken: List<Text>, edit empty: Set<Text>) -> Action {
+  free = ["a/x", "a/y", "b/x", "b/y"].filter(path => not taken.has(path))
+  path = Text(free[rng.below(free.size)])
+  was_empty = empty.has(path)
+  empty.swap_remove(path)
+  if rng.below(3) == 0 {
+    return :move(replace(edit taken[rng.below(taken.size)], path), path)
+  }
+
+  if was_empty { return :remove(path) }
+  empty.add(path)
+  :write(path, 0)
+}
+
+test "whatever else comes and goes under their names, moving files changes no growth" (
+  seed: u32,
+  has_short_queue: Bool,
+) {
+  var rng = random.new(seed), taken: List<Text> = ["a/x", "b/x"], empty = Set<Text>()
+  var tracker = start(sample + taken.map(path => Action.write(path, 100_000)))
+  Volume.max_events = if has_short_queue { 2 } else { 1000 }
+  tracker.advance_journal(0)
+  for _ in 0..8 {
+    // The watcher is behind for some of them, and races with the rest.
+    for _ in 0..rng.below(6) { Volume.act(shuffle(edit rng, edit taken, edit empty)) }
+    actions = List.filled_by(rng.below(4), _ => shuffle(edit rng, edit taken, edit empty))
+    race(edit tracker, edit rng, actions, now => { expect now.tree.growth_since(0).is_empty() })
+    settle(edit tracker)
+    expect tracker.tree.growth_since(0).is_empty() and totals(tracker) == Volume.fresh_scan()
+  }
+}
