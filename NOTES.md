@@ -37,6 +37,7 @@
 - A folder's row in `growth` leaves out what deeper causes explain. Rows that tie go deepest first, and then by name. A hard-linked file's growth counts in any folder that's asked about and has a name for it, and among the rows it goes under one of those names.
 - Whatever is moved in from outside the tree, or becomes readable, is growth. The first scan isn't.
 - Something that has been moved away stays counted until the watcher is sure that it has left the tree. During a rescan, that's at its end. A file that's renamed again before each of 16 looks in a row is given up, and is new when it's found. So is one that's linked to a new name and loses its old one before the watcher has seen the link.
+- A removed file stays counted like that too if its name has just been renamed away from, or if events were lost and its folder hasn't been listed since.
 - A folder that's moved out of the tree, or becomes unreadable, counts as removed from where it was last seen.
 - History is kept in steps of 1/120 of the window, so `--last` is rounded up to a step, and never goes past the window.
 - Each burst of sudden growth is logged once, at the end of its step, or as soon after it as the watcher runs. A removal's growing old never prompts a line. While files are still counted in a folder whose name another has taken, as during a rescan, the line waits for up to ten more steps. So it does while files that have lost every name are counted, if the watcher is behind or it's no burst without them. So does the line for a folder that has just lost its name. After that it's logged as it stands, and lines that can still wait go a step later.

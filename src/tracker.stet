@@ -8,6 +8,7 @@
 import system { FsError }
 import unix { Change }
 import ./agenda { Agenda, Job }
+import ./doubts { Doubts }
 import ./history { Tick }
 import ./places { Place }
 import ./runaways { Runaways }
@@ -60,6 +61,7 @@ pub type Tracker {
   unconfirmed: Set<FolderId> = Set(),
   // Folders that send no events, as when the system has run out of watches.
   pub readonly unwatched: Set<FolderId> = Set(),
+  doubts: Doubts = Doubts.new(),
   runaways: Runaways = Runaways.new(),
   // How many of the latest rounds in a row have heard only that events were lost.
   deaf_rounds: Int = 0,
@@ -141,11 +143,16 @@ pub fn Tracker.begin_round(edit self, events: Events) -> Bool {
   @silence_floods(events.changes)
   for change in events.changes {
     if @watches.by_id.get(change.id) is some(folder) { @note(folder, change) }
+    if change.kind == :events_lost { @recover() }
   }
 
-  were_lost = events.changes.any(change => change.kind == :events_lost)
-  if were_lost { @rescan() }
-  were_lost
+  if events.is_all { @doubts.end_reading() }
+  events.changes.any(change => change.kind == :events_lost)
+}
+
+fn Tracker.recover(edit self) {
+  for folder in @tree.all_folders() { @doubts.add_folder(folder) }
+  @rescan()
 }
 
 // A move into a folder that isn't watched yet is only reported as a departure. One between polled
@@ -216,9 +223,14 @@ fn Tracker.note(edit self, folder: FolderId, change: Change) {
     return if @unreadable.has(folder) { @agenda.list(folder) } else { @agenda.check(folder) }
   }
 
-  // This can't wait for the visit, which never happens if the folder has been removed too.
   name = system.decode_file_name(change.name)
-  if change.kind == :removed and not change.is_folder { @tree.remove_file(folder, name) }
+  if change.kind == :moved_away and not change.is_folder { @doubts.add_name(folder, name) }
+
+  // This doesn't wait for the visit, which never happens if the folder has been removed too.
+  if change.kind == :removed and not change.is_folder and not @doubts.has(folder, name) {
+    @tree.remove_file(folder, name)
+  }
+
   @agenda.look_at(folder, name)
 }
 
@@ -299,6 +311,7 @@ fn Tracker.forget(edit self, folders: [FolderId]) {
     @watches.drop(folder)
     @unconfirmed.swap_remove(folder)
     @unwatched.swap_remove(folder)
+    @doubts.end_visit(folder)
     @runaways.forget(folder)
     @unreadable.swap_remove(folder)
   }
@@ -311,6 +324,7 @@ pub fn Tracker.work(edit self) -> Bool {
   if @tree.chain(folder) is some(chain) {
     @visit(folder, chain, job)
     Volume.leave()
+    if not @agenda.has_job(folder) { @doubts.end_visit(folder) }
   } else {
     @agenda.park(folder, job)
   }
@@ -356,7 +370,11 @@ fn Tracker.enter_and_watch(edit self, folder: FolderId, path: Str, edit job: Job
   // A new watch, or a failure to add one, is only this folder's if the path still leads here.
   second_entry = Volume.enter(path, folder)
   if second_entry is :entered(_) {
-    if watch != old_watch { job.should_list = true }
+    if watch != old_watch {
+      job.should_list = true
+      if not @tree.children(folder).is_empty() { @doubts.add_folder(folder) }
+    }
+
     @set_watch(folder, watch)
   } else if watch is some(id) {
     @watches.discard(id)
