@@ -1814,3 +1814,46 @@ test "a moved file isn't new because its old name was briefly used again" {
     expect lines[2..] == [if is_recent { "100.0 MiB bob" } else { "10.0 MiB cy" }]
   }
 }
+
+// Saves a folder's file by renaming a copy over it.
+fn save(folder: Str, mibs: Int) -> List<Action> {
+  [:write("{folder}/copy", 2 * mibs * mib), :move("{folder}/copy", "{folder}/data")]
+}
+
+test "folders that save a file aren't blamed, though each copy gets the last one's number" {
+  folders = List.filled_by(20, i => "u{i.zero_pad(2)}")
+  var monitor = start_with(folders + ["cy"], folders.map(folder => fill(folder, 20)))
+  Volume.act(fill("cy", 10))
+  monitor.run_for(1s)
+  saves = folders.flat_map(folder => save(folder, 20))
+  var rng = random.new(0)
+  if each(true, false) { act(saves) } else { monitor.race(edit rng, saves) }
+  monitor.run_for(1s)
+  expect monitor.growth_of(".") == ["10", "cy 10"]
+  for folder in folders { expect monitor.growth_of(folder) == ["0"] }
+}
+
+test "a new file is blamed where it's written, though another folder has just saved one" {
+  var monitor = start_with(["ann", "bob"], [fill("ann", 100)])
+  act(save("ann", 100) + [fill("bob", 100)])
+  monitor.run_for(10s)
+  expect monitor.growth_of(".") == ["100", "bob 100"] and monitor.growth_of("ann") == ["0"]
+  expect surges().size == 1 and surges()[0].ends_with(": 100.0 MiB in bob")
+}
+
+test "a rescan tells a removal and a new file from a rename" {
+  var monitor = start_with(["p", "p/ann", "p/bob"], [fill("p/ann", 100)])
+  is_renamed = each(false, true)
+  Volume.max_events = 0
+  act(
+    if is_renamed {
+      [:move("p/ann/data", "p/bob/data")]
+    } else {
+      [:remove("p/ann/data"), fill("p/bob", 100)]
+    }
+  )
+  monitor.run_for(10s)
+  expect ["p/ann", "p/bob", "."].map(folder => monitor.growth_of(folder)[0])
+    == if is_renamed { ["0", "0", "0"] } else { ["-100", "100", "0"] }
+  expect surges().size == if is_renamed { 0 } else { 1 }
+}

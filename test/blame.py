@@ -1,0 +1,88 @@
+#!/usr/bin/env python3
+"""Saves, moves and rebuilds files on a real disk, and checks which folders are blamed."""
+import contextlib
+import os
+import subprocess
+import sys
+import time
+
+sys.dont_write_bytecode = True
+from harness import Watcher, flood, write
+
+UNIT = 1 << 16
+
+
+@contextlib.contextmanager
+def watching(top, folders, files):
+    for folder in folders:
+        os.makedirs(f"{top}/{folder}")
+    for path, units in files.items():
+        write(f"{top}/{path}", units * UNIT)
+    with Watcher(top, "--window", "60s", "--surge", str(50 * UNIT)) as watcher:
+        watcher.totals()
+        yield watcher
+        assert watcher.is_exact()
+
+
+def shell(watcher, command):
+    subprocess.run(command, shell=True, check=True, cwd=watcher.top)
+
+
+def growth(watcher, *args):
+    """The total, and then each row, in units."""
+    summary, *table = watcher.ask("growth", *args).splitlines()
+    words = summary.split(" in the last")[0].split()
+    total = 0 if words[-1] == "grow" else int(words[-1]) * (1 if words[-3] == "grew" else -1)
+    return [total / UNIT] + [(row.split()[1], int(row.split()[0]) / UNIT) for row in table[1:]]
+
+
+def logged(watcher):
+    """The folders that each line of sudden growth names, once two more steps have ended."""
+    time.sleep(2)
+    lines = [line for line in watcher.log().splitlines() if line.startswith("sudden")]
+    return [[cause.split()[-1] for cause in line.split(",")] for line in lines]
+
+
+def check_saves(is_paused):
+    users = [f"u{n:02}" for n in range(20)]
+    with watching(f"saves{is_paused}", users + ["cy"], {f"{user}/f": 20 for user in users}) as watcher:
+        write(f"{watcher.top}/cy/f", 10 * UNIT)
+        with watcher.frozen() if is_paused else contextlib.nullcontext():
+            shell(watcher, "for d in u*; do cp $d/f $d/f.new; mv $d/f.new $d/f; done")
+        assert growth(watcher) == [10, ("cy", 10)]
+        assert all(growth(watcher, user) == [0] for user in users)
+
+
+def check_save_and_write():
+    with watching("save", ["ann", "bob"], {"ann/big": 100}) as watcher:
+        with watcher.frozen():
+            shell(watcher, "cp ann/big ann/big.new; mv ann/big.new ann/big")
+            write("save/bob/g", 100 * UNIT)
+        assert growth(watcher) == [100, ("bob", 100)] and growth(watcher, "ann") == [0]
+        assert logged(watcher) == [["bob"]]
+
+
+def check_lost_events(top, command, ann, bob):
+    with watching(top, ["p/ann", "p/bob"], {"p/ann/f": 100}) as watcher:
+        with watcher.frozen():
+            flood(top)
+            shell(watcher, command)
+        assert [growth(watcher, folder)[0] for folder in ["p/ann", "p/bob", "."]] == [ann, bob, ann + bob]
+        assert logged(watcher) == ([["p/bob"]] if bob else [])
+
+
+def check_name_used_again():
+    with watching("again", ["ann", "bob", "cy"], {"ann/big": 100}) as watcher:
+        write("again/cy/f", 10 * UNIT)
+        with watcher.frozen():
+            shell(watcher, "mv ann/big bob/big; touch ann/big; rm ann/big")
+        assert growth(watcher) == growth(watcher, "--skip", "ann") == [10, ("cy", 10)]
+        assert logged(watcher) == []
+
+
+check_saves(is_paused=False)
+check_saves(is_paused=True)
+check_save_and_write()
+check_lost_events("replaced", f"rm p/ann/f; head -c {100 * UNIT} /dev/zero > p/bob/g", -100, 100)
+check_lost_events("renamed", "mv p/ann/f p/bob/g", 0, 0)
+check_name_used_again()
