@@ -28,14 +28,21 @@ fn random_change(edit rng: random.Rng) -> List<Action> {
   }
 }
 
-test "if nothing moves, each folder's growth is the change between fresh scans of its path" (
+// Now and then a file is saved, by renaming a new one over it.
+fn random_change_or_save(edit rng: random.Rng) -> List<Action> {
+  if rng.below(4) > 0 { return random_change(edit rng) }
+  place = random_place(edit rng)
+  [:write("{place}/copy", rng.below(100_000)), :move("{place}/copy", "{place}/file")]
+}
+
+test "if no file changes folders, each folder's growth is the change between its fresh scans" (
   seed: u32,
   has_short_queue: Bool,
   reuses_when_settled: Bool,
   has_birth_times: Bool,
 ) {
   var rng = random.new(seed), scans = List<Map<Text, Usage>>()
-  Volume.reuses_inodes = false  // The next test reuses them in the middle of a race too.
+  Volume.reuses_inodes = has_birth_times  // The next test reuses them with no way to tell.
   Volume.has_birth_times = has_birth_times
   for _ in 0..20 { act(random_change(edit rng)) }
   var tracker = start([])
@@ -45,8 +52,12 @@ test "if nothing moves, each folder's growth is the change between fresh scans o
     scans.push(Volume.fresh_scan())
     if reuses_when_settled { Volume.allow_reuse() }
     for _ in 0..12 {
-      actions = random_change(edit rng)
-      race(edit tracker, edit rng, actions, _ => {})
+      actions = random_change_or_save(edit rng)
+      if rng.below(2) == 0 {
+        act(actions)
+      } else {
+        race(edit tracker, edit rng, actions, _ => {})
+      }
     }
 
     settle(edit tracker)
@@ -171,7 +182,7 @@ test "each folder's growth is that of a ledger of paths, however late strays are
   reuses_when_settled: Bool,
 ) {
   var rng = random.new(seed), ledger = Ledger {}
-  Volume.reuses_inodes = not loses_events
+  Volume.reuses_inodes = not (loses_events and reuses_when_settled)
   for _ in 0..20 { act(random_change(edit rng)) }
   var tracker = start([])
   Volume.max_events = if loses_events { 0 } else { 1000 }
