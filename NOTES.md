@@ -35,6 +35,7 @@
 - Budgets and growth are in occupied space, so lengthening a sparse file isn't growth. Sizes are in powers of 1,024.
 - Growth is net of what was removed. No folders are named unless it's above zero, and none inside a subtree that hardly grew as a whole.
 - A folder's row in `growth` leaves out what deeper causes explain. Rows that tie go deepest first, and then by name. A hard-linked file's growth counts in any folder that's asked about and has a name for it, and among the rows it goes under one of those names.
+- A new file's growth counts where it was written, and a removal where the file was, even if the one took the other's inode number, within the limits that README.md gives. To tell, the watcher opens a file whose number turns up under a new name, but never reads it.
 - Whatever is moved in from outside the tree, or becomes readable, is growth. The first scan isn't.
 - Something that has been moved away stays counted until the watcher is sure that it has left the tree. During a rescan, that's at its end. A file that's renamed again before each of 16 looks in a row is given up, and is new when it's found. So is one that's linked to a new name and loses its old one before the watcher has seen the link.
 - A removed file stays counted like that too if its name has just been renamed away from, or if events were lost and its folder hasn't been listed since.

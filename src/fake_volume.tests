@@ -13,6 +13,7 @@ const outside = 2
 pub data Item {
   is_folder: Bool = false,
   born: Int = 0,
+  changed: Int = 0,
   length: Int = 0,
   entries: Map<Text, Inode> = Map(),
   is_locked: Bool = false,
@@ -36,7 +37,7 @@ pub shared type FakeVolume {
   items: Map<Inode, Item> =
     Map.of_pairs([(1, Item { is_folder: true }), (2, Item { is_folder: true })]),
   entered: Inode? = none,
-  clock: Int = 0,
+  pub clock: Int = 0,
   events: List<Change> = [],
   watches: Map<Inode, WatchId> = Map(),
   last_watch: WatchId = 0,
@@ -45,7 +46,9 @@ pub shared type FakeVolume {
   pub max_watches: Int = 1000,
   // If false, a new folder can't be told from a removed one that had its inode number.
   pub has_birth_times: Bool = true,
-  // If true, a new file that's found before an old one's removal is reported can pass for that one.
+  // If false, nor can a new file that's found before the removal is reported.
+  pub can_open_files: Bool = true,
+  // If true, a number is used again as soon as it's free.
   pub reuses_inodes: Bool = true,
   // Even if it's false, the numbers that were free at the last `allow_reuse` are used again.
   reusable: Set<Inode> = Set(),
@@ -87,6 +90,13 @@ pub FakeVolume is Volume {
     if folder.is_locked { return :failed(:denied) }
     inode = folder.entries.get(name) else return :nothing
     if @items[inode].is_folder { :folder(@id(inode)) } else { :file(@facts(inode)) }
+  }
+
+  fn born(edit self, name: Str, inode: Inode) -> Volume.born {
+    @let_others_act()
+    folder = @items[@entered else panic("no folder is open")]
+    if folder.entries.get(name) != inode { return :elsewhere }
+    if @has_birth_times and @can_open_files { :at(@items[inode].born) } else { :unknown }
   }
 
   fn leave(edit self) {
@@ -220,7 +230,13 @@ pub fn FakeVolume.files(self) -> List<Found> {
 
 fn FakeVolume.facts(self, inode: Inode) -> FileFacts {
   item = @items[inode]
-  FileFacts { inode, length: item.length, blocks: item.blocks(), links: @links(inode) }
+  FileFacts {
+    inode,
+    length: item.length,
+    blocks: item.blocks(),
+    links: @links(inode),
+    changed: item.changed,
+  }
 }
 
 // The paths of this folder and of those below it that the watcher could find.
@@ -285,10 +301,16 @@ fn FakeVolume.report(edit self, folder: Inode, kind: ChangeKind, name: Str, is_f
 }
 
 fn FakeVolume.attach(edit self, parent: Inode, name: Str, inode: Inode, kind: ChangeKind) -> Inode {
+  @touch(inode)
   replaced = @items[parent].entries.put(name, inode)
   @report(parent, kind, name, @items[inode].is_folder)
   if replaced is some(gone) { @free_if_unused(gone) }
   inode
+}
+
+fn FakeVolume.touch(edit self, inode: Inode) {
+  @clock += 1
+  @items[inode].changed = @clock
 }
 
 fn FakeVolume.free_if_unused(edit self, inode: Inode) {
@@ -305,8 +327,7 @@ fn FakeVolume.create(edit self, path: Str, is_folder: Bool) -> Inode? {
   while @items.has(inode) { inode += 1 }
   @reusable.swap_remove(inode)
   @last_inode = max(@last_inode, inode)
-  if @has_birth_times { @clock += 1 }
-  @items[inode] = Item { is_folder, born: @clock }
+  @items[inode] = Item { is_folder, born: if @has_birth_times { @clock + 1 } else { 0 } }
   @attach(parent, name, inode, :created)
 }
 
@@ -314,6 +335,7 @@ fn FakeVolume.set_length(edit self, path: Str, length: Int) -> Inode? {
   inode = try (@find(path) else @create(path, is_folder: false))
   if @items[inode].is_folder { return none }
   @items[inode].length = length
+  @touch(inode)
   inode
 }
 

@@ -91,11 +91,12 @@ fn allowed_growth(baselines: [Baseline], path: Str, first: Tick) -> Set<ByteCoun
   allowed
 }
 
-test "if inode numbers are reused in a race, a removal only ever counts where its number went" (
+test "if nothing tells a new file from an old one, a removal only counts where its number went" (
   seed: u32,
   has_short_queue: Bool,
 ) {
   var rng = random.new(seed), baselines = List<Baseline>()
+  Volume.can_open_files = false
   for _ in 0..20 { act(random_change(edit rng)) }
   var tracker = start([])
   Volume.max_events = if has_short_queue { 2 } else { 1000 }

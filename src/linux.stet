@@ -1,14 +1,18 @@
 // The real file system. It stays on the top folder's mount, as `du -x` does.
 import io
 import system { FsError, OpenFile }
+import tasks
 import unix { Metadata, WatcherId }
-import ./volume { FileFacts, FolderId, Space, Volume, WatchId }
+import ./volume { FileFacts, FolderId, Inode, Space, Volume, WatchId }
 
 // The system takes paths of about 4,096 bytes, so a deeper folder is opened in stages.
 const max_stage_bytes = 4000
 
 // Looking up any name shows whether a folder may be searched. This one needn't exist.
 const probe_name = ".folder-sizes"
+
+// Opening a file waits for any lease on it to be given up, which can take most of a minute.
+const max_lease_wait = 10ms
 
 // `mount` is none before Linux 5.8.
 type Identity { id: FolderId, blocks: Int, device: Int, mount: Int? }
@@ -51,6 +55,16 @@ pub LinuxVolume is Volume {
     @try_to_look(system.raw_name_bytes(name)) catch reason {
       if reason is :missing | :not_folder { :nothing } else { :failed(reason) }
     }
+  }
+
+  fn born(self, name: Str, inode: Inode) -> Volume.born {
+    file = (@entered else panic("a folder is entered first")).entry(system.raw_name_bytes(name))
+    found = tasks.limit_waits(max_lease_wait, () => identify(open(file))) catch reason {
+      return if reason is :missing { :elsewhere } else { :unknown }
+    }
+
+    if found.id.inode != inode { return :elsewhere }
+    if found.id.born == 0 { :unknown } else { :at(found.id.born) }
   }
 
   // Nothing stays open between visits, so the disk can be unmounted.
@@ -127,10 +141,17 @@ fn LinuxVolume.has_moved(self, top: OpenFile) -> Bool {
 
 fn LinuxVolume.try_to_look(self, name: [u8]) -> Volume.look {
   parent = @entered else panic("a folder is entered first")
-  Metadata { kind, device, inode, size, blocks, links, .. } = stat(parent.entry(name))
+  Metadata { kind, device, inode, size, blocks, links, changed, .. } = stat(parent.entry(name))
   if device != @top.device { return :nothing }
   if kind != :folder {
-    return :file(FileFacts { inode, length: size, blocks, links })
+    return :file(FileFacts {
+      inode,
+      length: size,
+      blocks,
+      links,
+      is_regular: kind == :file,
+      changed: changed.to_nanos() else Int.max_value(),
+    })
   }
 
   folder = open_below(parent, name) catch :denied { return :folder(FolderId { inode }) }

@@ -14,7 +14,7 @@ import ./places { Place }
 import ./runaways { Runaways }
 import ./tenancies { Mark }
 import ./tree { Falls, Tree }
-import ./volume { FolderId, Inode, Volume, WatchId }
+import ./volume { FileFacts, FolderId, Inode, Volume, WatchId }
 import ./watches { Watches }
 
 // A huge folder takes many visits, so that events are still read while it's scanned.
@@ -425,9 +425,11 @@ fn Tracker.look_at_some(edit self, folder: FolderId, chain: [FolderId], edit job
 // Returns false if it has to be tried again, once the folders above have been put right.
 fn Tracker.look_at(edit self, folder: FolderId, name: Str) -> Bool {
   match Volume.look(name) {
-    :file(facts) => {
+    :file(found) => if @identify(folder, name, found) is some(facts) {
       has_changed = @tree.set_file(folder, name, facts)
       if has_changed and @has_scanned() { @changed_files.add(facts.inode) }
+    } else {
+      @tree.clear(folder, name)
     }
     :folder(child) => match @tree.set_folder(folder, name, child) {
       :added => @agenda.list(child)
@@ -446,6 +448,35 @@ fn Tracker.look_at(edit self, folder: FolderId, name: Str) -> Bool {
   }
 
   true
+}
+
+// Gives the file the number that the tree is to know it by. Returns none if it has lost the name.
+//
+// A known number under a new name is a move or a link, unless the file was created after the known
+// one was last seen to change.
+fn Tracker.identify(edit self, folder: FolderId, name: Str, found: FileFacts) -> FileFacts? {
+  inode = @tree.inodes.latest(found.inode) else return @renumber(found)
+  known = @tree.file(inode) else return FileFacts { ..found, inode }
+  if found.is_regular != known.is_regular { return @renumber(found) }
+  is_new_name = @tree.child(folder, name) != :file(inode)
+  if is_new_name and found.is_regular and found.changed > known.changed {
+    match Volume.born(name, found.inode) {
+      :at(born) => if born > known.changed {
+        // If the disk's clock has misled, the file's other names mustn't count a second time.
+        if found.links > 1 { @tree.doubt_file(inode) }
+        return @renumber(found)
+      }
+      :unknown => {}
+      :elsewhere => return none
+    }
+  }
+
+  // The clock may have been put back since the file was created.
+  FileFacts { ..found, inode, changed: max(found.changed, known.changed) }
+}
+
+fn Tracker.renumber(edit self, found: FileFacts) -> FileFacts {
+  FileFacts { ..found, inode: @tree.renew_inode(found.inode) }
 }
 
 // Some folder on this path isn't where the tree has it.

@@ -282,3 +282,14 @@ test "what has left the tree is given up, even if some file is renamed in every 
 
   expect tracker.settled_round > asked_in
 }
+
+test "a linked file counts once, even if the disk's clock makes it seem new" {
+  act(sample + [:link("b/log", "a/log")])
+  Volume.clock = -1000
+  Volume.act(:write("b/log", 9000))
+  var tracker = start([])
+  Volume.clock = 1000
+  act([:link("b/log", "a/big/log")] + List.filled_by(200, i => Action.link("b/log", "b/{i}")))
+  for _ in 0..10 { run_round(edit tracker) }
+  expect totals(tracker) == Volume.fresh_scan()
+}

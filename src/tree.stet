@@ -9,6 +9,7 @@
 import ./departed { Departed }
 import ./hierarchy { Hierarchy }
 import ./history { Tick }
+import ./inodes { Inodes }
 import ./journal { Journal, ticks_kept }
 import ./names { Names, Node }
 import ./places { Place }
@@ -30,7 +31,8 @@ pub type Tree {
   pub readonly top: FolderId,
   totals: Totals,
   names: Names,
-  // Files that have lost a name since they were last seen, and still have another.
+  pub readonly inodes: Inodes = Inodes.new(),
+  // Files to look at again, such as those that have lost a name and still have another.
   doubtful_files: Set<Inode> = Set(),
   falls: Falls = Falls {},
   pub readonly journal: Journal = Journal.new(),
@@ -107,10 +109,13 @@ pub fn Tree.totals_without(self, skipped: Set<FolderId>) -> Map<FolderId, Usage>
 
 pub fn Tree.child(self, folder: FolderId, name: Str) -> Node? { @names.child(folder, name) }
 
+// How the file was last seen, or none if it's gone.
+pub fn Tree.file(self, inode: Inode) -> FileFacts? { @totals.files.by_inode.get(inode)?.facts }
+
 // How the file that has this name was last seen.
 pub fn Tree.file_at(self, folder: FolderId, name: Str) -> FileFacts? {
   some(:file(inode)) = @child(folder, name) else return none
-  @totals.files.by_inode[inode].facts
+  @file(inode)
 }
 
 pub fn Tree.has(self, folder: FolderId) -> Bool { @names.folders.has(folder) }
@@ -492,6 +497,12 @@ pub fn Tree.set_folder(edit self, parent: FolderId, name: Str, folder: FolderId)
   if is_known { :moved } else { :added }
 }
 
+// Returns what to call a new file whose number on the disk is taken. Give it to `set_file` next.
+pub fn Tree.renew_inode(edit self, number: Inode) -> Inode {
+  files = @totals.files
+  @inodes.renew(number, inode => files.by_inode.has(inode))
+}
+
 // Records that the name is now this file. Returns true if the file is new or its size has changed.
 pub fn Tree.set_file(edit self, folder: FolderId, name: Str, facts: FileFacts) -> Bool {
   claim @names.only_sets(old @names, folder, name, :file(facts.inode))
@@ -542,6 +553,8 @@ pub fn Tree.clear(edit self, folder: FolderId, name: Str) {
 
 // Returns those since the last call.
 pub fn Tree.take_falls(edit self) -> Falls { replace(edit @falls, Falls {}) }
+
+pub fn Tree.doubt_file(edit self, inode: Inode) { @doubtful_files.add(inode) }
 
 // A file may have been written through a name just before it lost that name. The new size can then
 // only be found under one of its others.
@@ -691,6 +704,7 @@ fn Tree.unlink(edit self, link: Link) -> ignorable Bool {
   @falls.shrunk.add(folder)
   names_left = @totals.unlink(inode, folder)
   if names_left == 0 {
+    @inodes.forget(inode)
     @departed.add_file(folder, @journal.record_departure(inode, facts.usage().in_files))
   } else if facts.links > names_left {
     @doubtful_files.add(inode)

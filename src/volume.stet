@@ -2,7 +2,8 @@
 import system { FsError }
 import ./usage { Usage }
 
-// Identifies a file. The tree never leaves one file system, so it needs no device number.
+// Identifies a file. The tree never leaves one file system, so it needs no device number. The
+// number of a file that's gone is soon reused, so in the tree it may be a stand-in.
 pub type Inode = Int
 
 // Identifies a folder wherever it's moved. Inode numbers are reused at once, so the time of its
@@ -10,7 +11,15 @@ pub type Inode = Int
 pub data FolderId { inode: Inode, born: Int = 0 }
 
 // Anything that isn't a folder counts as a file. `links` includes any names outside the tree.
-pub data FileFacts { inode: Inode, length: Int, blocks: Int, links: Int = 1 }
+pub data FileFacts {
+  inode: Inode,
+  length: Int,
+  blocks: Int,
+  links: Int = 1,
+  is_regular: Bool = true,
+  // When it was last written, linked or renamed, by the clock that gives times of creation.
+  changed: Int = 0,
+}
 
 pub fn FileFacts.usage(self) -> Usage { Usage.of_file(@length, @blocks) }
 
@@ -30,6 +39,10 @@ pub port Volume {
 
   // A mount point counts as `:nothing`.
   look(name: Str) -> file(FileFacts) | folder(FolderId) | nothing | failed(FsError)
+
+  // When the regular file that `look` has just found was created. This costs several looks. It's
+  // `:elsewhere` if the file has lost the name since.
+  born(name: Str, inode: Inode) -> at(Int) | unknown | elsewhere
   leave()
 
   // Watches whichever folder is at the path now. One that's watched already keeps its number.

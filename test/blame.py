@@ -1,7 +1,9 @@
 #!/usr/bin/env python3
 """Saves, moves and rebuilds files on a real disk, and checks which folders are blamed."""
 import contextlib
+import fcntl
 import os
+import signal
 import subprocess
 import sys
 import time
@@ -80,9 +82,21 @@ def check_name_used_again():
         assert logged(watcher) == []
 
 
+def check_leased_file():
+    """The watcher opens a file that turns up under a new name, and mustn't wait for its holder."""
+    signal.signal(signal.SIGIO, signal.SIG_IGN)
+    with watching("leased", ["ann", "bob"], {"ann/f": 100}) as watcher, open("leased/ann/f", "r+b") as file:
+        fcntl.fcntl(file, fcntl.F_SETLEASE, fcntl.F_WRLCK)
+        started = time.monotonic()
+        os.rename("leased/ann/f", "leased/bob/f")
+        assert growth(watcher) == [0] and time.monotonic() - started < 20
+
+
 check_saves(is_paused=False)
 check_saves(is_paused=True)
 check_save_and_write()
 check_lost_events("replaced", f"rm p/ann/f; head -c {100 * UNIT} /dev/zero > p/bob/g", -100, 100)
 check_lost_events("renamed", "mv p/ann/f p/bob/g", 0, 0)
+check_lost_events("symlink", "rm p/ann/f; ln -s f p/bob/g", -100, 0)
 check_name_used_again()
+check_leased_file()
