@@ -1857,3 +1857,53 @@ test "a rescan tells a removal and a new file from a rename" {
     == if is_renamed { ["0", "0", "0"] } else { ["-100", "100", "0"] }
   expect surges().size == if is_renamed { 0 } else { 1 }
 }
+
+// A file in the first folder, with a hard link in the second.
+fn build_linked(mibs: Int, first: Str = "cache/out", second: Str = "ann/out") -> List<Action> {
+  make(first, mibs) + [:make_folder(second), :link("{first}/data", "{second}/data")]
+}
+
+fn start_linked() -> Monitor { start_with(["cache", "ann", "cy"], build_linked(100)) }
+
+const linked_folders: List<Action> = [:remove("cache/out"), :remove("ann/out")]
+
+test "a clean rebuild of a hard-linked file isn't blamed, whichever name is removed first" {
+  var monitor = start_linked()
+  act(each(linked_folders, linked_folders.reversed()))
+  monitor.catch_up()
+  act(build_linked(100) + [fill("cy", 10)])
+  monitor.run_for(10s)
+  expect monitor.growth_of(".") == ["10", "cy 10"] and surges().is_empty()
+  expect monitor.growth_of("ann") == ["0"] and monitor.growth_of("cache") == ["0"]
+}
+
+test "nor is one whose names are all under a folder that's removed" {
+  target = [Action.make_folder("target")] + build_linked(100, "target/deps", "target/bin")
+  var monitor = start_with(["cy"], target)
+  Volume.act(:remove("target"))
+  monitor.catch_up()
+  act(target + [fill("cy", 10)])
+  monitor.run_for(10s)
+  expect monitor.growth_of(".") == ["10", "cy 10"] and surges().is_empty()
+}
+
+test "a hard-linked file that's rebuilt larger is blamed once, for the difference" {
+  var monitor = start_linked()
+  act(each(linked_folders, linked_folders.reversed()))
+  monitor.catch_up()
+  act(build_linked(160))
+  monitor.run_for(10s)
+  expect monitor.growth_of(".") is ["60", "cache/out 60" | "ann/out 60"]
+  expect surges().size == 1 and surges()[0].starts_with("sudden growth of 60.0 MiB ")
+  expect surges()[0].cut(':').1 is some(" 60.0 MiB in cache/out" | " 60.0 MiB in ann/out")
+}
+
+test "a hard link that's rebuilt as a separate file is growth" {
+  var monitor = start_linked()
+  Volume.act(:remove("ann/out"))
+  monitor.catch_up()
+  act(make("ann/out", 100))
+  monitor.run_for(10s)
+  expect monitor.growth_of(".") == ["100", "ann/out 100"]
+  expect surges().size == 1 and surges()[0].ends_with(": 100.0 MiB in ann/out")
+}

@@ -15,11 +15,13 @@ UNIT = 1 << 16
 
 
 @contextlib.contextmanager
-def watching(top, folders, files):
+def watching(top, folders, files, links={}):
     for folder in folders:
         os.makedirs(f"{top}/{folder}")
     for path, units in files.items():
         write(f"{top}/{path}", units * UNIT)
+    for link, path in links.items():
+        os.link(f"{top}/{path}", f"{top}/{link}")
     with Watcher(top, "--window", "60s", "--surge", str(50 * UNIT)) as watcher:
         watcher.totals()
         yield watcher
@@ -82,6 +84,20 @@ def check_name_used_again():
         assert logged(watcher) == []
 
 
+def check_linked_rebuild(top, first, second, removed, units=100):
+    folders = [first, second, "cy"]
+    with watching(top, folders, {f"{first}/f": 100}, {f"{second}/f": f"{first}/f"}) as watcher:
+        shell(watcher, f"rm -r {removed}; sleep 0.3; mkdir -p {first} {second}")
+        write(f"{top}/{first}/f", units * UNIT)
+        os.link(f"{top}/{first}/f", f"{top}/{second}/f")
+        if units == 100:
+            write(f"{top}/cy/f", 10 * UNIT)
+            assert growth(watcher) == [10, ("cy", 10)] and logged(watcher) == []
+            assert all(growth(watcher, os.path.dirname(folder)) == [0] for folder in [first, second])
+        else:
+            assert growth(watcher) in [[units - 100, (folder, units - 100)] for folder in [first, second]]
+
+
 def check_leased_file():
     """The watcher opens a file that turns up under a new name, and mustn't wait for its holder."""
     signal.signal(signal.SIGIO, signal.SIG_IGN)
@@ -100,3 +116,7 @@ check_lost_events("renamed", "mv p/ann/f p/bob/g", 0, 0)
 check_lost_events("symlink", "rm p/ann/f; ln -s f p/bob/g", -100, 0)
 check_name_used_again()
 check_leased_file()
+check_linked_rebuild("linked", "cache/out", "ann/out", "cache/out ann/out")
+check_linked_rebuild("reversed", "cache/out", "ann/out", "ann/out cache/out")
+check_linked_rebuild("target", "target/deps", "target/bin", "target")
+check_linked_rebuild("larger", "cache/out", "ann/out", "cache/out ann/out", units=160)
