@@ -1907,3 +1907,59 @@ test "a hard link that's rebuilt as a separate file is growth" {
   expect monitor.growth_of(".") == ["100", "ann/out 100"]
   expect surges().size == 1 and surges()[0].ends_with(": 100.0 MiB in ann/out")
 }
+
+const build_folders: List<Text> = ["p", "p/x", "p/y", "q", "q/x", "r"]
+
+// Writes each file under the first of its names, in a drawn order, and links it to the rest.
+fn build_all(edit rng: random.Rng, names: [List<Text>], sizes: [Int]) -> List<Action> {
+  var actions = build_folders.map(folder => Action.make_folder(folder))
+  for i, mibs in sizes {
+    var paths = copy names[i]
+    rng.shuffle(edit paths)
+    actions.push(:write(paths[0], 2 * mibs * mib))
+    actions.extend(paths[1..].map(path => Action.link(paths[0], path)))
+  }
+
+  actions
+}
+
+test "however files are linked, a rebuild is blamed and logged for just what it adds" (
+  seed: u32,
+  removes_folders: Bool,
+  loses_events: Bool,
+  adds: Bool,
+) {
+  var rng = random.new(seed)
+  names = List.filled_by(4, file => {
+    List.filled_by(1 + rng.below(3), name => "{build_folders[rng.below(6)]}/{file}-{name}")
+  })
+
+  sizes = List.filled_by(4, _ => 50 + rng.below(50))
+  var monitor = start_with([], build_all(edit rng, names, sizes))
+  before = Volume.fresh_scan()
+  Volume.max_events = if loses_events { 0 } else { 1000 }
+  var removed = if removes_folders { copy build_folders } else { names.flat_map(paths => paths) }
+  rng.shuffle(edit removed)
+  new_sizes = sizes.map(mibs => if adds { mibs + rng.below(2) * rng.below(60) } else { mibs })
+  extra = build_folders[rng.below(6)]
+  actions = removed.map(path => Action.remove(path)) + build_all(edit rng, names, new_sizes)
+
+  // The watcher catches up at any points, and a few steps end meanwhile.
+  for at, action in actions + [fill(extra, 10)] {
+    Volume.act(action)
+    if rng.below(3) == 0 { monitor.catch_up() }
+    if at % 5 == 4 { _ = tasks.sleep(500ms) }
+  }
+
+  monitor.run_for(10s)
+  grown = Map.of_pairs(Volume.fresh_scan()
+    .map((path, now) => { (path, now.in_files - before[path].in_files) }))
+
+  for path, change in grown {
+    found = growth.measure(monitor.tracker.tree, monitor.find(path).0, path, 0)
+    expect found.total == change and found.causes.all(cause => cause.growth <= grown[cause.path])
+  }
+
+  if not adds { expect monitor.growth_of(".") == ["10", "{extra} 10"] }
+  if grown[""] < 50 * mib { expect surges().is_empty() }
+}
