@@ -34,7 +34,8 @@
 - A folder that may not be read counts as empty. After any other error, it keeps its last known contents.
 - Budgets and growth are in occupied space, so lengthening a sparse file isn't growth. Sizes are in powers of 1,024.
 - Growth is net of what was removed. No folders are named unless it's above zero, and none inside a subtree that hardly grew as a whole.
-- A folder's row in `growth` leaves out what deeper causes explain. Rows that tie go deepest first, and then by name. A hard-linked file's growth counts in any folder that's asked about and has a name for it, and among the rows it goes under one of those names.
+- A folder's row in `growth` leaves out what deeper causes explain. Rows that tie go deepest first, and then by name. A hard-linked file's growth counts in any folder that's asked about and has a name for it, and among the rows it goes under one of those names. No row is for more than `growth` says that its folder grew.
+- Removing some of a file's names is no change. Once it has lost them all, its removal counts once in each subtree that lost one in the period. Toward a burst, it counts from when that subtree lost its last. A name that it was moved from isn't lost.
 - A new file's growth counts where it was written, and a removal where the file was, even if the one took the other's inode number, within the limits that README.md gives. To tell, the watcher opens a file whose number turns up under a new name, but never reads it.
 - Whatever is moved in from outside the tree, or becomes readable, is growth. The first scan isn't.
 - Something that has been moved away stays counted until the watcher is sure that it has left the tree. During a rescan, that's at its end. A file that's renamed again before each of 16 looks in a row is given up, and is new when it's found. So is one that's linked to a new name and loses its old one before the watcher has seen the link.
@@ -44,7 +45,7 @@
 - Each burst of sudden growth is logged once, at the end of its step, or as soon after it as the watcher runs. A removal's growing old never prompts a line. While files are still counted in a folder whose name another has taken, as during a rescan, the line waits for up to ten more steps. So it does while files that have lost every name are counted, if the watcher is behind or it's no burst without them. So does the line for a folder that has just lost its name. After that it's logged as it stands, and lines that can still wait go a step later.
 - A line uses up all the growth and removals in its folder and period, so the next counts only what's come since. Putting back what was removed, in the same folder and within ten steps, is still a rebuild, within the limits that README.md gives.
 - Growth that hasn't been logged goes with its files, so a move can bring together a burst, for up to ten steps after it was written.
-- A hard-linked file's growth counts toward a burst in any folder that has a name for it, but goes in only one line, the largest folder's.
+- A hard-linked file's growth counts toward a burst in any folder that has a name for it, but goes in only one line, the largest folder's. Its removal counts in each line of a step, and is then used up for all its folders.
 - A budget's rise from a step is taken from the lowest use that the watcher saw in it, and timed from its start. So a cleanup and a refill within one step count, unless the watcher only sees them together.
 - A budget belongs to a path, which needn't exist yet. The whole disk's estimate includes what's written outside the tree.
 - Two budgets are for the same FOLDER however it's spelled, and the row goes where the later was given. `*` also stands for a folder whose name begins with a dot, or is `*`.
@@ -56,7 +57,7 @@
 - In alarms and in their order, the disk's name is `(whole disk)` and the top's is `.`. A disk that doesn't give its size is fine.
 - A folder is named relative to the top, or by its real absolute path. Control characters in names are shown as U+FFFD.
 - A skip is relative to the top, whichever folder is asked about. One with a `..` in it counts as outside the tree, and one that names a file fits no folder. One bad skip refuses the whole question, and `scan` refuses it before measuring anything.
-- A skip goes by where things are now. Growth that was moved into a skipped folder is left out, and growth that was moved out of one isn't. A skipped folder's own blocks are left out too. A hard-linked file's removal counts where its last name was, and is left out if that's skipped.
+- A skip goes by where things are now. Growth that was moved into a skipped folder is left out, and growth that was moved out of one isn't. A skipped folder's own blocks are left out too. A hard-linked file's removal is only left out if all the folders that it counts in are skipped.
 - A question about a folder that isn't found exits with 1, and has any warnings too. With `--wait 0s` the watcher has no time to make sure that it's current, so it warns.
 - That events were lost is logged at most once in ten steps' time, during the first scan too. Every loss still starts a rescan.
 - Nothing is saved, so a restart scans again and begins a new history.

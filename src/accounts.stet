@@ -9,11 +9,15 @@ import ./volume { FolderId }
 // A removed folder gets a number, since its identity may be used again.
 pub type Owner = present(FolderId) | removed(Int)
 
+// Marks an account, and stays with its history when that's passed on.
+pub type Site = Int
+
 spec data Height { value: Int }
 
 pub type Account {
   history: History = History {},
   removed_subfolders: Map<Text, Owner> = Map(),
+  sites: Map<Site, Tick> = Map(),  // with when each was last asked for
   // No change in this account, or in one below it, is later than this.
   last_change: Tick = 0,
   // In a draft, the accounts that have been merged into this one.
@@ -27,6 +31,7 @@ pub type Account {
 pub type Accounts {
   pub readonly by_owner: Map<Owner, Account> = Map(),
   last_number: Int = 0,
+  last_site: Site = 0,
   is_draft: Bool = false,
 }
   claim every _, account in @by_owner { account.is_dated() }
@@ -104,6 +109,32 @@ pub fn Accounts.add(edit self, home: FolderId, history: History) {
   account.last_change = max(account.last_change, last_change)
 }
 
+// Returns a site of the folder's account, which is kept for as long as a change in this tick is.
+pub fn Accounts.site(edit self, folder: FolderId, now: Tick) -> Site {
+  claim every first: Tick { @net(first) == (old self).net(first) }
+  claim every other: Owner { @is_loose(other) == (old self).is_loose(other) }
+
+  edit account = @by_owner.get_or_insert(:present(folder), Account {})
+  if account.sites.is_empty() { @last_site += 1 }
+  site = if account.sites.is_empty() { @last_site } else { account.sites.key_at(0) }
+  account.sites[site] = now
+  account.last_change = max(account.last_change, now)
+  site
+}
+
+// The folder that each site counts against now.
+pub fn Accounts.site_folders(self) -> Map<Site, FolderId> {
+  var folders = Map<Site, FolderId>()
+  for owner, account in @by_owner {
+    :present(folder) = owner else continue
+    for each in @kept_under(account) + [owner] {
+      for site, _ in @by_owner[each].sites { folders[site] = folder }
+    }
+  }
+
+  folders
+}
+
 // Takes out any account that's kept under the name.
 pub fn Accounts.loosen(edit self, parent: FolderId, name: Str) -> Owner? {
   claim every first: Tick { @net(first) == (old self).net(first) }
@@ -178,6 +209,7 @@ pub fn Accounts.merge(edit self, owner: Owner, heir: Owner) -> Map<Text, Owner> 
   account = @by_owner.swap_remove(owner) else panic("only an owner with an account is listed")
   edit inherited = @by_owner.get_or_insert(heir, Account {})
   inherited.history.add_all(account.history)
+  for site, tick in account.sites { inherited.sites[site] = tick }
   inherited.last_change = max(inherited.last_change, account.last_change)
   inherited.height = proof_only(Height { value: max(inherited.height.value, account.height.value) })
   if @is_draft { inherited.merged.extend(account.merged + [owner]) }
@@ -251,6 +283,7 @@ fn Account.prune(edit self, first: Tick, expired: Set<Owner>) {
   claim @is_pruned(old self, first, expired)
 
   @history.forget_before(first)
+  @sites.retain((_, tick) => tick >= first)
   @removed_subfolders.retain((_, owner) => not expired.has(owner))
 }
 

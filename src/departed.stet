@@ -4,14 +4,20 @@
 // nearest folder that's still there, until another folder takes that name and inherits it.
 part proofs/departed
 
-import ./accounts { Accounts, Owner, Removals }
+import ./accounts { Accounts, Owner, Removals, Site }
 import ./history { History, Tick }
+import ./links { LinkedRemovals, LostName }
 import ./proofs/summing { one_if }
+import ./shares { Shares }
 import ./tenancies { Mark, Tenant }
 import ./usage { ByteCount }
 import ./volume { FolderId }
 
-pub type Departed { accounts: Accounts = Accounts.new() }
+pub type Departed {
+  accounts: Accounts = Accounts.new(),
+  // The files that had names in several folders count against the sites of all their accounts.
+  linked: LinkedRemovals = LinkedRemovals.new(),
+}
   // Every account counts against some folder.
   claim every owner: Owner { not @accounts.is_loose(owner) }
 
@@ -19,16 +25,43 @@ pub type Departed { accounts: Accounts = Accounts.new() }
 data Bequest { owner: Owner, parent: Owner, name: Text, since: Mark }
 
 // The net change in all the files that are gone, from a tick on.
-pub spec fn Departed.net(self, first: Tick) -> Int { @accounts.net(first) }
+pub spec fn Departed.net(self, first: Tick) -> Int { @accounts.net(first) + @linked.net(first) }
 
 pub fn Departed.new() -> Departed { Departed {} }
 
-pub fn Departed.draft(self) -> Departed { Departed { accounts: @accounts.draft() } }
+pub fn Departed.draft(self) -> Departed {
+  Departed { accounts: @accounts.draft(), linked: @linked }
+}
+
+// Returns a record of a name that's lost in this folder, which follows the folder's heirs.
+pub fn Departed.lost_name(edit self, folder: FolderId, now: Tick) -> LostName {
+  claim every first: Tick { @net(first) == (old self).net(first) }
+
+  LostName { site: @accounts.site(folder, now), tick: now }
+}
 
 pub fn Departed.add_file(edit self, home: FolderId, history: History) {
   claim every first: Tick { @net(first) == (old self).net(first) + history.net(first) }
 
   @accounts.add(home, history)
+}
+
+// The same, for a file that had lost other names before the one in `home`.
+pub fn Departed.add_linked_file(
+  edit self,
+  earlier: [LostName],
+  home: FolderId,
+  now: Tick,
+  history: History,
+) {
+  claim every first: Tick { @net(first) == (old self).net(first) + history.net(first) }
+
+  last = @lost_name(home, now)
+  if earlier.all(name => name.site == last.site) {
+    @accounts.add(home, history)
+  } else {
+    @linked.add(earlier + [last], history)
+  }
 }
 
 // Passes on the account of a folder that had `name` in `parent` until `since`. Each part of it goes
@@ -146,13 +179,56 @@ pub fn Departed.forget_before(edit self, first: Tick) {
   claim every tick: Tick { @net(tick) == (old self).net(max(tick, first)) }
 
   @accounts.forget_before(first)
+  @linked.forget_before(first)
 }
 
-// The net growth that counts against each folder that's still there.
-pub fn Departed.by_folder_since(self, first: Tick) -> Map<FolderId, ByteCount> {
+// The net growth that counts against the folders that are still there.
+pub fn Departed.shares_since(self, first: Tick) -> Shares {
   claim result.values().sum() == @net(first)
 
-  @accounts.by_folder_since(first)
+  var shares = Map<List<FolderId>, ByteCount>()
+  for folder, change in @accounts.by_folder_since(first) {
+    shares.get_or_insert([folder], 0) += change
+  }
+
+  folders = @site_folders()
+  for names, history in @linked.by_names {
+    change = history.since(first)
+    if change != 0 {
+      shares.get_or_insert(lost_since(names, first, folders).keys(), 0) += change
+    }
+  }
+
+  shares
+}
+
+// Files that had names in several folders, and when each of those lost its last.
+pub data LinkedRemoval { names: List<LostName>, lost_at: Map<FolderId, Tick>, history: History }
+
+// The changes from a tick on.
+pub fn Departed.linked_since(self, first: Tick) -> List<LinkedRemoval> {
+  folders = @site_folders()
+  @linked.by_names.filter_map((names, history) => {
+    entries = history.entries.filter(entry => entry.tick >= first)
+    if entries.is_empty() { return none }
+    LinkedRemoval {
+      names,
+      lost_at: lost_since(names, first, folders),
+      history: History { entries },
+    }
+  })
+}
+
+fn Departed.site_folders(self) -> Map<Site, FolderId> {
+  if @linked.by_names.is_empty() { Map() } else { @accounts.site_folders() }
+}
+
+// A folder that had lost its name before the period began had nothing to lose in it. Nor had one
+// whose site has grown old and gone.
+fn lost_since(names: [LostName], first: Tick, folders: Map<Site, FolderId>) -> Map<FolderId, Tick> {
+  Map.of_pairs(names.filter_map(name => {
+    if name.tick >= first { (try folders.get(name.site), name.tick) } else { none }
+  }))
 }
 
 pub fn Departed.removals_since(self, first: Tick) -> Map<FolderId, Removals> {
@@ -163,4 +239,10 @@ pub fn Departed.mark_logged(edit self, owner: Owner, first: Tick) {
   claim every tick: Tick { @net(tick) == (old self).net(tick) }
 
   @accounts.mark_logged(owner, first)
+}
+
+pub fn Departed.mark_linked_logged(edit self, names: [LostName], first: Tick) {
+  claim every tick: Tick { @net(tick) == (old self).net(tick) }
+
+  @linked.mark_logged(names, first)
 }

@@ -22,9 +22,9 @@ test "removals at one path share an account, which is forgotten when the last of
     departed.remove_nested(2)
   }
 
-  expect departed.accounts.by_owner.size == 3 and departed.by_folder_since(2)[top] == -40
+  expect departed.accounts.by_owner.size == 3 and departed.accounts.by_folder_since(2)[top] == -40
   departed.forget_before(5)
-  expect departed.by_folder_since(0) == Map.of_pairs([(top, i128(-10))])
+  expect departed.accounts.by_folder_since(0) == Map.of_pairs([(top, i128(-10))])
   departed.forget_before(6)
   expect departed.accounts.by_owner.is_empty()
 }
@@ -46,5 +46,5 @@ test "an account is inherited at any depth" {
     arrived: 0,
   })
 
-  expect departed.by_folder_since(0)[folder(-depth)] == -10
+  expect departed.accounts.by_folder_since(0)[folder(-depth)] == -10
 }

@@ -2,6 +2,7 @@
 import ./blame { Branch }
 import ./folder_names { joined }
 import ./history { Tick }
+import ./shares
 import ./tree { Tree }
 import ./usage { ByteCount }
 import ./volume { FolderId }
@@ -28,8 +29,8 @@ pub fn measure(
 pub fn measure_each(tree: Tree, paths: [Text], first: Tick) -> Map<Text, Growth> {
   if paths.is_empty() { return Map() }
   subjects = Map.of_pairs(paths.filter_map(path => (try tree.find(path), path)))
-  Map.of_pairs(tree.growth_within_each(first, Set.of(subjects.keys())).map((folder, own) => {
-    (subjects[folder], explain(tree, tree.sum_upward(own), folder, subjects[folder]))
+  Map.of_pairs(tree.growth_within_each(first, Set.of(subjects.keys())).map((folder, within) => {
+    (subjects[folder], explain(tree, shares.by_subtree(tree, within), folder, subjects[folder]))
   }))
 }
 

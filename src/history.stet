@@ -72,3 +72,32 @@ pub fn History.last_change(self) -> Tick? {
 
   @entries.filter_map(entry => if entry.change != 0 { entry.tick } else { none }).max()
 }
+
+// Drops the histories that are left empty.
+pub fn forget_each_before<K: Key>(edit histories: Map<K, History>, first: Tick) {
+  claim every tick: Tick {
+    histories.values().sum(history => history.net(tick))
+      == (old histories).values().sum(history => history.net(max(tick, first)))
+  }
+
+  for i in 0..histories.size {
+    invariant histories.size == old histories.size
+
+    // The histories so far have lost just what's too old, and the rest are as they were.
+    invariant every at in 0..histories.size {
+      every tick: Tick {
+        histories.values()[at].net(tick)
+          == (old histories).values()[at].net(if at < i { max(tick, first) } else { tick })
+      }
+    }
+
+    histories.value_at(i).forget_before(first)
+  }
+
+  prove every tick: Tick {
+    histories.values().sum(history => history.net(tick))
+      == (old histories).values().sum(history => history.net(max(tick, first)))
+  }
+
+  histories.retain((_, history) => not history.entries.is_empty())
+}

@@ -2,8 +2,9 @@
 //
 // A change is kept under its file and not under a folder. So it follows the file through any move,
 // and a move itself is never a change.
-import ./history { Entry, History, Tick }
+import ./history { Entry, History, Tick, forget_each_before }
 import ./proofs/summing { only_if }
+import ./shares { Shares }
 import ./usage { ByteCount }
 import ./volume { FolderId, Inode }
 
@@ -12,7 +13,7 @@ pub const ticks_kept = 120
 
 pub type Journal {
   // Nothing is recorded until the first `advance`, since the first scan isn't growth.
-  now: Tick? = none,
+  pub readonly now: Tick? = none,
   whole_tree: History = History {},
   pub readonly files: Map<Inode, History> = Map(),
 }
@@ -49,25 +50,7 @@ pub fn Journal.advance(edit self, now: Tick) -> ignorable Bool {
   @now = now
   first = now - ticks_kept
   @whole_tree.forget_before(first)
-  for i in 0..@files.size {
-    invariant @files.size == old @files.size
-
-    // The histories so far have lost just what's too old, and the rest are as they were.
-    invariant every at in 0..@files.size {
-      every tick: Tick {
-        @files.values()[at].net(tick)
-          == (old @files).values()[at].net(if at < i { max(tick, first) } else { tick })
-      }
-    }
-
-    @files.value_at(i).forget_before(first)
-  }
-
-  prove every tick: Tick {
-    @net_of_files(tick) == (old self).net_of_files(max(tick, first))
-  }
-
-  @files.retain((_, history) => not history.entries.is_empty())
+  forget_each_before(edit @files, first)
   true
 }
 
@@ -116,15 +99,14 @@ pub fn Journal.total_in(self, tick: Tick) -> ByteCount {
   @total_since(tick) - @total_since(tick + 1)
 }
 
-// The net growth of the files that each folder has now, leaving out those in its subfolders.
-pub fn Journal.by_folder_since(
-  self,
-  first: Tick,
-  home: fn(Inode) -> FolderId,
-) -> Map<FolderId, ByteCount> {
+// The net growth of the files, by the folders that have their names now.
+pub fn Journal.shares_since(self, first: Tick, homes: fn(Inode) -> List<FolderId>) -> Shares {
   claim result.values().sum() == @net_of_files(first)
 
-  var growth = Map<FolderId, ByteCount>()
-  for inode, history in @files { growth.get_or_insert(home(inode), 0) += history.since(first) }
+  var growth = Map<List<FolderId>, ByteCount>()
+  for inode, history in @files {
+    growth.get_or_insert(homes(inode), 0) += history.since(first)
+  }
+
   growth
 }

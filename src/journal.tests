@@ -9,7 +9,8 @@ test "changes are recorded from the first tick, and forgotten when they're old" 
   journal.record(7, 3)
   expect journal.total_since(0) == 23 and journal.total_since(1) == 3
   journal.advance(ticks_kept + 1)
-  expect journal.by_folder_since(0, _ => folder) == Map.of_pairs([(folder, i128(3))])
+  expect journal.shares_since(0, _ => [folder]).map((homes, change) => (homes[0], change))
+    == [(folder, 3)]
   expect journal.record_departure(7, 1023).since(0) == -1020
   journal.record(8, 1)
   journal.advance(3 * ticks_kept)

@@ -1963,3 +1963,55 @@ test "however files are linked, a rebuild is blamed and logged for just what it 
   if not adds { expect monitor.growth_of(".") == ["10", "{extra} 10"] }
   if grown[""] < 50 * mib { expect surges().is_empty() }
 }
+
+test "a folder loses a linked file when it loses its own name, and not with the file's last" {
+  var monitor = start_linked()
+  Volume.act(:remove("ann/out/data"))
+  is_soon = each(true, false)
+  monitor.run_for(if is_soon { 1s } else { 4s })
+  Volume.act(:remove("cache/out/data"))
+  monitor.run_for(2s)
+  Volume.act(fill("ann/out", 100))
+  monitor.run_for(2s)
+  expect monitor.growth_of("ann") == ["0"] and monitor.growth_of("cache") == ["-100"]
+  expect monitor.growth_of("ann", last: 3s) == ["100", "ann/out 100"]
+  expect surges().size == if is_soon { 0 } else { 1 }
+}
+
+test "a linked file's removal doesn't count where it had been moved from" {
+  var monitor = start_linked()
+  Volume.max_events = each(0, 1000)
+  for action in [Action.move("ann/out/data", "cy/data"), :remove("cy/data"), :remove("cache/out")] {
+    Volume.act(action)
+    monitor.run_for(2s)
+  }
+
+  expect ["ann", "cy", "cache"].map(folder => monitor.growth_of(folder)[0]) == ["0", "-100", "-100"]
+}
+
+test "a linked file's rebuild isn't logged just because a line has counted its removal" {
+  var monitor = start_with(["cache", "ann", "old"], build_linked(100) + [fill("old", 500)])
+  act(linked_folders + [:remove("old"), fill("cache", 160), fill("ann", 170)])
+  monitor.run_for(1s)
+  for action in build_linked(100) {
+    Volume.act(action)
+    monitor.catch_up()
+    _ = tasks.sleep(500ms)
+  }
+
+  monitor.run_for(10s)
+  expect surges().map(line => Text(line.cut(':').1 else ""))
+    == [" 70.0 MiB in ann", " 60.0 MiB in cache"]
+}
+
+test "a linked file's rebuild isn't growth whichever of its folders is skipped, or after a move" {
+  var monitor = start_linked()
+  act(linked_folders + build_linked(100) + [fill("cy", 10)])
+  monitor.run_for(1s)
+  expect monitor.shown(whole_growth, [each("ann", "cache")])[2..] == ["10.0 MiB cy"]
+  Volume.act(:move(each("ann/out", "cache/out"), "cy/out"))
+  monitor.run_for(1s)
+  expect monitor.growth_of(".") == ["10", "cy 10"]
+  monitor.run_for(1m)
+  expect monitor.tracker.tree.growth_since(0).is_empty()
+}

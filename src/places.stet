@@ -1,6 +1,7 @@
 // Recent changes, grouped by the folders that they count in, and how much of them is still to log.
 import ./accounts { Owner }
-import ./history { History, Tick }
+import ./departed { LinkedRemoval }
+import ./history { Entry, History, Tick }
 import ./surges { surge_ticks }
 import ./usage { ByteCount }
 import ./volume { FolderId, Inode }
@@ -13,6 +14,37 @@ pub data Place {
   accounts: List<Owner> = [],
   // The changes in all of them.
   history: History = History {},
+  // If it's for hard-linked files that are gone, it has no others.
+  removal: LinkedRemoval? = none,
+}
+
+// Gives each removal a place of its own. What was logged of one is noted in every place that shares
+// a folder with it, since a rebuilt file gets its names one at a time.
+pub fn with_linked_removals(take places: List<Place>, removals: [LinkedRemoval]) -> List<Place> {
+  var logged_in = Map<FolderId, List<Size>>()
+  for at, removal in removals {
+    if removal.history.entries.all(entry => entry.logged == 0) { continue }
+    for folder, _ in removal.lost_at { logged_in.get_or_insert(folder, []).push(at) }
+  }
+
+  for edit place in places {
+    for at in Set.of(place.homes.flat_map(home => logged_in.get(home) else [])) {
+      for Entry { tick, logged, .. } in removals[at].history.entries {
+        place.history.add(Entry { tick, change: logged, logged })
+      }
+    }
+  }
+
+  places + removals.map(removal => Place {
+    homes: removal.lost_at.keys(),
+    history: removal.history,
+    removal,
+  })
+}
+
+// True if it counts in this one of its homes, in a period that begins with the tick.
+pub fn Place.counts_in(self, home: FolderId, first: Tick) -> Bool {
+  (@removal else return true).lost_at[home] >= first
 }
 
 // The growth that hasn't been logged, in each tick from `first` to just before `end`.

@@ -2,6 +2,7 @@
 import ./growth { Growth }
 import ./history { Tick }
 import ./places { Place }
+import ./shares
 import ./surges { surge_ticks }
 import ./tracker { Tracker }
 import ./tree { Tree }
@@ -33,23 +34,23 @@ pub fn SurgeLog.take_lines(edit self, edit tracker: Tracker, end: Tick, now: Tic
   if due.is_empty() { return [] }
   members = places_by_burst(tracker.tree, places, due)
 
-  // A file may have names in several of these folders, and goes in the first one's line.
+  // A file may have names in several of these folders, and its growth goes in the first one's line.
   var lines = List<Line>(), taken = Set<Size>()
   for Burst { folder, first, .. } in due {
-    left = members[folder].entry_list().filter(member => not taken.has(member.key))
-    var own = Map<FolderId, ByteCount>()
     start = @start_for(tracker.tree, folder, end)
-    for member in left {
-      by_tick = places[member.key].unlogged(start, end)
-      own.get_or_insert(member.value, 0) += by_tick[first - start..].sum()
+    var left = Map<Size, ByteCount>(), within = Map<List<FolderId>, ByteCount>()
+    for at, homes in members[folder] {
+      if taken.has(at) { continue }
+      left[at] = places[at].unlogged(start, end)[first - start..].sum()
+      within.get_or_insert(homes, 0) += left[at]
     }
 
     path = tracker.tree.last_path(folder)
-    found = growth.explain(tracker.tree, tracker.tree.sum_upward(own), folder, path)
+    found = growth.explain(tracker.tree, shares.by_subtree(tracker.tree, within), folder, path)
     if found.total < @size { continue }
-    for member in left {
-      tracker.mark_logged(places[member.key], first)
-      taken.add(member.key)
+    for at, change in left {
+      tracker.mark_logged(places[at], first)
+      if change > 0 { taken.add(at) }
     }
 
     if folder == tracker.tree.top { @tree_logged_at = now }
@@ -88,7 +89,9 @@ fn changes_by_subtree(
 ) -> Map<FolderId, List<ByteCount>> {
   var changes = Map<FolderId, List<ByteCount>>()
   for place in places {
-    if place.homes is [home] { changes[home] = place.unlogged(first, end) }
+    if place.homes is [home] {
+      add_each(edit changes.get_or_insert(home, []), place.unlogged(first, end))
+    }
   }
 
   for folder in reverse tree.enclosing(changes.keys()) {
@@ -101,12 +104,36 @@ fn changes_by_subtree(
   for place in places {
     if place.homes.size == 1 { continue }
     linked = place.unlogged(first, end)
-    for folder in tree.enclosing(place.homes) {
-      add_each(edit changes.get_or_insert(folder, []), linked)
+    if place.removal is some(removal) {
+      for folder, tick in last_losses(tree, removal.lost_at) {
+        add_each(edit changes.get_or_insert(folder, []), ended_at(linked, tick - first))
+      }
+    } else {
+      for folder in tree.enclosing(place.homes) {
+        add_each(edit changes.get_or_insert(folder, []), linked)
+      }
     }
   }
 
   changes
+}
+
+// When each subtree lost the last of the names that these folders had.
+fn last_losses(tree: Tree, take lost_at: Map<FolderId, Tick>) -> Map<FolderId, Tick> {
+  for folder in reverse tree.enclosing(lost_at.keys()) {
+    parent = tree.parent(folder) else continue
+    tick = lost_at[folder]
+    lost_at[parent] = max(lost_at.get(parent) else tick, tick)
+  }
+
+  lost_at
+}
+
+// A subtree lost a file with its own last name, however long the file lasted elsewhere.
+fn ended_at(changes: [ByteCount], last: Int) -> List<ByteCount> {
+  var ended = changes[..last] + [changes[last..].sum()]
+  ended.grow_to(changes.size, 0)
+  ended
 }
 
 fn add_each(edit sums: List<ByteCount>, changes: [ByteCount]) {
@@ -153,17 +180,20 @@ fn heads_of(tree: Tree, folders: [FolderId], bursts: [Burst]) -> Map<FolderId, F
   heads
 }
 
-// For each burst's folder, the positions of the places in it, each with the first home that is.
+// For each burst's folder, the positions of the places in it, each with the homes that are.
 fn places_by_burst(
   tree: Tree,
   places: [Place],
   bursts: [Burst],
-) -> Map<FolderId, Map<Size, FolderId>> {
+) -> Map<FolderId, Map<Size, List<FolderId>>> {
   heads = heads_of(tree, places.flat_map(place => place.homes), bursts)
-  var members = Map<FolderId, Map<Size, FolderId>>()
+  firsts = Map.of(bursts, burst => (burst.folder, burst.first))
+  var members = Map<FolderId, Map<Size, List<FolderId>>>()
   for at, place in places {
-    for home in reverse place.homes {
-      if heads.get(home) is some(head) { members.get_or_insert(head, Map())[at] = home }
+    for home in place.homes {
+      if heads.get(home) is some(head) and place.counts_in(home, firsts[head]) {
+        members.get_or_insert(head, Map()).get_or_insert(at, []).push(home)
+      }
     }
   }
 

@@ -187,7 +187,7 @@ test "the growth of all the folders adds up to the change between two fresh scan
     growth = tracker.tree.growth_since(tick)
     expect growth.values().sum() == Volume.fresh_scan()[""].in_files - size
     expect growth.values().sum() == tracker.tree.journal.total_since(tick)
-    expect growth.all((folder, _) => tracker.tree.has(folder))
+    expect growth.all((homes, _) => homes.all(folder => tracker.tree.has(folder)))
   }
 }
 

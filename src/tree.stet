@@ -11,9 +11,11 @@ import ./hierarchy { Hierarchy }
 import ./history { Tick }
 import ./inodes { Inodes }
 import ./journal { Journal, ticks_kept }
+import ./links { Links }
 import ./names { Names, Node }
-import ./places { Place }
+import ./places { Place, with_linked_removals }
 import ./proofs/summing { only_if }
+import ./shares { Shares }
 import ./tenancies { Mark }
 import ./totals { Totals }
 import ./usage { ByteCount, Measure, Usage }
@@ -37,6 +39,7 @@ pub type Tree {
   falls: Falls = Falls {},
   pub readonly journal: Journal = Journal.new(),
   departed: Departed = Departed.new(),
+  links: Links = Links.new(),
 }
   claim @top == @totals.folders.top
   // The totals count a file in just the folders that have a name for it, or have it as a stray.
@@ -169,7 +172,10 @@ pub fn Tree.advance_journal(edit self, now: Tick) {
     first < now - ticks_kept or @journal.net(first) == (old @journal).net(first)
   }
 
-  if @journal.advance(now) { @departed.forget_before(now - ticks_kept) }
+  if @journal.advance(now) {
+    @departed.forget_before(now - ticks_kept)
+    @links.forget_before(now - ticks_kept)
+  }
 }
 
 // The net growth of all that's in each folder, for a question about `subject`. What counts in
@@ -188,7 +194,8 @@ pub fn Tree.growth_by_subtree(
   }
 
   var totals = Map<FolderId, ByteCount>()
-  var own = @growth_since(first, subject, skipped).entry_list()
+  shown = @shown_shares(@growth_since(first), subject, skipped)
+  var own = shares.by_folder(shown).entry_list()
   if not skipped.is_empty() { own.retain(entry => not @is_within_any(entry.key, skipped)) }
   for at, entry in own {
     invariant (totals.get(@top) else 0) == own[..at].sum(each => each.value)
@@ -206,7 +213,22 @@ pub fn Tree.growth_by_subtree(
     }
   }
 
+  shares.limit(self, shown, edit totals)
   totals
+}
+
+// Leaves out the names that aren't within `subject` or are skipped. A file with no others keeps
+// one.
+fn Tree.shown_shares(self, all: Shares, subject: FolderId, skipped: Set<FolderId>) -> Shares {
+  claim result.values().sum() == all.values().sum()
+
+  var shown = Map<List<FolderId>, ByteCount>()
+  for homes, change in all {
+    kept = homes.filter(home => homes.size == 1 or @is_shown(home, subject, skipped))
+    shown.get_or_insert(if kept.is_empty() { [homes[0]] } else { kept }, 0) += change
+  }
+
+  shown
 }
 
 fn Tree.add_upward(
@@ -242,29 +264,21 @@ pub fn Tree.sum_upward(self, take own: Map<FolderId, ByteCount>) -> Map<FolderId
   own
 }
 
-// For each subject, what `growth_since` gives for the folders within it. However many there are,
-// the journal is only gone through once.
+// For each subject, what `growth_since` gives for the names within it. However many there are, the
+// journal is only gone through once.
 pub fn Tree.growth_within_each(
   self,
   first: Tick,
   subjects: Set<FolderId>,
-) -> Map<FolderId, Map<FolderId, ByteCount>> {
-  var growth = Map.of(subjects.keys(), subject => (subject, Map<FolderId, ByteCount>()))
-  for folder, change in @growth_since(first) {
-    for subject in @those_around(folder, subjects) { growth[subject][folder] = change }
-  }
-
-  // That had each file under its first name, which some subjects may not have.
-  for inode, others in @totals.files.other_homes {
-    history = @journal.files.get(inode) else continue
-    var counted = Set.of(@those_around(@totals.files.by_inode[inode].home, subjects))
-    for other in others {
-      for subject in @those_around(other, subjects) {
-        if counted.add(subject) {
-          growth[subject].get_or_insert(other, 0) += history.since(first)
-        }
-      }
+) -> Map<FolderId, Shares> {
+  var growth = Map.of(subjects.keys(), subject => (subject, Map<List<FolderId>, ByteCount>()))
+  for homes, change in @growth_since(first) {
+    var within = Map<FolderId, List<FolderId>>()
+    for home in homes {
+      for subject in @those_around(home, subjects) { within.get_or_insert(subject, []).push(home) }
     }
+
+    for subject, inside in within { growth[subject].get_or_insert(inside, 0) += change }
   }
 
   growth
@@ -281,18 +295,12 @@ fn Tree.those_around(self, folder: FolderId, outer: Set<FolderId>) -> List<Folde
   found
 }
 
-// The net growth of each folder's own files, and of the removed ones that count against it. A file
-// with several names counts under one of them, which is within `subject` and not skipped if any is.
-pub fn Tree.growth_since(
-  self,
-  first: Tick,
-  subject: FolderId? = none,
-  skipped: Set<FolderId> = Set(),
-) -> Map<FolderId, ByteCount> {
+// The net growth of the files that are there, and of the removed ones, by the folders that they
+// count in.
+pub fn Tree.growth_since(self, first: Tick) -> Shares {
   claim result.values().sum() == @journal.net(first)
 
-  var growth =
-    @journal.by_folder_since(first, inode => @home_within(inode, subject else @top, skipped))
+  var growth = @journal.shares_since(first, inode => @homes(inode))
   departed = @departed_since(first).entry_list()
   for at, entry in departed {
     invariant growth.values().sum()
@@ -304,18 +312,17 @@ pub fn Tree.growth_since(
   growth
 }
 
-fn Tree.home_within(self, inode: Inode, subject: FolderId, skipped: Set<FolderId>) -> FolderId {
+// The folder of each of the file's names, beginning with the first.
+fn Tree.homes(self, inode: Inode) -> List<FolderId> {
   home = @totals.files.by_inode[inode].home
-  others = @totals.files.other_homes.get(inode) else return home
-  if @is_shown(home, subject, skipped) { return home }
-  others.first_where(other => @is_shown(other, subject, skipped)) else home
+  if @totals.files.other_homes.get(inode) is some(others) { [home] + others } else { [home] }
 }
 
-fn Tree.departed_since(self, first: Tick) -> Map<FolderId, ByteCount> {
+fn Tree.departed_since(self, first: Tick) -> Shares {
   claim result.values().sum() == @departed.net(first)
 
-  if @names.stray_folders.is_empty() { return @departed.by_folder_since(first) }
-  @departed_with_strays().by_folder_since(first)
+  if @names.stray_folders.is_empty() { return @departed.shares_since(first) }
+  @departed_with_strays().shares_since(first)
 }
 
 // A busy disk can put off a removed folder's release for long. So the files that are known to be
@@ -333,10 +340,11 @@ fn Tree.departed_with_strays(self) -> Departed {
 
 // All that has changed from a tick on.
 pub fn Tree.places_since(self, first: Tick) -> List<Place> {
-  removals = if @names.stray_folders.is_empty() {
-    @departed.removals_since(first)
+  (removals, linked) = if @names.stray_folders.is_empty() {
+    (@departed.removals_since(first), @departed.linked_since(first))
   } else {
-    @departed_with_strays().removals_since(first)
+    departed = @departed_with_strays()
+    (departed.removals_since(first), departed.linked_since(first))
   }
 
   var places = Map<List<FolderId>, Place>()
@@ -356,7 +364,7 @@ pub fn Tree.places_since(self, first: Tick) -> List<Place> {
     }
   }
 
-  places.values()
+  with_linked_removals(places.values(), linked)
 }
 
 // The folders that have a name for the file, or that last did if none has. One that has just been
@@ -381,6 +389,7 @@ pub fn Tree.mark_logged(edit self, place: Place, first: Tick) {
 
   for inode in place.files { @journal.mark_logged(inode, first) }
   for owner in place.accounts { @departed.mark_logged(owner, first) }
+  if place.removal is some(removal) { @departed.mark_linked_logged(removal.names, first) }
 }
 
 pub fn Tree.all_folders(self) -> List<FolderId> { @names.folders.keys() }
@@ -524,7 +533,11 @@ pub fn Tree.set_file(edit self, folder: FolderId, name: Str, facts: FileFacts) -
     return true
   }
 
-  if is_new_name { @totals.link(facts.inode, folder) }
+  if is_new_name {
+    @totals.link(facts.inode, folder)
+    @links.gain(facts.inode, @totals.files.name_count(facts.inode), facts.links)
+  }
+
   before = @totals.update_file(facts)
   prove @totals.files.gains_names(old @totals.files, facts.inode, folder, only_if(is_new_name, 1))
   @journal.record(facts.inode, facts.usage().in_files - before.in_files)
@@ -705,9 +718,20 @@ fn Tree.unlink(edit self, link: Link) -> ignorable Bool {
   names_left = @totals.unlink(inode, folder)
   if names_left == 0 {
     @inodes.forget(inode)
-    @departed.add_file(folder, @journal.record_departure(inode, facts.usage().in_files))
-  } else if facts.links > names_left {
-    @doubtful_files.add(inode)
+    earlier = @links.forget(inode)
+    history = @journal.record_departure(inode, facts.usage().in_files)
+    if not earlier.is_empty() and @journal.now is some(now) {
+      @departed.add_linked_file(earlier, folder, now, history)
+    } else {
+      @departed.add_file(folder, history)
+    }
+
+    return true
+  }
+
+  if facts.links > names_left { @doubtful_files.add(inode) }
+  if not @links.end_move(inode) and facts.blocks > 0 and @journal.now is some(now) {
+    @links.lose(inode, @departed.lost_name(folder, now))
   }
 
   true

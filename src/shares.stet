@@ -1,0 +1,70 @@
+// Divides growth among folders, when hard-linked files count in several.
+//
+// A file's growth goes under just one of its names, so that it isn't named twice. But no folder may
+// then seem to have grown by more than it did, with every file that has a name in it counted.
+import ./tree { Tree }
+import ./usage { ByteCount }
+import ./volume { FolderId }
+
+// The net growth of the files that have, or had, their names in just these folders. Most have one.
+pub type Shares = Map<List<FolderId>, ByteCount>
+
+// The growth of each subtree.
+pub fn by_subtree(tree: Tree, shares: Shares) -> Map<FolderId, ByteCount> {
+  var totals = tree.sum_upward(by_folder(shares))
+  limit(tree, shares, edit totals)
+  totals
+}
+
+// Puts each share under one of its folders.
+pub fn by_folder(shares: Shares) -> Map<FolderId, ByteCount> {
+  claim result.values().sum() == shares.values().sum()
+
+  emptied = emptied_folders(shares)
+  var own = Map<FolderId, ByteCount>()
+  for homes, change in shares { own.get_or_insert(choose(homes, emptied), 0) += change }
+  own
+}
+
+// Lowers the total of each subtree that has lost something that `by_folder` put outside it.
+pub fn limit(tree: Tree, shares: Shares, edit totals: Map<FolderId, ByteCount>) {
+  claim totals.get(tree.top) == (old totals).get(tree.top)
+  claim every folder, _ in totals { (old totals).has(folder) }
+
+  for folder, change in put_outside(tree, shares) {
+    if change < 0 and folder != tree.top and totals.has(folder) { totals[folder] += change }
+  }
+}
+
+// For each subtree, the net growth that counts in it but was put under a name outside it.
+fn put_outside(tree: Tree, shares: Shares) -> Map<FolderId, ByteCount> {
+  emptied = emptied_folders(shares)
+  var outside = Map<FolderId, ByteCount>()
+  if emptied.is_empty() { return outside }
+  for homes, change in shares {
+    if homes.size == 1 { continue }
+    counted = Set.of(tree.enclosing([choose(homes, emptied)]))
+    for folder in tree.enclosing(homes) {
+      if not counted.has(folder) { outside.get_or_insert(folder, 0) += change }
+    }
+  }
+
+  outside
+}
+
+// The folders of the linked files that have shrunk or gone.
+fn emptied_folders(shares: Shares) -> Set<FolderId> {
+  var emptied = Set<FolderId>()
+  for homes, change in shares {
+    if homes.size > 1 and change < 0 { emptied.extend(homes) }
+  }
+
+  emptied
+}
+
+// It's the folder of the first name, but what replaces a linked file has to go where that did,
+// whatever the order of their names.
+fn choose(homes: [FolderId], emptied: Set<FolderId>) -> FolderId {
+  if homes.size == 1 { return homes[0] }
+  homes.filter(home => emptied.has(home)).min_by(home => (home.inode, home.born)) else homes[0]
+}
