@@ -209,11 +209,15 @@ pub fn Accounts.merge(edit self, owner: Owner, heir: Owner) -> Map<Text, Owner> 
   account = @by_owner.swap_remove(owner) else panic("only an owner with an account is listed")
   edit inherited = @by_owner.get_or_insert(heir, Account {})
   inherited.history.add_all(account.history)
-  for site, tick in account.sites { inherited.sites[site] = tick }
+  add_sites(edit inherited.sites, account.sites)
   inherited.last_change = max(inherited.last_change, account.last_change)
   inherited.height = proof_only(Height { value: max(inherited.height.value, account.height.value) })
   if @is_draft { inherited.merged.extend(account.merged + [owner]) }
   account.removed_subfolders
+}
+
+fn add_sites(edit sites: Map<Site, Tick>, more: Map<Site, Tick>) {
+  for site, tick in more { sites[site] = tick }
 }
 
 pub fn Accounts.forget_before(edit self, first: Tick) {

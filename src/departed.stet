@@ -186,11 +186,21 @@ pub fn Departed.forget_before(edit self, first: Tick) {
 pub fn Departed.shares_since(self, first: Tick) -> Shares {
   claim result.values().sum() == @net(first)
 
-  var shares = Map<List<FolderId>, ByteCount>()
-  for folder, change in @accounts.by_folder_since(first) {
-    shares.get_or_insert([folder], 0) += change
+  var shares = @linked_shares_since(first)
+  own = @accounts.by_folder_since(first).entry_list()
+  for at, entry in own {
+    invariant shares.values().sum() == @linked.net(first) + own[..at].sum(each => each.value)
+
+    shares.get_or_insert([entry.key], 0) += entry.value
   }
 
+  shares
+}
+
+fn Departed.linked_shares_since(self, first: Tick) -> Shares {
+  claim result.values().sum() == @linked.net(first)
+
+  var shares = Map<List<FolderId>, ByteCount>()
   folders = @site_folders()
   for names, history in @linked.by_names {
     change = history.since(first)
