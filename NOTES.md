@@ -1,8 +1,7 @@
 # Notes
 
 ## Open questions about the spec
-- Should a file that has names both in and outside a skipped folder be left out? It isn't: it still counts, with its growth, wherever it has a name that isn't skipped, as it would if the skipped folder weren't there. So skipping a folder of hard links can lower the rows above it by less than its own figure.
-- Should a skip that's refused print "only a message" even when the watcher has warnings? It doesn't, since rule 6 has every answer say so. They follow the message on standard error, and the exit code is still 1.
+- Should an answer warn while a folder with runaway files is polled? It doesn't, if that folder has been listed since the question was asked, as it's then current. Rule 6's "can't watch" is taken to mean a watch that Linux refuses.
 
 ## Rules that must always hold
 1. Once activity stops, every total equals that of a fresh scan, even if events were lost.
@@ -25,7 +24,7 @@
 ## Other rules
 - A change that Linux doesn't report may wait for the audit, so for it "once activity stops" in rule 1 can take one pass. With `--audit-rate 0`, some are only found by a rescan.
 - Rule 3 gives way to one race, which is acceptable because every answer warns while any folder has no watch. If such folders trade a subfolder just as they're being listed, it can be missed and found later, which looks like growth.
-- A folder whose files are written faster than their events can be read is polled in place of being watched. An answer waits for it to be listed, so that needs no warning. What has lost its name meanwhile is only given up after 16 of those listings.
+- A folder whose files are written faster than their events can be read is polled in place of being watched. What has lost its name meanwhile, anywhere in the tree, is only given up after 16 listings of it. To be missed, it has to be moved during each of them.
 - Such a folder is watched again once those files have changed by under 100 kB a second for two seconds. If it floods again within a minute, that wait doubles.
 - A folder's own blocks count as occupied space, as in `du`. They aren't growth, since a move can make the folder that receives it a block larger.
 - A move counts toward the budget of the folder that receives it, but not in `growth`, where growth goes with the files that grew, to wherever they are now.
@@ -39,7 +38,7 @@
 - A new file's growth counts where it was written, and a removal where the file was, even if the one took the other's inode number, within the limits that README.md gives. To tell, the watcher opens a file whose number turns up under a new name, but never reads it.
 - Whatever is moved in from outside the tree, or becomes readable, is growth. The first scan isn't.
 - Something that has been moved away stays counted until the watcher is sure that it has left the tree. During a rescan, that's at its end. A file that's renamed again before each of 16 looks in a row is given up, and is new when it's found. So is one that's linked to a new name and loses its old one before the watcher has seen the link.
-- A removed file stays counted like that too if its name has just been renamed away from, or if events were lost and its folder hasn't been listed since.
+- A removed file stays counted like that too, if a file has just been moved from its name, or if events were lost and its folder hasn't been listed since.
 - A folder that's moved out of the tree, or becomes unreadable, counts as removed from where it was last seen.
 - History is kept in steps of 1/120 of the window, so `--last` is rounded up to a step, and never goes past the window.
 - Each burst of sudden growth is logged once, at the end of its step, or as soon after it as the watcher runs. A removal's growing old never prompts a line. While files are still counted in a folder whose name another has taken, as during a rescan, the line waits for up to ten more steps. So it does while files that have lost every name are counted, if the watcher is behind or it's no burst without them. So does the line for a folder that has just lost its name. After that it's logged as it stands, and lines that can still wait go a step later.
@@ -58,7 +57,7 @@
 - A folder is named relative to the top, or by its real absolute path. Control characters in names are shown as U+FFFD.
 - A skip is relative to the top, whichever folder is asked about. One with a `..` in it counts as outside the tree, and one that names a file fits no folder. One bad skip refuses the whole question, and `scan` refuses it before measuring anything.
 - A skip goes by where things are now. Growth that was moved into a skipped folder is left out, and growth that was moved out of one isn't. A skipped folder's own blocks are left out too. A hard-linked file's removal is only left out if all the folders that it counts in are skipped.
-- A question about a folder that isn't found exits with 1, and has any warnings too. With `--wait 0s` the watcher has no time to make sure that it's current, so it warns.
+- A question about a folder that isn't found, or with a skip that's refused, exits with 1. Any warnings follow its message on standard error. With `--wait 0s` the watcher has no time to make sure that it's current, so it warns.
 - That events were lost is logged at most once in ten steps' time, during the first scan too. Every loss still starts a rescan.
 - Nothing is saved, so a restart scans again and begins a new history.
 - The watcher exits with 1 if the top folder is moved, removed, locked or unmounted, however it was spelled. Moving a folder above it counts as moving it. That's checked once a second, and before each answer.
