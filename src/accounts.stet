@@ -251,6 +251,7 @@ pub fn Accounts.forget_before(edit self, first: Tick) {
   }
 
   for i in 0..@by_owner.size {
+    // The accounts so far have been pruned, and the rest are as they were.
     invariant every at in 0..kept.size {
       @by_owner.key_at(at) == kept.key_at(at)
         and if at < i {

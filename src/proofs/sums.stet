@@ -44,8 +44,6 @@ proof fn listed_above(
   decreases folders.rank(inner)
   claim sums.lists(outer, inode)
 
-  prove sums.lists(inner, inode)
-
   if inner != outer and folders.above(inner) is some(parent) {
     prove sums.listing_subfolders(folders, parent, inode) > 0
     listed_above(sums, folders, inode, homes, outer, parent)
