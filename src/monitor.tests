@@ -1740,6 +1740,14 @@ test "however often events are lost, that's logged once in ten steps" {
 }
 
 test "wherever logs are written nonstop, moves are never growth" (seed: u32) {
+  move_among_runaway_logs(seed)
+}
+
+test "a folder isn't given up for moving between two others just as their polls end" {
+  move_among_runaway_logs(2_412_868_846)
+}
+
+fn move_among_runaway_logs(seed: u32) {
   var rng = random.new(seed)
   act(users)
   var monitor = start()

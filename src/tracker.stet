@@ -138,7 +138,10 @@ pub fn Tracker.begin_round(edit self, events: Events) -> Bool {
     has_moves: events.changes.any(change => change.kind == :moved_here),
   }
 
-  if should_poll { @poll() }
+  if should_poll {
+    for folder in @runaways.polled_folders() { @agenda.list(folder) }
+  }
+
   @confirm_watches(events)
   @silence_floods(events.changes)
   for change in events.changes {
@@ -184,18 +187,18 @@ fn Tracker.silence_floods(edit self, changes: [Change]) {
   }
 }
 
-fn Tracker.poll(edit self) {
-  for folder in @runaways.polled_folders() { @agenda.list(folder) }
-}
-
 // Call this once a second. It keeps the polled folders current even if no round is calm, as during
 // a rescan, and has each watched again when it has been quiet for long enough.
 pub fn Tracker.review_polls(edit self) {
   polled = @runaways.polled_folders()
-  if @has_scanned() and not polled.any(folder => @agenda.has_job(folder)) { @poll() }
+  is_idle = @has_scanned() and not polled.any(folder => @agenda.has_job(folder))
   @runaways.review(@tree)
+
+  // A stray could still leave such a folder unseen, so the round that watches it mustn't be calm.
+  has_ended = not polled.all(folder => @runaways.is_polled(folder))
+  if has_ended { @round.is_finished = false }
   for folder in polled {
-    if not @runaways.is_polled(folder) { @agenda.list(folder) }
+    if is_idle or has_ended { @agenda.list(folder) }
 
     // This also puts the visit ahead of any rescan.
     for name in @runaways.names_in(folder) { @agenda.look_at(folder, name) }
