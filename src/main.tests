@@ -267,3 +267,68 @@ test "each administrator's skips change just their own answer" with scenarios {
     }
   })
 }
+
+const mib = 1 << 20
+
+fn write_mibs(path: Str, mibs: Int) { write_file(path, List.filled(mibs * mib, u8(0))) }
+
+// The tree has just these folders, and they're empty.
+fn with_folders(folders: [Text], scene: fn()) {
+  scenarios.run(main, autostart: false, () => {
+    for folder in folders {
+      write_file("work/{folder}/first", "")
+      remove_file("work/{folder}/first")
+    }
+
+    scene()
+  })
+}
+
+// What a command prints, with single spaces between the columns.
+fn printed(command: Str) -> List<Text> {
+  run_command(command).stdout.lines().map(line => line.words().list().join(" "))
+}
+
+test "a depth of 0 gives one row, and a file isn't a folder to ask about" with scenarios {
+  with_folders(["ann", "bob", "cy"], () => {
+    for (folder, mibs) in [("ann", 1), ("bob", 1), ("cy", 2)] {
+      write_mibs("work/{folder}/f", mibs)
+    }
+
+    _ = start_watcher("--window 60s")
+    for command in ["totals -s sock", "scan work"] {
+      expect printed("{command} --depth 0") == ["OCCUPIED APPARENT FOLDER", "4.0 MiB 4.0 MiB ."]
+    }
+
+    for verb in ["totals", "growth"] {
+      expect run_command("{verb} -s sock ann/f") == CommandResult {
+        exit_code: 1,
+        stderr: "folder-sizes: no folder \"ann/f\" has been found in /here/work\n",
+      }
+    }
+  })
+}
+
+test "a huge budget runs out in over a year, and check leaves it out" with scenarios {
+  with_folders(["ann"], () => {
+    _ = start_watcher("--window 60s --budget ann=1000T")
+    write_mibs("work/ann/f", 1)
+    wait(6s)
+    row = printed("budgets -s sock")[1]
+    expect row.starts_with("1.0 MiB 1000.0 TiB ") and row.ends_with(" in over a year ann")
+    expect not printed("check -s sock").any(line => line.ends_with(" ann"))
+  })
+}
+
+test "a newline in a folder's name never breaks a line" with scenarios {
+  with_folders(["a\nb"], () => {
+    watcher = start_watcher("--window 60s --surge 5M --budget *=8M")
+    write_mibs("work/a\nb/f", 10)
+    wait(1s)
+    expect printed("totals -s sock")[1..] == ["10.0 MiB 10.0 MiB .", "10.0 MiB 10.0 MiB a\u{fffd}b"]
+    expect printed("growth -s sock")[1..] == ["GROWTH FOLDER", "10.0 MiB a\u{fffd}b"]
+    expect printed("check -s sock") is [_, row] and row.ends_with(" used up a\u{fffd}b")
+    expect watcher.stderr().lines().filter(line => line.starts_with("sudden growth")) is [line]
+      and line.ends_with(": 10.0 MiB in a\u{fffd}b")
+  })
+}
