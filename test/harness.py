@@ -9,8 +9,12 @@ import time
 PROGRAM = os.environ["PROGRAM"]
 
 
+def attempt(*args):
+    return subprocess.run([PROGRAM, *args], capture_output=True, text=True, timeout=300)
+
+
 def run(*args, code=0):
-    done = subprocess.run([PROGRAM, *args], capture_output=True, text=True, timeout=300)
+    done = attempt(*args)
     assert done.returncode == code, (args, done.returncode, done.stderr)
     return done.stdout
 

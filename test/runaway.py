@@ -7,7 +7,7 @@ import sys
 import time
 
 sys.dont_write_bytecode = True
-from harness import Watcher, flood, run, wait_until, write
+from harness import Watcher, attempt, flood, run, wait_until, write
 
 MIB = 1 << 20
 OPTIONS = ["--window", "60s", "--surge", "50M", "--budget", "run=10M", "--budget", "ann=50M"]
@@ -44,10 +44,9 @@ def has_lines(watcher, *parts):
 
 def check_settles(watcher, started):
     """With its usual patience, `totals` comes to equal `scan`, with no warning."""
-    command = [os.environ["PROGRAM"], "totals", "-s", watcher.socket]
 
     def is_settled():
-        done = subprocess.run(command, capture_output=True, text=True)
+        done = attempt("totals", "-s", watcher.socket)
         return (done.returncode, done.stdout, done.stderr) == (0, run("scan", "work"), "")
 
     wait_until(is_settled)
@@ -88,6 +87,17 @@ def check_first_scan(count):
         check_settles(watcher, started)
 
 
+def check_polled_folder():
+    """A folder that's polled for its runaway files gives a current answer, with no warning."""
+    clear()
+    with Watcher("work", "--window", "60s") as watcher, writers(3):
+        time.sleep(4)
+        os.mkdir("work/run/new")
+        done = attempt("totals", "run", "--wait", "30s", "-s", watcher.socket)
+        assert (done.returncode, done.stderr) == (0, "") and " run/new\n" in done.stdout, done
+    os.rmdir("work/run/new")
+
+
 for folder in range(2000):
     os.makedirs(f"work/{folder}")
     for file in range(100):
@@ -98,3 +108,4 @@ check_running_watcher(is_behind=False)
 check_running_watcher(is_behind=True)
 check_first_scan(3)
 check_first_scan(2)
+check_polled_folder()

@@ -11,6 +11,8 @@ from concurrent.futures import ProcessPoolExecutor
 sys.dont_write_bytecode = True
 from harness import Watcher, flood, wait_until, write
 
+MIB = 1 << 20
+
 
 def churn(top, seed):
     """Makes random changes, which collide with those of the other processes."""
@@ -92,6 +94,16 @@ def check_unreported_writes():
             wait_until(watcher.is_exact)
 
 
+def check_removed_while_open():
+    os.makedirs("open/ann")
+    write("open/ann/f", 10 * MIB)
+    with Watcher("open", "--window", "60s") as watcher, open("open/ann/f", "ab", buffering=0) as file:
+        os.remove("open/ann/f")
+        file.write(b"x" * 5 * MIB)
+        assert watcher.totals()["ann"][1] == 0
+        assert watcher.ask("growth").startswith(f"The tree shrank by {10 * MIB} ")
+
+
 def make_and_remove_folders(path):
     while not os.path.exists("stop"):
         os.mkdir(path)
@@ -123,5 +135,6 @@ if __name__ == "__main__":
     check_files_and_links()
     check_lost_events()
     check_unreported_writes()
+    check_removed_while_open()
     check_busy_disk()
     check_top_moved()
