@@ -19,21 +19,49 @@ const settings = Settings {
 
 fn rule(folder: Str, limit: ByteCount) -> Rule { Rule { folder, limit } }
 
-fn Monitor.run_for(edit self, time: Duration) {
+// How much the watcher gets done each time that it runs.
+// - `caught_up` takes in all that has happened.
+// - `behind` sees it all but never catches up, so nothing that lost its name is given up.
+// - `flat_out` has as many rounds as a real watcher has in a second, which runaway files need.
+type Pace = caught_up | behind | flat_out
+
+fn Monitor.work(edit self, pace: Pace) {
+  match pace {
+    :caught_up => @catch_up()
+    :behind => @run_round(Events { changes: Volume.take_events(), is_all: false })
+    :flat_out => for _ in 0..60 { @run_one_round() }
+  }
+}
+
+fn Monitor.run_one_round(edit self) { @run_round(Events { changes: Volume.take_events() }) }
+
+fn Monitor.catch_up(edit self) {
+  for _ in 0..4 { @run_one_round() }
+}
+
+// Runs as each second begins. So the watcher has yet to notice the last one's end.
+fn Monitor.run_each_second(edit self, time: Duration, pace: Pace = :caught_up) {
   for _ in 0..time / 1s {
-    @catch_up()
+    @work(pace)
     _ = tasks.sleep(1s)
   }
 }
 
-fn Monitor.catch_up(edit self) {
-  for _ in 0..4 { @run_round(Events { changes: Volume.take_events() }) }
+// Runs just after these changes, and then once as each step ends, including the last.
+fn Monitor.run_each_step(edit self, time: Duration, after: [Action] = [], pace: Pace = :caught_up) {
+  step = @settings.window / 120
+  act(after)
+  @work(pace)
+  for _ in 0..time / step {
+    _ = tasks.sleep(step)
+    @work(pace)
+  }
 }
 
 fn start(take chosen: Settings = settings) -> Monitor {
   act(sample)
   var monitor = Monitor.new(top, chosen)
-  monitor.run_for(1s)
+  monitor.run_each_second(1s)
   monitor
 }
 
@@ -67,7 +95,7 @@ test "a folder that can't be read is warned of even while it's being moved" {
   monitor.rescan()
   Volume.upcoming.push_back((each(0..20), :move("b", "c")))
   for _ in 0..4 {
-    monitor.run_round(Events { changes: Volume.take_events() })
+    monitor.run_one_round()
     expect monitor.warnings(is_current: true).any(line => line.contains("couldn't read 1 folder"))
   }
 }
@@ -80,33 +108,33 @@ fn Monitor.lines(self, question: Question) -> List<Text> {
 test "growth is put down to the deepest folder, for as long as it's recent" {
   var monitor = start()
   Volume.act(:write("a/big/new", 2048))
-  monitor.run_for(1m)
+  monitor.run_each_second(1m)
   expect monitor.lines(:growth(".", none))
     == ["The tree grew by 1024 in the last 1m 0s.", "GROWTH FOLDER", "1024 a/big"]
   expect monitor.lines(:growth(".", 10_000)) == ["The tree didn't grow in the last 10s."]
   expect monitor.lines(:growth("b", none)) == ["b didn't grow in the last 1m 0s."]
-  monitor.run_for(62s)
+  monitor.run_each_second(62s)
   expect monitor.lines(:growth(".", none)) == ["The tree didn't grow in the last 2m 0s."]
 }
 
 test "a move is never named as growth, and real growth is named where it is now" {
   var monitor = start()
   act([:make_folder("b/tmp"), :write("b/tmp/download", 20_480)])
-  monitor.run_for(1s)
+  monitor.run_each_second(1s)
   act([:move("a/big", "b/big"), :move("b/log", "log"), :move("b/tmp/download", "a/download")])
-  monitor.run_for(1s)
+  monitor.run_each_second(1s)
   expect monitor.lines(:growth(".", none))[1..] == ["GROWTH FOLDER", "10240 a"]
 }
 
 test "a folder that only replaces an older one doesn't hide the real growth" {
   var monitor = start()
   act([:make_folder("a/next"), :write("a/next/data", 1_000_000), :write("b/new", 2048)])
-  monitor.run_for(1s)
+  monitor.run_each_second(1s)
   Volume.act(:remove("a/big"))
-  monitor.run_for(1s)
+  monitor.run_each_second(1s)
   expect monitor.lines(:growth(".", none))[1..] == ["GROWTH FOLDER", "1024 b"]
   Volume.act(:remove("a"))
-  monitor.run_for(1s)
+  monitor.run_each_second(1s)
   expect monitor.lines(:growth(".", none)) == ["The tree shrank by 498688 in the last 3s."]
 }
 
@@ -115,12 +143,12 @@ test "sudden growth is logged once, but slow growth and moves aren't" {
   Volume.act(:move("a/big", "b/big"))
   for second in 1..30 {
     Volume.act(:write("a/slow", second * 10_240))
-    monitor.run_for(1s)
+    monitor.run_each_second(1s)
   }
 
-  monitor.run_for(10s)
+  monitor.run_each_second(10s)
   act([:write("b/big/core", 409_600), :write("a/dump", 204_800)])
-  monitor.run_for(1m)
+  monitor.run_each_second(1m)
   expect Log.lines.filter(line => line.contains("sudden"))
     == ["sudden growth of 300.0 KiB within 10s: 200.0 KiB in b/big, 100.0 KiB in a"]
 }
@@ -133,7 +161,7 @@ test "each budget gets an estimate from its own recent growth" {
   // b takes 512 bytes a second, and has 66,720 left after a minute.
   for second in 1..=60 {
     Volume.act(:write("b/log", 5000 + second * 1024))
-    monitor.run_for(1s)
+    monitor.run_each_second(1s)
   }
 
   // The last write has only just been seen, so the last ten seconds have had eleven in b.
@@ -145,14 +173,14 @@ test "each budget gets an estimate from its own recent growth" {
     "- 5 - no such folder c",
     "535552 10000000 1843200 in 5h 8m (whole disk)",
   ]
-  monitor.run_for(121s)
+  monitor.run_each_second(121s)
   expect monitor.lines(:budgets)[1] == "33280 100000 0 not growing b"
 }
 
 test "a move fills the budget of the folder that it goes to, but never the whole tree's" {
   var monitor = start(Settings { ..settings, budgets: [rule("", 600_000), rule("b", 600_000)] })
   Volume.act(:move("a/big", "b/big"))
-  monitor.run_for(10s)
+  monitor.run_each_second(10s)
   expect monitor.lines(:budgets)[1] == "504832 600000 0 not growing ."
   expect monitor.lines(:budgets)[2].ends_with("in 1s b")
 }
@@ -277,7 +305,7 @@ fn start_project() -> Monitor {
 fn Monitor.follow(edit self, steps: List<Action>) {
   for step in steps + [fill("p/logs", 10)] {
     Volume.act(step)
-    @run_for(1s)
+    @run_each_second(1s)
   }
 }
 
@@ -328,7 +356,7 @@ test "a rebuild that's only found by a rescan isn't blamed" {
   Volume.reuses_inodes = each(true, false)
   Volume.max_events = 0
   act(clean + build())
-  monitor.run_for(1s)
+  monitor.run_each_second(1s)
   Volume.max_events = 1000
   monitor.follow([])
   expect monitor.growth_of(".") == ["10", "p/logs 10"]
@@ -344,11 +372,11 @@ test "a folder that isn't made again counts against its parent" {
 test "a removal only counts against a rebuilt folder while it's within the period" {
   var monitor = start_project()
   act(clean)
-  monitor.run_for(1m)
+  monitor.run_each_second(1m)
   monitor.follow(build())
   expect monitor.growth_of("p/build") == ["0"]
   expect monitor.growth_of("p/build", last: 30s) == ["100", "p/build/obj 100"]
-  monitor.run_for(1m)
+  monitor.run_each_second(1m)
   expect monitor.growth_of("p/build") == ["100", "p/build/obj 100"]
 }
 
@@ -357,16 +385,8 @@ fn surges() -> List<Text> { Log.lines.filter(line => line.contains("sudden")) }
 test "the log of sudden growth doesn't blame a rebuilt folder" {
   var monitor = start_project()
   monitor.follow(clean + build())
-  monitor.run_for(20s)
+  monitor.run_each_second(20s)
   expect surges() == ["sudden growth of 10.0 MiB within 6s: 10.0 MiB in p/logs"]
-}
-
-// Sees all that has happened, but never catches up, so nothing that lost its name is released.
-fn Monitor.stay_busy_for(edit self, time: Duration) {
-  for _ in 0..time / 1s {
-    @run_round(Events { changes: Volume.take_events(), is_all: false })
-    _ = tasks.sleep(1s)
-  }
 }
 
 test "a subfolder that leaves before its parent is renamed into place inherits nothing" {
@@ -374,7 +394,7 @@ test "a subfolder that leaves before its parent is renamed into place inherits n
   moves: List<Action> = [:move("p/new/obj", "q/obj"), :move("p/new", "p/build")]
   for step in clean + build(folder: "p/new") + moves {
     Volume.act(step)
-    monitor.stay_busy_for(1s)
+    monitor.run_each_second(1s, :behind)
   }
 
   monitor.follow([])
@@ -392,8 +412,8 @@ test "a rebuild that's found in the middle of a long rescan is logged for just w
   var monitor = start_project()
   mibs = each(100, 130)
   rebuild_unreported(mibs)
-  monitor.stay_busy_for(5s)
-  monitor.run_for(20s)
+  monitor.run_each_second(5s, :behind)
+  monitor.run_each_second(20s)
   line = "sudden growth of 30.0 MiB within 7s: 30.0 MiB in p/build/obj"
   if mibs == 100 { expect surges().is_empty() } else { expect surges() == [line] }
 }
@@ -401,7 +421,7 @@ test "a rebuild that's found in the middle of a long rescan is logged for just w
 test "a rescan that never ends doesn't silence the log" {
   var monitor = start_project()
   rebuild_unreported(500)
-  monitor.stay_busy_for(1m)
+  monitor.run_each_second(1m, :behind)
   expect surges() == ["sudden growth of 500.0 MiB within 12s: 500.0 MiB in p/build/obj"]
 }
 
@@ -410,16 +430,16 @@ test "a burst is logged however long the watcher sleeps after it" {
   Volume.act(:write("a/dump", 409_600))
   monitor.catch_up()
   _ = tasks.sleep(each(1s, 11s, 10m))
-  monitor.run_for(20s)
+  monitor.run_each_second(20s)
   expect surges().size == 1 and surges()[0].ends_with(": 200.0 KiB in a")
 }
 
 test "a rebuild isn't logged later on, when its removal has grown old" {
   var monitor = start_project()
   act(clean)
-  monitor.run_for(each(1s, 5s, 9s))
+  monitor.run_each_second(each(1s, 5s, 9s))
   act(build())
-  monitor.run_for(1m)
+  monitor.run_each_second(1m)
   expect surges().is_empty()
 }
 
@@ -525,8 +545,8 @@ test "a file that's found to be replaced in the middle of a long rescan isn't lo
   Volume.reuses_inodes = false
   Volume.max_events = 0
   act([:remove("p/build/obj/data"), fill("p/build/obj", 100)])
-  monitor.stay_busy_for(5s)
-  monitor.run_for(20s)
+  monitor.run_each_second(5s, :behind)
+  monitor.run_each_second(20s)
   expect surges().is_empty()
 }
 
@@ -553,8 +573,8 @@ test "however a build is replaced during a rescan, the log has just what it adde
     :renamed_over => act([:write(other, 2 * mibs * mib), :move(other, data)])
   }
 
-  monitor.stay_busy_for(5s)
-  monitor.run_for(20s)
+  monitor.run_each_second(5s, :behind)
+  monitor.run_each_second(20s)
   added = Units.readable.show((mibs - 100) * mib)
   expect surges().size == if mibs > 100 { 1 } else { 0 }
   for line in surges() {
@@ -567,7 +587,7 @@ test "a file that's replaced as a step ends only holds up the log if it could ca
   var monitor = start_project()
   replaced = each("b/log", "p/build/obj/data")
   act([fill("q", 100), :move("q/data", replaced)])
-  monitor.run_round(Events { changes: Volume.take_events() })
+  monitor.run_one_round()
   _ = tasks.sleep(1s)
   monitor.catch_up()
   expect surges().size == if replaced == "b/log" { 1 } else { 0 }
@@ -584,18 +604,8 @@ fn start_quiet_hour(actions: [Action]) -> Monitor {
   act(actions)
   budgets: List<Rule> = [rule("bob", 100 * mib)]
   var monitor = start(Settings { ..settings, window: 1h, surge: 50 * mib, budgets })
-  monitor.pass(1h)
+  monitor.run_each_step(1h)
   monitor
-}
-
-// Runs once in each step of an hour's window.
-fn Monitor.pass(edit self, time: Duration, after: [Action] = []) {
-  act(after)
-  @catch_up()
-  for _ in 0..time / 30s {
-    _ = tasks.sleep(30s)
-    @catch_up()
-  }
 }
 
 fn Monitor.first_budget(self) -> Text {
@@ -606,41 +616,41 @@ const full_budget: List<Action> = [:make_folder("bob"), fill("bob", 90)]
 
 test "a budget that's refilling after a cleanup gets an estimate, until that's a window ago" {
   var monitor = start_quiet_hour(full_budget)
-  monitor.pass(1m, after: [:remove("bob/data")])
-  monitor.pass(1m, after: [fill("bob", 80)])
+  monitor.run_each_step(1m, after: [:remove("bob/data")])
+  monitor.run_each_step(1m, after: [fill("bob", 80)])
   expect monitor.first_budget() == "80.0 MiB 100.0 MiB 960.0 MiB in 1m 14s bob"
-  monitor.pass(19m)
+  monitor.run_each_step(19m)
   expect monitor.first_budget() == "80.0 MiB 100.0 MiB 240.0 MiB in 4m 59s bob"
-  monitor.pass(42m)
+  monitor.run_each_step(42m)
   expect monitor.first_budget() == "80.0 MiB 100.0 MiB 0 B not growing bob"
 }
 
 test "a budget that's emptied and refilled within one step gets an estimate" {
   var monitor = start_quiet_hour(full_budget)
   Volume.act(:remove("bob/data"))
-  monitor.run_for(1s)
-  monitor.pass(each(0s, 1m), after: [fill("bob", 80)])
+  monitor.run_each_second(1s)
+  monitor.run_each_step(each(0s, 1m), after: [fill("bob", 80)])
   expect monitor.first_budget() == "80.0 MiB 100.0 MiB 960.0 MiB in 1m 14s bob"
 }
 
 test "a budget that has only shrunk shows its net rate" {
   var monitor = start_quiet_hour(full_budget)
-  monitor.pass(1m, after: [fill("bob", 40)])
+  monitor.run_each_step(1m, after: [fill("bob", 40)])
   expect monitor.first_budget() == "40.0 MiB 100.0 MiB -50.0 MiB not growing bob"
 }
 
 test "a budget that has just begun to fill isn't averaged with the quiet time before" {
   var monitor = start_quiet_hour([:make_folder("bob")])
-  for step in 1..=12 { monitor.pass(30s, after: [fill("bob", 5 * step)]) }
+  for step in 1..=12 { monitor.run_each_step(30s, after: [fill("bob", 5 * step)]) }
   expect monitor.first_budget() == "60.0 MiB 100.0 MiB 600.0 MiB in 3m 59s bob"
 }
 
 test "the whole disk gets an estimate when it's refilling too" {
   var monitor = start()
   Volume.act(:remove("a/big/data"))
-  monitor.run_for(1s)
+  monitor.run_each_second(1s)
   Volume.act(:write("a/big/data", 204_800))
-  monitor.run_for(5s)
+  monitor.run_each_second(5s)
 
   // The history is only 6 s long, and a/big has a block of its own.
   expect monitor.lines(:budgets)[1] == "107520 10000000 61440000 in 9m 39s (whole disk)"
@@ -658,7 +668,7 @@ fn make(folder: Str, mibs: Int) -> List<Action> { [:make_folder(folder), fill(fo
 // The 200 MiB in p/ann/old were removed a minute ago.
 fn start_after_cleanup(others: List<Action> = []) -> Monitor {
   var monitor = start_quiet_hour(users + make("p/ann/old", 200) + others)
-  monitor.pass(1m, after: [:remove("p/ann/old")])
+  monitor.run_each_step(1m, after: [:remove("p/ann/old")])
   monitor
 }
 
@@ -669,18 +679,20 @@ fn line_for(mibs: Int, folder: Str) -> Text {
 
 test "a folder's sudden growth is logged despite a removal elsewhere, and not again after a move" {
   var monitor = start_after_cleanup()
-  monitor.pass(1m, after: make("p/bob/run", 90))
+  monitor.run_each_step(1m, after: make("p/bob/run", 90))
   expect surges() == [line_for(90, "p/bob/run")]
-  monitor.pass(1h, after: [each(:move("p/bob/run", "run"), :move("p/bob/run/data", "p/cy/data"))])
+  monitor.run_each_step(1h, after: [
+    each(:move("p/bob/run", "run"), :move("p/bob/run/data", "p/cy/data")),
+  ])
   expect surges().size == 1
 }
 
 test "each folder that grew suddenly gets a line, the largest first and then by name" {
   var monitor = start_after_cleanup()
-  monitor.pass(1m, after: [fill("p/bob", 60), fill("p/cy", 70)])
+  monitor.run_each_step(1m, after: [fill("p/bob", 60), fill("p/cy", 70)])
   expect surges() == [line_for(70, "p/cy"), line_for(60, "p/bob")]
   expect monitor.growth_of(".") == ["-70"]
-  monitor.pass(1m, after: [fill("p/cy", 120), fill("p/bob", 110)])
+  monitor.run_each_step(1m, after: [fill("p/cy", 120), fill("p/bob", 110)])
   expect surges()[2..] == [line_for(50, "p/bob"), line_for(50, "p/cy")]
 }
 
@@ -688,64 +700,70 @@ test "a folder that's rebuilt after a cleanup is only logged for what it adds" {
   var monitor = start_after_cleanup()
   mibs = each(200, 260)
   Volume.max_events = each(0, 1000)
-  monitor.pass(1h, after: make("p/ann/old", mibs))
+  monitor.run_each_step(1h, after: make("p/ann/old", mibs))
   expect surges() == if mibs == 200 { [] } else { [line_for(60, "p/ann/old")] }
 }
 
 test "a folder has to grow by the whole size to be logged" {
   var monitor = start_after_cleanup()
   mibs = each(49, 50)
-  monitor.pass(1h, after: [fill("p/bob", mibs)])
+  monitor.run_each_step(1h, after: [fill("p/bob", mibs)])
   expect surges() == if mibs == 49 { [] } else { [line_for(50, "p/bob")] }
 }
 
 test "growth that's been logged doesn't count toward a line for any folder above it" {
   var monitor = start_after_cleanup()
-  monitor.pass(30s, after: make("p/bob/run", 90))
-  monitor.pass(30s, after: make("p/ann/old", 200) + [fill("p/bob", 30)])
+  monitor.run_each_step(30s, after: make("p/bob/run", 90))
+  monitor.run_each_step(30s, after: make("p/ann/old", 200) + [fill("p/bob", 30)])
   expect surges().size == 1
-  monitor.pass(1h, after: [fill("p/cy", 25)])
+  monitor.run_each_step(1h, after: [fill("p/cy", 25)])
   expect surges()[1..]
     == ["sudden growth of 55.0 MiB within 5m 1s: 30.0 MiB in p/bob, 25.0 MiB in p/cy"]
 }
 
 test "a rebuild isn't logged just because a line has counted its removal" {
   var monitor = start_after_cleanup(make("p/bob/obj", 100))
-  monitor.pass(1m, after: [:remove(each("p/bob/obj", "p/bob/obj/data")), fill("p/bob", 160)])
+  monitor.run_each_step(1m, after: [
+    :remove(each("p/bob/obj", "p/bob/obj/data")),
+    fill("p/bob", 160),
+  ])
   expect surges() == [line_for(60, "p/bob")]
-  monitor.pass(1h, after: make("p/bob/obj", 100))
+  monitor.run_each_step(1h, after: make("p/bob/obj", 100))
   expect surges().size == 1
 }
 
 test "a folder's rebuild isn't logged after a line for the whole tree, and another cleanup" {
   var monitor = start_after_cleanup()
-  monitor.pass(1m, after: [fill("p/bob", 300)])
-  monitor.pass(1m, after: [:remove("p/bob/data")])
-  monitor.pass(1h, after: make("p/ann/old", 200))
+  monitor.run_each_step(1m, after: [fill("p/bob", 300)])
+  monitor.run_each_step(1m, after: [:remove("p/bob/data")])
+  monitor.run_each_step(1h, after: make("p/ann/old", 200))
   expect surges() == ["sudden growth of 100.0 MiB within 5m 1s: 300.0 MiB in p/bob"]
 }
 
 test "a folder that's been logged isn't logged again when it's rebuilt" {
   var monitor = start_after_cleanup()
-  monitor.pass(1m, after: make("p/bob/run", 90))
-  monitor.pass(each(0s, 1m), after: [:remove("p/bob/run")])
-  monitor.pass(1h, after: make("p/bob/run", 90))
+  monitor.run_each_step(1m, after: make("p/bob/run", 90))
+  monitor.run_each_step(each(0s, 1m), after: [:remove("p/bob/run")])
+  monitor.run_each_step(1h, after: make("p/bob/run", 90))
   expect surges() == [line_for(90, "p/bob/run")]
 }
 
 test "a rebuilt folder isn't logged for being on the move as a step ends" {
   var monitor = start_after_cleanup()
-  monitor.pass(1m, after: make("p/ann/old", 200))
+  monitor.run_each_step(1m, after: make("p/ann/old", 200))
   act([:move("p/ann/old", "../old")])
-  monitor.stay_busy_for(1m)
-  monitor.pass(1h, after: [:move("../old", "p/cy/old")])
+  monitor.run_each_second(1m, :behind)
+  monitor.run_each_step(1h, after: [:move("../old", "p/cy/old")])
   expect surges().is_empty()
 }
 
 test "a folder that fills with files that were written elsewhere a step earlier is logged" {
   var monitor = start_after_cleanup([:make_folder("incoming")])
   for step in 0..4 {
-    monitor.pass(30s, after: [:move("incoming/data", "p/bob/{step}"), fill("incoming", 20)])
+    monitor.run_each_step(30s, after: [
+      :move("incoming/data", "p/bob/{step}"),
+      fill("incoming", 20),
+    ])
   }
 
   expect surges() == ["sudden growth of 60.0 MiB within 5m 31s: 60.0 MiB in p/bob"]
@@ -754,7 +772,7 @@ test "a folder that fills with files that were written elsewhere a step earlier 
 test "a hard-linked file's growth counts in each folder that has it, but is only logged once" {
   var monitor = start_after_cleanup([fill("p/bob", 0), :link("p/bob/data", "p/cy/link")])
   (in_bob, in_cy) = (each(0, 50), each(10, 55))
-  monitor.pass(1h, after: [
+  monitor.run_each_step(1h, after: [
     fill("p/bob", 45),
     :write("p/bob/more", 2 * in_bob * mib),
     fill("p/cy", in_cy),
@@ -773,9 +791,9 @@ test "a folder's line waits while a rescan still counts the files that were repl
   Volume.max_events = 0
   act([:remove(each("p/bob/run", "p/bob/run/data"))])
   act(make("p/bob/run", mibs))
-  monitor.stay_busy_for(1m)
+  monitor.run_each_second(1m, :behind)
   expect surges().is_empty()
-  monitor.pass(1h)
+  monitor.run_each_step(1h)
   line = "sudden growth of 60.0 MiB within 6m 1s: 60.0 MiB in p/bob/run"
   expect surges() == if mibs == 100 { [] } else { [line] }
 }
@@ -784,18 +802,18 @@ test "a line that waits isn't lost if its folder moves, or if the rescan never e
   var monitor = start_after_cleanup()
   Volume.reuses_inodes = false
   act([:move("b/log", "../log")] + make("p/bob/run", 90))
-  monitor.stay_busy_for(1m)
+  monitor.run_each_second(1m, :behind)
   act([:move("p/bob/run", "run")])
-  monitor.stay_busy_for(each(1m, 20m))
-  monitor.pass(1h)
+  monitor.run_each_second(each(1m, 20m), :behind)
+  monitor.run_each_step(1h)
   expect surges().size == 1 and surges()[0].ends_with(": 90.0 MiB in run")
 }
 
 test "a folder's burst is logged however long the watcher sleeps after it" {
   var monitor = start_after_cleanup()
-  monitor.pass(0s, after: [fill("p/bob", 90)])
+  monitor.run_each_step(0s, after: [fill("p/bob", 90)])
   _ = tasks.sleep(each(6m, 3h))
-  monitor.pass(1h)
+  monitor.run_each_step(1h)
   expect surges().size == 1 and surges()[0].ends_with(": 90.0 MiB in p/bob")
 }
 
@@ -885,8 +903,7 @@ test "each outermost folder's sudden growth is logged just once, whatever is rem
         else => model.grow(name, rng.below(120))
       }
 
-      monitor.run_round(Events { changes: Volume.take_events(), is_all: not is_busy })
-      if not is_busy { monitor.catch_up() }
+      monitor.work(if is_busy { :behind } else { :caught_up })
     }
 
     count = surges().size
@@ -904,7 +921,7 @@ test "each outermost folder's sudden growth is logged just once, whatever is rem
 // Others act at any point in the watcher's work, for a step.
 fn Monitor.race(edit self, edit rng: random.Rng, actions: [Action]) {
   for action in actions { Volume.upcoming.push_back((rng.below(6), action)) }
-  while not Volume.upcoming.is_empty() { @run_round(Events { changes: Volume.take_events() }) }
+  while not Volume.upcoming.is_empty() { @run_one_round() }
   _ = tasks.sleep(1s)
 }
 
@@ -922,7 +939,7 @@ test "whatever came before, moving folders logs nothing and gives the whole tree
   }
 
   monitor.rescan()  // A write through a hard link outside the tree would otherwise be found later.
-  monitor.run_for(125s)
+  monitor.run_each_second(125s)
   count = surges().size
   for step in 0..20 {
     folders = Volume.folder_paths()
@@ -970,14 +987,14 @@ test "a pattern gives each folder that it fits a row, for as long as it's there"
   )
 
   expect monitor.limits() == ["home/ann 100", "home/cy 100", "home/bob 1024", "proj/cy 5", "disk"]
-  monitor.pass(each(0s, 1m), after: [:make_folder("home/dee"), :remove("home/ann")])
+  monitor.run_each_step(each(0s, 1m), after: [:make_folder("home/dee"), :remove("home/ann")])
   expect monitor.limits() == ["home/cy 100", "home/dee 100", "home/bob 1024", "proj/cy 5", "disk"]
 }
 
 test "a folder that arrives full has risen from nothing, over all the pattern's history" {
   var monitor = start_homes()
-  monitor.pass(1h)
-  monitor.pass(each(0s, 1m), after: make("home/al", 60))
+  monitor.run_each_step(1h)
+  monitor.run_each_step(each(0s, 1m), after: make("home/al", 60))
   expect monitor.first_budget() == "60.0 MiB 100.0 MiB 720.0 MiB in 3m 19s home/al"
 }
 
@@ -1037,7 +1054,7 @@ test "a budget's lowest level is the one that looking at every budget in every r
         Volume.upcoming.push_back((rng.below(4), Volume.random_action(edit rng)))
       }
 
-      monitor.run_round(Events { changes: Volume.take_events() })
+      monitor.run_one_round()
       for _, gauge in monitor.gauges.by_path {
         var looked_at = copy gauge
         looked_at.note_low(monitor.tracker.tree)
@@ -1053,12 +1070,12 @@ fn Monitor.set_budgets(edit self, budgets: List<Rule>) {
 
 test "a folder that's made later has the history of every pattern that has covered its path" {
   var monitor = start_homes()
-  monitor.pass(1h)
+  monitor.run_each_step(1h)
   is_covered_throughout = each(true, false)
   if not is_covered_throughout { monitor.set_budgets([]) }
   monitor.set_budgets([rule("*/al", 100 * mib)])
-  monitor.pass(1m)
-  monitor.pass(0s, after: make("home/al", 60))
+  monitor.run_each_step(1m)
+  monitor.run_each_step(0s, after: make("home/al", 60))
   expect monitor.first_budget()
     == if is_covered_throughout {
       "60.0 MiB 100.0 MiB 720.0 MiB in 3m 19s home/al"
@@ -1069,9 +1086,9 @@ test "a folder that's made later has the history of every pattern that has cover
 
 test "nothing is kept of old patterns, or of a folder that went a window ago" {
   var monitor = start_homes([fill("home/ann", 5)])
-  monitor.pass(1m)
+  monitor.run_each_step(1m)
   monitor.set_budgets([rule("*/*", mib)])
-  monitor.pass(62m, after: [:remove("home/ann")])
+  monitor.run_each_step(62m, after: [:remove("home/ann")])
   expect monitor.gauges.by_path.keys() == ["home/bob"] and monitor.gauges.eras.size == 1
 }
 
@@ -1142,18 +1159,23 @@ const crowded: List<(Text, Int)> = [
 test "check lists the budgets that aren't fine: used up first, then soonest, then by name" {
   budgets = crowded.map(((name, _)) => rule(name, 100 * mib)) + [rule("missing", 1)]
   var monitor = start_homes(chosen: Settings { ..home_settings, budgets })
-  monitor.pass(1h)
+  monitor.run_each_step(1h)
   expect monitor.ask(:check) == :report("", [])
-  monitor.pass(0s, after: crowded.flat_map(((name, mibs)) => make(name, mibs)))
+  monitor.run_each_step(0s, after: crowded.flat_map(((name, mibs)) => make(name, mibs)))
   expect monitor.checked() == ["d", "e", "f", "b", "c"]
 }
 
 fn alarms() -> List<Text> { Log.lines.filter(line => line.starts_with("budget ")) }
 
 // Returns the alarms that are logged meanwhile.
-fn Monitor.alarms_in(edit self, time: Duration, after: [Action] = []) -> List<Text> {
+fn Monitor.alarms_in(
+  edit self,
+  time: Duration,
+  after: [Action] = [],
+  pace: Pace = :caught_up,
+) -> List<Text> {
   count = alarms().size
-  @pass(time, after)
+  @run_each_step(time, after, pace)
   alarms()[count..]
 }
 
@@ -1204,7 +1226,7 @@ test "a new watcher logs what's used up after one step, and an estimate after te
   var monitor = start_homes([fill("home/ann", 120)])
   expect alarms().is_empty()
   expect monitor.alarms_in(30s) == ["budget home/ann is used up: 120.0 MiB of 100.0 MiB used"]
-  monitor.pass(30s)
+  monitor.run_each_step(30s)
   expect monitor.alarms_in(210s, after: [fill("home/bob", 60)]).is_empty()
   expect monitor.checked() == ["home/ann"]
   expect monitor.alarms_in(30s)
@@ -1238,8 +1260,8 @@ test "an empty folder that used up its budget is fine again when it has gone" {
 test "a step's alarms go as check's rows do, with the fine ones last" {
   budgets = crowded.map(((name, _)) => rule(name, 100 * mib))
   var monitor = start_homes(make("a", 100), Settings { ..home_settings, budgets })
-  monitor.pass(1h)
-  monitor.pass(270s, after: [fill("a", 1)])
+  monitor.run_each_step(1h)
+  monitor.run_each_step(270s, after: [fill("a", 1)])
   lines = monitor.alarms_in(30s, after: crowded.flat_map(((name, mibs)) => make(name, mibs)))
   expect lines.map(line => line.words().list()[1..3].join(" "))
     == ["d is", "e is", "f runs", "b runs", "c runs", "a is"]
@@ -1248,7 +1270,7 @@ test "a step's alarms go as check's rows do, with the fine ones last" {
 test "the disk has alarms too, which come after a step's sudden growth" {
   var monitor = start_quiet_homes(chosen: Settings { ..home_settings, budgets: [], surge: mib })
   Volume.size = 100 * mib
-  monitor.pass(30s, after: [fill("home/bob", 60)])
+  monitor.run_each_step(30s, after: [fill("home/bob", 60)])
   expect Log.lines[1..] == [
     "sudden growth of 60.0 MiB within 5m 0s: 60.0 MiB in home/bob",
     "budget (whole disk) runs out in 3m 19s: 60.0 MiB of 100.0 MiB used; 60.0 MiB in home/bob",
@@ -1292,7 +1314,7 @@ test "a budget is logged when it's worse than its last line, or has been better 
 
 test "an alarm ends with every row of its folder's growth, though that was logged as sudden" {
   var monitor = start_quiet_homes(chosen: Settings { ..home_settings, surge: mib })
-  monitor.pass(
+  monitor.run_each_step(
     30s,
     after: make("home/bob/run", 70)
       + make("home/bob/a\nb", 40)
@@ -1309,7 +1331,12 @@ test "measuring the growth of many folders at once gives what asking about each 
   var rng = random.new(seed), monitor = start()
   for _ in 0..30 {
     for _ in 0..6 { Volume.act(Volume.random_action(edit rng)) }
-    if rng.below(2) == 0 { monitor.run_for(1s) } else { monitor.stay_busy_for(1s) }
+    if rng.below(2) == 0 {
+      monitor.run_each_second(1s)
+    } else {
+      monitor.run_each_second(1s, :behind)
+    }
+
     (tree, first) = (monitor.tracker.tree, rng.below(30))
     paths = (Volume.folder_paths() + ["missing"]).filter(_ => rng.below(3) > 0)
     found = growth.measure_each(tree, paths, first)
@@ -1317,18 +1344,6 @@ test "measuring the growth of many folders at once gives what asking about each 
       expect found.get(path) == tree.find(path).map(id => growth.measure(tree, id, path, first))
     }
   }
-}
-
-// As in `stay_busy_for`, for steps of an hour's window. Returns the alarms that are logged
-// meanwhile.
-fn Monitor.alarms_while_busy(edit self, steps: Int) -> List<Text> {
-  count = alarms().size
-  for step in 0..=steps {
-    if step > 0 { _ = tasks.sleep(30s) }
-    @run_round(Events { changes: Volume.take_events(), is_all: false })
-  }
-
-  alarms()[count..]
 }
 
 // The 60 MiB in home/ann/run are replaced, and the events are lost.
@@ -1350,13 +1365,13 @@ fn start_replacing(way: Rebuild, mibs: Int, has_backup: Bool = false) -> Monitor
 
 test "files that are replaced during a rescan raise no alarm, even if they have a name elsewhere" {
   var monitor = start_replacing(each(Rebuild.all), 60, has_backup: each(true, false))
-  expect monitor.alarms_while_busy(3).is_empty() and monitor.checked() == ["home/ann"]
+  expect monitor.alarms_in(90s, pace: :behind).is_empty() and monitor.checked() == ["home/ann"]
   expect monitor.alarms_in(2h).is_empty()
 }
 
 test "an alarm that has waited for a rescan has just what's left" {
   var monitor = start_replacing(each(Rebuild.all), 110)
-  expect monitor.alarms_while_busy(3).is_empty()
+  expect monitor.alarms_in(90s, pace: :behind).is_empty()
   expect monitor.alarms_in(30s)
     == ["budget home/ann is used up: 110.0 MiB of 100.0 MiB used; 50.0 MiB in home/ann/run"]
 }
@@ -1364,24 +1379,24 @@ test "an alarm that has waited for a rescan has just what's left" {
 test "a rescan that never ends holds up an alarm for ten steps, and no other budget's at all" {
   var monitor = start_replacing(:renamed_over, 110)
   act([fill("home/bob", 100), :write("home/bob/empty", 0)])
-  expect monitor.alarms_while_busy(1).map(line => Text(line.cut(':').0))
+  expect monitor.alarms_in(30s, pace: :behind).map(line => Text(line.cut(':').0))
     == ["budget home/bob is used up"]
-  expect monitor.alarms_while_busy(9).is_empty()
-  expect monitor.alarms_while_busy(1).map(line => Text(line.cut(':').0))
+  expect monitor.alarms_in(270s, pace: :behind).is_empty()
+  expect monitor.alarms_in(30s, pace: :behind).map(line => Text(line.cut(':').0))
     == ["budget home/ann is used up"]
 }
 
 test "a file that has only moved within a budget doesn't hold up its alarm" {
   var monitor = start_quiet_homes(make("home/ann/run", 60))
   act([:move("home/ann/run/data", "home/ann/moved"), fill("home/ann", 60)])
-  expect monitor.alarms_while_busy(1).size == 1
+  expect monitor.alarms_in(30s, pace: :behind).size == 1
 }
 
 test "a file that's replaced as a step ends only holds up an alarm if it decides the state" {
   mibs = each(1, 60)
   var monitor = start_quiet_homes([fill("home/ann", mibs)])
   act([:write("home/ann/new", 2 * (120 - mibs) * mib), :move("home/ann/new", "home/ann/data")])
-  monitor.run_round(Events { changes: Volume.take_events() })
+  monitor.run_one_round()
   _ = tasks.sleep(30s)
   monitor.catch_up()
   expect alarms().size == if mibs == 1 { 1 } else { 0 }
@@ -1399,8 +1414,11 @@ test "a budget whose folder leaves and comes back within a step has risen from n
   var monitor = start_quiet_homes([fill("home/ann", 60)])
 
   // The first event decides whether its arrival or its departure is seen first.
-  monitor.pass(0s, after: [:write(each("home/touched", "touched"), 0), :move("home/ann", "away")])
-  monitor.pass(0s, after: [:move("away", "home/ann")])
+  monitor.run_each_step(0s, after: [
+    :write(each("home/touched", "touched"), 0),
+    :move("home/ann", "away"),
+  ])
+  monitor.run_each_step(0s, after: [:move("away", "home/ann")])
   expect monitor.first_budget() == "60.0 MiB 100.0 MiB 720.0 MiB in 3m 19s home/ann"
 }
 
@@ -1421,7 +1439,7 @@ fn start_scratch(take chosen: Settings = settings) -> Monitor {
     fill("tmp/old", 300),
   ])
   var monitor = Monitor.new(top, chosen)
-  monitor.run_for(1s)
+  monitor.run_each_second(1s)
   monitor
 }
 
@@ -1531,7 +1549,7 @@ test "totals with skips are those of a fresh scan that never enters the skipped 
   for _ in 0..4 {
     for _ in 0..15 { Volume.act(Volume.random_action(edit rng)) }
     link_at_random(edit rng)
-    monitor.run_for(10s)  // Only the patrol sees a locked folder's own blocks change.
+    monitor.run_each_second(10s)  // Only the patrol sees a locked folder's own blocks change.
     (skips, whole) = (random_skips(edit rng), Volume.fresh_scan())
     for subject, _ in whole {
       question = Question.totals(subject, 99).without(skips)
@@ -1552,7 +1570,7 @@ const whole_growth = Question.growth(".", none)
 test "a skipped folder's removals don't hide growth, but one that's gone can't be skipped" {
   var monitor = start_scratch()
   act([:remove("tmp/old"), :make_folder("home/bob/run"), fill("home/bob/run", 40)])
-  monitor.run_for(1s)
+  monitor.run_each_second(1s)
   expect monitor.shown(whole_growth) == ["The tree shrank by 260.0 MiB in the last 1s."]
   expect monitor.shown(whole_growth, ["tmp"]) == [
     "The tree grew by 40.0 MiB in the last 1s, leaving out 1 folder.",
@@ -1573,7 +1591,7 @@ const scratch_job: List<Action> = [
 test "what's left is explained afresh, and a skip inside another isn't counted again" {
   var monitor = start_scratch()
   act(scratch_job)
-  monitor.run_for(1s)
+  monitor.run_each_second(1s)
   expect monitor.shown(whole_growth)[2..] == ["700.0 MiB tmp/job"]
   expect monitor.shown(whole_growth, ["tmp"]) == [
     "The tree grew by 60.0 MiB in the last 1s, leaving out 1 folder.",
@@ -1594,7 +1612,7 @@ test "a skip changes no budget, and nothing in the log" {
   act(scratch_job)
   monitor.catch_up()
   _ = monitor.shown(whole_growth, ["tmp", "tmp/job", "home/*/.cache"])
-  monitor.run_for(2s)
+  monitor.run_each_second(2s)
   row = monitor.shown(:budgets)[1]
   expect row.starts_with("1.1 GiB 1.0 GiB ") and row.ends_with(" used up .")
   expect surges() == ["sudden growth of 760.0 MiB within 2s: 700.0 MiB in tmp/job"]
@@ -1613,19 +1631,19 @@ test "growth counts just the skipped folders inside the one that's asked about" 
 test "a skipped folder that's removed and made again takes its removals out with it" {
   var monitor = start_scratch()
   act([:remove("tmp"), :make_folder("tmp"), fill("home/bob", 40)])
-  if each(true, false) { monitor.run_for(1s) } else { monitor.stay_busy_for(1s) }
+  if each(true, false) { monitor.run_each_second(1s) } else { monitor.run_each_second(1s, :behind) }
   expect monitor.shown(whole_growth, ["tmp"])[2..] == ["10.0 MiB home/bob"]
 }
 
 test "a move into or out of a skipped folder isn't growth, but takes a file's growth along" {
   var monitor = start_scratch()
   act([:make_folder("tmp/in"), fill("tmp/in", 5), :make_folder("home/out"), fill("home/out", 9)])
-  monitor.run_for(1s)
+  monitor.run_each_second(1s)
   for (from, to) in [("tmp/in", "home/in"), ("home/out", "tmp/out"), ("tmp/old", "home/old")] {
     Volume.act(:move(from, to))
   }
 
-  monitor.run_for(1s)
+  monitor.run_each_second(1s)
   expect monitor.shown(whole_growth, ["tmp"]) == [
     "The tree grew by 5.0 MiB in the last 2s, leaving out 1 folder.",
     "GROWTH FOLDER",
@@ -1653,7 +1671,7 @@ test "growth with skips is the change between fresh scans that never enter the s
     Volume.act(:write(folder_names.joined(folder, "shared"), rng.below(200_000)))
   }
 
-  monitor.run_for(1s)
+  monitor.run_each_second(1s)
   for subject in folders {
     skipped = skipped_paths(skips, subject) else continue
     grown = Volume.fresh_scan_without(skipped)[subject].in_files - before[subject].in_files
@@ -1665,14 +1683,6 @@ test "growth with skips is the change between fresh scans that never enter the s
     for row in lines[min(lines.size, 2)..] {
       expect not skipped.any(outer => is_within(row.cut(' ').1 else "", outer))
     }
-  }
-}
-
-// A real watcher has about 30 rounds in each half second.
-fn Monitor.run_steps(edit self, steps: Int) {
-  for _ in 0..steps {
-    for _ in 0..15 { @catch_up() }
-    _ = tasks.sleep(1s)
   }
 }
 
@@ -1699,13 +1709,13 @@ test "wherever logs are written nonstop, the first scan ends, and growth is logg
   act(sample + users)
   if logs_start_first { start_runaway_logs(edit rng) }
   var monitor = Monitor.new(top, Settings { ..settings, budgets: [rule("p/ann", mib)] })
-  monitor.run_steps(1)
+  monitor.run_each_second(1s, :flat_out)
   expect monitor.tracker.has_scanned()
   if not logs_start_first { start_runaway_logs(edit rng) }
-  monitor.run_steps(rng.below(2))
+  monitor.run_each_second(rng.below(2) * 1s, :flat_out)
 
   Volume.act(fill("p/ann", 1))
-  monitor.run_steps(2)
+  monitor.run_each_second(2s, :flat_out)
   expect alarms().size == 1 and alarms()[0].starts_with("budget p/ann is used up")
   expect surges().size == 1 and surges()[0].ends_with(" 1.0 MiB in p/ann")
 }
@@ -1719,7 +1729,7 @@ test "wherever logs are written nonstop, answers catch up with every other chang
     monitor.race(edit rng, actions.filter(action => action is not :set_locked(_, _)))
     if turn == 3 { Volume.runaway = [] }
     asked_in = monitor.tracker.round_number()
-    monitor.run_steps(1)
+    monitor.run_each_second(1s, :flat_out)
     expect monitor.tracker.settled_round > asked_in
     expect tracking.totals(monitor.tracker) == Volume.fresh_scan()
   }
@@ -1732,7 +1742,7 @@ test "however often events are lost, that's logged once in ten steps" {
   Volume.max_events = 0
   for second in 0..40 {
     Volume.act(:write("b/log", second))
-    monitor.run_for(1s)
+    monitor.run_each_second(1s)
   }
 
   expect Log.lines.count(line => line.contains("events were lost"))
@@ -1752,7 +1762,7 @@ fn move_among_runaway_logs(seed: u32) {
   act(users)
   var monitor = start()
   start_runaway_logs(edit rng)
-  monitor.run_steps(1)
+  monitor.run_each_second(1s, :flat_out)
   (before, first) = (monitor.tracker.tree.total(top).in_files, monitor.timeline.tick() + 1)
   var (folder, file) = (Text("a/big"), Text("b/log"))
   for _ in 0..3 {
@@ -1764,7 +1774,7 @@ fn move_among_runaway_logs(seed: u32) {
     }
 
     monitor.race(edit rng, moves)
-    monitor.run_steps(1)
+    monitor.run_each_second(1s, :flat_out)
     expect monitor.tracker.tree.total(top).in_files == before
     expect monitor.tracker.tree.growth_since(first).all((_, growth) => growth == 0)
   }
@@ -1774,15 +1784,20 @@ test "a folder is polled for as long as its log grows, during a rescan too, and 
   var monitor = start()
   Volume.max_events = 2500
   Volume.runaway = ["b/log"]
-  monitor.run_steps(1)
+  monitor.run_each_second(1s, :flat_out)
   for second in 1..=20 {
     act([:write("b/log", second * mib), :write("b/{second}", 2048)])
-    if second <= 10 { monitor.run_steps(1) } else { monitor.stay_busy_for(2s) }
+    if second <= 10 {
+      monitor.run_each_second(1s, :flat_out)
+    } else {
+      monitor.run_each_second(2s, :behind)
+    }
+
     expect tracking.totals(monitor.tracker) == Volume.fresh_scan() and Volume.watch_count() == 3
   }
 
   Volume.runaway = []
-  monitor.run_steps(3)
+  monitor.run_each_second(3s, :flat_out)
   expect Volume.watch_count() == 4 and monitor.tracker.is_at_rest()
   expect Log.lines.count(line => line.contains("events were lost")) == 1
 }
@@ -1791,9 +1806,9 @@ test "a log that's written nonstop without growing costs ever fewer rescans" {
   var monitor = start()
   Volume.max_events = 2500
   Volume.runaway = ["b/removed"]
-  monitor.run_steps(140)
+  monitor.run_each_second(140s, :flat_out)
   count = Log.lines.count(line => line.contains("events were lost"))
-  monitor.run_steps(100)
+  monitor.run_each_second(100s, :flat_out)
   expect Log.lines.count(line => line.contains("events were lost")) == count
 }
 
@@ -1802,7 +1817,7 @@ fn start_with(folders: [Text], actions: [Action] = []) -> Monitor {
   Volume.size = 1 << 40
   act(folders.map(folder => Action.make_folder(folder)) + copy actions)
   var monitor = Monitor.new(top, Settings { ..settings, window: 1m, surge: 50 * mib })
-  monitor.run_for(1s)
+  monitor.run_each_second(1s)
   monitor
 }
 
@@ -1810,11 +1825,11 @@ test "a moved file isn't new because its old name was briefly used again" {
   is_recent = each(false, true)
   var monitor = start_with(["ann", "bob", "cy"], if is_recent { [] } else { [fill("ann", 100)] })
   Volume.act(fill("ann", 100))
-  monitor.run_for(2s)
+  monitor.run_each_second(2s)
   Volume.act(fill("cy", 10))
-  monitor.run_for(1s)
+  monitor.run_each_second(1s)
   act([:move("ann/data", "bob/data"), fill("ann", 0), :remove("ann/data")])
-  monitor.run_for(10s)
+  monitor.run_each_second(10s)
   expect surges().size == if is_recent { 1 } else { 0 }
   for skips in [List<Text>(), ["ann"]] {
     lines = monitor.shown(whole_growth, skips)
@@ -1832,11 +1847,11 @@ test "folders that save a file aren't blamed, though each copy gets the last one
   folders = List.filled_by(20, i => "u{i.zero_pad(2)}")
   var monitor = start_with(folders + ["cy"], folders.map(folder => fill(folder, 20)))
   Volume.act(fill("cy", 10))
-  monitor.run_for(1s)
+  monitor.run_each_second(1s)
   saves = folders.flat_map(folder => save(folder, 20))
   var rng = random.new(0)
   if each(true, false) { act(saves) } else { monitor.race(edit rng, saves) }
-  monitor.run_for(1s)
+  monitor.run_each_second(1s)
   expect monitor.growth_of(".") == ["10", "cy 10"]
   for folder in folders { expect monitor.growth_of(folder) == ["0"] }
 }
@@ -1844,7 +1859,7 @@ test "folders that save a file aren't blamed, though each copy gets the last one
 test "a new file is blamed where it's written, though another folder has just saved one" {
   var monitor = start_with(["ann", "bob"], [fill("ann", 100)])
   act(save("ann", 100) + [fill("bob", 100)])
-  monitor.run_for(10s)
+  monitor.run_each_second(10s)
   expect monitor.growth_of(".") == ["100", "bob 100"] and monitor.growth_of("ann") == ["0"]
   expect surges().size == 1 and surges()[0].ends_with(": 100.0 MiB in bob")
 }
@@ -1860,7 +1875,7 @@ test "a rescan tells a removal and a new file from a rename" {
       [:remove("p/ann/data"), fill("p/bob", 100)]
     }
   )
-  monitor.run_for(10s)
+  monitor.run_each_second(10s)
   expect ["p/ann", "p/bob", "."].map(folder => monitor.growth_of(folder)[0])
     == if is_renamed { ["0", "0", "0"] } else { ["-100", "100", "0"] }
   expect surges().size == if is_renamed { 0 } else { 1 }
@@ -1880,7 +1895,7 @@ test "a clean rebuild of a hard-linked file isn't blamed, whichever name is remo
   act(each(linked_folders, linked_folders.reversed()))
   monitor.catch_up()
   act(build_linked(100) + [fill("cy", 10)])
-  monitor.run_for(10s)
+  monitor.run_each_second(10s)
   expect monitor.growth_of(".") == ["10", "cy 10"] and surges().is_empty()
   expect monitor.growth_of("ann") == ["0"] and monitor.growth_of("cache") == ["0"]
 }
@@ -1891,7 +1906,7 @@ test "nor is one whose names are all under a folder that's removed" {
   Volume.act(:remove("target"))
   monitor.catch_up()
   act(target + [fill("cy", 10)])
-  monitor.run_for(10s)
+  monitor.run_each_second(10s)
   expect monitor.growth_of(".") == ["10", "cy 10"] and surges().is_empty()
 }
 
@@ -1900,7 +1915,7 @@ test "a hard-linked file that's rebuilt larger is blamed once, for the differenc
   act(each(linked_folders, linked_folders.reversed()))
   monitor.catch_up()
   act(build_linked(160))
-  monitor.run_for(10s)
+  monitor.run_each_second(10s)
   expect monitor.growth_of(".") is ["60", "cache/out 60" | "ann/out 60"]
   expect surges().size == 1 and surges()[0].starts_with("sudden growth of 60.0 MiB ")
   expect surges()[0].cut(':').1 is some(" 60.0 MiB in cache/out" | " 60.0 MiB in ann/out")
@@ -1911,7 +1926,7 @@ test "a hard link that's rebuilt as a separate file is growth" {
   Volume.act(:remove("ann/out"))
   monitor.catch_up()
   act(make("ann/out", 100))
-  monitor.run_for(10s)
+  monitor.run_each_second(10s)
   expect monitor.growth_of(".") == ["100", "ann/out 100"]
   expect surges().size == 1 and surges()[0].ends_with(": 100.0 MiB in ann/out")
 }
@@ -1959,7 +1974,7 @@ test "however files are linked, a rebuild is blamed and logged for just what it 
     if at % 5 == 4 { _ = tasks.sleep(500ms) }
   }
 
-  monitor.run_for(10s)
+  monitor.run_each_second(10s)
   grown = Map.of_pairs(Volume.fresh_scan()
     .map((path, now) => { (path, now.in_files - before[path].in_files) }))
 
@@ -1976,11 +1991,11 @@ test "a folder loses a linked file when it loses its own name, and not with the 
   var monitor = start_linked()
   Volume.act(:remove("ann/out/data"))
   is_soon = each(true, false)
-  monitor.run_for(if is_soon { 1s } else { 4s })
+  monitor.run_each_second(if is_soon { 1s } else { 4s })
   Volume.act(:remove("cache/out/data"))
-  monitor.run_for(2s)
+  monitor.run_each_second(2s)
   Volume.act(fill("ann/out", 100))
-  monitor.run_for(2s)
+  monitor.run_each_second(2s)
   expect monitor.growth_of("ann") == ["0"] and monitor.growth_of("cache") == ["-100"]
   expect monitor.growth_of("ann", last: 3s) == ["100", "ann/out 100"]
   expect surges().size == if is_soon { 0 } else { 1 }
@@ -1991,7 +2006,7 @@ test "a linked file's removal doesn't count where it had been moved from" {
   Volume.max_events = each(0, 1000)
   for action in [Action.move("ann/out/data", "cy/data"), :remove("cy/data"), :remove("cache/out")] {
     Volume.act(action)
-    monitor.run_for(2s)
+    monitor.run_each_second(2s)
   }
 
   expect ["ann", "cy", "cache"].map(folder => monitor.growth_of(folder)[0]) == ["0", "-100", "-100"]
@@ -2000,14 +2015,14 @@ test "a linked file's removal doesn't count where it had been moved from" {
 test "a linked file's rebuild isn't logged just because a line has counted its removal" {
   var monitor = start_with(["cache", "ann", "old"], build_linked(100) + [fill("old", 500)])
   act(linked_folders + [:remove("old"), fill("cache", 160), fill("ann", 170)])
-  monitor.run_for(1s)
+  monitor.run_each_second(1s)
   for action in build_linked(100) {
     Volume.act(action)
     monitor.catch_up()
     _ = tasks.sleep(500ms)
   }
 
-  monitor.run_for(10s)
+  monitor.run_each_second(10s)
   expect surges().map(line => Text(line.cut(':').1 else ""))
     == [" 70.0 MiB in ann", " 60.0 MiB in cache"]
 }
@@ -2015,11 +2030,11 @@ test "a linked file's rebuild isn't logged just because a line has counted its r
 test "a linked file's rebuild isn't growth whichever of its folders is skipped, or after a move" {
   var monitor = start_linked()
   act(linked_folders + build_linked(100) + [fill("cy", 10)])
-  monitor.run_for(1s)
+  monitor.run_each_second(1s)
   expect monitor.shown(whole_growth, [each("ann", "cache")])[2..] == ["10.0 MiB cy"]
   Volume.act(:move(each("ann/out", "cache/out"), "cy/out"))
-  monitor.run_for(1s)
+  monitor.run_each_second(1s)
   expect monitor.growth_of(".") == ["10", "cy 10"]
-  monitor.run_for(1m)
+  monitor.run_each_second(1m)
   expect monitor.tracker.tree.growth_since(0).is_empty()
 }
