@@ -67,6 +67,18 @@ fn start(take chosen: Settings = settings) -> Monitor {
 
 fn Monitor.ask(self, question: Question) -> Reply { @answer(question, :bytes, is_current: true) }
 
+// The lines of an answer, with single spaces between the columns.
+fn Monitor.lines(
+  self,
+  take question: Question,
+  skips: List<Text> = [],
+  units: Units = :readable,
+) -> List<Text> {
+  :report(text, _) =
+    @answer(question.without(skips), units, is_current: true) else panic("it was refused")
+  text.lines().map(line => line.words().list().join(" "))
+}
+
 test "totals are given for any folder of the tree" {
   monitor = start()
   expect monitor.ask(:totals("/work/a/big", 1))
@@ -100,21 +112,18 @@ test "a folder that can't be read is warned of even while it's being moved" {
   }
 }
 
-fn Monitor.lines(self, question: Question) -> List<Text> {
-  :report(text, _) = @ask(question) else panic("it was refused")
-  text.lines().map(line => line.words().list().join(" "))
-}
-
 test "growth is put down to the deepest folder, for as long as it's recent" {
   var monitor = start()
   Volume.act(:write("a/big/new", 2048))
   monitor.run_each_second(1m)
-  expect monitor.lines(:growth(".", none))
+  expect monitor.lines(:growth(".", none), units: :bytes)
     == ["The tree grew by 1024 in the last 1m 0s.", "GROWTH FOLDER", "1024 a/big"]
-  expect monitor.lines(:growth(".", 10_000)) == ["The tree didn't grow in the last 10s."]
-  expect monitor.lines(:growth("b", none)) == ["b didn't grow in the last 1m 0s."]
+  expect monitor.lines(:growth(".", 10_000), units: :bytes)
+    == ["The tree didn't grow in the last 10s."]
+  expect monitor.lines(:growth("b", none), units: :bytes) == ["b didn't grow in the last 1m 0s."]
   monitor.run_each_second(62s)
-  expect monitor.lines(:growth(".", none)) == ["The tree didn't grow in the last 2m 0s."]
+  expect monitor.lines(:growth(".", none), units: :bytes)
+    == ["The tree didn't grow in the last 2m 0s."]
 }
 
 test "a move is never named as growth, and real growth is named where it is now" {
@@ -123,7 +132,7 @@ test "a move is never named as growth, and real growth is named where it is now"
   monitor.run_each_second(1s)
   act([:move("a/big", "b/big"), :move("b/log", "log"), :move("b/tmp/download", "a/download")])
   monitor.run_each_second(1s)
-  expect monitor.lines(:growth(".", none))[1..] == ["GROWTH FOLDER", "10240 a"]
+  expect monitor.lines(:growth(".", none), units: :bytes)[1..] == ["GROWTH FOLDER", "10240 a"]
 }
 
 test "a folder that only replaces an older one doesn't hide the real growth" {
@@ -132,10 +141,11 @@ test "a folder that only replaces an older one doesn't hide the real growth" {
   monitor.run_each_second(1s)
   Volume.act(:remove("a/big"))
   monitor.run_each_second(1s)
-  expect monitor.lines(:growth(".", none))[1..] == ["GROWTH FOLDER", "1024 b"]
+  expect monitor.lines(:growth(".", none), units: :bytes)[1..] == ["GROWTH FOLDER", "1024 b"]
   Volume.act(:remove("a"))
   monitor.run_each_second(1s)
-  expect monitor.lines(:growth(".", none)) == ["The tree shrank by 498688 in the last 3s."]
+  expect monitor.lines(:growth(".", none), units: :bytes)
+    == ["The tree shrank by 498688 in the last 3s."]
 }
 
 test "sudden growth is logged once, but slow growth and moves aren't" {
@@ -156,7 +166,7 @@ test "sudden growth is logged once, but slow growth and moves aren't" {
 test "each budget gets an estimate from its own recent growth" {
   budgets: List<Rule> = [rule("b", 100_000), rule("a", 600_000), rule("a/big", 9), rule("c", 5)]
   var monitor = start(Settings { ..settings, budgets })
-  expect monitor.lines(:budgets)[1] == "2560 100000 - too early to say b"
+  expect monitor.lines(:budgets, units: :bytes)[1] == "2560 100000 - too early to say b"
 
   // b takes 512 bytes a second, and has 66,720 left after a minute.
   for second in 1..=60 {
@@ -165,7 +175,7 @@ test "each budget gets an estimate from its own recent growth" {
   }
 
   // The last write has only just been seen, so the last ten seconds have had eleven in b.
-  expect monitor.lines(:budgets) == [
+  expect monitor.lines(:budgets, units: :bytes) == [
     "USED BUDGET PER HOUR RUNS OUT FOLDER",
     "33280 100000 2027520 in 1m 58s b",
     "500736 600000 0 not growing a",
@@ -174,15 +184,15 @@ test "each budget gets an estimate from its own recent growth" {
     "535552 10000000 1843200 in 5h 8m (whole disk)",
   ]
   monitor.run_each_second(121s)
-  expect monitor.lines(:budgets)[1] == "33280 100000 0 not growing b"
+  expect monitor.lines(:budgets, units: :bytes)[1] == "33280 100000 0 not growing b"
 }
 
 test "a move fills the budget of the folder that it goes to, but never the whole tree's" {
   var monitor = start(Settings { ..settings, budgets: [rule("", 600_000), rule("b", 600_000)] })
   Volume.act(:move("a/big", "b/big"))
   monitor.run_each_second(10s)
-  expect monitor.lines(:budgets)[1] == "504832 600000 0 not growing ."
-  expect monitor.lines(:budgets)[2].ends_with("in 1s b")
+  expect monitor.lines(:budgets, units: :bytes)[1] == "504832 600000 0 not growing ."
+  expect monitor.lines(:budgets, units: :bytes)[2].ends_with("in 1s b")
 }
 
 // Mostly a step or so, but sometimes the watcher is held up for longer than its whole window.
@@ -280,7 +290,8 @@ test "a budget that has filled steadily for a window runs out just when its line
     monitor.catch_up()
     left = 12 + seconds_left - second
     ending = if left < 0 { "used up c" } else { "in {left}s c" }
-    expect monitor.lines(:budgets)[1].ends_with(" {512 * 3600 * blocks_a_second} {ending}")
+    expect monitor.lines(:budgets, units: :bytes)[1]
+      .ends_with(" {512 * 3600 * blocks_a_second} {ending}")
   }
 }
 
@@ -608,21 +619,17 @@ fn start_quiet_hour(actions: [Action]) -> Monitor {
   monitor
 }
 
-fn Monitor.first_budget(self) -> Text {
-  @report(:budgets, :readable).lines()[1].words().list().join(" ")
-}
-
 const full_budget: List<Action> = [:make_folder("bob"), fill("bob", 90)]
 
 test "a budget that's refilling after a cleanup gets an estimate, until that's a window ago" {
   var monitor = start_quiet_hour(full_budget)
   monitor.run_each_step(1m, after: [:remove("bob/data")])
   monitor.run_each_step(1m, after: [fill("bob", 80)])
-  expect monitor.first_budget() == "80.0 MiB 100.0 MiB 960.0 MiB in 1m 14s bob"
+  expect monitor.lines(:budgets)[1] == "80.0 MiB 100.0 MiB 960.0 MiB in 1m 14s bob"
   monitor.run_each_step(19m)
-  expect monitor.first_budget() == "80.0 MiB 100.0 MiB 240.0 MiB in 4m 59s bob"
+  expect monitor.lines(:budgets)[1] == "80.0 MiB 100.0 MiB 240.0 MiB in 4m 59s bob"
   monitor.run_each_step(42m)
-  expect monitor.first_budget() == "80.0 MiB 100.0 MiB 0 B not growing bob"
+  expect monitor.lines(:budgets)[1] == "80.0 MiB 100.0 MiB 0 B not growing bob"
 }
 
 test "a budget that's emptied and refilled within one step gets an estimate" {
@@ -630,19 +637,19 @@ test "a budget that's emptied and refilled within one step gets an estimate" {
   Volume.act(:remove("bob/data"))
   monitor.run_each_second(1s)
   monitor.run_each_step(each(0s, 1m), after: [fill("bob", 80)])
-  expect monitor.first_budget() == "80.0 MiB 100.0 MiB 960.0 MiB in 1m 14s bob"
+  expect monitor.lines(:budgets)[1] == "80.0 MiB 100.0 MiB 960.0 MiB in 1m 14s bob"
 }
 
 test "a budget that has only shrunk shows its net rate" {
   var monitor = start_quiet_hour(full_budget)
   monitor.run_each_step(1m, after: [fill("bob", 40)])
-  expect monitor.first_budget() == "40.0 MiB 100.0 MiB -50.0 MiB not growing bob"
+  expect monitor.lines(:budgets)[1] == "40.0 MiB 100.0 MiB -50.0 MiB not growing bob"
 }
 
 test "a budget that has just begun to fill isn't averaged with the quiet time before" {
   var monitor = start_quiet_hour([:make_folder("bob")])
   for step in 1..=12 { monitor.run_each_step(30s, after: [fill("bob", 5 * step)]) }
-  expect monitor.first_budget() == "60.0 MiB 100.0 MiB 600.0 MiB in 3m 59s bob"
+  expect monitor.lines(:budgets)[1] == "60.0 MiB 100.0 MiB 600.0 MiB in 3m 59s bob"
 }
 
 test "the whole disk gets an estimate when it's refilling too" {
@@ -653,7 +660,8 @@ test "the whole disk gets an estimate when it's refilling too" {
   monitor.run_each_second(5s)
 
   // The history is only 6 s long, and a/big has a block of its own.
-  expect monitor.lines(:budgets)[1] == "107520 10000000 61440000 in 9m 39s (whole disk)"
+  expect monitor.lines(:budgets, units: :bytes)[1]
+    == "107520 10000000 61440000 in 9m 39s (whole disk)"
 }
 
 const users: List<Action> = [
@@ -945,7 +953,8 @@ test "whatever came before, moving folders logs nothing and gives the whole tree
     folders = Volume.folder_paths()
     (from, to) = (folders[rng.below(folders.size)], folders[rng.below(folders.size)])
     monitor.race(edit rng, [:move(from, folder_names.joined(to, "{step}"))])
-    expect surges().size == count and monitor.lines(:budgets)[1].ends_with(" 0 not growing .")
+    expect surges().size == count
+      and monitor.lines(:budgets, units: :bytes)[1].ends_with(" 0 not growing .")
   }
 }
 
@@ -995,7 +1004,7 @@ test "a folder that arrives full has risen from nothing, over all the pattern's 
   var monitor = start_homes()
   monitor.run_each_step(1h)
   monitor.run_each_step(each(0s, 1m), after: make("home/al", 60))
-  expect monitor.first_budget() == "60.0 MiB 100.0 MiB 720.0 MiB in 3m 19s home/al"
+  expect monitor.lines(:budgets)[1] == "60.0 MiB 100.0 MiB 720.0 MiB in 3m 19s home/al"
 }
 
 // Every path that the sample and the fake's random actions can make, to two levels.
@@ -1076,7 +1085,7 @@ test "a folder that's made later has the history of every pattern that has cover
   monitor.set_budgets([rule("*/al", 100 * mib)])
   monitor.run_each_step(1m)
   monitor.run_each_step(0s, after: make("home/al", 60))
-  expect monitor.first_budget()
+  expect monitor.lines(:budgets)[1]
     == if is_covered_throughout {
       "60.0 MiB 100.0 MiB 720.0 MiB in 3m 19s home/al"
     } else {
@@ -1139,9 +1148,9 @@ fn Monitor.rates(self) -> Map<Text, (ByteCount, Duration)> {
 
 // The folder in each row of `check`.
 fn Monitor.checked(self) -> List<Text> {
-  lines = @lines(:check)
+  lines = @lines(:check, units: :bytes)
   expect lines.is_empty() or lines[0] == "USED BUDGET PER HOUR RUNS OUT FOLDER"
-  for line in lines { expect @lines(:budgets).has(line) }
+  for line in lines { expect @lines(:budgets, units: :bytes).has(line) }
   lines.last_items(max(lines.size - 1, 0))
     .map(line => Text(line.cut_last(' ').1 else panic("it has columns")))
 }
@@ -1164,6 +1173,9 @@ test "check lists the budgets that aren't fine: used up first, then soonest, the
   monitor.run_each_step(0s, after: crowded.flat_map(((name, mibs)) => make(name, mibs)))
   expect monitor.checked() == ["d", "e", "f", "b", "c"]
 }
+
+// How many lines of the log say that events were lost.
+fn losses() -> Int { Log.lines.count(line => line.contains("events were lost")) }
 
 fn alarms() -> List<Text> { Log.lines.filter(line => line.starts_with("budget ")) }
 
@@ -1210,7 +1222,7 @@ test "an estimate is only logged if it's within --warn" {
   warn: Duration? = if mibs == 5 { none } else { 30m }
   var monitor = start_quiet_homes(chosen: Settings { ..home_settings, warn })
   expect monitor.alarms_in(30s, after: [fill("home/bob", mibs)]).is_empty()
-  expect monitor.lines(:budgets)[2]
+  expect monitor.lines(:budgets, units: :bytes)[2]
     .ends_with(if mibs == 5 { "in 1h 34m home/bob" } else { "in 44m 59s home/bob" })
   expect monitor.alarms_in(2h).is_empty()
 }
@@ -1238,9 +1250,9 @@ test "a budget that's raised keeps its rate and its alarm, and a new one starts 
   var monitor = start_quiet_homes(make("proj", 90))
   expect monitor.alarms_in(1m, after: make("home/bob/run", 60)).size == 1
   monitor.set_budgets(home_settings.budgets + [rule("home/bob", 10 << 30), rule("proj", 100 * mib)])
-  expect monitor.lines(:budgets)[2].ends_with(" {720 * mib} in 14h 8m home/bob")
+  expect monitor.lines(:budgets, units: :bytes)[2].ends_with(" {720 * mib} in 14h 8m home/bob")
   expect monitor.alarms_in(270s).is_empty() and monitor.alarms_in(30s) == [bob_is_fine]
-  expect monitor.lines(:budgets)[3].ends_with(" 0 not growing proj")
+  expect monitor.lines(:budgets, units: :bytes)[3].ends_with(" 0 not growing proj")
   expect monitor.growth_of(".") == ["60", "home/bob/run 60"] and monitor.alarms_in(2h).is_empty()
 }
 
@@ -1301,7 +1313,7 @@ test "a budget is logged when it's worse than its last line, or has been better 
     count = alarms().size
     _ = tasks.sleep(1s)
     monitor.catch_up()
-    now = badness(monitor.lines(:budgets)[1], second * 1s)
+    now = badness(monitor.lines(:budgets, units: :bytes)[1], second * 1s)
     since_line.push(now)
     is_due = now > said or since_line.last_items(10).count(earlier => earlier < said) == 10
     expect alarms().size == count + if is_due { 1 } else { 0 }
@@ -1419,7 +1431,7 @@ test "a budget whose folder leaves and comes back within a step has risen from n
     :move("home/ann", "away"),
   ])
   monitor.run_each_step(0s, after: [:move("away", "home/ann")])
-  expect monitor.first_budget() == "60.0 MiB 100.0 MiB 720.0 MiB in 3m 19s home/ann"
+  expect monitor.lines(:budgets)[1] == "60.0 MiB 100.0 MiB 720.0 MiB in 3m 19s home/ann"
 }
 
 test "a file with several names in a budget is only blamed once in its alarm" {
@@ -1443,25 +1455,18 @@ fn start_scratch(take chosen: Settings = settings) -> Monitor {
   monitor
 }
 
-// The lines as an administrator sees them, with single spaces.
-fn Monitor.shown(self, take question: Question, skips: List<Text> = []) -> List<Text> {
-  :report(text, _) =
-    @answer(question.without(skips), :readable, is_current: true) else panic("it was refused")
-  text.lines().map(line => line.words().list().join(" "))
-}
-
 test "a skipped folder has no row, adds nothing above it, and is back in the next answer" {
   monitor = start_scratch()
-  expect monitor.shown(:totals(".", 1), [each("tmp", "/work/tmp", "./tmp/")])[1..]
+  expect monitor.lines(:totals(".", 1), [each("tmp", "/work/tmp", "./tmp/")])[1..]
     == ["90.0 MiB 180.0 MiB .", "90.0 MiB 180.0 MiB home"]
-  expect monitor.shown(:totals(".", 1))[1] == "390.0 MiB 780.0 MiB ."
+  expect monitor.lines(:totals(".", 1))[1] == "390.0 MiB 780.0 MiB ."
 }
 
 test "rows are ordered by what's left in them" {
   monitor = start_scratch()
-  expect monitor.shown(:totals("home", 2), ["home/*/.cache"])[1..]
+  expect monitor.lines(:totals("home", 2), ["home/*/.cache"])[1..]
     == ["40.0 MiB 80.0 MiB home", "30.0 MiB 60.0 MiB home/bob", "10.0 MiB 20.0 MiB home/ann"]
-  expect monitor.shown(:totals("home", 2))[2] == "60.0 MiB 120.0 MiB home/ann"
+  expect monitor.lines(:totals("home", 2))[2] == "60.0 MiB 120.0 MiB home/ann"
 }
 
 test "a skip that fits no folder inside the one that's asked about does nothing" {
@@ -1483,10 +1488,10 @@ test "the folder that's asked about can't be skipped, nor one above it or outsid
 
 test "a skipped folder that can't be read is still warned of" {
   var monitor = start_scratch()
-  before = monitor.shown(:totals(".", 1), ["tmp"])
+  before = monitor.lines(:totals(".", 1), ["tmp"])
   Volume.act(:set_locked("tmp/old", true))
   monitor.catch_up()
-  expect monitor.shown(:totals(".", 1), ["tmp"]) == before
+  expect monitor.lines(:totals(".", 1), ["tmp"]) == before
   expect monitor.ask(:skipping([each("tmp", ".")], :totals(".", 1))).warnings()
     == ["the totals may be incomplete: couldn't read 1 folder, such as tmp/old (access is denied)"]
 }
@@ -1558,7 +1563,7 @@ test "totals with skips are those of a fresh scan that never enters the skipped 
         continue
       }
 
-      rows = monitor.lines(question)[1..]
+      rows = monitor.lines(question, units: :bytes)[1..]
       expect rows == rows_of(Volume.fresh_scan_without(skipped), subject)
       if skipped.is_empty() { expect rows == rows_of(whole, subject) }
     }
@@ -1571,13 +1576,13 @@ test "a skipped folder's removals don't hide growth, but one that's gone can't b
   var monitor = start_scratch()
   act([:remove("tmp/old"), :make_folder("home/bob/run"), fill("home/bob/run", 40)])
   monitor.run_each_second(1s)
-  expect monitor.shown(whole_growth) == ["The tree shrank by 260.0 MiB in the last 1s."]
-  expect monitor.shown(whole_growth, ["tmp"]) == [
+  expect monitor.lines(whole_growth) == ["The tree shrank by 260.0 MiB in the last 1s."]
+  expect monitor.lines(whole_growth, ["tmp"]) == [
     "The tree grew by 40.0 MiB in the last 1s, leaving out 1 folder.",
     "GROWTH FOLDER",
     "40.0 MiB home/bob/run",
   ]
-  expect monitor.shown(whole_growth, ["tmp/old"]) == monitor.shown(whole_growth)
+  expect monitor.lines(whole_growth, ["tmp/old"]) == monitor.lines(whole_growth)
 }
 
 const scratch_job: List<Action> = [
@@ -1592,14 +1597,14 @@ test "what's left is explained afresh, and a skip inside another isn't counted a
   var monitor = start_scratch()
   act(scratch_job)
   monitor.run_each_second(1s)
-  expect monitor.shown(whole_growth)[2..] == ["700.0 MiB tmp/job"]
-  expect monitor.shown(whole_growth, ["tmp"]) == [
+  expect monitor.lines(whole_growth)[2..] == ["700.0 MiB tmp/job"]
+  expect monitor.lines(whole_growth, ["tmp"]) == [
     "The tree grew by 60.0 MiB in the last 1s, leaving out 1 folder.",
     "GROWTH FOLDER",
     "40.0 MiB home/bob/run",
     "20.0 MiB home/ann/.cache",
   ]
-  expect monitor.shown(whole_growth, ["tmp", "tmp/job", "home/*/.cache"]) == [
+  expect monitor.lines(whole_growth, ["tmp", "tmp/job", "home/*/.cache"]) == [
     "The tree grew by 40.0 MiB in the last 1s, leaving out 2 folders.",
     "GROWTH FOLDER",
     "40.0 MiB home/bob/run",
@@ -1611,19 +1616,19 @@ test "a skip changes no budget, and nothing in the log" {
     start_scratch(Settings { ..settings, budgets: [rule("", 1024 * mib)], surge: 500 * mib })
   act(scratch_job)
   monitor.catch_up()
-  _ = monitor.shown(whole_growth, ["tmp", "tmp/job", "home/*/.cache"])
+  _ = monitor.lines(whole_growth, ["tmp", "tmp/job", "home/*/.cache"])
   monitor.run_each_second(2s)
-  row = monitor.shown(:budgets)[1]
+  row = monitor.lines(:budgets)[1]
   expect row.starts_with("1.1 GiB 1.0 GiB ") and row.ends_with(" used up .")
   expect surges() == ["sudden growth of 760.0 MiB within 2s: 700.0 MiB in tmp/job"]
 }
 
 test "growth counts just the skipped folders inside the one that's asked about" {
   monitor = start_scratch()
-  expect monitor.shown(whole_growth, ["tmp", "tmp", "/work/tmp"])
+  expect monitor.lines(whole_growth, ["tmp", "tmp", "/work/tmp"])
     == ["The tree didn't grow in the last 0s, leaving out 1 folder."]
-  expect monitor.shown(:growth("home", none), ["tmp"]) == ["home didn't grow in the last 0s."]
-  expect monitor.shown(:growth("home", none), ["*/*"])
+  expect monitor.lines(:growth("home", none), ["tmp"]) == ["home didn't grow in the last 0s."]
+  expect monitor.lines(:growth("home", none), ["*/*"])
     == ["home didn't grow in the last 0s, leaving out 2 folders."]
   expect monitor.ask(:skipping(["*"], :growth("home/bob", none))) is :refused(_, [])
 }
@@ -1632,7 +1637,7 @@ test "a skipped folder that's removed and made again takes its removals out with
   var monitor = start_scratch()
   act([:remove("tmp"), :make_folder("tmp"), fill("home/bob", 40)])
   if each(true, false) { monitor.run_each_second(1s) } else { monitor.run_each_second(1s, :behind) }
-  expect monitor.shown(whole_growth, ["tmp"])[2..] == ["10.0 MiB home/bob"]
+  expect monitor.lines(whole_growth, ["tmp"])[2..] == ["10.0 MiB home/bob"]
 }
 
 test "a move into or out of a skipped folder isn't growth, but takes a file's growth along" {
@@ -1644,7 +1649,7 @@ test "a move into or out of a skipped folder isn't growth, but takes a file's gr
   }
 
   monitor.run_each_second(1s)
-  expect monitor.shown(whole_growth, ["tmp"]) == [
+  expect monitor.lines(whole_growth, ["tmp"]) == [
     "The tree grew by 5.0 MiB in the last 2s, leaving out 1 folder.",
     "GROWTH FOLDER",
     "5.0 MiB home/in",
@@ -1675,7 +1680,7 @@ test "growth with skips is the change between fresh scans that never enter the s
   for subject in folders {
     skipped = skipped_paths(skips, subject) else continue
     grown = Volume.fresh_scan_without(skipped)[subject].in_files - before[subject].in_files
-    lines = monitor.lines(Question.growth(subject, none).without(skips))
+    lines = monitor.lines(:growth(subject, none), skips, units: :bytes)
     expect lines[0].contains(if grown == 0 { " didn't grow " } else { " by {grown.abs()} " })
     expect lines[0].contains(" grew ") == (grown > 0) and (lines.size > 2) == (grown > 0)
     count = skipped.size.with_noun("folder")
@@ -1745,8 +1750,7 @@ test "however often events are lost, that's logged once in ten steps" {
     monitor.run_each_second(1s)
   }
 
-  expect Log.lines.count(line => line.contains("events were lost"))
-    == 40s / (monitor.settings.window / 12)
+  expect losses() == 40s / (monitor.settings.window / 12)
 }
 
 test "wherever logs are written nonstop, moves are never growth" (seed: u32) {
@@ -1799,7 +1803,7 @@ test "a folder is polled for as long as its log grows, during a rescan too, and 
   Volume.runaway = []
   monitor.run_each_second(3s, :flat_out)
   expect Volume.watch_count() == 4 and monitor.tracker.is_at_rest()
-  expect Log.lines.count(line => line.contains("events were lost")) == 1
+  expect losses() == 1
 }
 
 test "a log that's written nonstop without growing costs ever fewer rescans" {
@@ -1807,9 +1811,9 @@ test "a log that's written nonstop without growing costs ever fewer rescans" {
   Volume.max_events = 2500
   Volume.runaway = ["b/removed"]
   monitor.run_each_second(140s, :flat_out)
-  count = Log.lines.count(line => line.contains("events were lost"))
+  count = losses()
   monitor.run_each_second(100s, :flat_out)
-  expect Log.lines.count(line => line.contains("events were lost")) == count
+  expect losses() == count
 }
 
 // These folders are there from the start, and the window is a minute.
@@ -1832,7 +1836,7 @@ test "a moved file isn't new because its old name was briefly used again" {
   monitor.run_each_second(10s)
   expect surges().size == if is_recent { 1 } else { 0 }
   for skips in [List<Text>(), ["ann"]] {
-    lines = monitor.shown(whole_growth, skips)
+    lines = monitor.lines(whole_growth, skips)
     expect lines[0].starts_with("The tree grew by {if is_recent { 110 } else { 10 }}.0 MiB ")
     expect lines[2..] == [if is_recent { "100.0 MiB bob" } else { "10.0 MiB cy" }]
   }
@@ -2031,7 +2035,7 @@ test "a linked file's rebuild isn't growth whichever of its folders is skipped, 
   var monitor = start_linked()
   act(linked_folders + build_linked(100) + [fill("cy", 10)])
   monitor.run_each_second(1s)
-  expect monitor.shown(whole_growth, [each("ann", "cache")])[2..] == ["10.0 MiB cy"]
+  expect monitor.lines(whole_growth, [each("ann", "cache")])[2..] == ["10.0 MiB cy"]
   Volume.act(:move(each("ann/out", "cache/out"), "cy/out"))
   monitor.run_each_second(1s)
   expect monitor.growth_of(".") == ["10", "cy 10"]
