@@ -41,7 +41,7 @@ pub shared type FakeVolume {
   events: List<Change> = [],
   watches: Map<Inode, WatchId> = Map(),
   last_watch: WatchId = 0,
-  pub size: Int = 10_000_000,
+  pub size: Int = 1 << 40,
   pub max_events: Int = 1000,
   pub max_watches: Int = 1000,
   // If false, a new folder can't be told from a removed one that had its inode number.

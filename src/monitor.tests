@@ -9,6 +9,7 @@ import ./volume { Volume }
 
 with Volume = FakeVolume.new(), Log = FakeLog.new()
 
+// A step is a second.
 const settings = Settings {
   top_path: "/work",
   budgets: [],
@@ -16,6 +17,9 @@ const settings = Settings {
   window: 2m,
   surge: 100_000,
 }
+
+// A step is 30 seconds.
+const hour_settings = Settings { ..settings, window: 1h, surge: 50 * mib }
 
 fn rule(folder: Str, limit: ByteCount) -> Rule { Rule { folder, limit } }
 
@@ -58,10 +62,19 @@ fn Monitor.run_each_step(edit self, time: Duration, after: [Action] = [], pace: 
   }
 }
 
-fn start(take chosen: Settings = settings) -> Monitor {
-  act(sample)
+// Sets up the disk and scans it. The watcher's history begins then, and `pause` goes by.
+fn start(disk: List<Action>, chosen: Settings = settings, pause: Duration = 1s) -> Monitor {
+  act(disk)
   var monitor = Monitor.new(top, chosen)
-  monitor.run_each_second(1s)
+  monitor.catch_up()
+  _ = tasks.sleep(pause)
+  monitor
+}
+
+// The watcher has run for an hour with nothing changing, and a step has just ended.
+fn start_quiet_hour(disk: List<Action>, chosen: Settings) -> Monitor {
+  var monitor = start(disk, chosen, pause: 0s)
+  expect monitor.alarms_in(1h).is_empty()
   monitor
 }
 
@@ -80,7 +93,7 @@ fn Monitor.lines(
 }
 
 test "totals are given for any folder of the tree" {
-  monitor = start()
+  monitor = start(sample)
   expect monitor.ask(:totals("/work/a/big", 1))
     == :report("OCCUPIED  APPARENT  FOLDER\n  500224   1000000  a/big\n", [])
   expect monitor.ask(:totals("b/log", 1))
@@ -92,8 +105,7 @@ test "an answer that may be stale or incomplete says so" {
     == ["the first scan hasn't finished, so the totals are too low"]
 
   Volume.max_watches = 2
-  act(sample + [:set_locked("b", true)])
-  expect start().warnings(is_current: false) == [
+  expect start(sample + [:set_locked("b", true)]).warnings(is_current: false) == [
     "the watcher is still catching up, so the totals may be stale",
     "the totals may be incomplete: couldn't read 1 folder, such as b (access is denied)",
     "the totals may lag: polling 1 folder with no watch (is fs.inotify.max_user_watches too low?)",
@@ -102,8 +114,7 @@ test "an answer that may be stale or incomplete says so" {
 }
 
 test "a folder that can't be read is warned of even while it's being moved" {
-  act(sample + [:set_locked("b", true)])
-  var monitor = start()
+  var monitor = start(sample + [:set_locked("b", true)])
   monitor.rescan()
   Volume.upcoming.push_back((each(0..20), :move("b", "c")))
   for _ in 0..4 {
@@ -113,7 +124,7 @@ test "a folder that can't be read is warned of even while it's being moved" {
 }
 
 test "growth is put down to the deepest folder, for as long as it's recent" {
-  var monitor = start()
+  var monitor = start(sample)
   Volume.act(:write("a/big/new", 2048))
   monitor.run_each_second(1m)
   expect monitor.lines(:growth(".", none), units: :bytes)
@@ -127,7 +138,7 @@ test "growth is put down to the deepest folder, for as long as it's recent" {
 }
 
 test "a move is never named as growth, and real growth is named where it is now" {
-  var monitor = start()
+  var monitor = start(sample)
   act([:make_folder("b/tmp"), :write("b/tmp/download", 20_480)])
   monitor.run_each_second(1s)
   act([:move("a/big", "b/big"), :move("b/log", "log"), :move("b/tmp/download", "a/download")])
@@ -136,7 +147,7 @@ test "a move is never named as growth, and real growth is named where it is now"
 }
 
 test "a folder that only replaces an older one doesn't hide the real growth" {
-  var monitor = start()
+  var monitor = start(sample)
   act([:make_folder("a/next"), :write("a/next/data", 1_000_000), :write("b/new", 2048)])
   monitor.run_each_second(1s)
   Volume.act(:remove("a/big"))
@@ -149,7 +160,7 @@ test "a folder that only replaces an older one doesn't hide the real growth" {
 }
 
 test "sudden growth is logged once, but slow growth and moves aren't" {
-  var monitor = start()
+  var monitor = start(sample)
   Volume.act(:move("a/big", "b/big"))
   for second in 1..30 {
     Volume.act(:write("a/slow", second * 10_240))
@@ -164,8 +175,9 @@ test "sudden growth is logged once, but slow growth and moves aren't" {
 }
 
 test "each budget gets an estimate from its own recent growth" {
+  Volume.size = 10_000_000
   budgets: List<Rule> = [rule("b", 100_000), rule("a", 600_000), rule("a/big", 9), rule("c", 5)]
-  var monitor = start(Settings { ..settings, budgets })
+  var monitor = start(sample, Settings { ..settings, budgets })
   expect monitor.lines(:budgets, units: :bytes)[1] == "2560 100000 - too early to say b"
 
   // b takes 512 bytes a second, and has 66,720 left after a minute.
@@ -188,7 +200,8 @@ test "each budget gets an estimate from its own recent growth" {
 }
 
 test "a move fills the budget of the folder that it goes to, but never the whole tree's" {
-  var monitor = start(Settings { ..settings, budgets: [rule("", 600_000), rule("b", 600_000)] })
+  var monitor =
+    start(sample, Settings { ..settings, budgets: [rule("", 600_000), rule("b", 600_000)] })
   Volume.act(:move("a/big", "b/big"))
   monitor.run_each_second(10s)
   expect monitor.lines(:budgets, units: :bytes)[1] == "504832 600000 0 not growing ."
@@ -214,7 +227,7 @@ test "a budget's rate is its fastest rise since any step's fresh scans, and give
   limits = Map.of(["", "a", "b/a"], path => (Text(path), i128(1 + rng.below(900_000))))
   Volume.reports_every_name = true
   var monitor =
-    start(Settings { ..settings, budgets: limits.map((path, limit) => rule(path, limit)) })
+    start(sample, Settings { ..settings, budgets: limits.map((path, limit) => rule(path, limit)) })
   monitor.catch_up()
 
   // A step is a second here, and a twelfth of the window is ten.
@@ -281,7 +294,7 @@ test "a budget that has filled steadily for a window runs out just when its line
   // The folder's own block counts too.
   limit = 512 * (1 + 300 + blocks_a_second * (12 + seconds_left)) + 1
   act([:make_folder("c"), :write("c/file", earlier_blocks * 1024)])
-  var monitor = start(Settings { ..settings, window: 10s, budgets: [rule("c", limit)] })
+  var monitor = start(sample, Settings { ..settings, window: 10s, budgets: [rule("c", limit)] })
   for second in 0..=12 + seconds_left + 1 {
     Volume.act(:write("c/file", (300 + blocks_a_second * second) * 1024))
     monitor.catch_up()
@@ -306,11 +319,7 @@ fn build(mibs: Int = 100, folder: Str = "p/build", inner: Str = "obj") -> List<A
 
 const clean: List<Action> = [:remove("p/build")]
 
-fn start_project() -> Monitor {
-  act([:make_folder("p"), :make_folder("p/logs"), :make_folder("q")])
-  act(build())
-  start()
-}
+const project = empty_folders(["p", "p/logs", "q"]) + build()
 
 // Catches up after each step, and ends by writing 10 MiB in p/logs.
 fn Monitor.follow(edit self, steps: List<Action>) {
@@ -329,7 +338,7 @@ fn Monitor.growth_of(self, name: Str, last: Duration = forever) -> List<Text> {
 }
 
 test "a rebuilt folder isn't blamed, whether it's made in place or renamed into place" {
-  var monitor = start_project()
+  var monitor = start(project + sample)
   monitor.follow(
     each(clean + build(), build(folder: "p/new") + clean + [:move("p/new", "p/build")])
   )
@@ -338,32 +347,32 @@ test "a rebuilt folder isn't blamed, whether it's made in place or renamed into 
 }
 
 test "a folder that's rebuilt larger is blamed for the difference" {
-  var monitor = start_project()
+  var monitor = start(project + sample)
   monitor.follow(clean + build(130))
   expect monitor.growth_of(".") == ["40", "p/build/obj 30", "p/logs 10"]
 }
 
 test "a folder that's rebuilt smaller has shrunk" {
-  var monitor = start_project()
+  var monitor = start(project + sample)
   monitor.follow(clean + build(96))
   expect monitor.growth_of(".") == ["6", "p/logs 10"] and monitor.growth_of("p/build") == ["-4"]
 }
 
 test "a subfolder that doesn't come back counts against the nearest folder above it" {
-  var monitor = start_project()
+  var monitor = start(project + sample)
   monitor.follow(clean + build(inner: "bin"))
   expect monitor.growth_of(".") == ["10", "p/logs 10"] and monitor.growth_of("p/build") == ["0"]
   expect monitor.growth_of("p/build/bin") == ["100", "p/build/bin 100"]
 }
 
 test "a rebuilt folder takes the removal along when it moves" {
-  var monitor = start_project()
+  var monitor = start(project + sample)
   monitor.follow(clean + build() + [:move("p/build", "q/build")])
   expect monitor.growth_of(".") == ["10", "p/logs 10"] and monitor.growth_of("q") == ["0"]
 }
 
 test "a rebuild that's only found by a rescan isn't blamed" {
-  var monitor = start_project()
+  var monitor = start(project + sample)
   Volume.reuses_inodes = each(true, false)
   Volume.max_events = 0
   act(clean + build())
@@ -375,13 +384,13 @@ test "a rebuild that's only found by a rescan isn't blamed" {
 }
 
 test "a folder that isn't made again counts against its parent" {
-  var monitor = start_project()
+  var monitor = start(project + sample)
   monitor.follow(clean)
   expect monitor.growth_of(".") == ["-90"] and monitor.growth_of("p") == ["-90"]
 }
 
 test "a removal only counts against a rebuilt folder while it's within the period" {
-  var monitor = start_project()
+  var monitor = start(project + sample)
   act(clean)
   monitor.run_each_second(1m)
   monitor.follow(build())
@@ -394,14 +403,14 @@ test "a removal only counts against a rebuilt folder while it's within the perio
 fn surges() -> List<Text> { Log.lines.filter(line => line.contains("sudden")) }
 
 test "the log of sudden growth doesn't blame a rebuilt folder" {
-  var monitor = start_project()
+  var monitor = start(project + sample)
   monitor.follow(clean + build())
   monitor.run_each_second(20s)
   expect surges() == ["sudden growth of 10.0 MiB within 6s: 10.0 MiB in p/logs"]
 }
 
 test "a subfolder that leaves before its parent is renamed into place inherits nothing" {
-  var monitor = start_project()
+  var monitor = start(project + sample)
   moves: List<Action> = [:move("p/new/obj", "q/obj"), :move("p/new", "p/build")]
   for step in clean + build(folder: "p/new") + moves {
     Volume.act(step)
@@ -412,17 +421,18 @@ test "a subfolder that leaves before its parent is renamed into place inherits n
   expect monitor.growth_of("p/build") == ["-100"] and monitor.growth_of("q") == ["100", "q/obj 100"]
 }
 
-// The old folder's files stay counted until the rescan ends.
-fn rebuild_unreported(mibs: Int) {
+// From now on every event is lost, and no inode number is used again. So whatever is replaced stays
+// counted until the rescan ends.
+fn lose_events() {
   Volume.reuses_inodes = false
   Volume.max_events = 0
-  act(clean + build(mibs))
 }
 
 test "a rebuild that's found in the middle of a long rescan is logged for just what it added" {
-  var monitor = start_project()
+  var monitor = start(project + sample)
   mibs = each(100, 130)
-  rebuild_unreported(mibs)
+  lose_events()
+  act(clean + build(mibs))
   monitor.run_each_second(5s, :behind)
   monitor.run_each_second(20s)
   line = "sudden growth of 30.0 MiB within 7s: 30.0 MiB in p/build/obj"
@@ -430,14 +440,15 @@ test "a rebuild that's found in the middle of a long rescan is logged for just w
 }
 
 test "a rescan that never ends doesn't silence the log" {
-  var monitor = start_project()
-  rebuild_unreported(500)
+  var monitor = start(project + sample)
+  lose_events()
+  act(clean + build(500))
   monitor.run_each_second(1m, :behind)
   expect surges() == ["sudden growth of 500.0 MiB within 12s: 500.0 MiB in p/build/obj"]
 }
 
 test "a burst is logged however long the watcher sleeps after it" {
-  var monitor = start()
+  var monitor = start(sample)
   Volume.act(:write("a/dump", 409_600))
   monitor.catch_up()
   _ = tasks.sleep(each(1s, 11s, 10m))
@@ -446,7 +457,7 @@ test "a burst is logged however long the watcher sleeps after it" {
 }
 
 test "a rebuild isn't logged later on, when its removal has grown old" {
-  var monitor = start_project()
+  var monitor = start(project + sample)
   act(clean)
   monitor.run_each_second(each(1s, 5s, 9s))
   act(build())
@@ -500,8 +511,8 @@ test "a line is logged when a step brings the growth of the last ten up to the s
   seed: u32,
   removes: Bool,
 ) {
-  act([:make_folder("p"), :make_folder("p/logs"), :make_folder("q")])
-  var monitor = start(Settings { ..settings, surge: 100 * 1024 })
+  var monitor =
+    start(empty_folders(["p", "p/logs", "q"]) + sample, Settings { ..settings, surge: 100 * 1024 })
   var rng = random.new(seed), kibs = [0, 0], writes = List<Write>(), tree_logged_at = 0
   monitor.catch_up()
   for _ in 0..40 {
@@ -552,9 +563,8 @@ test "a line is logged when a step brings the growth of the last ten up to the s
 }
 
 test "a file that's found to be replaced in the middle of a long rescan isn't logged" {
-  var monitor = start_project()
-  Volume.reuses_inodes = false
-  Volume.max_events = 0
+  var monitor = start(project + sample)
+  lose_events()
   act([:remove("p/build/obj/data"), fill("p/build/obj", 100)])
   monitor.run_each_second(5s, :behind)
   monitor.run_each_second(20s)
@@ -562,6 +572,20 @@ test "a file that's found to be replaced in the middle of a long rescan isn't lo
 }
 
 type Rebuild = whole_folder | same_name | new_name | renamed_over
+
+// Replaces the file that `fill` wrote in the last of these folders, each of which is in the one
+// before. `whole_folder` makes them all again.
+fn replacement(way: Rebuild, nested: [Text], mibs: Int) -> List<Action> {
+  folder = nested[nested.size - 1]
+  (data, other) = ("{folder}/data", "{folder}/other")
+  match way {
+    :whole_folder => [Action.remove(nested[0])] + empty_folders(nested) + [fill(folder, mibs)]
+    :same_name => [:remove(data), fill(folder, mibs)]
+    :new_name => [:remove(data), :write(other, 2 * mibs * mib)]
+    :renamed_over => [:write(other, 2 * mibs * mib), :move(other, data)]
+  }
+}
+
 type Mibs = Int where 0 <= it <= 2000
 
 test "however a build is replaced during a rescan, the log has just what it added" (
@@ -570,20 +594,14 @@ test "however a build is replaced during a rescan, the log has just what it adde
   is_linked: Bool,
   loses_events: Bool,
 ) {
-  var monitor = start_project()
-  (data, link, other) = ("p/build/obj/data", "p/build/obj/link", "p/build/obj/other")
-  if is_linked { Volume.act(:link(data, link)) }
+  var monitor = start(project + sample)
+  link = "p/build/obj/link"
+  if is_linked { Volume.act(:link("p/build/obj/data", link)) }
   monitor.catch_up()
   Volume.reuses_inodes = false
   Volume.max_events = if loses_events { 0 } else { 1000 }
   Volume.act(:remove(link))
-  match way {
-    :whole_folder => act(clean + build(mibs))
-    :same_name => act([:remove(data), :write(data, 2 * mibs * mib)])
-    :new_name => act([:remove(data), :write(other, 2 * mibs * mib)])
-    :renamed_over => act([:write(other, 2 * mibs * mib), :move(other, data)])
-  }
-
+  act(replacement(way, ["p/build", "p/build/obj"], mibs))
   monitor.run_each_second(5s, :behind)
   monitor.run_each_second(20s)
   added = Units.readable.show((mibs - 100) * mib)
@@ -595,7 +613,7 @@ test "however a build is replaced during a rescan, the log has just what it adde
 }
 
 test "a file that's replaced as a step ends only holds up the log if it could cancel the burst" {
-  var monitor = start_project()
+  var monitor = start(project + sample)
   replaced = each("b/log", "p/build/obj/data")
   act([fill("q", 100), :move("q/data", replaced)])
   monitor.run_one_round()
@@ -605,24 +623,14 @@ test "a file that's replaced as a step ends only holds up the log if it could ca
 }
 
 test "a folder isn't flatly denied to exist, if it may be in one that can't be read" {
-  act(sample + [:set_locked("a", true)])
-  reply = start().ask(:totals("a/big", 1))
+  reply = start(sample + [:set_locked("a", true)]).ask(:totals("a/big", 1))
   expect reply is :refused(_, [warning]) and warning.contains("read 1 folder, such as a")
 }
 
-// The watcher has run for its whole window of an hour, with nothing changing.
-fn start_quiet_hour(actions: [Action]) -> Monitor {
-  act(actions)
-  budgets: List<Rule> = [rule("bob", 100 * mib)]
-  var monitor = start(Settings { ..settings, window: 1h, surge: 50 * mib, budgets })
-  monitor.run_each_step(1h)
-  monitor
-}
-
-const full_budget: List<Action> = [:make_folder("bob"), fill("bob", 90)]
+const bob_settings = Settings { ..hour_settings, budgets: [rule("bob", 100 * mib)] }
 
 test "a budget that's refilling after a cleanup gets an estimate, until that's a window ago" {
-  var monitor = start_quiet_hour(full_budget)
+  var monitor = start_quiet_hour(make("bob", 90), bob_settings)
   monitor.run_each_step(1m, after: [:remove("bob/data")])
   monitor.run_each_step(1m, after: [fill("bob", 80)])
   expect monitor.lines(:budgets)[1] == "80.0 MiB 100.0 MiB 960.0 MiB in 1m 14s bob"
@@ -633,7 +641,7 @@ test "a budget that's refilling after a cleanup gets an estimate, until that's a
 }
 
 test "a budget that's emptied and refilled within one step gets an estimate" {
-  var monitor = start_quiet_hour(full_budget)
+  var monitor = start_quiet_hour(make("bob", 90), bob_settings)
   Volume.act(:remove("bob/data"))
   monitor.run_each_second(1s)
   monitor.run_each_step(each(0s, 1m), after: [fill("bob", 80)])
@@ -641,19 +649,20 @@ test "a budget that's emptied and refilled within one step gets an estimate" {
 }
 
 test "a budget that has only shrunk shows its net rate" {
-  var monitor = start_quiet_hour(full_budget)
+  var monitor = start_quiet_hour(make("bob", 90), bob_settings)
   monitor.run_each_step(1m, after: [fill("bob", 40)])
   expect monitor.lines(:budgets)[1] == "40.0 MiB 100.0 MiB -50.0 MiB not growing bob"
 }
 
 test "a budget that has just begun to fill isn't averaged with the quiet time before" {
-  var monitor = start_quiet_hour([:make_folder("bob")])
+  var monitor = start_quiet_hour(empty_folders(["bob"]), bob_settings)
   for step in 1..=12 { monitor.run_each_step(30s, after: [fill("bob", 5 * step)]) }
   expect monitor.lines(:budgets)[1] == "60.0 MiB 100.0 MiB 600.0 MiB in 3m 59s bob"
 }
 
 test "the whole disk gets an estimate when it's refilling too" {
-  var monitor = start()
+  Volume.size = 10_000_000
+  var monitor = start(sample)
   Volume.act(:remove("a/big/data"))
   monitor.run_each_second(1s)
   Volume.act(:write("a/big/data", 204_800))
@@ -664,18 +673,16 @@ test "the whole disk gets an estimate when it's refilling too" {
     == "107520 10000000 61440000 in 9m 39s (whole disk)"
 }
 
-const users: List<Action> = [
-  :make_folder("p"),
-  :make_folder("p/ann"),
-  :make_folder("p/bob"),
-  :make_folder("p/cy"),
-]
+const users = empty_folders(["p", "p/ann", "p/bob", "p/cy"])
+
+fn empty_folders(paths: [Text]) -> List<Action> { paths.map(path => Action.make_folder(path)) }
 
 fn make(folder: Str, mibs: Int) -> List<Action> { [:make_folder(folder), fill(folder, mibs)] }
 
-// The 200 MiB in p/ann/old were removed a minute ago.
-fn start_after_cleanup(others: List<Action> = []) -> Monitor {
-  var monitor = start_quiet_hour(users + make("p/ann/old", 200) + others)
+// A watcher that saw the 200 MiB in p/ann/old removed a minute ago.
+fn after_cleanup(others: List<Action> = []) -> Monitor {
+  var monitor = start(users + make("p/ann/old", 200) + others + sample, hour_settings)
+  monitor.run_each_step(1h)
   monitor.run_each_step(1m, after: [:remove("p/ann/old")])
   monitor
 }
@@ -686,7 +693,7 @@ fn line_for(mibs: Int, folder: Str) -> Text {
 }
 
 test "a folder's sudden growth is logged despite a removal elsewhere, and not again after a move" {
-  var monitor = start_after_cleanup()
+  var monitor = after_cleanup()
   monitor.run_each_step(1m, after: make("p/bob/run", 90))
   expect surges() == [line_for(90, "p/bob/run")]
   monitor.run_each_step(1h, after: [
@@ -696,7 +703,7 @@ test "a folder's sudden growth is logged despite a removal elsewhere, and not ag
 }
 
 test "each folder that grew suddenly gets a line, the largest first and then by name" {
-  var monitor = start_after_cleanup()
+  var monitor = after_cleanup()
   monitor.run_each_step(1m, after: [fill("p/bob", 60), fill("p/cy", 70)])
   expect surges() == [line_for(70, "p/cy"), line_for(60, "p/bob")]
   expect monitor.growth_of(".") == ["-70"]
@@ -705,7 +712,7 @@ test "each folder that grew suddenly gets a line, the largest first and then by 
 }
 
 test "a folder that's rebuilt after a cleanup is only logged for what it adds" {
-  var monitor = start_after_cleanup()
+  var monitor = after_cleanup()
   mibs = each(200, 260)
   Volume.max_events = each(0, 1000)
   monitor.run_each_step(1h, after: make("p/ann/old", mibs))
@@ -713,14 +720,14 @@ test "a folder that's rebuilt after a cleanup is only logged for what it adds" {
 }
 
 test "a folder has to grow by the whole size to be logged" {
-  var monitor = start_after_cleanup()
+  var monitor = after_cleanup()
   mibs = each(49, 50)
   monitor.run_each_step(1h, after: [fill("p/bob", mibs)])
   expect surges() == if mibs == 49 { [] } else { [line_for(50, "p/bob")] }
 }
 
 test "growth that's been logged doesn't count toward a line for any folder above it" {
-  var monitor = start_after_cleanup()
+  var monitor = after_cleanup()
   monitor.run_each_step(30s, after: make("p/bob/run", 90))
   monitor.run_each_step(30s, after: make("p/ann/old", 200) + [fill("p/bob", 30)])
   expect surges().size == 1
@@ -730,7 +737,7 @@ test "growth that's been logged doesn't count toward a line for any folder above
 }
 
 test "a rebuild isn't logged just because a line has counted its removal" {
-  var monitor = start_after_cleanup(make("p/bob/obj", 100))
+  var monitor = after_cleanup(make("p/bob/obj", 100))
   monitor.run_each_step(1m, after: [
     :remove(each("p/bob/obj", "p/bob/obj/data")),
     fill("p/bob", 160),
@@ -741,7 +748,7 @@ test "a rebuild isn't logged just because a line has counted its removal" {
 }
 
 test "a folder's rebuild isn't logged after a line for the whole tree, and another cleanup" {
-  var monitor = start_after_cleanup()
+  var monitor = after_cleanup()
   monitor.run_each_step(1m, after: [fill("p/bob", 300)])
   monitor.run_each_step(1m, after: [:remove("p/bob/data")])
   monitor.run_each_step(1h, after: make("p/ann/old", 200))
@@ -749,7 +756,7 @@ test "a folder's rebuild isn't logged after a line for the whole tree, and anoth
 }
 
 test "a folder that's been logged isn't logged again when it's rebuilt" {
-  var monitor = start_after_cleanup()
+  var monitor = after_cleanup()
   monitor.run_each_step(1m, after: make("p/bob/run", 90))
   monitor.run_each_step(each(0s, 1m), after: [:remove("p/bob/run")])
   monitor.run_each_step(1h, after: make("p/bob/run", 90))
@@ -757,7 +764,7 @@ test "a folder that's been logged isn't logged again when it's rebuilt" {
 }
 
 test "a rebuilt folder isn't logged for being on the move as a step ends" {
-  var monitor = start_after_cleanup()
+  var monitor = after_cleanup()
   monitor.run_each_step(1m, after: make("p/ann/old", 200))
   act([:move("p/ann/old", "../old")])
   monitor.run_each_second(1m, :behind)
@@ -766,7 +773,7 @@ test "a rebuilt folder isn't logged for being on the move as a step ends" {
 }
 
 test "a folder that fills with files that were written elsewhere a step earlier is logged" {
-  var monitor = start_after_cleanup([:make_folder("incoming")])
+  var monitor = after_cleanup([:make_folder("incoming")])
   for step in 0..4 {
     monitor.run_each_step(30s, after: [
       :move("incoming/data", "p/bob/{step}"),
@@ -778,7 +785,7 @@ test "a folder that fills with files that were written elsewhere a step earlier 
 }
 
 test "a hard-linked file's growth counts in each folder that has it, but is only logged once" {
-  var monitor = start_after_cleanup([fill("p/bob", 0), :link("p/bob/data", "p/cy/link")])
+  var monitor = after_cleanup([fill("p/bob", 0), :link("p/bob/data", "p/cy/link")])
   (in_bob, in_cy) = (each(0, 50), each(10, 55))
   monitor.run_each_step(1h, after: [
     fill("p/bob", 45),
@@ -793,10 +800,9 @@ test "a hard-linked file's growth counts in each folder that has it, but is only
 }
 
 test "a folder's line waits while a rescan still counts the files that were replaced in it" {
-  var monitor = start_after_cleanup(make("p/bob/run", 100))
+  var monitor = after_cleanup(make("p/bob/run", 100))
   mibs = each(100, 160)
-  Volume.reuses_inodes = false
-  Volume.max_events = 0
+  lose_events()
   act([:remove(each("p/bob/run", "p/bob/run/data"))])
   act(make("p/bob/run", mibs))
   monitor.run_each_second(1m, :behind)
@@ -807,7 +813,7 @@ test "a folder's line waits while a rescan still counts the files that were repl
 }
 
 test "a line that waits isn't lost if its folder moves, or if the rescan never ends" {
-  var monitor = start_after_cleanup()
+  var monitor = after_cleanup()
   Volume.reuses_inodes = false
   act([:move("b/log", "../log")] + make("p/bob/run", 90))
   monitor.run_each_second(1m, :behind)
@@ -818,7 +824,7 @@ test "a line that waits isn't lost if its folder moves, or if the rescan never e
 }
 
 test "a folder's burst is logged however long the watcher sleeps after it" {
-  var monitor = start_after_cleanup()
+  var monitor = after_cleanup()
   monitor.run_each_step(0s, after: [fill("p/bob", 90)])
   _ = tasks.sleep(each(6m, 3h))
   monitor.run_each_step(1h)
@@ -857,7 +863,7 @@ fn moved(path: Str, from: Str, to: Str) -> Text {
 fn LogModel.rebuild(self, folder: Str) {
   inner = Volume.folder_paths(folder)
   Volume.act(:remove(folder))
-  act(inner.map(path => Action.make_folder(path)))
+  act(empty_folders(inner))
   for path, kibs in @files {
     if is_within(path, folder) { Volume.act(:write(path, kibs * 2048)) }
   }
@@ -878,7 +884,7 @@ test "each outermost folder's sudden growth is logged just once, whatever is rem
   is_busy: Bool,
 ) {
   var rng = random.new(seed), model = LogModel {}
-  act(users + [:make_folder("p/bob/run"), :make_folder("q"), :make_folder("q/run")])
+  act(users + empty_folders(["p/bob/run", "q", "q/run"]))
   for i, folder in Volume.folder_paths() {
     old_folder = folder_names.joined(folder, "old{i}")
     Volume.act(:make_folder(old_folder))
@@ -886,8 +892,7 @@ test "each outermost folder's sudden growth is logged just once, whatever is rem
   }
 
   model.unlogged.clear()
-  var monitor = Monitor.new(top, Settings { ..settings, surge: 100 * 1024 })
-  monitor.catch_up()
+  var monitor = start([], Settings { ..settings, surge: 100 * 1024 }, pause: 0s)
   for step in 0..25 {
     // Nothing is written after the tenth step, so nothing grows old before it's logged.
     for turn in 0..if step < 10 { 4 } else { 0 } {
@@ -939,7 +944,7 @@ test "whatever came before, moving folders logs nothing and gives the whole tree
 ) {
   var rng = random.new(seed)
   budgets: List<Rule> = [rule("", 100 * mib)]
-  var monitor = start(Settings { ..settings, surge: 10_000, budgets })
+  var monitor = start(sample, Settings { ..settings, surge: 10_000, budgets })
   Volume.max_events = if has_short_queue { 2 } else { 1000 }
   for _ in 0..20 {
     actions = List.filled_by(4, _ => Volume.random_action(edit rng))
@@ -958,26 +963,13 @@ test "whatever came before, moving folders logs nothing and gives the whole tree
   }
 }
 
-const homes: List<Action> = [
-  :make_folder("home"),
-  :make_folder("home/ann"),
-  :make_folder("home/bob"),
-]
+const homes = empty_folders(["home", "home/ann", "home/bob"])
 
-// Each folder in home has 100 MiB, and the disk has ample room.
+// Each folder in home has a budget of 100 MiB.
 const home_settings = Settings {
-  ..settings,
-  window: 1h,
+  ..hour_settings,
   surge: 1 << 30,
-  budgets: [Rule { folder: "home/*", limit: 100 * mib }],
-}
-
-fn start_homes(actions: List<Action> = [], chosen: Settings = home_settings) -> Monitor {
-  Volume.size = 1 << 40
-  act(homes + actions)
-  var monitor = Monitor.new(top, chosen)
-  monitor.catch_up()
-  monitor
+  budgets: [rule("home/*", 100 * mib)],
 }
 
 // The name and the size of each folder's budget.
@@ -990,19 +982,18 @@ fn Monitor.limits(self) -> List<Text> {
 
 test "a pattern gives each folder that it fits a row, for as long as it's there" {
   budgets = home_settings.budgets + [rule("home/bob", 1024 * mib), rule("*/cy", 5 * mib)]
-  var monitor = start_homes(
-    [:make_folder("home/cy"), :make_folder("proj"), :make_folder("proj/cy"), fill("home", 1)],
+  var monitor = start(
+    homes + empty_folders(["home/cy", "proj", "proj/cy"]) + [fill("home", 1)],
     Settings { ..home_settings, budgets },
+    pause: 0s,
   )
-
   expect monitor.limits() == ["home/ann 100", "home/cy 100", "home/bob 1024", "proj/cy 5", "disk"]
   monitor.run_each_step(each(0s, 1m), after: [:make_folder("home/dee"), :remove("home/ann")])
   expect monitor.limits() == ["home/cy 100", "home/dee 100", "home/bob 1024", "proj/cy 5", "disk"]
 }
 
 test "a folder that arrives full has risen from nothing, over all the pattern's history" {
-  var monitor = start_homes()
-  monitor.run_each_step(1h)
+  var monitor = start_quiet_hour(homes, home_settings)
   monitor.run_each_step(each(0s, 1m), after: make("home/al", 60))
   expect monitor.lines(:budgets)[1] == "60.0 MiB 100.0 MiB 720.0 MiB in 3m 19s home/al"
 }
@@ -1054,7 +1045,7 @@ test "a budget's lowest level is the one that looking at every budget in every r
 ) {
   var rng = random.new(seed)
   budgets = (short_paths() + [""]).filter(_ => rng.below(3) == 0).map(path => rule(path, mib))
-  var monitor = start(Settings { ..settings, budgets })
+  var monitor = start(sample, Settings { ..settings, budgets })
   Volume.max_events = if has_short_queue { 2 } else { 1000 }
   for _ in 0..20 {
     _ = tasks.sleep(1s)
@@ -1078,8 +1069,7 @@ fn Monitor.set_budgets(edit self, budgets: List<Rule>) {
 }
 
 test "a folder that's made later has the history of every pattern that has covered its path" {
-  var monitor = start_homes()
-  monitor.run_each_step(1h)
+  var monitor = start_quiet_hour(homes, home_settings)
   is_covered_throughout = each(true, false)
   if not is_covered_throughout { monitor.set_budgets([]) }
   monitor.set_budgets([rule("*/al", 100 * mib)])
@@ -1094,7 +1084,7 @@ test "a folder that's made later has the history of every pattern that has cover
 }
 
 test "nothing is kept of old patterns, or of a folder that went a window ago" {
-  var monitor = start_homes([fill("home/ann", 5)])
+  var monitor = start(homes + [fill("home/ann", 5)], home_settings, pause: 0s)
   monitor.run_each_step(1m)
   monitor.set_budgets([rule("*/*", mib)])
   monitor.run_each_step(62m, after: [:remove("home/ann")])
@@ -1167,8 +1157,7 @@ const crowded: List<(Text, Int)> = [
 
 test "check lists the budgets that aren't fine: used up first, then soonest, then by name" {
   budgets = crowded.map(((name, _)) => rule(name, 100 * mib)) + [rule("missing", 1)]
-  var monitor = start_homes(chosen: Settings { ..home_settings, budgets })
-  monitor.run_each_step(1h)
+  var monitor = start_quiet_hour(homes, Settings { ..home_settings, budgets })
   expect monitor.ask(:check) == :report("", [])
   monitor.run_each_step(0s, after: crowded.flat_map(((name, mibs)) => make(name, mibs)))
   expect monitor.checked() == ["d", "e", "f", "b", "c"]
@@ -1191,16 +1180,10 @@ fn Monitor.alarms_in(
   alarms()[count..]
 }
 
-fn start_quiet_homes(actions: List<Action> = [], chosen: Settings = home_settings) -> Monitor {
-  var monitor = start_homes(actions, chosen)
-  expect monitor.alarms_in(1h).is_empty()
-  monitor
-}
-
 const bob_is_fine = "budget home/bob is fine again"
 
 test "a budget is logged once as it runs out, once when it's used up, and when it stays fine" {
-  var monitor = start_quiet_homes()
+  var monitor = start_quiet_hour(homes, home_settings)
   expect monitor.alarms_in(30s, after: make("home/bob/run", 60))
     == ["budget home/bob runs out in 3m 19s: 60.0 MiB of 100.0 MiB used; 60.0 MiB in home/bob/run"]
   expect monitor.checked() == ["home/bob"] and monitor.alarms_in(90s).is_empty()
@@ -1220,7 +1203,7 @@ test "a budget is logged once as it runs out, once when it's used up, and when i
 test "an estimate is only logged if it's within --warn" {
   mibs = each(5, 10)
   warn: Duration? = if mibs == 5 { none } else { 30m }
-  var monitor = start_quiet_homes(chosen: Settings { ..home_settings, warn })
+  var monitor = start_quiet_hour(homes, Settings { ..home_settings, warn })
   expect monitor.alarms_in(30s, after: [fill("home/bob", mibs)]).is_empty()
   expect monitor.lines(:budgets, units: :bytes)[2]
     .ends_with(if mibs == 5 { "in 1h 34m home/bob" } else { "in 44m 59s home/bob" })
@@ -1228,14 +1211,14 @@ test "an estimate is only logged if it's within --warn" {
 }
 
 test "a budget is fine again when its estimate has grown past the window" {
-  var monitor = start_quiet_homes()
+  var monitor = start_quiet_hour(homes, home_settings)
   expect monitor.alarms_in(11m, after: [fill("home/bob", 10)])
     == ["budget home/bob runs out in 44m 59s: 10.0 MiB of 100.0 MiB used; 10.0 MiB in home/bob"]
   expect monitor.alarms_in(30s) == [bob_is_fine]
 }
 
 test "a new watcher logs what's used up after one step, and an estimate after ten" {
-  var monitor = start_homes([fill("home/ann", 120)])
+  var monitor = start(homes + [fill("home/ann", 120)], home_settings, pause: 0s)
   expect alarms().is_empty()
   expect monitor.alarms_in(30s) == ["budget home/ann is used up: 120.0 MiB of 100.0 MiB used"]
   monitor.run_each_step(30s)
@@ -1247,7 +1230,7 @@ test "a new watcher logs what's used up after one step, and an estimate after te
 }
 
 test "a budget that's raised keeps its rate and its alarm, and a new one starts afresh" {
-  var monitor = start_quiet_homes(make("proj", 90))
+  var monitor = start_quiet_hour(homes + make("proj", 90), home_settings)
   expect monitor.alarms_in(1m, after: make("home/bob/run", 60)).size == 1
   monitor.set_budgets(home_settings.budgets + [rule("home/bob", 10 << 30), rule("proj", 100 * mib)])
   expect monitor.lines(:budgets, units: :bytes)[2].ends_with(" {720 * mib} in 14h 8m home/bob")
@@ -1257,21 +1240,22 @@ test "a budget that's raised keeps its rate and its alarm, and a new one starts 
 }
 
 test "a dropped budget goes silently, but one whose folder has gone is fine again" {
-  var monitor = start_homes([fill("home/ann", 120), fill("home/bob", 120)])
+  var monitor =
+    start(homes + [fill("home/ann", 120), fill("home/bob", 120)], home_settings, pause: 0s)
   expect monitor.alarms_in(1m).size == 2
   monitor.set_budgets([rule("*/bob", 100 * mib)])
   expect monitor.alarms_in(2h, after: [:remove("home/bob")]) == [bob_is_fine]
 }
 
 test "an empty folder that used up its budget is fine again when it has gone" {
-  var monitor = start_homes(chosen: Settings { ..home_settings, budgets: [rule("*/bob", 1)] })
+  var monitor = start(homes, Settings { ..home_settings, budgets: [rule("*/bob", 1)] }, pause: 0s)
   expect monitor.alarms_in(1m).size == 1
   expect monitor.alarms_in(5m, after: [:remove("home/bob")]) == [bob_is_fine]
 }
 
 test "a step's alarms go as check's rows do, with the fine ones last" {
   budgets = crowded.map(((name, _)) => rule(name, 100 * mib))
-  var monitor = start_homes(make("a", 100), Settings { ..home_settings, budgets })
+  var monitor = start(homes + make("a", 100), Settings { ..home_settings, budgets }, pause: 0s)
   monitor.run_each_step(1h)
   monitor.run_each_step(270s, after: [fill("a", 1)])
   lines = monitor.alarms_in(30s, after: crowded.flat_map(((name, mibs)) => make(name, mibs)))
@@ -1280,7 +1264,7 @@ test "a step's alarms go as check's rows do, with the fine ones last" {
 }
 
 test "the disk has alarms too, which come after a step's sudden growth" {
-  var monitor = start_quiet_homes(chosen: Settings { ..home_settings, budgets: [], surge: mib })
+  var monitor = start_quiet_hour(homes, Settings { ..home_settings, budgets: [], surge: mib })
   Volume.size = 100 * mib
   monitor.run_each_step(30s, after: [fill("home/bob", 60)])
   expect Log.lines[1..] == [
@@ -1302,7 +1286,7 @@ test "a budget is logged when it's worse than its last line, or has been better 
   var rng = random.new(seed)
   budgets: List<Rule> = [rule("home/bob", 100 * mib)]
   var monitor =
-    start_homes(chosen: Settings { ..home_settings, window: 2m, warn: 59_999ms, budgets })
+    start(homes, Settings { ..home_settings, window: 2m, warn: 59_999ms, budgets }, pause: 0s)
   var said = 0, since_line = List<Int>()
   for second in 1..=150 {
     if rng.below(8) == 0 {
@@ -1325,7 +1309,7 @@ test "a budget is logged when it's worse than its last line, or has been better 
 }
 
 test "an alarm ends with every row of its folder's growth, though that was logged as sudden" {
-  var monitor = start_quiet_homes(chosen: Settings { ..home_settings, surge: mib })
+  var monitor = start_quiet_hour(homes, Settings { ..home_settings, surge: mib })
   monitor.run_each_step(
     30s,
     after: make("home/bob/run", 70)
@@ -1340,7 +1324,7 @@ test "an alarm ends with every row of its folder's growth, though that was logge
 }
 
 test "measuring the growth of many folders at once gives what asking about each does" (seed: u32) {
-  var rng = random.new(seed), monitor = start()
+  var rng = random.new(seed), monitor = start(sample)
   for _ in 0..30 {
     for _ in 0..6 { Volume.act(Volume.random_action(edit rng)) }
     if rng.below(2) == 0 {
@@ -1358,38 +1342,30 @@ test "measuring the growth of many folders at once gives what asking about each 
   }
 }
 
-// The 60 MiB in home/ann/run are replaced, and the events are lost.
-fn start_replacing(way: Rebuild, mibs: Int, has_backup: Bool = false) -> Monitor {
-  (data, other) = ("home/ann/run/data", "home/ann/run/other")
-  backup: List<Action> = if has_backup { [:link(data, "backup")] } else { [] }
-  monitor = start_quiet_homes(make("home/ann/run", 60) + backup)
-  Volume.reuses_inodes = false
-  Volume.max_events = 0
-  act(match way {
-    :whole_folder => [Action.remove("home/ann/run")] + make("home/ann/run", mibs)
-    :same_name => [:remove(data), :write(data, 2 * mibs * mib)]
-    :new_name => [:remove(data), :write(other, 2 * mibs * mib)]
-    :renamed_over => [:write(other, 2 * mibs * mib), :move(other, data)]
-  })
-
+// A watcher that has to rescan, since the 60 MiB in home/ann/run were replaced with no events.
+fn during_rescan(way: Rebuild, mibs: Int, has_backup: Bool = false) -> Monitor {
+  backup: List<Action> = if has_backup { [:link("home/ann/run/data", "backup")] } else { [] }
+  monitor = start_quiet_hour(homes + make("home/ann/run", 60) + backup, home_settings)
+  lose_events()
+  act(replacement(way, ["home/ann/run"], mibs))
   monitor
 }
 
 test "files that are replaced during a rescan raise no alarm, even if they have a name elsewhere" {
-  var monitor = start_replacing(each(Rebuild.all), 60, has_backup: each(true, false))
+  var monitor = during_rescan(each(Rebuild.all), 60, has_backup: each(true, false))
   expect monitor.alarms_in(90s, pace: :behind).is_empty() and monitor.checked() == ["home/ann"]
   expect monitor.alarms_in(2h).is_empty()
 }
 
 test "an alarm that has waited for a rescan has just what's left" {
-  var monitor = start_replacing(each(Rebuild.all), 110)
+  var monitor = during_rescan(each(Rebuild.all), 110)
   expect monitor.alarms_in(90s, pace: :behind).is_empty()
   expect monitor.alarms_in(30s)
     == ["budget home/ann is used up: 110.0 MiB of 100.0 MiB used; 50.0 MiB in home/ann/run"]
 }
 
 test "a rescan that never ends holds up an alarm for ten steps, and no other budget's at all" {
-  var monitor = start_replacing(:renamed_over, 110)
+  var monitor = during_rescan(:renamed_over, 110)
   act([fill("home/bob", 100), :write("home/bob/empty", 0)])
   expect monitor.alarms_in(30s, pace: :behind).map(line => Text(line.cut(':').0))
     == ["budget home/bob is used up"]
@@ -1399,14 +1375,14 @@ test "a rescan that never ends holds up an alarm for ten steps, and no other bud
 }
 
 test "a file that has only moved within a budget doesn't hold up its alarm" {
-  var monitor = start_quiet_homes(make("home/ann/run", 60))
+  var monitor = start_quiet_hour(homes + make("home/ann/run", 60), home_settings)
   act([:move("home/ann/run/data", "home/ann/moved"), fill("home/ann", 60)])
   expect monitor.alarms_in(30s, pace: :behind).size == 1
 }
 
 test "a file that's replaced as a step ends only holds up an alarm if it decides the state" {
   mibs = each(1, 60)
-  var monitor = start_quiet_homes([fill("home/ann", mibs)])
+  var monitor = start_quiet_hour(homes + [fill("home/ann", mibs)], home_settings)
   act([:write("home/ann/new", 2 * (120 - mibs) * mib), :move("home/ann/new", "home/ann/data")])
   monitor.run_one_round()
   _ = tasks.sleep(30s)
@@ -1416,14 +1392,15 @@ test "a file that's replaced as a step ends only holds up an alarm if it decides
 
 test "check warns of a folder that can't be read, whether or not a budget is used up" {
   mibs = each(0, 120)
-  monitor = start_homes([fill("home/ann", mibs), :set_locked("home/bob", true)])
+  monitor =
+    start(homes + [fill("home/ann", mibs), :set_locked("home/bob", true)], home_settings, pause: 0s)
   expect monitor.ask(:check) is :report(text, [warning])
     and text.is_empty() == (mibs == 0)
     and warning.contains("couldn't read 1 folder")
 }
 
 test "a budget whose folder leaves and comes back within a step has risen from nothing" {
-  var monitor = start_quiet_homes([fill("home/ann", 60)])
+  var monitor = start_quiet_hour(homes + [fill("home/ann", 60)], home_settings)
 
   // The first event decides whether its arrival or its departure is seen first.
   monitor.run_each_step(0s, after: [
@@ -1436,47 +1413,36 @@ test "a budget whose folder leaves and comes back within a step has risen from n
 
 test "a file with several names in a budget is only blamed once in its alarm" {
   links: List<Action> = [:link("data", "home/bob/one"), :link("data", "home/bob/two")]
-  var monitor = start_quiet_homes([:write("data", 0)] + links)
+  var monitor = start_quiet_hour(homes + [:write("data", 0)] + links, home_settings)
   expect monitor.alarms_in(30s, after: [:write("data", 120 * mib)])
     == ["budget home/bob runs out in 3m 19s: 60.0 MiB of 100.0 MiB used; 60.0 MiB in home/bob"]
 }
 
-fn start_scratch(take chosen: Settings = settings) -> Monitor {
-  folders = ["home", "home/ann", "home/ann/.cache", "home/bob", "tmp", "tmp/old"]
-  act(folders.map(folder => Action.make_folder(folder)))
-  act([
-    fill("home/ann", 10),
-    fill("home/ann/.cache", 50),
-    fill("home/bob", 30),
-    fill("tmp/old", 300),
-  ])
-  var monitor = Monitor.new(top, chosen)
-  monitor.run_each_second(1s)
-  monitor
-}
+const scratch = empty_folders(["home", "home/ann", "home/ann/.cache", "home/bob", "tmp", "tmp/old"])
+  + [fill("home/ann", 10), fill("home/ann/.cache", 50), fill("home/bob", 30), fill("tmp/old", 300)]
 
 test "a skipped folder has no row, adds nothing above it, and is back in the next answer" {
-  monitor = start_scratch()
+  monitor = start(scratch)
   expect monitor.lines(:totals(".", 1), [each("tmp", "/work/tmp", "./tmp/")])[1..]
     == ["90.0 MiB 180.0 MiB .", "90.0 MiB 180.0 MiB home"]
   expect monitor.lines(:totals(".", 1))[1] == "390.0 MiB 780.0 MiB ."
 }
 
 test "rows are ordered by what's left in them" {
-  monitor = start_scratch()
+  monitor = start(scratch)
   expect monitor.lines(:totals("home", 2), ["home/*/.cache"])[1..]
     == ["40.0 MiB 80.0 MiB home", "30.0 MiB 60.0 MiB home/bob", "10.0 MiB 20.0 MiB home/ann"]
   expect monitor.lines(:totals("home", 2))[2] == "60.0 MiB 120.0 MiB home/ann"
 }
 
 test "a skip that fits no folder inside the one that's asked about does nothing" {
-  monitor = start_scratch()
+  monitor = start(scratch)
   skip = each("tmp", "home/nobody", "home/bob/data", "*/old", "bob", "hom")
   expect monitor.ask(:skipping([skip], :totals("home", 1))) == monitor.ask(:totals("home", 1))
 }
 
 test "the folder that's asked about can't be skipped, nor one above it or outside the tree" {
-  monitor = start_scratch()
+  monitor = start(scratch)
   expect monitor.ask(:skipping(["tmp", each("home", "*")], :totals(each("home", "home/bob"), 1)))
     == :refused("can't skip the folder that's asked about, or one above it", [])
   expect monitor.ask(:skipping([each(".", "", "/work")], :totals(each(".", "home"), 1)))
@@ -1487,7 +1453,7 @@ test "the folder that's asked about can't be skipped, nor one above it or outsid
 }
 
 test "a skipped folder that can't be read is still warned of" {
-  var monitor = start_scratch()
+  var monitor = start(scratch)
   before = monitor.lines(:totals(".", 1), ["tmp"])
   Volume.act(:set_locked("tmp/old", true))
   monitor.catch_up()
@@ -1549,7 +1515,7 @@ fn link_at_random(edit rng: random.Rng) {
 test "totals with skips are those of a fresh scan that never enters the skipped folders" (
   seed: u32,
 ) {
-  var rng = random.new(seed), monitor = start()
+  var rng = random.new(seed), monitor = start(sample)
   Volume.reports_every_name = true
   for _ in 0..4 {
     for _ in 0..15 { Volume.act(Volume.random_action(edit rng)) }
@@ -1573,7 +1539,7 @@ test "totals with skips are those of a fresh scan that never enters the skipped 
 const whole_growth = Question.growth(".", none)
 
 test "a skipped folder's removals don't hide growth, but one that's gone can't be skipped" {
-  var monitor = start_scratch()
+  var monitor = start(scratch)
   act([:remove("tmp/old"), :make_folder("home/bob/run"), fill("home/bob/run", 40)])
   monitor.run_each_second(1s)
   expect monitor.lines(whole_growth) == ["The tree shrank by 260.0 MiB in the last 1s."]
@@ -1594,7 +1560,7 @@ const scratch_job: List<Action> = [
 ]
 
 test "what's left is explained afresh, and a skip inside another isn't counted again" {
-  var monitor = start_scratch()
+  var monitor = start(scratch)
   act(scratch_job)
   monitor.run_each_second(1s)
   expect monitor.lines(whole_growth)[2..] == ["700.0 MiB tmp/job"]
@@ -1613,7 +1579,7 @@ test "what's left is explained afresh, and a skip inside another isn't counted a
 
 test "a skip changes no budget, and nothing in the log" {
   var monitor =
-    start_scratch(Settings { ..settings, budgets: [rule("", 1024 * mib)], surge: 500 * mib })
+    start(scratch, Settings { ..settings, budgets: [rule("", 1024 * mib)], surge: 500 * mib })
   act(scratch_job)
   monitor.catch_up()
   _ = monitor.lines(whole_growth, ["tmp", "tmp/job", "home/*/.cache"])
@@ -1624,7 +1590,7 @@ test "a skip changes no budget, and nothing in the log" {
 }
 
 test "growth counts just the skipped folders inside the one that's asked about" {
-  monitor = start_scratch()
+  monitor = start(scratch)
   expect monitor.lines(whole_growth, ["tmp", "tmp", "/work/tmp"])
     == ["The tree didn't grow in the last 0s, leaving out 1 folder."]
   expect monitor.lines(:growth("home", none), ["tmp"]) == ["home didn't grow in the last 0s."]
@@ -1634,14 +1600,14 @@ test "growth counts just the skipped folders inside the one that's asked about" 
 }
 
 test "a skipped folder that's removed and made again takes its removals out with it" {
-  var monitor = start_scratch()
+  var monitor = start(scratch)
   act([:remove("tmp"), :make_folder("tmp"), fill("home/bob", 40)])
   if each(true, false) { monitor.run_each_second(1s) } else { monitor.run_each_second(1s, :behind) }
   expect monitor.lines(whole_growth, ["tmp"])[2..] == ["10.0 MiB home/bob"]
 }
 
 test "a move into or out of a skipped folder isn't growth, but takes a file's growth along" {
-  var monitor = start_scratch()
+  var monitor = start(scratch)
   act([:make_folder("tmp/in"), fill("tmp/in", 5), :make_folder("home/out"), fill("home/out", 9)])
   monitor.run_each_second(1s)
   for (from, to) in [("tmp/in", "home/in"), ("home/out", "tmp/out"), ("tmp/old", "home/old")] {
@@ -1666,7 +1632,7 @@ test "growth with skips is the change between fresh scans that never enter the s
   }
 
   link_at_random(edit rng)
-  var monitor = start()
+  var monitor = start(sample)
   (skips, folders) = (random_skips(edit rng), Volume.folder_paths())
   before = Map.of(folders, subject => {
     (subject, Volume.fresh_scan_without(skipped_paths(skips, subject) else [])[subject])
@@ -1692,7 +1658,7 @@ test "growth with skips is the change between fresh scans that never enter the s
 }
 
 // Up to three files, in any folders, are written nonstop from now on.
-fn start_runaway_logs(edit rng: random.Rng) {
+fn write_runaway_logs(edit rng: random.Rng) {
   folders = Volume.folder_paths()
   logs = List.filled_by(1 + rng.below(3), i => {
     folder_names.joined(folders[rng.below(folders.size)], "runaway{i}")
@@ -1712,11 +1678,11 @@ test "wherever logs are written nonstop, the first scan ends, and growth is logg
 ) {
   var rng = random.new(seed)
   act(sample + users)
-  if logs_start_first { start_runaway_logs(edit rng) }
+  if logs_start_first { write_runaway_logs(edit rng) }
   var monitor = Monitor.new(top, Settings { ..settings, budgets: [rule("p/ann", mib)] })
   monitor.run_each_second(1s, :flat_out)
   expect monitor.tracker.has_scanned()
-  if not logs_start_first { start_runaway_logs(edit rng) }
+  if not logs_start_first { write_runaway_logs(edit rng) }
   monitor.run_each_second(rng.below(2) * 1s, :flat_out)
 
   Volume.act(fill("p/ann", 1))
@@ -1726,9 +1692,9 @@ test "wherever logs are written nonstop, the first scan ends, and growth is logg
 }
 
 test "wherever logs are written nonstop, answers catch up with every other change" (seed: u32) {
-  var rng = random.new(seed), monitor = start()
+  var rng = random.new(seed), monitor = start(sample)
   Volume.reports_every_name = true
-  start_runaway_logs(edit rng)
+  write_runaway_logs(edit rng)
   for turn in 0..4 {
     actions = List.filled_by(10, _ => Volume.random_action(edit rng))
     monitor.race(edit rng, actions.filter(action => action is not :set_locked(_, _)))
@@ -1743,7 +1709,7 @@ test "wherever logs are written nonstop, answers catch up with every other chang
 }
 
 test "however often events are lost, that's logged once in ten steps" {
-  var monitor = start(Settings { ..settings, window: each(2m, 4m) })
+  var monitor = start(sample, Settings { ..settings, window: each(2m, 4m) })
   Volume.max_events = 0
   for second in 0..40 {
     Volume.act(:write("b/log", second))
@@ -1763,9 +1729,8 @@ test "a folder isn't given up for moving between two others just as their polls 
 
 fn move_among_runaway_logs(seed: u32) {
   var rng = random.new(seed)
-  act(users)
-  var monitor = start()
-  start_runaway_logs(edit rng)
+  var monitor = start(users + sample)
+  write_runaway_logs(edit rng)
   monitor.run_each_second(1s, :flat_out)
   (before, first) = (monitor.tracker.tree.total(top).in_files, monitor.timeline.tick() + 1)
   var (folder, file) = (Text("a/big"), Text("b/log"))
@@ -1785,7 +1750,7 @@ fn move_among_runaway_logs(seed: u32) {
 }
 
 test "a folder is polled for as long as its log grows, during a rescan too, and then watched again" {
-  var monitor = start()
+  var monitor = start(sample)
   Volume.max_events = 2500
   Volume.runaway = ["b/log"]
   monitor.run_each_second(1s, :flat_out)
@@ -1807,7 +1772,7 @@ test "a folder is polled for as long as its log grows, during a rescan too, and 
 }
 
 test "a log that's written nonstop without growing costs ever fewer rescans" {
-  var monitor = start()
+  var monitor = start(sample)
   Volume.max_events = 2500
   Volume.runaway = ["b/removed"]
   monitor.run_each_second(140s, :flat_out)
@@ -1816,18 +1781,12 @@ test "a log that's written nonstop without growing costs ever fewer rescans" {
   expect losses() == count
 }
 
-// These folders are there from the start, and the window is a minute.
-fn start_with(folders: [Text], actions: [Action] = []) -> Monitor {
-  Volume.size = 1 << 40
-  act(folders.map(folder => Action.make_folder(folder)) + copy actions)
-  var monitor = Monitor.new(top, Settings { ..settings, window: 1m, surge: 50 * mib })
-  monitor.run_each_second(1s)
-  monitor
-}
+const minute_settings = Settings { ..settings, window: 1m, surge: 50 * mib }
 
 test "a moved file isn't new because its old name was briefly used again" {
   is_recent = each(false, true)
-  var monitor = start_with(["ann", "bob", "cy"], if is_recent { [] } else { [fill("ann", 100)] })
+  old_file: List<Action> = if is_recent { [] } else { [fill("ann", 100)] }
+  var monitor = start(empty_folders(["ann", "bob", "cy"]) + old_file, minute_settings)
   Volume.act(fill("ann", 100))
   monitor.run_each_second(2s)
   Volume.act(fill("cy", 10))
@@ -1848,20 +1807,21 @@ fn save(folder: Str, mibs: Int) -> List<Action> {
 }
 
 test "folders that save a file aren't blamed, though each copy gets the last one's number" {
-  folders = List.filled_by(20, i => "u{i.zero_pad(2)}")
-  var monitor = start_with(folders + ["cy"], folders.map(folder => fill(folder, 20)))
+  names = List.filled_by(20, i => "u{i.zero_pad(2)}")
+  var monitor =
+    start(names.flat_map(name => make(name, 20)) + empty_folders(["cy"]), minute_settings)
   Volume.act(fill("cy", 10))
   monitor.run_each_second(1s)
-  saves = folders.flat_map(folder => save(folder, 20))
+  saves = names.flat_map(name => save(name, 20))
   var rng = random.new(0)
   if each(true, false) { act(saves) } else { monitor.race(edit rng, saves) }
   monitor.run_each_second(1s)
   expect monitor.growth_of(".") == ["10", "cy 10"]
-  for folder in folders { expect monitor.growth_of(folder) == ["0"] }
+  for name in names { expect monitor.growth_of(name) == ["0"] }
 }
 
 test "a new file is blamed where it's written, though another folder has just saved one" {
-  var monitor = start_with(["ann", "bob"], [fill("ann", 100)])
+  var monitor = start(empty_folders(["ann", "bob"]) + [fill("ann", 100)], minute_settings)
   act(save("ann", 100) + [fill("bob", 100)])
   monitor.run_each_second(10s)
   expect monitor.growth_of(".") == ["100", "bob 100"] and monitor.growth_of("ann") == ["0"]
@@ -1869,7 +1829,8 @@ test "a new file is blamed where it's written, though another folder has just sa
 }
 
 test "a rescan tells a removal and a new file from a rename" {
-  var monitor = start_with(["p", "p/ann", "p/bob"], [fill("p/ann", 100)])
+  var monitor =
+    start(empty_folders(["p", "p/ann", "p/bob"]) + [fill("p/ann", 100)], minute_settings)
   is_renamed = each(false, true)
   Volume.max_events = 0
   act(
@@ -1890,12 +1851,12 @@ fn build_linked(mibs: Int, first: Str = "cache/out", second: Str = "ann/out") ->
   make(first, mibs) + [:make_folder(second), :link("{first}/data", "{second}/data")]
 }
 
-fn start_linked() -> Monitor { start_with(["cache", "ann", "cy"], build_linked(100)) }
+const linked = empty_folders(["cache", "ann", "cy"]) + build_linked(100)
 
 const linked_folders: List<Action> = [:remove("cache/out"), :remove("ann/out")]
 
 test "a clean rebuild of a hard-linked file isn't blamed, whichever name is removed first" {
-  var monitor = start_linked()
+  var monitor = start(linked, minute_settings)
   act(each(linked_folders, linked_folders.reversed()))
   monitor.catch_up()
   act(build_linked(100) + [fill("cy", 10)])
@@ -1906,7 +1867,7 @@ test "a clean rebuild of a hard-linked file isn't blamed, whichever name is remo
 
 test "nor is one whose names are all under a folder that's removed" {
   target = [Action.make_folder("target")] + build_linked(100, "target/deps", "target/bin")
-  var monitor = start_with(["cy"], target)
+  var monitor = start(empty_folders(["cy"]) + target, minute_settings)
   Volume.act(:remove("target"))
   monitor.catch_up()
   act(target + [fill("cy", 10)])
@@ -1915,7 +1876,7 @@ test "nor is one whose names are all under a folder that's removed" {
 }
 
 test "a hard-linked file that's rebuilt larger is blamed once, for the difference" {
-  var monitor = start_linked()
+  var monitor = start(linked, minute_settings)
   act(each(linked_folders, linked_folders.reversed()))
   monitor.catch_up()
   act(build_linked(160))
@@ -1926,7 +1887,7 @@ test "a hard-linked file that's rebuilt larger is blamed once, for the differenc
 }
 
 test "a hard link that's rebuilt as a separate file is growth" {
-  var monitor = start_linked()
+  var monitor = start(linked, minute_settings)
   Volume.act(:remove("ann/out"))
   monitor.catch_up()
   act(make("ann/out", 100))
@@ -1939,7 +1900,7 @@ const build_folders: List<Text> = ["p", "p/x", "p/y", "q", "q/x", "r"]
 
 // Writes each file under the first of its names, in a drawn order, and links it to the rest.
 fn build_all(edit rng: random.Rng, names: [List<Text>], sizes: [Int]) -> List<Action> {
-  var actions = build_folders.map(folder => Action.make_folder(folder))
+  var actions = empty_folders(build_folders)
   for i, mibs in sizes {
     var paths = copy names[i]
     rng.shuffle(edit paths)
@@ -1962,7 +1923,7 @@ test "however files are linked, a rebuild is blamed and logged for just what it 
   })
 
   sizes = List.filled_by(4, _ => 50 + rng.below(50))
-  var monitor = start_with([], build_all(edit rng, names, sizes))
+  var monitor = start(build_all(edit rng, names, sizes), minute_settings)
   before = Volume.fresh_scan()
   Volume.max_events = if loses_events { 0 } else { 1000 }
   var removed = if removes_folders { copy build_folders } else { names.flat_map(paths => paths) }
@@ -1992,7 +1953,7 @@ test "however files are linked, a rebuild is blamed and logged for just what it 
 }
 
 test "a folder loses a linked file when it loses its own name, and not with the file's last" {
-  var monitor = start_linked()
+  var monitor = start(linked, minute_settings)
   Volume.act(:remove("ann/out/data"))
   is_soon = each(true, false)
   monitor.run_each_second(if is_soon { 1s } else { 4s })
@@ -2006,7 +1967,7 @@ test "a folder loses a linked file when it loses its own name, and not with the 
 }
 
 test "a linked file's removal doesn't count where it had been moved from" {
-  var monitor = start_linked()
+  var monitor = start(linked, minute_settings)
   Volume.max_events = each(0, 1000)
   for action in [Action.move("ann/out/data", "cy/data"), :remove("cy/data"), :remove("cache/out")] {
     Volume.act(action)
@@ -2017,7 +1978,10 @@ test "a linked file's removal doesn't count where it had been moved from" {
 }
 
 test "a linked file's rebuild isn't logged just because a line has counted its removal" {
-  var monitor = start_with(["cache", "ann", "old"], build_linked(100) + [fill("old", 500)])
+  var monitor = start(
+    empty_folders(["cache", "ann", "old"]) + build_linked(100) + [fill("old", 500)],
+    minute_settings,
+  )
   act(linked_folders + [:remove("old"), fill("cache", 160), fill("ann", 170)])
   monitor.run_each_second(1s)
   for action in build_linked(100) {
@@ -2032,7 +1996,7 @@ test "a linked file's rebuild isn't logged just because a line has counted its r
 }
 
 test "a linked file's rebuild isn't growth whichever of its folders is skipped, or after a move" {
-  var monitor = start_linked()
+  var monitor = start(linked, minute_settings)
   act(linked_folders + build_linked(100) + [fill("cy", 10)])
   monitor.run_each_second(1s)
   expect monitor.lines(whole_growth, [each("ann", "cache")])[2..] == ["10.0 MiB cy"]
