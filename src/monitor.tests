@@ -23,28 +23,34 @@ const hour_settings = Settings { ..settings, window: 1h, surge: 50 * mib }
 
 fn rule(folder: Str, limit: ByteCount) -> Rule { Rule { folder, limit } }
 
+// A monitor, with the methods that tests in other files can use.
+data Watcher { monitor: Monitor }
+
+// It has yet to scan.
+fn Watcher.new(chosen: Settings) -> Watcher { Watcher { monitor: Monitor.new(top, chosen) } }
+
 // How much the watcher gets done each time that it runs.
 // - `caught_up` takes in all that has happened.
 // - `behind` sees it all but never catches up, so nothing that lost its name is given up.
 // - `flat_out` has as many rounds as a real watcher has in a second, which runaway files need.
 type Pace = caught_up | behind | flat_out
 
-fn Monitor.work(edit self, pace: Pace) {
+fn Watcher.work(edit self, pace: Pace) {
   match pace {
     :caught_up => @catch_up()
-    :behind => @run_round(Events { changes: Volume.take_events(), is_all: false })
+    :behind => @monitor.run_round(Events { changes: Volume.take_events(), is_all: false })
     :flat_out => for _ in 0..60 { @run_one_round() }
   }
 }
 
-fn Monitor.run_one_round(edit self) { @run_round(Events { changes: Volume.take_events() }) }
+fn Watcher.run_one_round(edit self) { @monitor.run_round(Events { changes: Volume.take_events() }) }
 
-fn Monitor.catch_up(edit self) {
+fn Watcher.catch_up(edit self) {
   for _ in 0..4 { @run_one_round() }
 }
 
 // Runs as each second begins. So the watcher has yet to notice the last one's end.
-fn Monitor.run_each_second(edit self, time: Duration, pace: Pace = :caught_up) {
+fn Watcher.run_each_second(edit self, time: Duration, pace: Pace = :caught_up) {
   for _ in 0..time / 1s {
     @work(pace)
     _ = tasks.sleep(1s)
@@ -52,8 +58,8 @@ fn Monitor.run_each_second(edit self, time: Duration, pace: Pace = :caught_up) {
 }
 
 // Runs just after these changes, and then once as each step ends, including the last.
-fn Monitor.run_each_step(edit self, time: Duration, after: [Action] = [], pace: Pace = :caught_up) {
-  step = @settings.window / 120
+fn Watcher.run_each_step(edit self, time: Duration, after: [Action] = [], pace: Pace = :caught_up) {
+  step = @monitor.settings.window / 120
   act(after)
   @work(pace)
   for _ in 0..time / step {
@@ -63,49 +69,62 @@ fn Monitor.run_each_step(edit self, time: Duration, after: [Action] = [], pace: 
 }
 
 // Sets up the disk and scans it. The watcher's history begins then, and `pause` goes by.
-fn start(disk: List<Action>, chosen: Settings = settings, pause: Duration = 1s) -> Monitor {
+fn start(disk: List<Action>, chosen: Settings = settings, pause: Duration = 1s) -> Watcher {
   act(disk)
-  var monitor = Monitor.new(top, chosen)
-  monitor.catch_up()
+  var watcher = Watcher.new(chosen)
+  watcher.catch_up()
   _ = tasks.sleep(pause)
-  monitor
+  watcher
 }
 
 // The watcher has run for an hour with nothing changing, and a step has just ended.
-fn start_quiet_hour(disk: List<Action>, chosen: Settings) -> Monitor {
-  var monitor = start(disk, chosen, pause: 0s)
-  expect monitor.alarms_in(1h).is_empty()
-  monitor
+fn start_quiet_hour(disk: List<Action>, chosen: Settings) -> Watcher {
+  var watcher = start(disk, chosen, pause: 0s)
+  expect watcher.alarms_in(1h).is_empty()
+  watcher
 }
 
-fn Monitor.ask(self, question: Question) -> Reply { @answer(question, :bytes, is_current: true) }
+fn Watcher.ask(self, question: Question) -> Reply {
+  @monitor.answer(question, :bytes, is_current: true)
+}
+
+// How long ago its history began.
+fn Watcher.elapsed(self) -> Duration { @monitor.timeline.elapsed }
+
+fn Watcher.all_gauges(self) -> read Gauges { @monitor.gauges }
+
+fn Watcher.warnings_if_behind(self) -> List<Text> {
+  @monitor.answer(:budgets, :bytes, is_current: false).warnings()
+}
+
+fn Watcher.tracker(self) -> read Tracker { @monitor.tracker }
 
 // The lines of an answer, with single spaces between the columns.
-fn Monitor.lines(
+fn Watcher.lines(
   self,
   take question: Question,
   skips: List<Text> = [],
   units: Units = :readable,
 ) -> List<Text> {
   :report(text, _) =
-    @answer(question.without(skips), units, is_current: true) else panic("it was refused")
+    @monitor.answer(question.without(skips), units, is_current: true) else panic("it was refused")
   text.lines().map(line => line.words().list().join(" "))
 }
 
 test "totals are given for any folder of the tree" {
-  monitor = start(sample)
-  expect monitor.ask(:totals("/work/a/big", 1))
+  watcher = start(sample)
+  expect watcher.ask(:totals("/work/a/big", 1))
     == :report("OCCUPIED  APPARENT  FOLDER\n  500224   1000000  a/big\n", [])
-  expect monitor.ask(:totals("b/log", 1))
+  expect watcher.ask(:totals("b/log", 1))
     == :refused("no folder \"b/log\" has been found in /work", [])
 }
 
 test "an answer that may be stale or incomplete says so" {
-  expect Monitor.new(top, settings).warnings(is_current: false)
+  expect Watcher.new(settings).warnings_if_behind()
     == ["the first scan hasn't finished, so the totals are too low"]
 
   Volume.max_watches = 2
-  expect start(sample + [:set_locked("b", true)]).warnings(is_current: false) == [
+  expect start(sample + [:set_locked("b", true)]).warnings_if_behind() == [
     "the watcher is still catching up, so the totals may be stale",
     "the totals may be incomplete: couldn't read 1 folder, such as b (access is denied)",
     "the totals may lag: polling 1 folder with no watch (is fs.inotify.max_user_watches too low?)",
@@ -114,62 +133,62 @@ test "an answer that may be stale or incomplete says so" {
 }
 
 test "a folder that can't be read is warned of even while it's being moved" {
-  var monitor = start(sample + [:set_locked("b", true)])
-  monitor.rescan()
+  var watcher = start(sample + [:set_locked("b", true)])
+  watcher.monitor.rescan()
   Volume.upcoming.push_back((each(0..20), :move("b", "c")))
   for _ in 0..4 {
-    monitor.run_one_round()
-    expect monitor.warnings(is_current: true).any(line => line.contains("couldn't read 1 folder"))
+    watcher.run_one_round()
+    expect watcher.ask(:budgets).warnings().any(line => line.contains("couldn't read 1 folder"))
   }
 }
 
 test "growth is put down to the deepest folder, for as long as it's recent" {
-  var monitor = start(sample)
+  var watcher = start(sample)
   Volume.act(:write("a/big/new", 2048))
-  monitor.run_each_second(1m)
-  expect monitor.lines(:growth(".", none), units: :bytes)
+  watcher.run_each_second(1m)
+  expect watcher.lines(:growth(".", none), units: :bytes)
     == ["The tree grew by 1024 in the last 1m 0s.", "GROWTH FOLDER", "1024 a/big"]
-  expect monitor.lines(:growth(".", 10_000), units: :bytes)
+  expect watcher.lines(:growth(".", 10_000), units: :bytes)
     == ["The tree didn't grow in the last 10s."]
-  expect monitor.lines(:growth("b", none), units: :bytes) == ["b didn't grow in the last 1m 0s."]
-  monitor.run_each_second(62s)
-  expect monitor.lines(:growth(".", none), units: :bytes)
+  expect watcher.lines(:growth("b", none), units: :bytes) == ["b didn't grow in the last 1m 0s."]
+  watcher.run_each_second(62s)
+  expect watcher.lines(:growth(".", none), units: :bytes)
     == ["The tree didn't grow in the last 2m 0s."]
 }
 
 test "a move is never named as growth, and real growth is named where it is now" {
-  var monitor = start(sample)
+  var watcher = start(sample)
   act([:make_folder("b/tmp"), :write("b/tmp/download", 20_480)])
-  monitor.run_each_second(1s)
+  watcher.run_each_second(1s)
   act([:move("a/big", "b/big"), :move("b/log", "log"), :move("b/tmp/download", "a/download")])
-  monitor.run_each_second(1s)
-  expect monitor.lines(:growth(".", none), units: :bytes)[1..] == ["GROWTH FOLDER", "10240 a"]
+  watcher.run_each_second(1s)
+  expect watcher.lines(:growth(".", none), units: :bytes)[1..] == ["GROWTH FOLDER", "10240 a"]
 }
 
 test "a folder that only replaces an older one doesn't hide the real growth" {
-  var monitor = start(sample)
+  var watcher = start(sample)
   act([:make_folder("a/next"), :write("a/next/data", 1_000_000), :write("b/new", 2048)])
-  monitor.run_each_second(1s)
+  watcher.run_each_second(1s)
   Volume.act(:remove("a/big"))
-  monitor.run_each_second(1s)
-  expect monitor.lines(:growth(".", none), units: :bytes)[1..] == ["GROWTH FOLDER", "1024 b"]
+  watcher.run_each_second(1s)
+  expect watcher.lines(:growth(".", none), units: :bytes)[1..] == ["GROWTH FOLDER", "1024 b"]
   Volume.act(:remove("a"))
-  monitor.run_each_second(1s)
-  expect monitor.lines(:growth(".", none), units: :bytes)
+  watcher.run_each_second(1s)
+  expect watcher.lines(:growth(".", none), units: :bytes)
     == ["The tree shrank by 498688 in the last 3s."]
 }
 
 test "sudden growth is logged once, but slow growth and moves aren't" {
-  var monitor = start(sample)
+  var watcher = start(sample)
   Volume.act(:move("a/big", "b/big"))
   for second in 1..30 {
     Volume.act(:write("a/slow", second * 10_240))
-    monitor.run_each_second(1s)
+    watcher.run_each_second(1s)
   }
 
-  monitor.run_each_second(10s)
+  watcher.run_each_second(10s)
   act([:write("b/big/core", 409_600), :write("a/dump", 204_800)])
-  monitor.run_each_second(1m)
+  watcher.run_each_second(1m)
   expect Log.lines.filter(line => line.contains("sudden"))
     == ["sudden growth of 300.0 KiB within 10s: 200.0 KiB in b/big, 100.0 KiB in a"]
 }
@@ -177,17 +196,17 @@ test "sudden growth is logged once, but slow growth and moves aren't" {
 test "each budget gets an estimate from its own recent growth" {
   Volume.size = 10_000_000
   budgets: List<Rule> = [rule("b", 100_000), rule("a", 600_000), rule("a/big", 9), rule("c", 5)]
-  var monitor = start(sample, Settings { ..settings, budgets })
-  expect monitor.lines(:budgets, units: :bytes)[1] == "2560 100000 - too early to say b"
+  var watcher = start(sample, Settings { ..settings, budgets })
+  expect watcher.lines(:budgets, units: :bytes)[1] == "2560 100000 - too early to say b"
 
   // b takes 512 bytes a second, and has 66,720 left after a minute.
   for second in 1..=60 {
     Volume.act(:write("b/log", 5000 + second * 1024))
-    monitor.run_each_second(1s)
+    watcher.run_each_second(1s)
   }
 
   // The last write has only just been seen, so the last ten seconds have had eleven in b.
-  expect monitor.lines(:budgets, units: :bytes) == [
+  expect watcher.lines(:budgets, units: :bytes) == [
     "USED BUDGET PER HOUR RUNS OUT FOLDER",
     "33280 100000 2027520 in 1m 58s b",
     "500736 600000 0 not growing a",
@@ -195,17 +214,17 @@ test "each budget gets an estimate from its own recent growth" {
     "- 5 - no such folder c",
     "535552 10000000 1843200 in 5h 8m (whole disk)",
   ]
-  monitor.run_each_second(121s)
-  expect monitor.lines(:budgets, units: :bytes)[1] == "33280 100000 0 not growing b"
+  watcher.run_each_second(121s)
+  expect watcher.lines(:budgets, units: :bytes)[1] == "33280 100000 0 not growing b"
 }
 
 test "a move fills the budget of the folder that it goes to, but never the whole tree's" {
-  var monitor =
+  var watcher =
     start(sample, Settings { ..settings, budgets: [rule("", 600_000), rule("b", 600_000)] })
   Volume.act(:move("a/big", "b/big"))
-  monitor.run_each_second(10s)
-  expect monitor.lines(:budgets, units: :bytes)[1] == "504832 600000 0 not growing ."
-  expect monitor.lines(:budgets, units: :bytes)[2].ends_with("in 1s b")
+  watcher.run_each_second(10s)
+  expect watcher.lines(:budgets, units: :bytes)[1] == "504832 600000 0 not growing ."
+  expect watcher.lines(:budgets, units: :bytes)[2].ends_with("in 1s b")
 }
 
 // Mostly a step or so, but sometimes the watcher is held up for longer than its whole window.
@@ -226,9 +245,9 @@ test "a budget's rate is its fastest rise since any step's fresh scans, and give
   var rng = random.new(seed)
   limits = Map.of(["", "a", "b/a"], path => (Text(path), i128(1 + rng.below(900_000))))
   Volume.reports_every_name = true
-  var monitor =
+  var watcher =
     start(sample, Settings { ..settings, budgets: limits.map((path, limit) => rule(path, limit)) })
-  monitor.catch_up()
+  watcher.catch_up()
 
   // A step is a second here, and a twelfth of the window is ten.
   var steps: List<Step> = [0s, 1s].map(at => Step { began: at, scans: [Volume.fresh_scan()] })
@@ -242,13 +261,13 @@ test "a budget's rate is its fastest rise since any step's fresh scans, and give
 
     action = Volume.random_action(edit rng)
     if action is not :set_locked(_, _) { Volume.act(action) }
-    monitor.catch_up()
+    watcher.catch_up()
     steps[steps.size - 1].scans.push(Volume.fresh_scan())
 
     window_start = steps[steps.size - 1].began - settings.window
     window = steps[(steps.find_last_where(step => step.began <= window_start) else 0)..]
     history = elapsed - window[0].began
-    for Row { budget, forecast, .. } in monitor.rows() {
+    for Row { budget, forecast, .. } in watcher.rows() {
       :folder(path, limit) = budget else continue
       now = Volume.fresh_scan().get(path)
       expect (forecast is none) == (now is none)
@@ -284,6 +303,7 @@ test "a budget's rate is its fastest rise since any step's fresh scans, and give
 }
 
 type Rate = Int where 1 <= it <= 20
+
 type Seconds = Int where 0 <= it <= 59
 
 test "a budget that has filled steadily for a window runs out just when its line says" (
@@ -294,23 +314,24 @@ test "a budget that has filled steadily for a window runs out just when its line
   // The folder's own block counts too.
   limit = 512 * (1 + 300 + blocks_a_second * (12 + seconds_left)) + 1
   act([:make_folder("c"), :write("c/file", earlier_blocks * 1024)])
-  var monitor = start(sample, Settings { ..settings, window: 10s, budgets: [rule("c", limit)] })
+  var watcher = start(sample, Settings { ..settings, window: 10s, budgets: [rule("c", limit)] })
   for second in 0..=12 + seconds_left + 1 {
     Volume.act(:write("c/file", (300 + blocks_a_second * second) * 1024))
-    monitor.catch_up()
+    watcher.catch_up()
     _ = tasks.sleep(1s)
     if second < 12 { continue }
-    monitor.catch_up()
+    watcher.catch_up()
     left = 12 + seconds_left - second
     ending = if left < 0 { "used up c" } else { "in {left}s c" }
-    expect monitor.lines(:budgets, units: :bytes)[1]
+    expect watcher.lines(:budgets, units: :bytes)[1]
       .ends_with(" {512 * 3600 * blocks_a_second} {ending}")
   }
 }
 
 const mib = 1 << 20
 
-// Half of each of the fake's files is a hole.
+// Makes the folder's file, which is called data, occupy this much. Half of each of the
+// fake's files is a hole.
 fn fill(folder: Str, mibs: Int) -> Action { :write("{folder}/data", 2 * mibs * mib) }
 
 fn build(mibs: Int = 100, folder: Str = "p/build", inner: Str = "obj") -> List<Action> {
@@ -321,104 +342,104 @@ const clean: List<Action> = [:remove("p/build")]
 
 const project = empty_folders(["p", "p/logs", "q"]) + build()
 
-// Catches up after each step, and ends by writing 10 MiB in p/logs.
-fn Monitor.follow(edit self, steps: List<Action>) {
-  for step in steps + [fill("p/logs", 10)] {
-    Volume.act(step)
+// Catches up after each change, and ends by writing 10 MiB in p/logs.
+fn Watcher.follow(edit self, changes: List<Action>) {
+  for change in changes + [fill("p/logs", 10)] {
+    Volume.act(change)
     @run_each_second(1s)
   }
 }
 
 // The total, and then each row.
-fn Monitor.growth_of(self, name: Str, last: Duration = forever) -> List<Text> {
-  (folder, path) = @find(name)
-  found = growth.measure(@tracker.tree, folder, path, @timeline.first_tick_of(last))
+fn Watcher.growth_of(self, name: Str, last: Duration = forever) -> List<Text> {
+  (folder, path) = @monitor.find(name)
+  found = growth.measure(@monitor.tracker.tree, folder, path, @monitor.timeline.first_tick_of(last))
   rows = found.causes.map(cause => "{cause.path} {F64(cause.growth) / F64(mib)}")
   ["{F64(found.total) / F64(mib)}"] + rows
 }
 
 test "a rebuilt folder isn't blamed, whether it's made in place or renamed into place" {
-  var monitor = start(project + sample)
-  monitor.follow(
+  var watcher = start(project + sample)
+  watcher.follow(
     each(clean + build(), build(folder: "p/new") + clean + [:move("p/new", "p/build")])
   )
-  expect monitor.growth_of(".") == ["10", "p/logs 10"]
-  expect monitor.growth_of("p/build") == ["0"] and monitor.growth_of("p/build/obj") == ["0"]
+  expect watcher.growth_of(".") == ["10", "p/logs 10"]
+  expect watcher.growth_of("p/build") == ["0"] and watcher.growth_of("p/build/obj") == ["0"]
 }
 
 test "a folder that's rebuilt larger is blamed for the difference" {
-  var monitor = start(project + sample)
-  monitor.follow(clean + build(130))
-  expect monitor.growth_of(".") == ["40", "p/build/obj 30", "p/logs 10"]
+  var watcher = start(project + sample)
+  watcher.follow(clean + build(130))
+  expect watcher.growth_of(".") == ["40", "p/build/obj 30", "p/logs 10"]
 }
 
 test "a folder that's rebuilt smaller has shrunk" {
-  var monitor = start(project + sample)
-  monitor.follow(clean + build(96))
-  expect monitor.growth_of(".") == ["6", "p/logs 10"] and monitor.growth_of("p/build") == ["-4"]
+  var watcher = start(project + sample)
+  watcher.follow(clean + build(96))
+  expect watcher.growth_of(".") == ["6", "p/logs 10"] and watcher.growth_of("p/build") == ["-4"]
 }
 
 test "a subfolder that doesn't come back counts against the nearest folder above it" {
-  var monitor = start(project + sample)
-  monitor.follow(clean + build(inner: "bin"))
-  expect monitor.growth_of(".") == ["10", "p/logs 10"] and monitor.growth_of("p/build") == ["0"]
-  expect monitor.growth_of("p/build/bin") == ["100", "p/build/bin 100"]
+  var watcher = start(project + sample)
+  watcher.follow(clean + build(inner: "bin"))
+  expect watcher.growth_of(".") == ["10", "p/logs 10"] and watcher.growth_of("p/build") == ["0"]
+  expect watcher.growth_of("p/build/bin") == ["100", "p/build/bin 100"]
 }
 
 test "a rebuilt folder takes the removal along when it moves" {
-  var monitor = start(project + sample)
-  monitor.follow(clean + build() + [:move("p/build", "q/build")])
-  expect monitor.growth_of(".") == ["10", "p/logs 10"] and monitor.growth_of("q") == ["0"]
+  var watcher = start(project + sample)
+  watcher.follow(clean + build() + [:move("p/build", "q/build")])
+  expect watcher.growth_of(".") == ["10", "p/logs 10"] and watcher.growth_of("q") == ["0"]
 }
 
 test "a rebuild that's only found by a rescan isn't blamed" {
-  var monitor = start(project + sample)
+  var watcher = start(project + sample)
   Volume.reuses_inodes = each(true, false)
   Volume.max_events = 0
   act(clean + build())
-  monitor.run_each_second(1s)
+  watcher.run_each_second(1s)
   Volume.max_events = 1000
-  monitor.follow([])
-  expect monitor.growth_of(".") == ["10", "p/logs 10"]
-  expect monitor.growth_of("p/build") == ["0"] and monitor.growth_of("p/build/obj") == ["0"]
+  watcher.follow([])
+  expect watcher.growth_of(".") == ["10", "p/logs 10"]
+  expect watcher.growth_of("p/build") == ["0"] and watcher.growth_of("p/build/obj") == ["0"]
 }
 
 test "a folder that isn't made again counts against its parent" {
-  var monitor = start(project + sample)
-  monitor.follow(clean)
-  expect monitor.growth_of(".") == ["-90"] and monitor.growth_of("p") == ["-90"]
+  var watcher = start(project + sample)
+  watcher.follow(clean)
+  expect watcher.growth_of(".") == ["-90"] and watcher.growth_of("p") == ["-90"]
 }
 
 test "a removal only counts against a rebuilt folder while it's within the period" {
-  var monitor = start(project + sample)
+  var watcher = start(project + sample)
   act(clean)
-  monitor.run_each_second(1m)
-  monitor.follow(build())
-  expect monitor.growth_of("p/build") == ["0"]
-  expect monitor.growth_of("p/build", last: 30s) == ["100", "p/build/obj 100"]
-  monitor.run_each_second(1m)
-  expect monitor.growth_of("p/build") == ["100", "p/build/obj 100"]
+  watcher.run_each_second(1m)
+  watcher.follow(build())
+  expect watcher.growth_of("p/build") == ["0"]
+  expect watcher.growth_of("p/build", last: 30s) == ["100", "p/build/obj 100"]
+  watcher.run_each_second(1m)
+  expect watcher.growth_of("p/build") == ["100", "p/build/obj 100"]
 }
 
 fn surges() -> List<Text> { Log.lines.filter(line => line.contains("sudden")) }
 
 test "the log of sudden growth doesn't blame a rebuilt folder" {
-  var monitor = start(project + sample)
-  monitor.follow(clean + build())
-  monitor.run_each_second(20s)
+  var watcher = start(project + sample)
+  watcher.follow(clean + build())
+  watcher.run_each_second(20s)
   expect surges() == ["sudden growth of 10.0 MiB within 6s: 10.0 MiB in p/logs"]
 }
 
 test "a subfolder that leaves before its parent is renamed into place inherits nothing" {
-  var monitor = start(project + sample)
+  var watcher = start(project + sample)
   moves: List<Action> = [:move("p/new/obj", "q/obj"), :move("p/new", "p/build")]
   for step in clean + build(folder: "p/new") + moves {
     Volume.act(step)
-    monitor.run_each_second(1s, :behind)
+    watcher.run_each_second(1s, :behind)
   }
 
-  monitor.follow([])
-  expect monitor.growth_of("p/build") == ["-100"] and monitor.growth_of("q") == ["100", "q/obj 100"]
+  watcher.follow([])
+  expect watcher.growth_of("p/build") == ["-100"] and watcher.growth_of("q") == ["100", "q/obj 100"]
 }
 
 // From now on every event is lost, and no inode number is used again. So whatever is replaced stays
@@ -429,39 +450,39 @@ fn lose_events() {
 }
 
 test "a rebuild that's found in the middle of a long rescan is logged for just what it added" {
-  var monitor = start(project + sample)
+  var watcher = start(project + sample)
   mibs = each(100, 130)
   lose_events()
   act(clean + build(mibs))
-  monitor.run_each_second(5s, :behind)
-  monitor.run_each_second(20s)
+  watcher.run_each_second(5s, :behind)
+  watcher.run_each_second(20s)
   line = "sudden growth of 30.0 MiB within 7s: 30.0 MiB in p/build/obj"
   if mibs == 100 { expect surges().is_empty() } else { expect surges() == [line] }
 }
 
 test "a rescan that never ends doesn't silence the log" {
-  var monitor = start(project + sample)
+  var watcher = start(project + sample)
   lose_events()
   act(clean + build(500))
-  monitor.run_each_second(1m, :behind)
+  watcher.run_each_second(1m, :behind)
   expect surges() == ["sudden growth of 500.0 MiB within 12s: 500.0 MiB in p/build/obj"]
 }
 
 test "a burst is logged however long the watcher sleeps after it" {
-  var monitor = start(sample)
+  var watcher = start(sample)
   Volume.act(:write("a/dump", 409_600))
-  monitor.catch_up()
+  watcher.catch_up()
   _ = tasks.sleep(each(1s, 11s, 10m))
-  monitor.run_each_second(20s)
+  watcher.run_each_second(20s)
   expect surges().size == 1 and surges()[0].ends_with(": 200.0 KiB in a")
 }
 
 test "a rebuild isn't logged later on, when its removal has grown old" {
-  var monitor = start(project + sample)
+  var watcher = start(project + sample)
   act(clean)
-  monitor.run_each_second(each(1s, 5s, 9s))
+  watcher.run_each_second(each(1s, 5s, 9s))
   act(build())
-  monitor.run_each_second(1m)
+  watcher.run_each_second(1m)
   expect surges().is_empty()
 }
 
@@ -511,12 +532,12 @@ test "a line is logged when a step brings the growth of the last ten up to the s
   seed: u32,
   removes: Bool,
 ) {
-  var monitor =
+  var watcher =
     start(empty_folders(["p", "p/logs", "q"]) + sample, Settings { ..settings, surge: 100 * 1024 })
   var rng = random.new(seed), kibs = [0, 0], writes = List<Write>(), tree_logged_at = 0
-  monitor.catch_up()
+  watcher.catch_up()
   for _ in 0..40 {
-    step = monitor.timeline.elapsed.seconds()
+    step = watcher.elapsed().seconds()
     place = rng.below(2)
     change = match rng.below(6) {
       0 if removes => -kibs[place]
@@ -532,12 +553,12 @@ test "a line is logged when a step brings the growth of the last ten up to the s
       :move("big", "a/big"),
     ])
     writes.push(Write { step, place, kibs: change })
-    monitor.catch_up()
+    watcher.catch_up()
 
     count = surges().size
     _ = tasks.sleep(random_pause(edit rng) + 1s)
-    monitor.catch_up()
-    now = monitor.timeline.elapsed.seconds()
+    watcher.catch_up()
+    now = watcher.elapsed().seconds()
 
     // It's the whole tree's if it can be, and otherwise that of the folder that was written in.
     var counted = unlogged(writes.filter(write => write.step >= tree_logged_at))
@@ -563,11 +584,11 @@ test "a line is logged when a step brings the growth of the last ten up to the s
 }
 
 test "a file that's found to be replaced in the middle of a long rescan isn't logged" {
-  var monitor = start(project + sample)
+  var watcher = start(project + sample)
   lose_events()
   act([:remove("p/build/obj/data"), fill("p/build/obj", 100)])
-  monitor.run_each_second(5s, :behind)
-  monitor.run_each_second(20s)
+  watcher.run_each_second(5s, :behind)
+  watcher.run_each_second(20s)
   expect surges().is_empty()
 }
 
@@ -594,16 +615,16 @@ test "however a build is replaced during a rescan, the log has just what it adde
   is_linked: Bool,
   loses_events: Bool,
 ) {
-  var monitor = start(project + sample)
+  var watcher = start(project + sample)
   link = "p/build/obj/link"
   if is_linked { Volume.act(:link("p/build/obj/data", link)) }
-  monitor.catch_up()
+  watcher.catch_up()
   Volume.reuses_inodes = false
   Volume.max_events = if loses_events { 0 } else { 1000 }
   Volume.act(:remove(link))
   act(replacement(way, ["p/build", "p/build/obj"], mibs))
-  monitor.run_each_second(5s, :behind)
-  monitor.run_each_second(20s)
+  watcher.run_each_second(5s, :behind)
+  watcher.run_each_second(20s)
   added = Units.readable.show((mibs - 100) * mib)
   expect surges().size == if mibs > 100 { 1 } else { 0 }
   for line in surges() {
@@ -613,12 +634,12 @@ test "however a build is replaced during a rescan, the log has just what it adde
 }
 
 test "a file that's replaced as a step ends only holds up the log if it could cancel the burst" {
-  var monitor = start(project + sample)
+  var watcher = start(project + sample)
   replaced = each("b/log", "p/build/obj/data")
   act([fill("q", 100), :move("q/data", replaced)])
-  monitor.run_one_round()
+  watcher.run_one_round()
   _ = tasks.sleep(1s)
-  monitor.catch_up()
+  watcher.catch_up()
   expect surges().size == if replaced == "b/log" { 1 } else { 0 }
 }
 
@@ -630,46 +651,46 @@ test "a folder isn't flatly denied to exist, if it may be in one that can't be r
 const bob_settings = Settings { ..hour_settings, budgets: [rule("bob", 100 * mib)] }
 
 test "a budget that's refilling after a cleanup gets an estimate, until that's a window ago" {
-  var monitor = start_quiet_hour(make("bob", 90), bob_settings)
-  monitor.run_each_step(1m, after: [:remove("bob/data")])
-  monitor.run_each_step(1m, after: [fill("bob", 80)])
-  expect monitor.lines(:budgets)[1] == "80.0 MiB 100.0 MiB 960.0 MiB in 1m 14s bob"
-  monitor.run_each_step(19m)
-  expect monitor.lines(:budgets)[1] == "80.0 MiB 100.0 MiB 240.0 MiB in 4m 59s bob"
-  monitor.run_each_step(42m)
-  expect monitor.lines(:budgets)[1] == "80.0 MiB 100.0 MiB 0 B not growing bob"
+  var watcher = start_quiet_hour(make("bob", 90), bob_settings)
+  watcher.run_each_step(1m, after: [:remove("bob/data")])
+  watcher.run_each_step(1m, after: [fill("bob", 80)])
+  expect watcher.lines(:budgets)[1] == "80.0 MiB 100.0 MiB 960.0 MiB in 1m 14s bob"
+  watcher.run_each_step(19m)
+  expect watcher.lines(:budgets)[1] == "80.0 MiB 100.0 MiB 240.0 MiB in 4m 59s bob"
+  watcher.run_each_step(42m)
+  expect watcher.lines(:budgets)[1] == "80.0 MiB 100.0 MiB 0 B not growing bob"
 }
 
 test "a budget that's emptied and refilled within one step gets an estimate" {
-  var monitor = start_quiet_hour(make("bob", 90), bob_settings)
+  var watcher = start_quiet_hour(make("bob", 90), bob_settings)
   Volume.act(:remove("bob/data"))
-  monitor.run_each_second(1s)
-  monitor.run_each_step(each(0s, 1m), after: [fill("bob", 80)])
-  expect monitor.lines(:budgets)[1] == "80.0 MiB 100.0 MiB 960.0 MiB in 1m 14s bob"
+  watcher.run_each_second(1s)
+  watcher.run_each_step(each(0s, 1m), after: [fill("bob", 80)])
+  expect watcher.lines(:budgets)[1] == "80.0 MiB 100.0 MiB 960.0 MiB in 1m 14s bob"
 }
 
 test "a budget that has only shrunk shows its net rate" {
-  var monitor = start_quiet_hour(make("bob", 90), bob_settings)
-  monitor.run_each_step(1m, after: [fill("bob", 40)])
-  expect monitor.lines(:budgets)[1] == "40.0 MiB 100.0 MiB -50.0 MiB not growing bob"
+  var watcher = start_quiet_hour(make("bob", 90), bob_settings)
+  watcher.run_each_step(1m, after: [fill("bob", 40)])
+  expect watcher.lines(:budgets)[1] == "40.0 MiB 100.0 MiB -50.0 MiB not growing bob"
 }
 
 test "a budget that has just begun to fill isn't averaged with the quiet time before" {
-  var monitor = start_quiet_hour(empty_folders(["bob"]), bob_settings)
-  for step in 1..=12 { monitor.run_each_step(30s, after: [fill("bob", 5 * step)]) }
-  expect monitor.lines(:budgets)[1] == "60.0 MiB 100.0 MiB 600.0 MiB in 3m 59s bob"
+  var watcher = start_quiet_hour(empty_folders(["bob"]), bob_settings)
+  for step in 1..=12 { watcher.run_each_step(30s, after: [fill("bob", 5 * step)]) }
+  expect watcher.lines(:budgets)[1] == "60.0 MiB 100.0 MiB 600.0 MiB in 3m 59s bob"
 }
 
 test "the whole disk gets an estimate when it's refilling too" {
   Volume.size = 10_000_000
-  var monitor = start(sample)
+  var watcher = start(sample)
   Volume.act(:remove("a/big/data"))
-  monitor.run_each_second(1s)
+  watcher.run_each_second(1s)
   Volume.act(:write("a/big/data", 204_800))
-  monitor.run_each_second(5s)
+  watcher.run_each_second(5s)
 
   // The history is only 6 s long, and a/big has a block of its own.
-  expect monitor.lines(:budgets, units: :bytes)[1]
+  expect watcher.lines(:budgets, units: :bytes)[1]
     == "107520 10000000 61440000 in 9m 39s (whole disk)"
 }
 
@@ -680,11 +701,11 @@ fn empty_folders(paths: [Text]) -> List<Action> { paths.map(path => Action.make_
 fn make(folder: Str, mibs: Int) -> List<Action> { [:make_folder(folder), fill(folder, mibs)] }
 
 // A watcher that saw the 200 MiB in p/ann/old removed a minute ago.
-fn after_cleanup(others: List<Action> = []) -> Monitor {
-  var monitor = start(users + make("p/ann/old", 200) + others + sample, hour_settings)
-  monitor.run_each_step(1h)
-  monitor.run_each_step(1m, after: [:remove("p/ann/old")])
-  monitor
+fn after_cleanup(others: List<Action> = []) -> Watcher {
+  var watcher = start(users + make("p/ann/old", 200) + others + sample, hour_settings)
+  watcher.run_each_step(1h)
+  watcher.run_each_step(1m, after: [:remove("p/ann/old")])
+  watcher
 }
 
 // The line for growth that's all in one folder. These watchers run a second into each step.
@@ -693,89 +714,89 @@ fn line_for(mibs: Int, folder: Str) -> Text {
 }
 
 test "a folder's sudden growth is logged despite a removal elsewhere, and not again after a move" {
-  var monitor = after_cleanup()
-  monitor.run_each_step(1m, after: make("p/bob/run", 90))
+  var watcher = after_cleanup()
+  watcher.run_each_step(1m, after: make("p/bob/run", 90))
   expect surges() == [line_for(90, "p/bob/run")]
-  monitor.run_each_step(1h, after: [
+  watcher.run_each_step(1h, after: [
     each(:move("p/bob/run", "run"), :move("p/bob/run/data", "p/cy/data")),
   ])
   expect surges().size == 1
 }
 
 test "each folder that grew suddenly gets a line, the largest first and then by name" {
-  var monitor = after_cleanup()
-  monitor.run_each_step(1m, after: [fill("p/bob", 60), fill("p/cy", 70)])
+  var watcher = after_cleanup()
+  watcher.run_each_step(1m, after: [fill("p/bob", 60), fill("p/cy", 70)])
   expect surges() == [line_for(70, "p/cy"), line_for(60, "p/bob")]
-  expect monitor.growth_of(".") == ["-70"]
-  monitor.run_each_step(1m, after: [fill("p/cy", 120), fill("p/bob", 110)])
+  expect watcher.growth_of(".") == ["-70"]
+  watcher.run_each_step(1m, after: [fill("p/cy", 120), fill("p/bob", 110)])
   expect surges()[2..] == [line_for(50, "p/bob"), line_for(50, "p/cy")]
 }
 
 test "a folder that's rebuilt after a cleanup is only logged for what it adds" {
-  var monitor = after_cleanup()
+  var watcher = after_cleanup()
   mibs = each(200, 260)
   Volume.max_events = each(0, 1000)
-  monitor.run_each_step(1h, after: make("p/ann/old", mibs))
+  watcher.run_each_step(1h, after: make("p/ann/old", mibs))
   expect surges() == if mibs == 200 { [] } else { [line_for(60, "p/ann/old")] }
 }
 
 test "a folder has to grow by the whole size to be logged" {
-  var monitor = after_cleanup()
+  var watcher = after_cleanup()
   mibs = each(49, 50)
-  monitor.run_each_step(1h, after: [fill("p/bob", mibs)])
+  watcher.run_each_step(1h, after: [fill("p/bob", mibs)])
   expect surges() == if mibs == 49 { [] } else { [line_for(50, "p/bob")] }
 }
 
 test "growth that's been logged doesn't count toward a line for any folder above it" {
-  var monitor = after_cleanup()
-  monitor.run_each_step(30s, after: make("p/bob/run", 90))
-  monitor.run_each_step(30s, after: make("p/ann/old", 200) + [fill("p/bob", 30)])
+  var watcher = after_cleanup()
+  watcher.run_each_step(30s, after: make("p/bob/run", 90))
+  watcher.run_each_step(30s, after: make("p/ann/old", 200) + [fill("p/bob", 30)])
   expect surges().size == 1
-  monitor.run_each_step(1h, after: [fill("p/cy", 25)])
+  watcher.run_each_step(1h, after: [fill("p/cy", 25)])
   expect surges()[1..]
     == ["sudden growth of 55.0 MiB within 5m 1s: 30.0 MiB in p/bob, 25.0 MiB in p/cy"]
 }
 
 test "a rebuild isn't logged just because a line has counted its removal" {
-  var monitor = after_cleanup(make("p/bob/obj", 100))
-  monitor.run_each_step(1m, after: [
+  var watcher = after_cleanup(make("p/bob/obj", 100))
+  watcher.run_each_step(1m, after: [
     :remove(each("p/bob/obj", "p/bob/obj/data")),
     fill("p/bob", 160),
   ])
   expect surges() == [line_for(60, "p/bob")]
-  monitor.run_each_step(1h, after: make("p/bob/obj", 100))
+  watcher.run_each_step(1h, after: make("p/bob/obj", 100))
   expect surges().size == 1
 }
 
 test "a folder's rebuild isn't logged after a line for the whole tree, and another cleanup" {
-  var monitor = after_cleanup()
-  monitor.run_each_step(1m, after: [fill("p/bob", 300)])
-  monitor.run_each_step(1m, after: [:remove("p/bob/data")])
-  monitor.run_each_step(1h, after: make("p/ann/old", 200))
+  var watcher = after_cleanup()
+  watcher.run_each_step(1m, after: [fill("p/bob", 300)])
+  watcher.run_each_step(1m, after: [:remove("p/bob/data")])
+  watcher.run_each_step(1h, after: make("p/ann/old", 200))
   expect surges() == ["sudden growth of 100.0 MiB within 5m 1s: 300.0 MiB in p/bob"]
 }
 
 test "a folder that's been logged isn't logged again when it's rebuilt" {
-  var monitor = after_cleanup()
-  monitor.run_each_step(1m, after: make("p/bob/run", 90))
-  monitor.run_each_step(each(0s, 1m), after: [:remove("p/bob/run")])
-  monitor.run_each_step(1h, after: make("p/bob/run", 90))
+  var watcher = after_cleanup()
+  watcher.run_each_step(1m, after: make("p/bob/run", 90))
+  watcher.run_each_step(each(0s, 1m), after: [:remove("p/bob/run")])
+  watcher.run_each_step(1h, after: make("p/bob/run", 90))
   expect surges() == [line_for(90, "p/bob/run")]
 }
 
 test "a rebuilt folder isn't logged for being on the move as a step ends" {
-  var monitor = after_cleanup()
-  monitor.run_each_step(1m, after: make("p/ann/old", 200))
+  var watcher = after_cleanup()
+  watcher.run_each_step(1m, after: make("p/ann/old", 200))
   act([:move("p/ann/old", "../old")])
-  monitor.run_each_second(1m, :behind)
-  monitor.run_each_step(1h, after: [:move("../old", "p/cy/old")])
+  watcher.run_each_second(1m, :behind)
+  watcher.run_each_step(1h, after: [:move("../old", "p/cy/old")])
   expect surges().is_empty()
 }
 
 test "a folder that fills with files that were written elsewhere a step earlier is logged" {
-  var monitor = after_cleanup([:make_folder("incoming")])
+  var watcher = after_cleanup([:make_folder("incoming")])
   for step in 0..4 {
-    monitor.run_each_step(30s, after: [
+    watcher.run_each_step(30s, after: [
       :move("incoming/data", "p/bob/{step}"),
       fill("incoming", 20),
     ])
@@ -785,9 +806,9 @@ test "a folder that fills with files that were written elsewhere a step earlier 
 }
 
 test "a hard-linked file's growth counts in each folder that has it, but is only logged once" {
-  var monitor = after_cleanup([fill("p/bob", 0), :link("p/bob/data", "p/cy/link")])
+  var watcher = after_cleanup([fill("p/bob", 0), :link("p/bob/data", "p/cy/link")])
   (in_bob, in_cy) = (each(0, 50), each(10, 55))
-  monitor.run_each_step(1h, after: [
+  watcher.run_each_step(1h, after: [
     fill("p/bob", 45),
     :write("p/bob/more", 2 * in_bob * mib),
     fill("p/cy", in_cy),
@@ -800,34 +821,34 @@ test "a hard-linked file's growth counts in each folder that has it, but is only
 }
 
 test "a folder's line waits while a rescan still counts the files that were replaced in it" {
-  var monitor = after_cleanup(make("p/bob/run", 100))
+  var watcher = after_cleanup(make("p/bob/run", 100))
   mibs = each(100, 160)
   lose_events()
   act([:remove(each("p/bob/run", "p/bob/run/data"))])
   act(make("p/bob/run", mibs))
-  monitor.run_each_second(1m, :behind)
+  watcher.run_each_second(1m, :behind)
   expect surges().is_empty()
-  monitor.run_each_step(1h)
+  watcher.run_each_step(1h)
   line = "sudden growth of 60.0 MiB within 6m 1s: 60.0 MiB in p/bob/run"
   expect surges() == if mibs == 100 { [] } else { [line] }
 }
 
 test "a line that waits isn't lost if its folder moves, or if the rescan never ends" {
-  var monitor = after_cleanup()
+  var watcher = after_cleanup()
   Volume.reuses_inodes = false
   act([:move("b/log", "../log")] + make("p/bob/run", 90))
-  monitor.run_each_second(1m, :behind)
+  watcher.run_each_second(1m, :behind)
   act([:move("p/bob/run", "run")])
-  monitor.run_each_second(each(1m, 20m), :behind)
-  monitor.run_each_step(1h)
+  watcher.run_each_second(each(1m, 20m), :behind)
+  watcher.run_each_step(1h)
   expect surges().size == 1 and surges()[0].ends_with(": 90.0 MiB in run")
 }
 
 test "a folder's burst is logged however long the watcher sleeps after it" {
-  var monitor = after_cleanup()
-  monitor.run_each_step(0s, after: [fill("p/bob", 90)])
+  var watcher = after_cleanup()
+  watcher.run_each_step(0s, after: [fill("p/bob", 90)])
   _ = tasks.sleep(each(6m, 3h))
-  monitor.run_each_step(1h)
+  watcher.run_each_step(1h)
   expect surges().size == 1 and surges()[0].ends_with(": 90.0 MiB in p/bob")
 }
 
@@ -892,7 +913,7 @@ test "each outermost folder's sudden growth is logged just once, whatever is rem
   }
 
   model.unlogged.clear()
-  var monitor = start([], Settings { ..settings, surge: 100 * 1024 }, pause: 0s)
+  var watcher = start([], Settings { ..settings, surge: 100 * 1024 }, pause: 0s)
   for step in 0..25 {
     // Nothing is written after the tenth step, so nothing grows old before it's logged.
     for turn in 0..if step < 10 { 4 } else { 0 } {
@@ -916,12 +937,12 @@ test "each outermost folder's sudden growth is logged just once, whatever is rem
         else => model.grow(name, rng.below(120))
       }
 
-      monitor.work(if is_busy { :behind } else { :caught_up })
+      watcher.work(if is_busy { :behind } else { :caught_up })
     }
 
     count = surges().size
     _ = tasks.sleep(1s)
-    monitor.run_round(Events { is_all: not is_busy })
+    watcher.monitor.run_round(Events { is_all: not is_busy })
     (lines, wanted) = (surges()[count..], model.take_lines())
     expect lines.map(line => Text(line.cut_text(" within").0))
       == wanted.map(((_, kibs)) => "sudden growth of {Units.readable.show(kibs * 1024)}")
@@ -932,7 +953,7 @@ test "each outermost folder's sudden growth is logged just once, whatever is rem
 }
 
 // Others act at any point in the watcher's work, for a step.
-fn Monitor.race(edit self, edit rng: random.Rng, actions: [Action]) {
+fn Watcher.race(edit self, edit rng: random.Rng, actions: [Action]) {
   for action in actions { Volume.upcoming.push_back((rng.below(6), action)) }
   while not Volume.upcoming.is_empty() { @run_one_round() }
   _ = tasks.sleep(1s)
@@ -944,22 +965,23 @@ test "whatever came before, moving folders logs nothing and gives the whole tree
 ) {
   var rng = random.new(seed)
   budgets: List<Rule> = [rule("", 100 * mib)]
-  var monitor = start(sample, Settings { ..settings, surge: 10_000, budgets })
+  var watcher = start(sample, Settings { ..settings, surge: 10_000, budgets })
   Volume.max_events = if has_short_queue { 2 } else { 1000 }
   for _ in 0..20 {
     actions = List.filled_by(4, _ => Volume.random_action(edit rng))
-    monitor.race(edit rng, actions.filter(action => action is not :set_locked(_, _)))
+    watcher.race(edit rng, actions.filter(action => action is not :set_locked(_, _)))
   }
 
-  monitor.rescan()  // A write through a hard link outside the tree would otherwise be found later.
-  monitor.run_each_second(125s)
+  // A write through a hard link outside the tree would otherwise be found later.
+  watcher.monitor.rescan()
+  watcher.run_each_second(125s)
   count = surges().size
   for step in 0..20 {
     folders = Volume.folder_paths()
     (from, to) = (folders[rng.below(folders.size)], folders[rng.below(folders.size)])
-    monitor.race(edit rng, [:move(from, folder_names.joined(to, "{step}"))])
+    watcher.race(edit rng, [:move(from, folder_names.joined(to, "{step}"))])
     expect surges().size == count
-      and monitor.lines(:budgets, units: :bytes)[1].ends_with(" 0 not growing .")
+      and watcher.lines(:budgets, units: :bytes)[1].ends_with(" 0 not growing .")
   }
 }
 
@@ -973,7 +995,7 @@ const home_settings = Settings {
 }
 
 // The name and the size of each folder's budget.
-fn Monitor.limits(self) -> List<Text> {
+fn Watcher.limits(self) -> List<Text> {
   @rows().map(row => match row.budget {
     :folder(path, limit) => "{path} {limit / mib}"
     :disk => "disk"
@@ -982,20 +1004,20 @@ fn Monitor.limits(self) -> List<Text> {
 
 test "a pattern gives each folder that it fits a row, for as long as it's there" {
   budgets = home_settings.budgets + [rule("home/bob", 1024 * mib), rule("*/cy", 5 * mib)]
-  var monitor = start(
+  var watcher = start(
     homes + empty_folders(["home/cy", "proj", "proj/cy"]) + [fill("home", 1)],
     Settings { ..home_settings, budgets },
     pause: 0s,
   )
-  expect monitor.limits() == ["home/ann 100", "home/cy 100", "home/bob 1024", "proj/cy 5", "disk"]
-  monitor.run_each_step(each(0s, 1m), after: [:make_folder("home/dee"), :remove("home/ann")])
-  expect monitor.limits() == ["home/cy 100", "home/dee 100", "home/bob 1024", "proj/cy 5", "disk"]
+  expect watcher.limits() == ["home/ann 100", "home/cy 100", "home/bob 1024", "proj/cy 5", "disk"]
+  watcher.run_each_step(each(0s, 1m), after: [:make_folder("home/dee"), :remove("home/ann")])
+  expect watcher.limits() == ["home/cy 100", "home/dee 100", "home/bob 1024", "proj/cy 5", "disk"]
 }
 
 test "a folder that arrives full has risen from nothing, over all the pattern's history" {
-  var monitor = start_quiet_hour(homes, home_settings)
-  monitor.run_each_step(each(0s, 1m), after: make("home/al", 60))
-  expect monitor.lines(:budgets)[1] == "60.0 MiB 100.0 MiB 720.0 MiB in 3m 19s home/al"
+  var watcher = start_quiet_hour(homes, home_settings)
+  watcher.run_each_step(each(0s, 1m), after: make("home/al", 60))
+  expect watcher.lines(:budgets)[1] == "60.0 MiB 100.0 MiB 720.0 MiB in 3m 19s home/al"
 }
 
 // Every path that the sample and the fake's random actions can make, to two levels.
@@ -1004,20 +1026,22 @@ fn short_paths() -> List<Text> {
   names + names.flat_map(outer => names.map(inner => "{outer}/{inner}"))
 }
 
-fn Monitor.rows(self) -> List<Row> { @gauges.rows(@tracker.tree, @timeline) }
+fn Watcher.rows(self) -> List<Row> {
+  @monitor.gauges.rows(@monitor.tracker.tree, @monitor.timeline)
+}
 
 // Both get the same events, and leave the same watches, since they do the same work.
-fn run_both(edit first: Monitor, edit second: Monitor) {
+fn run_both(edit first: Watcher, edit second: Watcher) {
   for _ in 0..4 {
     events = Events { changes: Volume.take_events() }
-    first.run_round(events)
-    second.run_round(events)
+    first.monitor.run_round(events)
+    second.monitor.run_round(events)
   }
 }
 
 // Only a path that's named has a row while it's missing.
-fn expect_same_rows(monitor: Monitor, named: Monitor) {
-  rows = monitor.rows().filter(row => row.forecast is not none)
+fn expect_same_rows(watcher: Watcher, named: Watcher) {
+  rows = watcher.rows().filter(row => row.forecast is not none)
   wanted = named.rows().filter(row => row.forecast is not none)
   expect rows.size == wanted.size and wanted.all(row => rows.has(row))
 }
@@ -1027,13 +1051,13 @@ test "a pattern's row is the one that naming its path would have given" (seed: u
   limit = 1 + rng.below(100_000)
   act(sample)
   patterns: List<Rule> = [rule("*", limit), rule("*/*", limit)]
-  var monitor = Monitor.new(top, Settings { ..settings, budgets: patterns })
+  var watcher = Watcher.new(Settings { ..settings, budgets: patterns })
   var named =
-    Monitor.new(top, Settings { ..settings, budgets: short_paths().map(path => rule(path, limit)) })
+    Watcher.new(Settings { ..settings, budgets: short_paths().map(path => rule(path, limit)) })
   for _ in 0..40 {
-    run_both(edit monitor, edit named)
-    expect_same_rows(monitor, named)
-    expect monitor.rows().all(row => row.forecast is not none)
+    run_both(edit watcher, edit named)
+    expect_same_rows(watcher, named)
+    expect watcher.rows().all(row => row.forecast is not none)
     _ = tasks.sleep(random_pause(edit rng))
     for _ in 0..2 { Volume.act(Volume.random_action(edit rng)) }
   }
@@ -1045,7 +1069,7 @@ test "a budget's lowest level is the one that looking at every budget in every r
 ) {
   var rng = random.new(seed)
   budgets = (short_paths() + [""]).filter(_ => rng.below(3) == 0).map(path => rule(path, mib))
-  var monitor = start(sample, Settings { ..settings, budgets })
+  var watcher = start(sample, Settings { ..settings, budgets })
   Volume.max_events = if has_short_queue { 2 } else { 1000 }
   for _ in 0..20 {
     _ = tasks.sleep(1s)
@@ -1054,28 +1078,28 @@ test "a budget's lowest level is the one that looking at every budget in every r
         Volume.upcoming.push_back((rng.below(4), Volume.random_action(edit rng)))
       }
 
-      monitor.run_one_round()
-      for _, gauge in monitor.gauges.by_path {
+      watcher.run_one_round()
+      for _, gauge in watcher.all_gauges().by_path {
         var looked_at = copy gauge
-        looked_at.note_low(monitor.tracker.tree)
+        looked_at.note_low(watcher.tracker().tree)
         expect looked_at.levels == gauge.levels
       }
     }
   }
 }
 
-fn Monitor.set_budgets(edit self, budgets: List<Rule>) {
-  @gauges.set_rules(Rules.new(budgets), @tracker.tree, @timeline)
+fn Watcher.set_budgets(edit self, budgets: List<Rule>) {
+  @monitor.gauges.set_rules(Rules.new(budgets), @monitor.tracker.tree, @monitor.timeline)
 }
 
 test "a folder that's made later has the history of every pattern that has covered its path" {
-  var monitor = start_quiet_hour(homes, home_settings)
+  var watcher = start_quiet_hour(homes, home_settings)
   is_covered_throughout = each(true, false)
-  if not is_covered_throughout { monitor.set_budgets([]) }
-  monitor.set_budgets([rule("*/al", 100 * mib)])
-  monitor.run_each_step(1m)
-  monitor.run_each_step(0s, after: make("home/al", 60))
-  expect monitor.lines(:budgets)[1]
+  if not is_covered_throughout { watcher.set_budgets([]) }
+  watcher.set_budgets([rule("*/al", 100 * mib)])
+  watcher.run_each_step(1m)
+  watcher.run_each_step(0s, after: make("home/al", 60))
+  expect watcher.lines(:budgets)[1]
     == if is_covered_throughout {
       "60.0 MiB 100.0 MiB 720.0 MiB in 3m 19s home/al"
     } else {
@@ -1084,11 +1108,11 @@ test "a folder that's made later has the history of every pattern that has cover
 }
 
 test "nothing is kept of old patterns, or of a folder that went a window ago" {
-  var monitor = start(homes + [fill("home/ann", 5)], home_settings, pause: 0s)
-  monitor.run_each_step(1m)
-  monitor.set_budgets([rule("*/*", mib)])
-  monitor.run_each_step(62m, after: [:remove("home/ann")])
-  expect monitor.gauges.by_path.keys() == ["home/bob"] and monitor.gauges.eras.size == 1
+  var watcher = start(homes + [fill("home/ann", 5)], home_settings, pause: 0s)
+  watcher.run_each_step(1m)
+  watcher.set_budgets([rule("*/*", mib)])
+  watcher.run_each_step(62m, after: [:remove("home/ann")])
+  expect watcher.all_gauges().by_path.keys() == ["home/bob"] and watcher.all_gauges().eras.size == 1
 }
 
 fn random_rules(edit rng: random.Rng) -> List<Rule> {
@@ -1107,28 +1131,28 @@ test "a reload changes no total, growth or rate, and patterns go on matching the
 ) {
   var rng = random.new(seed)
   act(sample)
-  var monitor = Monitor.new(top, settings), named = Monitor.new(top, settings)
+  var watcher = Watcher.new(settings), named = Watcher.new(settings)
   for _ in 0..40 {
     if rng.below(4) == 0 {
-      (before, budgets) = (copy monitor, random_rules(edit rng))
-      monitor.set_budgets(budgets)
+      (before, budgets) = (copy watcher, random_rules(edit rng))
+      watcher.set_budgets(budgets)
       named.set_budgets(spelled_out(budgets))
       for question in [Question.totals(".", 9), :growth(".", none)] {
-        expect monitor.ask(question) == before.ask(question)
+        expect watcher.ask(question) == before.ask(question)
       }
 
-      (rates, old_rates) = (monitor.rates(), before.rates())
+      (rates, old_rates) = (watcher.rates(), before.rates())
       for path, rate in rates { expect rate == (old_rates.get(path) else (0, 0s)) }
     }
 
-    run_both(edit monitor, edit named)
-    expect_same_rows(monitor, named)
+    run_both(edit watcher, edit named)
+    expect_same_rows(watcher, named)
     _ = tasks.sleep(random_pause(edit rng))
     for _ in 0..2 { Volume.act(Volume.random_action(edit rng)) }
   }
 }
 
-fn Monitor.rates(self) -> Map<Text, (ByteCount, Duration)> {
+fn Watcher.rates(self) -> Map<Text, (ByteCount, Duration)> {
   Map.of_pairs(@rows().filter_map(row => {
     forecast = try row.forecast
     name: Text = if row.budget is :folder(path, _) { path } else { "disk" }
@@ -1137,7 +1161,7 @@ fn Monitor.rates(self) -> Map<Text, (ByteCount, Duration)> {
 }
 
 // The folder in each row of `check`.
-fn Monitor.checked(self) -> List<Text> {
+fn Watcher.checked(self) -> List<Text> {
   lines = @lines(:check, units: :bytes)
   expect lines.is_empty() or lines[0] == "USED BUDGET PER HOUR RUNS OUT FOLDER"
   for line in lines { expect @lines(:budgets, units: :bytes).has(line) }
@@ -1157,10 +1181,10 @@ const crowded: List<(Text, Int)> = [
 
 test "check lists the budgets that aren't fine: used up first, then soonest, then by name" {
   budgets = crowded.map(((name, _)) => rule(name, 100 * mib)) + [rule("missing", 1)]
-  var monitor = start_quiet_hour(homes, Settings { ..home_settings, budgets })
-  expect monitor.ask(:check) == :report("", [])
-  monitor.run_each_step(0s, after: crowded.flat_map(((name, mibs)) => make(name, mibs)))
-  expect monitor.checked() == ["d", "e", "f", "b", "c"]
+  var watcher = start_quiet_hour(homes, Settings { ..home_settings, budgets })
+  expect watcher.ask(:check) == :report("", [])
+  watcher.run_each_step(0s, after: crowded.flat_map(((name, mibs)) => make(name, mibs)))
+  expect watcher.checked() == ["d", "e", "f", "b", "c"]
 }
 
 // How many lines of the log say that events were lost.
@@ -1169,7 +1193,7 @@ fn losses() -> Int { Log.lines.count(line => line.contains("events were lost")) 
 fn alarms() -> List<Text> { Log.lines.filter(line => line.starts_with("budget ")) }
 
 // Returns the alarms that are logged meanwhile.
-fn Monitor.alarms_in(
+fn Watcher.alarms_in(
   edit self,
   time: Duration,
   after: [Action] = [],
@@ -1183,90 +1207,90 @@ fn Monitor.alarms_in(
 const bob_is_fine = "budget home/bob is fine again"
 
 test "a budget is logged once as it runs out, once when it's used up, and when it stays fine" {
-  var monitor = start_quiet_hour(homes, home_settings)
-  expect monitor.alarms_in(30s, after: make("home/bob/run", 60))
+  var watcher = start_quiet_hour(homes, home_settings)
+  expect watcher.alarms_in(30s, after: make("home/bob/run", 60))
     == ["budget home/bob runs out in 3m 19s: 60.0 MiB of 100.0 MiB used; 60.0 MiB in home/bob/run"]
-  expect monitor.checked() == ["home/bob"] and monitor.alarms_in(90s).is_empty()
-  expect monitor.alarms_in(2h, after: [fill("home/bob/run", 110)])
+  expect watcher.checked() == ["home/bob"] and watcher.alarms_in(90s).is_empty()
+  expect watcher.alarms_in(2h, after: [fill("home/bob/run", 110)])
     == ["budget home/bob is used up: 110.0 MiB of 100.0 MiB used; 110.0 MiB in home/bob/run"]
 
-  expect monitor.alarms_in(0s, after: [fill("home/bob/run", 30)]).is_empty()
-  expect monitor.checked().is_empty() and monitor.alarms_in(2m).is_empty()
+  expect watcher.alarms_in(0s, after: [fill("home/bob/run", 30)]).is_empty()
+  expect watcher.checked().is_empty() and watcher.alarms_in(2m).is_empty()
   if each(true, false) {
-    expect monitor.alarms_in(2h, after: [fill("home/bob/run", 110)]).is_empty()
+    expect watcher.alarms_in(2h, after: [fill("home/bob/run", 110)]).is_empty()
   } else {
-    expect monitor.alarms_in(150s).is_empty() and monitor.alarms_in(30s) == [bob_is_fine]
-    expect monitor.alarms_in(2h).is_empty()
+    expect watcher.alarms_in(150s).is_empty() and watcher.alarms_in(30s) == [bob_is_fine]
+    expect watcher.alarms_in(2h).is_empty()
   }
 }
 
 test "an estimate is only logged if it's within --warn" {
   mibs = each(5, 10)
   warn: Duration? = if mibs == 5 { none } else { 30m }
-  var monitor = start_quiet_hour(homes, Settings { ..home_settings, warn })
-  expect monitor.alarms_in(30s, after: [fill("home/bob", mibs)]).is_empty()
-  expect monitor.lines(:budgets, units: :bytes)[2]
+  var watcher = start_quiet_hour(homes, Settings { ..home_settings, warn })
+  expect watcher.alarms_in(30s, after: [fill("home/bob", mibs)]).is_empty()
+  expect watcher.lines(:budgets, units: :bytes)[2]
     .ends_with(if mibs == 5 { "in 1h 34m home/bob" } else { "in 44m 59s home/bob" })
-  expect monitor.alarms_in(2h).is_empty()
+  expect watcher.alarms_in(2h).is_empty()
 }
 
 test "a budget is fine again when its estimate has grown past the window" {
-  var monitor = start_quiet_hour(homes, home_settings)
-  expect monitor.alarms_in(11m, after: [fill("home/bob", 10)])
+  var watcher = start_quiet_hour(homes, home_settings)
+  expect watcher.alarms_in(11m, after: [fill("home/bob", 10)])
     == ["budget home/bob runs out in 44m 59s: 10.0 MiB of 100.0 MiB used; 10.0 MiB in home/bob"]
-  expect monitor.alarms_in(30s) == [bob_is_fine]
+  expect watcher.alarms_in(30s) == [bob_is_fine]
 }
 
 test "a new watcher logs what's used up after one step, and an estimate after ten" {
-  var monitor = start(homes + [fill("home/ann", 120)], home_settings, pause: 0s)
+  var watcher = start(homes + [fill("home/ann", 120)], home_settings, pause: 0s)
   expect alarms().is_empty()
-  expect monitor.alarms_in(30s) == ["budget home/ann is used up: 120.0 MiB of 100.0 MiB used"]
-  monitor.run_each_step(30s)
-  expect monitor.alarms_in(210s, after: [fill("home/bob", 60)]).is_empty()
-  expect monitor.checked() == ["home/ann"]
-  expect monitor.alarms_in(30s)
+  expect watcher.alarms_in(30s) == ["budget home/ann is used up: 120.0 MiB of 100.0 MiB used"]
+  watcher.run_each_step(30s)
+  expect watcher.alarms_in(210s, after: [fill("home/bob", 60)]).is_empty()
+  expect watcher.checked() == ["home/ann"]
+  expect watcher.alarms_in(30s)
     == ["budget home/bob runs out in 3m 19s: 60.0 MiB of 100.0 MiB used; 60.0 MiB in home/bob"]
-  expect monitor.checked() == ["home/ann", "home/bob"]
+  expect watcher.checked() == ["home/ann", "home/bob"]
 }
 
 test "a budget that's raised keeps its rate and its alarm, and a new one starts afresh" {
-  var monitor = start_quiet_hour(homes + make("proj", 90), home_settings)
-  expect monitor.alarms_in(1m, after: make("home/bob/run", 60)).size == 1
-  monitor.set_budgets(home_settings.budgets + [rule("home/bob", 10 << 30), rule("proj", 100 * mib)])
-  expect monitor.lines(:budgets, units: :bytes)[2].ends_with(" {720 * mib} in 14h 8m home/bob")
-  expect monitor.alarms_in(270s).is_empty() and monitor.alarms_in(30s) == [bob_is_fine]
-  expect monitor.lines(:budgets, units: :bytes)[3].ends_with(" 0 not growing proj")
-  expect monitor.growth_of(".") == ["60", "home/bob/run 60"] and monitor.alarms_in(2h).is_empty()
+  var watcher = start_quiet_hour(homes + make("proj", 90), home_settings)
+  expect watcher.alarms_in(1m, after: make("home/bob/run", 60)).size == 1
+  watcher.set_budgets(home_settings.budgets + [rule("home/bob", 10 << 30), rule("proj", 100 * mib)])
+  expect watcher.lines(:budgets, units: :bytes)[2].ends_with(" {720 * mib} in 14h 8m home/bob")
+  expect watcher.alarms_in(270s).is_empty() and watcher.alarms_in(30s) == [bob_is_fine]
+  expect watcher.lines(:budgets, units: :bytes)[3].ends_with(" 0 not growing proj")
+  expect watcher.growth_of(".") == ["60", "home/bob/run 60"] and watcher.alarms_in(2h).is_empty()
 }
 
 test "a dropped budget goes silently, but one whose folder has gone is fine again" {
-  var monitor =
+  var watcher =
     start(homes + [fill("home/ann", 120), fill("home/bob", 120)], home_settings, pause: 0s)
-  expect monitor.alarms_in(1m).size == 2
-  monitor.set_budgets([rule("*/bob", 100 * mib)])
-  expect monitor.alarms_in(2h, after: [:remove("home/bob")]) == [bob_is_fine]
+  expect watcher.alarms_in(1m).size == 2
+  watcher.set_budgets([rule("*/bob", 100 * mib)])
+  expect watcher.alarms_in(2h, after: [:remove("home/bob")]) == [bob_is_fine]
 }
 
 test "an empty folder that used up its budget is fine again when it has gone" {
-  var monitor = start(homes, Settings { ..home_settings, budgets: [rule("*/bob", 1)] }, pause: 0s)
-  expect monitor.alarms_in(1m).size == 1
-  expect monitor.alarms_in(5m, after: [:remove("home/bob")]) == [bob_is_fine]
+  var watcher = start(homes, Settings { ..home_settings, budgets: [rule("*/bob", 1)] }, pause: 0s)
+  expect watcher.alarms_in(1m).size == 1
+  expect watcher.alarms_in(5m, after: [:remove("home/bob")]) == [bob_is_fine]
 }
 
 test "a step's alarms go as check's rows do, with the fine ones last" {
   budgets = crowded.map(((name, _)) => rule(name, 100 * mib))
-  var monitor = start(homes + make("a", 100), Settings { ..home_settings, budgets }, pause: 0s)
-  monitor.run_each_step(1h)
-  monitor.run_each_step(270s, after: [fill("a", 1)])
-  lines = monitor.alarms_in(30s, after: crowded.flat_map(((name, mibs)) => make(name, mibs)))
+  var watcher = start(homes + make("a", 100), Settings { ..home_settings, budgets }, pause: 0s)
+  watcher.run_each_step(1h)
+  watcher.run_each_step(270s, after: [fill("a", 1)])
+  lines = watcher.alarms_in(30s, after: crowded.flat_map(((name, mibs)) => make(name, mibs)))
   expect lines.map(line => line.words().list()[1..3].join(" "))
     == ["d is", "e is", "f runs", "b runs", "c runs", "a is"]
 }
 
 test "the disk has alarms too, which come after a step's sudden growth" {
-  var monitor = start_quiet_hour(homes, Settings { ..home_settings, budgets: [], surge: mib })
+  var watcher = start_quiet_hour(homes, Settings { ..home_settings, budgets: [], surge: mib })
   Volume.size = 100 * mib
-  monitor.run_each_step(30s, after: [fill("home/bob", 60)])
+  watcher.run_each_step(30s, after: [fill("home/bob", 60)])
   expect Log.lines[1..] == [
     "sudden growth of 60.0 MiB within 5m 0s: 60.0 MiB in home/bob",
     "budget (whole disk) runs out in 3m 19s: 60.0 MiB of 100.0 MiB used; 60.0 MiB in home/bob",
@@ -1285,7 +1309,7 @@ test "a budget is logged when it's worse than its last line, or has been better 
 ) {
   var rng = random.new(seed)
   budgets: List<Rule> = [rule("home/bob", 100 * mib)]
-  var monitor =
+  var watcher =
     start(homes, Settings { ..home_settings, window: 2m, warn: 59_999ms, budgets }, pause: 0s)
   var said = 0, since_line = List<Int>()
   for second in 1..=150 {
@@ -1293,11 +1317,11 @@ test "a budget is logged when it's worse than its last line, or has been better 
       act(if rng.below(6) == 0 { [:remove("home/bob")] } else { make("home/bob", rng.below(130)) })
     }
 
-    monitor.catch_up()
+    watcher.catch_up()
     count = alarms().size
     _ = tasks.sleep(1s)
-    monitor.catch_up()
-    now = badness(monitor.lines(:budgets, units: :bytes)[1], second * 1s)
+    watcher.catch_up()
+    now = badness(watcher.lines(:budgets, units: :bytes)[1], second * 1s)
     since_line.push(now)
     is_due = now > said or since_line.last_items(10).count(earlier => earlier < said) == 10
     expect alarms().size == count + if is_due { 1 } else { 0 }
@@ -1309,8 +1333,8 @@ test "a budget is logged when it's worse than its last line, or has been better 
 }
 
 test "an alarm ends with every row of its folder's growth, though that was logged as sudden" {
-  var monitor = start_quiet_hour(homes, Settings { ..home_settings, surge: mib })
-  monitor.run_each_step(
+  var watcher = start_quiet_hour(homes, Settings { ..home_settings, surge: mib })
+  watcher.run_each_step(
     30s,
     after: make("home/bob/run", 70)
       + make("home/bob/a\nb", 40)
@@ -1324,16 +1348,16 @@ test "an alarm ends with every row of its folder's growth, though that was logge
 }
 
 test "measuring the growth of many folders at once gives what asking about each does" (seed: u32) {
-  var rng = random.new(seed), monitor = start(sample)
+  var rng = random.new(seed), watcher = start(sample)
   for _ in 0..30 {
     for _ in 0..6 { Volume.act(Volume.random_action(edit rng)) }
     if rng.below(2) == 0 {
-      monitor.run_each_second(1s)
+      watcher.run_each_second(1s)
     } else {
-      monitor.run_each_second(1s, :behind)
+      watcher.run_each_second(1s, :behind)
     }
 
-    (tree, first) = (monitor.tracker.tree, rng.below(30))
+    (tree, first) = (watcher.tracker().tree, rng.below(30))
     paths = (Volume.folder_paths() + ["missing"]).filter(_ => rng.below(3) > 0)
     found = growth.measure_each(tree, paths, first)
     for path in paths {
@@ -1343,78 +1367,78 @@ test "measuring the growth of many folders at once gives what asking about each 
 }
 
 // A watcher that has to rescan, since the 60 MiB in home/ann/run were replaced with no events.
-fn during_rescan(way: Rebuild, mibs: Int, has_backup: Bool = false) -> Monitor {
+fn during_rescan(way: Rebuild, mibs: Int, has_backup: Bool = false) -> Watcher {
   backup: List<Action> = if has_backup { [:link("home/ann/run/data", "backup")] } else { [] }
-  monitor = start_quiet_hour(homes + make("home/ann/run", 60) + backup, home_settings)
+  watcher = start_quiet_hour(homes + make("home/ann/run", 60) + backup, home_settings)
   lose_events()
   act(replacement(way, ["home/ann/run"], mibs))
-  monitor
+  watcher
 }
 
 test "files that are replaced during a rescan raise no alarm, even if they have a name elsewhere" {
-  var monitor = during_rescan(each(Rebuild.all), 60, has_backup: each(true, false))
-  expect monitor.alarms_in(90s, pace: :behind).is_empty() and monitor.checked() == ["home/ann"]
-  expect monitor.alarms_in(2h).is_empty()
+  var watcher = during_rescan(each(Rebuild.all), 60, has_backup: each(true, false))
+  expect watcher.alarms_in(90s, pace: :behind).is_empty() and watcher.checked() == ["home/ann"]
+  expect watcher.alarms_in(2h).is_empty()
 }
 
 test "an alarm that has waited for a rescan has just what's left" {
-  var monitor = during_rescan(each(Rebuild.all), 110)
-  expect monitor.alarms_in(90s, pace: :behind).is_empty()
-  expect monitor.alarms_in(30s)
+  var watcher = during_rescan(each(Rebuild.all), 110)
+  expect watcher.alarms_in(90s, pace: :behind).is_empty()
+  expect watcher.alarms_in(30s)
     == ["budget home/ann is used up: 110.0 MiB of 100.0 MiB used; 50.0 MiB in home/ann/run"]
 }
 
 test "a rescan that never ends holds up an alarm for ten steps, and no other budget's at all" {
-  var monitor = during_rescan(:renamed_over, 110)
+  var watcher = during_rescan(:renamed_over, 110)
   act([fill("home/bob", 100), :write("home/bob/empty", 0)])
-  expect monitor.alarms_in(30s, pace: :behind).map(line => Text(line.cut(':').0))
+  expect watcher.alarms_in(30s, pace: :behind).map(line => Text(line.cut(':').0))
     == ["budget home/bob is used up"]
-  expect monitor.alarms_in(270s, pace: :behind).is_empty()
-  expect monitor.alarms_in(30s, pace: :behind).map(line => Text(line.cut(':').0))
+  expect watcher.alarms_in(270s, pace: :behind).is_empty()
+  expect watcher.alarms_in(30s, pace: :behind).map(line => Text(line.cut(':').0))
     == ["budget home/ann is used up"]
 }
 
 test "a file that has only moved within a budget doesn't hold up its alarm" {
-  var monitor = start_quiet_hour(homes + make("home/ann/run", 60), home_settings)
+  var watcher = start_quiet_hour(homes + make("home/ann/run", 60), home_settings)
   act([:move("home/ann/run/data", "home/ann/moved"), fill("home/ann", 60)])
-  expect monitor.alarms_in(30s, pace: :behind).size == 1
+  expect watcher.alarms_in(30s, pace: :behind).size == 1
 }
 
 test "a file that's replaced as a step ends only holds up an alarm if it decides the state" {
   mibs = each(1, 60)
-  var monitor = start_quiet_hour(homes + [fill("home/ann", mibs)], home_settings)
+  var watcher = start_quiet_hour(homes + [fill("home/ann", mibs)], home_settings)
   act([:write("home/ann/new", 2 * (120 - mibs) * mib), :move("home/ann/new", "home/ann/data")])
-  monitor.run_one_round()
+  watcher.run_one_round()
   _ = tasks.sleep(30s)
-  monitor.catch_up()
+  watcher.catch_up()
   expect alarms().size == if mibs == 1 { 1 } else { 0 }
 }
 
 test "check warns of a folder that can't be read, whether or not a budget is used up" {
   mibs = each(0, 120)
-  monitor =
+  watcher =
     start(homes + [fill("home/ann", mibs), :set_locked("home/bob", true)], home_settings, pause: 0s)
-  expect monitor.ask(:check) is :report(text, [warning])
+  expect watcher.ask(:check) is :report(text, [warning])
     and text.is_empty() == (mibs == 0)
     and warning.contains("couldn't read 1 folder")
 }
 
 test "a budget whose folder leaves and comes back within a step has risen from nothing" {
-  var monitor = start_quiet_hour(homes + [fill("home/ann", 60)], home_settings)
+  var watcher = start_quiet_hour(homes + [fill("home/ann", 60)], home_settings)
 
   // The first event decides whether its arrival or its departure is seen first.
-  monitor.run_each_step(0s, after: [
+  watcher.run_each_step(0s, after: [
     :write(each("home/touched", "touched"), 0),
     :move("home/ann", "away"),
   ])
-  monitor.run_each_step(0s, after: [:move("away", "home/ann")])
-  expect monitor.lines(:budgets)[1] == "60.0 MiB 100.0 MiB 720.0 MiB in 3m 19s home/ann"
+  watcher.run_each_step(0s, after: [:move("away", "home/ann")])
+  expect watcher.lines(:budgets)[1] == "60.0 MiB 100.0 MiB 720.0 MiB in 3m 19s home/ann"
 }
 
 test "a file with several names in a budget is only blamed once in its alarm" {
   links: List<Action> = [:link("data", "home/bob/one"), :link("data", "home/bob/two")]
-  var monitor = start_quiet_hour(homes + [:write("data", 0)] + links, home_settings)
-  expect monitor.alarms_in(30s, after: [:write("data", 120 * mib)])
+  var watcher = start_quiet_hour(homes + [:write("data", 0)] + links, home_settings)
+  expect watcher.alarms_in(30s, after: [:write("data", 120 * mib)])
     == ["budget home/bob runs out in 3m 19s: 60.0 MiB of 100.0 MiB used; 60.0 MiB in home/bob"]
 }
 
@@ -1422,43 +1446,43 @@ const scratch = empty_folders(["home", "home/ann", "home/ann/.cache", "home/bob"
   + [fill("home/ann", 10), fill("home/ann/.cache", 50), fill("home/bob", 30), fill("tmp/old", 300)]
 
 test "a skipped folder has no row, adds nothing above it, and is back in the next answer" {
-  monitor = start(scratch)
-  expect monitor.lines(:totals(".", 1), [each("tmp", "/work/tmp", "./tmp/")])[1..]
+  watcher = start(scratch)
+  expect watcher.lines(:totals(".", 1), [each("tmp", "/work/tmp", "./tmp/")])[1..]
     == ["90.0 MiB 180.0 MiB .", "90.0 MiB 180.0 MiB home"]
-  expect monitor.lines(:totals(".", 1))[1] == "390.0 MiB 780.0 MiB ."
+  expect watcher.lines(:totals(".", 1))[1] == "390.0 MiB 780.0 MiB ."
 }
 
 test "rows are ordered by what's left in them" {
-  monitor = start(scratch)
-  expect monitor.lines(:totals("home", 2), ["home/*/.cache"])[1..]
+  watcher = start(scratch)
+  expect watcher.lines(:totals("home", 2), ["home/*/.cache"])[1..]
     == ["40.0 MiB 80.0 MiB home", "30.0 MiB 60.0 MiB home/bob", "10.0 MiB 20.0 MiB home/ann"]
-  expect monitor.lines(:totals("home", 2))[2] == "60.0 MiB 120.0 MiB home/ann"
+  expect watcher.lines(:totals("home", 2))[2] == "60.0 MiB 120.0 MiB home/ann"
 }
 
 test "a skip that fits no folder inside the one that's asked about does nothing" {
-  monitor = start(scratch)
+  watcher = start(scratch)
   skip = each("tmp", "home/nobody", "home/bob/data", "*/old", "bob", "hom")
-  expect monitor.ask(:skipping([skip], :totals("home", 1))) == monitor.ask(:totals("home", 1))
+  expect watcher.ask(:skipping([skip], :totals("home", 1))) == watcher.ask(:totals("home", 1))
 }
 
 test "the folder that's asked about can't be skipped, nor one above it or outside the tree" {
-  monitor = start(scratch)
-  expect monitor.ask(:skipping(["tmp", each("home", "*")], :totals(each("home", "home/bob"), 1)))
+  watcher = start(scratch)
+  expect watcher.ask(:skipping(["tmp", each("home", "*")], :totals(each("home", "home/bob"), 1)))
     == :refused("can't skip the folder that's asked about, or one above it", [])
-  expect monitor.ask(:skipping([each(".", "", "/work")], :totals(each(".", "home"), 1)))
+  expect watcher.ask(:skipping([each(".", "", "/work")], :totals(each(".", "home"), 1)))
     == :refused("can't skip the folder that's asked about, or one above it", [])
   outside = each("../x", "/", "/workshop", "/*/tmp")
-  expect monitor.ask(:skipping([outside], :totals(".", 1)))
+  expect watcher.ask(:skipping([outside], :totals(".", 1)))
     == :refused("--skip {outside} isn't a path inside /work", [])
 }
 
 test "a skipped folder that can't be read is still warned of" {
-  var monitor = start(scratch)
-  before = monitor.lines(:totals(".", 1), ["tmp"])
+  var watcher = start(scratch)
+  before = watcher.lines(:totals(".", 1), ["tmp"])
   Volume.act(:set_locked("tmp/old", true))
-  monitor.catch_up()
-  expect monitor.lines(:totals(".", 1), ["tmp"]) == before
-  expect monitor.ask(:skipping([each("tmp", ".")], :totals(".", 1))).warnings()
+  watcher.catch_up()
+  expect watcher.lines(:totals(".", 1), ["tmp"]) == before
+  expect watcher.ask(:skipping([each("tmp", ".")], :totals(".", 1))).warnings()
     == ["the totals may be incomplete: couldn't read 1 folder, such as tmp/old (access is denied)"]
 }
 
@@ -1515,21 +1539,21 @@ fn link_at_random(edit rng: random.Rng) {
 test "totals with skips are those of a fresh scan that never enters the skipped folders" (
   seed: u32,
 ) {
-  var rng = random.new(seed), monitor = start(sample)
+  var rng = random.new(seed), watcher = start(sample)
   Volume.reports_every_name = true
   for _ in 0..4 {
     for _ in 0..15 { Volume.act(Volume.random_action(edit rng)) }
     link_at_random(edit rng)
-    monitor.run_each_second(10s)  // Only the patrol sees a locked folder's own blocks change.
+    watcher.run_each_second(10s)  // Only the patrol sees a locked folder's own blocks change.
     (skips, whole) = (random_skips(edit rng), Volume.fresh_scan())
     for subject, _ in whole {
       question = Question.totals(subject, 99).without(skips)
       skipped = skipped_paths(skips, subject) else {
-        expect monitor.ask(question) is :refused(_, _)
+        expect watcher.ask(question) is :refused(_, _)
         continue
       }
 
-      rows = monitor.lines(question, units: :bytes)[1..]
+      rows = watcher.lines(question, units: :bytes)[1..]
       expect rows == rows_of(Volume.fresh_scan_without(skipped), subject)
       if skipped.is_empty() { expect rows == rows_of(whole, subject) }
     }
@@ -1539,16 +1563,16 @@ test "totals with skips are those of a fresh scan that never enters the skipped 
 const whole_growth = Question.growth(".", none)
 
 test "a skipped folder's removals don't hide growth, but one that's gone can't be skipped" {
-  var monitor = start(scratch)
+  var watcher = start(scratch)
   act([:remove("tmp/old"), :make_folder("home/bob/run"), fill("home/bob/run", 40)])
-  monitor.run_each_second(1s)
-  expect monitor.lines(whole_growth) == ["The tree shrank by 260.0 MiB in the last 1s."]
-  expect monitor.lines(whole_growth, ["tmp"]) == [
+  watcher.run_each_second(1s)
+  expect watcher.lines(whole_growth) == ["The tree shrank by 260.0 MiB in the last 1s."]
+  expect watcher.lines(whole_growth, ["tmp"]) == [
     "The tree grew by 40.0 MiB in the last 1s, leaving out 1 folder.",
     "GROWTH FOLDER",
     "40.0 MiB home/bob/run",
   ]
-  expect monitor.lines(whole_growth, ["tmp/old"]) == monitor.lines(whole_growth)
+  expect watcher.lines(whole_growth, ["tmp/old"]) == watcher.lines(whole_growth)
 }
 
 const scratch_job: List<Action> = [
@@ -1560,17 +1584,17 @@ const scratch_job: List<Action> = [
 ]
 
 test "what's left is explained afresh, and a skip inside another isn't counted again" {
-  var monitor = start(scratch)
+  var watcher = start(scratch)
   act(scratch_job)
-  monitor.run_each_second(1s)
-  expect monitor.lines(whole_growth)[2..] == ["700.0 MiB tmp/job"]
-  expect monitor.lines(whole_growth, ["tmp"]) == [
+  watcher.run_each_second(1s)
+  expect watcher.lines(whole_growth)[2..] == ["700.0 MiB tmp/job"]
+  expect watcher.lines(whole_growth, ["tmp"]) == [
     "The tree grew by 60.0 MiB in the last 1s, leaving out 1 folder.",
     "GROWTH FOLDER",
     "40.0 MiB home/bob/run",
     "20.0 MiB home/ann/.cache",
   ]
-  expect monitor.lines(whole_growth, ["tmp", "tmp/job", "home/*/.cache"]) == [
+  expect watcher.lines(whole_growth, ["tmp", "tmp/job", "home/*/.cache"]) == [
     "The tree grew by 40.0 MiB in the last 1s, leaving out 2 folders.",
     "GROWTH FOLDER",
     "40.0 MiB home/bob/run",
@@ -1578,44 +1602,44 @@ test "what's left is explained afresh, and a skip inside another isn't counted a
 }
 
 test "a skip changes no budget, and nothing in the log" {
-  var monitor =
+  var watcher =
     start(scratch, Settings { ..settings, budgets: [rule("", 1024 * mib)], surge: 500 * mib })
   act(scratch_job)
-  monitor.catch_up()
-  _ = monitor.lines(whole_growth, ["tmp", "tmp/job", "home/*/.cache"])
-  monitor.run_each_second(2s)
-  row = monitor.lines(:budgets)[1]
+  watcher.catch_up()
+  _ = watcher.lines(whole_growth, ["tmp", "tmp/job", "home/*/.cache"])
+  watcher.run_each_second(2s)
+  row = watcher.lines(:budgets)[1]
   expect row.starts_with("1.1 GiB 1.0 GiB ") and row.ends_with(" used up .")
   expect surges() == ["sudden growth of 760.0 MiB within 2s: 700.0 MiB in tmp/job"]
 }
 
 test "growth counts just the skipped folders inside the one that's asked about" {
-  monitor = start(scratch)
-  expect monitor.lines(whole_growth, ["tmp", "tmp", "/work/tmp"])
+  watcher = start(scratch)
+  expect watcher.lines(whole_growth, ["tmp", "tmp", "/work/tmp"])
     == ["The tree didn't grow in the last 0s, leaving out 1 folder."]
-  expect monitor.lines(:growth("home", none), ["tmp"]) == ["home didn't grow in the last 0s."]
-  expect monitor.lines(:growth("home", none), ["*/*"])
+  expect watcher.lines(:growth("home", none), ["tmp"]) == ["home didn't grow in the last 0s."]
+  expect watcher.lines(:growth("home", none), ["*/*"])
     == ["home didn't grow in the last 0s, leaving out 2 folders."]
-  expect monitor.ask(:skipping(["*"], :growth("home/bob", none))) is :refused(_, [])
+  expect watcher.ask(:skipping(["*"], :growth("home/bob", none))) is :refused(_, [])
 }
 
 test "a skipped folder that's removed and made again takes its removals out with it" {
-  var monitor = start(scratch)
+  var watcher = start(scratch)
   act([:remove("tmp"), :make_folder("tmp"), fill("home/bob", 40)])
-  if each(true, false) { monitor.run_each_second(1s) } else { monitor.run_each_second(1s, :behind) }
-  expect monitor.lines(whole_growth, ["tmp"])[2..] == ["10.0 MiB home/bob"]
+  if each(true, false) { watcher.run_each_second(1s) } else { watcher.run_each_second(1s, :behind) }
+  expect watcher.lines(whole_growth, ["tmp"])[2..] == ["10.0 MiB home/bob"]
 }
 
 test "a move into or out of a skipped folder isn't growth, but takes a file's growth along" {
-  var monitor = start(scratch)
+  var watcher = start(scratch)
   act([:make_folder("tmp/in"), fill("tmp/in", 5), :make_folder("home/out"), fill("home/out", 9)])
-  monitor.run_each_second(1s)
+  watcher.run_each_second(1s)
   for (from, to) in [("tmp/in", "home/in"), ("home/out", "tmp/out"), ("tmp/old", "home/old")] {
     Volume.act(:move(from, to))
   }
 
-  monitor.run_each_second(1s)
-  expect monitor.lines(whole_growth, ["tmp"]) == [
+  watcher.run_each_second(1s)
+  expect watcher.lines(whole_growth, ["tmp"]) == [
     "The tree grew by 5.0 MiB in the last 2s, leaving out 1 folder.",
     "GROWTH FOLDER",
     "5.0 MiB home/in",
@@ -1632,7 +1656,7 @@ test "growth with skips is the change between fresh scans that never enter the s
   }
 
   link_at_random(edit rng)
-  var monitor = start(sample)
+  var watcher = start(sample)
   (skips, folders) = (random_skips(edit rng), Volume.folder_paths())
   before = Map.of(folders, subject => {
     (subject, Volume.fresh_scan_without(skipped_paths(skips, subject) else [])[subject])
@@ -1642,11 +1666,11 @@ test "growth with skips is the change between fresh scans that never enter the s
     Volume.act(:write(folder_names.joined(folder, "shared"), rng.below(200_000)))
   }
 
-  monitor.run_each_second(1s)
+  watcher.run_each_second(1s)
   for subject in folders {
     skipped = skipped_paths(skips, subject) else continue
     grown = Volume.fresh_scan_without(skipped)[subject].in_files - before[subject].in_files
-    lines = monitor.lines(:growth(subject, none), skips, units: :bytes)
+    lines = watcher.lines(:growth(subject, none), skips, units: :bytes)
     expect lines[0].contains(if grown == 0 { " didn't grow " } else { " by {grown.abs()} " })
     expect lines[0].contains(" grew ") == (grown > 0) and (lines.size > 2) == (grown > 0)
     count = skipped.size.with_noun("folder")
@@ -1679,44 +1703,45 @@ test "wherever logs are written nonstop, the first scan ends, and growth is logg
   var rng = random.new(seed)
   act(sample + users)
   if logs_start_first { write_runaway_logs(edit rng) }
-  var monitor = Monitor.new(top, Settings { ..settings, budgets: [rule("p/ann", mib)] })
-  monitor.run_each_second(1s, :flat_out)
-  expect monitor.tracker.has_scanned()
+  var watcher = Watcher.new(Settings { ..settings, budgets: [rule("p/ann", mib)] })
+  watcher.run_each_second(1s, :flat_out)
+  expect watcher.tracker().has_scanned()
   if not logs_start_first { write_runaway_logs(edit rng) }
-  monitor.run_each_second(rng.below(2) * 1s, :flat_out)
+  watcher.run_each_second(rng.below(2) * 1s, :flat_out)
 
   Volume.act(fill("p/ann", 1))
-  monitor.run_each_second(2s, :flat_out)
+  watcher.run_each_second(2s, :flat_out)
   expect alarms().size == 1 and alarms()[0].starts_with("budget p/ann is used up")
   expect surges().size == 1 and surges()[0].ends_with(" 1.0 MiB in p/ann")
 }
 
 test "wherever logs are written nonstop, answers catch up with every other change" (seed: u32) {
-  var rng = random.new(seed), monitor = start(sample)
+  var rng = random.new(seed), watcher = start(sample)
   Volume.reports_every_name = true
   write_runaway_logs(edit rng)
   for turn in 0..4 {
     actions = List.filled_by(10, _ => Volume.random_action(edit rng))
-    monitor.race(edit rng, actions.filter(action => action is not :set_locked(_, _)))
+    watcher.race(edit rng, actions.filter(action => action is not :set_locked(_, _)))
     if turn == 3 { Volume.runaway = [] }
-    asked_in = monitor.tracker.round_number()
-    monitor.run_each_second(1s, :flat_out)
-    expect monitor.tracker.settled_round > asked_in
-    expect tracking.totals(monitor.tracker) == Volume.fresh_scan()
+    asked_in = watcher.tracker().round_number()
+    watcher.run_each_second(1s, :flat_out)
+    expect watcher.tracker().settled_round > asked_in
+    expect tracking.totals(watcher.tracker()) == Volume.fresh_scan()
   }
 
-  expect monitor.warnings(is_current: true).is_empty()
+  expect watcher.ask(:budgets).warnings().is_empty()
 }
 
 test "however often events are lost, that's logged once in ten steps" {
-  var monitor = start(sample, Settings { ..settings, window: each(2m, 4m) })
+  window = each(2m, 4m)
+  var watcher = start(sample, Settings { ..settings, window })
   Volume.max_events = 0
   for second in 0..40 {
     Volume.act(:write("b/log", second))
-    monitor.run_each_second(1s)
+    watcher.run_each_second(1s)
   }
 
-  expect losses() == 40s / (monitor.settings.window / 12)
+  expect losses() == 40s / (window / 12)
 }
 
 test "wherever logs are written nonstop, moves are never growth" (seed: u32) {
@@ -1729,10 +1754,10 @@ test "a folder isn't given up for moving between two others just as their polls 
 
 fn move_among_runaway_logs(seed: u32) {
   var rng = random.new(seed)
-  var monitor = start(users + sample)
+  var watcher = start(users + sample)
   write_runaway_logs(edit rng)
-  monitor.run_each_second(1s, :flat_out)
-  (before, first) = (monitor.tracker.tree.total(top).in_files, monitor.timeline.tick() + 1)
+  watcher.run_each_second(1s, :flat_out)
+  (before, first) = (watcher.tracker().tree.total(top).in_files, watcher.elapsed().seconds() + 1)
   var (folder, file) = (Text("a/big"), Text("b/log"))
   for _ in 0..3 {
     var moves = List<Action>()
@@ -1742,60 +1767,61 @@ fn move_among_runaway_logs(seed: u32) {
       if moves[moves.size - 1] == :move(folder, to) { folder = to } else { file = to }
     }
 
-    monitor.race(edit rng, moves)
-    monitor.run_each_second(1s, :flat_out)
-    expect monitor.tracker.tree.total(top).in_files == before
-    expect monitor.tracker.tree.growth_since(first).all((_, growth) => growth == 0)
+    watcher.race(edit rng, moves)
+    watcher.run_each_second(1s, :flat_out)
+    expect watcher.tracker().tree.total(top).in_files == before
+    expect watcher.tracker().tree.growth_since(first).all((_, growth) => growth == 0)
   }
 }
 
 test "a folder is polled for as long as its log grows, during a rescan too, and then watched again" {
-  var monitor = start(sample)
+  var watcher = start(sample)
   Volume.max_events = 2500
   Volume.runaway = ["b/log"]
-  monitor.run_each_second(1s, :flat_out)
+  watcher.run_each_second(1s, :flat_out)
   for second in 1..=20 {
     act([:write("b/log", second * mib), :write("b/{second}", 2048)])
     if second <= 10 {
-      monitor.run_each_second(1s, :flat_out)
+      watcher.run_each_second(1s, :flat_out)
     } else {
-      monitor.run_each_second(2s, :behind)
+      watcher.run_each_second(2s, :behind)
     }
 
-    expect tracking.totals(monitor.tracker) == Volume.fresh_scan() and Volume.watch_count() == 3
+    expect tracking.totals(watcher.tracker()) == Volume.fresh_scan() and Volume.watch_count() == 3
   }
 
   Volume.runaway = []
-  monitor.run_each_second(3s, :flat_out)
-  expect Volume.watch_count() == 4 and monitor.tracker.is_at_rest()
+  watcher.run_each_second(3s, :flat_out)
+  expect Volume.watch_count() == 4 and watcher.tracker().is_at_rest()
   expect losses() == 1
 }
 
 test "a log that's written nonstop without growing costs ever fewer rescans" {
-  var monitor = start(sample)
+  var watcher = start(sample)
   Volume.max_events = 2500
   Volume.runaway = ["b/removed"]
-  monitor.run_each_second(140s, :flat_out)
+  watcher.run_each_second(140s, :flat_out)
   count = losses()
-  monitor.run_each_second(100s, :flat_out)
+  watcher.run_each_second(100s, :flat_out)
   expect losses() == count
 }
 
+// A step is half a second.
 const minute_settings = Settings { ..settings, window: 1m, surge: 50 * mib }
 
 test "a moved file isn't new because its old name was briefly used again" {
   is_recent = each(false, true)
   old_file: List<Action> = if is_recent { [] } else { [fill("ann", 100)] }
-  var monitor = start(empty_folders(["ann", "bob", "cy"]) + old_file, minute_settings)
+  var watcher = start(empty_folders(["ann", "bob", "cy"]) + old_file, minute_settings)
   Volume.act(fill("ann", 100))
-  monitor.run_each_second(2s)
+  watcher.run_each_second(2s)
   Volume.act(fill("cy", 10))
-  monitor.run_each_second(1s)
+  watcher.run_each_second(1s)
   act([:move("ann/data", "bob/data"), fill("ann", 0), :remove("ann/data")])
-  monitor.run_each_second(10s)
+  watcher.run_each_second(10s)
   expect surges().size == if is_recent { 1 } else { 0 }
   for skips in [List<Text>(), ["ann"]] {
-    lines = monitor.lines(whole_growth, skips)
+    lines = watcher.lines(whole_growth, skips)
     expect lines[0].starts_with("The tree grew by {if is_recent { 110 } else { 10 }}.0 MiB ")
     expect lines[2..] == [if is_recent { "100.0 MiB bob" } else { "10.0 MiB cy" }]
   }
@@ -1808,28 +1834,28 @@ fn save(folder: Str, mibs: Int) -> List<Action> {
 
 test "folders that save a file aren't blamed, though each copy gets the last one's number" {
   names = List.filled_by(20, i => "u{i.zero_pad(2)}")
-  var monitor =
+  var watcher =
     start(names.flat_map(name => make(name, 20)) + empty_folders(["cy"]), minute_settings)
   Volume.act(fill("cy", 10))
-  monitor.run_each_second(1s)
+  watcher.run_each_second(1s)
   saves = names.flat_map(name => save(name, 20))
   var rng = random.new(0)
-  if each(true, false) { act(saves) } else { monitor.race(edit rng, saves) }
-  monitor.run_each_second(1s)
-  expect monitor.growth_of(".") == ["10", "cy 10"]
-  for name in names { expect monitor.growth_of(name) == ["0"] }
+  if each(true, false) { act(saves) } else { watcher.race(edit rng, saves) }
+  watcher.run_each_second(1s)
+  expect watcher.growth_of(".") == ["10", "cy 10"]
+  for name in names { expect watcher.growth_of(name) == ["0"] }
 }
 
 test "a new file is blamed where it's written, though another folder has just saved one" {
-  var monitor = start(empty_folders(["ann", "bob"]) + [fill("ann", 100)], minute_settings)
+  var watcher = start(empty_folders(["ann", "bob"]) + [fill("ann", 100)], minute_settings)
   act(save("ann", 100) + [fill("bob", 100)])
-  monitor.run_each_second(10s)
-  expect monitor.growth_of(".") == ["100", "bob 100"] and monitor.growth_of("ann") == ["0"]
+  watcher.run_each_second(10s)
+  expect watcher.growth_of(".") == ["100", "bob 100"] and watcher.growth_of("ann") == ["0"]
   expect surges().size == 1 and surges()[0].ends_with(": 100.0 MiB in bob")
 }
 
 test "a rescan tells a removal and a new file from a rename" {
-  var monitor =
+  var watcher =
     start(empty_folders(["p", "p/ann", "p/bob"]) + [fill("p/ann", 100)], minute_settings)
   is_renamed = each(false, true)
   Volume.max_events = 0
@@ -1840,8 +1866,8 @@ test "a rescan tells a removal and a new file from a rename" {
       [:remove("p/ann/data"), fill("p/bob", 100)]
     }
   )
-  monitor.run_each_second(10s)
-  expect ["p/ann", "p/bob", "."].map(folder => monitor.growth_of(folder)[0])
+  watcher.run_each_second(10s)
+  expect ["p/ann", "p/bob", "."].map(folder => watcher.growth_of(folder)[0])
     == if is_renamed { ["0", "0", "0"] } else { ["-100", "100", "0"] }
   expect surges().size == if is_renamed { 0 } else { 1 }
 }
@@ -1856,43 +1882,43 @@ const linked = empty_folders(["cache", "ann", "cy"]) + build_linked(100)
 const linked_folders: List<Action> = [:remove("cache/out"), :remove("ann/out")]
 
 test "a clean rebuild of a hard-linked file isn't blamed, whichever name is removed first" {
-  var monitor = start(linked, minute_settings)
+  var watcher = start(linked, minute_settings)
   act(each(linked_folders, linked_folders.reversed()))
-  monitor.catch_up()
+  watcher.catch_up()
   act(build_linked(100) + [fill("cy", 10)])
-  monitor.run_each_second(10s)
-  expect monitor.growth_of(".") == ["10", "cy 10"] and surges().is_empty()
-  expect monitor.growth_of("ann") == ["0"] and monitor.growth_of("cache") == ["0"]
+  watcher.run_each_second(10s)
+  expect watcher.growth_of(".") == ["10", "cy 10"] and surges().is_empty()
+  expect watcher.growth_of("ann") == ["0"] and watcher.growth_of("cache") == ["0"]
 }
 
-test "nor is one whose names are all under a folder that's removed" {
+test "a rebuilt file isn't blamed if its hard links are all under a folder that's removed" {
   target = [Action.make_folder("target")] + build_linked(100, "target/deps", "target/bin")
-  var monitor = start(empty_folders(["cy"]) + target, minute_settings)
+  var watcher = start(empty_folders(["cy"]) + target, minute_settings)
   Volume.act(:remove("target"))
-  monitor.catch_up()
+  watcher.catch_up()
   act(target + [fill("cy", 10)])
-  monitor.run_each_second(10s)
-  expect monitor.growth_of(".") == ["10", "cy 10"] and surges().is_empty()
+  watcher.run_each_second(10s)
+  expect watcher.growth_of(".") == ["10", "cy 10"] and surges().is_empty()
 }
 
 test "a hard-linked file that's rebuilt larger is blamed once, for the difference" {
-  var monitor = start(linked, minute_settings)
+  var watcher = start(linked, minute_settings)
   act(each(linked_folders, linked_folders.reversed()))
-  monitor.catch_up()
+  watcher.catch_up()
   act(build_linked(160))
-  monitor.run_each_second(10s)
-  expect monitor.growth_of(".") is ["60", "cache/out 60" | "ann/out 60"]
+  watcher.run_each_second(10s)
+  expect watcher.growth_of(".") is ["60", "cache/out 60" | "ann/out 60"]
   expect surges().size == 1 and surges()[0].starts_with("sudden growth of 60.0 MiB ")
   expect surges()[0].cut(':').1 is some(" 60.0 MiB in cache/out" | " 60.0 MiB in ann/out")
 }
 
 test "a hard link that's rebuilt as a separate file is growth" {
-  var monitor = start(linked, minute_settings)
+  var watcher = start(linked, minute_settings)
   Volume.act(:remove("ann/out"))
-  monitor.catch_up()
+  watcher.catch_up()
   act(make("ann/out", 100))
-  monitor.run_each_second(10s)
-  expect monitor.growth_of(".") == ["100", "ann/out 100"]
+  watcher.run_each_second(10s)
+  expect watcher.growth_of(".") == ["100", "ann/out 100"]
   expect surges().size == 1 and surges()[0].ends_with(": 100.0 MiB in ann/out")
 }
 
@@ -1923,7 +1949,7 @@ test "however files are linked, a rebuild is blamed and logged for just what it 
   })
 
   sizes = List.filled_by(4, _ => 50 + rng.below(50))
-  var monitor = start(build_all(edit rng, names, sizes), minute_settings)
+  var watcher = start(build_all(edit rng, names, sizes), minute_settings)
   before = Volume.fresh_scan()
   Volume.max_events = if loses_events { 0 } else { 1000 }
   var removed = if removes_folders { copy build_folders } else { names.flat_map(paths => paths) }
@@ -1935,74 +1961,75 @@ test "however files are linked, a rebuild is blamed and logged for just what it 
   // The watcher catches up at any points, and a few steps end meanwhile.
   for at, action in actions + [fill(extra, 10)] {
     Volume.act(action)
-    if rng.below(3) == 0 { monitor.catch_up() }
+    if rng.below(3) == 0 { watcher.catch_up() }
     if at % 5 == 4 { _ = tasks.sleep(500ms) }
   }
 
-  monitor.run_each_second(10s)
+  watcher.run_each_second(10s)
   grown = Map.of_pairs(Volume.fresh_scan()
     .map((path, now) => { (path, now.in_files - before[path].in_files) }))
 
   for path, change in grown {
-    found = growth.measure(monitor.tracker.tree, monitor.find(path).0, path, 0)
+    tree = watcher.tracker().tree
+    found = growth.measure(tree, tree.find(path) else panic("it's on the disk"), path, 0)
     expect found.total == change and found.causes.all(cause => cause.growth <= grown[cause.path])
   }
 
-  if not adds { expect monitor.growth_of(".") == ["10", "{extra} 10"] }
+  if not adds { expect watcher.growth_of(".") == ["10", "{extra} 10"] }
   if grown[""] < 50 * mib { expect surges().is_empty() }
 }
 
 test "a folder loses a linked file when it loses its own name, and not with the file's last" {
-  var monitor = start(linked, minute_settings)
+  var watcher = start(linked, minute_settings)
   Volume.act(:remove("ann/out/data"))
   is_soon = each(true, false)
-  monitor.run_each_second(if is_soon { 1s } else { 4s })
+  watcher.run_each_second(if is_soon { 1s } else { 4s })
   Volume.act(:remove("cache/out/data"))
-  monitor.run_each_second(2s)
+  watcher.run_each_second(2s)
   Volume.act(fill("ann/out", 100))
-  monitor.run_each_second(2s)
-  expect monitor.growth_of("ann") == ["0"] and monitor.growth_of("cache") == ["-100"]
-  expect monitor.growth_of("ann", last: 3s) == ["100", "ann/out 100"]
+  watcher.run_each_second(2s)
+  expect watcher.growth_of("ann") == ["0"] and watcher.growth_of("cache") == ["-100"]
+  expect watcher.growth_of("ann", last: 3s) == ["100", "ann/out 100"]
   expect surges().size == if is_soon { 0 } else { 1 }
 }
 
 test "a linked file's removal doesn't count where it had been moved from" {
-  var monitor = start(linked, minute_settings)
+  var watcher = start(linked, minute_settings)
   Volume.max_events = each(0, 1000)
   for action in [Action.move("ann/out/data", "cy/data"), :remove("cy/data"), :remove("cache/out")] {
     Volume.act(action)
-    monitor.run_each_second(2s)
+    watcher.run_each_second(2s)
   }
 
-  expect ["ann", "cy", "cache"].map(folder => monitor.growth_of(folder)[0]) == ["0", "-100", "-100"]
+  expect ["ann", "cy", "cache"].map(folder => watcher.growth_of(folder)[0]) == ["0", "-100", "-100"]
 }
 
 test "a linked file's rebuild isn't logged just because a line has counted its removal" {
-  var monitor = start(
+  var watcher = start(
     empty_folders(["cache", "ann", "old"]) + build_linked(100) + [fill("old", 500)],
     minute_settings,
   )
   act(linked_folders + [:remove("old"), fill("cache", 160), fill("ann", 170)])
-  monitor.run_each_second(1s)
+  watcher.run_each_second(1s)
   for action in build_linked(100) {
     Volume.act(action)
-    monitor.catch_up()
+    watcher.catch_up()
     _ = tasks.sleep(500ms)
   }
 
-  monitor.run_each_second(10s)
+  watcher.run_each_second(10s)
   expect surges().map(line => Text(line.cut(':').1 else ""))
     == [" 70.0 MiB in ann", " 60.0 MiB in cache"]
 }
 
 test "a linked file's rebuild isn't growth whichever of its folders is skipped, or after a move" {
-  var monitor = start(linked, minute_settings)
+  var watcher = start(linked, minute_settings)
   act(linked_folders + build_linked(100) + [fill("cy", 10)])
-  monitor.run_each_second(1s)
-  expect monitor.lines(whole_growth, [each("ann", "cache")])[2..] == ["10.0 MiB cy"]
+  watcher.run_each_second(1s)
+  expect watcher.lines(whole_growth, [each("ann", "cache")])[2..] == ["10.0 MiB cy"]
   Volume.act(:move(each("ann/out", "cache/out"), "cy/out"))
-  monitor.run_each_second(1s)
-  expect monitor.growth_of(".") == ["10", "cy 10"]
-  monitor.run_each_second(1m)
-  expect monitor.tracker.tree.growth_since(0).is_empty()
+  watcher.run_each_second(1s)
+  expect watcher.growth_of(".") == ["10", "cy 10"]
+  watcher.run_each_second(1m)
+  expect watcher.tracker().tree.growth_since(0).is_empty()
 }
