@@ -1,3 +1,4 @@
+// Helpers that run a whole watcher on a fake volume, and then its tests.
 import random
 import system { FakeLog }
 import tasks
@@ -6,11 +7,15 @@ import ./fake_volume { Action, FakeVolume, is_within, top }
 import ./tracking { act, sample }
 import ./usage { Usage }
 import ./volume { Volume }
+import ./monitor_tests/disks {
+  Rebuild, build, clean, empty_folders, fill, homes, lose_events, make, mib, project, replacement,
+  save, short_paths, users,
+}
 
 with Volume = FakeVolume.new(), Log = FakeLog.new()
 
 // A step is a second.
-const settings = Settings {
+pub const settings = Settings {
   top_path: "/work",
   budgets: [],
   audit_rate: 0,
@@ -18,24 +23,50 @@ const settings = Settings {
   surge: 100_000,
 }
 
-// A step is 30 seconds.
-const hour_settings = Settings { ..settings, window: 1h, surge: 50 * mib }
+// A step is half a second.
+pub const minute_settings = Settings { ..settings, window: 1m, surge: 50 * mib }
 
-fn rule(folder: Str, limit: ByteCount) -> Rule { Rule { folder, limit } }
+// A step is 30 seconds.
+pub const hour_settings = Settings { ..settings, window: 1h, surge: 50 * mib }
+
+pub fn rule(folder: Str, limit: ByteCount) -> Rule { Rule { folder, limit } }
+
+// Each folder in home has a budget of 100 MiB.
+pub const home_settings = Settings {
+  ..hour_settings,
+  surge: 1 << 30,
+  budgets: [rule("home/*", 100 * mib)],
+}
 
 // A monitor, with the methods that tests in other files can use.
-data Watcher { monitor: Monitor }
+pub data Watcher { monitor: Monitor }
 
 // It has yet to scan.
-fn Watcher.new(chosen: Settings) -> Watcher { Watcher { monitor: Monitor.new(top, chosen) } }
+pub fn Watcher.new(chosen: Settings) -> Watcher { Watcher { monitor: Monitor.new(top, chosen) } }
+
+// Sets up the disk and scans it. The watcher's history begins then, and `pause` goes by.
+pub fn start(disk: List<Action>, chosen: Settings = settings, pause: Duration = 1s) -> Watcher {
+  act(disk)
+  var watcher = Watcher.new(chosen)
+  watcher.catch_up()
+  _ = tasks.sleep(pause)
+  watcher
+}
+
+// The watcher has run for an hour with nothing changing, and a step has just ended.
+pub fn start_quiet_hour(disk: List<Action>, chosen: Settings) -> Watcher {
+  var watcher = start(disk, chosen, pause: 0s)
+  expect watcher.alarms_in(1h).is_empty()
+  watcher
+}
 
 // How much the watcher gets done each time that it runs.
 // - `caught_up` takes in all that has happened.
 // - `behind` sees it all but never catches up, so nothing that lost its name is given up.
 // - `flat_out` has as many rounds as a real watcher has in a second, which runaway files need.
-type Pace = caught_up | behind | flat_out
+pub type Pace = caught_up | behind | flat_out
 
-fn Watcher.work(edit self, pace: Pace) {
+pub fn Watcher.work(edit self, pace: Pace) {
   match pace {
     :caught_up => @catch_up()
     :behind => @monitor.run_round(Events { changes: Volume.take_events(), is_all: false })
@@ -43,14 +74,16 @@ fn Watcher.work(edit self, pace: Pace) {
   }
 }
 
-fn Watcher.run_one_round(edit self) { @monitor.run_round(Events { changes: Volume.take_events() }) }
+pub fn Watcher.run_one_round(edit self) {
+  @monitor.run_round(Events { changes: Volume.take_events() })
+}
 
-fn Watcher.catch_up(edit self) {
+pub fn Watcher.catch_up(edit self) {
   for _ in 0..4 { @run_one_round() }
 }
 
 // Runs as each second begins. So the watcher has yet to notice the last one's end.
-fn Watcher.run_each_second(edit self, time: Duration, pace: Pace = :caught_up) {
+pub fn Watcher.run_each_second(edit self, time: Duration, pace: Pace = :caught_up) {
   for _ in 0..time / 1s {
     @work(pace)
     _ = tasks.sleep(1s)
@@ -58,7 +91,12 @@ fn Watcher.run_each_second(edit self, time: Duration, pace: Pace = :caught_up) {
 }
 
 // Runs just after these changes, and then once as each step ends, including the last.
-fn Watcher.run_each_step(edit self, time: Duration, after: [Action] = [], pace: Pace = :caught_up) {
+pub fn Watcher.run_each_step(
+  edit self,
+  time: Duration,
+  after: [Action] = [],
+  pace: Pace = :caught_up,
+) {
   step = @monitor.settings.window / 120
   act(after)
   @work(pace)
@@ -68,39 +106,32 @@ fn Watcher.run_each_step(edit self, time: Duration, after: [Action] = [], pace: 
   }
 }
 
-// Sets up the disk and scans it. The watcher's history begins then, and `pause` goes by.
-fn start(disk: List<Action>, chosen: Settings = settings, pause: Duration = 1s) -> Watcher {
-  act(disk)
-  var watcher = Watcher.new(chosen)
-  watcher.catch_up()
-  _ = tasks.sleep(pause)
-  watcher
+// Others act at any point in the watcher's work, for a step.
+pub fn Watcher.race(edit self, edit rng: random.Rng, actions: [Action]) {
+  for action in actions { Volume.upcoming.push_back((rng.below(6), action)) }
+  while not Volume.upcoming.is_empty() { @run_one_round() }
+  _ = tasks.sleep(1s)
 }
 
-// The watcher has run for an hour with nothing changing, and a step has just ended.
-fn start_quiet_hour(disk: List<Action>, chosen: Settings) -> Watcher {
-  var watcher = start(disk, chosen, pause: 0s)
-  expect watcher.alarms_in(1h).is_empty()
-  watcher
+// Catches up after each change, and ends by writing 10 MiB in p/logs.
+pub fn Watcher.follow(edit self, changes: List<Action>) {
+  for change in changes + [fill("p/logs", 10)] {
+    Volume.act(change)
+    @run_each_second(1s)
+  }
 }
 
-fn Watcher.ask(self, question: Question) -> Reply {
+// Mostly a step or so, but sometimes the watcher is held up for longer than its whole window.
+pub fn random_pause(edit rng: random.Rng) -> Duration {
+  1ms * (1 + rng.below([300, 1500, 1500, 30_000, 200_000][rng.below(5)]))
+}
+
+pub fn Watcher.ask(self, question: Question) -> Reply {
   @monitor.answer(question, :bytes, is_current: true)
 }
 
-// How long ago its history began.
-fn Watcher.elapsed(self) -> Duration { @monitor.timeline.elapsed }
-
-fn Watcher.all_gauges(self) -> read Gauges { @monitor.gauges }
-
-fn Watcher.warnings_if_behind(self) -> List<Text> {
-  @monitor.answer(:budgets, :bytes, is_current: false).warnings()
-}
-
-fn Watcher.tracker(self) -> read Tracker { @monitor.tracker }
-
 // The lines of an answer, with single spaces between the columns.
-fn Watcher.lines(
+pub fn Watcher.lines(
   self,
   take question: Question,
   skips: List<Text> = [],
@@ -109,6 +140,50 @@ fn Watcher.lines(
   :report(text, _) =
     @monitor.answer(question.without(skips), units, is_current: true) else panic("it was refused")
   text.lines().map(line => line.words().list().join(" "))
+}
+
+pub const whole_growth = Question.growth(".", none)
+
+// The total, and then each row.
+pub fn Watcher.growth_of(self, name: Str, last: Duration = forever) -> List<Text> {
+  (folder, path) = @monitor.find(name)
+  found = growth.measure(@monitor.tracker.tree, folder, path, @monitor.timeline.first_tick_of(last))
+  rows = found.causes.map(cause => "{cause.path} {F64(cause.growth) / F64(mib)}")
+  ["{F64(found.total) / F64(mib)}"] + rows
+}
+
+pub fn Watcher.rows(self) -> List<Row> {
+  @monitor.gauges.rows(@monitor.tracker.tree, @monitor.timeline)
+}
+
+pub fn Watcher.set_budgets(edit self, budgets: List<Rule>) {
+  @monitor.gauges.set_rules(Rules.new(budgets), @monitor.tracker.tree, @monitor.timeline)
+}
+
+pub fn Watcher.tracker(self) -> read Tracker { @monitor.tracker }
+
+// How long ago its history began.
+pub fn Watcher.elapsed(self) -> Duration { @monitor.timeline.elapsed }
+
+pub fn Watcher.all_gauges(self) -> read Gauges { @monitor.gauges }
+
+pub fn surges() -> List<Text> { Log.lines.filter(line => line.contains("sudden")) }
+
+pub fn alarms() -> List<Text> { Log.lines.filter(line => line.starts_with("budget ")) }
+
+// How many lines of the log say that events were lost.
+pub fn losses() -> Int { Log.lines.count(line => line.contains("events were lost")) }
+
+// Returns the alarms that are logged meanwhile.
+pub fn Watcher.alarms_in(
+  edit self,
+  time: Duration,
+  after: [Action] = [],
+  pace: Pace = :caught_up,
+) -> List<Text> {
+  count = alarms().size
+  @run_each_step(time, after, pace)
+  alarms()[count..]
 }
 
 test "totals are given for any folder of the tree" {
@@ -227,11 +302,6 @@ test "a move fills the budget of the folder that it goes to, but never the whole
   expect watcher.lines(:budgets, units: :bytes)[2].ends_with("in 1s b")
 }
 
-// Mostly a step or so, but sometimes the watcher is held up for longer than its whole window.
-fn random_pause(edit rng: random.Rng) -> Duration {
-  1ms * (1 + rng.below([300, 1500, 1500, 30_000, 200_000][rng.below(5)]))
-}
-
 // The fresh scans from one step in which the watcher ran. The first is from when it began.
 data Step { began: Duration, scans: List<Map<Text, Usage>> }
 
@@ -328,36 +398,6 @@ test "a budget that has filled steadily for a window runs out just when its line
   }
 }
 
-const mib = 1 << 20
-
-// Makes the folder's file, which is called data, occupy this much. Half of each of the
-// fake's files is a hole.
-fn fill(folder: Str, mibs: Int) -> Action { :write("{folder}/data", 2 * mibs * mib) }
-
-fn build(mibs: Int = 100, folder: Str = "p/build", inner: Str = "obj") -> List<Action> {
-  [:make_folder(folder), :make_folder("{folder}/{inner}"), fill("{folder}/{inner}", mibs)]
-}
-
-const clean: List<Action> = [:remove("p/build")]
-
-const project = empty_folders(["p", "p/logs", "q"]) + build()
-
-// Catches up after each change, and ends by writing 10 MiB in p/logs.
-fn Watcher.follow(edit self, changes: List<Action>) {
-  for change in changes + [fill("p/logs", 10)] {
-    Volume.act(change)
-    @run_each_second(1s)
-  }
-}
-
-// The total, and then each row.
-fn Watcher.growth_of(self, name: Str, last: Duration = forever) -> List<Text> {
-  (folder, path) = @monitor.find(name)
-  found = growth.measure(@monitor.tracker.tree, folder, path, @monitor.timeline.first_tick_of(last))
-  rows = found.causes.map(cause => "{cause.path} {F64(cause.growth) / F64(mib)}")
-  ["{F64(found.total) / F64(mib)}"] + rows
-}
-
 test "a rebuilt folder isn't blamed, whether it's made in place or renamed into place" {
   var watcher = start(project + sample)
   watcher.follow(
@@ -421,8 +461,6 @@ test "a removal only counts against a rebuilt folder while it's within the perio
   expect watcher.growth_of("p/build") == ["100", "p/build/obj 100"]
 }
 
-fn surges() -> List<Text> { Log.lines.filter(line => line.contains("sudden")) }
-
 test "the log of sudden growth doesn't blame a rebuilt folder" {
   var watcher = start(project + sample)
   watcher.follow(clean + build())
@@ -440,13 +478,6 @@ test "a subfolder that leaves before its parent is renamed into place inherits n
 
   watcher.follow([])
   expect watcher.growth_of("p/build") == ["-100"] and watcher.growth_of("q") == ["100", "q/obj 100"]
-}
-
-// From now on every event is lost, and no inode number is used again. So whatever is replaced stays
-// counted until the rescan ends.
-fn lose_events() {
-  Volume.reuses_inodes = false
-  Volume.max_events = 0
 }
 
 test "a rebuild that's found in the middle of a long rescan is logged for just what it added" {
@@ -592,21 +623,6 @@ test "a file that's found to be replaced in the middle of a long rescan isn't lo
   expect surges().is_empty()
 }
 
-type Rebuild = whole_folder | same_name | new_name | renamed_over
-
-// Replaces the file that `fill` wrote in the last of these folders, each of which is in the one
-// before. `whole_folder` makes them all again.
-fn replacement(way: Rebuild, nested: [Text], mibs: Int) -> List<Action> {
-  folder = nested[nested.size - 1]
-  (data, other) = ("{folder}/data", "{folder}/other")
-  match way {
-    :whole_folder => [Action.remove(nested[0])] + empty_folders(nested) + [fill(folder, mibs)]
-    :same_name => [:remove(data), fill(folder, mibs)]
-    :new_name => [:remove(data), :write(other, 2 * mibs * mib)]
-    :renamed_over => [:write(other, 2 * mibs * mib), :move(other, data)]
-  }
-}
-
 type Mibs = Int where 0 <= it <= 2000
 
 test "however a build is replaced during a rescan, the log has just what it added" (
@@ -693,12 +709,6 @@ test "the whole disk gets an estimate when it's refilling too" {
   expect watcher.lines(:budgets, units: :bytes)[1]
     == "107520 10000000 61440000 in 9m 39s (whole disk)"
 }
-
-const users = empty_folders(["p", "p/ann", "p/bob", "p/cy"])
-
-fn empty_folders(paths: [Text]) -> List<Action> { paths.map(path => Action.make_folder(path)) }
-
-fn make(folder: Str, mibs: Int) -> List<Action> { [:make_folder(folder), fill(folder, mibs)] }
 
 // A watcher that saw the 200 MiB in p/ann/old removed a minute ago.
 fn after_cleanup(others: List<Action> = []) -> Watcher {
@@ -952,13 +962,6 @@ test "each outermost folder's sudden growth is logged just once, whatever is rem
   }
 }
 
-// Others act at any point in the watcher's work, for a step.
-fn Watcher.race(edit self, edit rng: random.Rng, actions: [Action]) {
-  for action in actions { Volume.upcoming.push_back((rng.below(6), action)) }
-  while not Volume.upcoming.is_empty() { @run_one_round() }
-  _ = tasks.sleep(1s)
-}
-
 test "whatever came before, moving folders logs nothing and gives the whole tree no estimate" (
   seed: u32,
   has_short_queue: Bool,
@@ -985,15 +988,6 @@ test "whatever came before, moving folders logs nothing and gives the whole tree
   }
 }
 
-const homes = empty_folders(["home", "home/ann", "home/bob"])
-
-// Each folder in home has a budget of 100 MiB.
-const home_settings = Settings {
-  ..hour_settings,
-  surge: 1 << 30,
-  budgets: [rule("home/*", 100 * mib)],
-}
-
 // The name and the size of each folder's budget.
 fn Watcher.limits(self) -> List<Text> {
   @rows().map(row => match row.budget {
@@ -1018,16 +1012,6 @@ test "a folder that arrives full has risen from nothing, over all the pattern's 
   var watcher = start_quiet_hour(homes, home_settings)
   watcher.run_each_step(each(0s, 1m), after: make("home/al", 60))
   expect watcher.lines(:budgets)[1] == "60.0 MiB 100.0 MiB 720.0 MiB in 3m 19s home/al"
-}
-
-// Every path that the sample and the fake's random actions can make, to two levels.
-fn short_paths() -> List<Text> {
-  names: List<Text> = ["a", "b", "c", "big"]
-  names + names.flat_map(outer => names.map(inner => "{outer}/{inner}"))
-}
-
-fn Watcher.rows(self) -> List<Row> {
-  @monitor.gauges.rows(@monitor.tracker.tree, @monitor.timeline)
 }
 
 // Both get the same events, and leave the same watches, since they do the same work.
@@ -1086,10 +1070,6 @@ test "a budget's lowest level is the one that looking at every budget in every r
       }
     }
   }
-}
-
-fn Watcher.set_budgets(edit self, budgets: List<Rule>) {
-  @monitor.gauges.set_rules(Rules.new(budgets), @monitor.tracker.tree, @monitor.timeline)
 }
 
 test "a folder that's made later has the history of every pattern that has covered its path" {
@@ -1185,23 +1165,6 @@ test "check lists the budgets that aren't fine: used up first, then soonest, the
   expect watcher.ask(:check) == :report("", [])
   watcher.run_each_step(0s, after: crowded.flat_map(((name, mibs)) => make(name, mibs)))
   expect watcher.checked() == ["d", "e", "f", "b", "c"]
-}
-
-// How many lines of the log say that events were lost.
-fn losses() -> Int { Log.lines.count(line => line.contains("events were lost")) }
-
-fn alarms() -> List<Text> { Log.lines.filter(line => line.starts_with("budget ")) }
-
-// Returns the alarms that are logged meanwhile.
-fn Watcher.alarms_in(
-  edit self,
-  time: Duration,
-  after: [Action] = [],
-  pace: Pace = :caught_up,
-) -> List<Text> {
-  count = alarms().size
-  @run_each_step(time, after, pace)
-  alarms()[count..]
 }
 
 const bob_is_fine = "budget home/bob is fine again"
@@ -1560,8 +1523,6 @@ test "totals with skips are those of a fresh scan that never enters the skipped 
   }
 }
 
-const whole_growth = Question.growth(".", none)
-
 test "a skipped folder's removals don't hide growth, but one that's gone can't be skipped" {
   var watcher = start(scratch)
   act([:remove("tmp/old"), :make_folder("home/bob/run"), fill("home/bob/run", 40)])
@@ -1806,9 +1767,6 @@ test "a log that's written nonstop without growing costs ever fewer rescans" {
   expect losses() == count
 }
 
-// A step is half a second.
-const minute_settings = Settings { ..settings, window: 1m, surge: 50 * mib }
-
 test "a moved file isn't new because its old name was briefly used again" {
   is_recent = each(false, true)
   old_file: List<Action> = if is_recent { [] } else { [fill("ann", 100)] }
@@ -1825,11 +1783,6 @@ test "a moved file isn't new because its old name was briefly used again" {
     expect lines[0].starts_with("The tree grew by {if is_recent { 110 } else { 10 }}.0 MiB ")
     expect lines[2..] == [if is_recent { "100.0 MiB bob" } else { "10.0 MiB cy" }]
   }
-}
-
-// Saves a folder's file by renaming a copy over it.
-fn save(folder: Str, mibs: Int) -> List<Action> {
-  [:write("{folder}/copy", 2 * mibs * mib), :move("{folder}/copy", "{folder}/data")]
 }
 
 test "folders that save a file aren't blamed, though each copy gets the last one's number" {
@@ -2032,4 +1985,8 @@ test "a linked file's rebuild isn't growth whichever of its folders is skipped, 
   expect watcher.growth_of(".") == ["10", "cy 10"]
   watcher.run_each_second(1m)
   expect watcher.tracker().tree.growth_since(0).is_empty()
+}
+
+fn Watcher.warnings_if_behind(self) -> List<Text> {
+  @monitor.answer(:budgets, :bytes, is_current: false).warnings()
 }
