@@ -1,4 +1,4 @@
-// Helpers that run a whole watcher on a fake volume, and then its tests.
+// Helpers that run a whole watcher on a fake volume. Its tests are in monitor_tests/, by subject.
 import random
 import system { FakeLog }
 import tasks
@@ -184,37 +184,6 @@ pub fn Watcher.alarms_in(
   count = alarms().size
   @run_each_step(time, after, pace)
   alarms()[count..]
-}
-
-test "totals are given for any folder of the tree" {
-  watcher = start(sample)
-  expect watcher.ask(:totals("/work/a/big", 1))
-    == :report("OCCUPIED  APPARENT  FOLDER\n  500224   1000000  a/big\n", [])
-  expect watcher.ask(:totals("b/log", 1))
-    == :refused("no folder \"b/log\" has been found in /work", [])
-}
-
-test "an answer that may be stale or incomplete says so" {
-  expect Watcher.new(settings).warnings_if_behind()
-    == ["the first scan hasn't finished, so the totals are too low"]
-
-  Volume.max_watches = 2
-  expect start(sample + [:set_locked("b", true)]).warnings_if_behind() == [
-    "the watcher is still catching up, so the totals may be stale",
-    "the totals may be incomplete: couldn't read 1 folder, such as b (access is denied)",
-    "the totals may lag: polling 1 folder with no watch (is fs.inotify.max_user_watches too low?)",
-  ]
-  expect Log.lines.count(line => line.contains("max_user_watches")) == 1
-}
-
-test "a folder that can't be read is warned of even while it's being moved" {
-  var watcher = start(sample + [:set_locked("b", true)])
-  watcher.monitor.rescan()
-  Volume.upcoming.push_back((each(0..20), :move("b", "c")))
-  for _ in 0..4 {
-    watcher.run_one_round()
-    expect watcher.ask(:budgets).warnings().any(line => line.contains("couldn't read 1 folder"))
-  }
 }
 
 test "growth is put down to the deepest folder, for as long as it's recent" {
@@ -657,11 +626,6 @@ test "a file that's replaced as a step ends only holds up the log if it could ca
   _ = tasks.sleep(1s)
   watcher.catch_up()
   expect surges().size == if replaced == "b/log" { 1 } else { 0 }
-}
-
-test "a folder isn't flatly denied to exist, if it may be in one that can't be read" {
-  reply = start(sample + [:set_locked("a", true)]).ask(:totals("a/big", 1))
-  expect reply is :refused(_, [warning]) and warning.contains("read 1 folder, such as a")
 }
 
 const bob_settings = Settings { ..hour_settings, budgets: [rule("bob", 100 * mib)] }
@@ -1377,15 +1341,6 @@ test "a file that's replaced as a step ends only holds up an alarm if it decides
   expect alarms().size == if mibs == 1 { 1 } else { 0 }
 }
 
-test "check warns of a folder that can't be read, whether or not a budget is used up" {
-  mibs = each(0, 120)
-  watcher =
-    start(homes + [fill("home/ann", mibs), :set_locked("home/bob", true)], home_settings, pause: 0s)
-  expect watcher.ask(:check) is :report(text, [warning])
-    and text.is_empty() == (mibs == 0)
-    and warning.contains("couldn't read 1 folder")
-}
-
 test "a budget whose folder leaves and comes back within a step has risen from nothing" {
   var watcher = start_quiet_hour(homes + [fill("home/ann", 60)], home_settings)
 
@@ -1985,8 +1940,4 @@ test "a linked file's rebuild isn't growth whichever of its folders is skipped, 
   expect watcher.growth_of(".") == ["10", "cy 10"]
   watcher.run_each_second(1m)
   expect watcher.tracker().tree.growth_since(0).is_empty()
-}
-
-fn Watcher.warnings_if_behind(self) -> List<Text> {
-  @monitor.answer(:budgets, :bytes, is_current: false).warnings()
 }
