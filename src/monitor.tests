@@ -102,7 +102,7 @@ pub fn Watcher.run_each_step(
   }
 }
 
-// Others act at any point in the watcher's work, for a step.
+// Others act at any point in the watcher's work, and then a second goes by.
 pub fn Watcher.race(edit self, edit rng: random.Rng, actions: [Action]) {
   for action in actions { Volume.upcoming.push_back((rng.below(6), action)) }
   while not Volume.upcoming.is_empty() { @run_one_round() }

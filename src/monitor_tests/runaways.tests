@@ -1,6 +1,7 @@
 // Files that are written nonstop, and the events that they crowd out.
 import random
 import system { FakeLog }
+import tasks
 import ../fake_volume { Action, FakeVolume, top }
 import ../folder_names
 import ../monitor { Settings, Watcher, alarms, losses, rule, settings, start, surges }
@@ -74,14 +75,6 @@ test "however often events are lost, that's logged once in ten steps" {
 }
 
 test "wherever logs are written nonstop, moves are never growth" (seed: u32) {
-  move_among_runaway_logs(seed)
-}
-
-test "a folder isn't given up for moving between two others just as their polls end" {
-  move_among_runaway_logs(2_412_868_846)
-}
-
-fn move_among_runaway_logs(seed: u32) {
   var rng = random.new(seed)
   var watcher = start(users + sample)
   write_runaway_logs(edit rng)
@@ -101,6 +94,34 @@ fn move_among_runaway_logs(seed: u32) {
     expect watcher.tracker().tree.total(top).in_files == before
     expect watcher.tracker().tree.growth_since(first).all((_, growth) => growth == 0)
   }
+}
+
+test "a folder isn't given up for moving between two others just as their polls end" {
+  var watcher = start(users + sample)
+  (before, watched) = (watcher.tracker().tree.total(top).in_files, Volume.watch_count())
+  Volume.max_events = 2500
+  Volume.runaway = ["p/ann/log", "p/bob/log"]
+  watcher.work(:flat_out)
+  Volume.runaway = []
+
+  // Only every other round polls, so in one of these cases the folder isn't found in time.
+  if each(false, true) { watcher.run_one_round() }
+  _ = tasks.sleep(1s)
+  (first, second) = each(("p/ann/big", "p/bob/big"), ("p/bob/big", "p/ann/big"))
+  Volume.act(:move("a/big", first))
+  watcher.run_one_round()
+  expect Volume.watch_count() == watched - 2
+
+  // The next round watches both folders again, and the second move comes at any point in it.
+  Volume.upcoming.push_back((each(0..20), :move(first, second)))
+  for _ in 0..20 {
+    watcher.run_one_round()
+    expect watcher.tracker().tree.total(top).in_files == before
+    expect Volume.watch_count() == watched
+  }
+
+  expect tracking.totals(watcher.tracker()) == Volume.fresh_scan()
+  expect watcher.tracker().tree.growth_since(0).all((_, growth) => growth == 0)
 }
 
 test "a folder is polled for as long as its log grows, during a rescan too, and then watched again" {
