@@ -5,10 +5,9 @@
 part proofs/departed
 
 import ./accounts { Accounts, Owner, Removals, Site }
-import ./history { History, Tick }
+import ./history { History, Shares, Tick }
 import ./links { LinkedRemovals, LostName }
 import ./proofs/summing { one_if }
-import ./shares { Shares }
 import ./tenancies { Mark, Tenant }
 import ./usage { ByteCount }
 import ./volume { FolderId }

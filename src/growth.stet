@@ -22,7 +22,8 @@ pub fn measure(
   // Whichever folders it's put down to, the whole tree's growth is what the journal recorded.
   claim if start == tree.top and skipped.is_empty() { result.total == tree.journal.net(first) }
 
-  explain(tree, tree.growth_by_subtree(first, start, skipped), start, start_path)
+  shown = shares.shown(tree, tree.growth_since(first), start, skipped)
+  explain(tree, shares.by_subtree(tree, shown, skipped), start, start_path)
 }
 
 // What `measure` gives for each of these paths that has a folder.

@@ -1,6 +1,7 @@
 // Changes in occupied space over time.
 import ./proofs/summing { only_if }
 import ./usage { ByteCount }
+import ./volume { FolderId }
 
 // Time is counted in ticks, and changes within one tick are added up.
 pub type Tick = Int
@@ -10,6 +11,9 @@ pub type Tick = Int
 pub data Entry { tick: Tick, change: ByteCount, logged: ByteCount = 0 }
 
 pub data History { entries: List<Entry> = [] }
+
+// The net growth of the files that have, or had, their names in just these folders. Most have one.
+pub type Shares = Map<List<FolderId>, ByteCount>
 
 // The net change from a tick on.
 pub spec fn History.net(self, first: Tick) -> Int {

@@ -2,9 +2,8 @@
 //
 // A change is kept under its file and not under a folder. So it follows the file through any move,
 // and a move itself is never a change.
-import ./history { Entry, History, Tick, forget_each_before }
+import ./history { Entry, History, Shares, Tick, forget_each_before }
 import ./proofs/summing { only_if }
-import ./shares { Shares }
 import ./usage { ByteCount }
 import ./volume { FolderId, Inode }
 

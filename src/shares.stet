@@ -2,22 +2,64 @@
 //
 // A file's growth goes under just one of its names, so that it isn't named twice. But no folder may
 // then seem to have grown by more than it did, with every file that has a name in it counted.
+import ./hierarchy
+import ./history { Shares }
 import ./tree { Tree }
 import ./usage { ByteCount }
 import ./volume { FolderId }
 
-// The net growth of the files that have, or had, their names in just these folders. Most have one.
-pub type Shares = Map<List<FolderId>, ByteCount>
+// Leaves out the names that aren't within `subject` or are skipped. A file with no others keeps
+// one.
+pub fn shown(tree: Tree, all: Shares, subject: FolderId, skipped: Set<FolderId>) -> Shares {
+  claim result.values().sum() == all.values().sum()
 
-// The growth of each subtree.
-pub fn by_subtree(tree: Tree, shares: Shares) -> Map<FolderId, ByteCount> {
-  var totals = tree.sum_upward(by_folder(shares))
+  var growth = Map<List<FolderId>, ByteCount>()
+  for homes, change in all {
+    kept = homes.filter(home => homes.size == 1 or tree.is_shown(home, subject, skipped))
+    growth.get_or_insert(if kept.is_empty() { [homes[0]] } else { kept }, 0) += change
+  }
+
+  growth
+}
+
+// The net growth of all that's in each folder. What counts in or below a skipped one is left out.
+pub fn by_subtree(
+  tree: Tree,
+  shares: Shares,
+  skipped: Set<FolderId> = Set(),
+) -> Map<FolderId, ByteCount> {
+  claim if skipped.is_empty() { (result.get(tree.top) else 0) == shares.values().sum() }
+
+  // No folder in or below a skipped one has any growth to be named for.
+  claim every folder, _ in result {
+    every outer in skipped { not tree.encloses(outer, folder) }
+  }
+
+  var own = by_folder(shares)
+  if not skipped.is_empty() {
+    own.retain((folder, _) => not tree.is_within_any(folder, skipped))
+  }
+
+  spec kept = own.keys()
+  var totals = tree.sum_upward(own)
+  prove every folder, _ in totals {
+    every outer in skipped {
+      every inner in kept {
+        not (tree.encloses(outer, folder) and tree.encloses(folder, inner))
+      }
+    }
+  } by {
+    if tree.encloses(outer, folder) and tree.encloses(folder, inner) {
+      hierarchy.encloses_in_turn(tree.totals.folders, outer, folder, inner)
+    }
+  }
+
   limit(tree, shares, edit totals)
   totals
 }
 
 // Puts each share under one of its folders.
-pub fn by_folder(shares: Shares) -> Map<FolderId, ByteCount> {
+fn by_folder(shares: Shares) -> Map<FolderId, ByteCount> {
   claim result.values().sum() == shares.values().sum()
 
   emptied = emptied_folders(shares)
@@ -27,7 +69,7 @@ pub fn by_folder(shares: Shares) -> Map<FolderId, ByteCount> {
 }
 
 // Lowers the total of each subtree that has lost something that `by_folder` put outside it.
-pub fn limit(tree: Tree, shares: Shares, edit totals: Map<FolderId, ByteCount>) {
+fn limit(tree: Tree, shares: Shares, edit totals: Map<FolderId, ByteCount>) {
   claim totals.get(tree.top) == (old totals).get(tree.top)
   claim every folder, _ in totals { (old totals).has(folder) }
 

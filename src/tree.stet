@@ -8,14 +8,13 @@
 // at its second.
 import ./departed { Departed }
 import ./hierarchy { Hierarchy }
-import ./history { Tick }
+import ./history { Shares, Tick }
 import ./inodes { Inodes }
 import ./journal { Journal, ticks_kept }
 import ./links { Links }
 import ./names { Names, Node }
 import ./places { Place, with_linked_removals }
 import ./proofs/summing { only_if }
-import ./shares { Shares }
 import ./tenancies { Mark }
 import ./totals { Totals }
 import ./usage { ByteCount, Measure, Usage }
@@ -31,7 +30,7 @@ pub data Falls { shrunk: Set<FolderId> = Set(), displaced: Set<FolderId> = Set()
 
 pub type Tree {
   pub readonly top: FolderId,
-  totals: Totals,
+  pub readonly totals: Totals,
   names: Names,
   pub readonly inodes: Inodes = Inodes.new(),
   // Files to look at again, such as those that have lost a name and still have another.
@@ -178,90 +177,24 @@ pub fn Tree.advance_journal(edit self, now: Tick) {
   }
 }
 
-// The net growth of all that's in each folder, for a question about `subject`. What counts in
-// or below a skipped folder is left out.
-pub fn Tree.growth_by_subtree(
-  self,
-  first: Tick,
-  subject: FolderId,
-  skipped: Set<FolderId>,
-) -> Map<FolderId, ByteCount> {
-  claim if skipped.is_empty() { (result.get(@top) else 0) == @journal.net(first) }
-
-  // No folder in or below a skipped one has any growth to be named for.
-  claim every folder, _ in result {
-    every outer in skipped { not @encloses(outer, folder) }
-  }
-
-  var totals = Map<FolderId, ByteCount>()
-  shown = @shown_shares(@growth_since(first), subject, skipped)
-  var own = shares.by_folder(shown).entry_list()
-  if not skipped.is_empty() { own.retain(entry => not @is_within_any(entry.key, skipped)) }
-  for at, entry in own {
-    invariant (totals.get(@top) else 0) == own[..at].sum(each => each.value)
-    invariant every folder, _ in totals {
-      every outer in skipped { not @encloses(outer, folder) }
-    }
-
-    @add_upward(edit totals, entry.key, entry.value)
-    prove every folder, _ in totals {
-      every outer in skipped { not @encloses(outer, folder) }
-    } by {
-      if @encloses(outer, folder) and @encloses(folder, entry.key) {
-        hierarchy.encloses_in_turn(@totals.folders, outer, folder, entry.key)
-      }
-    }
-  }
-
-  shares.limit(self, shown, edit totals)
-  totals
-}
-
-// Leaves out the names that aren't within `subject` or are skipped. A file with no others keeps
-// one.
-fn Tree.shown_shares(self, all: Shares, subject: FolderId, skipped: Set<FolderId>) -> Shares {
-  claim result.values().sum() == all.values().sum()
-
-  var shown = Map<List<FolderId>, ByteCount>()
-  for homes, change in all {
-    kept = homes.filter(home => homes.size == 1 or @is_shown(home, subject, skipped))
-    shown.get_or_insert(if kept.is_empty() { [homes[0]] } else { kept }, 0) += change
-  }
-
-  shown
-}
-
-fn Tree.add_upward(
-  self,
-  edit totals: Map<FolderId, ByteCount>,
-  start: FolderId,
-  growth: ByteCount,
-) {
-  claim (totals.get(@top) else 0) == ((old totals).get(@top) else 0) + growth
-  claim every outer, _ in totals { (old totals).has(outer) or @encloses(outer, start) }
-
-  var next: FolderId? = start
-  while next is some(folder) {
-    invariant every outer, _ in totals { (old totals).has(outer) or @encloses(outer, start) }
-    invariant if next is some(outer) { @encloses(outer, start) }
-    invariant (totals.get(@top) else 0)
-      == ((old totals).get(@top) else 0) + only_if(next is none, Int(growth))
-
-    totals.get_or_insert(folder, 0) += growth
-    next = @parent(folder)
-    proof hierarchy.encloses_in_turn(@totals.folders, next else folder, folder, start)
-  }
-}
-
-// Adds what each folder has to all those above it.
+// Adds what each folder has to all those above it. This visits each just once, at any depth.
 pub fn Tree.sum_upward(self, take own: Map<FolderId, ByteCount>) -> Map<FolderId, ByteCount> {
-  for folder in reverse @enclosing(own.keys()) {
-    parent = @parent(folder) else continue
-    below = own[folder]
-    own.get_or_insert(parent, 0) += below
+  claim (result.get(@top) else 0) == (old own).values().sum()
+  claim every outer, _ in result { @totals.folders.encloses_any(outer, (old own).keys()) }
+
+  folders = @enclosing(own.keys())
+  var sums = Map.of(folders, folder => (folder, i128(0)))
+  for at, folder in reverse folders {
+    invariant own.values().sum() + (sums.get(@top) else 0) == (old own).values().sum()
+    invariant every left, _ in own { folders[..at].has(left) }
+    invariant every outer, _ in sums { folders.has(outer) }
+
+    amount = own.swap_remove(folder) else 0
+    sums[folder] += amount
+    if @parent(folder) is some(parent) { own.get_or_insert(parent, 0) += amount }
   }
 
-  own
+  sums
 }
 
 // For each subject, what `growth_since` gives for the names within it. However many there are, the
@@ -435,29 +368,46 @@ pub fn Tree.last_path(self, folder: FolderId) -> Text { @path(@enclosing([folder
 // Lists these folders and all those above them, once each, and each after its parent.
 pub fn Tree.enclosing(self, folders: [FolderId]) -> List<FolderId> {
   claim every outer in result { @totals.folders.encloses_any(outer, folders) }
+  claim every folder in folders { result.has(folder) }
+  claim @lists_parents_first(result)
 
   var found = Set<FolderId>()
-  for folder in folders {
+  for done, folder in folders {
     invariant every outer in found { @totals.folders.encloses_any(outer, folders) }
+    invariant every each in folders[..done] { found.has(each) }
+    invariant @lists_parents_first(found.keys())
 
     var climbed = List<FolderId>(), next: FolderId? = folder
     while next is some(at) and not found.has(at) {
       invariant every outer in climbed { @encloses(outer, folder) }
       invariant if next is some(outer) { @encloses(outer, folder) }
+      invariant (climbed.first() else next) == folder
+      invariant every i in 0..climbed.size {
+        @totals.folders.above(climbed[i]) == (climbed.get(i + 1) else next)
+      }
 
       climbed.push(at)
       next = @parent(at)
       proof hierarchy.encloses_in_turn(@totals.folders, next else at, at, folder)
     }
 
-    for at in reverse climbed {
+    for i, at in reverse climbed {
       invariant every outer in found { @totals.folders.encloses_any(outer, folders) }
+      invariant every each in folders[..done] { found.has(each) }
+      invariant @lists_parents_first(found.keys())
+      invariant if (climbed.get(i) else next) is some(above) { found.has(above) }
 
       found.add(at)
     }
   }
 
   found.keys()
+}
+
+spec fn Tree.lists_parents_first(self, folders: [FolderId]) -> Bool {
+  every at in 0..folders.size {
+    if @totals.folders.above(folders[at]) is some(parent) { folders[..at].has(parent) }
+  }
 }
 
 // Records the space that the folder itself occupies.
