@@ -22,7 +22,7 @@ pub fn measure(
   // Whichever folders it's put down to, the whole tree's growth is what the journal recorded.
   claim if start == tree.top and skipped.is_empty() { result.total == tree.journal.net(first) }
 
-  shown = shares.shown(tree, tree.growth_since(first), start, skipped)
+  shown = shares.shown(tree, shares.since(tree, first), start, skipped)
   explain(tree, shares.by_subtree(tree, shown, skipped), start, start_path)
 }
 
@@ -30,7 +30,7 @@ pub fn measure(
 pub fn measure_each(tree: Tree, paths: [Text], first: Tick) -> Map<Text, Growth> {
   if paths.is_empty() { return Map() }
   subjects = Map.of_pairs(paths.filter_map(path => (try tree.find(path), path)))
-  Map.of_pairs(tree.growth_within_each(first, Set.of(subjects.keys())).map((folder, within) => {
+  Map.of_pairs(shares.within_each(tree, first, Set.of(subjects.keys())).map((folder, within) => {
     (subjects[folder], explain(tree, shares.by_subtree(tree, within), folder, subjects[folder]))
   }))
 }

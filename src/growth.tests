@@ -83,9 +83,8 @@ type Baseline {
 fn allowed_growth(baselines: [Baseline], path: Str, first: Tick) -> Set<ByteCount> {
   var allowed = Set.of([Volume.fresh_scan()[path].in_files])
   for baseline in baselines.filter(each => each.first == first) {
-    shares =
-      baseline.folders.map(folder => if is_within(folder, path) { baseline.space } else { 0 })
-    allowed = Set.of(allowed.keys().flat_map(growth => shares.map(share => growth - share)))
+    parts = baseline.folders.map(folder => if is_within(folder, path) { baseline.space } else { 0 })
+    allowed = Set.of(allowed.keys().flat_map(growth => parts.map(each => growth - each)))
   }
 
   allowed
@@ -332,9 +331,9 @@ test "however a file and the folders around it move, nothing grows or shrinks" (
     moves.push(:move(file, "{folder}/{name}"))
   }
 
-  race(edit tracker, edit rng, moves, now => { expect now.tree.growth_since(0).is_empty() })
+  race(edit tracker, edit rng, moves, now => { expect shares.since(now.tree, 0).is_empty() })
   settle(edit tracker)
-  expect tracker.tree.growth_since(0).is_empty() and totals(tracker) == Volume.fresh_scan()
+  expect shares.since(tracker.tree, 0).is_empty() and totals(tracker) == Volume.fresh_scan()
 }
 
 test "a folder has grown if a file in it has, though the file has a name elsewhere too" {
@@ -420,8 +419,8 @@ test "whatever else comes and goes under their names, moving files changes no gr
     // The watcher is behind for some of them, and races with the rest.
     for _ in 0..rng.below(6) { Volume.act(shuffle(edit rng, edit taken, edit empty)) }
     actions = List.filled_by(rng.below(4), _ => shuffle(edit rng, edit taken, edit empty))
-    race(edit tracker, edit rng, actions, now => { expect now.tree.growth_since(0).is_empty() })
+    race(edit tracker, edit rng, actions, now => { expect shares.since(now.tree, 0).is_empty() })
     settle(edit tracker)
-    expect tracker.tree.growth_since(0).is_empty() and totals(tracker) == Volume.fresh_scan()
+    expect shares.since(tracker.tree, 0).is_empty() and totals(tracker) == Volume.fresh_scan()
   }
 }

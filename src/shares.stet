@@ -1,12 +1,63 @@
-// Divides growth among folders, when hard-linked files count in several.
+// Gathers recent growth, and divides it among folders, when hard-linked files count in several.
 //
 // A file's growth goes under just one of its names, so that it isn't named twice. But no folder may
 // then seem to have grown by more than it did, with every file that has a name in it counted.
 import ./hierarchy
-import ./history { Shares }
+import ./history { Shares, Tick }
 import ./tree { Tree }
 import ./usage { ByteCount }
 import ./volume { FolderId }
+
+// The net growth from a tick on of the files that are there, and of the removed ones.
+pub fn since(tree: Tree, first: Tick) -> Shares {
+  claim result.values().sum() == tree.journal.net(first)
+
+  var growth = tree.journal.shares_since(first, inode => tree.homes(inode))
+  departed = departed_since(tree, first).entry_list()
+  for at, entry in departed {
+    invariant growth.values().sum()
+      == tree.journal.net_of_files(first) + departed[..at].sum(each => each.value)
+
+    growth.get_or_insert(entry.key, 0) += entry.value
+  }
+
+  growth
+}
+
+fn departed_since(tree: Tree, first: Tick) -> Shares {
+  claim result.values().sum() == tree.journal.net(first) - tree.journal.net_of_files(first)
+
+  tree.read_departed(departed => departed.shares_since(first))
+}
+
+// For each subject, what `since` gives for the names within it. However many there are, the
+// journal is only gone through once.
+pub fn within_each(tree: Tree, first: Tick, subjects: Set<FolderId>) -> Map<FolderId, Shares> {
+  var growth = Map.of(subjects.keys(), subject => (subject, Map<List<FolderId>, ByteCount>()))
+  for homes, change in since(tree, first) {
+    var within = Map<FolderId, List<FolderId>>()
+    for home in homes {
+      for subject in those_around(tree, home, subjects) {
+        within.get_or_insert(subject, []).push(home)
+      }
+    }
+
+    for subject, inside in within { growth[subject].get_or_insert(inside, 0) += change }
+  }
+
+  growth
+}
+
+// Those of `outer` that are this folder, or are above it.
+fn those_around(tree: Tree, folder: FolderId, outer: Set<FolderId>) -> List<FolderId> {
+  var found = List<FolderId>(), next: FolderId? = folder
+  while next is some(at) {
+    if outer.has(at) { found.push(at) }
+    next = tree.parent(at)
+  }
+
+  found
+}
 
 // Leaves out the names that aren't within `subject` or are skipped. A file with no others keeps
 // one.

@@ -1,5 +1,6 @@
 import random
 import ./fake_volume { Action, FakeVolume, random_path, top }
+import ./shares
 import ./tracking { act, race, run_round, sample, settle, start, totals }
 
 with Volume = FakeVolume.new()
@@ -133,7 +134,7 @@ test "while folders move, the files of the whole tree never add up to more or le
     })
 
     if tracker.has_scanned() { tracker.advance_journal(0) }
-    expect tracker.tree.growth_since(0).is_empty()
+    expect shares.since(tracker.tree, 0).is_empty()
   }
 
   settle(edit tracker)
@@ -177,14 +178,14 @@ test "the growth of all the folders adds up to the change between two fresh scan
     sizes.push(Volume.fresh_scan()[""].in_files)
     actions = List.filled_by(20, _ => Volume.random_action(edit rng))
     race(edit tracker, edit rng, actions, now => {
-      expect now.tree.growth_since(0).values().sum() == now.tree.journal.total_since(0)
+      expect shares.since(now.tree, 0).values().sum() == now.tree.journal.total_since(0)
     })
 
     settle(edit tracker)
   }
 
   for tick, size in sizes {
-    growth = tracker.tree.growth_since(tick)
+    growth = shares.since(tracker.tree, tick)
     expect growth.values().sum() == Volume.fresh_scan()[""].in_files - size
     expect growth.values().sum() == tracker.tree.journal.total_since(tick)
     expect growth.all((homes, _) => homes.all(folder => tracker.tree.has(folder)))

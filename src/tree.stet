@@ -8,7 +8,7 @@
 // at its second.
 import ./departed { Departed }
 import ./hierarchy { Hierarchy }
-import ./history { Shares, Tick }
+import ./history { Tick }
 import ./inodes { Inodes }
 import ./journal { Journal, ticks_kept }
 import ./links { Links }
@@ -197,70 +197,21 @@ pub fn Tree.sum_upward(self, take own: Map<FolderId, ByteCount>) -> Map<FolderId
   sums
 }
 
-// For each subject, what `growth_since` gives for the names within it. However many there are, the
-// journal is only gone through once.
-pub fn Tree.growth_within_each(
-  self,
-  first: Tick,
-  subjects: Set<FolderId>,
-) -> Map<FolderId, Shares> {
-  var growth = Map.of(subjects.keys(), subject => (subject, Map<List<FolderId>, ByteCount>()))
-  for homes, change in @growth_since(first) {
-    var within = Map<FolderId, List<FolderId>>()
-    for home in homes {
-      for subject in @those_around(home, subjects) { within.get_or_insert(subject, []).push(home) }
-    }
-
-    for subject, inside in within { growth[subject].get_or_insert(inside, 0) += change }
-  }
-
-  growth
-}
-
-// Those of `outer` that are this folder, or are above it.
-fn Tree.those_around(self, folder: FolderId, outer: Set<FolderId>) -> List<FolderId> {
-  var found = List<FolderId>(), next: FolderId? = folder
-  while next is some(at) {
-    if outer.has(at) { found.push(at) }
-    next = @parent(at)
-  }
-
-  found
-}
-
-// The net growth of the files that are there, and of the removed ones, by the folders that they
-// count in.
-pub fn Tree.growth_since(self, first: Tick) -> Shares {
-  claim result.values().sum() == @journal.net(first)
-
-  var growth = @journal.shares_since(first, inode => @homes(inode))
-  departed = @departed_since(first).entry_list()
-  for at, entry in departed {
-    invariant growth.values().sum()
-      == @journal.net_of_files(first) + departed[..at].sum(each => each.value)
-
-    growth.get_or_insert(entry.key, 0) += entry.value
-  }
-
-  growth
-}
-
 // The folder of each of the file's names, beginning with the first.
-fn Tree.homes(self, inode: Inode) -> List<FolderId> {
+pub fn Tree.homes(self, inode: Inode) -> List<FolderId> {
   home = @totals.files.by_inode[inode].home
   if @totals.files.other_homes.get(inode) is some(others) { [home] + others } else { [home] }
 }
 
-fn Tree.departed_since(self, first: Tick) -> Shares {
-  claim result.values().sum() == @departed.net(first)
-
-  if @names.stray_folders.is_empty() { return @departed.shares_since(first) }
-  @departed_with_strays().shares_since(first)
-}
-
+// Shows the histories of the files that are gone.
+//
 // A busy disk can put off a removed folder's release for long. So the files that are known to be
 // gone from a stray already count against its heir, but on a copy, in case the stray turns up.
-fn Tree.departed_with_strays(self) -> Departed {
+pub fn Tree.read_departed<T: Owned>(self, read_it: fn(Departed) -> T) -> T {
+  if @names.stray_folders.is_empty() { read_it(@departed) } else { read_it(@draft_departed()) }
+}
+
+fn Tree.draft_departed(self) -> Departed {
   claim every first: Tick { result.net(first) == @departed.net(first) }
 
   var departed = @departed.draft()
@@ -273,12 +224,8 @@ fn Tree.departed_with_strays(self) -> Departed {
 
 // All that has changed from a tick on.
 pub fn Tree.places_since(self, first: Tick) -> List<Place> {
-  (removals, linked) = if @names.stray_folders.is_empty() {
-    (@departed.removals_since(first), @departed.linked_since(first))
-  } else {
-    departed = @departed_with_strays()
-    (departed.removals_since(first), departed.linked_since(first))
-  }
+  (removals, linked) =
+    @read_departed(departed => (departed.removals_since(first), departed.linked_since(first)))
 
   var places = Map<List<FolderId>, Place>()
   for folder, removed in removals {

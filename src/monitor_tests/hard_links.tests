@@ -5,6 +5,7 @@ import tasks
 import ../fake_volume { Action, FakeVolume }
 import ../growth
 import ../monitor { minute_settings, start, surges, whole_growth }
+import ../shares
 import ../tracking { act }
 import ../volume { Volume }
 import ./disks { empty_folders, fill, make, mib }
@@ -170,5 +171,5 @@ test "a linked file's rebuild isn't growth whichever of its folders is skipped, 
   watcher.run_each_second(1s)
   expect watcher.growth_of(".") == ["10", "cy 10"]
   watcher.run_each_second(1m)
-  expect watcher.tracker().tree.growth_since(0).is_empty()
+  expect shares.since(watcher.tracker().tree, 0).is_empty()
 }

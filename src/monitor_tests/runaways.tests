@@ -5,6 +5,7 @@ import tasks
 import ../fake_volume { Action, FakeVolume, top }
 import ../folder_names
 import ../monitor { Settings, Watcher, alarms, losses, rule, settings, start, surges }
+import ../shares
 import ../tracking { act, sample }
 import ../volume { Volume }
 import ./disks { fill, mib, users }
@@ -92,7 +93,7 @@ test "wherever logs are written nonstop, moves are never growth" (seed: u32) {
     watcher.race(edit rng, moves)
     watcher.run_each_second(1s, :flat_out)
     expect watcher.tracker().tree.total(top).in_files == before
-    expect watcher.tracker().tree.growth_since(first).all((_, growth) => growth == 0)
+    expect shares.since(watcher.tracker().tree, first).all((_, growth) => growth == 0)
   }
 }
 
@@ -121,7 +122,7 @@ test "a folder isn't given up for moving between two others just as their polls 
   }
 
   expect tracking.totals(watcher.tracker()) == Volume.fresh_scan()
-  expect watcher.tracker().tree.growth_since(0).all((_, growth) => growth == 0)
+  expect shares.since(watcher.tracker().tree, 0).all((_, growth) => growth == 0)
 }
 
 test "a folder is polled for as long as its log grows, during a rescan too, and then watched again" {
