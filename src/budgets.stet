@@ -89,13 +89,13 @@ pub fn Gauge.row(self, tree: Tree, timeline: Timeline, caution: Caution) -> Row 
 
 // What's still counted in each subtree though it has lost its name there, as a replaced file is
 // until a rescan ends.
-pub data Strays { space: Map<FolderId, ByteCount>, is_watcher_behind: Bool }
+pub data StraySpace { by_subtree: Map<FolderId, ByteCount>, is_watcher_behind: Bool }
 
 // Call this as each step ends. Returns the row if it's to be logged.
 pub fn Gauge.judge(
   edit self,
   tree: Tree,
-  strays: Strays,
+  strays: StraySpace,
   timeline: Timeline,
   caution: Caution,
 ) -> Row? {
@@ -110,12 +110,12 @@ fn Gauge.is_in_doubt(
   self,
   row: Row,
   tree: Tree,
-  strays: Strays,
+  strays: StraySpace,
   timeline: Timeline,
   caution: Caution,
 ) -> Bool {
   (:folder(path, _), some(Forecast { reading, .. })) = (row.budget, row.forecast) else return false
-  space = strays.space.get(tree.find(path) else panic("it was measured")) else 0
+  space = strays.by_subtree.get(tree.find(path) else panic("it was measured")) else 0
   if space == 0 { return false }
   without = Reading { ..reading, used: reading.used - space, level: reading.level - space }
   strays.is_watcher_behind or @state(@forecast(without, timeline), timeline, caution) != row.state

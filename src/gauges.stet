@@ -3,10 +3,11 @@
 // A pattern covers endless paths, so one only gets its gauge when a step begins with a folder
 // there. Until then it has held nothing, and its history is that of any other such path.
 import ./alarms { Caution }
-import ./budgets { Budget, Gauge, Row, Strays }
+import ./budgets { Budget, Gauge, Row, StraySpace }
 import ./levels { Levels }
 import ./patterns { Patterns }
 import ./rules { Rules }
+import ./strays
 import ./timeline { Timeline }
 import ./tree { Falls, Tree }
 import ./usage { ByteCount }
@@ -142,13 +143,18 @@ pub fn Gauges.take_alarms(
   timeline: Timeline,
   is_watcher_behind: Bool,
 ) -> List<Row> {
-  space = if @by_path.is_empty() { Map<FolderId, ByteCount>() } else { tree.stray_space() }
-  strays = Strays { space, is_watcher_behind }
-  var due = List<Row>()
-  for _, edit gauge in @by_path {
-    if gauge.judge(tree, strays, timeline, @caution) is some(row) { due.push(row) }
+  by_subtree = if @by_path.is_empty() {
+    Map<FolderId, ByteCount>()
+  } else {
+    strays.space_by_subtree(tree)
   }
 
-  if @disk.judge(tree, strays, timeline, @caution) is some(row) { due.push(row) }
+  stray_space = StraySpace { by_subtree, is_watcher_behind }
+  var due = List<Row>()
+  for _, edit gauge in @by_path {
+    if gauge.judge(tree, stray_space, timeline, @caution) is some(row) { due.push(row) }
+  }
+
+  if @disk.judge(tree, stray_space, timeline, @caution) is some(row) { due.push(row) }
   due
 }

@@ -3,6 +3,7 @@ import ./growth { Growth }
 import ./history { Tick }
 import ./places { Place }
 import ./shares
+import ./strays
 import ./surges { surge_ticks }
 import ./tracker { Tracker }
 import ./tree { Tree }
@@ -157,8 +158,8 @@ fn due_bursts(tracker: Tracker, bursts: [Burst], size: ByteCount, now: Tick) -> 
 // always has a few, so with no work left they only matter if it's no burst without them.
 fn drop_possible_rebuilds(tracker: Tracker, edit bursts: List<Burst>, size: ByteCount) {
   tree = tracker.tree
-  nameless = tree.nameless_space()
-  if tree.counts_replaced_files() or (nameless > 0 and tracker.has_work()) { bursts.clear() }
+  nameless = strays.nameless_space(tree)
+  if strays.has_replaced_files(tree) or (nameless > 0 and tracker.has_work()) { bursts.clear() }
 
   // What was removed from a stray doesn't count against it until it turns up.
   bursts.retain(burst => burst.total - nameless >= size and tree.chain(burst.folder) is not none)

@@ -31,7 +31,7 @@ pub data Falls { shrunk: Set<FolderId> = Set(), displaced: Set<FolderId> = Set()
 pub type Tree {
   pub readonly top: FolderId,
   pub readonly totals: Totals,
-  names: Names,
+  pub readonly names: Names,
   pub readonly inodes: Inodes = Inodes.new(),
   // Files to look at again, such as those that have lost a name and still have another.
   doubtful_files: Set<Inode> = Set(),
@@ -477,61 +477,6 @@ pub fn Tree.has_stray_folder_before(self, mark: Mark) -> Bool {
 pub fn Tree.has_strays_before(self, mark: Mark) -> Bool {
   (@names.stray_files.first() is some(stray) and stray.mark < mark)
     or @has_stray_folder_before(mark)
-}
-
-// True if files are still counted in a folder whose name another has taken.
-pub fn Tree.counts_replaced_files(self) -> Bool {
-  @names.stray_folders.any((stray, lost_at) => {
-    parent = @parent(stray) else panic("the top is never a stray")
-    @total(stray).in_files > 0
-      and @names.first_tenant(parent, @name(stray), lost_at + 1) is not none
-  })
-}
-
-// The space of the files that are still counted, though they've lost every name.
-pub fn Tree.nameless_space(self) -> ByteCount {
-  var names_lost = Map<Inode, Int>(), space = i128(0)
-  for stray in @names.stray_files { names_lost.increment(stray.inode) }
-  for inode, lost in names_lost {
-    if lost == @totals.files.name_count(inode) {
-      space += @totals.files.by_inode[inode].facts.usage().in_files
-    }
-  }
-
-  space
-}
-
-// For each subtree, the most space of files that it would lose if its strays were released. A file
-// that has a name elsewhere in the tree may still be lost to a subtree.
-pub fn Tree.stray_space(self) -> Map<FolderId, ByteCount> {
-  var own = Map<FolderId, ByteCount>(), lost = Map<Inode, List<FolderId>>()
-  for stray, _ in @names.stray_folders {
-    parent = @parent(stray) else panic("the top is never a stray")
-    own.get_or_insert(parent, 0) += @total(stray).in_files
-  }
-
-  for stray in @names.stray_files { lost.get_or_insert(stray.inode, []).push(stray.home) }
-
-  // Files are grouped by where they've lost names and where they still have some.
-  var groups = Map<(List<FolderId>, List<FolderId>), ByteCount>()
-  for inode, homes in lost {
-    var named = @totals.files.all_homes(inode)
-    for home in homes {
-      _ = named.swap_remove(named.find(home) else panic("a stray is counted"))
-    }
-
-    groups.get_or_insert((homes, named), 0) += @totals.files.by_inode[inode].facts.usage().in_files
-  }
-
-  var space = @sum_upward(own)
-  for (homes, named), size in groups {
-    keeping = Set.of(@enclosing(named))
-    for folder in @enclosing(homes) {
-      if not keeping.has(folder) { space.get_or_insert(folder, 0) += size }
-    }
-  }
-
-  space
 }
 
 pub fn Tree.has_strays(self) -> Bool {
