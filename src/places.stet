@@ -2,7 +2,9 @@
 import ./accounts { Owner }
 import ./departed { LinkedRemoval }
 import ./history { Entry, History, Tick }
+import ./strays { LostNames }
 import ./surges { surge_ticks }
+import ./tree { Tree }
 import ./usage { ByteCount }
 import ./volume { FolderId, Inode }
 
@@ -18,9 +20,42 @@ pub data Place {
   removal: LinkedRemoval? = none,
 }
 
+// All that has changed from a tick on.
+pub fn places_since(tree: Tree, first: Tick) -> List<Place> {
+  (removals, linked) =
+    tree.read_departed(departed => (departed.removals_since(first), departed.linked_since(first)))
+
+  var places = Map<List<FolderId>, Place>()
+  for folder, removed in removals {
+    places[[folder]] = Place { homes: [folder], accounts: removed.owners, history: removed.history }
+  }
+
+  lost = strays.lost_names(tree)
+  for inode, history in tree.journal.files {
+    if history.entries.all(entry => entry.tick < first) { continue }
+    homes = latest_homes(tree, inode, lost)
+    edit place = places.get_or_insert_by(homes, () => Place { homes })
+    place.files.push(inode)
+    for entry in history.entries {
+      if entry.tick >= first { place.history.add(entry) }
+    }
+  }
+
+  with_linked_removals(places.values(), linked)
+}
+
+// The folders that have a name for the file, or that last did if none has. One that has just been
+// moved is still counted where it was too, but its growth has gone with it.
+fn latest_homes(tree: Tree, inode: Inode, lost: LostNames) -> List<FolderId> {
+  homes = tree.homes(inode)
+  if homes.size == 1 { return homes }
+  left = strays.homes_left(homes, lost.get(inode) else [])
+  if left.is_empty() { Set.of(homes).keys() } else { left }
+}
+
 // Gives each removal a place of its own. What was logged of one is noted in every place that shares
 // a folder with it, since a rebuilt file gets its names one at a time.
-pub fn with_linked_removals(take places: List<Place>, removals: [LinkedRemoval]) -> List<Place> {
+fn with_linked_removals(take places: List<Place>, removals: [LinkedRemoval]) -> List<Place> {
   var logged_in = Map<FolderId, List<Size>>()
   for at, removal in removals {
     if removal.history.entries.all(entry => entry.logged == 0) { continue }

@@ -12,13 +12,13 @@ fn Tracker.step(edit self, tick: Tick, actions: [Action]) {
 }
 
 fn Tracker.log_all(edit self, first: Tick = 0) {
-  for place in @tree.places_since(0) { @mark_logged(place, first) }
+  for place in places_since(@tree, 0) { @mark_logged(place, first) }
 }
 
 // In each of the first three ticks.
 fn Tracker.unlogged_in(self, path: Str) -> List<ByteCount> {
   folder = @tree.find(path) else panic("it's on the disk")
-  place = @tree.places_since(0).first_where(each => each.homes == [folder]) else return [0, 0, 0]
+  place = places_since(@tree, 0).first_where(each => each.homes == [folder]) else return [0, 0, 0]
   place.unlogged(0, 3)
 }
 
@@ -45,5 +45,5 @@ test "a removal that's been logged only offsets what's put back in its place" {
 test "a file with several names is in a place of its own" {
   var tracker = start(sample + [:link("b/log", "a/log")])
   tracker.step(0, [:write("b/log", 9000), :write("b/new", 2048)])
-  expect tracker.tree.places_since(0).map(place => place.homes.size).sorted() == [1, 2]
+  expect places_since(tracker.tree, 0).map(place => place.homes.size).sorted() == [1, 2]
 }

@@ -13,17 +13,13 @@ pub fn lost_names(tree: Tree) -> LostNames {
   lost
 }
 
-// The folders that still have a name for a file, once each, if it has lost those in `lost`.
-pub fn homes_left(tree: Tree, inode: Inode, lost: [FolderId]) -> List<FolderId> {
-  if is_nameless(tree, inode, lost) { return [] }
+// Given the folder of each of a file's names, returns those that have one besides the lost ones.
+pub fn homes_left(homes: [FolderId], lost: [FolderId]) -> List<FolderId> {
+  if lost.size == homes.size { return [] }
   var counts = Map<FolderId, Int>()
-  for home in tree.homes(inode) { counts.increment(home) }
+  for home in homes { counts.increment(home) }
   for home in lost { counts[home] -= 1 }
   counts.filter_map((home, count) => if count > 0 { home } else { none })
-}
-
-fn is_nameless(tree: Tree, inode: Inode, lost: [FolderId]) -> Bool {
-  lost.size == tree.totals.files.name_count(inode)
 }
 
 fn space_of(tree: Tree, inode: Inode) -> ByteCount {
@@ -34,7 +30,7 @@ fn space_of(tree: Tree, inode: Inode) -> ByteCount {
 pub fn nameless_space(tree: Tree) -> ByteCount {
   var space = i128(0)
   for inode, lost in lost_names(tree) {
-    if is_nameless(tree, inode, lost) { space += space_of(tree, inode) }
+    if lost.size == tree.totals.files.name_count(inode) { space += space_of(tree, inode) }
   }
 
   space
@@ -52,7 +48,7 @@ pub fn space_by_subtree(tree: Tree) -> Map<FolderId, ByteCount> {
   // Files are grouped by where they've lost names and where they still have some.
   var groups = Map<(List<FolderId>, List<FolderId>), ByteCount>()
   for inode, lost in lost_names(tree) {
-    groups.get_or_insert((lost, homes_left(tree, inode, lost)), 0) += space_of(tree, inode)
+    groups.get_or_insert((lost, homes_left(tree.homes(inode), lost)), 0) += space_of(tree, inode)
   }
 
   var space = tree.sum_upward(own)

@@ -1,7 +1,7 @@
 // Finds the folders that have grown suddenly, and sees that each burst gets one line.
 import ./growth { Growth }
 import ./history { Tick }
-import ./places { Place }
+import ./places { Place, places_since }
 import ./shares
 import ./strays
 import ./surges { surge_ticks }
@@ -30,7 +30,7 @@ pub fn SurgeLog.new(size: ByteCount) -> SurgeLog { SurgeLog { size } }
 
 // Call this as the tick `now` begins. Nothing has been recorded since the one before `end`.
 pub fn SurgeLog.take_lines(edit self, edit tracker: Tracker, end: Tick, now: Tick) -> List<Line> {
-  places = tracker.tree.places_since(max(end - ticks_read, 0))
+  places = places_since(tracker.tree, max(end - ticks_read, 0))
   due = due_bursts(tracker, @bursts(tracker.tree, places, end), @size, now)
   if due.is_empty() { return [] }
   members = places_by_burst(tracker.tree, places, due)

@@ -111,7 +111,9 @@ pub fn Tracker.advance_journal(edit self, now: Tick) {
   @tree.advance_journal(now)
 }
 
-pub fn Tracker.mark_logged(edit self, place: Place, first: Tick) { @tree.mark_logged(place, first) }
+pub fn Tracker.mark_logged(edit self, place: Place, first: Tick) {
+  @tree.mark_logged(place.files, place.accounts, place.removal, first)
+}
 
 // Linux doesn't report a move of a folder above the top, or its removal while it's in use.
 pub fn Tracker.check_top(self) {

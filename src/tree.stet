@@ -6,14 +6,14 @@
 // Whatever loses its name becomes a stray. A stray is still counted where it was, until it turns up
 // again or is released. Otherwise the total would fall when a move's first half is seen, and grow
 // at its second.
-import ./departed { Departed }
+import ./accounts { Owner }
+import ./departed { Departed, LinkedRemoval }
 import ./hierarchy { Hierarchy }
 import ./history { Tick }
 import ./inodes { Inodes }
 import ./journal { Journal, ticks_kept }
 import ./links { Links }
 import ./names { Names, Node }
-import ./places { Place, with_linked_removals }
 import ./proofs/summing { only_if }
 import ./tenancies { Mark }
 import ./totals { Totals }
@@ -222,54 +222,21 @@ fn Tree.draft_departed(self) -> Departed {
   departed
 }
 
-// All that has changed from a tick on.
-pub fn Tree.places_since(self, first: Tick) -> List<Place> {
-  (removals, linked) =
-    @read_departed(departed => (departed.removals_since(first), departed.linked_since(first)))
-
-  var places = Map<List<FolderId>, Place>()
-  for folder, removed in removals {
-    places[[folder]] = Place { homes: [folder], accounts: removed.owners, history: removed.history }
-  }
-
-  var names_lost = Map<(Inode, FolderId), Int>()
-  for stray in @names.stray_files { names_lost.increment((stray.inode, stray.home)) }
-  for inode, history in @journal.files {
-    if history.entries.all(entry => entry.tick < first) { continue }
-    homes = @latest_homes(inode, names_lost)
-    edit place = places.get_or_insert_by(homes, () => Place { homes })
-    place.files.push(inode)
-    for entry in history.entries {
-      if entry.tick >= first { place.history.add(entry) }
-    }
-  }
-
-  with_linked_removals(places.values(), linked)
-}
-
-// The folders that have a name for the file, or that last did if none has. One that has just been
-// moved is still counted where it was too, but its growth has gone with it.
-fn Tree.latest_homes(
-  self,
-  inode: Inode,
-  names_lost: Map<(Inode, FolderId), Int>,
-) -> List<FolderId> {
-  home = @totals.files.by_inode[inode].home
-  others = @totals.files.other_homes.get(inode) else return [home]
-  var counts = Map.of_pairs([(home, 1)])
-  for other in others { counts.increment(other) }
-  named = counts.keys().filter(folder => counts[folder] > (names_lost.get((inode, folder)) else 0))
-  if named.is_empty() { counts.keys() } else { named }
-}
-
-// Notes that a line in the log has counted the place's changes from a tick on.
-pub fn Tree.mark_logged(edit self, place: Place, first: Tick) {
+// Notes that a line in the log has counted the changes from a tick on in these files, in the
+// removed ones of these accounts, and in any hard-linked ones that are gone.
+pub fn Tree.mark_logged(
+  edit self,
+  files: [Inode],
+  accounts: [Owner],
+  removal: LinkedRemoval?,
+  first: Tick,
+) {
   claim identical(@totals, old @totals)
   claim every tick: Tick { @journal.net(tick) == (old @journal).net(tick) }
 
-  for inode in place.files { @journal.mark_logged(inode, first) }
-  for owner in place.accounts { @departed.mark_logged(owner, first) }
-  if place.removal is some(removal) { @departed.mark_linked_logged(removal.names, first) }
+  for inode in files { @journal.mark_logged(inode, first) }
+  for owner in accounts { @departed.mark_logged(owner, first) }
+  if removal is some(linked) { @departed.mark_linked_logged(linked.names, first) }
 }
 
 pub fn Tree.all_folders(self) -> List<FolderId> { @names.folders.keys() }
