@@ -6,7 +6,7 @@
 3. Moving a folder inside the tree is never reported as growth of the whole tree.
 4. The folders that are named for recent growth really grew, and together they explain most of it.
 5. A budget that has room, and has risen since any step of the window, gets an estimate. It's never later than the net rate over the window implies.
-6. An answer says so if the watcher is behind, can't read some folder, or was refused a watch for one. Polling a folder for its runaway files is no reason by itself to warn.
+6. An answer says so if the watcher is behind, can't read some folder, or was refused a watch for one. Muting a folder for its runaway files, which lists it in place of watching it, is no reason by itself to warn.
 7. The watcher never changes the disk that it measures.
 8. Removing a folder and making it again gives the same growth as replacing just its files, within the limits that README.md gives. Which folder a removal counts against never changes the whole tree's growth.
 9. A folder's sudden growth is logged exactly once, whatever was removed outside that folder.

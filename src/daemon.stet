@@ -26,7 +26,7 @@ const idle_time = 1s
 // Several times what Linux queues by default, so only a flood leaves some for the next round.
 const max_events_per_round = 100_000
 
-// A quarter of what Linux queues by default, so there's still time to silence any runaway files.
+// A quarter of what Linux queues by default, so there's still time to mute any runaway files.
 const early_look = 2 * runaways.min_writes_in_all
 
 // A client is closed once it has its reply, and until then it's the one who chose how long to wait.

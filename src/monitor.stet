@@ -64,7 +64,7 @@ pub type Monitor {
   timeline: Timeline,
   gauges: Gauges,
   surge_log: SurgeLog,
-  has_logged_unwatched: Bool = false,
+  has_logged_polled: Bool = false,
   next_loss_line: Duration = 0s,  // the earliest uptime for another line about lost events
 }
 
@@ -98,9 +98,9 @@ pub fn Monitor.run_round(edit self, events: Events) {
     Log.line("the first scan took {@uptime().round_up(1ms)}")
   }
 
-  if not @has_logged_unwatched and reports.unwatched(@tracker) is some(warning) {
+  if not @has_logged_polled and reports.polled(@tracker) is some(warning) {
     Log.line("{system.unquoted_line(warning)}")
-    @has_logged_unwatched = true
+    @has_logged_polled = true
   }
 }
 
@@ -156,7 +156,7 @@ pub fn Monitor.answer(self, question: Question, units: Units, is_current: Bool) 
     == (is_current
       and @tracker.has_scanned()
       and @tracker.unreadable.is_empty()
-      and @tracker.unwatched.is_empty())
+      and @tracker.polled.is_empty())
 
   // An answer can't edit the watcher, and it logs nothing either, whatever it skips.
   claim never uses Log
@@ -216,6 +216,6 @@ fn Monitor.warnings(self, is_current: Bool) -> List<Text> {
   }
 
   if reports.unreadable(@tracker) is some(warning) { warnings.push(warning) }
-  if reports.unwatched(@tracker) is some(warning) { warnings.push(warning) }
+  if reports.polled(@tracker) is some(warning) { warnings.push(warning) }
   warnings
 }

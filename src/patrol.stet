@@ -3,8 +3,8 @@ import ./tracker { Tracker }
 import ./names { Node }
 import ./volume { Inode }
 
-// - `blind_spots` covers the folders that send no events, and the files that can be written through
-//   a name outside the tree.
+// - `blind_spots` polls the folders that were refused a watch or can't be read, and covers the
+//   files that can be written through a name outside the tree.
 // - `recent_files` covers blocks that are allocated when a file is written back, which takes up to
 //   35 seconds, and files that are being filled through a memory map.
 // - `audit` covers everything, for whatever else.
@@ -55,7 +55,7 @@ pub fn Patrol.run(edit self, edit tracker: Tracker, uptime: Duration) {
   @recheck(edit tracker, uptime)
   if uptime < @next_review { return }
   @next_review = uptime + 1s
-  tracker.review_polls()
+  tracker.review_muted()
 }
 
 // Gives the tracker a second's worth of rechecks, if it has nothing better to do.

@@ -27,10 +27,10 @@ test "a folder that has no watch is polled, and gets one when there's room" {
   var tracker = start(sample)
   Volume.act(:write("a/big/more", 90_000))
   patrol_for(edit tracker, seconds: 0, audit_rate: 0)
-  expect totals(tracker) == Volume.fresh_scan() and tracker.unwatched.size == 3
+  expect totals(tracker) == Volume.fresh_scan() and tracker.polled.size == 3
   Volume.max_watches = 4
   patrol_for(edit tracker, seconds: 0, audit_rate: 0)
-  expect tracker.unwatched.is_empty()
+  expect tracker.polled.is_empty()
 }
 
 test "a file is looked at again after it has been written back" {

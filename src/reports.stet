@@ -177,9 +177,9 @@ pub fn unreadable(tracker: Tracker) -> Text? {
   warning  // A stray has no path, but may still be in the tree.
 }
 
-// Says how many folders have no watch, or returns none if all have one.
-pub fn unwatched(tracker: Tracker) -> Text? {
-  if tracker.unwatched.is_empty() { return none }
-  count = tracker.unwatched.size.with_noun("folder", "folders")
+// Says how many folders were refused a watch, or returns none if none was.
+pub fn polled(tracker: Tracker) -> Text? {
+  if tracker.polled.is_empty() { return none }
+  count = tracker.polled.size.with_noun("folder", "folders")
   "the totals may lag: polling {count} with no watch (is fs.inotify.max_user_watches too low?)"
 }

@@ -1,7 +1,8 @@
 // The files that are written faster than their events can be read, and the folders that have them.
 //
 // All watches share one queue, so a few such files would crowd out every other event. A watch can't
-// leave out some of its folder's files, so the folder does without one, and is polled instead.
+// leave out some of its folder's files, so the folder is muted: it does without one, and is listed
+// again and again instead. That keeps it current, so it's no reason for an answer to warn.
 import system
 import unix { Change }
 import ./tree { Tree }
@@ -39,7 +40,7 @@ fn is_write(change: Change) -> Bool {
   change.kind is :written | :closed_after_write | :metadata_changed and not change.is_folder
 }
 
-type Poll {
+type Mute {
   names: Set<Text> = Set(),
   length: ByteCount = 0,  // of those files together, a second ago
   quiet_seconds: Int = 0,
@@ -48,41 +49,40 @@ type Poll {
   seconds_to_wait: Int = 2,
 }
 
-fn Poll.is_over(self) -> Bool { @quiet_seconds >= @seconds_to_wait }
+fn Mute.is_over(self) -> Bool { @quiet_seconds >= @seconds_to_wait }
 
-pub type Runaways { polls: Map<FolderId, Poll> = Map() }
+pub type Runaways { mutes: Map<FolderId, Mute> = Map() }
 
 pub fn Runaways.new() -> Runaways { Runaways {} }
 
-pub fn Runaways.is_polled(self, folder: FolderId) -> Bool {
-  @polls.get(folder) is some(poll) and not poll.is_over()
+pub fn Runaways.is_muted(self, folder: FolderId) -> Bool {
+  @mutes.get(folder) is some(mute) and not mute.is_over()
 }
 
-pub fn Runaways.polled_folders(self) -> List<FolderId> {
-  @polls.keys().filter(folder => @is_polled(folder))
+pub fn Runaways.muted_folders(self) -> List<FolderId> {
+  @mutes.keys().filter(folder => @is_muted(folder))
 }
 
-pub fn Runaways.has_polls(self) -> Bool { @polls.any((_, poll) => not poll.is_over()) }
+pub fn Runaways.has_muted_folders(self) -> Bool { @mutes.any((_, mute) => not mute.is_over()) }
 
-pub fn Runaways.names_in(self, folder: FolderId) -> read Set<Text> { @polls[folder].names }
+pub fn Runaways.names_in(self, folder: FolderId) -> read Set<Text> { @mutes[folder].names }
 
 pub fn Runaways.add(edit self, folder: FolderId, name: Str) {
-  edit poll = @polls.get_or_insert(folder, Poll {})
-  if poll.is_over() { poll = Poll { seconds_to_wait: 2 * poll.seconds_to_wait } }
-  poll.names.add(name)
+  edit mute = @mutes.get_or_insert(folder, Mute {})
+  if mute.is_over() { mute = Mute { seconds_to_wait: 2 * mute.seconds_to_wait } }
+  mute.names.add(name)
 }
 
-pub fn Runaways.forget(edit self, folder: FolderId) { @polls.swap_remove(folder) }
+pub fn Runaways.forget(edit self, folder: FolderId) { @mutes.swap_remove(folder) }
 
-// Call this once a second. It ends the polls of folders whose files have been quiet for long
-// enough.
+// Call this once a second. It unmutes the folders whose files have been quiet for long enough.
 pub fn Runaways.review(edit self, tree: Tree) {
-  for folder, edit poll in @polls {
-    length = poll.names.keys().sum(name => i128(tree.file_at(folder, name)?.length else 0))
-    change = length - replace(edit poll.length, length)
-    is_quiet = poll.is_over() or max(change, -change) < min_bytes_per_second
-    poll.quiet_seconds = if is_quiet { poll.quiet_seconds + 1 } else { 0 }
+  for folder, edit mute in @mutes {
+    length = mute.names.keys().sum(name => i128(tree.file_at(folder, name)?.length else 0))
+    change = length - replace(edit mute.length, length)
+    is_quiet = mute.is_over() or max(change, -change) < min_bytes_per_second
+    mute.quiet_seconds = if is_quiet { mute.quiet_seconds + 1 } else { 0 }
   }
 
-  @polls.retain((_, poll) => poll.quiet_seconds < poll.seconds_to_wait + seconds_on_trial)
+  @mutes.retain((_, mute) => mute.quiet_seconds < mute.seconds_to_wait + seconds_on_trial)
 }

@@ -59,8 +59,9 @@ pub type Tracker {
   watches: Watches = Watches.new(),
   // Folders whose new watch may yet turn out to be another's.
   unconfirmed: Set<FolderId> = Set(),
-  // Folders that send no events, as when the system has run out of watches.
-  pub readonly unwatched: Set<FolderId> = Set(),
+  // Folders that Linux has refused a watch, as when it has run out. The patrol polls them, and
+  // every answer warns. A muted folder has no watch either, but is in `runaways` and not here.
+  pub readonly polled: Set<FolderId> = Set(),
   doubts: Doubts = Doubts.new(),
   runaways: Runaways = Runaways.new(),
   // How many of the latest rounds in a row have heard only that events were lost.
@@ -70,9 +71,9 @@ pub type Tracker {
   // The files that have been seen to change, since the first scan or `take_changed_files`.
   changed_files: Set<Inode> = Set(),
   round: Round = Round {},
-  // The latest calm rounds, for as long as files have been moved or folders polled in each.
+  // The latest calm rounds, for as long as files have been moved or folders muted in each.
   chase: Deque<Round> = Deque(),
-  // The folders that send no events are being searched for the strays from before this round.
+  // The blind spots are being searched for the strays from before this round.
   search: Round? = none,
   // The totals include all that was reported before this round began. It's 0 during the first scan.
   pub readonly settled_round: Int = 0,
@@ -102,7 +103,10 @@ pub fn Tracker.is_calm(self) -> Bool { @round.is_calm }
 
 // True if further rounds would change nothing, until there's a new event.
 pub fn Tracker.is_at_rest(self) -> Bool {
-  @round.is_calm and not @has_work() and not @tree.has_strays() and not @runaways.has_polls()
+  @round.is_calm
+    and not @has_work()
+    and not @tree.has_strays()
+    and not @runaways.has_muted_folders()
 }
 
 pub fn Tracker.advance_journal(edit self, now: Tick) {
@@ -129,9 +133,9 @@ pub fn Tracker.rescan(edit self) {
 
 // Returns true if events were lost, which starts a rescan.
 pub fn Tracker.begin_round(edit self, events: Events) -> Bool {
-  // Polls take turns with calm rounds, since a large folder's can take many rounds.
-  should_poll = @round.is_calm and @round.is_finished and @runaways.has_polls()
-  may_be_calm = @round.is_finished and not should_poll
+  // Listing the muted folders takes turns with calm rounds, since it can take many rounds.
+  should_relist = @round.is_calm and @round.is_finished and @runaways.has_muted_folders()
+  may_be_calm = @round.is_finished and not should_relist
   @round = Round {
     number: @round.number + 1,
     mark: @tree.next_mark(),
@@ -140,12 +144,12 @@ pub fn Tracker.begin_round(edit self, events: Events) -> Bool {
     has_moves: events.changes.any(change => change.kind == :moved_here),
   }
 
-  if should_poll {
-    for folder in @runaways.polled_folders() { @agenda.list(folder) }
+  if should_relist {
+    for folder in @runaways.muted_folders() { @agenda.list(folder) }
   }
 
   @confirm_watches(events)
-  @silence_floods(events.changes)
+  @mute_floods(events.changes)
   for change in events.changes {
     if @watches.by_id.get(change.id) is some(folder) { @note(folder, change) }
     if change.kind == :events_lost { @recover() }
@@ -160,28 +164,28 @@ fn Tracker.recover(edit self) {
   @rescan()
 }
 
-// A move into a folder that isn't watched yet is only reported as a departure. One between polled
+// A move into a folder that isn't watched yet is only reported as a departure. One between muted
 // folders is only reported by the watch of the folder that moves.
 fn Tracker.may_hide_a_folder(self, change: Change) -> Bool {
   change.kind == :events_lost
     or (change.is_folder and change.kind is :created | :moved_away | :moved_here)
-    or (change.kind == :watch_ended and @runaways.has_polls())
+    or (change.kind == :watch_ended and @runaways.has_muted_folders())
 }
 
 // Removes the watches of the folders that have runaway files. If the events don't say which those
 // are, it removes them all, and the rescan finds out as it adds them again.
-fn Tracker.silence_floods(edit self, changes: [Change]) {
+fn Tracker.mute_floods(edit self, changes: [Change]) {
   is_deaf = not changes.is_empty() and changes.all(change => change.kind == :events_lost)
   @deaf_rounds = if is_deaf { @deaf_rounds + 1 } else { 0 }
   if @deaf_rounds == max_deaf_rounds {
-    @watches.silence_all()
+    @watches.drop_all_at_once()
     @deaf_rounds = 0
     @round.is_draining = true
   }
 
   found = runaways.find(changes).filter_map(((id, name)) => (try @watches.by_id.get(id), name))
   for (folder, name) in found {
-    @watches.silence(folder)
+    @watches.drop_at_once(folder)
     @runaways.add(folder, name)
     @agenda.look_at(folder, name)
     @agenda.list(folder)
@@ -189,17 +193,17 @@ fn Tracker.silence_floods(edit self, changes: [Change]) {
   }
 }
 
-// Call this once a second. It keeps the polled folders current even if no round is calm, as during
+// Call this once a second. It keeps the muted folders current even if no round is calm, as during
 // a rescan, and has each watched again when it has been quiet for long enough.
-pub fn Tracker.review_polls(edit self) {
-  polled = @runaways.polled_folders()
-  is_idle = @has_scanned() and not polled.any(folder => @agenda.has_job(folder))
+pub fn Tracker.review_muted(edit self) {
+  muted = @runaways.muted_folders()
+  is_idle = @has_scanned() and not muted.any(folder => @agenda.has_job(folder))
   @runaways.review(@tree)
 
   // A stray could still leave such a folder unseen, so the round that watches it mustn't be calm.
-  has_ended = not polled.all(folder => @runaways.is_polled(folder))
+  has_ended = not muted.all(folder => @runaways.is_muted(folder))
   if has_ended { @round.is_finished = false }
-  for folder in polled {
+  for folder in muted {
     if is_idle or has_ended { @agenda.list(folder) }
 
     // This also puts the visit ahead of any rescan.
@@ -255,11 +259,11 @@ pub fn Tracker.end_round(edit self) {
   }
 }
 
-// Returns a round whose earlier strays would have turned up in any watched or polled folder by now.
+// Returns a round whose earlier strays would have turned up in any watched or muted folder by now.
 fn Tracker.take_round_to_settle(edit self) -> Round? {
   if not @round.is_calm or not @round.is_finished { return none }
-  if @runaways.has_polls() {
-    // There has been a poll since the last calm round. But nothing tells of a move in those folders
+  if @runaways.has_muted_folders() {
+    // They've been listed since the last calm round. But nothing tells of a move in those folders
     // while they're listed, so any strays are chased.
     if @chase.last() is some(last) and not @tree.has_strays_before(last.mark) {
       @chase.clear()
@@ -289,8 +293,8 @@ pub fn Tracker.take_changed_files(edit self) -> Set<Inode> { replace(edit @chang
 
 pub fn Tracker.take_falls(edit self) -> Falls { @tree.take_falls() }
 
-// The folders in which a change would go unreported.
-pub fn Tracker.blind_spots(self) -> List<FolderId> { @unwatched.keys() + @unreadable.keys() }
+// The folders in which a change would go unnoticed until the patrol came.
+pub fn Tracker.blind_spots(self) -> List<FolderId> { @polled.keys() + @unreadable.keys() }
 
 fn Tracker.release_folders(edit self, due: Round) {
   // A search may make new strays, so on a busy disk this is the only way that the totals settle.
@@ -315,7 +319,7 @@ fn Tracker.forget(edit self, folders: [FolderId]) {
     @agenda.cancel(folder)
     @watches.drop(folder)
     @unconfirmed.swap_remove(folder)
-    @unwatched.swap_remove(folder)
+    @polled.swap_remove(folder)
     @doubts.end_visit(folder)
     @runaways.forget(folder)
     @unreadable.swap_remove(folder)
@@ -367,7 +371,7 @@ fn Tracker.visit(edit self, folder: FolderId, chain: [FolderId], take job: Job) 
 // list it. That also covers a new folder that has the identity of a removed one.
 fn Tracker.enter_and_watch(edit self, folder: FolderId, path: Str, edit job: Job) -> Volume.enter {
   entry = Volume.enter(path, folder)
-  if entry is not :entered(_) or @runaways.is_polled(folder) { return entry }
+  if entry is not :entered(_) or @runaways.is_muted(folder) { return entry }
   watch: WatchId? = if Volume.watch(path) is :ok(id) { id } else { none }
   old_watch = @watches.by_folder.get(folder)
   if watch is not none and watch == old_watch { return entry }
@@ -390,11 +394,11 @@ fn Tracker.enter_and_watch(edit self, folder: FolderId, path: Str, edit job: Job
 
 fn Tracker.set_watch(edit self, folder: FolderId, watch: WatchId?) {
   if watch is some(id) {
-    @unwatched.swap_remove(folder)
+    @polled.swap_remove(folder)
     @unconfirmed.add(folder)
     if @watches.assign(folder, id) is some(other) { @agenda.list(other) }
   } else {
-    @unwatched.add(folder)
+    @polled.add(folder)
     @watches.drop(folder)
   }
 }

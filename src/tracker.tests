@@ -23,7 +23,7 @@ test "folders that can't be read or watched are noted" {
   Volume.max_watches = 2
   tracker = start(sample + [:set_locked("b", true)])
   expect totals(tracker) == Volume.fresh_scan()
-  expect tracker.unreadable.values() == [:denied] and tracker.unwatched.size == 1
+  expect tracker.unreadable.values() == [:denied] and tracker.polled.size == 1
 }
 
 test "it fails if the top is no longer there" {
@@ -161,7 +161,7 @@ test "a new folder gets its watch, whenever the folder above it moves" {
   Volume.act(:make_folder("a/new"))
   Volume.upcoming.push_back((each(0..12), :move("a", "b/a")))
   settle(edit tracker)
-  expect tracker.unwatched.is_empty() and Volume.watch_count() == 5
+  expect tracker.polled.is_empty() and Volume.watch_count() == 5
 }
 
 test "the growth of all the folders adds up to the change between two fresh scans" (
@@ -198,7 +198,7 @@ test "a folder that's removed just as its watch is added never counts as unwatch
   Volume.upcoming.push_back((each(0..12), :remove("new")))
   for _ in 0..12 {
     run_round(edit tracker, max_visits: 1)
-    expect tracker.unwatched.is_empty()
+    expect tracker.polled.is_empty()
   }
 }
 

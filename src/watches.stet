@@ -37,7 +37,7 @@ pub fn Watches.drop(edit self, folder: FolderId) {
 }
 
 // For a watch whose events have to stop at once.
-pub fn Watches.silence(edit self, folder: FolderId) {
+pub fn Watches.drop_at_once(edit self, folder: FolderId) {
   claim not @by_folder.has(folder)
 
   id = @by_folder.swap_remove(folder) else return
@@ -45,7 +45,7 @@ pub fn Watches.silence(edit self, folder: FolderId) {
   Volume.unwatch(id)
 }
 
-pub fn Watches.silence_all(edit self) {
+pub fn Watches.drop_all_at_once(edit self) {
   for id in @by_id.keys() + @unwanted { Volume.unwatch(id) }
   self = Watches.new()
 }

@@ -87,8 +87,8 @@ def check_first_scan(count):
         check_settles(watcher, started)
 
 
-def check_polled_folder():
-    """A folder that's polled for its runaway files gives a current answer, with no warning."""
+def check_muted_folder():
+    """A folder that's muted for its runaway files gives a current answer, with no warning."""
     clear()
     with Watcher("work", "--window", "60s") as watcher, writers(3):
         time.sleep(4)
@@ -108,4 +108,4 @@ check_running_watcher(is_behind=False)
 check_running_watcher(is_behind=True)
 check_first_scan(3)
 check_first_scan(2)
-check_polled_folder()
+check_muted_folder()

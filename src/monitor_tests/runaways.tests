@@ -97,7 +97,7 @@ test "wherever logs are written nonstop, moves are never growth" (seed: u32) {
   }
 }
 
-test "a folder isn't given up for moving between two others just as their polls end" {
+test "a folder isn't given up for moving between two others just as they're unmuted" {
   var watcher = start(users + sample)
   (before, watched) = (watcher.tracker().tree.total(top).in_files, Volume.watch_count())
   Volume.max_events = 2500
@@ -105,7 +105,7 @@ test "a folder isn't given up for moving between two others just as their polls 
   watcher.work(:flat_out)
   Volume.runaway = []
 
-  // Only every other round polls, so in one of these cases the folder isn't found in time.
+  // Only every other round lists them, so in one of these cases the folder isn't found in time.
   if each(false, true) { watcher.run_one_round() }
   _ = tasks.sleep(1s)
   (first, second) = each(("p/ann/big", "p/bob/big"), ("p/bob/big", "p/ann/big"))
@@ -125,7 +125,7 @@ test "a folder isn't given up for moving between two others just as their polls 
   expect shares.since(watcher.tracker().tree, 0).all((_, growth) => growth == 0)
 }
 
-test "a folder is polled for as long as its log grows, during a rescan too, and then watched again" {
+test "a folder is muted for as long as its log grows, during a rescan too, and then watched again" {
   var watcher = start(sample)
   Volume.max_events = 2500
   Volume.runaway = ["b/log"]
