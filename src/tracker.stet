@@ -24,10 +24,6 @@ const max_looks_per_visit = 128
 // the totals would never settle on a disk where some file is always being renamed.
 const max_chase_rounds = 16
 
-// Once events have been lost, no others come until the queue has been emptied. After this many
-// rounds with no others, it's filling too fast for that.
-const max_deaf_rounds = 3
-
 pub data TopIsGone {}
 
 pub TopIsGone is Shown {
@@ -49,8 +45,6 @@ type Round {
   is_calm: Bool = false,
   has_moves: Bool = false,
   is_finished: Bool = false,
-  // It has removed watches that were flooding the queue, and adds none until that has been read.
-  is_draining: Bool = false,
 }
 
 pub type Tracker {
@@ -64,8 +58,6 @@ pub type Tracker {
   pub readonly polled: Set<FolderId> = Set(),
   doubts: Doubts = Doubts.new(),
   runaways: Runaways = Runaways.new(),
-  // How many of the latest rounds in a row have heard only that events were lost.
-  deaf_rounds: Int = 0,
   // Folders that couldn't be read in full.
   pub readonly unreadable: Map<FolderId, FsError> = Map(),
   // The files that have been seen to change, since the first scan or `take_changed_files`.
@@ -144,12 +136,9 @@ pub fn Tracker.begin_round(edit self, events: Events) -> Bool {
     has_moves: events.changes.any(change => change.kind == :moved_here),
   }
 
-  if should_relist {
-    for folder in @runaways.muted_folders() { @agenda.list(folder) }
-  }
-
+  if should_relist { @runaways.list_muted(edit @agenda) }
   @confirm_watches(events)
-  @mute_floods(events.changes)
+  @runaways.mute_floods(events.changes, edit @watches, edit @agenda)
   for change in events.changes {
     if @watches.by_id.get(change.id) is some(folder) { @note(folder, change) }
     if change.kind == :events_lost { @recover() }
@@ -172,43 +161,10 @@ fn Tracker.may_hide_a_folder(self, change: Change) -> Bool {
     or (change.kind == :watch_ended and @runaways.has_muted_folders())
 }
 
-// Removes the watches of the folders that have runaway files. If the events don't say which those
-// are, it removes them all, and the rescan finds out as it adds them again.
-fn Tracker.mute_floods(edit self, changes: [Change]) {
-  is_deaf = not changes.is_empty() and changes.all(change => change.kind == :events_lost)
-  @deaf_rounds = if is_deaf { @deaf_rounds + 1 } else { 0 }
-  if @deaf_rounds == max_deaf_rounds {
-    @watches.drop_all_at_once()
-    @deaf_rounds = 0
-    @round.is_draining = true
-  }
-
-  found = runaways.find(changes).filter_map(((id, name)) => (try @watches.by_id.get(id), name))
-  for (folder, name) in found {
-    @watches.drop_at_once(folder)
-    @runaways.add(folder, name)
-    @agenda.look_at(folder, name)
-    @agenda.list(folder)
-    @round.is_draining = true
-  }
-}
-
-// Call this once a second. It keeps the muted folders current even if no round is calm, as during
-// a rescan, and has each watched again when it has been quiet for long enough.
+// Call this once a second, between rounds.
 pub fn Tracker.review_muted(edit self) {
-  muted = @runaways.muted_folders()
-  is_idle = @has_scanned() and not muted.any(folder => @agenda.has_job(folder))
-  @runaways.review(@tree)
-
-  // A stray could still leave such a folder unseen, so the round that watches it mustn't be calm.
-  has_ended = not muted.all(folder => @runaways.is_muted(folder))
-  if has_ended { @round.is_finished = false }
-  for folder in muted {
-    if is_idle or has_ended { @agenda.list(folder) }
-
-    // This also puts the visit ahead of any rescan.
-    for name in @runaways.names_in(folder) { @agenda.look_at(folder, name) }
-  }
+  // A stray could still leave a folder unseen as it's unmuted, so that round mustn't be calm.
+  if @runaways.review(@tree, edit @agenda, @has_scanned()) { @round.is_finished = false }
 }
 
 // A watch is added by path, so it goes astray if a folder on that path is swapped out and back just
@@ -328,7 +284,7 @@ fn Tracker.forget(edit self, folders: [FolderId]) {
 
 // Makes one visit. Returns false if there was none to make.
 pub fn Tracker.work(edit self) -> Bool {
-  if @round.is_draining { return false }
+  if @runaways.is_draining { return false }
   (folder, job) = @agenda.next() else return false
   if @tree.chain(folder) is some(chain) {
     @visit(folder, chain, job)
