@@ -4,7 +4,9 @@
 // events are repeated, or describe a state that has already passed.
 //
 // The work goes in rounds: `begin_round` with the events that have come, `work` for as long as the
-// caller likes, and `end_round`.
+// caller likes, and `end_round`. That's in settling.stet, which says when the totals have settled.
+part settling
+
 import system { FsError }
 import unix { Change }
 import ./agenda { Agenda, Job }
@@ -20,10 +22,6 @@ import ./watches { Watches }
 // A huge folder takes many visits, so that events are still read while it's scanned.
 const max_looks_per_visit = 128
 
-// A file that's moved again before each look is chased for this many calm rounds. With no limit,
-// the totals would never settle on a disk where some file is always being renamed.
-const max_chase_rounds = 16
-
 pub data TopIsGone {}
 
 pub TopIsGone is Shown {
@@ -34,18 +32,6 @@ pub TopIsGone is Shown {
 
 // The events for one round. `is_all` is false if more were left waiting.
 pub data Events { changes: List<Change> = [], is_all: Bool = true }
-
-type Round {
-  number: Int = 0,
-  // The strays before this mark had lost their names before the round's events were read.
-  mark: Mark = 0,
-  has_all_events: Bool = false,
-  // The round before left nothing to do, and no folder has been made or moved since. Every folder
-  // of the tree has then been found, wherever it went.
-  is_calm: Bool = false,
-  has_moves: Bool = false,
-  is_finished: Bool = false,
-}
 
 pub type Tracker {
   pub readonly tree: Tree,
@@ -62,11 +48,7 @@ pub type Tracker {
   pub readonly unreadable: Map<FolderId, FsError> = Map(),
   // The files that have been seen to change, since the first scan or `take_changed_files`.
   changed_files: Set<Inode> = Set(),
-  round: Round = Round {},
-  // The latest calm rounds, for as long as files have been moved or folders muted in each.
-  chase: Deque<Round> = Deque(),
-  // The blind spots are being searched for the strays from before this round.
-  search: Round? = none,
+  settling: Settling = Settling {},
   // The totals include all that was reported before this round began. It's 0 during the first scan.
   pub readonly settled_round: Int = 0,
 }
@@ -83,22 +65,6 @@ pub fn scan_once(top: FolderId) -> Tracker {
   while tracker.work() {}
   tracker.forget(tracker.tree.release_all(tracker.tree.next_mark()))
   tracker
-}
-
-pub fn Tracker.round_number(self) -> Int { @round.number }
-
-pub fn Tracker.has_scanned(self) -> Bool { @settled_round > 0 }
-
-pub fn Tracker.has_work(self) -> Bool { not @agenda.is_empty() or not @round.has_all_events }
-
-pub fn Tracker.is_calm(self) -> Bool { @round.is_calm }
-
-// True if further rounds would change nothing, until there's a new event.
-pub fn Tracker.is_at_rest(self) -> Bool {
-  @round.is_calm
-    and not @has_work()
-    and not @tree.has_strays()
-    and not @runaways.has_muted_folders()
 }
 
 pub fn Tracker.advance_journal(edit self, now: Tick) {
@@ -125,18 +91,7 @@ pub fn Tracker.rescan(edit self) {
 
 // Returns true if events were lost, which starts a rescan.
 pub fn Tracker.begin_round(edit self, events: Events) -> Bool {
-  // Listing the muted folders takes turns with calm rounds, since it can take many rounds.
-  should_relist = @round.is_calm and @round.is_finished and @runaways.has_muted_folders()
-  may_be_calm = @round.is_finished and not should_relist
-  @round = Round {
-    number: @round.number + 1,
-    mark: @tree.next_mark(),
-    has_all_events: events.is_all,
-    is_calm: may_be_calm and not events.changes.any(change => @may_hide_a_folder(change)),
-    has_moves: events.changes.any(change => change.kind == :moved_here),
-  }
-
-  if should_relist { @runaways.list_muted(edit @agenda) }
+  @open_round(events)
   @confirm_watches(events)
   @runaways.mute_floods(events.changes, edit @watches, edit @agenda)
   for change in events.changes {
@@ -151,20 +106,6 @@ pub fn Tracker.begin_round(edit self, events: Events) -> Bool {
 fn Tracker.recover(edit self) {
   for folder in @tree.all_folders() { @doubts.add_folder(folder) }
   @rescan()
-}
-
-// A move into a folder that isn't watched yet is only reported as a departure. One between muted
-// folders is only reported by the watch of the folder that moves.
-fn Tracker.may_hide_a_folder(self, change: Change) -> Bool {
-  change.kind == :events_lost
-    or (change.is_folder and change.kind is :created | :moved_away | :moved_here)
-    or (change.kind == :watch_ended and @runaways.has_muted_folders())
-}
-
-// Call this once a second, between rounds.
-pub fn Tracker.review_muted(edit self) {
-  // A stray could still leave a folder unseen as it's unmuted, so that round mustn't be calm.
-  if @runaways.review(@tree, edit @agenda, @has_scanned()) { @round.is_finished = false }
 }
 
 // A watch is added by path, so it goes astray if a folder on that path is swapped out and back just
@@ -199,42 +140,6 @@ fn Tracker.note(edit self, folder: FolderId, change: Change) {
   @agenda.look_at(folder, name)
 }
 
-// Stops counting the strays that would have turned up by now.
-pub fn Tracker.end_round(edit self) {
-  @round.is_finished = not @has_work()
-  due = @take_round_to_settle()
-  if due is some(round) {
-    @tree.release_files(round.mark)
-    @release_folders(round)
-  }
-
-  for inode in @tree.take_doubtful_files() { @recheck_file(inode) }
-  @watches.remove_some_unwanted()
-  if due is some(round) and not @has_work() and not @tree.has_stray_folder_before(round.mark) {
-    @settled_round = round.number - 1
-  }
-}
-
-// Returns a round whose earlier strays would have turned up in any watched or muted folder by now.
-fn Tracker.take_round_to_settle(edit self) -> Round? {
-  if not @round.is_calm or not @round.is_finished { return none }
-  if @runaways.has_muted_folders() {
-    // They've been listed since the last calm round. But nothing tells of a move in those folders
-    // while they're listed, so any strays are chased.
-    if @chase.last() is some(last) and not @tree.has_strays_before(last.mark) {
-      @chase.clear()
-      @chase.push_back(@round)
-      return last
-    }
-  } else if not @round.has_moves {
-    @chase.clear()
-    return @round
-  }
-
-  @chase.push_back(@round)
-  if @chase.size > max_chase_rounds { @chase.pop_front() } else { none }
-}
-
 pub fn Tracker.recheck_file(edit self, inode: Inode) {
   if @tree.home(inode) is some(folder) { @agenda.look_at_file(folder, inode) }
 }
@@ -251,24 +156,6 @@ pub fn Tracker.take_falls(edit self) -> Falls { @tree.take_falls() }
 
 // The folders in which a change would go unnoticed until the patrol came.
 pub fn Tracker.blind_spots(self) -> List<FolderId> { @polled.keys() + @unreadable.keys() }
-
-fn Tracker.release_folders(edit self, due: Round) {
-  // A search may make new strays, so on a busy disk this is the only way that the totals settle.
-  if @search.take() is some(round) {
-    @forget(@tree.release_all(round.mark))
-    @settled_round = round.number - 1
-  }
-
-  if not @tree.has_stray_folder_before(due.mark) { return }
-
-  // No event would tell of a move into a blind spot, so those are searched first.
-  blind_spots = @blind_spots()
-  if blind_spots.is_empty() { return @forget(@tree.release_all(due.mark)) }
-  for folder in blind_spots { @agenda.list(folder) }
-  @search = due
-  @chase.clear()  // Otherwise each of those rounds could cost a search of its own.
-  @round.is_finished = false
-}
 
 fn Tracker.forget(edit self, folders: [FolderId]) {
   for folder in folders {
