@@ -4,7 +4,7 @@ import ./usage { ByteCount }
 pub type Outlook = used_up | too_early | not_growing | runs_out(in_ms: i128)
 
 // A budget's level as a step began, `age` ago, and the lowest that it was in that step.
-pub data Step { age: Age, level: ByteCount, lowest: ByteCount } where lowest <= level
+pub data StepLevels { age: Age, level: ByteCount, lowest: ByteCount } where lowest <= level
 
 pub type Age = Duration where it >= 0s
 
@@ -13,7 +13,7 @@ pub data Trend { grown: ByteCount, span: Age }
 
 // Returns the fastest rise from any step to `level`, or the net change if there's none. The oldest
 // step comes first. No rise counts as quicker than `min_span`, unless the whole history is.
-pub fn trend(steps: [Step], level: ByteCount, min_span: Age) -> Trend {
+pub fn trend(steps: [StepLevels], level: ByteCount, min_span: Age) -> Trend {
   require steps.size > 0
   spec shortest = min(min_span, steps[0].age)
 

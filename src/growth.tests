@@ -186,8 +186,8 @@ test "each folder's growth is that of a ledger of paths, however late strays are
   for _ in 0..20 { act(random_change(edit rng)) }
   var tracker = start([])
   Volume.max_events = if loses_events { 0 } else { 1000 }
-  for step in 0..60 {
-    tick = step / 20
+  for turn in 0..60 {
+    tick = turn / 20
     tracker.advance_journal(tick)
     actions = if rng.below(3) == 0 {
       [Action.move(random_place(edit rng), random_place(edit rng))]
@@ -201,7 +201,7 @@ test "each folder's growth is that of a ledger of paths, however late strays are
     }
 
     // With no event to say that a file was removed, it's counted until the tracker settles.
-    if step % 20 == 19 or rng.below(12) == 0 {
+    if turn % 20 == 19 or rng.below(12) == 0 {
       settle(edit tracker)
       if reuses_when_settled { Volume.allow_reuse() }
     } else if loses_events {
@@ -313,19 +313,19 @@ test "however a file and the folders around it move, nothing grows or shrinks" (
   Volume.max_events = if has_short_queue { 2 } else { 1000 }
   tracker.advance_journal(0)
   var folder = "a/big", name = "data", moves = List<Action>()
-  for step in 0..12 {
+  for turn in 0..12 {
     file = "{folder}/{name}"
     match rng.below(4) {
       0 => {
-        moves.push(:move(folder, "{step}"))
-        folder = "{step}"
+        moves.push(:move(folder, "{turn}"))
+        folder = "{turn}"
         continue
       }
       1 => {
-        folder = "{step}"
+        folder = "{turn}"
         moves.push(:make_folder(folder))
       }
-      else => name = "{step}"
+      else => name = "{turn}"
     }
 
     moves.push(:move(file, "{folder}/{name}"))

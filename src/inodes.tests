@@ -1,13 +1,13 @@
 type Number = Int where -3 <= it <= 3
-type Step = find(Number) | find_reused(Number) | forget(Number)
+type Call = find(Number) | find_reused(Number) | forget(Number)
 
-test "no two files are ever given one number, and each keeps its own" (steps: List<Step>) {
+test "no two files are ever given one number, and each keeps its own" (calls: List<Call>) {
   var inodes = Inodes.new(), counted = Set<Inode>(), on_disk = Map<Number, Inode>()
-  for step in steps {
-    match step {
+  for call in calls {
+    match call {
       :find(number) | :find_reused(number) => {
         var inode = inodes.latest(number)
-        if on_disk.has(number) and step is :find(_) {
+        if on_disk.has(number) and call is :find(_) {
           expect inode == on_disk[number]
           continue
         }

@@ -1,5 +1,5 @@
 // How much a budget held in each step of the window.
-import ./forecast { Step, Trend }
+import ./forecast { StepLevels, Trend }
 import ./timeline { Timeline }
 import ./usage { ByteCount }
 
@@ -34,7 +34,7 @@ pub fn Levels.span(self, timeline: Timeline) -> Duration {
 
 pub fn Levels.trend(self, level: ByteCount, timeline: Timeline) -> Trend {
   if @samples.is_empty() { return Trend { grown: 0, span: 0s } }
-  steps = @samples.map(sample => Step {
+  steps = @samples.map(sample => StepLevels {
     age: timeline.elapsed - sample.at,
     level: sample.level,
     lowest: sample.lowest,

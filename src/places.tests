@@ -5,7 +5,7 @@ import ./volume { Volume }
 
 with Volume = FakeVolume.new()
 
-fn Tracker.step(edit self, tick: Tick, actions: [Action]) {
+fn Tracker.act_in(edit self, tick: Tick, actions: [Action]) {
   @advance_journal(tick)
   act(actions)
   settle(edit self)
@@ -24,26 +24,26 @@ fn Tracker.unlogged_in(self, path: Str) -> List<ByteCount> {
 
 test "what's logged stays so when its file moves or is removed, and is still growth" {
   var tracker = start(sample)
-  tracker.step(0, [:write("a/new", 2048)])
-  tracker.step(1, [:write("a/new", 6144)])
+  tracker.act_in(0, [:write("a/new", 2048)])
+  tracker.act_in(1, [:write("a/new", 6144)])
   tracker.log_all(first: 1)
-  tracker.step(2, [:move("a/new", "b/new")])
+  tracker.act_in(2, [:move("a/new", "b/new")])
   expect tracker.unlogged_in("b") == [1024, 0, 0] and tracker.tree.journal.total_since(0) == 3072
-  tracker.step(2, [:remove("b/new")])
+  tracker.act_in(2, [:remove("b/new")])
   expect tracker.unlogged_in("b") == [1024, 0, -3072]
 }
 
 test "a removal that's been logged only offsets what's put back in its place" {
   var tracker = start(sample)
-  tracker.step(0, [:remove(each("a/big", "a/big/data"))])
+  tracker.act_in(0, [:remove(each("a/big", "a/big/data"))])
   tracker.log_all()
-  tracker.step(1, [:write("a/new", 2048)])
-  tracker.step(2, [:make_folder("a/big"), :write("a/big/data", 1_000_000 + 4096)])
+  tracker.act_in(1, [:write("a/new", 2048)])
+  tracker.act_in(2, [:make_folder("a/big"), :write("a/big/data", 1_000_000 + 4096)])
   expect tracker.unlogged_in("a") == [0, 1024, 0] and tracker.unlogged_in("a/big") == [0, 0, 2048]
 }
 
 test "a file with several names is in a place of its own" {
   var tracker = start(sample + [:link("b/log", "a/log")])
-  tracker.step(0, [:write("b/log", 9000), :write("b/new", 2048)])
+  tracker.act_in(0, [:write("b/log", 9000), :write("b/new", 2048)])
   expect places_since(tracker.tree, 0).map(place => place.homes.size).sorted() == [1, 2]
 }

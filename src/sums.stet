@@ -193,27 +193,27 @@ fn Sums.retally_upward(
   start: FolderId,
   inode: Inode,
   used: Usage,
-  step: Int,
+  gained: Int,
 ) {
-  require step == 1 or step == -1
+  require gained == 1 or gained == -1
   claim @only_relists(old self, inode, used)
   claim every folder: FolderId {
     @own_names(folders, folder, inode)
-      == (old self).own_names(folders, folder, inode) + only_if(folder == start, step)
+      == (old self).own_names(folders, folder, inode) + only_if(folder == start, gained)
   }
 
   claim every folder: FolderId {
     folders.encloses(folder, start) or @tally(folder, inode) == (old self).tally(folder, inode)
   }
 
-  change = if step > 0 { used } else { used.negated() }
+  change = if gained > 0 { used } else { used.negated() }
   var next: FolderId? = start
   while next is some(id) {
     invariant @only_relists(old self, inode, used)
     invariant if next is some(at) { folders.encloses(at, start) }
     invariant every folder: FolderId {
-      @own_names(folders, folder, inode) + only_if(next == folder, step)
-        == (old self).own_names(folders, folder, inode) + only_if(folder == start, step)
+      @own_names(folders, folder, inode) + only_if(next == folder, gained)
+        == (old self).own_names(folders, folder, inode) + only_if(folder == start, gained)
     }
 
     invariant every folder: FolderId {
@@ -222,7 +222,7 @@ fn Sums.retally_upward(
 
     spec before = self
     next = none
-    if @retally(id, inode, step) {
+    if @retally(id, inode, gained) {
       @add(id, change)
       next = folders.parents[id]
     }
@@ -235,19 +235,19 @@ fn Sums.retally_upward(
 }
 
 // Returns true if the folder has begun or ceased to list the file.
-fn Sums.retally(edit self, id: FolderId, inode: Inode, step: Int) -> Bool {
+fn Sums.retally(edit self, id: FolderId, inode: Inode, gained: Int) -> Bool {
   claim identical(@totals, old @totals)
   claim result == (@lists(id, inode) != (old self).lists(id, inode))
   claim every folder: FolderId {
     every other: Inode {
       @tally(folder, other)
-        == (old self).tally(folder, other) + only_if(folder == id and other == inode, step)
+        == (old self).tally(folder, other) + only_if(folder == id and other == inode, gained)
     }
   }
 
   edit linked = @linked[id]
   before: Int = linked.get(inode) else 0
-  after = before + step
+  after = before + gained
   if after == 0 { linked.swap_remove(inode) } else { linked[inode] = after }
   (before == 0) != (after == 0)
 }

@@ -4,7 +4,7 @@
 // events are repeated, or describe a state that has already passed.
 //
 // The work goes in rounds: `begin_round` with the events that have come, `work` for as long as the
-// caller likes, and `end_round`. That's in settling.stet, which says when the totals have settled.
+// caller likes, and `end_round`. When the totals have settled is decided in settling.stet.
 part settling
 
 import system { FsError }

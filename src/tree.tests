@@ -94,10 +94,10 @@ test "a stray is counted until it's released, and isn't released once it has tur
   expect tree.release_all(tree.next_mark()) == [inner, b] and tree.total(top) == Usage {}
 }
 
-// Few names and files, so that steps often meet.
+// Few names and files, so that changes often meet.
 type Few = Int where 0 <= it <= 3
 
-type Step =
+type Change =
   | put(folder: Few, name: Few, file: Few, length: u16)
   | remove(folder: Few, name: Few)
   | move(folder: Few, parent: Few)
@@ -122,10 +122,10 @@ fn Model.total(self, outer: Int) -> Int {
   files.keys().sum(file => @lengths[file])
 }
 
-test "every total equals a count from nothing" (steps: List<Step>) {
+test "every total equals a count from nothing" (changes: List<Change>) {
   var tree = sample(), model = Model {}
-  for step in steps {
-    match step {
+  for change in changes {
+    match change {
       :put(folder, name, file, length) => {
         tree.put(FolderId { inode: folder }, "{name}", file, length)
         model.names[(folder, name)] = file

@@ -20,13 +20,13 @@ with Watcher("work", "--budget", "bob=100M", "--window", "10m", "--surge", "1M")
 
     rng = random.Random(1)
     place = "work/ann/big"
-    for step in range(300):
+    for turn in range(300):
         # The folder that it goes into is new, and so has no watch yet.
-        target = f"work/{rng.choice(['ann', 'bob'])}/new{step}/deeper"
+        target = f"work/{rng.choice(['ann', 'bob'])}/new{turn}/deeper"
         os.makedirs(target)
         os.rename(place, f"{target}/big")
         place = f"{target}/big"
-        if step % 30 == 0:
+        if turn % 30 == 0:
             assert has_not_grown()
 
     with watcher.frozen():

@@ -131,8 +131,8 @@ test "a removal only counts against a rebuilt folder while it's within the perio
 test "a subfolder that leaves before its parent is renamed into place inherits nothing" {
   var watcher = start(project + sample)
   moves: List<Action> = [:move("p/new/obj", "q/obj"), :move("p/new", "p/build")]
-  for step in clean + build(folder: "p/new") + moves {
-    Volume.act(step)
+  for change in clean + build(folder: "p/new") + moves {
+    Volume.act(change)
     watcher.run_each_second(1s, :behind)
   }
 

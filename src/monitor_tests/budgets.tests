@@ -108,9 +108,9 @@ test "a budget whose folder leaves and comes back within a step has risen from n
 }
 
 // The fresh scans from one step in which the watcher ran. The first is from when it began.
-data Step { began: Duration, scans: List<Map<Text, Usage>> }
+data StepScans { began: Duration, scans: List<Map<Text, Usage>> }
 
-fn Step.levels(self, path: Str) -> List<ByteCount> {
+fn StepScans.levels(self, path: Str) -> List<ByteCount> {
   @scans.map(scan => scan.get(path)?.in_files else 0)
 }
 
@@ -125,13 +125,14 @@ test "a budget's rate is its fastest rise since any step's fresh scans, and give
   watcher.catch_up()
 
   // A step is a second here, and a twelfth of the window is ten.
-  var steps: List<Step> = [0s, 1s].map(at => Step { began: at, scans: [Volume.fresh_scan()] })
+  var steps: List<StepScans> =
+    [0s, 1s].map(at => StepScans { began: at, scans: [Volume.fresh_scan()] })
   began = Clock.monotonic() - 1s
   for _ in 0..25 {
     _ = tasks.sleep(random_pause(edit rng))
     elapsed = Clock.monotonic() - began
     if elapsed.seconds() > steps[steps.size - 1].began.seconds() {
-      steps.push(Step { began: elapsed, scans: [Volume.fresh_scan()] })
+      steps.push(StepScans { began: elapsed, scans: [Volume.fresh_scan()] })
     }
 
     action = Volume.random_action(edit rng)

@@ -5,18 +5,18 @@ spec fn Hierarchy.raised_ranks(
   self,
   folders: [FolderId],
   moved: FolderId,
-  steps: Int,
+  rise: Int,
 ) -> SpecMap<FolderId, Rank> {
   claim every folder: FolderId {
     rank(result, folder)
       == @rank(folder)
-        + if folders.has(folder) and @encloses(moved, folder) { max(steps, 0) } else { 0 }
+        + if folders.has(folder) and @encloses(moved, folder) { max(rise, 0) } else { 0 }
   }
 
   last = folders.last() else return @ranks
-  others = @raised_ranks(folders[..folders.size - 1], moved, steps)
+  others = @raised_ranks(folders[..folders.size - 1], moved, rise)
   if not @encloses(moved, last) { return others }
-  others.with_entry(last, Rank { value: @rank(last) + max(steps, 0) })
+  others.with_entry(last, Rank { value: @rank(last) + max(rise, 0) })
 }
 
 pub proof fn top_encloses_all(folders: Hierarchy, folder: FolderId) {
