@@ -1,7 +1,7 @@
 // A history of removed files for each folder. A removed folder's is kept under its parent's.
 part proofs/accounts
 
-import ./history { Entry, History, Tick }
+import ./history { Entry, History, Step }
 import ./proofs/summing { one_if, only_if }
 import ./usage { ByteCount }
 import ./volume { FolderId }
@@ -17,9 +17,9 @@ spec data Height { value: Int }
 pub type Account {
   history: History = History {},
   removed_subfolders: Map<Text, Owner> = Map(),
-  sites: Map<Site, Tick> = Map(),  // with when each was last asked for
+  sites: Map<Site, Step> = Map(),  // with when each was last asked for
   // No change in this account, or in one below it, is later than this.
-  last_change: Tick = 0,
+  last_change: Step = 0,
   // In a draft, the accounts that have been merged into this one.
   merged: List<Owner> = [],
   // Where it was last kept.
@@ -48,15 +48,15 @@ pub type Accounts {
   }
 
 spec fn Account.is_dated(self) -> Bool {
-  every first: Tick { first <= @last_change or @history.net(first) == 0 }
+  every first: Step { first <= @last_change or @history.net(first) == 0 }
 }
 
 spec fn Account.covers(self, inner: Account) -> Bool {
   inner.last_change <= @last_change and inner.height.value < @height.value
 }
 
-// The net change that all the accounts hold, from a tick on.
-pub spec fn Accounts.net(self, first: Tick) -> Int {
+// The net change that all the accounts hold, from a step on.
+pub spec fn Accounts.net(self, first: Step) -> Int {
   @by_owner.values().sum(account => account.history.net(first))
 }
 
@@ -98,9 +98,9 @@ pub fn Accounts.new() -> Accounts { Accounts {} }
 // A copy on which to try passing accounts on. It remembers which went where.
 pub fn Accounts.draft(self) -> Accounts { Accounts { ..self, is_draft: true } }
 
-// A file that came and went within a tick leaves nothing, so short-lived folders take no memory.
+// A file that came and went within a step leaves nothing, so short-lived folders take no memory.
 pub fn Accounts.add(edit self, home: FolderId, history: History) {
-  claim every first: Tick { @net(first) == (old self).net(first) + history.net(first) }
+  claim every first: Step { @net(first) == (old self).net(first) + history.net(first) }
   claim every other: Owner { @is_loose(other) == (old self).is_loose(other) }
 
   last_change = history.last_change() else return
@@ -109,9 +109,9 @@ pub fn Accounts.add(edit self, home: FolderId, history: History) {
   account.last_change = max(account.last_change, last_change)
 }
 
-// Returns a site of the folder's account, which is kept for as long as a change in this tick is.
-pub fn Accounts.site(edit self, folder: FolderId, now: Tick) -> Site {
-  claim every first: Tick { @net(first) == (old self).net(first) }
+// Returns a site of the folder's account, which is kept for as long as a change in this step is.
+pub fn Accounts.site(edit self, folder: FolderId, now: Step) -> Site {
+  claim every first: Step { @net(first) == (old self).net(first) }
   claim every other: Owner { @is_loose(other) == (old self).is_loose(other) }
 
   edit account = @by_owner.get_or_insert(:present(folder), Account {})
@@ -137,7 +137,7 @@ pub fn Accounts.site_folders(self) -> Map<Site, FolderId> {
 
 // Takes out any account that's kept under the name.
 pub fn Accounts.loosen(edit self, parent: FolderId, name: Str) -> Owner? {
-  claim every first: Tick { @net(first) == (old self).net(first) }
+  claim every first: Step { @net(first) == (old self).net(first) }
   claim every other: Owner {
     @is_loose(other) == ((old self).is_loose(other) or result == other)
   }
@@ -151,7 +151,7 @@ pub fn Accounts.loosen(edit self, parent: FolderId, name: Str) -> Owner? {
 pub fn Accounts.keep_under(edit self, parent: Owner, name: Str, owner: Owner) -> Owner {
   proved require owner != parent and (owner is :present(_) or @is_loose(owner))
   proved require parent is :present(_) or @covers(parent, owner)
-  claim every first: Tick { @net(first) == (old self).net(first) }
+  claim every first: Step { @net(first) == (old self).net(first) }
   claim result is :removed(_) and @keeper(result) == parent and @covers(parent, owner)
   claim every other: Owner {
     if (old self).keeper(other) is some(above) { @keeper(other) == above }
@@ -187,7 +187,7 @@ pub fn Accounts.merge(edit self, owner: Owner, heir: Owner) -> Map<Text, Owner> 
   proved require owner != heir and (owner is :present(_) or @is_loose(owner))
   proved require heir is :present(_)
     or (@keeper(heir) is some(parent) and parent != owner and @covers(parent, owner))
-  claim every first: Tick { @net(first) == (old self).net(first) }
+  claim every first: Step { @net(first) == (old self).net(first) }
   claim every other: Owner {
     result.values().count_of(other) == one_if((old self).keeper(other) == owner)
   }
@@ -216,12 +216,12 @@ pub fn Accounts.merge(edit self, owner: Owner, heir: Owner) -> Map<Text, Owner> 
   account.removed_subfolders
 }
 
-fn add_sites(edit sites: Map<Site, Tick>, more: Map<Site, Tick>) {
-  for site, tick in more { sites[site] = tick }
+fn add_sites(edit sites: Map<Site, Step>, more: Map<Site, Step>) {
+  for site, step in more { sites[site] = step }
 }
 
-pub fn Accounts.forget_before(edit self, first: Tick) {
-  claim every tick: Tick { @net(tick) == (old self).net(max(tick, first)) }
+pub fn Accounts.forget_before(edit self, first: Step) {
+  claim every step: Step { @net(step) == (old self).net(max(step, first)) }
   claim every other: Owner {
     if @is_loose(other) { (old self).is_loose(other) }
   }
@@ -265,17 +265,17 @@ pub fn Accounts.forget_before(edit self, first: Tick) {
   }
 
   proof all_pruned(kept, @by_owner, first, expired)
-  prove every tick: Tick {
-    kept.values().sum(account => account.history.net(max(tick, first)))
-      == (old self).net(max(tick, first))
+  prove every step: Step {
+    kept.values().sum(account => account.history.net(max(step, first)))
+      == (old self).net(max(step, first))
   }
 }
 
-spec fn Account.is_pruned(self, before: Account, first: Tick, expired: Set<Owner>) -> Bool {
+spec fn Account.is_pruned(self, before: Account, first: Step, expired: Set<Owner>) -> Bool {
   @last_change == before.last_change
     and @place == before.place
     and @height == before.height
-    and (every tick: Tick { @history.net(tick) == before.history.net(max(tick, first)) })
+    and (every step: Step { @history.net(step) == before.history.net(max(step, first)) })
     and (every name, owner in @removed_subfolders {
       before.removed_subfolders.get(name) == owner and not expired.has(owner)
     })
@@ -284,16 +284,16 @@ spec fn Account.is_pruned(self, before: Account, first: Tick, expired: Set<Owner
     })
 }
 
-fn Account.prune(edit self, first: Tick, expired: Set<Owner>) {
+fn Account.prune(edit self, first: Step, expired: Set<Owner>) {
   claim @is_pruned(old self, first, expired)
 
   @history.forget_before(first)
-  @sites.retain((_, tick) => tick >= first)
+  @sites.retain((_, step) => step >= first)
   @removed_subfolders.retain((_, owner) => not expired.has(owner))
 }
 
 // The net growth that counts against each folder that's still there.
-pub fn Accounts.by_folder_since(self, first: Tick) -> Map<FolderId, ByteCount> {
+pub fn Accounts.by_folder_since(self, first: Step) -> Map<FolderId, ByteCount> {
   proved require every owner: Owner { not @is_loose(owner) }
   claim result.values().sum() == @net(first)
 
@@ -318,7 +318,7 @@ pub fn Accounts.by_folder_since(self, first: Tick) -> Map<FolderId, ByteCount> {
 fn Accounts.total_under(
   self,
   start: Owner,
-  first: Tick,
+  first: Step,
   edit visited: ProofOnly<List<Owner>>,
 ) -> ByteCount {
   claim @net_of(visited, first) == @net_of(old visited, first) + result
@@ -347,18 +347,18 @@ fn Accounts.total_under(
 // Changes that count against one folder, and the accounts that they came from.
 pub data Removals { history: History, owners: List<Owner> }
 
-// The changes from a tick on that count against each folder that's still there. What was logged in
+// The changes from a step on that count against each folder that's still there. What was logged in
 // a removed subfolder is left out, until another folder takes its place.
-pub fn Accounts.removals_since(self, first: Tick) -> Map<FolderId, Removals> {
+pub fn Accounts.removals_since(self, first: Step) -> Map<FolderId, Removals> {
   var removals = Map<FolderId, Removals>()
   for owner, account in @by_owner {
     :present(folder) = owner else continue
     if account.last_change < first { continue }
-    var history = History { entries: account.history.entries.filter(entry => entry.tick >= first) }
+    var history = History { entries: account.history.entries.filter(entry => entry.step >= first) }
     below = @kept_under(account)
     for inner in below {
-      for Entry { tick, change, logged } in @by_owner[inner].history.entries {
-        if tick >= first { history.add(Entry { tick, change: change - logged }) }
+      for Entry { step, change, logged } in @by_owner[inner].history.entries {
+        if step >= first { history.add(Entry { step, change: change - logged }) }
       }
     }
 
@@ -370,8 +370,8 @@ pub fn Accounts.removals_since(self, first: Tick) -> Map<FolderId, Removals> {
 }
 
 // Does nothing for an account that was only opened in a draft.
-pub fn Accounts.mark_logged(edit self, owner: Owner, first: Tick) {
-  claim every tick: Tick { @net(tick) == (old self).net(tick) }
+pub fn Accounts.mark_logged(edit self, owner: Owner, first: Step) {
+  claim every step: Step { @net(step) == (old self).net(step) }
   claim every other: Owner { @is_loose(other) == (old self).is_loose(other) }
 
   if edit @by_owner.get(owner) is some(account) { account.history.mark_logged(first) }

@@ -1,6 +1,6 @@
 // How worried to be about a budget, and when to say so in the log.
 import ./forecast { Outlook }
-import ./history { Tick }
+import ./history { Step }
 
 // A budget has to be better for this many steps in a row before the log says so.
 const steps_to_recover = 10
@@ -37,9 +37,9 @@ pub type Alarm {
   // What the budget's last line said.
   pub readonly logged: State = :fine,
   // It has been better than that at the end of every step from this one on.
-  better_since: Tick? = none,
+  better_since: Step? = none,
   // A line has been due, and in doubt, at the end of every step from this one on.
-  waiting_since: Tick? = none,
+  waiting_since: Step? = none,
 }
 
 spec fn worsens(from: State, to: State) -> Bool {
@@ -48,8 +48,8 @@ spec fn worsens(from: State, to: State) -> Bool {
 
 pub fn Alarm.new() -> Alarm { Alarm {} }
 
-// Call this as the tick `now` begins. Returns true if the state is to be logged.
-pub fn Alarm.judge(edit self, state: State, now: Tick, is_in_doubt: Bool) -> Bool {
+// Call this as the step `now` begins. Returns true if the state is to be logged.
+pub fn Alarm.judge(edit self, state: State, now: Step, is_in_doubt: Bool) -> Bool {
   spec better_from = (old @better_since) else now
   spec waiting_from = (old @waiting_since) else now
 

@@ -57,12 +57,12 @@ fn Gauge.level(self, tree: Tree) -> ByteCount? {
   if @budget is :folder(_, _) { 0 } else { none }
 }
 
-// Call this once in each tick.
+// Call this once in each step.
 pub fn Gauge.sample(edit self, tree: Tree, timeline: Timeline) {
   @levels.sample(@level(tree), timeline)
 }
 
-// Call this after each round, since a cleanup and a refill can both come within one tick.
+// Call this after each round, since a cleanup and a refill can both come within one step.
 pub fn Gauge.note_low(edit self, tree: Tree) {
   if @level(tree) is some(level) { @levels.note_low(level) }
 }
@@ -101,7 +101,7 @@ pub fn Gauge.judge(
 ) -> Row? {
   row = @row(tree, timeline, caution)
   is_in_doubt = row.state != :fine and @is_in_doubt(row, tree, strays, timeline, caution)
-  if @alarm.judge(row.state, timeline.tick(), is_in_doubt) { row } else { none }
+  if @alarm.judge(row.state, timeline.step(), is_in_doubt) { row } else { none }
 }
 
 // A busy disk always has a few strays, so with no work left they only matter if they decide the

@@ -5,7 +5,7 @@
 part proofs/departed
 
 import ./accounts { Accounts, Owner, Removals, Site }
-import ./history { History, Shares, Tick }
+import ./history { History, Shares, Step }
 import ./links { LinkedRemovals, LostName }
 import ./proofs/summing { one_if }
 import ./tenancies { Mark, Tenant }
@@ -23,8 +23,8 @@ pub type Departed {
 // An account that had `name` in `parent` until `since`, and has yet to be passed on.
 data Bequest { owner: Owner, parent: Owner, name: Text, since: Mark }
 
-// The net change in all the files that are gone, from a tick on.
-pub spec fn Departed.net(self, first: Tick) -> Int { @accounts.net(first) + @linked.net(first) }
+// The net change in all the files that are gone, from a step on.
+pub spec fn Departed.net(self, first: Step) -> Int { @accounts.net(first) + @linked.net(first) }
 
 pub fn Departed.new() -> Departed { Departed {} }
 
@@ -33,14 +33,14 @@ pub fn Departed.draft(self) -> Departed {
 }
 
 // Returns a record of a name that's lost in this folder, which follows the folder's heirs.
-pub fn Departed.lost_name(edit self, folder: FolderId, now: Tick) -> LostName {
-  claim every first: Tick { @net(first) == (old self).net(first) }
+pub fn Departed.lost_name(edit self, folder: FolderId, now: Step) -> LostName {
+  claim every first: Step { @net(first) == (old self).net(first) }
 
-  LostName { site: @accounts.site(folder, now), tick: now }
+  LostName { site: @accounts.site(folder, now), step: now }
 }
 
 pub fn Departed.add_file(edit self, home: FolderId, history: History) {
-  claim every first: Tick { @net(first) == (old self).net(first) + history.net(first) }
+  claim every first: Step { @net(first) == (old self).net(first) + history.net(first) }
 
   @accounts.add(home, history)
 }
@@ -50,10 +50,10 @@ pub fn Departed.add_linked_file(
   edit self,
   earlier: [LostName],
   home: FolderId,
-  now: Tick,
+  now: Step,
   history: History,
 ) {
-  claim every first: Tick { @net(first) == (old self).net(first) + history.net(first) }
+  claim every first: Step { @net(first) == (old self).net(first) + history.net(first) }
 
   last = @lost_name(home, now)
   if earlier.all(name => name.site == last.site) {
@@ -75,7 +75,7 @@ pub fn Departed.remove_folder(
   first_tenant: fn(FolderId, Str, Mark) -> Tenant?,
 ) {
   require folder != parent
-  claim every first: Tick { @net(first) == (old self).net(first) }
+  claim every first: Step { @net(first) == (old self).net(first) }
 
   if @accounts.by_owner.has(:present(folder)) {
     pass_on(
@@ -94,7 +94,7 @@ pub fn Departed.reuse_name(
   now: Mark,
   first_tenant: fn(FolderId, Str, Mark) -> Tenant?,
 ) {
-  claim every first: Tick { @net(first) == (old self).net(first) }
+  claim every first: Step { @net(first) == (old self).net(first) }
 
   owner = @accounts.loosen(parent, name) else return
   pass_on(
@@ -111,13 +111,13 @@ fn pass_on(
   first_tenant: fn(FolderId, Str, Mark) -> Tenant?,
 ) {
   proved require are_left(accounts, [start], [start.parent])
-  claim every first: Tick { accounts.net(first) == (old accounts).net(first) }
+  claim every first: Step { accounts.net(first) == (old accounts).net(first) }
   claim every owner: Owner { not accounts.is_loose(owner) }
 
   var left: List<Bequest> = [start]
   spec var heirs: List<Owner> = [start.parent]
   while left.pop() is some(bequest) {
-    invariant every first: Tick { accounts.net(first) == (old accounts).net(first) }
+    invariant every first: Step { accounts.net(first) == (old accounts).net(first) }
     invariant are_left(accounts, left, heirs)
 
     tenant = if bequest.parent is :present(folder) {
@@ -142,7 +142,7 @@ fn pass_on_one(
 ) -> Owner {
   proved require are_left(accounts, left + [bequest], heirs)
   claim are_left(accounts, left, heirs + [result])
-  claim every first: Tick { accounts.net(first) == (old accounts).net(first) }
+  claim every first: Step { accounts.net(first) == (old accounts).net(first) }
 
   proof last_is_apart(accounts, left, bequest, heirs)
   Bequest { owner, parent, name, since } = bequest
@@ -174,15 +174,15 @@ fn pass_on_one(
   heir
 }
 
-pub fn Departed.forget_before(edit self, first: Tick) {
-  claim every tick: Tick { @net(tick) == (old self).net(max(tick, first)) }
+pub fn Departed.forget_before(edit self, first: Step) {
+  claim every step: Step { @net(step) == (old self).net(max(step, first)) }
 
   @accounts.forget_before(first)
   @linked.forget_before(first)
 }
 
 // The net growth that counts against the folders that are still there.
-pub fn Departed.shares_since(self, first: Tick) -> Shares {
+pub fn Departed.shares_since(self, first: Step) -> Shares {
   claim result.values().sum() == @net(first)
 
   var shares = @linked_shares_since(first)
@@ -196,7 +196,7 @@ pub fn Departed.shares_since(self, first: Tick) -> Shares {
   shares
 }
 
-fn Departed.linked_shares_since(self, first: Tick) -> Shares {
+fn Departed.linked_shares_since(self, first: Step) -> Shares {
   claim result.values().sum() == @linked.net(first)
 
   var shares = Map<List<FolderId>, ByteCount>()
@@ -212,13 +212,13 @@ fn Departed.linked_shares_since(self, first: Tick) -> Shares {
 }
 
 // Files that had names in several folders, and when each of those lost its last.
-pub data LinkedRemoval { names: List<LostName>, lost_at: Map<FolderId, Tick>, history: History }
+pub data LinkedRemoval { names: List<LostName>, lost_at: Map<FolderId, Step>, history: History }
 
-// The changes from a tick on.
-pub fn Departed.linked_since(self, first: Tick) -> List<LinkedRemoval> {
+// The changes from a step on.
+pub fn Departed.linked_since(self, first: Step) -> List<LinkedRemoval> {
   folders = @site_folders()
   @linked.by_names.filter_map((names, history) => {
-    entries = history.entries.filter(entry => entry.tick >= first)
+    entries = history.entries.filter(entry => entry.step >= first)
     if entries.is_empty() { return none }
     LinkedRemoval {
       names,
@@ -234,24 +234,24 @@ fn Departed.site_folders(self) -> Map<Site, FolderId> {
 
 // A folder that had lost its name before the period began had nothing to lose in it. Nor had one
 // whose site has grown old and gone.
-fn lost_since(names: [LostName], first: Tick, folders: Map<Site, FolderId>) -> Map<FolderId, Tick> {
+fn lost_since(names: [LostName], first: Step, folders: Map<Site, FolderId>) -> Map<FolderId, Step> {
   Map.of_pairs(names.filter_map(name => {
-    if name.tick >= first { (try folders.get(name.site), name.tick) } else { none }
+    if name.step >= first { (try folders.get(name.site), name.step) } else { none }
   }))
 }
 
-pub fn Departed.removals_since(self, first: Tick) -> Map<FolderId, Removals> {
+pub fn Departed.removals_since(self, first: Step) -> Map<FolderId, Removals> {
   @accounts.removals_since(first)
 }
 
-pub fn Departed.mark_logged(edit self, owner: Owner, first: Tick) {
-  claim every tick: Tick { @net(tick) == (old self).net(tick) }
+pub fn Departed.mark_logged(edit self, owner: Owner, first: Step) {
+  claim every step: Step { @net(step) == (old self).net(step) }
 
   @accounts.mark_logged(owner, first)
 }
 
-pub fn Departed.mark_linked_logged(edit self, names: [LostName], first: Tick) {
-  claim every tick: Tick { @net(tick) == (old self).net(tick) }
+pub fn Departed.mark_linked_logged(edit self, names: [LostName], first: Step) {
+  claim every step: Step { @net(step) == (old self).net(step) }
 
   @linked.mark_logged(names, first)
 }

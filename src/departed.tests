@@ -4,8 +4,8 @@ const top = FolderId { inode: 0 }
 
 fn folder(inode: Int) -> FolderId { FolderId { inode } }
 
-fn changed(tick: Tick, change: ByteCount) -> History {
-  History { entries: [Entry { tick, change }] }
+fn changed(step: Step, change: ByteCount) -> History {
+  History { entries: [Entry { step, change }] }
 }
 
 // Each folder is called "a", and is in the one that's numbered one less.
@@ -17,8 +17,8 @@ fn Departed.remove_nested(edit self, depth: Int) {
 
 test "removals at one path share an account, which is forgotten when the last of them is old" {
   var departed = Departed.new()
-  for tick in 1..=5 {
-    departed.add_file(folder(2), changed(tick, -10))
+  for step in 1..=5 {
+    departed.add_file(folder(2), changed(step, -10))
     departed.remove_nested(2)
   }
 
@@ -29,7 +29,7 @@ test "removals at one path share an account, which is forgotten when the last of
   expect departed.accounts.by_owner.is_empty()
 }
 
-test "a folder whose files came and went within a tick leaves nothing" {
+test "a folder whose files came and went within a step leaves nothing" {
   var departed = Departed.new()
   departed.add_file(folder(1), changed(1, 0))
   departed.remove_nested(1)

@@ -48,7 +48,7 @@ fn Gauges.unused_gauge(self, path: Str) -> Gauge {
   Gauge.new(budget_at(@rules, path), blank_at(@eras, path))
 }
 
-// Call this once in each tick.
+// Call this once in each step.
 pub fn Gauges.sample(edit self, tree: Tree, timeline: Timeline) {
   paths = @rules.paths(tree)
   @by_path.retain((path, gauge) => {

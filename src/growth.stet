@@ -1,7 +1,7 @@
 // How much a folder has grown lately, and where.
 import ./blame { Branch }
 import ./folder_names { joined }
-import ./history { Tick }
+import ./history { Step }
 import ./shares
 import ./tree { Tree }
 import ./usage { ByteCount }
@@ -16,7 +16,7 @@ pub fn measure(
   tree: Tree,
   start: FolderId,
   start_path: Str,
-  first: Tick,
+  first: Step,
   skipped: Set<FolderId> = Set(),
 ) -> Growth {
   // Whichever folders it's put down to, the whole tree's growth is what the journal recorded.
@@ -27,7 +27,7 @@ pub fn measure(
 }
 
 // What `measure` gives for each of these paths that has a folder.
-pub fn measure_each(tree: Tree, paths: [Text], first: Tick) -> Map<Text, Growth> {
+pub fn measure_each(tree: Tree, paths: [Text], first: Step) -> Map<Text, Growth> {
   if paths.is_empty() { return Map() }
   subjects = Map.of_pairs(paths.filter_map(path => (try tree.find(path), path)))
   Map.of_pairs(shares.within_each(tree, first, Set.of(subjects.keys())).map((folder, within) => {

@@ -8,7 +8,7 @@ import ./volume { Inode, Volume }
 with Volume = FakeVolume.new()
 
 // The causes are named relative to the folder.
-fn growth_at(tracker: Tracker, path: Str, first: Tick = 0) -> Growth {
+fn growth_at(tracker: Tracker, path: Str, first: Step = 0) -> Growth {
   measure(tracker.tree, tracker.tree.find(path) else panic("it's on the disk"), "", first)
 }
 
@@ -47,8 +47,8 @@ test "if no file changes folders, each folder's growth is the change between its
   for _ in 0..20 { act(random_change(edit rng)) }
   var tracker = start([])
   Volume.max_events = if has_short_queue { 2 } else { 1000 }
-  for tick in 0..4 {
-    tracker.advance_journal(tick)
+  for step in 0..4 {
+    tracker.advance_journal(step)
     scans.push(Volume.fresh_scan())
     if reuses_when_settled { Volume.allow_reuse() }
     for _ in 0..12 {
@@ -73,14 +73,14 @@ test "if no file changes folders, each folder's growth is the change between its
 // The space that a file had when a period began. It counts against the file's own folder, unless a
 // new file takes its inode number before the watcher has caught up, and so may pass for it.
 type Baseline {
-  first: Tick,
+  first: Step,
   inode: Inode?,  // none once the watcher knows that the number is free
   space: ByteCount,
   folders: List<Text>,
 }
 
 // Every growth that the folder may have, one for each choice of where the baselines count.
-fn allowed_growth(baselines: [Baseline], path: Str, first: Tick) -> Set<ByteCount> {
+fn allowed_growth(baselines: [Baseline], path: Str, first: Step) -> Set<ByteCount> {
   var allowed = Set.of([Volume.fresh_scan()[path].in_files])
   for baseline in baselines.filter(each => each.first == first) {
     parts = baseline.folders.map(folder => if is_within(folder, path) { baseline.space } else { 0 })
@@ -99,11 +99,11 @@ test "if nothing tells a new file from an old one, a removal only counts where i
   for _ in 0..20 { act(random_change(edit rng)) }
   var tracker = start([])
   Volume.max_events = if has_short_queue { 2 } else { 1000 }
-  for tick in 0..4 {
-    tracker.advance_journal(tick)
+  for step in 0..4 {
+    tracker.advance_journal(step)
     for Found { folder, facts } in Volume.files() {
       space = facts.usage().in_files
-      baselines.push(Baseline { first: tick, inode: facts.inode, space, folders: [folder] })
+      baselines.push(Baseline { first: step, inode: facts.inode, space, folders: [folder] })
     }
 
     for _ in 0..12 {
@@ -122,7 +122,7 @@ test "if nothing tells a new file from an old one, a removal only counts where i
       if not files.any(file => baseline.inode == file.facts.inode) { baseline.inode = none }
     }
 
-    for first in 0..=tick {
+    for first in 0..=step {
       for path in Volume.folder_paths() {
         expect allowed_growth(baselines, path, first).has(growth_at(tracker, path, first).total)
       }
@@ -131,16 +131,16 @@ test "if nothing tells a new file from an old one, a removal only counts where i
 }
 
 // Keeps each change under a path, and knows nothing of which folder is which.
-type Ledger { changes: List<(Text, Tick, ByteCount)> = [] }
+type Ledger { changes: List<(Text, Step, ByteCount)> = [] }
 
-fn Ledger.growth(self, folder: Str, first: Tick) -> ByteCount {
-  @changes.sum(((path, tick, change)) => {
-    if tick >= first and is_within(path, folder) { change } else { 0 }
+fn Ledger.growth(self, folder: Str, first: Step) -> ByteCount {
+  @changes.sum(((path, step, change)) => {
+    if step >= first and is_within(path, folder) { change } else { 0 }
   })
 }
 
 // Does it on the disk too.
-fn Ledger.act(edit self, action: Action, tick: Tick) {
+fn Ledger.act(edit self, action: Action, step: Step) {
   before = own_space()
   Volume.act(action)
   after = own_space()
@@ -152,7 +152,7 @@ fn Ledger.act(edit self, action: Action, tick: Tick) {
   } else {
     for path in Set.of(before.keys() + after.keys()) {
       change = (after.get(path) else 0) - (before.get(path) else 0)
-      if change != 0 { @changes.push((path, tick, change)) }
+      if change != 0 { @changes.push((path, step, change)) }
     }
   }
 }
@@ -187,8 +187,8 @@ test "each folder's growth is that of a ledger of paths, however late strays are
   var tracker = start([])
   Volume.max_events = if loses_events { 0 } else { 1000 }
   for turn in 0..60 {
-    tick = turn / 20
-    tracker.advance_journal(tick)
+    step = turn / 20
+    tracker.advance_journal(step)
     actions = if rng.below(3) == 0 {
       [Action.move(random_place(edit rng), random_place(edit rng))]
     } else {
@@ -196,7 +196,7 @@ test "each folder's growth is that of a ledger of paths, however late strays are
     }
 
     for action in actions {
-      ledger.act(action, tick)
+      ledger.act(action, step)
       glance(edit tracker)
     }
 
@@ -208,7 +208,7 @@ test "each folder's growth is that of a ledger of paths, however late strays are
       continue
     }
 
-    first = rng.below(tick + 1)
+    first = rng.below(step + 1)
     expect tracker.tree.journal.total_since(first) == ledger.growth("", first)
     for path in Volume.folder_paths() {
       expect growth_at(tracker, path, first).total == ledger.growth(path, first)

@@ -3,29 +3,29 @@ import ./proofs/summing { only_if }
 import ./usage { ByteCount }
 import ./volume { FolderId }
 
-// Time is counted in ticks, and changes within one tick are added up.
-pub type Tick = Int
+// Time is counted in steps of 1/120 of the window, and changes within one step are added up.
+pub type Step = Int
 
 // `logged` is the part of the change that a line in the log has counted. It's kept here so that it
 // goes wherever the change does.
-pub data Entry { tick: Tick, change: ByteCount, logged: ByteCount = 0 }
+pub data Entry { step: Step, change: ByteCount, logged: ByteCount = 0 }
 
 pub data History { entries: List<Entry> = [] }
 
 // The net growth of the files that have, or had, their names in just these folders. Most have one.
 pub type Shares = Map<List<FolderId>, ByteCount>
 
-// The net change from a tick on.
-pub spec fn History.net(self, first: Tick) -> Int {
-  @entries.sum(entry => only_if(entry.tick >= first, Int(entry.change)))
+// The net change from a step on.
+pub spec fn History.net(self, first: Step) -> Int {
+  @entries.sum(entry => only_if(entry.step >= first, Int(entry.change)))
 }
 
 pub fn History.add(edit self, added: Entry) {
-  claim every first: Tick {
-    @net(first) == (old self).net(first) + only_if(added.tick >= first, Int(added.change))
+  claim every first: Step {
+    @net(first) == (old self).net(first) + only_if(added.step >= first, Int(added.change))
   }
 
-  if edit @entries.last_where(entry => entry.tick == added.tick) is some(entry) {
+  if edit @entries.last_where(entry => entry.step == added.step) is some(entry) {
     entry.change += added.change
     entry.logged += added.logged
   } else {
@@ -34,54 +34,54 @@ pub fn History.add(edit self, added: Entry) {
 }
 
 pub fn History.add_all(edit self, other: History) {
-  claim every first: Tick { @net(first) == (old self).net(first) + other.net(first) }
+  claim every first: Step { @net(first) == (old self).net(first) + other.net(first) }
 
   for at, entry in other.entries {
-    invariant every first: Tick {
+    invariant every first: Step {
       @net(first)
         == (old self).net(first)
-          + other.entries[..at].sum(each => only_if(each.tick >= first, Int(each.change)))
+          + other.entries[..at].sum(each => only_if(each.step >= first, Int(each.change)))
     }
 
     @add(entry)
   }
 }
 
-pub fn History.since(self, first: Tick) -> ByteCount {
+pub fn History.since(self, first: Step) -> ByteCount {
   claim result == @net(first)
 
-  @entries.sum(entry => if entry.tick >= first { entry.change } else { 0 })
+  @entries.sum(entry => if entry.step >= first { entry.change } else { 0 })
 }
 
-pub fn History.forget_before(edit self, first: Tick) {
-  claim every tick: Tick { @net(tick) == (old self).net(max(tick, first)) }
+pub fn History.forget_before(edit self, first: Step) {
+  claim every step: Step { @net(step) == (old self).net(max(step, first)) }
 
-  @entries.retain(entry => entry.tick >= first)
+  @entries.retain(entry => entry.step >= first)
 }
 
-pub fn History.mark_logged(edit self, first: Tick) {
-  claim every tick: Tick { @net(tick) == (old self).net(tick) }
-  claim every entry in @entries { entry.tick < first or entry.logged == entry.change }
+pub fn History.mark_logged(edit self, first: Step) {
+  claim every step: Step { @net(step) == (old self).net(step) }
+  claim every entry in @entries { entry.step < first or entry.logged == entry.change }
 
-  @entries = @entries.map(entry => if entry.tick >= first {
+  @entries = @entries.map(entry => if entry.step >= first {
     Entry { ..entry, logged: entry.change }
   } else {
     entry
   })
 }
 
-// The latest tick whose changes don't cancel out.
-pub fn History.last_change(self) -> Tick? {
-  claim every first: Tick { (result is some(last) and first <= last) or @net(first) == 0 }
+// The latest step whose changes don't cancel out.
+pub fn History.last_change(self) -> Step? {
+  claim every first: Step { (result is some(last) and first <= last) or @net(first) == 0 }
 
-  @entries.filter_map(entry => if entry.change != 0 { entry.tick } else { none }).max()
+  @entries.filter_map(entry => if entry.change != 0 { entry.step } else { none }).max()
 }
 
 // Drops the histories that are left empty.
-pub fn forget_each_before<K: Key>(edit histories: Map<K, History>, first: Tick) {
-  claim every tick: Tick {
-    histories.values().sum(history => history.net(tick))
-      == (old histories).values().sum(history => history.net(max(tick, first)))
+pub fn forget_each_before<K: Key>(edit histories: Map<K, History>, first: Step) {
+  claim every step: Step {
+    histories.values().sum(history => history.net(step))
+      == (old histories).values().sum(history => history.net(max(step, first)))
   }
 
   for i in 0..histories.size {
@@ -89,18 +89,18 @@ pub fn forget_each_before<K: Key>(edit histories: Map<K, History>, first: Tick) 
 
     // The histories so far have lost just what's too old, and the rest are as they were.
     invariant every at in 0..histories.size {
-      every tick: Tick {
-        histories.values()[at].net(tick)
-          == (old histories).values()[at].net(if at < i { max(tick, first) } else { tick })
+      every step: Step {
+        histories.values()[at].net(step)
+          == (old histories).values()[at].net(if at < i { max(step, first) } else { step })
       }
     }
 
     histories.value_at(i).forget_before(first)
   }
 
-  prove every tick: Tick {
-    histories.values().sum(history => history.net(tick))
-      == (old histories).values().sum(history => history.net(max(tick, first)))
+  prove every step: Step {
+    histories.values().sum(history => history.net(step))
+      == (old histories).values().sum(history => history.net(max(step, first)))
   }
 
   histories.retain((_, history) => not history.entries.is_empty())

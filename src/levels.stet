@@ -3,7 +3,7 @@ import ./forecast { StepLevels, Trend }
 import ./timeline { Timeline }
 import ./usage { ByteCount }
 
-// The level as a tick began, and the lowest that was seen before the next.
+// The level as a step began, and the lowest that was seen before the next.
 data Sample { at: Duration, level: ByteCount, lowest: ByteCount }
 
 pub type Levels { samples: Deque<Sample> = Deque() }
@@ -12,7 +12,7 @@ pub Levels is Equal
 
 pub fn Levels.new() -> Levels { Levels {} }
 
-// Call this once in each tick. The level is none if it can't be measured.
+// Call this once in each step. The level is none if it can't be measured.
 pub fn Levels.sample(edit self, measured: ByteCount?, timeline: Timeline) {
   at = timeline.elapsed
   if measured is some(level) { @samples.push_back(Sample { at, level, lowest: level }) }

@@ -3,10 +3,10 @@
 // Losing one of several names frees nothing. But if the file then loses the rest, its removal
 // counts in each folder that had a name for it, just as its growth did.
 import ./accounts { Site }
-import ./history { History, Tick, forget_each_before }
+import ./history { History, Step, forget_each_before }
 import ./volume { Inode }
 
-pub data LostName { site: Site, tick: Tick }
+pub data LostName { site: Site, step: Step }
 
 // Of the files that are still there.
 pub type Links {
@@ -41,34 +41,34 @@ pub fn Links.forget(edit self, inode: Inode) -> List<LostName> {
   @lost.swap_remove(inode) else []
 }
 
-pub fn Links.forget_before(edit self, first: Tick) {
-  for _, edit names in @lost { names.retain(name => name.tick >= first) }
+pub fn Links.forget_before(edit self, first: Step) {
+  for _, edit names in @lost { names.retain(name => name.step >= first) }
   @lost.retain((_, names) => not names.is_empty())
 }
 
 // The histories of the files that are gone, by the names that they lost, the last one last.
 pub type LinkedRemovals { pub readonly by_names: Map<List<LostName>, History> = Map() }
 
-pub spec fn LinkedRemovals.net(self, first: Tick) -> Int {
+pub spec fn LinkedRemovals.net(self, first: Step) -> Int {
   @by_names.values().sum(history => history.net(first))
 }
 
 pub fn LinkedRemovals.new() -> LinkedRemovals { LinkedRemovals {} }
 
 pub fn LinkedRemovals.add(edit self, take names: List<LostName>, history: History) {
-  claim every first: Tick { @net(first) == (old self).net(first) + history.net(first) }
+  claim every first: Step { @net(first) == (old self).net(first) + history.net(first) }
 
   @by_names.get_or_insert(names, History {}).add_all(history)
 }
 
-pub fn LinkedRemovals.mark_logged(edit self, names: [LostName], first: Tick) {
-  claim every tick: Tick { @net(tick) == (old self).net(tick) }
+pub fn LinkedRemovals.mark_logged(edit self, names: [LostName], first: Step) {
+  claim every step: Step { @net(step) == (old self).net(step) }
 
   @by_names[names].mark_logged(first)
 }
 
-pub fn LinkedRemovals.forget_before(edit self, first: Tick) {
-  claim every tick: Tick { @net(tick) == (old self).net(max(tick, first)) }
+pub fn LinkedRemovals.forget_before(edit self, first: Step) {
+  claim every step: Step { @net(step) == (old self).net(max(step, first)) }
 
   forget_each_before(edit @by_names, first)
 }

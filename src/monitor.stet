@@ -7,7 +7,7 @@ import ./budget_file
 import ./folder_names
 import ./gauges { Gauges }
 import ./growth
-import ./history { Tick }
+import ./history { Step }
 import ./patrol { Patrol }
 import ./protocol { Question, Reply }
 import ./reports { Units }
@@ -107,23 +107,23 @@ pub fn Monitor.run_round(edit self, events: Events) {
 fn Monitor.log_lost_events(edit self) {
   if @uptime() < @next_loss_line { return }
   Log.line("events were lost, so the tree is being rescanned")
-  @next_loss_line = @uptime() + @timeline.tick_length() * steps_between_losses
+  @next_loss_line = @uptime() + @timeline.step_length() * steps_between_losses
 }
 
 fn Monitor.advance_time(edit self) {
-  (had_begun, ended) = (@timeline.has_begun(), @timeline.tick())
-  is_new_tick = @timeline.advance(@uptime())
-  if not is_new_tick { return }
+  (had_begun, ended) = (@timeline.has_begun(), @timeline.step())
+  is_new_step = @timeline.advance(@uptime())
+  if not is_new_step { return }
   @log_surges(ended)  // This comes first, since after a long sleep the journal forgets it all.
-  @tracker.advance_journal(@timeline.tick())
+  @tracker.advance_journal(@timeline.step())
   @gauges.sample(@tracker.tree, @timeline)
   if had_begun { @log_alarms() }
 }
 
-// This is called as a tick begins, so no growth is logged twice. `ended` is the last one in which
-// the watcher ran, which may be many ticks ago.
-fn Monitor.log_surges(edit self, ended: Tick) {
-  for line in @surge_log.take_lines(edit @tracker, ended + 1, @timeline.tick()) {
+// This is called as a step begins, so no growth is logged twice. `ended` is the last one in which
+// the watcher ran, which may be many steps ago.
+fn Monitor.log_surges(edit self, ended: Step) {
+  for line in @surge_log.take_lines(edit @tracker, ended + 1, @timeline.step()) {
     Log.line("{system.unquoted_line(reports.surge(line.found, @timeline.time_since(line.first)))}")
   }
 }
@@ -131,7 +131,7 @@ fn Monitor.log_surges(edit self, ended: Tick) {
 fn Monitor.log_alarms(edit self) {
   rows = reports.by_urgency(@gauges.take_alarms(@tracker.tree, @timeline, @tracker.has_work()))
   paths = rows.filter(row => row.state != :fine).map(row => Text(row.budget.path()))
-  grown = growth.measure_each(@tracker.tree, paths, @timeline.first_tick_of(forever))
+  grown = growth.measure_each(@tracker.tree, paths, @timeline.first_step_of(forever))
   for row in rows {
     Log.line("{system.unquoted_line(reports.alarm(row, grown))}")
   }
@@ -187,7 +187,7 @@ fn Monitor.report(self, question: Question, units: Units, skips: [Text] = []) ->
     :growth(name, last_ms) => {
       (folder, path) = @find(name)
       first =
-        @timeline.first_tick_of(if last_ms is some(ms) { Duration.from_ms(ms) } else { forever })
+        @timeline.first_step_of(if last_ms is some(ms) { Duration.from_ms(ms) } else { forever })
       skipped = @skipped(skips, folder)
       found = growth.measure(@tracker.tree, folder, path, first, skipped)
       reports.growth(found, path, @timeline.time_since(first), skipped.size, units)

@@ -143,7 +143,7 @@ pub const whole_growth = Question.growth(".", none)
 // The total, and then each row.
 pub fn Watcher.growth_of(self, name: Str, last: Duration = forever) -> List<Text> {
   (folder, path) = @monitor.find(name)
-  found = growth.measure(@monitor.tracker.tree, folder, path, @monitor.timeline.first_tick_of(last))
+  found = growth.measure(@monitor.tracker.tree, folder, path, @monitor.timeline.first_step_of(last))
   rows = found.causes.map(cause => "{cause.path} {F64(cause.growth) / F64(mib)}")
   ["{F64(found.total) / F64(mib)}"] + rows
 }

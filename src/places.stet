@@ -1,9 +1,9 @@
 // Recent changes, grouped by the folders that they count in, and how much of them is still to log.
 import ./accounts { Owner }
 import ./departed { LinkedRemoval }
-import ./history { Entry, History, Tick }
+import ./history { Entry, History, Step }
 import ./strays { LostNames }
-import ./surges { surge_ticks }
+import ./surges { surge_steps }
 import ./tree { Tree }
 import ./usage { ByteCount }
 import ./volume { FolderId, Inode }
@@ -20,8 +20,8 @@ pub data Place {
   removal: LinkedRemoval? = none,
 }
 
-// All that has changed from a tick on.
-pub fn places_since(tree: Tree, first: Tick) -> List<Place> {
+// All that has changed from a step on.
+pub fn places_since(tree: Tree, first: Step) -> List<Place> {
   (removals, linked) =
     tree.read_departed(departed => (departed.removals_since(first), departed.linked_since(first)))
 
@@ -32,12 +32,12 @@ pub fn places_since(tree: Tree, first: Tick) -> List<Place> {
 
   lost = strays.lost_names(tree)
   for inode, history in tree.journal.files {
-    if history.entries.all(entry => entry.tick < first) { continue }
+    if history.entries.all(entry => entry.step < first) { continue }
     homes = latest_homes(tree, inode, lost)
     edit place = places.get_or_insert_by(homes, () => Place { homes })
     place.files.push(inode)
     for entry in history.entries {
-      if entry.tick >= first { place.history.add(entry) }
+      if entry.step >= first { place.history.add(entry) }
     }
   }
 
@@ -64,8 +64,8 @@ fn with_linked_removals(take places: List<Place>, removals: [LinkedRemoval]) -> 
 
   for edit place in places {
     for at in Set.of(place.homes.flat_map(home => logged_in.get(home) else [])) {
-      for Entry { tick, logged, .. } in removals[at].history.entries {
-        place.history.add(Entry { tick, change: logged, logged })
+      for Entry { step, logged, .. } in removals[at].history.entries {
+        place.history.add(Entry { step, change: logged, logged })
       }
     }
   }
@@ -77,28 +77,28 @@ fn with_linked_removals(take places: List<Place>, removals: [LinkedRemoval]) -> 
   })
 }
 
-// True if it counts in this one of its homes, in a period that begins with the tick.
-pub fn Place.counts_in(self, home: FolderId, first: Tick) -> Bool {
+// True if it counts in this one of its homes, in a period that begins with the step.
+pub fn Place.counts_in(self, home: FolderId, first: Step) -> Bool {
   (@removal else return true).lost_at[home] >= first
 }
 
-// The growth that hasn't been logged, in each tick from `first` to just before `end`.
+// The growth that hasn't been logged, in each step from `first` to just before `end`.
 //
 // A line's figure is net of removals, so they don't count against the next. But to put back what
 // was removed from the same place is still a rebuild, and is left out too.
-pub fn Place.unlogged(self, first: Tick, end: Tick) -> List<ByteCount> {
+pub fn Place.unlogged(self, first: Step, end: Step) -> List<ByteCount> {
   require first <= end
 
   var left = List.filled(end - first, i128(0)), logged = List.filled(end - first, i128(0))
   for entry in @history.entries {
-    if not (first <= entry.tick < end) { continue }
-    left[entry.tick - first] += entry.change - entry.logged
-    logged[entry.tick - first] += entry.logged
+    if not (first <= entry.step < end) { continue }
+    left[entry.step - first] += entry.change - entry.logged
+    logged[entry.step - first] += entry.logged
   }
 
   for at in 0..left.size {
     if left[at] <= 0 { continue }
-    missing = max(-logged[max(at + 1 - surge_ticks, 0)..at + 1].sum(), 0)
+    missing = max(-logged[max(at + 1 - surge_steps, 0)..at + 1].sum(), 0)
     refill = min(left[at], missing)
     left[at] -= refill
     logged[at] += refill

@@ -5,17 +5,17 @@ import ./volume { Volume }
 
 with Volume = FakeVolume.new()
 
-fn Tracker.act_in(edit self, tick: Tick, actions: [Action]) {
-  @advance_journal(tick)
+fn Tracker.act_in(edit self, step: Step, actions: [Action]) {
+  @advance_journal(step)
   act(actions)
   settle(edit self)
 }
 
-fn Tracker.log_all(edit self, first: Tick = 0) {
+fn Tracker.log_all(edit self, first: Step = 0) {
   for place in places_since(@tree, 0) { @mark_logged(place, first) }
 }
 
-// In each of the first three ticks.
+// In each of the first three steps.
 fn Tracker.unlogged_in(self, path: Str) -> List<ByteCount> {
   folder = @tree.find(path) else panic("it's on the disk")
   place = places_since(@tree, 0).first_where(each => each.homes == [folder]) else return [0, 0, 0]

@@ -3,13 +3,13 @@
 // A file's growth goes under just one of its names, so that it isn't named twice. But no folder may
 // then seem to have grown by more than it did, with every file that has a name in it counted.
 import ./hierarchy
-import ./history { Shares, Tick }
+import ./history { Shares, Step }
 import ./tree { Tree }
 import ./usage { ByteCount }
 import ./volume { FolderId }
 
-// The net growth from a tick on of the files that are there, and of the removed ones.
-pub fn since(tree: Tree, first: Tick) -> Shares {
+// The net growth from a step on of the files that are there, and of the removed ones.
+pub fn since(tree: Tree, first: Step) -> Shares {
   claim result.values().sum() == tree.journal.net(first)
 
   var growth = tree.journal.shares_since(first, inode => tree.homes(inode))
@@ -24,7 +24,7 @@ pub fn since(tree: Tree, first: Tick) -> Shares {
   growth
 }
 
-fn departed_since(tree: Tree, first: Tick) -> Shares {
+fn departed_since(tree: Tree, first: Step) -> Shares {
   claim result.values().sum() == tree.journal.net(first) - tree.journal.net_of_files(first)
 
   tree.read_departed(departed => departed.shares_since(first))
@@ -32,7 +32,7 @@ fn departed_since(tree: Tree, first: Tick) -> Shares {
 
 // For each subject, what `since` gives for the names within it. However many there are, the
 // journal is only gone through once.
-pub fn within_each(tree: Tree, first: Tick, subjects: Set<FolderId>) -> Map<FolderId, Shares> {
+pub fn within_each(tree: Tree, first: Step, subjects: Set<FolderId>) -> Map<FolderId, Shares> {
   var growth = Map.of(subjects.keys(), subject => (subject, Map<List<FolderId>, ByteCount>()))
   for homes, change in since(tree, first) {
     var within = Map<FolderId, List<FolderId>>()

@@ -1,36 +1,36 @@
 // Finds the folders that have grown suddenly, and sees that each burst gets one line.
 import ./growth { Growth }
-import ./history { Tick }
+import ./history { Step }
 import ./places { Place, places_since }
 import ./shares
 import ./strays
-import ./surges { surge_ticks }
+import ./surges { surge_steps }
 import ./tracker { Tracker }
 import ./tree { Tree }
 import ./usage { ByteCount }
 import ./volume { FolderId }
 
-// A burst lasts for up to `surge_ticks`, its line may wait for as long again, and a removal may
+// A burst lasts for up to `surge_steps`, its line may wait for as long again, and a removal may
 // offset it from as long before.
-const ticks_read = 3 * surge_ticks
+const steps_read = 3 * surge_steps
 
 // A folder's growth from `first` on, apart from what had been logged.
-pub data Line { path: Text, first: Tick, found: Growth }
+pub data Line { path: Text, first: Step, found: Growth }
 
-// It reached the size in the ticks from `first` to just before `end`, and is `total` by now.
-data Burst { folder: FolderId, first: Tick, end: Tick, total: ByteCount }
+// It reached the size in the steps from `first` to just before `end`, and is `total` by now.
+data Burst { folder: FolderId, first: Step, end: Step, total: ByteCount }
 
 pub type SurgeLog {
   size: ByteCount,
   // The whole tree's bursts are counted afresh from each of its lines.
-  tree_logged_at: Tick = 0,
+  tree_logged_at: Step = 0,
 }
 
 pub fn SurgeLog.new(size: ByteCount) -> SurgeLog { SurgeLog { size } }
 
-// Call this as the tick `now` begins. Nothing has been recorded since the one before `end`.
-pub fn SurgeLog.take_lines(edit self, edit tracker: Tracker, end: Tick, now: Tick) -> List<Line> {
-  places = places_since(tracker.tree, max(end - ticks_read, 0))
+// Call this as the step `now` begins. Nothing has been recorded since the one before `end`.
+pub fn SurgeLog.take_lines(edit self, edit tracker: Tracker, end: Step, now: Step) -> List<Line> {
+  places = places_since(tracker.tree, max(end - steps_read, 0))
   due = due_bursts(tracker, @bursts(tracker.tree, places, end), @size, now)
   if due.is_empty() { return [] }
   members = places_by_burst(tracker.tree, places, due)
@@ -62,31 +62,31 @@ pub fn SurgeLog.take_lines(edit self, edit tracker: Tracker, end: Tick, now: Tic
   lines
 }
 
-// The first tick that counts toward a folder's bursts.
-fn SurgeLog.start_for(self, tree: Tree, folder: FolderId, end: Tick) -> Tick {
-  max(end - ticks_read, if folder == tree.top { @tree_logged_at } else { 0 })
+// The first step that counts toward a folder's bursts.
+fn SurgeLog.start_for(self, tree: Tree, folder: FolderId, end: Step) -> Step {
+  max(end - steps_read, if folder == tree.top { @tree_logged_at } else { 0 })
 }
 
-fn SurgeLog.bursts(self, tree: Tree, places: [Place], end: Tick) -> List<Burst> {
-  var changes = changes_by_subtree(tree, places, max(end - ticks_read, 0), end)
+fn SurgeLog.bursts(self, tree: Tree, places: [Place], end: Step) -> List<Burst> {
+  var changes = changes_by_subtree(tree, places, max(end - steps_read, 0), end)
   tree_start = @start_for(tree, tree.top, end)
   var whole = List<ByteCount>()
   for place in places { add_each(edit whole, place.unlogged(tree_start, end)) }
   changes[tree.top] = whole
-  changes.filter_map((folder, by_tick) => {
-    span = try surges.standing_burst(by_tick, @size)
-    start = end - by_tick.size
-    total = by_tick[span.first..].sum()
+  changes.filter_map((folder, by_step) => {
+    span = try surges.standing_burst(by_step, @size)
+    start = end - by_step.size
+    total = by_step[span.first..].sum()
     Burst { folder, first: start + span.first, end: start + span.end, total }
   })
 }
 
-// The growth that's still to log in each subtree, for each tick.
+// The growth that's still to log in each subtree, for each step.
 fn changes_by_subtree(
   tree: Tree,
   places: [Place],
-  first: Tick,
-  end: Tick,
+  first: Step,
+  end: Step,
 ) -> Map<FolderId, List<ByteCount>> {
   var changes = Map<FolderId, List<ByteCount>>()
   for place in places {
@@ -106,8 +106,8 @@ fn changes_by_subtree(
     if place.homes.size == 1 { continue }
     linked = place.unlogged(first, end)
     if place.removal is some(removal) {
-      for folder, tick in last_losses(tree, removal.lost_at) {
-        add_each(edit changes.get_or_insert(folder, []), ended_at(linked, tick - first))
+      for folder, step in last_losses(tree, removal.lost_at) {
+        add_each(edit changes.get_or_insert(folder, []), ended_at(linked, step - first))
       }
     } else {
       for folder in tree.enclosing(place.homes) {
@@ -120,11 +120,11 @@ fn changes_by_subtree(
 }
 
 // When each subtree lost the last of the names that these folders had.
-fn last_losses(tree: Tree, take lost_at: Map<FolderId, Tick>) -> Map<FolderId, Tick> {
+fn last_losses(tree: Tree, take lost_at: Map<FolderId, Step>) -> Map<FolderId, Step> {
   for folder in reverse tree.enclosing(lost_at.keys()) {
     parent = tree.parent(folder) else continue
-    tick = lost_at[folder]
-    lost_at[parent] = max(lost_at.get(parent) else tick, tick)
+    step = lost_at[folder]
+    lost_at[parent] = max(lost_at.get(parent) else step, step)
   }
 
   lost_at
@@ -143,12 +143,12 @@ fn add_each(edit sums: List<ByteCount>, changes: [ByteCount]) {
 }
 
 // The outermost bursts whose lines needn't wait, the largest first.
-fn due_bursts(tracker: Tracker, bursts: [Burst], size: ByteCount, now: Tick) -> List<Burst> {
+fn due_bursts(tracker: Tracker, bursts: [Burst], size: ByteCount, now: Step) -> List<Burst> {
   if bursts.is_empty() { return [] }
 
   // A line only waits for so long, since a rescan may never end. It then goes ahead of the others,
   // as a later burst around it might not go back far enough.
-  overdue = bursts.filter(burst => now >= burst.end + surge_ticks)
+  overdue = bursts.filter(burst => now >= burst.end + surge_steps)
   var due = outermost(tracker.tree, if overdue.is_empty() { bursts } else { overdue })
   if overdue.is_empty() { drop_possible_rebuilds(tracker, edit due, size) }
   due.sorted_by(burst => (-burst.total, tracker.tree.last_path(burst.folder)))

@@ -1,6 +1,6 @@
-// Divides the time since the first scan into the journal's ticks.
-import ./history { Tick }
-import ./journal { ticks_kept }
+// Divides the time since the first scan into the journal's steps.
+import ./history { Step }
+import ./journal { steps_kept }
 
 // How much history is kept.
 pub type Window = Duration where it >= 1s, "has to be at least 1s"
@@ -13,24 +13,24 @@ pub type Timeline {
 
 pub fn Timeline.new(window: Window) -> Timeline { Timeline { window } }
 
-// Returns true if a new tick has begun. The first call begins the first.
+// Returns true if a new step has begun. The first call begins the first.
 pub fn Timeline.advance(edit self, uptime: Duration) -> Bool {
-  before: Tick? = if @began is none { none } else { @tick() }
+  before: Step? = if @began is none { none } else { @step() }
   began = @began else uptime
   @began = began
   @elapsed = uptime - began
-  before != @tick()
+  before != @step()
 }
 
 pub fn Timeline.has_begun(self) -> Bool { @began is not none }
 
-pub fn Timeline.tick_length(self) -> Duration { @window / ticks_kept }
+pub fn Timeline.step_length(self) -> Duration { @window / steps_kept }
 
-pub fn Timeline.tick(self) -> Tick { @elapsed / @tick_length() }
+pub fn Timeline.step(self) -> Step { @elapsed / @step_length() }
 
-// The tick in which a span of time that ends now began, or the oldest that's kept.
-pub fn Timeline.first_tick_of(self, span: Duration) -> Tick {
-  max(max(@elapsed - span, 0s) / @tick_length(), @tick() - ticks_kept)
+// The step in which a span of time that ends now began, or the oldest that's kept.
+pub fn Timeline.first_step_of(self, span: Duration) -> Step {
+  max(max(@elapsed - span, 0s) / @step_length(), @step() - steps_kept)
 }
 
-pub fn Timeline.time_since(self, tick: Tick) -> Duration { @elapsed - @tick_length() * tick }
+pub fn Timeline.time_since(self, step: Step) -> Duration { @elapsed - @step_length() * step }

@@ -11,7 +11,7 @@ import system { FsError }
 import unix { Change }
 import ./agenda { Agenda, Job }
 import ./doubts { Doubts }
-import ./history { Tick }
+import ./history { Step }
 import ./places { Place }
 import ./runaways { Runaways }
 import ./tenancies { Mark }
@@ -67,13 +67,13 @@ pub fn scan_once(top: FolderId) -> Tracker {
   tracker
 }
 
-pub fn Tracker.advance_journal(edit self, now: Tick) {
+pub fn Tracker.advance_journal(edit self, now: Step) {
   require @has_scanned()
 
   @tree.advance_journal(now)
 }
 
-pub fn Tracker.mark_logged(edit self, place: Place, first: Tick) {
+pub fn Tracker.mark_logged(edit self, place: Place, first: Step) {
   @tree.mark_logged(place.files, place.accounts, place.removal, first)
 }
 

@@ -173,8 +173,8 @@ test "the growth of all the folders adds up to the change between two fresh scan
   var rng = random.new(seed), tracker = start(sample), sizes = List<i128>()
   Volume.max_events = if has_short_queue { 2 } else { 1000 }
   Volume.reports_every_name = true
-  for tick in 0..4 {
-    tracker.advance_journal(tick)
+  for step in 0..4 {
+    tracker.advance_journal(step)
     sizes.push(Volume.fresh_scan()[""].in_files)
     actions = List.filled_by(20, _ => Volume.random_action(edit rng))
     race(edit tracker, edit rng, actions, now => {
@@ -184,10 +184,10 @@ test "the growth of all the folders adds up to the change between two fresh scan
     settle(edit tracker)
   }
 
-  for tick, size in sizes {
-    growth = shares.since(tracker.tree, tick)
+  for step, size in sizes {
+    growth = shares.since(tracker.tree, step)
     expect growth.values().sum() == Volume.fresh_scan()[""].in_files - size
-    expect growth.values().sum() == tracker.tree.journal.total_since(tick)
+    expect growth.values().sum() == tracker.tree.journal.total_since(step)
     expect growth.all((homes, _) => homes.all(folder => tracker.tree.has(folder)))
   }
 }

@@ -9,9 +9,9 @@
 import ./accounts { Owner }
 import ./departed { Departed, LinkedRemoval }
 import ./hierarchy { Hierarchy }
-import ./history { Tick }
+import ./history { Step }
 import ./inodes { Inodes }
-import ./journal { Journal, ticks_kept }
+import ./journal { Journal, steps_kept }
 import ./links { Links }
 import ./names { Names, Node }
 import ./proofs/summing { only_if }
@@ -68,12 +68,12 @@ pub type Tree {
     }
   }
   // All growth is kept just once, under a file that's there or among those that are gone.
-  claim every first: Tick {
+  claim every first: Step {
     @journal.net(first) == @journal.net_of_files(first) + @departed.net(first)
   }
   // The whole tree's growth is just the change in its total.
   claim every method except [advance_journal] {
-    every first: Tick {
+    every first: Step {
       @journal.net(first) - (old @journal).net(first) == only_if(
         @journal.is_recording(first),
         @totals.whole(:in_files) - (old @totals).whole(:in_files),
@@ -165,15 +165,15 @@ pub fn Tree.is_shown(self, folder: FolderId, subject: FolderId, skipped: Set<Fol
 
 pub fn Tree.next_mark(self) -> Mark { @names.next_mark }
 
-pub fn Tree.advance_journal(edit self, now: Tick) {
+pub fn Tree.advance_journal(edit self, now: Step) {
   claim @journal.is_recording(now) and identical(@totals, old @totals)
-  claim every first: Tick {
-    first < now - ticks_kept or @journal.net(first) == (old @journal).net(first)
+  claim every first: Step {
+    first < now - steps_kept or @journal.net(first) == (old @journal).net(first)
   }
 
   if @journal.advance(now) {
-    @departed.forget_before(now - ticks_kept)
-    @links.forget_before(now - ticks_kept)
+    @departed.forget_before(now - steps_kept)
+    @links.forget_before(now - steps_kept)
   }
 }
 
@@ -212,7 +212,7 @@ pub fn Tree.read_departed<T: Owned>(self, read_it: fn(Departed) -> T) -> T {
 }
 
 fn Tree.draft_departed(self) -> Departed {
-  claim every first: Tick { result.net(first) == @departed.net(first) }
+  claim every first: Step { result.net(first) == @departed.net(first) }
 
   var departed = @departed.draft()
   for stray in @names.stray_folders_before(@names.next_mark) {
@@ -222,17 +222,17 @@ fn Tree.draft_departed(self) -> Departed {
   departed
 }
 
-// Notes that a line in the log has counted the changes from a tick on in these files, in the
+// Notes that a line in the log has counted the changes from a step on in these files, in the
 // removed ones of these accounts, and in any hard-linked ones that are gone.
 pub fn Tree.mark_logged(
   edit self,
   files: [Inode],
   accounts: [Owner],
   removal: LinkedRemoval?,
-  first: Tick,
+  first: Step,
 ) {
   claim identical(@totals, old @totals)
-  claim every tick: Tick { @journal.net(tick) == (old @journal).net(tick) }
+  claim every step: Step { @journal.net(step) == (old @journal).net(step) }
 
   for inode in files { @journal.mark_logged(inode, first) }
   for owner in accounts { @departed.mark_logged(owner, first) }
@@ -475,7 +475,7 @@ pub fn Tree.release_all(edit self, mark: Mark) -> List<FolderId> {
 // Passes what was removed in and below a stray to the folders that took their places. An heir may
 // be a stray by now too, but it's a later one, and passes it on in its turn.
 fn bequeath(edit departed: Departed, names: Names, folders: Hierarchy, stray: FolderId) {
-  claim every first: Tick { departed.net(first) == (old departed).net(first) }
+  claim every first: Step { departed.net(first) == (old departed).net(first) }
 
   since = names.stray_folders[stray] + 1
   for folder in reverse names.subtree(stray) {

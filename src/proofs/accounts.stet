@@ -15,7 +15,7 @@ proof fn kept_once(accounts: Accounts, owner: Owner) {
 proof fn all_pruned(
   before: Map<Owner, Account>,
   after: Map<Owner, Account>,
-  first: Tick,
+  first: Step,
   expired: Set<Owner>,
 ) {
   require after.size == before.size
@@ -29,17 +29,17 @@ proof fn all_pruned(
     before.get(owner) is some(was) and account.is_pruned(was, first, expired)
   }
 
-  claim every tick: Tick {
-    after.values().sum(account => account.history.net(tick))
-      == before.values().sum(account => account.history.net(max(tick, first)))
+  claim every step: Step {
+    after.values().sum(account => account.history.net(step))
+      == before.values().sum(account => account.history.net(max(step, first)))
   }
 }
 
-spec fn Accounts.own_net(self, owner: Owner, first: Tick) -> Int {
+spec fn Accounts.own_net(self, owner: Owner, first: Step) -> Int {
   if @by_owner.get(owner) is some(account) { account.history.net(first) } else { 0 }
 }
 
-spec fn Accounts.net_of(self, owners: [Owner], first: Tick) -> Int {
+spec fn Accounts.net_of(self, owners: [Owner], first: Step) -> Int {
   owners.sum(owner => @own_net(owner, first))
 }
 
@@ -74,7 +74,7 @@ proof fn visited_once(accounts: Accounts, visited: [Owner], owner: Owner) {
   if accounts.keeper(owner) is some(above) { visited_once(accounts, visited, above) }
 }
 
-proof fn all_visited_once(accounts: Accounts, visited: [Owner], first: Tick) {
+proof fn all_visited_once(accounts: Accounts, visited: [Owner], first: Step) {
   require accounts.is_walked(visited)
   claim accounts.net_of(visited, first) == accounts.net(first)
 
