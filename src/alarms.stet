@@ -1,12 +1,10 @@
 // How worried to be about a budget, and when to say so in the log.
 import ./forecast { Outlook }
 import ./history { Step }
+import ./timeline { max_steps_to_wait }
 
 // A budget has to be better for this many steps in a row before the log says so.
 const steps_to_recover = 10
-
-// A line only waits for this many more steps, since a rescan may never end.
-const max_steps_to_wait = 10
 
 // The worst comes first.
 pub type State = used_up | running_out | fine

@@ -1,6 +1,6 @@
 // How much a budget held in each step of the window.
 import ./forecast { StepLevels, Trend }
-import ./timeline { Timeline }
+import ./timeline { Timeline, twelfth_of }
 import ./usage { ByteCount }
 
 // The level as a step began, and the lowest that was seen before the next.
@@ -41,5 +41,5 @@ pub fn Levels.trend(self, level: ByteCount, timeline: Timeline) -> Trend {
   })
 
   // A shorter time would make one write look like a flood.
-  forecast.trend(steps, level, min_span: timeline.window / 12)
+  forecast.trend(steps, level, min_span: twelfth_of(timeline.window))
 }

@@ -14,7 +14,7 @@ import ./reports { Units }
 import ./rules { Rule, Rules }
 import ./skips { BadSkip, Skips }
 import ./surge_log { SurgeLog }
-import ./timeline { Timeline, Window }
+import ./timeline { Timeline, Window, twelfth_of }
 import ./tracker { Events, Tracker }
 import ./usage { ByteCount }
 import ./volume { FolderId }
@@ -37,7 +37,7 @@ pub data Settings {
 }
 
 fn Settings.caution(self) -> Caution {
-  Caution { within: @warn else @window, min_history: @window / 12 }
+  Caution { within: @warn else @window, min_history: twelfth_of(@window) }
 }
 
 fn Settings.read_rules(self) -> Rules {

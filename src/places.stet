@@ -3,7 +3,7 @@ import ./accounts { Owner }
 import ./departed { LinkedRemoval }
 import ./history { Entry, History, Step }
 import ./strays { LostNames }
-import ./surges { surge_steps }
+import ./timeline { steps_per_twelfth }
 import ./tree { Tree }
 import ./usage { ByteCount }
 import ./volume { FolderId, Inode }
@@ -98,7 +98,7 @@ pub fn Place.unlogged(self, first: Step, end: Step) -> List<ByteCount> {
 
   for at in 0..left.size {
     if left[at] <= 0 { continue }
-    missing = max(-logged[max(at + 1 - surge_steps, 0)..at + 1].sum(), 0)
+    missing = max(-logged[max(at + 1 - steps_per_twelfth, 0)..at + 1].sum(), 0)
     refill = min(left[at], missing)
     left[at] -= refill
     logged[at] += refill

@@ -4,15 +4,16 @@ import ./history { Step }
 import ./places { Place, places_since }
 import ./shares
 import ./strays
-import ./surges { surge_steps }
+import ./surges
+import ./timeline { max_steps_to_wait, steps_per_twelfth }
 import ./tracker { Tracker }
 import ./tree { Tree }
 import ./usage { ByteCount }
 import ./volume { FolderId }
 
-// A burst lasts for up to `surge_steps`, its line may wait for as long again, and a removal may
-// offset it from as long before.
-const steps_read = 3 * surge_steps
+// A burst lasts for up to a twelfth of the window, a removal may offset it from as long before, and
+// its line may wait.
+const steps_read = 2 * steps_per_twelfth + max_steps_to_wait
 
 // A folder's growth from `first` on, apart from what had been logged.
 pub data Line { path: Text, first: Step, found: Growth }
@@ -148,7 +149,7 @@ fn due_bursts(tracker: Tracker, bursts: [Burst], size: ByteCount, now: Step) -> 
 
   // A line only waits for so long, since a rescan may never end. It then goes ahead of the others,
   // as a later burst around it might not go back far enough.
-  overdue = bursts.filter(burst => now >= burst.end + surge_steps)
+  overdue = bursts.filter(burst => now >= burst.end + max_steps_to_wait)
   var due = outermost(tracker.tree, if overdue.is_empty() { bursts } else { overdue })
   if overdue.is_empty() { drop_possible_rebuilds(tracker, edit due, size) }
   due.sorted_by(burst => (-burst.total, tracker.tree.last_path(burst.folder)))

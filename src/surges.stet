@@ -1,9 +1,6 @@
 // Decides whether a folder has just grown suddenly.
+import ./timeline { max_steps_to_wait, steps_per_twelfth }
 import ./usage { ByteCount }
-
-// Growth is sudden if it comes within this many steps, which are 5 minutes of an hour's window. Its
-// line may wait for as many more.
-pub const surge_steps = 10
 
 // The positions from `first` to just before `end`.
 pub data Span { first: Size, end: Size }
@@ -13,8 +10,8 @@ pub data Span { first: Size, end: Size }
 pub fn standing_burst(changes: [ByteCount], surge: ByteCount) -> Span? {
   claim if result is some(burst) {
     burst.first < burst.end <= changes.size
-      and burst.end - burst.first <= surge_steps
-      and changes.size - burst.end <= surge_steps
+      and burst.end - burst.first <= steps_per_twelfth
+      and changes.size - burst.end <= max_steps_to_wait
       and stays_large(changes, burst.first, burst.end, surge)
   }
 
@@ -22,15 +19,15 @@ pub fn standing_burst(changes: [ByteCount], surge: ByteCount) -> Span? {
   claim if result is some(burst) and surge > 0 { changes[burst.end - 1] > 0 }
 
   // Growth that reached the size within ten steps isn't missed, unless it has fallen back since.
-  claim every end in max(changes.size - surge_steps, 1)..=changes.size {
-    first = max(end - surge_steps, 0)
+  claim every end in max(changes.size - max_steps_to_wait, 1)..=changes.size {
+    first = max(end - steps_per_twelfth, 0)
     if changes[first..end - 1].sum() < surge and stays_large(changes, first, end, surge) {
       result is some(burst) and burst.end <= end
     }
   }
 
-  for end in max(changes.size - surge_steps, 1)..changes.size + 1 {
-    earliest = max(end - surge_steps, 0)
+  for end in max(changes.size - max_steps_to_wait, 1)..changes.size + 1 {
+    earliest = max(end - steps_per_twelfth, 0)
     first = earliest + (burst_start(changes[earliest..end], surge) else continue)
     if every later in end..=changes.size { changes[first..later].sum() >= surge } {
       return Span { first, end }

@@ -5,6 +5,15 @@ import ./journal { steps_kept }
 // How much history is kept.
 pub type Window = Duration where it >= 1s, "has to be at least 1s"
 
+// A twelfth of the window is what counts as a short time. Growth within one is sudden, no rise
+// counts as quicker, and an estimate needs that much history to raise an alarm.
+pub const steps_per_twelfth = steps_kept / 12
+
+pub fn twelfth_of(window: Window) -> Duration { window / 12 }
+
+// A line in the log only waits for strays for this many more steps, since a rescan may never end.
+pub const max_steps_to_wait = 10
+
 pub type Timeline {
   pub readonly window: Window,
   began: Duration? = none,
