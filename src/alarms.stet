@@ -36,7 +36,7 @@ pub type Alarm {
   pub readonly logged: State = :fine,
   // It has been better than that at the end of every step from this one on.
   better_since: Step? = none,
-  // A line has been due, and in doubt, at the end of every step from this one on.
+  // A line has been due, and waiting for strays, at the end of every step from this one on.
   waiting_since: Step? = none,
 }
 
@@ -47,21 +47,21 @@ spec fn worsens(from: State, to: State) -> Bool {
 pub fn Alarm.new() -> Alarm { Alarm {} }
 
 // Call this as the step `now` begins. Returns true if the state is to be logged.
-pub fn Alarm.judge(edit self, state: State, now: Step, is_in_doubt: Bool) -> Bool {
+pub fn Alarm.judge(edit self, state: State, now: Step, should_wait: Bool) -> Bool {
   spec better_from = (old @better_since) else now
   spec waiting_from = (old @waiting_since) else now
 
   // No state is logged twice in a row.
   claim if result { state != old @logged and @logged == state } else { @logged == old @logged }
 
-  // One that's worse is logged at once, or within ten steps if it's in doubt and stays worse.
+  // One that's worse is logged at once, or within ten steps if it has to wait and stays worse.
   claim if worsens(old @logged, state) {
-    result == (not is_in_doubt or now - waiting_from >= 10)
+    result == (not should_wait or now - waiting_from >= 10)
       and (result or @waiting_since == waiting_from)
   }
 
   // One that's better is logged in its tenth step in a row, and never sooner.
-  claim if worsens(state, old @logged) and (result or not is_in_doubt) {
+  claim if worsens(state, old @logged) and (result or not should_wait) {
     result == (now - better_from >= 9)
   }
 
@@ -72,7 +72,7 @@ pub fn Alarm.judge(edit self, state: State, now: Step, is_in_doubt: Bool) -> Boo
   is_due = state.is_worse_than(@logged) or has_recovered
   @waiting_since = if is_due { @waiting_since else now } else { none }
   due_at = @waiting_since else return false
-  if is_in_doubt and now - due_at < max_steps_to_wait { return false }
+  if should_wait and now - due_at < max_steps_to_wait { return false }
   self = Alarm { logged: state }
   true
 }

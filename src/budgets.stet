@@ -100,13 +100,13 @@ pub fn Gauge.judge(
   caution: Caution,
 ) -> Row? {
   row = @row(tree, timeline, caution)
-  is_in_doubt = row.state != :fine and @is_in_doubt(row, tree, strays, timeline, caution)
-  if @alarm.judge(row.state, timeline.step(), is_in_doubt) { row } else { none }
+  should_wait = row.state != :fine and @may_be_due_to_strays(row, tree, strays, timeline, caution)
+  if @alarm.judge(row.state, timeline.step(), should_wait) { row } else { none }
 }
 
 // A busy disk always has a few strays, so with no work left they only matter if they decide the
 // state.
-fn Gauge.is_in_doubt(
+fn Gauge.may_be_due_to_strays(
   self,
   row: Row,
   tree: Tree,

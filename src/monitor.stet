@@ -162,10 +162,10 @@ pub fn Monitor.answer(self, question: Question, units: Units, is_current: Bool) 
   claim never uses Log
 
   text = @report(question, units) catch e {
-    doubt = if is_current { "" } else { " yet" }
+    yet = if is_current { "" } else { " yet" }
     reason = match e {
       NoSuchFolder { name } =>
-        "no folder \"{reports.shown_path(name)}\" has been found{doubt} in {@settings.top_path}"
+        "no folder \"{reports.shown_path(name)}\" has been found{yet} in {@settings.top_path}"
       BadSkip(bad) => bad.message()
     }
 

@@ -101,7 +101,7 @@ pub fn Tracker.end_round(edit self) {
     @release_folders(round)
   }
 
-  for inode in @tree.take_doubtful_files() { @recheck_file(inode) }
+  for inode in @tree.take_files_to_recheck() { @recheck_file(inode) }
   @watches.remove_some_unwanted()
   if due is some(round) and not @has_work() and not @tree.has_stray_folder_before(round.mark) {
     @settled_round = round.number - 1

@@ -315,7 +315,7 @@ fn Tracker.identify(edit self, folder: FolderId, name: Str, found: FileFacts) ->
     match Volume.born(name, found.inode) {
       :at(born) => if born > known.changed {
         // If the disk's clock has misled, the file's other names mustn't count a second time.
-        if found.links > 1 { @tree.doubt_file(inode) }
+        if found.links > 1 { @tree.ask_to_recheck(inode) }
         return @renumber(found)
       }
       :unknown => {}

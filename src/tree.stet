@@ -34,7 +34,7 @@ pub type Tree {
   pub readonly names: Names,
   pub readonly inodes: Inodes = Inodes.new(),
   // Files to look at again, such as those that have lost a name and still have another.
-  doubtful_files: Set<Inode> = Set(),
+  files_to_recheck: Set<Inode> = Set(),
   falls: Falls = Falls {},
   pub readonly journal: Journal = Journal.new(),
   departed: Departed = Departed.new(),
@@ -431,11 +431,13 @@ pub fn Tree.clear(edit self, folder: FolderId, name: Str) {
 // Returns those since the last call.
 pub fn Tree.take_falls(edit self) -> Falls { replace(edit @falls, Falls {}) }
 
-pub fn Tree.doubt_file(edit self, inode: Inode) { @doubtful_files.add(inode) }
+pub fn Tree.ask_to_recheck(edit self, inode: Inode) { @files_to_recheck.add(inode) }
 
 // A file may have been written through a name just before it lost that name. The new size can then
 // only be found under one of its others.
-pub fn Tree.take_doubtful_files(edit self) -> Set<Inode> { replace(edit @doubtful_files, Set()) }
+pub fn Tree.take_files_to_recheck(edit self) -> Set<Inode> {
+  replace(edit @files_to_recheck, Set())
+}
 
 pub fn Tree.has_stray_folder_before(self, mark: Mark) -> Bool {
   @names.stray_folders.any((_, lost_at) => lost_at < mark)
@@ -503,18 +505,18 @@ fn Tree.forget_folder(edit self, folder: FolderId) {
 }
 
 // One of a file's names.
-type Link = named(folder: FolderId, name: Str) | stray_before(Mark)
+type FileName = named(folder: FolderId, name: Str) | stray_before(Mark)
 
 // Takes the name from its file, and forgets the file if that was its last. Returns false if no file
 // has it.
-fn Tree.unlink(edit self, link: Link) -> ignorable Bool {
-  claim if link is :named(at, name) and (old @names).at(at, name) is some(:file(_)) {
+fn Tree.unlink(edit self, file_name: FileName) -> ignorable Bool {
+  claim if file_name is :named(at, name) and (old @names).at(at, name) is some(:file(_)) {
     @names.only_sets(old @names, at, name, none)
   } else {
     identical(@names.folders, old @names.folders)
   }
 
-  (inode, folder) = match link {
+  (inode, folder) = match file_name {
     :named(home, name) => (@names.unname_file(home, name) else return false, home)
     :stray_before(mark) => {
       stray = @names.take_stray_file_before(mark) else return false
@@ -538,7 +540,7 @@ fn Tree.unlink(edit self, link: Link) -> ignorable Bool {
     return true
   }
 
-  if facts.links > names_left { @doubtful_files.add(inode) }
+  if facts.links > names_left { @files_to_recheck.add(inode) }
   if not @links.end_move(inode) and facts.blocks > 0 and @journal.now is some(now) {
     @links.lose(inode, @departed.lost_name(folder, now))
   }
