@@ -94,10 +94,6 @@ pub fn Journal.mark_logged(edit self, inode: Inode, first: Step) {
 
 pub fn Journal.total_since(self, first: Step) -> ByteCount { @whole_tree.since(first) }
 
-pub fn Journal.total_in(self, step: Step) -> ByteCount {
-  @total_since(step) - @total_since(step + 1)
-}
-
 // The net growth of the files, by the folders that have their names now.
 pub fn Journal.shares_since(self, first: Step, homes: fn(Inode) -> List<FolderId>) -> Shares {
   claim result.values().sum() == @net_of_files(first)

@@ -11,7 +11,7 @@ fn fits(folder: Str, path: Str) -> Bool {
   every at in 0..parts.size { wanted[at] == "*" or wanted[at] == parts[at] }
 }
 
-// The ticket's rule, tried on every line in turn.
+// The rule in README.md, tried on every line in turn.
 fn plain_position(given: [Rule], path: Str) -> Int? {
   var best: Int? = none
   for at, rule in given {
