@@ -9,7 +9,7 @@ import sys
 import time
 
 sys.dont_write_bytecode = True
-from harness import Watcher, flood, write
+from harness import Growth, Watcher, flood, write
 
 UNIT = 1 << 16
 
@@ -32,19 +32,15 @@ def shell(watcher, command):
     subprocess.run(command, shell=True, check=True, cwd=watcher.top)
 
 
-def growth(watcher, *args):
-    """The total, and then each row, in units."""
-    summary, *table = watcher.ask("growth", *args).splitlines()
-    words = summary.split(" in the last")[0].split()
-    total = 0 if words[-1] == "grow" else int(words[-1]) * (1 if words[-3] == "grew" else -1)
-    return [total / UNIT] + [(row.split()[1], int(row.split()[0]) / UNIT) for row in table[1:]]
+def blame(folder, units):
+    """The answer of `growth` when one folder is behind it all."""
+    return Growth(units * UNIT, [(folder, units * UNIT)])
 
 
 def logged(watcher):
     """The folders that each line of sudden growth names, once two more steps have ended."""
     time.sleep(2)
-    lines = [line for line in watcher.log().splitlines() if line.startswith("sudden")]
-    return [[cause.split()[-1] for cause in line.split(",")] for line in lines]
+    return [[folder for folder, _ in causes] for _, causes in watcher.surges()]
 
 
 def check_saves(is_paused):
@@ -53,8 +49,8 @@ def check_saves(is_paused):
         write(f"{watcher.top}/cy/f", 10 * UNIT)
         with watcher.frozen() if is_paused else contextlib.nullcontext():
             shell(watcher, "for d in u*; do cp $d/f $d/f.new; mv $d/f.new $d/f; done")
-        assert growth(watcher) == [10, ("cy", 10)]
-        assert all(growth(watcher, user) == [0] for user in users)
+        assert watcher.growth() == blame("cy", 10)
+        assert all(watcher.growth(user) == Growth(0) for user in users)
 
 
 def check_save_and_write():
@@ -62,7 +58,7 @@ def check_save_and_write():
         with watcher.frozen():
             shell(watcher, "cp ann/big ann/big.new; mv ann/big.new ann/big")
             write("save/bob/g", 100 * UNIT)
-        assert growth(watcher) == [100, ("bob", 100)] and growth(watcher, "ann") == [0]
+        assert watcher.growth() == blame("bob", 100) and watcher.growth("ann") == Growth(0)
         assert logged(watcher) == [["bob"]]
 
 
@@ -71,7 +67,7 @@ def check_lost_events(top, command, ann, bob):
         with watcher.frozen():
             flood(top)
             shell(watcher, command)
-        assert [growth(watcher, folder)[0] for folder in ["p/ann", "p/bob", "."]] == [ann, bob, ann + bob]
+        assert [watcher.growth(folder).total / UNIT for folder in ["p/ann", "p/bob", "."]] == [ann, bob, ann + bob]
         assert logged(watcher) == ([["p/bob"]] if bob else [])
 
 
@@ -80,7 +76,8 @@ def check_name_used_again():
         write("again/cy/f", 10 * UNIT)
         with watcher.frozen():
             shell(watcher, "mv ann/big bob/big; touch ann/big; rm ann/big")
-        assert growth(watcher) == growth(watcher, "--skip", "ann") == [10, ("cy", 10)]
+        assert watcher.growth() == blame("cy", 10)
+        assert watcher.growth(skips=["ann"]) == blame("cy", 10)._replace(skipped=1)
         assert logged(watcher) == []
 
 
@@ -92,10 +89,10 @@ def check_linked_rebuild(top, first, second, removed, units=100):
         os.link(f"{top}/{first}/f", f"{top}/{second}/f")
         if units == 100:
             write(f"{top}/cy/f", 10 * UNIT)
-            assert growth(watcher) == [10, ("cy", 10)] and logged(watcher) == []
-            assert all(growth(watcher, os.path.dirname(folder)) == [0] for folder in [first, second])
+            assert watcher.growth() == blame("cy", 10) and logged(watcher) == []
+            assert all(watcher.growth(os.path.dirname(folder)) == Growth(0) for folder in [first, second])
         else:
-            assert growth(watcher) in [[units - 100, (folder, units - 100)] for folder in [first, second]]
+            assert watcher.growth() in [blame(folder, units - 100) for folder in [first, second]]
 
 
 def check_leased_file():
@@ -105,7 +102,7 @@ def check_leased_file():
         fcntl.fcntl(file, fcntl.F_SETLEASE, fcntl.F_WRLCK)
         started = time.monotonic()
         os.rename("leased/ann/f", "leased/bob/f")
-        assert growth(watcher) == [0] and time.monotonic() - started < 20
+        assert watcher.growth() == Growth(0) and time.monotonic() - started < 20
 
 
 check_saves(is_paused=False)

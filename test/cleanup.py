@@ -1,7 +1,6 @@
 #!/usr/bin/env python3
 """Cleans up on a real disk, and checks that what fills it next is still forecast and logged."""
 import os
-import re
 import shutil
 import sys
 import time
@@ -15,10 +14,6 @@ MIB = 1 << 20
 def make(folder, size):
     os.makedirs(folder, exist_ok=True)
     write(f"{folder}/data", size)
-
-
-def lines(watcher):
-    return re.findall(r"sudden growth of (.*) within .*?: (.*)", watcher.log())
 
 
 # With an hour's window, the removal and the refill come within one step.
@@ -40,9 +35,9 @@ with Watcher("work", "--window", "4m", "--surge", "5M") as watcher:
     with watcher.frozen():
         make("work/p/bob/run", 6 * MIB)
         make("work/p/cy", 7 * MIB)
-    wait_until(lambda: len(lines(watcher)) >= 2)
-    expected = [("7.0 MiB", "7.0 MiB in p/cy"), ("6.0 MiB", "6.0 MiB in p/bob/run")]
-    assert sorted(lines(watcher), reverse=True) == expected, watcher.log()
+    wait_until(lambda: len(watcher.surges()) >= 2)
+    expected = [("7.0 MiB", [("p/cy", "7.0 MiB")]), ("6.0 MiB", [("p/bob/run", "6.0 MiB")])]
+    assert sorted(watcher.surges(), reverse=True) == expected, watcher.log()
 
     with watcher.frozen():
         flood("work")
@@ -50,7 +45,7 @@ with Watcher("work", "--window", "4m", "--surge", "5M") as watcher:
         make("work/p/ann/old", 20 * MIB)
     assert watcher.is_exact()
     time.sleep(5)
-    assert len(lines(watcher)) == 2, watcher.log()
+    assert len(watcher.surges()) == 2, watcher.log()
 
 # Each of many folders gets its line.
 make("many/old", 20 * MIB)
@@ -59,5 +54,5 @@ with Watcher("many", "--window", "4m", "--surge", "4K") as watcher:
     shutil.rmtree("many/old")
     for number in range(3000):
         make(f"many/{number}", 4096)
-    wait_until(lambda: len(lines(watcher)) >= 3000)
-    assert sorted(lines(watcher)) == sorted(("4.0 KiB", f"4.0 KiB in {n}") for n in range(3000))
+    wait_until(lambda: len(watcher.surges()) >= 3000)
+    assert sorted(watcher.surges()) == sorted(("4.0 KiB", [(str(n), "4.0 KiB")]) for n in range(3000))

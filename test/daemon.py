@@ -5,7 +5,7 @@ import socket
 import sys
 
 sys.dont_write_bytecode = True
-from harness import Watcher, attempt, wait_until, write
+from harness import Growth, Watcher, attempt, wait_until, write
 
 MIB = 1 << 20
 
@@ -41,7 +41,7 @@ def check_restart():
     write("killed/ann/f", 5 * MIB, "ab")
     with Watcher("killed", *options) as watcher:
         assert watcher.totals()["ann"][1] == 15 * MIB and watcher.is_exact()
-        assert watcher.ask("growth").startswith("The tree didn't grow")
+        assert watcher.growth() == Growth(0)
         wait_until(lambda: "budget ann is used up: 15.0 MiB of 8.0 MiB used\n" in watcher.log())
 
 

@@ -5,7 +5,7 @@ import random
 import sys
 
 sys.dont_write_bytecode = True
-from harness import Watcher, flood, wait_until, write
+from harness import Growth, Watcher, flood, wait_until, write
 
 MIB = 1 << 20
 
@@ -15,9 +15,6 @@ write("work/ann/big/inner/data", 4 * MIB)
 os.link("work/ann/big/inner/data", "work/bob/link")
 
 with Watcher("work", "--budget", "bob=100M", "--window", "10m", "--surge", "1M") as watcher:
-    def has_not_grown():
-        return watcher.ask("growth").startswith("The tree didn't grow")
-
     rng = random.Random(1)
     place = "work/ann/big"
     for turn in range(300):
@@ -27,23 +24,23 @@ with Watcher("work", "--budget", "bob=100M", "--window", "10m", "--surge", "1M")
         os.rename(place, f"{target}/big")
         place = f"{target}/big"
         if turn % 30 == 0:
-            assert has_not_grown()
+            assert watcher.growth() == Growth(0)
 
     with watcher.frozen():
         flood("work")
         os.rename(place, "work/ann/big")
-    assert has_not_grown() and watcher.is_exact() and "sudden" not in watcher.log()
+    assert watcher.growth() == Growth(0) and watcher.is_exact() and watcher.surges() == []
 
     # A sparse file takes no space, however long it is.
     write("work/ann/sparse", 0)
     os.truncate("work/ann/sparse", 1 << 40)
-    assert has_not_grown()
+    assert watcher.growth() == Growth(0)
 
     for number in range(20):
         os.mkdir(f"work/bob/builds/cache/{number}")
         write(f"work/bob/builds/cache/{number}/object", MIB // 4)
-    rows = [line.split() for line in watcher.ask("growth").splitlines()[2:]]
-    assert [folder for _, folder in rows] == ["bob/builds/cache"], rows
+    rows = watcher.growth().rows
+    assert [folder for folder, _ in rows] == ["bob/builds/cache"], rows
 
     bob, disk = watcher.ask("budgets").splitlines()[1:]
     assert bob.split()[1] == str(100 * MIB) and bob.split()[3] == "in", bob

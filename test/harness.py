@@ -1,10 +1,12 @@
-"""What the scripts share: running the program, and a fresh scan to compare it with."""
+"""What the scripts share: running the program, reading what it prints, and a fresh scan."""
 import contextlib
 import os
+import re
 import signal
 import stat
 import subprocess
 import time
+from typing import NamedTuple
 
 PROGRAM = os.environ["PROGRAM"]
 
@@ -27,6 +29,25 @@ def write(path, size, mode="wb"):
 def parse_totals(table):
     rows = (line.split(None, 2) for line in table.splitlines()[1:])
     return {path: (int(occupied), int(apparent)) for occupied, apparent, path in rows}
+
+
+class Growth(NamedTuple):
+    """What `growth` prints, in bytes. Each row is a folder and its growth."""
+    total: int
+    rows: list = []
+    skipped: int = 0
+
+
+def parse_growth(answer, folder):
+    summary, *table = answer.splitlines()
+    subject = "The tree" if folder == "." else re.escape(folder)
+    change = r"(?:didn't grow|grew by ([1-9]\d*)|shrank by ([1-9]\d*))"
+    ending = r"(?:, leaving out (1) folder|, leaving out (\d{1,3}(?:,\d{3})*) folders)?"
+    found = re.fullmatch(rf"{subject} {change} in the last [^,]+{ending}\.", summary)
+    assert found, summary
+    grew, shrank, one, several = (int(number.replace(",", "")) for number in found.groups("0"))
+    rows = (row.split(None, 1) for row in table[1:])
+    return Growth(grew - shrank, [(path, int(size)) for size, path in rows], one + several)
 
 
 def fresh_scan(top):
@@ -92,6 +113,16 @@ class Watcher:
 
     def totals(self):
         return parse_totals(self.ask("totals", "--depth", "999"))
+
+    def growth(self, folder=".", skips=[]):
+        options = [word for skip in skips for word in ["--skip", skip]]
+        return parse_growth(self.ask("growth", folder, *options), folder)
+
+    def surges(self):
+        """The size in each line of sudden growth, with each folder that it names and its size."""
+        lines = re.findall(r"sudden growth of (.*) within .*?: (.*)", self.log())
+        return [(total, [tuple(reversed(cause.split(" in "))) for cause in causes.split(", ")])
+                for total, causes in lines]
 
     def is_exact(self):
         return self.totals() == fresh_scan(self.top)

@@ -5,7 +5,7 @@ import shutil
 import sys
 
 sys.dont_write_bytecode = True
-from harness import Watcher, flood, write
+from harness import Growth, Watcher, flood, write
 
 UNIT = 1 << 16
 
@@ -42,11 +42,9 @@ def by_renaming(top, watcher):
 
 
 def check(watcher, *unchanged):
-    summary, _, *rows = watcher.ask("growth").splitlines()
-    assert summary.startswith(f"The tree grew by {10 * UNIT} "), summary
-    assert [row.split() for row in rows] == [[str(10 * UNIT), "p/logs"]], rows
+    assert watcher.growth() == Growth(10 * UNIT, [("p/logs", 10 * UNIT)]), watcher.growth()
     for folder in unchanged:
-        assert watcher.ask("growth", folder).startswith(f"{folder} didn't grow"), folder
+        assert watcher.growth(folder) == Growth(0), folder
     assert watcher.is_exact()
 
 

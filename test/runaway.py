@@ -67,7 +67,7 @@ def check_running_watcher(is_behind):
             time.sleep(2)
             write("work/ann/big", 100 * MIB)
             wait_until(lambda: has_lines(watcher, "budget ann is used up"), 10)
-            wait_until(lambda: any("sudden" in line and " in ann" in line for line in watcher.log().splitlines()), 10)
+            wait_until(lambda: any("ann" in dict(causes) for _, causes in watcher.surges()), 10)
             for _ in range(5):
                 asked = time.monotonic()
                 assert " ann\n" in run("check", "-s", watcher.socket, code=4)

@@ -7,7 +7,7 @@ import sys
 import time
 
 sys.dont_write_bytecode = True
-from harness import Watcher, du, parse_totals, run, wait_until, write
+from harness import Growth, Watcher, du, parse_growth, parse_totals, run, wait_until, write
 
 UNIT = 1 << 16  # This stands for each of the ticket's MiB.
 
@@ -42,11 +42,8 @@ with Watcher("work", "--budget", ".=64M", "--surge", "32M", "--window", "2m") as
 
     for folder, units in [("tmp/job", 700), ("home/bob/run", 40), ("home/ann/.cache", 20)]:
         fill(f"work/{folder}", units, "new")
-    first, _, *causes = watcher.ask(
-        "growth", "--skip", "tmp", "--skip", "tmp/job", "--skip", "home/*/.cache").splitlines()
-    assert first.startswith(f"The tree grew by {40 * UNIT} in the last "), first
-    assert first.endswith(", leaving out 2 folders."), first
-    assert [cause.split() for cause in causes] == [[str(40 * UNIT), "home/bob/run"]], causes
+    found = watcher.growth(skips=["tmp", "tmp/job", "home/*/.cache"])
+    assert found == Growth(40 * UNIT, [("home/bob/run", 40 * UNIT)], skipped=2), found
     wait_until(lambda: "in tmp/job" in watcher.log() and "budget . is used up" in watcher.log())
 
 # Half of the names are hard links, from each user's cache to the files beside it.
@@ -77,8 +74,7 @@ with Watcher("large") as watcher:
     for skip, count in [("home/*/.cache", 200), ("home/*/*/*", 8000)]:
         occupied, _ = parse_totals(ask("totals", "--skip", skip, "--depth", "9"))["."]
         assert occupied == du_without("large", f"large/{skip}")
-        first = ask("growth", "--skip", skip).splitlines()[0]
-        assert first.startswith(f"The tree grew by {UNIT} "), first
-        assert first.endswith(f", leaving out {count:,} folders."), first
+        found = parse_growth(ask("growth", "--skip", skip), ".")
+        assert (found.total, found.skipped) == (UNIT, count), found
 
 shutil.rmtree("large")

@@ -9,7 +9,7 @@ import sys
 from concurrent.futures import ProcessPoolExecutor
 
 sys.dont_write_bytecode = True
-from harness import Watcher, flood, wait_until, write
+from harness import Growth, Watcher, flood, wait_until, write
 
 MIB = 1 << 20
 
@@ -101,7 +101,7 @@ def check_removed_while_open():
         os.remove("open/ann/f")
         file.write(b"x" * 5 * MIB)
         assert watcher.totals()["ann"][1] == 0
-        assert watcher.ask("growth").startswith(f"The tree shrank by {10 * MIB} ")
+        assert watcher.growth() == Growth(-10 * MIB)
 
 
 def make_and_remove_folders(path):
