@@ -5,9 +5,7 @@ import sys
 import time
 
 sys.dont_write_bytecode = True
-from harness import Watcher, flood, wait_until, write
-
-MIB = 1 << 20
+from harness import MIB, Watcher, flood, wait_until, write
 
 
 def alarms(watcher):

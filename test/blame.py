@@ -9,9 +9,7 @@ import sys
 import time
 
 sys.dont_write_bytecode = True
-from harness import Growth, Watcher, flood, write
-
-UNIT = 1 << 16
+from harness import UNIT, Growth, Watcher, flood, write
 
 
 @contextlib.contextmanager

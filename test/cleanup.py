@@ -6,35 +6,27 @@ import sys
 import time
 
 sys.dont_write_bytecode = True
-from harness import Watcher, flood, wait_until, write
-
-MIB = 1 << 20
-
-
-def make(folder, size):
-    os.makedirs(folder, exist_ok=True)
-    write(f"{folder}/data", size)
-
+from harness import MIB, Watcher, fill, flood, wait_until
 
 # With an hour's window, the removal and the refill come within one step.
-make("refill/bob", 9 * MIB)
+fill("refill/bob", 9 * MIB)
 with Watcher("refill", "--budget", "bob=10M") as watcher:
     watcher.totals()
     os.remove("refill/bob/data")
     watcher.totals()
-    make("refill/bob", 8 * MIB)
+    fill("refill/bob", 8 * MIB)
     bob = watcher.ask("budgets").splitlines()[1].split()
     assert int(bob[2]) >= 12 * 8 * MIB and bob[3] == "in", bob
 
 # A step is two seconds here, and all of this comes within ten.
-make("work/p/ann/old", 20 * MIB)
+fill("work/p/ann/old", 20 * MIB)
 with Watcher("work", "--window", "4m", "--surge", "5M") as watcher:
     watcher.totals()
     shutil.rmtree("work/p/ann/old")
     watcher.totals()
     with watcher.frozen():
-        make("work/p/bob/run", 6 * MIB)
-        make("work/p/cy", 7 * MIB)
+        fill("work/p/bob/run", 6 * MIB)
+        fill("work/p/cy", 7 * MIB)
     wait_until(lambda: len(watcher.surges()) >= 2)
     expected = [("7.0 MiB", [("p/cy", "7.0 MiB")]), ("6.0 MiB", [("p/bob/run", "6.0 MiB")])]
     assert sorted(watcher.surges(), reverse=True) == expected, watcher.log()
@@ -42,17 +34,17 @@ with Watcher("work", "--window", "4m", "--surge", "5M") as watcher:
     with watcher.frozen():
         flood("work")
         os.rename("work/p/bob/run", "work/run")
-        make("work/p/ann/old", 20 * MIB)
+        fill("work/p/ann/old", 20 * MIB)
     assert watcher.is_exact()
     time.sleep(5)
     assert len(watcher.surges()) == 2, watcher.log()
 
 # Each of many folders gets its line.
-make("many/old", 20 * MIB)
+fill("many/old", 20 * MIB)
 with Watcher("many", "--window", "4m", "--surge", "4K") as watcher:
     watcher.totals()
     shutil.rmtree("many/old")
     for number in range(3000):
-        make(f"many/{number}", 4096)
+        fill(f"many/{number}", 4096)
     wait_until(lambda: len(watcher.surges()) >= 3000)
     assert sorted(watcher.surges()) == sorted(("4.0 KiB", [(str(n), "4.0 KiB")]) for n in range(3000))

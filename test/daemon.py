@@ -5,9 +5,7 @@ import socket
 import sys
 
 sys.dont_write_bytecode = True
-from harness import Growth, Watcher, attempt, wait_until, write
-
-MIB = 1 << 20
+from harness import MIB, Growth, Watcher, attempt, wait_until, write
 
 
 def connect(watcher, sent):

@@ -5,9 +5,7 @@ import random
 import sys
 
 sys.dont_write_bytecode = True
-from harness import Growth, Watcher, flood, wait_until, write
-
-MIB = 1 << 20
+from harness import MIB, Growth, Watcher, flood, wait_until, write
 
 os.makedirs("work/ann/big/inner")
 os.makedirs("work/bob/builds/cache")

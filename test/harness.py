@@ -9,6 +9,8 @@ import time
 from typing import NamedTuple
 
 PROGRAM = os.environ["PROGRAM"]
+MIB = 1 << 20
+UNIT = 1 << 16  # A whole number of blocks on any disk, and quick to write by the hundred.
 
 
 def attempt(*args):
@@ -24,6 +26,12 @@ def run(*args, code=0):
 def write(path, size, mode="wb"):
     with open(path, mode) as file:
         file.write(b"x" * size)
+
+
+def fill(folder, size, name="data"):
+    """Writes a file in the folder, which is made if it's missing."""
+    os.makedirs(folder, exist_ok=True)
+    write(f"{folder}/{name}", size)
 
 
 def parse_totals(table):

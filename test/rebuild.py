@@ -5,14 +5,11 @@ import shutil
 import sys
 
 sys.dont_write_bytecode = True
-from harness import Growth, Watcher, flood, write
-
-UNIT = 1 << 16
+from harness import UNIT, Growth, Watcher, fill, flood, write
 
 
 def build(path):
-    os.makedirs(f"{path}/obj")
-    write(f"{path}/obj/data", 100 * UNIT)
+    fill(f"{path}/obj", 100 * UNIT)
 
 
 def in_steps(top, watcher):

@@ -7,9 +7,8 @@ import sys
 import time
 
 sys.dont_write_bytecode = True
-from harness import Watcher, attempt, flood, run, wait_until, write
+from harness import MIB, Watcher, attempt, flood, run, wait_until, write
 
-MIB = 1 << 20
 OPTIONS = ["--window", "60s", "--surge", "50M", "--budget", "run=10M", "--budget", "ann=50M"]
 
 # It stops by itself, even if this script is killed.

@@ -7,14 +7,7 @@ import sys
 import time
 
 sys.dont_write_bytecode = True
-from harness import Growth, Watcher, du, parse_growth, parse_totals, run, wait_until, write
-
-UNIT = 1 << 16  # This stands for each of the ticket's MiB.
-
-
-def fill(folder, units, name="data"):
-    os.makedirs(folder, exist_ok=True)
-    write(f"{folder}/{name}", units * UNIT)
+from harness import UNIT, Growth, Watcher, du, fill, parse_growth, parse_totals, run, wait_until, write
 
 
 def du_without(top, pattern):
@@ -22,7 +15,7 @@ def du_without(top, pattern):
 
 
 for folder, units in [("home/ann", 10), ("home/ann/.cache", 50), ("home/bob", 30), ("tmp/old", 300)]:
-    fill(f"work/{folder}", units)
+    fill(f"work/{folder}", units * UNIT)
 os.link("work/home/bob/data", "work/tmp/link")
 
 with Watcher("work", "--budget", ".=64M", "--surge", "32M", "--window", "2m") as watcher:
@@ -41,7 +34,7 @@ with Watcher("work", "--budget", ".=64M", "--surge", "32M", "--window", "2m") as
     assert watcher.ask("growth", "home/bob", "--skip", "*", code=1) == ""
 
     for folder, units in [("tmp/job", 700), ("home/bob/run", 40), ("home/ann/.cache", 20)]:
-        fill(f"work/{folder}", units, "new")
+        fill(f"work/{folder}", units * UNIT, "new")
     found = watcher.growth(skips=["tmp", "tmp/job", "home/*/.cache"])
     assert found == Growth(40 * UNIT, [("home/bob/run", 40 * UNIT)], skipped=2), found
     wait_until(lambda: "in tmp/job" in watcher.log() and "budget . is used up" in watcher.log())
@@ -69,8 +62,8 @@ with Watcher("large") as watcher:
         assert min(times) < 1
         return answer
 
-    fill("large/home/user0/.cache/0", 9, "new")
-    fill("large/home/user1", 1, "new")
+    fill("large/home/user0/.cache/0", 9 * UNIT, "new")
+    fill("large/home/user1", UNIT, "new")
     for skip, count in [("home/*/.cache", 200), ("home/*/*/*", 8000)]:
         occupied, _ = parse_totals(ask("totals", "--skip", skip, "--depth", "9"))["."]
         assert occupied == du_without("large", f"large/{skip}")

@@ -8,7 +8,7 @@ import subprocess
 import sys
 
 sys.dont_write_bytecode = True
-from harness import PROGRAM, Watcher, write
+from harness import MIB, Watcher, attempt, write
 
 MESSAGE = "the top folder has been moved, removed, locked or unmounted"
 
@@ -35,7 +35,7 @@ def check(base, cwd, spelled, way, is_asked):
     top = f"{base}/home/work"
     os.makedirs(f"{top}/inner")
     os.symlink("home/work", f"{base}/link")
-    write(f"{top}/a", 1 << 20)
+    write(f"{top}/a", MIB)
     spelled = spelled.format(base=os.path.abspath(base))
     options = ["--budget", ".=10M", "--audit-rate", "0"]
     with Watcher(base, *options, spelled=spelled, cwd=f"{base}/{cwd}") as watcher:
@@ -43,10 +43,10 @@ def check(base, cwd, spelled, way, is_asked):
         WAYS[way](f"{base}/home")
         os.makedirs(top)
         if is_asked:
-            done = subprocess.run([PROGRAM, "check", "-s", watcher.socket], capture_output=True)
+            done = attempt("check", "-s", watcher.socket)
             assert done.returncode == 1, "it answered for the old folder"
         else:
-            write(f"{top}/b", 20 << 20)
+            write(f"{top}/b", 20 * MIB)
         with contextlib.suppress(subprocess.TimeoutExpired):
             watcher.process.wait(5)
         assert watcher.process.poll() == 1 and MESSAGE in watcher.log(), "it's still running"

@@ -9,9 +9,7 @@ import sys
 from concurrent.futures import ProcessPoolExecutor
 
 sys.dont_write_bytecode = True
-from harness import Growth, Watcher, flood, wait_until, write
-
-MIB = 1 << 20
+from harness import MIB, Growth, Watcher, flood, wait_until, write
 
 
 def churn(top, seed):
