@@ -1,5 +1,5 @@
 #!/usr/bin/env python3
-"""Puts a new folder in the place of a watcher's top, and checks that the watcher stops."""
+"""Takes away a watcher's top, mostly putting another in its place, and checks that the watcher stops."""
 import contextlib
 import itertools
 import os
@@ -31,7 +31,7 @@ WAYS = {
 }
 
 
-def check(base, cwd, spelled, way, is_asked):
+def check(base, cwd, spelled, way, sequel):
     top = f"{base}/home/work"
     os.makedirs(f"{top}/inner")
     os.symlink("home/work", f"{base}/link")
@@ -41,11 +41,12 @@ def check(base, cwd, spelled, way, is_asked):
     with Watcher(base, *options, spelled=spelled, cwd=f"{base}/{cwd}") as watcher:
         watcher.ask("check")
         WAYS[way](f"{base}/home")
-        os.makedirs(top)
-        if is_asked:
+        if sequel != "nothing":
+            os.makedirs(top)
+        if sequel == "a question":
             done = attempt("check", "-s", watcher.socket)
             assert done.returncode == 1, "it answered for the old folder"
-        else:
+        elif sequel == "a write":
             write(f"{top}/b", 20 * MIB)
         with contextlib.suppress(subprocess.TimeoutExpired):
             watcher.process.wait(5)
@@ -62,9 +63,10 @@ def check_working_folder_removed():
 
 check_working_folder_removed()
 failures = []
-for number, ((cwd, spelled), way, is_asked) in enumerate(itertools.product(SPELLINGS, WAYS, [False, True])):
+cases = [*itertools.product(SPELLINGS, WAYS, ["a write", "a question"]), (("home", "work"), "renamed", "nothing")]
+for number, ((cwd, spelled), way, sequel) in enumerate(cases):
     try:
-        check(str(number), cwd, spelled, way, is_asked)
+        check(str(number), cwd, spelled, way, sequel)
     except AssertionError as failure:
-        failures.append(f"{spelled} from {cwd}, {way}: {failure}")
+        failures.append(f"{spelled} from {cwd}, {way}, then {sequel}: {failure}")
 assert not failures, "\n".join(failures)

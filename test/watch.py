@@ -120,14 +120,8 @@ def check_busy_disk():
             write("stop", 0)
 
 
-def check_top_moved():
-    with Watcher("moved") as watcher:
-        os.rename("moved", "outside/moved")
-        assert watcher.process.wait(60) == 1 and "has been moved" in watcher.log()
-
-
 if __name__ == "__main__":
-    for name in ["outside", "churn", "quiet", "busy", "moved"]:
+    for name in ["outside", "churn", "quiet", "busy"]:
         os.mkdir(name)
     check_churn()
     check_files_and_links()
@@ -135,4 +129,3 @@ if __name__ == "__main__":
     check_unreported_writes()
     check_removed_while_open()
     check_busy_disk()
-    check_top_moved()
