@@ -128,7 +128,7 @@ class Watcher:
 
     def surges(self):
         """The size in each line of sudden growth, with each folder that it names and its size."""
-        lines = re.findall(r"sudden growth of (.*) within .*?: (.*)", self.log())
+        lines = re.findall(r"sudden growth of (.*) within .*?: (.*)\n", self.log())
         return [(total, [tuple(reversed(cause.split(" in "))) for cause in causes.split(", ")])
                 for total, causes in lines]
 
