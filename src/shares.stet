@@ -61,10 +61,12 @@ fn those_around(tree: Tree, folder: FolderId, outer: Set<FolderId>) -> List<Fold
 
 // Leaves out the names that aren't within `subject` or are skipped. A file with no others keeps
 // one.
-pub fn shown(tree: Tree, all: Shares, subject: FolderId, skipped: Set<FolderId>) -> Shares {
-  claim result.values().sum() == all.values().sum()
+pub fn shown(tree: Tree, take all: Shares, subject: FolderId, skipped: Set<FolderId>) -> Shares {
+  claim result.values().sum() == (old all).values().sum()
 
+  if all.all((homes, _) => homes.size == 1) { return all }
   var growth = Map<List<FolderId>, ByteCount>()
+  growth.reserve(all.size)
   for homes, change in all {
     kept = homes.filter(home => homes.size == 1 or tree.is_shown(home, subject, skipped))
     growth.get_or_insert(if kept.is_empty() { [homes[0]] } else { kept }, 0) += change
@@ -115,6 +117,7 @@ fn by_folder(shares: Shares) -> Map<FolderId, ByteCount> {
 
   emptied = emptied_folders(shares)
   var own = Map<FolderId, ByteCount>()
+  own.reserve(shares.size)
   for homes, change in shares { own.get_or_insert(choose(homes, emptied), 0) += change }
   own
 }

@@ -285,13 +285,15 @@ pub fn Tree.enclosing(self, folders: [FolderId]) -> List<FolderId> {
   claim every folder in folders { result.has(folder) }
   claim @lists_parents_first(result)
 
-  var found = Set<FolderId>()
+  var found = Set<FolderId>(), climbed = List<FolderId>()
+  found.reserve(folders.size)
   for done, folder in folders {
     invariant every outer in found { @totals.folders.encloses_any(outer, folders) }
     invariant every each in folders[..done] { found.has(each) }
     invariant @lists_parents_first(found.keys())
 
-    var climbed = List<FolderId>(), next: FolderId? = folder
+    climbed.clear()
+    var next: FolderId? = folder
     while next is some(at) and not found.has(at) {
       invariant every outer in climbed { @encloses(outer, folder) }
       invariant if next is some(outer) { @encloses(outer, folder) }
